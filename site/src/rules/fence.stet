@@ -1,0 +1,102 @@
+// The fence that the planner chooses. Lengths are in centimeters, and openings in millimeters.
+import json { Json }
+
+pub const max_height = 300
+pub const max_lower_bands = 3
+
+pub type Height = Int where 50 <= it <= max_height
+pub type BandHeight = Int where 10 <= it <= max_height
+pub type Overhang = Int where 10 <= it <= 80
+pub type HoodRise = Int where 5 <= it <= 40
+pub type SkirtDepth = Int where 5 <= it <= 80
+pub type SkirtWidth = Int where 0 <= it <= 150
+pub type Spacing = Int where 100 <= it <= 500
+
+// A height on the fence, measured from its foot.
+pub type Level = Int where 0 <= it <= max_height
+
+// These run from the finest to the coarsest.
+pub table Mesh | label: Str           | opening: Int {
+  sheet        | "Smooth steel sheet" | 0
+  fine         | "6 mm woven mesh"    | 6
+  aviary       | "13 mm welded mesh"  | 13
+  welded       | "25 mm welded mesh"  | 25
+  netting      | "40 mm wire netting" | 40
+  chain_link   | "60 mm chain link"   | 60
+}
+
+pub type PostSide = inside | outside
+
+pub data Band is Json { mesh: Mesh, height: BandHeight }
+
+// The hood is smooth steel that curves up and outward from the top of the mesh. A hood or a skirt
+// that isn't fitted keeps its sizes, for when it's put back.
+pub data Hood is Json { is_fitted: Bool, overhang: Overhang, rise: HoodRise }
+
+// The skirt goes straight down to its depth, and then outward, following the ground.
+pub data Skirt is Json { is_fitted: Bool, mesh: Mesh, depth: SkirtDepth, width: SkirtWidth }
+
+pub type LowerBands = List<Band> where it.size <= max_lower_bands
+
+// The lower bands are stacked from the ground up, and `top_mesh` fills whatever height is left.
+pub data Fence is Json {
+  height: Height,
+  lower_bands: LowerBands,
+  top_mesh: Mesh,
+  hood: Hood,
+  skirt: Skirt,
+  post_side: PostSide,
+  post_spacing: Spacing,
+}
+
+pub Mesh is Json
+pub PostSide is Json
+
+// A band as it's built, once it has been cut to the fence's height.
+pub data Panel { mesh: Mesh, bottom: Level, top: Level }
+
+// Returns the bands from the ground up, without any that the fence is too low for.
+pub fn Fence.panels(self) -> List<Panel> {
+  // They fill the fence from its foot to its top, with no gap.
+  claim result.size > 0 and result[0].bottom == 0 and result[result.size - 1].top == @height
+  claim every i in 1..result.size { result[i].bottom == result[i - 1].top }
+  claim every panel in result { panel.bottom < panel.top }
+
+  var panels = List<Panel>()
+  var bottom: Level = 0
+  for band in @lower_bands {
+    top = min(bottom + band.height, @height)
+    panels.push(Panel { mesh: band.mesh, bottom, top })
+    if top == @height { return panels }
+    bottom = top
+  }
+
+  panels.push(Panel { mesh: @top_mesh, bottom, top: @height })
+  panels
+}
+
+// The lip is the edge that an animal has to get onto: the hood's, or else the top of the mesh.
+pub fn Fence.lip_height(self) -> Int {
+  @height + (if @hood.is_fitted { @hood.rise } else { 0 })
+}
+
+pub fn Fence.lip_distance(self) -> Int {
+  if @hood.is_fitted { @hood.overhang } else { 0 }
+}
+
+// Bands are counted from the ground, and the one after the lower bands is the top one.
+pub fn Fence.set_mesh(edit self, band: Size, mesh: Mesh) {
+  if band < @lower_bands.size { @lower_bands[band].mesh = mesh } else { @top_mesh = mesh }
+}
+
+fn Fence.top_band_height(self) -> Int { @height - @lower_bands.sum(band => band.height) }
+
+pub fn Fence.can_add_band(self) -> Bool {
+  @lower_bands.size < max_lower_bands and @top_band_height() >= 20
+}
+
+// Splits the top band in two, so that the fence stops the same animals as before.
+pub fn Fence.add_band(edit self) {
+  if not @can_add_band() { return }
+  @lower_bands.push(Band { mesh: @top_mesh, height: (@top_band_height() / 2).round_down(5) })
+}
