@@ -1,0 +1,13 @@
+// Returns the shortest whole length that spans a rectangle from corner to corner.
+pub fn diagonal(width: Int, height: Int) -> Int {
+  claim result >= 0 and result * result >= width * width + height * height
+  claim result == 0 or (result - 1) * (result - 1) < width * width + height * height
+
+  square = width * width + height * height
+  root = square.isqrt()
+  if root * root == square { root } else { root + 1 }
+}
+
+expect diagonal(30, -40) == 50
+expect diagonal(10, 10) == 15
+expect diagonal(0, 0) == 0

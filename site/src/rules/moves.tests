@@ -1,0 +1,72 @@
+import ./fence { Band, Fence }
+import ./ground { Ground, Rock }
+import ./samples { bare_fence, hood, skirt }
+
+// From the ground up: 25 mm mesh to 60, two sheets to 110, and fine mesh to 200. The lip is 40 out
+// and 230 up.
+const banded = Fence {
+  ..bare_fence,
+  lower_bands: [
+    Band { mesh: :welded, height: 60 },
+    Band { mesh: :sheet, height: 20 },
+    Band { mesh: :sheet, height: 30 },
+  ],
+  hood,
+  skirt,
+}
+
+// The bank rises 3 in 4, and the rock's top is 125 up.
+const bank = Ground {
+  survey: [75, 75, 75, 75, 75],
+  rocks: [Rock { distance: 150, width: 40, height: 50 }],
+}
+
+fn measure(kind: Kind, from: Place, to: Place, built: Fence = banded) -> Effort? {
+  Move { kind, from, to }.effort(Section(built, bank))
+}
+
+test "a jump is measured between the nearest edges" {
+  expect measure(:jump, :rock(0), :inside(:over)) == :jump(105, 110)
+  expect measure(:jump, :ground(220), :rock(0)) == :jump(50, 30)
+  expect measure(:jump, :ground(40), :rock(0)) == :jump(95, 110)
+  expect measure(:jump, :rock(0), :hold(110)) == :jump(0, 150)
+}
+
+test "smooth sheet gives no hold, and sheets that touch are crossed as one" {
+  expect measure(:jump, :rock(0), :hold(80)) is none
+  expect measure(:climb, :ground(0), :climbed(109)) is none
+  expect measure(:climb, :hold(10), :climbed(200)) == :climb(190, 50)
+  expect measure(:climb, :hold(110), :climbed(200)) == :climb(90, 0)
+}
+
+test "posts on the outside give a grip all the way up, and no higher" {
+  exposed = Fence { ..banded, post_side: :outside }
+  expect measure(:climb, :hold(80), :climbed(200), built: exposed) == :climb(120, 0)
+  expect measure(:climb, :hold(80), :climbed(201), built: exposed) is none
+}
+
+test "one climb can't follow another" {
+  expect measure(:climb, :climbed(120), :climbed(130)) is none
+}
+
+test "a rock is climbed from the ground under it" {
+  expect measure(:climb, :ground(190), :rock(0)) == :climb(50, 0)
+  expect measure(:climb, :ground(191), :rock(0)) is none
+}
+
+test "a reach is the straight line to the lip" {
+  expect measure(:reach, :climbed(200), :inside(:over)) == :reach(50)
+  expect measure(:reach, :hold(185), :inside(:over), built: bare_fence) == :reach(15)
+}
+
+test "a squeeze goes through the mesh that the animal is at" {
+  expect measure(:squeeze, :ground(0), :inside(:through)) == :squeeze(25)
+  expect measure(:squeeze, :hold(150), :inside(:through)) == :squeeze(6)
+  expect measure(:squeeze, :against_skirt, :inside(:under)) == :squeeze(6)
+}
+
+test "a skirt on a slope ends nearer the fence, but the tunnel is as long" {
+  expect measure(:dig, :ground(40), :skirt_edge) == :dig(20)
+  expect measure(:tunnel, :skirt_edge, :inside(:under)) == :tunnel(50)
+  expect measure(:dig, :ground(0), :inside(:under)) is none
+}

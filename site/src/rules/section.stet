@@ -1,0 +1,96 @@
+// A cross section through the fence and the ground, measured once for all the animals that try it.
+import ./fence { Fence, Level, Panel }
+import ./ground { Distance, Ground, Ledge, survey_step }
+import ./lengths { diagonal }
+
+// A stretch of the fence that's all smooth sheet.
+pub data Slick { bottom: Level, top: Level }
+
+pub type Section {
+  pub readonly fence: Fence,
+  pub readonly ground: Ground,
+  pub readonly panels: List<Panel>,
+  pub readonly rock_tops: List<Ledge>,
+  pub readonly skirt_edge: Distance,
+  slicks: List<Slick>,
+}
+
+pub fn Section.new(fence: Fence, ground: Ground) -> Section {
+  panels = fence.panels()
+  Section {
+    fence,
+    ground,
+    panels,
+    rock_tops: ground.rocks.map(rock => ground.top_of(rock)),
+    skirt_edge: if fence.skirt.is_fitted { distance_along(ground, fence.skirt.width) } else { 0 },
+    slicks: if fence.post_side == :outside { [] } else { slicks_of(panels) },
+  }
+}
+
+// Returns how far out a length of mesh gets when it follows the ground, which is less on a slope.
+fn distance_along(ground: Ground, length: Int) -> Distance {
+  step = F64(survey_step)
+  var left = F64(length), distance = 0.0, elevation = 0
+  for next in ground.survey {
+    slope = step.hypot(F64(next - elevation))
+    used = min(left, slope)
+    distance += step * used / slope
+    left -= used
+    elevation = next
+  }
+
+  distance.round().to_int_clamped(0, length)
+}
+
+// Sheets that touch count as one stretch.
+fn slicks_of(panels: [Panel]) -> List<Slick> {
+  var slicks = List<Slick>()
+  for panel in panels {
+    if panel.mesh != :sheet { continue }
+    if slicks.last()?.top == panel.bottom {
+      slicks[slicks.size - 1].top = panel.top
+    } else {
+      slicks.push(Slick { bottom: panel.bottom, top: panel.top })
+    }
+  }
+
+  slicks
+}
+
+pub fn Section.lip(self) -> Ledge {
+  Ledge { near: @fence.lip_distance(), far: @fence.lip_distance(), height: @fence.lip_height() }
+}
+
+// An animal can hold on to any mesh, and to the posts if they're on its side.
+pub fn Section.has_grip(self, level: Level) -> Bool {
+  if level > @fence.height { return false }
+  level == 0 or @fence.post_side == :outside or @opening_at(level) > 0
+}
+
+// Where two bands meet, an animal can use the coarser one.
+pub fn Section.opening_at(self, level: Level) -> Int {
+  var widest = 0
+  for panel in @panels {
+    if panel.bottom <= level <= panel.top { widest = max(widest, panel.mesh.opening) }
+  }
+
+  widest
+}
+
+// Returns the widest stretch with no grip that a climb between two holds has to cross.
+pub fn Section.widest_slick(self, from: Level, to: Level) -> Int {
+  claim result >= 0
+  claim every slick in @slicks { slick.crossed(from, to) <= result }
+  claim result == 0 or any slick in @slicks { slick.crossed(from, to) == result }
+
+  var widest = 0
+  for slick in @slicks { widest = max(widest, slick.crossed(from, to)) }
+  widest
+}
+
+fn Slick.crossed(self, from: Level, to: Level) -> Int { min(@top, to) - max(@bottom, from) }
+
+// The straight line from a hold to the lip, rounded up to a whole centimeter.
+pub fn Section.reach_to_lip(self, level: Level) -> Int {
+  diagonal(@fence.lip_distance(), @fence.lip_height() - level)
+}
