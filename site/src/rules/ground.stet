@@ -9,6 +9,7 @@ pub const max_rocks = 4
 
 pub type Distance = Int where 0 <= it <= max_distance
 pub type Elevation = Int where -60 <= it <= 200
+pub type Altitude = Int where -60 <= it <= 350
 pub type RockDistance = Int where 10 <= it <= 400
 pub type RockWidth = Int where 20 <= it <= 100
 pub type RockHeight = Int where 10 <= it <= 150
@@ -23,10 +24,10 @@ pub type Rocks = List<Rock> where it.size <= max_rocks
 pub data Ground is Json { survey: Survey, rocks: Rocks }
 
 // A level place to jump from or land on. It's a single point if `near` and `far` are the same.
-pub data Ledge { near: Int, far: Int, height: Int }
+pub data Ledge { near: Distance, far: Distance, height: Altitude } where near <= far
 
 // The ground runs straight from each surveyed point to the next.
-pub fn Ground.elevation(self, distance: Distance) -> Int {
+pub fn Ground.elevation(self, distance: Distance) -> Elevation {
   step = min(distance / survey_step, survey_count - 1)
   nearer = if step == 0 { 0 } else { @survey[step - 1] }
   nearer + (@survey[step] - nearer) * (distance - step * survey_step) / survey_step

@@ -1,5 +1,8 @@
+// Far longer than any side of a fence, and short enough to square.
+pub type Extent = Int where -1_000_000_000 <= it <= 1_000_000_000
+
 // Returns the shortest whole length that spans a rectangle from corner to corner.
-pub fn diagonal(width: Int, height: Int) -> Int {
+pub fn diagonal(width: Extent, height: Extent) -> Int {
   claim result >= 0 and result * result >= width * width + height * height
   claim result == 0 or (result - 1) * (result - 1) < width * width + height * height
 

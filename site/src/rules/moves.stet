@@ -41,6 +41,8 @@ pub fn Move.effort(self, section: Section) -> Effort? {
 }
 
 pub fn can_make(section: Section, abilities: Abilities, move: Move) -> Bool {
+  claim never panics
+
   move.effort(section) is some(effort) and abilities.allows(effort)
 }
 

@@ -1,0 +1,111 @@
+// Chains moves into a route, working back from the inside until it gets to open ground.
+import ./animals { Abilities }
+import ./approaches { approaches, is_as_easy, stands_for }
+import ./moves { Move, Place, Way, can_make, is_route, leads_to }
+import ./section { Section }
+
+// A place from which the animal can get in, and the moves that it takes from there.
+data Lead { place: Place, moves: List<Move> }
+
+pub spec fn has_no_route(section: Section, abilities: Abilities, way: Way) -> Bool {
+  every moves: List<Move> { not is_route(section, abilities, moves, way) }
+}
+
+pub fn find_route(section: Section, abilities: Abilities, way: Way) -> List<Move>? {
+  claim if result is some(moves) { is_route(section, abilities, moves, way) }
+  claim if result is none { has_no_route(section, abilities, way) }
+
+  goal = Place.inside(way)
+  var leads: List<Lead> = [Lead { place: goal, moves: [] }]
+  var next = 0
+  while next < leads.size {
+    invariant leads.size > 0 and leads[0].place == goal
+    invariant every lead in leads { is_sound(section, abilities, lead, goal) }
+    invariant every i in 0..next { is_explored(section, abilities, leads[i].place, leads) }
+
+    lead = copy leads[next]
+    found = approaches(section, abilities, lead.place)
+    spec known_before = leads
+    for done, move in found {
+      invariant leads.size >= known_before.size
+      invariant every i in 0..known_before.size { leads[i] == known_before[i] }
+      invariant every i in 0..done {
+        any known in leads { known.place == found[i].from }
+      }
+
+      if leads.any(known => known.place == move.from) { continue }
+      moves = [move] + lead.moves
+      if move.from is :ground(_) { return moves }
+      leads.push(Lead { place: move.from, moves })
+    }
+
+    prove is_explored(section, abilities, lead.place, leads)
+    prove every place: Place {
+      if is_covered(section, place, known_before) { is_covered(section, place, leads) }
+    }
+
+    next += 1
+  }
+
+  proof rules_out_routes(section, abilities, way, leads)
+  none
+}
+
+spec fn is_sound(section: Section, abilities: Abilities, lead: Lead, goal: Place) -> Bool {
+  if lead.moves.is_empty() { return lead.place == goal }
+  lead.place is not :ground(_)
+    and lead.moves[0].from == lead.place
+    and leads_to(section, abilities, lead.moves, goal)
+}
+
+spec fn is_covered(section: Section, place: Place, leads: [Lead]) -> Bool {
+  any lead in leads { stands_for(section, lead.place, place) }
+}
+
+// A lead stands for the start of every move that ends at this place.
+spec fn is_explored(section: Section, abilities: Abilities, place: Place, leads: [Lead]) -> Bool {
+  every move: Move {
+    if move.to == place and can_make(section, abilities, move) {
+      is_covered(section, move.from, leads)
+    }
+  }
+}
+
+// Followed backward, a route never leaves the leads. None of them is on the ground, so it can't
+// have begun there.
+proof fn rules_out_routes(section: Section, abilities: Abilities, way: Way, leads: [Lead]) {
+  require is_covered(section, :inside(way), leads)
+  require every lead in leads { is_explored(section, abilities, lead.place, leads) }
+  require every lead in leads { lead.place is not :ground(_) }
+  claim has_no_route(section, abilities, way)
+
+  prove every moves: List<Move> {
+    if leads_to(section, abilities, moves, :inside(way)) { moves[0].from is not :ground(_) }
+  } by {
+    stays_covered(section, abilities, :inside(way), leads, moves, 0)
+  }
+}
+
+proof fn stays_covered(
+  section: Section,
+  abilities: Abilities,
+  goal: Place,
+  leads: [Lead],
+  moves: [Move],
+  at: Size,
+) {
+  require at < moves.size and leads_to(section, abilities, moves, goal)
+  require is_covered(section, goal, leads)
+  require every lead in leads { is_explored(section, abilities, lead.place, leads) }
+  claim is_covered(section, moves[at].from, leads)
+  decreases moves.size - at
+
+  if at + 1 < moves.size {
+    stays_covered(section, abilities, goal, leads, moves, at + 1)
+  }
+
+  prove is_covered(section, moves[at].to, leads)
+  if leads.first_where(lead => stands_for(section, lead.place, moves[at].to)) is some(lead) {
+    is_as_easy(section, abilities, moves[at], lead.place)
+  }
+}

@@ -1,0 +1,68 @@
+import ./fence { Band, Fence, Skirt }
+import ./ground { Ground, Rock }
+import ./moves { Kind }
+import ./samples { bare_fence, helpless, hood, level_ground, skirt }
+
+// The kinds of move in the route that's found, of which there are none if the animal is kept out.
+fn kinds(built: Fence, land: Ground, abilities: Abilities, way: Way) -> List<Kind> {
+  (find_route(Section(built, land), abilities, way) else []).map(move => move.kind)
+}
+
+test "a jump, a climb and a reach add up, to the centimeter" {
+  able = Abilities { ..helpless, jump_up: 100, climb: 80, reach: 20 }
+  expect kinds(bare_fence, level_ground, able, :over) == [:jump, :climb, :reach]
+  expect kinds(Fence { ..bare_fence, height: 201 }, level_ground, able, :over) == []
+}
+
+test "a hood stops a climber that can't reach its lip" {
+  hooded = Fence { ..bare_fence, hood }
+  climber = Abilities { ..helpless, climb: 300, reach: 49 }
+  expect kinds(hooded, level_ground, climber, :over) == []
+  expect kinds(hooded, level_ground, Abilities { ..climber, reach: 50 }, :over) == [:climb, :reach]
+}
+
+test "a low rock is a step to a tall one, which a climber doesn't need" {
+  tall = Rock { distance: 100, width: 50, height: 130 }
+  lone = Ground { ..level_ground, rocks: [tall] }
+  steps = Ground { ..level_ground, rocks: [tall, Rock { distance: 250, width: 50, height: 60 }] }
+  jumper = Abilities { ..helpless, jump_up: 70, jump_across: 100 }
+  expect kinds(bare_fence, steps, jumper, :over) == [:jump, :jump, :jump]
+  expect kinds(bare_fence, lone, jumper, :over) == []
+  expect kinds(bare_fence, lone, Abilities { ..jumper, climb: 130 }, :over) == [:climb, :jump]
+}
+
+test "a jump can begin partway up a slope" {
+  slope = Ground { survey: [0, 100, 200, 200, 200], rocks: [] }
+  jumper = Abilities { ..helpless, jump_up: 163, jump_across: 137 }
+  route = find_route(Section(bare_fence, slope), jumper, :over)
+  expect route == [Move { kind: :jump, from: :ground(137), to: :inside(:over) }]
+  expect kinds(bare_fence, slope, Abilities { ..jumper, jump_across: 136 }, :over) == []
+}
+
+test "coarse mesh high up lets in whatever can get past the sheet below it" {
+  banded = Fence {
+    ..bare_fence,
+    lower_bands: [Band { mesh: :sheet, height: 90 }],
+    top_mesh: :netting,
+  }
+
+  small = Abilities { ..helpless, climb: 300, reach: 89, jump_up: 89, squeeze: 40 }
+  expect kinds(banded, level_ground, small, :through) == []
+  expect kinds(banded, level_ground, Abilities { ..small, jump_up: 90 }, :through)
+    == [:jump, :squeeze]
+  expect kinds(Fence { ..banded, post_side: :outside }, level_ground, small, :through)
+    == [:climb, :squeeze]
+}
+
+test "a skirt has to be tunneled under, or squeezed through" {
+  skirted = Fence { ..bare_fence, skirt }
+  digger = Abilities { ..helpless, dig: 20, tunnel: 50 }
+  expect kinds(skirted, level_ground, digger, :under) == [:dig, :tunnel]
+  expect kinds(skirted, level_ground, Abilities { ..digger, dig: 19 }, :under) == []
+  expect kinds(skirted, level_ground, Abilities { ..digger, tunnel: 49 }, :under) == []
+
+  scraper = Abilities { ..helpless, dig: 1, squeeze: 6 }
+  expect kinds(skirted, level_ground, scraper, :under) == [:dig, :squeeze]
+  expect kinds(bare_fence, level_ground, scraper, :under) == [:dig]
+  expect kinds(bare_fence, level_ground, helpless, :under) == []
+}
