@@ -69,6 +69,10 @@ pub fn Section.has_grip(self, level: Level) -> Bool {
 
 // Where two bands meet, an animal can use the coarser one.
 pub fn Section.opening_at(self, level: Level) -> Int {
+  claim every panel in @panels {
+    if panel.bottom <= level <= panel.top { panel.mesh.opening <= result }
+  }
+
   var widest = 0
   for panel in @panels {
     if panel.bottom <= level <= panel.top { widest = max(widest, panel.mesh.opening) }
