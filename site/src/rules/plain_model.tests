@@ -1,0 +1,146 @@
+// A second opinion that shares nothing with the moves or the search. It floods forward over every
+// centimeter, so it checks how moves are measured, which the proofs take as given.
+import random
+import ./animals { Abilities }
+import ./fence { Band, Fence, Hood, Mesh, Skirt }
+import ./ground { Ground, Rock }
+import ./moves { Way }
+import ./search { find_route }
+import ./section { Section }
+
+// The mesh in the centimeter above a level.
+fn mesh_above(built: Fence, level: Int) -> Mesh {
+  var top = 0
+  for band in built.lower_bands {
+    top += band.height
+    if level < top { return band.mesh }
+  }
+
+  built.top_mesh
+}
+
+// Every point that the animal can stand on, as a distance and a height.
+fn perches(land: Ground, able: Abilities) -> List<(Int, Int)> {
+  var points = List.filled_by(501, x => (Int(x), Int(land.elevation(x))))
+  var left = copy land.rocks
+  while left.find_where(rock => can_mount(land, rock, points, able)) is some(index) {
+    rock = left.remove(index)
+    top = base_of(land, rock) + rock.height
+    for x in rock.distance..=rock.distance + rock.width { points.push((x, top)) }
+  }
+
+  points
+}
+
+fn base_of(land: Ground, rock: Rock) -> Int {
+  List.filled_by(rock.width + 1, x => land.elevation(rock.distance + x)).max() else 0
+}
+
+fn can_mount(land: Ground, rock: Rock, points: [(Int, Int)], able: Abilities) -> Bool {
+  top = base_of(land, rock) + rock.height
+  rock.height <= able.climb
+    or (rock.width + 1).any_below(x => can_jump(points, rock.distance + x, top, able))
+}
+
+fn can_jump(points: [(Int, Int)], x: Int, y: Int, able: Abilities) -> Bool {
+  points.any(point => (point.0 - x).abs() <= able.jump_across and y - point.1 <= able.jump_up)
+}
+
+// Whether the animal gets over, through and under.
+fn plain_answer(built: Fence, land: Ground, able: Abilities) -> List<Bool> {
+  points = perches(land, able)
+  hood = built.hood
+  (out, up) = if hood.is_fitted {
+    (Int(hood.overhang), built.height + hood.rise)
+  } else {
+    (0, Int(built.height))
+  }
+
+  has_posts = built.post_side == :outside
+
+  var over = can_jump(points, out, up, able), through = false
+  var landed = 0, last_hold = 0
+  for level in 0..=built.height {
+    below = mesh_above(built, max(level - 1, 0))
+    opening = max(below.opening, mesh_above(built, min(level, built.height - 1)).opening)
+    if level > 0 and opening == 0 and not has_posts { continue }
+    if can_jump(points, 0, level, able) { landed = level }
+
+    is_too_smooth = below == :sheet and not has_posts and level - last_hold > able.reach
+    if landed < level and (is_too_smooth or level - landed > able.climb) { break }
+    last_hold = level
+    over = over or out.pow(2) + (up - level).pow(2) <= able.reach.pow(2)
+    through = through or opening >= max(able.squeeze, 1)
+  }
+
+  [over, through, digs_in(built.skirt, able)]
+}
+
+fn digs_in(skirt: Skirt, able: Abilities) -> Bool {
+  if able.dig == 0 { return false }
+  if not skirt.is_fitted or skirt.mesh.opening >= max(able.squeeze, 1) { return true }
+  able.dig >= skirt.depth and able.tunnel >= skirt.width
+}
+
+fn random_fence(edit dice: random.Rng) -> Fence {
+  meshes = Mesh.all[..] + [Mesh.sheet, Mesh.sheet]
+  Fence {
+    height: 50 + dice.below(251),
+    lower_bands: List.filled_by(dice.below(4), _ => Band {
+      mesh: meshes[dice.below(8)],
+      height: 10 + dice.below(80),
+    }),
+    top_mesh: meshes[dice.below(8)],
+    hood: Hood {
+      is_fitted: dice.below(2) == 0,
+      overhang: 10 + dice.below(71),
+      rise: 5 + dice.below(36),
+    },
+    skirt: Skirt {
+      is_fitted: dice.below(5) > 0,
+      mesh: meshes[dice.below(8)],
+      depth: 5 + dice.below(76),
+      width: dice.below(16) * 10,
+    },
+    post_side: if dice.below(5) == 0 { :outside } else { :inside },
+    post_spacing: 300,
+  }
+}
+
+fn random_ground(edit dice: random.Rng) -> Ground {
+  Ground {
+    survey: List.filled_by(5, step => dice.below(60 + step * 40) - 40),
+    rocks: List.filled_by(dice.below(5), _ => Rock {
+      distance: 10 + dice.below(300),
+      width: 20 + dice.below(81),
+      height: 10 + dice.below(141),
+    }),
+  }
+}
+
+fn random_abilities(edit dice: random.Rng) -> Abilities {
+  Abilities {
+    jump_up: dice.below(130),
+    jump_across: dice.below(200),
+    climb: dice.below(120),
+    reach: dice.below(70),
+    dig: dice.below(10) * 10,
+    tunnel: dice.below(16) * 10,
+    squeeze: dice.below(70),
+  }
+}
+
+test "the search agrees with a plain flood over every centimeter" {
+  set_time_limit(120s)
+  var dice = random.new(1), breaches = 0
+  for _ in 0..2000 {
+    (built, land, able) =
+      (random_fence(edit dice), random_ground(edit dice), random_abilities(edit dice))
+    found = Way.all.map(way => find_route(Section(built, land), able, way) is not none)
+    expect (built, land, able, found) == (built, land, able, plain_answer(built, land, able))
+    breaches += found.count(is_open => is_open)
+  }
+
+  // The comparison says little unless both answers are common.
+  expect 2000 < breaches < 4000
+}
