@@ -2,6 +2,7 @@
 import ./animals { Abilities }
 import ./fence { Fence, Hood, Skirt }
 import ./ground { Ground }
+import ./perimeter { Corner, Perimeter }
 
 pub const hood = Hood { is_fitted: true, overhang: 40, rise: 30 }
 pub const skirt = Skirt { is_fitted: true, mesh: :fine, depth: 20, width: 50 }
@@ -28,4 +29,8 @@ pub const helpless = Abilities {
   dig: 0,
   tunnel: 0,
   squeeze: 999,
+}
+
+pub fn outline(points: [(Int, Int)]) -> Perimeter {
+  Perimeter { corners: points.map(((east, north)) => Corner { east, north }) }
 }

@@ -1,0 +1,103 @@
+// The fence line as it's seen from above. Corners are in meters, and lengths in centimeters.
+import json { Json }
+import ./fence { Spacing }
+import ./lengths { diagonal }
+
+pub const min_corners = 3
+pub const max_corners = 26  // Each is named by a letter.
+pub const max_coordinate = 9999
+
+pub type Coordinate = Int
+  where -max_coordinate <= it <= max_coordinate, "Enter whole meters, from -9999 to 9999."
+
+pub data Corner is Json { east: Coordinate, north: Coordinate }
+pub type Corners = List<Corner> where min_corners <= it.size <= max_corners
+pub data Perimeter is Json { corners: Corners }
+pub data Side { from: Corner, to: Corner }
+
+pub fn corner_name(index: Int) -> Text { "{Char(u8('A' + index))}" }
+
+pub fn Perimeter.sides(self) -> List<Side> {
+  // The sides go to every corner in turn, and back to the first.
+  claim result.size == @corners.size and result[result.size - 1].to == @corners[0]
+  claim every i in 0..result.size { result[i].from == @corners[i] }
+  claim every i in 1..result.size { result[i - 1].to == @corners[i] }
+
+  last = @corners.size - 1
+  List.filled_by(@corners.size, i => Side {
+    from: @corners[i],
+    to: @corners[if i == last { 0 } else { i + 1 }],
+  })
+}
+
+// It's rounded up, so that nothing is ordered short.
+pub fn Side.length(self) -> Int {
+  spec east = @to.east - @from.east
+  spec north = @to.north - @from.north
+  claim result >= 0 and result * result >= (east * east + north * north) * 100 * 100
+
+  diagonal((@to.east - @from.east) * 100, (@to.north - @from.north) * 100)
+}
+
+pub fn Perimeter.length(self) -> Int { @sides().sum(side => side.length()) }
+
+// A side is split into equal bays, and each begins with a post. The first of those is at the
+// corner.
+pub fn Side.bays(self, spacing: Spacing) -> Int {
+  // No bay is wider than the spacing, and one post fewer wouldn't do.
+  claim result >= 1 and result * spacing >= @length()
+  claim result == 1 or (result - 1) * spacing < @length()
+
+  max(@length().ceil_div(spacing), 1)
+}
+
+pub fn Side.middle(self) -> Corner {
+  Corner { east: (@from.east + @to.east) / 2, north: (@from.north + @to.north) / 2 }
+}
+
+pub fn Perimeter.split_side(edit self, index: Size) {
+  if @corners.size >= max_corners { return }
+  side = @sides().get(index) else return
+  @corners.insert(index + 1, side.middle())
+}
+
+pub fn Perimeter.remove_corner(edit self, index: Size) {
+  if @corners.size > min_corners and index < @corners.size { _ = @corners.remove(index) }
+}
+
+// Returns the square meters inside the fence, or none if it runs into itself.
+pub fn Perimeter.area(self) -> Int? {
+  sides = @sides()
+  for i, side in sides {
+    // Neighbors always meet, and the last side is a neighbor of the first.
+    end = if i == 0 { sides.size - 1 } else { sides.size }
+    for later in i + 2..end {
+      if side.meets(sides[later]) { return none }
+    }
+  }
+
+  doubled = sides.sum(side => side.from.east * side.to.north - side.to.east * side.from.north)
+  if doubled == 0 { none } else { doubled.abs() / 2 }
+}
+
+fn Side.meets(self, other: Side) -> Bool {
+  (@separates(other) and other.separates(self))
+    or @has(other.from)
+    or @has(other.to)
+    or other.has(@from)
+    or other.has(@to)
+}
+
+fn Side.separates(self, other: Side) -> Bool { @turn_to(other.from) * @turn_to(other.to) < 0 }
+
+fn Side.has(self, corner: Corner) -> Bool {
+  @turn_to(corner) == 0
+    and min(@from.east, @to.east) <= corner.east <= max(@from.east, @to.east)
+    and min(@from.north, @to.north) <= corner.north <= max(@from.north, @to.north)
+}
+
+// Returns 1 for a corner that's left of this side's line, -1 for one that's right of it, or 0.
+fn Side.turn_to(self, corner: Corner) -> Int {
+  (east, north) = (@to.east - @from.east, @to.north - @from.north)
+  (east * (corner.north - @from.north) - north * (corner.east - @from.east)).sign()
+}
