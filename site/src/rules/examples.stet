@@ -2,6 +2,8 @@
 import ./animals { Abilities, Animal, Animals }
 import ./fence { Band, Fence, Hood, Skirt }
 import ./ground { Ground, Rock }
+import ./perimeter { Corner, Perimeter }
+import ./supplies { Roll, Supplies }
 
 const rat = Animal {
   adult: Abilities {
@@ -114,4 +116,30 @@ pub fn Preset.fence(self) -> Fence {
     :farm_netting => farm_netting
     :full_exclusion => full_exclusion
   }
+}
+
+pub const headland = Perimeter {
+  corners: [
+    Corner { east: 0, north: 30 },
+    Corner { east: 30, north: 70 },
+    Corner { east: 95, north: 80 },
+    Corner { east: 140, north: 50 },
+    Corner { east: 120, north: 0 },
+    Corner { east: 40, north: 0 },
+  ],
+}
+
+pub const usual_supplies = Supplies {
+  rolls: [
+    Roll { meters: 25, width: 90, price: 420 },
+    Roll { meters: 30, width: 120, price: 540 },
+    Roll { meters: 30, width: 120, price: 260 },
+    Roll { meters: 30, width: 120, price: 190 },
+    Roll { meters: 50, width: 120, price: 150 },
+    Roll { meters: 25, width: 180, price: 130 },
+  ],
+  overlap: 10,
+  corner_post: 85,
+  line_post: 32,
+  bracket: 9.50,
 }
