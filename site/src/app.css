@@ -1,0 +1,3 @@
+.page { max-width: 100rem; margin: auto; padding: 0 1rem 2rem }
+.page > header { display: flex; flex-wrap: wrap; align-items: center; gap: 0.75rem; padding: 0.9rem 0 }
+hgroup { flex: 1 1 15rem }

@@ -1,0 +1,27 @@
+// Everything that the planner has entered. It's what is saved, and what Undo goes back through.
+import json { Json }
+import ./animals { Animals }
+import ./examples { Preset, dune, headland, usual_animals, usual_supplies }
+import ./fence { Fence }
+import ./ground { Ground }
+import ./perimeter { Perimeter }
+import ./section { Section }
+import ./supplies { Supplies }
+
+pub data Design is Json {
+  fence: Fence,
+  ground: Ground,
+  animals: Animals,
+  perimeter: Perimeter,
+  supplies: Supplies,
+}
+
+pub const first_design = Design {
+  fence: Preset.first_draft.fence(),
+  ground: dune,
+  animals: usual_animals,
+  perimeter: headland,
+  supplies: usual_supplies,
+}
+
+pub fn Design.section(self) -> Section { Section(@fence, @ground) }
