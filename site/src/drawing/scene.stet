@@ -10,7 +10,16 @@ pub const scene_height = 525
 pub const scene_right = scene_left + scene_width
 pub const scene_bottom = scene_top + scene_height
 
+// The mesh is given some thickness, so that its weave can be seen.
+pub const mesh_thickness = 12
+
 pub data Point { x: F64, y: F64 }
+
+pub fn Point.distance_to(self, other: Point) -> F64 { (other.x - @x).hypot(other.y - @y) }
+
+pub fn Point.part_way(self, other: Point, share: F64) -> Point {
+  Point { x: @x + (other.x - @x) * share, y: @y + (other.y - @y) * share }
+}
 
 pub fn point(distance: Int, height: Int) -> Point { Point { x: F64(-distance), y: F64(-height) } }
 

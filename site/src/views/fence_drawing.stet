@@ -1,10 +1,9 @@
-// The fence in the cross section. The mesh is given some thickness, so that its weave can be seen.
-import ../drawing/scene { apron, point, point_list }
+// The fence in the cross section.
+import ../drawing/scene { apron, mesh_thickness, point, point_list }
 import ../rules/fence { Fence, Mesh, Panel }
 import ../rules/materials { post_length }
 import ../rules/section { Section }
 
-const mesh_thickness = 12
 const post_thickness = 10
 const label_x = 40
 
