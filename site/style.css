@@ -22,3 +22,8 @@ h3 { font: 600 0.95rem var(--font-sans) }
 }
 
 .padded { padding: 1rem }
+
+/* Each species has one color, wherever it appears. */
+.for-rat { --animal: light-dark(#8a3aa3, #dba0f0) }
+.for-cat { --animal: light-dark(#b8470c, #ffa66b) }
+.for-rabbit { --animal: light-dark(#1763ad, #86c0f7) }

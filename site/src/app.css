@@ -1,3 +1,13 @@
 .page { max-width: 100rem; margin: auto; padding: 0 1rem 2rem }
 .page > header { display: flex; flex-wrap: wrap; align-items: center; gap: 0.75rem; padding: 0.9rem 0 }
 hgroup { flex: 1 1 15rem }
+main { display: grid; gap: 1rem }
+
+.bench {
+  display: grid;
+  grid-template-columns: minmax(0, 1fr) 19rem;
+  align-items: start;
+  gap: 1rem;
+}
+
+.results { display: grid; gap: 1rem }

@@ -1,4 +1,5 @@
 import ./views/cross_section { CrossSection }
+import ./views/verdicts { Verdicts }
 
 view Page() {
   <div class="page">
@@ -10,7 +11,10 @@ view Page() {
       </hgroup>
     </header>
     <main>
-      <section class="sheet-card stage" aria-label="Cross section"><CrossSection/></section>
+      <div class="bench">
+        <section class="sheet-card stage" aria-label="Cross section"><CrossSection/></section>
+        <div class="results"><Verdicts/></div>
+      </div>
     </main>
   </div>
 }

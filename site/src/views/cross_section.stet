@@ -2,6 +2,7 @@ import ../drawing/scene { scene_height, scene_left, scene_top, scene_width }
 import ../workbench
 import ./fence_drawing { FenceDrawing }
 import ./landscape { Landscape }
+import ./trails { Trails }
 
 pub view CrossSection() {
   <svg
@@ -12,5 +13,6 @@ pub view CrossSection() {
   >
     <Landscape section={workbench.section}/>
     <FenceDrawing section={workbench.section}/>
+    <Trails/>
   </svg>
 }
