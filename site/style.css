@@ -8,11 +8,11 @@
   --paper: light-dark(#f4f1e8, #151816);
 }
 
-body { background: var(--paper) }
+html, body { background: var(--paper) }
 
 h1 { font-size: 1.6rem; line-height: 1.1 }
-h2 { font-size: 1.3rem }
-h3 { font: 600 0.95rem var(--font-sans) }
+h2 { margin: 0; font: 700 1.35rem var(--font-heading) }
+h3 { margin: 0; font: 600 0.95rem var(--font-sans) }
 
 .sheet-card {
   min-width: 0;

@@ -1,4 +1,5 @@
 import ./views/cross_section { CrossSection }
+import ./views/story { Story }
 import ./views/verdicts { Verdicts }
 
 view Page() {
@@ -12,7 +13,9 @@ view Page() {
     </header>
     <main>
       <div class="bench">
-        <section class="sheet-card stage" aria-label="Cross section"><CrossSection/></section>
+        <section class="sheet-card stage" aria-label="Cross section">
+          <CrossSection/><Story/>
+        </section>
         <div class="results"><Verdicts/></div>
       </div>
     </main>

@@ -3,7 +3,12 @@ import ./rules/animals { Species }
 import ./rules/verdict { Attempt, Route, Verdict, judge }
 import ./workbench
 
+const run_ms = 4000.0
+
 var chosen: Attempt? = none
+
+// The animal that's running its route, and how far it has got, from 0 to 1.
+var runner: (Attempt, F64)? = none
 
 pub live verdicts = Species.all.map(species => judge(workbench.section, workbench.animals, species))
 
@@ -17,4 +22,24 @@ fn pick(routes: [Route], wanted: Attempt?) -> Route? {
   routes.first_where(route => route.attempt == wanted) else routes.first()
 }
 
-pub fn choose(attempt: Attempt) { @chosen = attempt }
+pub fn choose(attempt: Attempt) {
+  @chosen = attempt
+  if not Window.matches_media("(prefers-reduced-motion: reduce)") { play(attempt) }
+}
+
+pub action play(attempt: Attempt) {
+  restart if running
+
+  started = await Window.next_frame()
+  loop {
+    now = await Window.next_frame()
+    if now - started >= run_ms { break }
+    @runner = (attempt, (now - started) / run_ms)
+  }
+
+  @runner = none
+}
+
+pub fn progress_of(attempt: Attempt) -> F64 {
+  if @runner is some((running, progress)) and running == attempt { progress } else { 0.0 }
+}

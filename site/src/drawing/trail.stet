@@ -1,13 +1,14 @@
 // Turns a route into lines. Each move is drawn between the points that it was measured between.
 import ../rules/animals { Abilities, Species }
 import ../rules/ground { max_distance }
-import ../rules/moves { Move, Place, Way }
+import ../rules/moves { Move, Place }
 import ../rules/section { Section }
 import ../rules/verdict { Route }
 import ./scene { Point, apron, mesh_thickness, point }
 
 const curve_pieces = 16
 const visible_scrape = 12
+const behind_posts = point(-36, 0)
 const nest = point(-100, 0)
 
 // `moves` has a line for each move. `track` joins them up, with the walk before and after.
@@ -16,7 +17,7 @@ pub data Trail { moves: List<List<Point>>, track: List<Point> }
 pub fn Trail.new(section: Section, abilities: Abilities, route: Route) -> Trail {
   lines = route.moves.map(move => line_of(section, abilities, move))
   var track = walk_up(section, route) + lines.flat_map(line => line)
-  track += way_to_nest(track[track.size - 1], route.attempt.way)
+  track += way_to_nest(track[track.size - 1])
   Trail { moves: lines, track }
 }
 
@@ -82,8 +83,8 @@ fn walk_up(section: Section, route: Route) -> List<Point> {
   })
 }
 
-fn way_to_nest(from: Point, way: Way) -> List<Point> {
-  curve(from, Point { x: 60.0, y: if way == :over { from.y - 20.0 } else { from.y } }, nest)
+fn way_to_nest(from: Point) -> List<Point> {
+  curve(from, Point { ..behind_posts, y: from.y }, behind_posts) + [nest]
 }
 
 // Returns the point that's a share of the way along a line, by its length.

@@ -1,5 +1,5 @@
 import random
-import ../rules/moves { Kind }
+import ../rules/moves { Kind, Way }
 import ../rules/random_designs { random_abilities, random_fence, random_ground }
 import ../rules/search { find_route }
 import ../rules/verdict { Attempt }

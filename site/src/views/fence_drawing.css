@@ -8,5 +8,6 @@
 .hood, .rolled-lip, .skirt { fill: none; stroke: var(--steel); stroke-linejoin: round }
 .hood { stroke-width: 4.5; stroke-linecap: round }
 .rolled-lip { stroke-width: 3; stroke-linecap: round }
-.skirt { stroke-width: 6 }
+/* Its thickness goes above and inside its line, so that a route along it doesn't hide it. */
+.skirt { stroke-width: 6; translate: 4px -4px }
 .skirt.woven { stroke-dasharray: 2.5 1.2 }

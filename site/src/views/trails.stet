@@ -2,9 +2,9 @@
 import ../drawing/scene { Point, point_list }
 import ../drawing/trail { Trail, along }
 import ../findings
-import ../rules/verdict { Attempt, Route }
+import ../rules/verdict { Route }
 import ../workbench
-import ./silhouettes { Silhouette }
+import ./runner { Runner }
 
 pub view Trails() {
   for route in findings.drawn {
@@ -19,13 +19,16 @@ view RouteDrawing(route: Route, is_featured: Bool) {
   <g class="route for-{route.attempt.species.name}" class.featured={is_featured}>
     <polyline class="track" points={point_list(@trail.track)}/>
     for i, line in @trail.moves key i {
-      <polyline class="halo" points={point_list(line)}/>
       <polyline class="move" points={point_list(line)}/>
     }
     if is_featured {
       for i, line in @trail.moves key i { <StepNumber number={i + 1} line={line}/> }
     }
-    <Figure attempt={route.attempt} at={@trail.track[0]} toward={@trail.track[1]}/>
+    <Runner
+      attempt={route.attempt}
+      track={@trail.track}
+      progress={findings.progress_of(route.attempt)}
+    />
   </g>
 }
 
@@ -43,15 +46,5 @@ view StepNumber(number: Int, line: [Point]) {
   <g class="step" transform="translate({middle.x + dx} {middle.y + dy})">
     <circle r="9"/>
     <text y="4">"{number}"</text>
-  </g>
-}
-
-view Figure(attempt: Attempt, at: Point, toward: Point) {
-  size = if attempt.age == :young { 0.8 } else { 1.1 }
-  facing = if toward.x < at.x { -size } else { size }
-  tilt = (toward.y - at.y).atan2((toward.x - at.x).abs()).to_degrees()
-
-  <g class="figure" transform="translate({at.x} {at.y}) scale({facing} {size}) rotate({tilt})">
-    <Silhouette species={attempt.species}/>
   </g>
 }

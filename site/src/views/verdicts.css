@@ -10,6 +10,7 @@
   padding: 0 0.6rem;
   border: 1px solid var(--animal);
   border-radius: 1rem;
+  background: none;
   color: var(--animal);
 }
 

@@ -1,0 +1,49 @@
+// The featured route, one move at a time.
+import icons { Icon }
+import ../findings
+import ../rules/verdict { Route }
+import ../wording/steps { Step, describe }
+import ../workbench
+
+pub view Story() {
+  <div class="story padded">
+    if findings.featured is some(route) { <RouteStory route={route}/> } else { <AllClear/> }
+  </div>
+}
+
+view RouteStory(route: Route) {
+  attempt = route.attempt
+
+  <div class="row">
+    <h2>"{attempt.age.label} {attempt.species.name} gets {attempt.way.name}"</h2>
+    <button class="ghost small end" on.click={findings.play(attempt)}>
+      <Icon name={icons.play}/>"Watch it"
+    </button>
+  </div>
+  <ol class="for-{attempt.species.name}">
+    for i, move in route.moves key i {
+      <StepLine step={describe(workbench.section, attempt.abilities(workbench.animals), move)}/>
+    }
+  </ol>
+}
+
+view StepLine(step: Step) {
+  <li>
+    <span class="sentence">{step.sentence}</span>
+    <span class="gauges">
+      for i, gauge in step.gauges key i {
+        <span class="gauge">
+          {gauge.label}<span class="bar"><span style.width="{gauge.percent}%"></span></span>
+        </span>
+      }
+    </span>
+  </li>
+}
+
+view AllClear() {
+  <h2>"Nothing gets in"</h2>
+  <p class="muted">
+    "No adult or young has a route over, through or under this section, with the abilities entered. "
+    "Try the worst rock and the steepest bank on your fence line too."
+  </p>
+}
