@@ -27,3 +27,20 @@ h3 { margin: 0; font: 600 0.95rem var(--font-sans) }
 .for-rat { --animal: light-dark(#8a3aa3, #dba0f0) }
 .for-cat { --animal: light-dark(#b8470c, #ffa66b) }
 .for-rabbit { --animal: light-dark(#1763ad, #86c0f7) }
+
+/* A group of controls under a heading, in any of the side panels. */
+.controls { display: grid; gap: 0.35rem; padding: 0.7rem 1rem; outline: none }
+.controls + .controls { border-top: 1px solid var(--border) }
+.controls > header { display: flex; align-items: center; justify-content: space-between; min-height: 1.8rem }
+.choice { display: flex; align-items: center; gap: 0.45rem }
+.choice > span { flex: 0 0 4.4rem }
+.choice select { flex: 1; width: 0; min-height: 1.9rem; padding-block: 0 }
+
+input.figure {
+  min-height: 1.9rem;
+  padding: 0 0.45rem;
+  font-variant-numeric: tabular-nums;
+  text-align: right;
+}
+
+input.figure:invalid { border-color: var(--destructive); outline-color: var(--destructive) }

@@ -5,7 +5,7 @@ main { display: grid; gap: 1rem }
 
 .bench {
   display: grid;
-  grid-template-columns: minmax(0, 1fr) 19rem;
+  grid-template-columns: 21rem minmax(0, 1fr) 19rem;
   align-items: start;
   gap: 1rem;
 }

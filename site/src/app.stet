@@ -1,4 +1,6 @@
+import widgets/toasts
 import ./views/cross_section { CrossSection }
+import ./views/fence_panel { FencePanel }
 import ./views/story { Story }
 import ./views/verdicts { Verdicts }
 
@@ -13,11 +15,13 @@ view Page() {
     </header>
     <main>
       <div class="bench">
+        <section class="sheet-card editor" aria-label="Design"><FencePanel/></section>
         <section class="sheet-card stage" aria-label="Cross section">
           <CrossSection/><Story/>
         </section>
         <div class="results"><Verdicts/></div>
       </div>
     </main>
+    <toasts.ToastList/>
   </div>
 }

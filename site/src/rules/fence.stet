@@ -100,3 +100,12 @@ pub fn Fence.add_band(edit self) {
   if not @can_add_band() { return }
   @lower_bands.push(Band { mesh: @top_mesh, height: (@top_band_height() / 2).round_down(5) })
 }
+
+// If it's the top band that goes, the one below takes its place.
+pub fn Fence.remove_band(edit self, band: Size) {
+  if band < @lower_bands.size {
+    _ = @lower_bands.remove(band)
+  } else if @lower_bands.pop() is some(below) {
+    @top_mesh = below.mesh
+  }
+}

@@ -1,0 +1,17 @@
+import ./design { first_design }
+
+const all: List<Dimension> = [
+  :height, :band(0), :overhang, :hood_rise, :skirt_depth, :skirt_width, :post_spacing,
+]
+
+test "each dimension goes to both ends of its range, and moves no other" {
+  for dimension in all {
+    var changed = copy first_design
+    dimension.set(edit changed, -9999)
+    expect dimension.read_from(changed) == range_of(dimension).0
+    dimension.set(edit changed, 9999)
+    expect dimension.read_from(changed) == range_of(dimension).1
+    expect all.filter(other => other.read_from(changed) != other.read_from(first_design))
+      == [dimension]
+  }
+}
