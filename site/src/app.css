@@ -11,3 +11,5 @@ main { display: grid; gap: 1rem }
 }
 
 .results { display: grid; gap: 1rem }
+.editor :global([role="tablist"]) { padding-inline: 1rem }
+.editor :global([role="tabpanel"]) { margin: 0; padding: 0 }

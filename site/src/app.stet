@@ -1,6 +1,6 @@
 import widgets/toasts
 import ./views/cross_section { CrossSection }
-import ./views/fence_panel { FencePanel }
+import ./views/editor { Editor }
 import ./views/story { Story }
 import ./views/verdicts { Verdicts }
 
@@ -15,7 +15,7 @@ view Page() {
     </header>
     <main>
       <div class="bench">
-        <section class="sheet-card editor" aria-label="Design"><FencePanel/></section>
+        <section class="sheet-card editor" aria-label="Design"><Editor/></section>
         <section class="sheet-card stage" aria-label="Cross section">
           <CrossSection/><Story/>
         </section>

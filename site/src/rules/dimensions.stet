@@ -9,16 +9,24 @@ pub type Dimension =
   | skirt_depth
   | skirt_width
   | post_spacing
+  | elevation(Size)
+  | rock_distance(Size)
+  | rock_height(Size)
+  | rock_width(Size)
 
 // The least and the most that each may be.
 pub table range_of(dimension: Dimension) -> (Int, Int) {
-  :height       => (50, 300)
-  :band(_)      => (10, 300)
-  :overhang     => (10, 80)
-  :hood_rise    => (5, 40)
-  :skirt_depth  => (5, 80)
-  :skirt_width  => (0, 150)
-  :post_spacing => (100, 500)
+  :height           => (50, 300)
+  :band(_)          => (10, 300)
+  :overhang         => (10, 80)
+  :hood_rise        => (5, 40)
+  :skirt_depth      => (5, 80)
+  :skirt_width      => (0, 150)
+  :post_spacing     => (100, 500)
+  :elevation(_)     => (-60, 200)
+  :rock_distance(_) => (10, 400)
+  :rock_height(_)   => (10, 150)
+  :rock_width(_)    => (20, 100)
 }
 
 pub fn Dimension.read_from(self, design: Design) -> Int {
@@ -30,6 +38,10 @@ pub fn Dimension.read_from(self, design: Design) -> Int {
     :skirt_depth => design.fence.skirt.depth
     :skirt_width => design.fence.skirt.width
     :post_spacing => design.fence.post_spacing
+    :elevation(index) => design.ground.survey[index]
+    :rock_distance(index) => design.ground.rocks[index].distance
+    :rock_height(index) => design.ground.rocks[index].height
+    :rock_width(index) => design.ground.rocks[index].width
   }
 }
 
@@ -45,5 +57,9 @@ pub fn Dimension.set(self, edit design: Design, wanted: Int) {
     :skirt_depth => design.fence.skirt.depth = length
     :skirt_width => design.fence.skirt.width = length
     :post_spacing => design.fence.post_spacing = length
+    :elevation(index) => design.ground.survey[index] = length
+    :rock_distance(index) => design.ground.rocks[index].distance = length
+    :rock_height(index) => design.ground.rocks[index].height = length
+    :rock_width(index) => design.ground.rocks[index].width = length
   }
 }

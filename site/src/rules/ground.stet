@@ -60,3 +60,7 @@ pub fn Ground.add_rock(edit self) {
   room = choices.max_by(at => @rocks.map(rock => (rock.distance - at).abs()).min() else 0)
   if room is some(distance) { @rocks.push(Rock { distance, width: 50, height: 50 }) }
 }
+
+pub fn Ground.remove_rock(edit self, index: Size) {
+  if index < @rocks.size { _ = @rocks.remove(index) }
+}

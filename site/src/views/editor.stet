@@ -1,0 +1,28 @@
+import widgets/tabs
+import ./fence_panel { FencePanel }
+import ./ground_panel { GroundPanel }
+
+table Topic | label: Str {
+  fence     | "Fence"
+  ground    | "Ground"
+}
+
+pub view Editor() {
+  var topic = Topic.fence
+
+  <tabs.Tabs
+    id="topics"
+    aria-label="What to change"
+    items={Topic.all}
+    selected={@topic}
+    on.select={@topic = value}
+  >
+    view label(choice) { {choice.label} }
+  </tabs.Tabs>
+  <tabs.Panel id="topics">
+    match @topic {
+      :fence => <FencePanel/>
+      :ground => <GroundPanel/>
+    }
+  </tabs.Panel>
+}

@@ -1,0 +1,58 @@
+// The controls for the slope and the rocks outside the fence.
+import icons { Icon }
+import ../rules/ground { max_rocks, survey_count }
+import ../workbench
+import ./measure { Measure }
+
+pub view GroundPanel() {
+  live rock_count = workbench.design.ground.rocks.size
+
+  <section class="controls">
+    <header>
+      <h3>"Slope"</h3>
+      <button class="ghost small" on.click={workbench.change(it => it.ground.survey.fill(0))}>
+        "Make it level"
+      </button>
+    </header>
+    <small class="muted">"How far the ground is above the foot of the fence."</small>
+    for index in 0..survey_count {
+      <Measure
+        dimension={:elevation(index)}
+        label="{index + 1} m out"
+        name="Ground at {index + 1} m"
+      />
+    }
+  </section>
+  for index in 0..@rock_count { <RockControls index={index}/> }
+  <section class="controls">
+    if @rock_count == 0 {
+      <p class="muted">"There are no rocks within 5 m of the fence."</p>
+    }
+    <button
+      disabled={@rock_count == max_rocks}
+      on.click={workbench.change(it => it.ground.add_rock())}
+    >
+      <Icon name={icons.plus}/>"Add a rock"
+    </button>
+  </section>
+}
+
+view RockControls(index: Size) {
+  name = "Rock {index + 1}"
+
+  <section class="controls">
+    <header>
+      <h3>{name}</h3>
+      <button
+        class="ghost small icon"
+        aria-label="Remove rock {index + 1}"
+        on.click={workbench.change(it => it.ground.remove_rock(index))}
+      >
+        <Icon name={icons.x}/>
+      </button>
+    </header>
+    <Measure dimension={:rock_distance(index)} label="Distance" name="{name} distance"/>
+    <Measure dimension={:rock_height(index)} label="Height" name="{name} height"/>
+    <Measure dimension={:rock_width(index)} label="Width" name="{name} width"/>
+  </section>
+}

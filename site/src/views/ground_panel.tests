@@ -1,0 +1,32 @@
+import test_tabs { css, open_tab }
+import ../page_steps { enter, ways_in }
+
+with test_tabs
+
+test "clearing the rock stops the cat, until a bank takes its place" {
+  tab = open_tab("/")
+  tab.click("Ground")
+  tab.click("Remove rock 1")
+  expect ways_in(tab) == "- Through - - Under -" and tab.count(css(".rock")) == 0
+  expect tab.is_visible("There are no rocks within 5 m of the fence.")
+
+  enter(tab, "Ground at 2 m", "30")
+  tab.click("Over: adult cat")
+  expect tab.texts(css(".sentence")) == ["Jumps from the ground 200 cm out to the hood's lip"]
+  expect tab.texts(css(".gauge")) == ["180 of 180 cm up", "155 of 220 cm across"]
+
+  tab.click("Make it level")
+  expect ways_in(tab) == "- Through - - Under -"
+}
+
+test "there can be four rocks, and removing one leaves the others as they were" {
+  tab = open_tab("/")
+  tab.click("Ground")
+  for _ in 0..3 { tab.click("Add a rock") }
+  expect tab.is_disabled("Add a rock") and tab.count(css(".rock")) == 4
+  enter(tab, "Rock 3 height", "123")
+  tab.click("Remove rock 2")
+  expect tab.value("Rock 2 height") == "123" and tab.value("Rock 1 height") == "55"
+  tab.click("Remove rock 3")
+  expect tab.count(css(".rock")) == 2
+}
