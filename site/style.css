@@ -44,3 +44,10 @@ input.figure {
 }
 
 input.figure:invalid { border-color: var(--destructive); outline-color: var(--destructive) }
+
+/* A handle to drag, in either drawing. */
+.grip { cursor: move }
+.grip.upright { cursor: ns-resize }
+.grip .target { fill: var(--primary); opacity: 0 }
+.grip:hover .target { opacity: 0.2 }
+.grip .knob { fill: #fff; stroke: #27604a; stroke-width: 2 }

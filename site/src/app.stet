@@ -1,11 +1,13 @@
 import widgets/toasts
+import widgets/tooltips
+import ./workbench
 import ./views/cross_section { CrossSection }
 import ./views/editor { Editor }
 import ./views/story { Story }
 import ./views/verdicts { Verdicts }
 
 view Page() {
-  <div class="page">
+  <div class="page" on.keydown.escape={workbench.cancel_preview()}>
     <header>
       <img src="/icon.svg" alt="" width="42" height="42"/>
       <hgroup>
@@ -23,5 +25,6 @@ view Page() {
       </div>
     </main>
     <toasts.ToastList/>
+    <tooltips.Tooltips/>
   </div>
 }

@@ -10,3 +10,10 @@ pub fn enter(tab: BrowserTab, field: Str, text: Str) {
 pub fn ways_in(tab: BrowserTab) -> Text {
   tab.texts(css(".ways > :not(.age)")).join(" ").replace("No route", "-")
 }
+
+// Presses a point of a drawing and moves to another, in its own units, without letting go.
+pub fn pull(tab: BrowserTab, drawing: Str, from: (F64, F64), to: (F64, F64)) {
+  tab.point_at(css(drawing), from.0, from.1)
+  tab.pointer_down()
+  tab.point_at(css(drawing), to.0, to.1)
+}

@@ -7,6 +7,7 @@ var kept = first_design
 var draft: Design? = none
 
 pub live design = @draft else @kept
+pub live is_previewing = @draft is not none
 pub live fence = @design.fence
 pub live animals = @design.animals
 pub live section = @design.section()
@@ -22,6 +23,8 @@ pub fn keep_preview() {
   @kept = @draft else return
   @draft = none
 }
+
+pub fn cancel_preview() { @draft = none }
 
 pub fn change(make_change: fn(edit Design)) {
   preview(make_change)

@@ -1,18 +1,46 @@
+// The cross section, with grips that reshape it.
+import markup
+import ../drawing/grips { Grip, grips }
 import ../drawing/scene { scene_height, scene_left, scene_top, scene_width }
 import ../workbench
+import ./dragging { drag }
 import ./fence_drawing { FenceDrawing }
 import ./landscape { Landscape }
 import ./trails { Trails }
 
 pub view CrossSection() {
+  live hand = drag<Grip>()
+
+  fn follow(pointer: PointerEvent) {
+    (grip, right, down) = @hand.travel(pointer, F64(scene_width)) else return
+    workbench.preview(it => grip.drag(edit it, left: -right, up: -down))
+  }
+
   <svg
     id="section"
     viewBox="{scene_left} {scene_top} {scene_width} {scene_height}"
     role="img"
     aria-label="Cross section of the fence and the ground outside it"
+    on.pointermove={follow(event)}
+    on.pointerup={@hand.drop(event)}
+    on.pointercancel={@hand.cancel(event)}
+    on.touchmove={if @hand.is_holding { event.prevent_default() }}
   >
     <Landscape section={workbench.section}/>
     <FenceDrawing section={workbench.section}/>
     <Trails/>
+    for grip in grips(workbench.section) {
+      <g
+        class="grip"
+        class.upright={grip.outward is none}
+        transform="translate({grip.at.x} {grip.at.y})"
+        data-tip={markup.attribute_text("Drag {grip.name}")}
+        on.pointerdown={@hand.lift(grip, event)}
+        on.pointermove={}
+      >
+        <circle class="target" r="17"/>
+        <circle class="knob" r="5"/>
+      </g>
+    }
   </svg>
 }

@@ -26,6 +26,11 @@ pub view Landscape(section: Section) {
     <polygon class="rock" points={point_list(rock_outline(top))}/>
   }
   <Soil ground={section.ground}/>
+  for index, top in section.rock_tops key index {
+    <text class="scale" x={-(top.near + top.far) / 2} y={-12 - top.height} text-anchor="middle">
+      "Rock {index + 1}"
+    </text>
+  }
   <Nest/>
   <text class="side" x={scene_left + 14} y={scene_top + 26}>"Outside"</text>
   <text class="side" x={scene_right - 14} y={scene_top + 26} text-anchor="end">"Nesting area"</text>

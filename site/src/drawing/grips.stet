@@ -1,0 +1,65 @@
+// The handles in the cross section, and what dragging each of them does.
+import ../rules/design { Design }
+import ../rules/dimensions { Dimension }
+import ../rules/ground { survey_step }
+import ../rules/section { Section }
+import ./scene { Point, apron, mesh_thickness, point }
+
+// Dragging it up adds to `upward`, and dragging it away from the fence adds to `outward`.
+pub data Grip { key name: Text, at: Point, upward: Dimension, outward: Dimension? = none }
+
+pub fn grips(section: Section) -> List<Grip> { ground_grips(section) + fence_grips(section) }
+
+fn ground_grips(section: Section) -> List<Grip> {
+  var found = List<Grip>()
+  for index, elevation in section.ground.survey {
+    at = point((index + 1) * survey_step, elevation)
+    found.push(Grip { name: "the ground at {index + 1} m", at, upward: :elevation(index) })
+  }
+
+  for index, top in section.rock_tops {
+    at = point((top.near + top.far) / 2, top.height)
+    found.push(Grip {
+      name: "rock {index + 1}",
+      at,
+      upward: :rock_height(index),
+      outward: :rock_distance(index),
+    })
+  }
+
+  found
+}
+
+fn fence_grips(section: Section) -> List<Grip> {
+  fence = section.fence
+  var found = List<Grip>()
+  for index, panel in section.panels {
+    at = point(-mesh_thickness - 5, panel.top)
+    found.push(
+      if panel.top == fence.height {
+        Grip { name: "the top of the fence", at, upward: :height }
+      } else {
+        Grip { name: "the top of band {index + 1}", at, upward: :band(index) }
+      }
+    )
+  }
+
+  if fence.hood.is_fitted {
+    at = point(fence.lip_distance(), fence.lip_height())
+    found.push(Grip { name: "the hood", at, upward: :hood_rise, outward: :overhang })
+  }
+
+  if fence.skirt.is_fitted {
+    at = apron(section)[0]
+    found.push(Grip { name: "the skirt", at, upward: :skirt_depth, outward: :skirt_width })
+  }
+
+  found
+}
+
+// `left` and `up` are how far the grip has come since the drag began, in centimeters.
+pub fn Grip.drag(self, edit design: Design, left: Int, up: Int) {
+  growth = if @upward == :skirt_depth { -up } else { up }
+  @upward.set(edit design, @upward.read_from(design) + growth)
+  if @outward is some(outward) { outward.set(edit design, outward.read_from(design) + left) }
+}
