@@ -51,3 +51,7 @@ input.figure:invalid { border-color: var(--destructive); outline-color: var(--de
 .grip .target { fill: var(--primary); opacity: 0 }
 .grip:hover .target { opacity: 0.2 }
 .grip .knob { fill: #fff; stroke: #27604a; stroke-width: 2 }
+
+.detail { display: block; color: var(--muted-foreground); font-size: 0.8rem; line-height: 1.25 }
+.compact table :is(th, td) { height: auto; padding: 0.35rem 0.3rem }
+.compact table td.wrap { min-width: 0 }

@@ -26,6 +26,28 @@ pub data Abilities is Json {
   squeeze: Limit,
 }
 
+pub table Ability | label: Str    | unit: Str | meaning: Str {
+  jump_up         | "Jump up"     | "cm"      | "Above where it takes off"
+  jump_across     | "Jump across" | "cm"      | "Even at its full height"
+  climb           | "Climb"       | "cm"      | "Up mesh, a post or a rock"
+  reach           | "Reach"       | "cm"      | "Past sheet, or to the lip"
+  dig             | "Dig"         | "cm"      | "Below the surface"
+  tunnel          | "Tunnel"      | "cm"      | "Along under a skirt"
+  squeeze         | "Squeeze"     | "mm"      | "The smallest gap it fits"
+}
+
+pub fn Abilities.limit(self, ability: Ability) -> edit Limit {
+  match ability {
+    :jump_up => @jump_up
+    :jump_across => @jump_across
+    :climb => @climb
+    :reach => @reach
+    :dig => @dig
+    :tunnel => @tunnel
+    :squeeze => @squeeze
+  }
+}
+
 pub data Animal is Json { adult: Abilities, young: Abilities }
 pub data Animals is Json { rat: Animal, cat: Animal, rabbit: Animal }
 

@@ -1,10 +1,12 @@
 import widgets/tabs
+import ./animals_panel { AnimalsPanel }
 import ./fence_panel { FencePanel }
 import ./ground_panel { GroundPanel }
 
 table Topic | label: Str {
   fence     | "Fence"
   ground    | "Ground"
+  animals   | "Animals"
 }
 
 pub view Editor() {
@@ -23,6 +25,7 @@ pub view Editor() {
     match @topic {
       :fence => <FencePanel/>
       :ground => <GroundPanel/>
+      :animals => <AnimalsPanel/>
     }
   </tabs.Panel>
 }
