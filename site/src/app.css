@@ -13,3 +13,10 @@ main { display: grid; gap: 1rem }
 .results { display: grid; gap: 1rem }
 .editor :global([role="tablist"]) { padding-inline: 1rem }
 .editor :global([role="tabpanel"]) { margin: 0; padding: 0 }
+
+.site {
+  display: grid;
+  grid-template-columns: repeat(auto-fit, minmax(min(32rem, 100%), 1fr));
+  align-items: start;
+  gap: 1rem;
+}

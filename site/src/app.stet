@@ -3,6 +3,7 @@ import widgets/tooltips
 import ./workbench
 import ./views/cross_section { CrossSection }
 import ./views/editor { Editor }
+import ./views/materials_list { MaterialsList }
 import ./views/story { Story }
 import ./views/verdicts { Verdicts }
 
@@ -23,6 +24,7 @@ view Page() {
         </section>
         <div class="results"><Verdicts/></div>
       </div>
+      <div class="site"><MaterialsList/></div>
     </main>
     <toasts.ToastList/>
     <tooltips.Tooltips/>

@@ -4,9 +4,10 @@ import ./animals { Animals }
 import ./examples { Preset, dune, headland, usual_animals, usual_supplies }
 import ./fence { Fence }
 import ./ground { Ground }
+import ./materials { Line, materials }
 import ./perimeter { Perimeter }
 import ./section { Section }
-import ./supplies { Supplies }
+import ./supplies { Money, Supplies }
 
 pub data Design is Json {
   fence: Fence,
@@ -25,3 +26,5 @@ pub const first_design = Design {
 }
 
 pub fn Design.section(self) -> Section { Section(@fence, @ground) }
+pub fn Design.materials(self) -> List<Line> { materials(@fence, @perimeter, @supplies) }
+pub fn Design.cost(self) -> Money { @materials().sum(line => line.cost(@supplies)) }

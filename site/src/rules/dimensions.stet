@@ -9,6 +9,7 @@ pub type Dimension =
   | skirt_depth
   | skirt_width
   | post_spacing
+  | overlap
   | elevation(Size)
   | rock_distance(Size)
   | rock_height(Size)
@@ -23,6 +24,7 @@ pub table range_of(dimension: Dimension) -> (Int, Int) {
   :skirt_depth      => (5, 80)
   :skirt_width      => (0, 150)
   :post_spacing     => (100, 500)
+  :overlap          => (0, 25)
   :elevation(_)     => (-60, 200)
   :rock_distance(_) => (10, 400)
   :rock_height(_)   => (10, 150)
@@ -38,6 +40,7 @@ pub fn Dimension.read_from(self, design: Design) -> Int {
     :skirt_depth => design.fence.skirt.depth
     :skirt_width => design.fence.skirt.width
     :post_spacing => design.fence.post_spacing
+    :overlap => design.supplies.overlap
     :elevation(index) => design.ground.survey[index]
     :rock_distance(index) => design.ground.rocks[index].distance
     :rock_height(index) => design.ground.rocks[index].height
@@ -57,6 +60,7 @@ pub fn Dimension.set(self, edit design: Design, wanted: Int) {
     :skirt_depth => design.fence.skirt.depth = length
     :skirt_width => design.fence.skirt.width = length
     :post_spacing => design.fence.post_spacing = length
+    :overlap => design.supplies.overlap = length
     :elevation(index) => design.ground.survey[index] = length
     :rock_distance(index) => design.ground.rocks[index].distance = length
     :rock_height(index) => design.ground.rocks[index].height = length

@@ -1,7 +1,7 @@
 import ./design { first_design }
 
 const all: List<Dimension> = [
-  :height, :band(0), :overhang, :hood_rise, :skirt_depth, :skirt_width, :post_spacing,
+  :height, :band(0), :overhang, :hood_rise, :skirt_depth, :skirt_width, :post_spacing, :overlap,
   :elevation(0), :elevation(4), :rock_distance(0), :rock_height(0), :rock_width(0),
 ]
 

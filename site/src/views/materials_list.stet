@@ -1,0 +1,47 @@
+import browser
+import icons { Icon }
+import extra/data_table { column }
+import ../wording/order { dollars, order_csv, order_rows }
+import ../workbench
+import ./measure { Measure }
+
+pub view MaterialsList() {
+  live rows = order_rows(workbench.design)
+  live columns = [
+    column("item", "Item", cell_class: "wrap"),
+    column("quantity", "Quantity"),
+    column("cost", "Cost"),
+  ]
+  live table = data_table.table(@rows, row => row.item, @columns)
+
+  <section id="materials" class="sheet-card padded stack">
+    <div class="row">
+      <h2>"Materials"</h2>
+      <div class="row end screen-only">
+        <button
+          class="small"
+          on.click={Files.download(File([order_csv(@rows)], "fence-materials.csv"))}
+        >
+          <Icon name={icons.download}/>"Download CSV"
+        </button>
+      </div>
+    </div>
+    <data_table.Table table={@table} label="Materials" cards={false} class="compact">
+      view cell(row, field) {
+        match field {
+          "item" => <span>
+            <span class="item">{row.item}</span><small class="detail">{row.detail}</small>
+          </span>
+          "quantity" => <span class="quantity">{row.quantity.with_noun(row.unit)}</span>
+          else => <span class="cost">{dollars(row.cost)}</span>
+        }
+      }
+    </data_table.Table>
+    <p class="total">"Total " <strong id="total">{dollars(workbench.design.cost())}</strong></p>
+    <Measure dimension={:overlap} label="Overlap" name="Overlap"/>
+    <small class="muted">
+      "Every join overlaps, at the ends of rolls and along their edges. The hood and the skirt have "
+      "extra to wrap each corner. Gates, fixings and labor aren't counted."
+    </small>
+  </section>
+}

@@ -1,0 +1,62 @@
+// The materials list in words, for the page and for a spreadsheet.
+import csv
+import fields
+import ../rules/design { Design }
+import ../rules/materials { Item, Line, Part, post_length }
+import ../rules/supplies { Layout, Money }
+
+pub data OrderRow { item: Text, detail: Text, quantity: Int, unit: Text, cost: Money }
+pub OrderRow is fields.Fields
+
+pub fn order_rows(plan: Design) -> List<OrderRow> {
+  plan.materials().map(line => order_row(plan, line))
+}
+
+fn order_row(plan: Design, line: Line) -> OrderRow {
+  post = "{meters(post_length(plan.fence))} long"
+  (item, detail, unit) = match line.item {
+    :rolls(part, layout) => (
+      "{part_name(part)}: {layout.strip.mesh.label.lower_ascii()}",
+      layout_detail(plan, layout),
+      "roll",
+    )
+    :corner_post => ("Corner posts", post, "post")
+    :line_post => ("Line posts", "{post}, at most {meters(plan.fence.post_spacing)} apart", "post")
+    :bracket => ("Hood brackets", "One on every post", "bracket")
+  }
+
+  OrderRow { item, detail, quantity: line.quantity, unit, cost: line.cost(plan.supplies) }
+}
+
+fn part_name(part: Part) -> Text {
+  match part {
+    :band(index) => "Band {index + 1}"
+    :hood => "Hood"
+    :skirt => "Skirt"
+  }
+}
+
+fn layout_detail(plan: Design, layout: Layout) -> Text {
+  roll = plan.supplies.roll(layout.strip.mesh)
+  needed = "{meters(layout.strip.length)} × {layout.strip.width} cm"
+  bought = "{layout.rows.with_noun("row")} of {layout.rolls_per_row}"
+  "Covers {needed} with {bought}, each {roll.meters} m × {roll.width} cm"
+}
+
+pub fn meters(centimeters: Int) -> Text { "{F64(centimeters) / 100.0} m" }
+
+pub fn dollars(amount: Money) -> Text {
+  require amount >= 0
+
+  "${(amount.units / 100).with_commas()}.{(amount.units % 100).zero_pad(2)}"
+}
+
+pub fn order_csv(rows: [OrderRow]) -> Text {
+  var sheet = csv.Writer.for_people(',')
+  sheet.write_row(["Item", "Detail", "Quantity", "Unit", "Cost"])
+  for row in rows {
+    sheet.write_row([row.item, row.detail, "{row.quantity}", row.unit, "{row.cost}"])
+  }
+
+  sheet.take_text()
+}
