@@ -4,8 +4,10 @@ import extra/data_table { column }
 import ../wording/order { dollars, order_csv, order_rows }
 import ../workbench
 import ./measure { Measure }
+import ./supplier { SupplierDialog }
 
 pub view MaterialsList() {
+  var is_pricing = false
   live rows = order_rows(workbench.design)
   live columns = [
     column("item", "Item", cell_class: "wrap"),
@@ -18,6 +20,7 @@ pub view MaterialsList() {
     <div class="row">
       <h2>"Materials"</h2>
       <div class="row end screen-only">
+        <button class="small" on.click={@is_pricing = true}>"Rolls and prices"</button>
         <button
           class="small"
           on.click={Files.download(File([order_csv(@rows)], "fence-materials.csv"))}
@@ -44,4 +47,5 @@ pub view MaterialsList() {
       "extra to wrap each corner. Gates, fixings and labor aren't counted."
     </small>
   </section>
+  if @is_pricing { <SupplierDialog on.close={@is_pricing = false}/> }
 }

@@ -1,0 +1,90 @@
+// A dialog for the supplier's roll sizes and prices.
+import fields
+import extra/data_table { column }
+import widgets/dialog
+import ../rules/fence { Mesh }
+import ../rules/supplies { Price }
+import ../workbench
+
+data MeshRow { mesh: Mesh }
+MeshRow is fields.Fields
+
+pub view SupplierDialog(on.close) {
+  live supplies = workbench.design.supplies
+
+  <dialog.Dialog aria-label="Rolls and prices" on.close={on.close()}>
+    <div class="stack">
+      <h2>"Rolls and prices"</h2>
+      <p class="muted">"The starting figures are only examples. Enter your supplier's."</p>
+      <RollTable/>
+      <div class="prices">
+        <PriceField
+          label="Corner post, $"
+          price={@supplies.corner_post}
+          on.enter={workbench.change(it => it.supplies.corner_post = value)}
+        />
+        <PriceField
+          label="Line post, $"
+          price={@supplies.line_post}
+          on.enter={workbench.change(it => it.supplies.line_post = value)}
+        />
+        <PriceField
+          label="Bracket, $"
+          price={@supplies.bracket}
+          on.enter={workbench.change(it => it.supplies.bracket = value)}
+        />
+      </div>
+      <button class="primary" on.click={on.close()}>"Done"</button>
+    </div>
+  </dialog.Dialog>
+}
+
+view RollTable() {
+  live columns = [
+    column("mesh", "Roll", sortable: false, cell_class: "wrap"),
+    column("meters", "Length, m", numeric: true, has_data: false),
+    column("width", "Width, cm", numeric: true, has_data: false),
+    column("price", "Price, $", numeric: true, has_data: false),
+  ]
+  live rows = Mesh.all.map(mesh => MeshRow { mesh })
+  live table = data_table.table(@rows, row => row.mesh.name, @columns)
+
+  <data_table.Table table={@table} label="Rolls" cards={false} class="compact">
+    view cell(row, field) { <RollCell mesh={row.mesh} field={field}/> }
+  </data_table.Table>
+}
+
+view RollCell(mesh: Mesh, field: Str) {
+  live roll = workbench.design.supplies.roll(mesh)
+
+  match field {
+    "meters" => <input
+      class="figure"
+      inputmode="numeric"
+      aria-label="Length of {mesh.label}"
+      value={@roll.meters}
+      on.change={workbench.change(it => it.supplies.roll(mesh).meters = value)}
+    />
+    "width" => <input
+      class="figure"
+      inputmode="numeric"
+      aria-label="Width of {mesh.label}"
+      value={@roll.width}
+      on.change={workbench.change(it => it.supplies.roll(mesh).width = value)}
+    />
+    "price" => <input
+      class="figure"
+      inputmode="decimal"
+      aria-label="Price of {mesh.label}"
+      value={@roll.price}
+      on.change={workbench.change(it => it.supplies.roll(mesh).price = value)}
+    />
+    else => "{mesh.label}"
+  }
+}
+
+view PriceField(label: Str, price: Price, on.enter: Price) {
+  <label>
+    {label}<input class="figure" inputmode="decimal" value={price} on.change={on.enter(value)}/>
+  </label>
+}
