@@ -4,6 +4,7 @@ import ./workbench
 import ./views/cross_section { CrossSection }
 import ./views/editor { Editor }
 import ./views/materials_list { MaterialsList }
+import ./views/perimeter_card { PerimeterCard }
 import ./views/story { Story }
 import ./views/verdicts { Verdicts }
 
@@ -24,7 +25,7 @@ view Page() {
         </section>
         <div class="results"><Verdicts/></div>
       </div>
-      <div class="site"><MaterialsList/></div>
+      <div class="site"><PerimeterCard/><MaterialsList/></div>
     </main>
     <toasts.ToastList/>
     <tooltips.Tooltips/>

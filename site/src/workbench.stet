@@ -1,7 +1,7 @@
 // The design that's being worked on.
 import ./rules/design { Design, first_design }
 
-var kept = first_design
+pub var kept = first_design
 
 // This is the design as it would be if the slider or the handle that's held were let go.
 var draft: Design? = none

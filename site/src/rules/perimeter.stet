@@ -61,6 +61,14 @@ pub fn Perimeter.split_side(edit self, index: Size) {
   @corners.insert(index + 1, side.middle())
 }
 
+pub fn Perimeter.move_corner(edit self, index: Size, east: Int, north: Int) {
+  corner = @corners[index]
+  @corners[index] = Corner {
+    east: (corner.east + east).clamp(-max_coordinate, max_coordinate),
+    north: (corner.north + north).clamp(-max_coordinate, max_coordinate),
+  }
+}
+
 pub fn Perimeter.remove_corner(edit self, index: Size) {
   if @corners.size > min_corners and index < @corners.size { _ = @corners.remove(index) }
 }

@@ -1,0 +1,101 @@
+// The plan, and a table of its corners from which to set out the posts.
+import fields
+import icons { Icon }
+import extra/data_table { column }
+import ../rules/perimeter { Side, corner_name, max_corners, min_corners }
+import ../wording/order { meters }
+import ../workbench
+import ./plan { Plan }
+
+data CornerRow { index: Size }
+CornerRow is fields.Fields
+
+pub view PerimeterCard() {
+  live perimeter = workbench.design.perimeter
+
+  <section class="sheet-card padded stack">
+    <div class="row">
+      <h2>"Perimeter"</h2>
+      <p id="extent" class="muted end">
+        "{meters(@perimeter.length())} of fence"
+        if @perimeter.area() is some(area) { " round {area.with_commas()} m²" }
+      </p>
+    </div>
+    <Plan/>
+    if @perimeter.area() is none {
+      <p class="alert warning" role="alert">
+        "The fence runs into itself. Move a corner to untangle it."
+      </p>
+    }
+    <CornerTable/>
+  </section>
+}
+
+view CornerTable() {
+  live sides = workbench.design.perimeter.sides()
+  live columns = [
+    column("index", "Corner", has_data: false),
+    column("east", "East, m", numeric: true, has_data: false),
+    column("north", "North, m", numeric: true, has_data: false),
+    column("bays", "To the next corner", numeric: true, cell_class: "wrap", has_data: false),
+    data_table.actions_column("Add or remove", width: 76),
+  ]
+  live rows = List.filled_by(@sides.size, index => CornerRow { index })
+  live table = data_table.table(@rows, row => "{row.index}", @columns, is_paged: false)
+
+  <data_table.Table table={@table} label="Corners" cards={false} class="compact corners">
+    view cell(row, field) {
+      if @sides.get(row.index) is some(side) {
+        <CornerCell index={row.index} side={side} field={field}/>
+      }
+    }
+  </data_table.Table>
+}
+
+view CornerCell(index: Size, side: Side, field: Str) {
+  name = corner_name(index)
+  bays = side.bays(workbench.fence.post_spacing)
+
+  match field {
+    "index" => <strong>{name}</strong>
+    "east" => <input
+      class="figure"
+      aria-label="Corner {name} east"
+      value={side.from.east}
+      on.change={workbench.change(it => it.perimeter.corners[index].east = value)}
+    />
+    "north" => <input
+      class="figure"
+      aria-label="Corner {name} north"
+      value={side.from.north}
+      on.change={workbench.change(it => it.perimeter.corners[index].north = value)}
+    />
+    "bays" => <span class="bays">
+      "{bays.with_noun("bay")} of {(F64(side.length()) / F64(bays * 100)).to_fixed(2)} m"
+    </span>
+    else => <CornerButtons index={index}/>
+  }
+}
+
+view CornerButtons(index: Size) {
+  live count = workbench.design.perimeter.corners.size
+
+  <button
+    class="ghost small icon screen-only"
+    aria-label="Add a corner after {corner_name(index)}"
+    data-tip="Add a corner after this one"
+    disabled={@count == max_corners}
+    on.click={workbench.change(it => it.perimeter.split_side(index))}
+  >
+    <Icon name={icons.plus}/>
+  </button>
+  <button
+    class="ghost small icon screen-only"
+    aria-label="Remove corner {corner_name(index)}"
+    data-tip="Remove this corner"
+    disabled={@count == min_corners}
+    on.click={workbench.change(it => it.perimeter.remove_corner(index))}
+  >
+    <Icon name={icons.x}/>
+  </button>
+}

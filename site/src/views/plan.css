@@ -1,0 +1,12 @@
+svg { display: block; width: 100%; border-radius: 8px; background: light-dark(#efe5cb, #2c271f); user-select: none }
+
+polygon {
+  fill: light-dark(#c6dba9, #31472f);
+  stroke: light-dark(#40525b, #b9c9d1);
+  stroke-width: 1.5;
+  stroke-linejoin: round;
+}
+
+.posts { stroke: light-dark(#7a5532, #d1a679); stroke-width: 5; stroke-dasharray: 0 1; stroke-linecap: round }
+text { fill: var(--foreground); font-size: 13px; text-anchor: middle }
+.grip text { fill: #27604a; font-size: 12px; font-weight: 700 }
