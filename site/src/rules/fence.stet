@@ -109,3 +109,11 @@ pub fn Fence.remove_band(edit self, band: Size) {
     @top_mesh = below.mesh
   }
 }
+
+// Puts this mesh in each band that's coarser.
+pub fn Fence.refine_mesh(edit self, mesh: Mesh) {
+  if @top_mesh.opening > mesh.opening { @top_mesh = mesh }
+  for edit band in @lower_bands {
+    if band.mesh.opening > mesh.opening { band.mesh = mesh }
+  }
+}
