@@ -10,7 +10,7 @@ main { display: grid; gap: 1rem }
   gap: 1rem;
 }
 
-.results { display: grid; gap: 1rem }
+.results { display: grid; gap: 1rem; outline: none }
 .editor :global([role="tablist"]) { padding-inline: 1rem }
 .editor :global([role="tabpanel"]) { margin: 0; padding: 0 }
 

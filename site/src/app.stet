@@ -3,9 +3,10 @@ import widgets/tooltips
 import ./workbench
 import ./views/cross_section { CrossSection }
 import ./views/editor { Editor }
-import ./views/materials_list { MaterialsList }
+import ./views/materials_list { MaterialsList, RunningTotal }
 import ./views/perimeter_card { PerimeterCard }
 import ./views/story { Story }
+import ./views/suggestions { Suggestions }
 import ./views/verdicts { Verdicts }
 
 view Page() {
@@ -23,7 +24,7 @@ view Page() {
         <section class="sheet-card stage" aria-label="Cross section">
           <CrossSection/><Story/>
         </section>
-        <div class="results"><Verdicts/></div>
+        <div class="results" tabindex="-1"><Verdicts/><Suggestions/><RunningTotal/></div>
       </div>
       <div class="site"><PerimeterCard/><MaterialsList/></div>
     </main>

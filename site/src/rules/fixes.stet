@@ -69,13 +69,13 @@ fn closes(fix: Fix, plan: Design, abilities: Abilities, way: Way) -> Bool {
 // Each series is one idea, from its mildest form to its strongest.
 fn candidates(plan: Design, abilities: Abilities, way: Way) -> List<List<Fix>> {
   match way {
-    :over => over_candidates(plan, abilities)
+    :over => over_candidates(plan)
     :through => [[:finer_mesh(coarsest_that_stops(abilities))], [:posts_inside]]
     :under => under_candidates(plan, abilities)
   }
 }
 
-fn over_candidates(plan: Design, abilities: Abilities) -> List<List<Fix>> {
+fn over_candidates(plan: Design) -> List<List<Fix>> {
   (heights, overhangs) = (lengths_from(plan, :height), lengths_from(plan, :overhang))
   var series: List<List<Fix>> = [
     heights.map(height => Fix.raise(height)),

@@ -49,3 +49,11 @@ pub view MaterialsList() {
   </section>
   if @is_pricing { <SupplierDialog on.close={@is_pricing = false}/> }
 }
+
+// This keeps the cost in sight while the fence is being changed.
+pub view RunningTotal() {
+  <div class="sheet-card padded row screen-only">
+    <a href="#materials">"Materials"</a>
+    <strong id="running-total" class="end">{dollars(workbench.design.cost())}</strong>
+  </div>
+}

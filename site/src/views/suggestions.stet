@@ -1,0 +1,30 @@
+// Offers the changes that would close the featured route's way in.
+import ../findings
+import ../rules/fixes { Fix, fixes }
+import ../rules/verdict { Attempt }
+import ../wording/advice { cost_change, fix_label }
+import ../workbench
+
+pub view Suggestions() {
+  if findings.featured?.attempt is some(attempt) { <FixList attempt={attempt}/> }
+}
+
+view FixList(attempt: Attempt) {
+  live offered = fixes(workbench.design, attempt)
+
+  <section class="sheet-card padded screen-only for-{attempt.species.name}">
+    <h3>"To stop the {attempt.age.name} {attempt.species.name} getting {attempt.way.name}"</h3>
+    if @offered.is_empty() {
+      <p class="muted">"No simple change does it. Try changing both the fence and the ground."</p>
+    }
+    for index, fix in @offered key index { <FixButton fix={fix}/> }
+  </section>
+}
+
+view FixButton(fix: Fix) {
+  // The second half of a double click would land on the next route's fix.
+  <button on.click={if event.click_count < 2 { workbench.change(it => it = fix.applied_to(it)) }}>
+    <span class="fix">{fix_label(fix, workbench.design)}</span>
+    <small class="detail">{cost_change(fix, workbench.design)}</small>
+  </button>
+}
