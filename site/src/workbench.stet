@@ -1,16 +1,24 @@
-// The design that's being worked on.
+// The design that's being worked on, which the browser keeps, and the steps that led to it.
+import storage
+import extra/undo { History }
 import ./rules/design { Design, first_design }
 
-pub var kept = first_design
+var history = History<Design>.new(max_steps: 200)
 
-// This is the design as it would be if the slider or the handle that's held were let go.
+// This is the design as it would be if the slider or the grip that's held were let go.
 var draft: Design? = none
 
+live saved = storage.slot("design", first_design, on.outside_change: forget_steps())
+
+pub live kept = @saved.value
 pub live design = @draft else @kept
-pub live is_previewing = @draft is not none
 pub live fence = @design.fence
 pub live animals = @design.animals
 pub live section = @design.section()
+pub live is_previewing = @draft is not none
+pub live is_unreadable = @saved.is_unreadable
+pub live can_undo = @history.can_undo()
+pub live can_redo = @history.can_redo()
 
 // Shows a change without keeping it. Each preview replaces the one before.
 pub fn preview(make_change: fn(edit Design)) {
@@ -20,8 +28,10 @@ pub fn preview(make_change: fn(edit Design)) {
 }
 
 pub fn keep_preview() {
-  @kept = @draft else return
-  @draft = none
+  next = @draft.take() else return
+  if next == @kept { return }
+  @history.record(@kept)
+  @saved.set(next)
 }
 
 pub fn cancel_preview() { @draft = none }
@@ -29,4 +39,22 @@ pub fn cancel_preview() { @draft = none }
 pub fn change(make_change: fn(edit Design)) {
   preview(make_change)
   keep_preview()
+}
+
+pub fn step_back() {
+  var next = copy @kept
+  cancel_preview()
+  if @history.undo(edit next) { @saved.set(next) }
+}
+
+pub fn step_forward() {
+  var next = copy @kept
+  cancel_preview()
+  if @history.redo(edit next) { @saved.set(next) }
+}
+
+// Once another tab has changed the design, an Undo here would erase its work.
+fn forget_steps() {
+  cancel_preview()
+  @history.clear()
 }

@@ -1,0 +1,66 @@
+import test_tabs { css, open_tab }
+import ./page_steps { enter, pull }
+
+with test_tabs
+
+test "the design outlasts a reload" {
+  tab = open_tab("/")
+  enter(tab, "Fence height", "240")
+  tab.type("Skirt width slider", "90")
+  tab.reload()
+  expect tab.value("Fence height") == "240" and tab.value("Skirt width") == "90"
+}
+
+test "a whole drag is one step to undo, and a press that goes nowhere is none" {
+  tab = open_tab("/")
+  pull(tab, "#section", from: (17.0, -190.0), to: (17.0, -190.0))
+  tab.pointer_up()
+  expect tab.is_disabled("Undo")
+
+  pull(tab, "#section", from: (17.0, -190.0), to: (17.0, -220.0))
+  tab.point_at(css("#section"), 17.0, -250.0)
+  tab.pointer_up()
+  tab.press("ctrl+z")
+  expect tab.value("Fence height") == "190" and tab.is_disabled("Undo")
+  tab.click("Redo")
+  expect tab.value("Fence height") == "250"
+}
+
+test "undoing a rock while it's being dragged ends the drag" {
+  tab = open_tab("/")
+  tab.click("Ground")
+  tab.click("Add a rock")
+  pull(tab, "#section", from: (-425.0, -125.0), to: (-325.0, -125.0))
+  expect tab.value("Rock 2 distance") == "300"
+  tab.press("ctrl+z")
+  tab.point_at(css("#section"), -300.0, -400.0)
+  tab.pointer_up()
+  expect tab.count(css(".rock")) == 1
+
+  pull(tab, "#section", from: (-200.0, -66.0), to: (-190.0, -66.0))
+  expect tab.value("Rock 1 distance") == "160"
+}
+
+test "two tabs share the design, and neither can undo the other's work" {
+  (first, second) = (open_tab("/"), open_tab("/"))
+  enter(first, "Fence height", "240")
+  pull(first, "#section", from: (-50.0, 30.0), to: (-70.0, 30.0))
+  enter(second, "Hood rise", "35")
+  first.pointer_up()
+  expect first.value("Hood rise") == "35" and first.is_disabled("Undo")
+  expect second.value("Hood rise") == "35" and second.value("Fence height") == "240"
+}
+
+test "the page still works when the browser has no room to save" {
+  tab = open_tab("/")
+  tab.set_storage_full(true)
+  enter(tab, "Fence height", "240")
+  expect tab.texts(css(".for-cat .badge")) == ["Excluded"]
+}
+
+test "a saved design that can't be read is reported" {
+  tab = open_tab("/")
+  tab.store(:local, "design", `{"fence": 3}`)
+  tab.reload()
+  expect tab.is_visible("Your saved design couldn't be read, so this is the example.")
+}
