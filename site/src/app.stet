@@ -1,6 +1,8 @@
+import uploads
 import widgets/toasts
 import widgets/tooltips
 import ./workbench
+import ./design_files
 import ./keys
 import ./views/cross_section { CrossSection }
 import ./views/editor { Editor }
@@ -28,7 +30,10 @@ view Page() {
       <div class="bench">
         <section class="sheet-card editor" aria-label="Design"><Editor/></section>
         <section class="sheet-card stage" aria-label="Cross section">
-          <CrossSection/><Story/>
+          <uploads.DropZone on.files={for file in value { design_files.open(file) }}>
+            <CrossSection/>
+          </uploads.DropZone>
+          <Story/>
         </section>
         <div class="results" tabindex="-1"><Verdicts/><Suggestions/><RunningTotal/></div>
       </div>
