@@ -53,5 +53,17 @@ input.figure:invalid { border-color: var(--destructive); outline-color: var(--de
 .grip .knob { fill: #fff; stroke: #27604a; stroke-width: 2 }
 
 .detail { display: block; color: var(--muted-foreground); font-size: 0.8rem; line-height: 1.25 }
-.compact table :is(th, td) { height: auto; padding: 0.35rem 0.3rem }
+.compact table :is(th, td) { height: auto; padding: 0.35rem 0.3rem; background: var(--card) }
+.compact table :is(tr, td) { box-shadow: none }
+.compact table th { white-space: normal }
 .compact table td.wrap { min-width: 0 }
+
+@media screen {
+  .print-only { display: none }
+}
+
+@media print {
+  :root { --paper: #fff }
+  .screen-only, #section .grip { display: none !important }
+  .sheet-card { break-inside: avoid; print-color-adjust: exact }
+}

@@ -1,9 +1,9 @@
 import uploads
 import widgets/toasts
 import widgets/tooltips
-import ./workbench
 import ./design_files
 import ./keys
+import ./views/assumptions { Assumptions }
 import ./views/cross_section { CrossSection }
 import ./views/editor { Editor }
 import ./views/materials_list { MaterialsList, RunningTotal }
@@ -12,6 +12,7 @@ import ./views/story { Story }
 import ./views/suggestions { Suggestions }
 import ./views/toolbar { Toolbar }
 import ./views/verdicts { Verdicts }
+import ./workbench
 
 view Page() {
   <div class="page" on.keydown={keys.press(event)}>
@@ -28,16 +29,20 @@ view Page() {
         <p class="alert warning">"Your saved design couldn't be read, so this is the example."</p>
       }
       <div class="bench">
-        <section class="sheet-card editor" aria-label="Design"><Editor/></section>
         <section class="sheet-card stage" aria-label="Cross section">
-          <uploads.DropZone on.files={for file in value { design_files.open(file) }}>
+          <uploads.DropZone
+            class="drawing"
+            on.files={for file in value { design_files.open(file) }}
+          >
             <CrossSection/>
           </uploads.DropZone>
           <Story/>
         </section>
         <div class="results" tabindex="-1"><Verdicts/><Suggestions/><RunningTotal/></div>
+        <section class="sheet-card editor" aria-label="Design"><Editor/></section>
       </div>
       <div class="site"><PerimeterCard/><MaterialsList/></div>
+      <Assumptions/>
     </main>
     <toasts.ToastList/>
     <tooltips.Tooltips/>

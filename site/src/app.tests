@@ -12,3 +12,20 @@ test "the first design is drawn to scale" {
     == "220,0 0,0 -100,0 -200,-5 -300,-25 -400,-65 -500,-85 -540,-85"
   expect (tab.attribute(css(".rock"), "points") else "").contains("-170,-66 -230,-66")
 }
+
+test "no panel is wider than the window" {
+  tab = open_tab("/")
+  tab.resize(each(360, 900, 1280), 800)
+  for panel in ["Fence", "Ground", "Animals"] {
+    tab.click(panel)
+    expect not tab.overflows_horizontally(css("html"))
+  }
+
+  expect not tab.overflows_horizontally(css(".compact:has(.bays)"))
+  expect not tab.overflows_horizontally(css(".compact:has(.cost)"))
+}
+
+test "clicking and typing at random breaks nothing" {
+  set_time_limit(240s)
+  open_tab("/").run_random_steps(150)
+}

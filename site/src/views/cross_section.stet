@@ -29,6 +29,9 @@ pub view CrossSection() {
     <Landscape section={workbench.section}/>
     <FenceDrawing section={workbench.section}/>
     <Trails/>
+    <text class="hint screen-only" x={scene_left + scene_width / 2} y={scene_top + 52}>
+      "Drag a white dot to change the fence or the ground"
+    </text>
     for grip in grips(workbench.section) {
       <g
         class="grip"

@@ -50,7 +50,7 @@ view BandControls() {
     <BandChoice index={@fence.lower_bands.size} mesh={@fence.top_mesh}/>
     for index, band in reverse @fence.lower_bands key index {
       <BandChoice index={index} mesh={band.mesh}/>
-      <Measure dimension={:band(index)} label="" name="Band {index + 1} height"/>
+      <Measure dimension={:band(index)} label="Its height" name="Band {index + 1} height"/>
     }
   </section>
 }

@@ -1,5 +1,1 @@
-input { width: 3.8rem }
-
-@media screen {
-  .corners { max-height: 26rem }
-}
+input { width: 3.6rem }

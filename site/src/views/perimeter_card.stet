@@ -1,7 +1,7 @@
 // The plan, and a table of its corners from which to set out the posts.
 import fields
 import icons { Icon }
-import extra/data_table { column }
+import extra/data_table { Query, column }
 import ../rules/perimeter { Side, corner_name, max_corners, min_corners }
 import ../wording/order { meters }
 import ../workbench
@@ -37,13 +37,14 @@ view CornerTable() {
     column("index", "Corner", has_data: false),
     column("east", "East, m", numeric: true, has_data: false),
     column("north", "North, m", numeric: true, has_data: false),
-    column("bays", "To the next corner", numeric: true, cell_class: "wrap", has_data: false),
+    column("bays", "To the next", numeric: true, cell_class: "wrap", has_data: false),
     data_table.actions_column("Add or remove", width: 76),
   ]
   live rows = List.filled_by(@sides.size, index => CornerRow { index })
-  live table = data_table.table(@rows, row => "{row.index}", @columns, is_paged: false)
+  live table =
+    data_table.table(@rows, row => "{row.index}", @columns, Query { page_size: max_corners })
 
-  <data_table.Table table={@table} label="Corners" cards={false} class="compact corners">
+  <data_table.Table table={@table} label="Corners" cards={false} class="compact">
     view cell(row, field) {
       if @sides.get(row.index) is some(side) {
         <CornerCell index={row.index} side={side} field={field}/>

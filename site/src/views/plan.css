@@ -10,3 +10,9 @@ polygon {
 .posts { stroke: light-dark(#7a5532, #d1a679); stroke-width: 5; stroke-dasharray: 0 1; stroke-linecap: round }
 text { fill: var(--foreground); font-size: 13px; text-anchor: middle }
 .grip text { fill: #27604a; font-size: 12px; font-weight: 700 }
+
+@media (width < 40rem) {
+  text, .grip text { font-size: 19px }
+  .grip text { translate: 0 3px }
+  .grip circle { scale: 1.6 }
+}

@@ -60,7 +60,7 @@ view SideDrawing(side: Side, frame: Frame) {
   />
   if length > 70.0 {
     <text
-      x={middle.x + (to.y - from.y) * 34.0 / length}
+      x={middle.x + (to.y - from.y) * 42.0 / length}
       y={middle.y + 4.0 - (to.x - from.x) * 18.0 / length}
     >
       {meters(side.length())}

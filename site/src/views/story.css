@@ -1,4 +1,4 @@
-.story { min-height: 9.5rem }
+.story { min-height: 8.5rem }
 p { margin-top: 0.5rem }
 ol { display: grid; gap: 0.6rem; margin: 0.6rem 0 0; padding: 0; counter-reset: step }
 li { display: flex; flex-wrap: wrap; align-items: center; gap: 0.25rem 0.6rem; margin: 0 }

@@ -16,7 +16,7 @@ view RouteStory(route: Route) {
 
   <div class="row">
     <h2>"{attempt.age.label} {attempt.species.name} gets {attempt.way.name}"</h2>
-    <button class="ghost small end" on.click={findings.play(attempt)}>
+    <button class="ghost small end screen-only" on.click={findings.play(attempt)}>
       <Icon name={icons.play}/>"Watch it"
     </button>
   </div>

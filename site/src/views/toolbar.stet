@@ -7,7 +7,7 @@ import ../rules/examples { Preset }
 import ../workbench
 
 pub view Toolbar() {
-  <div class="row screen-only">
+  <div class="row screen-only" style.gap="0.1rem">
     <button
       class="ghost icon"
       aria-label="Undo"

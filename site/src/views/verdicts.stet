@@ -1,7 +1,8 @@
 // Says which animals are excluded, and offers each route of those that aren't.
 import ../findings
-import ../rules/animals { Age }
+import ../rules/animals { Abilities, Ability, Age }
 import ../rules/verdict { Route, Verdict }
+import ../workbench
 import ./silhouettes { Portrait }
 
 pub view Verdicts() {
@@ -32,8 +33,18 @@ view SpeciesVerdict(verdict: Verdict) {
         if routes.is_empty() { <span class="muted">"No route"</span> }
         for route in routes { <RouteButton route={route}/> }
       </div>
+      <small class="print-only muted">
+        {summary(workbench.animals.get(verdict.species).at(age))}
+      </small>
     }
   </div>
+}
+
+// A printed verdict gives the abilities that it rests on, since the fields aren't printed.
+fn summary(abilities: Abilities) -> Text {
+  Ability.all
+    .map(ability => "{ability.label} {abilities.limit(ability)} {ability.unit}")
+    .join(" · ")
 }
 
 view RouteButton(route: Route) {

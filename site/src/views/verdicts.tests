@@ -20,3 +20,11 @@ test "each species that gets in is listed, with its route drawn" {
   leap = tab.attribute(css(".featured > :nth-child(2 of .move)"), "points") else ""
   expect leap.starts_with("-170,-66 ") and leap.ends_with(" -45,-210")
 }
+
+test "a printout has the abilities that each verdict rests on" {
+  tab = open_tab("/")
+  tab.set_printing(true)
+  expect tab.texts(css(".for-cat .print-only"))[1]
+    == "Jump up 110 cm · Jump across 130 cm · "
+      + "Climb 400 cm · Reach 30 cm · Dig 5 cm · Tunnel 0 cm · Squeeze 50 mm"
+}

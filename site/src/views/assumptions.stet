@@ -1,0 +1,26 @@
+// What a verdict rests on, for someone who's deciding how far to trust it.
+pub view Assumptions() {
+  <section class="columns padded" aria-label="How the fence is tested">
+    <div>
+      <h3>"What excluded means"</h3>
+      <p class="muted">
+        "Neither adults nor young have a route in this cross section, with the abilities entered. "
+        "It says nothing of gates, corners, streams, trees or wear, and it's no substitute for a trial."
+      </p>
+    </div>
+    <div>
+      <h3>"Doubt goes to the animal"</h3>
+      <p class="muted">
+        "A move that's exactly at a limit succeeds. A jump can use its full height and length at once, "
+        "and nothing blocks it. Walking and coming down inside, drawn dotted, are always possible."
+      </p>
+    </div>
+    <div>
+      <h3>"What an animal can hold"</h3>
+      <p class="muted">
+        "It can hold any mesh or rock, and posts that are outside, but not sheet or the hood. "
+        "It gets one climb on the fence, and from there can reach but not jump."
+      </p>
+    </div>
+  </section>
+}
