@@ -64,3 +64,17 @@ test "a saved design that can't be read is reported" {
   tab.reload()
   expect tab.is_visible("Your saved design couldn't be read, so this is the example.")
 }
+
+test "a drag whose rock has gone doesn't come back with the next preview" {
+  tab = open_tab("/")
+  tab.click("Ground")
+  tab.click("Add a rock")
+  pull(tab, "#section", from: (-425.0, -125.0), to: (-325.0, -125.0))
+  tab.press("ctrl+z")
+  tab.point_at(css("#section"), -300.0, -400.0)
+  tab.pointer_up()
+
+  tab.fire_event("Rock 1 width slider", "input")
+  tab.point_at(css("#section"), -300.0, -300.0)
+  expect tab.count(css(".rock")) == 1 and tab.value("Rock 1 distance") == "170"
+}

@@ -7,6 +7,13 @@ pub helper drag<T: Owned + Copy>() {
 
   pub live is_holding = @held is not none and workbench.is_previewing
 
+  // If the part has been removed, the pointer's release may never be heard.
+  task forget_part {
+    run while not workbench.is_previewing
+
+    @held = none
+  }
+
   pub fn lift(part: T, pointer: PointerEvent) {
     if pointer.button != 0 or @is_holding { return }
     @held = (part, pointer)
