@@ -5,3 +5,4 @@ polyline { fill: none; stroke: currentColor; stroke-linecap: round; stroke-linej
 .featured .move { stroke-width: 4.5 }
 .step circle { fill: currentColor; stroke: var(--card); stroke-width: 1.5 }
 .step text { fill: var(--card); font-size: 11px; font-weight: 700; text-anchor: middle }
+.turned-away { color: var(--animal); opacity: 0.45 }

@@ -2,15 +2,40 @@
 import ../drawing/scene { Point, point_list }
 import ../drawing/trail { Trail, along }
 import ../findings
+import ../rules/animals { Species }
+import ../rules/ground { Distance }
 import ../rules/verdict { Route }
 import ../workbench
 import ./runner { Runner }
+import ./silhouettes { Silhouette }
 
 pub view Trails() {
+  for verdict in findings.verdicts {
+    if verdict.is_excluded() { <TurnedAway species={verdict.species}/> }
+  }
   for route in findings.drawn {
     if route != findings.featured { <RouteDrawing route={route} is_featured={false}/> }
   }
   if findings.featured is some(route) { <RouteDrawing route={route} is_featured={true}/> }
+}
+
+table retreat(species: Species) -> Distance {
+  :rat    => 270
+  :rabbit => 345
+  :cat    => 460
+}
+
+view TurnedAway(species: Species) {
+  at = retreat(species)
+  land = workbench.section.ground
+  tilt = F64(land.elevation(at - 20) - land.elevation(at + 20)).atan2(40.0).to_degrees()
+
+  <g
+    class="turned-away for-{species.name}"
+    transform="translate({-at} {-land.elevation(at)}) scale(-1 1) rotate({tilt})"
+  >
+    <Silhouette species={species}/>
+  </g>
 }
 
 view RouteDrawing(route: Route, is_featured: Bool) {

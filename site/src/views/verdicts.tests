@@ -28,3 +28,10 @@ test "a printout has the abilities that each verdict rests on" {
     == "Jump up 110 cm · Jump across 130 cm · "
       + "Climb 400 cm · Reach 30 cm · Dig 5 cm · Tunnel 0 cm · Squeeze 50 mm"
 }
+
+test "a species that's excluded is drawn turning away, with no route" {
+  tab = open_tab("/")
+  expect tab.count(css(".turned-away")) == 0
+  tab.type("Band 2 mesh", "6 mm woven mesh")
+  expect tab.count(css(".turned-away.for-rat")) == 1 and tab.count(css(".route.for-rat")) == 0
+}
