@@ -1,11 +1,11 @@
 // Suggests changes that would close a way in. These are only guesses until the search agrees.
-import ./animals { Abilities }
+import ./animals { Abilities, Species }
 import ./design { Design }
 import ./dimensions { Dimension, range_of }
 import ./fence { Height, Hood, Mesh, Overhang, Skirt }
 import ./moves { Way }
 import ./search { find_route, has_no_route }
-import ./verdict { Attempt }
+import ./verdict { Attempt, judge }
 
 // Suggested lengths are round numbers.
 const step = 5
@@ -53,6 +53,18 @@ pub fn fixes(plan: Design, attempt: Attempt) -> List<Fix> {
 
   if not found.is_empty() or attempt.way != :over { return found }
   [mildest(raised_hoods(plan, abilities), plan, abilities, :over) else return []]
+}
+
+// A fix for one animal can help another, as when a wider hood comes within a leap of a rock.
+pub fn Fix.opens(self, plan: Design) -> List<Attempt> {
+  already = open_ways(plan)
+  open_ways(@applied_to(plan)).filter(attempt => not already.has(attempt))
+}
+
+fn open_ways(plan: Design) -> List<Attempt> {
+  section = plan.section()
+  routes = Species.all.flat_map(species => judge(section, plan.animals, species).routes)
+  routes.map(route => route.attempt)
 }
 
 fn mildest(series: [Fix], plan: Design, abilities: Abilities, way: Way) -> Fix? {

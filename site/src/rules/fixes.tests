@@ -1,4 +1,4 @@
-import ./animals { Age, Species }
+import ./animals { Age }
 import ./design { first_design }
 import ./examples { Preset }
 

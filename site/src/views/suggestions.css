@@ -12,3 +12,4 @@ button {
 
 button:hover { background: color-mix(in srgb, var(--animal) 17%, var(--card)) }
 .fix { color: var(--animal); font-weight: 600 }
+.caution { color: var(--foreground); font-weight: 600 }

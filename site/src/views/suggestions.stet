@@ -26,5 +26,10 @@ view FixButton(fix: Fix) {
   <button on.click={if event.click_count < 2 { workbench.change(it => it = fix.applied_to(it)) }}>
     <span class="fix">{fix_label(fix, workbench.design)}</span>
     <small class="detail">{cost_change(fix, workbench.design)}</small>
+    for attempt in fix.opens(workbench.design) key attempt {
+      <small class="detail caution">
+        "But it lets the {attempt.age.name} {attempt.species.name} {attempt.way.name}"
+      </small>
+    }
   </button>
 }

@@ -31,3 +31,13 @@ test "the page says so when it has nothing to suggest" {
   enter(tab, "Jump up, adult rat", "400")
   expect tab.is_visible("No simple change does it. Try changing both the fence and the ground.")
 }
+
+test "a suggestion that would let another animal in says so" {
+  tab = open_tab("/")
+  tab.click("Animals")
+  enter(tab, "Reach, adult rat", "50")
+  tab.click(css("button", text: "Cats"))
+  enter(tab, "Jump across, adult cat", "120")
+  expect tab.texts(css(".fix")) == ["Widen the hood to 50 cm"]
+  expect tab.texts(css(".caution")) == ["But it lets the adult cat over"]
+}
