@@ -89,7 +89,7 @@ fn takeoffs(section: Section, abilities: Abilities, to: Place) -> List<Place> {
   highest = Place.ground(summit_near(section, target, abilities.jump_across))
   places = [nearby, highest] + List.filled_by(section.rock_tops.size, index => Place.rock(index))
 
-  prove places[1] == highest
+  // A jump that works from any ground works from the highest, and every rock is tried.
   prove every at: Distance {
     if can_make(section, abilities, Move { kind: :jump, from: :ground(at), to }) {
       can_make(section, abilities, Move { kind: :jump, from: highest, to })

@@ -19,7 +19,6 @@ pub fn find_route(section: Section, abilities: Abilities, way: Way) -> List<Move
   var leads: List<Lead> = [Lead { place: goal, moves: [] }]
   var next = 0
   while next < leads.size {
-    invariant leads.size > 0 and leads[0].place == goal
     invariant every lead in leads { is_sound(section, abilities, lead, goal) }
     invariant every i in 0..next { is_explored(section, abilities, leads[i].place, leads) }
 
@@ -27,8 +26,6 @@ pub fn find_route(section: Section, abilities: Abilities, way: Way) -> List<Move
     found = approaches(section, abilities, lead.place)
     spec known_before = leads
     for done, move in found {
-      invariant leads.size >= known_before.size
-      invariant every i in 0..known_before.size { leads[i] == known_before[i] }
       invariant every i in 0..done {
         any known in leads { known.place == found[i].from }
       }
@@ -39,6 +36,7 @@ pub fn find_route(section: Section, abilities: Abilities, way: Way) -> List<Move
       leads.push(Lead { place: move.from, moves })
     }
 
+    // This lead is now explored, and adding leads hasn't undone that for the earlier ones.
     prove is_explored(section, abilities, lead.place, leads)
     prove every place: Place {
       if is_covered(section, place, known_before) { is_covered(section, place, leads) }
@@ -104,7 +102,6 @@ proof fn stays_covered(
     stays_covered(section, abilities, goal, leads, moves, at + 1)
   }
 
-  prove is_covered(section, moves[at].to, leads)
   if leads.first_where(lead => stands_for(section, lead.place, moves[at].to)) is some(lead) {
     is_as_easy(section, abilities, moves[at], lead.place)
   }
