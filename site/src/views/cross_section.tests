@@ -40,3 +40,27 @@ test "a touch that's interrupted changes nothing" {
   tab.cancel_touch()
   expect tab.value("Hood overhang") == "45"
 }
+
+test "a band's grip moves its seam, and each band is drawn in its own weave" {
+  tab = open_tab("/")
+  pull(tab, "#section", from: (17.0, -80.0), to: (17.0, -120.0))
+  tab.pointer_up()
+  (lower, upper) = (css(".band[fill='url(#weave-6)']"), css(".band[fill='url(#weave-13)']"))
+  expect tab.attribute(lower, "y") == "-120" and tab.attribute(lower, "height") == "120"
+  expect tab.attribute(upper, "y") == "-190" and tab.attribute(upper, "height") == "70"
+}
+
+test "a grip on the ground moves only its own point" {
+  tab = open_tab("/")
+  pull(tab, "#section", from: (-300.0, -25.0), to: (-320.0, 40.0))
+  tab.pointer_up()
+  expect tab.attribute(css(".turf"), "points")
+    == "220,0 0,0 -100,0 -200,-5 -300,40 -400,-65 -500,-85 -540,-85"
+}
+
+test "the post is drawn on the side that's chosen" {
+  tab = open_tab("/")
+  expect tab.attribute(css(".post"), "x") == "12"
+  tab.click(css("button", text: "Outside"))
+  expect tab.attribute(css(".post"), "x") == "-10"
+}

@@ -20,6 +20,14 @@ test "each move is told with what it takes, beside that animal's limit" {
   expect tab.texts(css(".gauge")) == ["30 of 70 cm deep", "50 of 55 cm long"]
 }
 
+test "a climb past smooth sheet is measured against the animal's reach too" {
+  tab = open_tab("/")
+  tab.type("Band 1 mesh", "Smooth steel sheet")
+  tab.type("Band 1 height slider", "12")
+  expect tab.texts(css(".gauge"))[..2] == ["12 of 600 cm climbed", "12 of 18 cm past sheet"]
+  expect (tab.attribute(css(".gauge + .gauge .bar span"), "style") else "").contains("66%")
+}
+
 fn is_waiting(tab: BrowserTab) -> Bool {
   (tab.attribute(css(".for-rat .runner"), "transform") else "").starts_with("translate(-30 0)")
 }
