@@ -32,23 +32,23 @@ Gates, corners, trees, water and wear aren't tested, and post spacing changes on
 
 ## The rules, and how they're kept
 
-The proofs are about calls that return. That the search always finishes is only tested.
+The proofs are about calls that return. That the search always finishes, and is given the figures that were entered, is only tested.
 
 **An animal is excluded only when neither adults nor young have a route.**
 - Proved: if a species is judged excluded, no chain of the moves above gets an adult or a young one in, from any centimeter of the ground (`verdict.stet`).
 - Proved: a route exists if a fence with no hood is no higher than the jump, if a digger meets no skirt, or if the lowest band's openings are large enough (`plain_breaches.stet`).
-- Proved: after a suggested change, that animal has no route by that way (`fixes.stet`). That the change is the mildest, and the warning that it lets another animal in, are only tested.
+- Proved: after a suggested change, that animal has no route by that way (`fixes.stet`). That holds because the search checks each one before it's offered. That the change is the mildest, and the warning that it lets another animal in, are only tested.
 - Only tested: that the moves are measured rightly from the fence and the ground. There are cases worked by hand, and 2,000 random designs are compared with a separate, plain model.
 
 **Every drawn move is within that animal's limits.**
 - Proved: each route that's found runs unbroken from open ground to the inside, and each move, as measured, is within the limits for that species and age (`verdict.stet`).
-- Only tested: the lines and words that show it. The drawn lines are measured on 2,000 random designs.
+- Only tested: which limit each kind of move is compared with, and the lines and words that show it. The drawn lines are measured on 2,000 random designs.
 
 **Whole rolls and posts cover the full perimeter, overlaps included.**
 - Proved: the sides go to every corner and close the loop, and none is measured short (`perimeter.stet`). The bands fill the fence's height (`fence.stet`).
 - Proved: the list has enough whole rolls for each band, the hood and the skirt, with an overlap at every join, and an allowance for the hood and skirt at each corner (`materials.stet`). That the allowance closes a real corner is a rule of thumb.
 - Proved: the list has a post for every bay, no bay is wider than the spacing, and no side could do with fewer.
-- Only tested: the costs, brackets, post lengths, area and CSV file.
+- Only tested: adding up the sides' lengths, and the costs, brackets, post lengths, area and CSV file.
 
 No claim covers what the page shows. Page tests read back its verdicts, figures and drawings, and try dragging, undo, saving, two tabs and bad input.
 
