@@ -42,3 +42,29 @@ test "the download has the same lines as the page" {
   expect lines.size == 8
     and lines[6] == `Line posts,"2.9 m long, at most 3 m apart",114,post,3648.00`
 }
+
+test "adding a band buys nothing more, on the page or in the download" {
+  tab = open_tab("/")
+  tab.click("Add a band")
+  covered = "Covers 353.72 m × 120 cm with 1 row of 12, each 30 m × 120 cm"
+  expect tab.texts(css("#total")) == ["$28,218.00"]
+  expect tab.texts(css(".item"))[..3]
+    == ["Band 1: 6 mm woven mesh", "Bands 2–3: 13 mm welded mesh", "Hood: smooth steel sheet"]
+  expect tab.texts(css(".quantity"))[..2] == ["12 rolls", "12 rolls"]
+  expect tab.texts(css("#materials .detail"))[1] == covered
+
+  tab.click("Download CSV")
+  lines = tab.downloads()[0].text().lines().map(line => Text(line))
+  expect lines.size == 8
+    and lines[2] == "Bands 2–3: 13 mm welded mesh,\"{covered}\",12,roll,3120.00"
+}
+
+test "bands of one mesh that don't touch are bought apart" {
+  tab = open_tab("/")
+  tab.click("Add a band")
+  tab.type("Band 3 mesh", "6 mm woven mesh")
+  expect tab.texts(css(".item"))[..3]
+    == ["Band 1: 6 mm woven mesh", "Band 2: 13 mm welded mesh", "Band 3: 6 mm woven mesh"]
+  expect tab.texts(css(".quantity"))[..3] == ["12 rolls", "12 rolls", "12 rolls"]
+  expect tab.texts(css("#total")) == ["$34,698.00"]
+}

@@ -10,13 +10,33 @@ test "taking the suggestions one by one excludes every species, at the cost that
   tab.click(css(".fix"))
 
   expect tab.texts(css(".fix")) == ["Raise the fence to 230 cm", "Clear away rock 1"]
-  expect tab.texts(css(".fix + .detail")) == ["Adds $6,480.00", "The materials cost the same"]
+  expect tab.texts(css(".fix + .detail"))
+    == ["The materials cost the same", "The materials cost the same"]
   tab.click(css(".fix", text: "Clear away rock 1"))
 
   expect tab.texts(css(".fix")) == ["Widen the skirt to 60 cm", "Bury the skirt 75 cm down"]
   tab.click(css(".fix", text: "Widen the skirt to 60 cm"))
   expect tab.texts(css("#score")) == ["3 of 3 species excluded"] and tab.count(css(".fix")) == 0
   expect tab.texts(css("#total, #running-total")) == ["$31,578.00", "$31,578.00"]
+}
+
+test "taking the first suggestion three times leaves one strip of mesh to buy" {
+  tab = open_tab("/")
+  for (fix, cost) in [
+    ("Swap coarse bands for 6 mm woven mesh", "Adds $3,360.00"),
+    ("Raise the fence to 230 cm", "The materials cost the same"),
+    ("Widen the skirt to 60 cm", "The materials cost the same"),
+  ] {
+    expect tab.texts(css(".fix"))[0] == fix and tab.texts(css(".fix + .detail"))[0] == cost
+    tab.click(css(".fix", text: fix))
+  }
+
+  expect tab.texts(css("#score")) == ["3 of 3 species excluded"]
+  expect tab.texts(css(".item"))[0] == "Bands 1–2: 6 mm woven mesh"
+  expect tab.texts(css("#materials .detail"))[0]
+    == "Covers 353.72 m × 230 cm with 2 rows of 12, each 30 m × 120 cm"
+  expect tab.texts(css(".quantity"))[0] == "24 rolls" and tab.texts(css(".cost"))[0] == "$12,960.00"
+  expect tab.texts(css("#total")) == ["$31,578.00"]
 }
 
 test "a double click takes only one suggestion" {
