@@ -1,5 +1,7 @@
+import random
 import ./examples { usual_supplies }
-import ./fence { Band }
+import ./fence { Band, BandHeight, LowerBands }
+import ./random_designs { random_fence }
 import ./samples { bare_fence, hood, outline, skirt }
 
 // It's 120 m round, which is exactly four rolls of fine mesh.
@@ -30,4 +32,72 @@ test "the hood and the skirt need more than the fence's length, to wrap the corn
   lines = materials(Fence { ..bare_fence, hood, skirt }, triangle, butted)
   expect lines.map(line => line.quantity) == [8, 5, 5, 3, 38, 41]
   expect lines.map(line => line.cost(butted)) == [4320, 2100, 2700, 255, 1216, 389.50]
+}
+
+// Returns the mesh and the height of each stretch of one mesh, going up a centimeter at a time.
+fn stretches(built: Fence) -> List<(Mesh, Int)> {
+  laid = built.lower_bands.flat_map(band => List.filled(band.height, band.mesh))
+  var found = List<(Mesh, Int)>()
+  for level in 0..built.height {
+    mesh = laid.get(level) else built.top_mesh
+    if found.last()?.0 == mesh { found[found.size - 1].1 += 1 } else { found.push((mesh, 1)) }
+  }
+
+  found
+}
+
+test "each stretch of one mesh takes the fewest whole rolls, however many bands it has" {
+  var dice = random.new(2), joined = 0
+  for _ in 0..2000 {
+    built = random_fence(edit dice)
+    stock = Supplies { ..usual_supplies, overlap: dice.below(26) }
+    var needed = List<Int>()
+    for index, (mesh, height) in stretches(built) {
+      roll = stock.roll(mesh)
+      var rows = 1, rolls = 1
+      laps = if index == 0 { 0 } else { 1 }
+      while rows * roll.width < height + (rows - 1 + laps) * stock.overlap { rows += 1 }
+      while rolls * roll.meters * 100 < 12_000 + rolls * stock.overlap { rolls += 1 }
+      needed.push(rows * rolls)
+    }
+
+    lines = materials(built, triangle, stock)
+    listed = lines.filter(line => line.item is :rolls(part, _) and part is not :hood | :skirt)
+    expect (built, listed.map(line => line.quantity)) == (built, needed)
+    if needed.size < built.panels().size { joined += 1 }
+  }
+
+  // The comparison says little unless bands often share a mesh.
+  expect joined > 200
+}
+
+// Returns the fence with a new seam at this level, or none if its bands leave no room for one.
+fn split_at(built: Fence, level: Int) -> Fence? {
+  var bands: List<Band> = built.lower_bands
+  index = try built.panels().find_where(panel => panel.bottom + 10 <= level < panel.top)
+  panel = built.panels()[index]
+  lower = Band { mesh: panel.mesh, height: level - panel.bottom }
+  if index < bands.size {
+    bands[index].height = try BandHeight.of(bands[index].height - lower.height)
+  }
+
+  bands.insert(index, lower)
+  Fence { ..built, lower_bands: try LowerBands.of(bands) }
+}
+
+fn bill(built: Fence) -> List<(Int, Money)> {
+  lines = materials(built, triangle, usual_supplies)
+  lines.map(line => (line.quantity, line.cost(usual_supplies)))
+}
+
+test "splitting a band in two of the same mesh changes no quantity and no cost" {
+  var dice = random.new(3), splits = 0
+  for _ in 0..2000 {
+    built = random_fence(edit dice)
+    split = split_at(built, dice.below(built.height)) else continue
+    expect (split, bill(split)) == (split, bill(built))
+    splits += 1
+  }
+
+  expect splits > 1000
 }
