@@ -30,6 +30,8 @@ A route begins anywhere on the ground within 5 m of the fence. Lengths are whole
 
 Gates, corners, trees, water and wear aren't tested, and post spacing changes only the materials. The perimeter is measured on the level, so allow extra where the line runs up and down hills. Rolls aren't slit, and offcuts aren't reused.
 
+Bands that touch and have the same mesh are bought as one strip, on one line, which laps over the band below it. The hood and the skirt keep their own lines, whatever they're made of.
+
 ## The rules, and how they're kept
 
 The proofs are about calls that return. That the search always finishes, and is given the figures that were entered, is only tested.
@@ -45,10 +47,13 @@ The proofs are about calls that return. That the search always finishes, and is 
 - Only tested: which limit each kind of move is compared with, and the lines and words that show it. The drawn lines are measured on 2,000 random designs.
 
 **Whole rolls and posts cover the full perimeter, overlaps included.**
-- Proved: the sides go to every corner and close the loop, and none is measured short (`perimeter.stet`). The bands fill the fence's height (`fence.stet`).
-- Proved: the list has enough whole rolls for each band, the hood and the skirt, with an overlap at every join, and an allowance for the hood and skirt at each corner (`materials.stet`). That the allowance closes a real corner is a rule of thumb.
+- Proved: the sides go to every corner and close the loop, and none is measured short (`perimeter.stet`). The strips fill the fence's height, each band lies in a strip of its own mesh, and strips that touch differ in mesh (`fence.stet`).
+- Proved: the list has enough whole rolls for each strip, the hood and the skirt, with an overlap at every join, and an allowance for the hood and skirt at each corner (`materials.stet`). That the allowance closes a real corner is a rule of thumb.
 - Proved: the list has a post for every bay, no bay is wider than the spacing, and no side could do with fewer.
 - Only tested: adding up the sides' lengths, and the costs, brackets, post lengths, area and CSV file.
+
+**Splitting a band into two of the same mesh never changes the rolls or the total.**
+- Only tested, on random fences. Their rolls are also compared with the fewest that a plain count finds.
 
 No claim covers what the page shows. Page tests read back its verdicts, figures and drawings, and try dragging, undo, saving, two tabs and bad input.
 

@@ -75,6 +75,43 @@ pub fn Fence.panels(self) -> List<Panel> {
   panels
 }
 
+// The bands from `first` to `last`, which touch and have the same mesh.
+pub data Run { first: Size, last: Size, mesh: Mesh, bottom: Level, top: Level }
+
+// Returns the runs of one mesh, from the ground up.
+pub fn Fence.runs(self) -> List<Run> {
+  spec bands = @panels()
+
+  // They fill the fence from its foot to its top, and one ends only where the mesh changes.
+  claim result.size > 0 and result[0].bottom == 0 and result[result.size - 1].top == @height
+  claim every i in 1..result.size {
+    result[i].bottom == result[i - 1].top and result[i].mesh != result[i - 1].mesh
+  }
+
+  // Each band lies within a run of its own mesh.
+  claim every i, band in bands {
+    any run in result {
+      run.first <= i <= run.last
+        and run.mesh == band.mesh
+        and run.bottom <= band.bottom
+        and band.top <= run.top
+    }
+  }
+
+  var runs = List<Run>()
+  for i, panel in @panels() {
+    if runs.last()?.mesh == panel.mesh {
+      edit run = runs[runs.size - 1]
+      run.last = i
+      run.top = panel.top
+    } else {
+      runs.push(Run { first: i, last: i, mesh: panel.mesh, bottom: panel.bottom, top: panel.top })
+    }
+  }
+
+  runs
+}
+
 // The lip is the edge that an animal has to get onto: the hood's, or else the top of the mesh.
 pub fn Fence.lip_height(self) -> Int {
   @height + (if @hood.is_fitted { @hood.rise } else { 0 })

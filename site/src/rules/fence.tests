@@ -18,6 +18,16 @@ test "a low fence cuts its bands short" {
   expect Fence { ..banded, height: 60 }.panels().map(panel => panel.top) == [60]
 }
 
+test "a run has the numbers of the bands that are built" {
+  bands = banded.lower_bands + [Band { mesh: :sheet, height: 40 }]
+  expect Fence { ..banded, lower_bands: bands }.runs() == [
+    Run { first: 0, last: 0, mesh: :aviary, bottom: 0, top: 60 },
+    Run { first: 1, last: 2, mesh: :sheet, bottom: 60, top: 150 },
+    Run { first: 3, last: 3, mesh: :fine, bottom: 150, top: 200 },
+  ]
+  expect Fence { ..banded, lower_bands: bands, height: 110 }.runs().map(run => run.last) == [0, 1]
+}
+
 test "a hood moves the lip up and out only while it's fitted" {
   hooded = Fence { ..bare_fence, hood }
   expect (hooded.lip_distance(), hooded.lip_height()) == (40, 230)

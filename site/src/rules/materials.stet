@@ -1,9 +1,9 @@
 // The list of what to buy.
-import ./fence { Fence, Mesh, Panel }
+import ./fence { Fence, Mesh, Run }
 import ./perimeter { Perimeter }
 import ./supplies { Layout, Money, Strip, Supplies, goes_across, goes_round }
 
-pub type Part = band(Size) | hood | skirt
+pub type Part = bands(first: Size, last: Size) | hood | skirt
 pub type Item = rolls(Part, Layout) | corner_post | line_post | bracket
 pub data Line { item: Item, quantity: Int }
 
@@ -32,10 +32,10 @@ pub fn materials(fence: Fence, perimeter: Perimeter, supplies: Supplies) -> List
   spec bays = perimeter.sides().sum(side => side.bays(fence.post_spacing))
   spec lap = supplies.overlap
 
-  // Each band goes right round, and laps over the one below it.
-  claim every i, panel in fence.panels() {
-    width = panel.top - panel.bottom + (if i > 0 { lap } else { 0 })
-    covers(result, supplies, :band(i), panel.mesh, width, length)
+  // Each run of one mesh goes right round as one strip, and laps over the band below it.
+  claim every i, run in fence.runs() {
+    width = run.top - run.bottom + (if i > 0 { lap } else { 0 })
+    covers(result, supplies, :bands(run.first, run.last), run.mesh, width, length)
   }
 
   // The hood and the skirt lap onto the mesh, and have enough over to wrap each corner.
@@ -67,7 +67,7 @@ pub fn materials(fence: Fence, perimeter: Perimeter, supplies: Supplies) -> List
   claim result.has(Line { item: :corner_post, quantity: corners })
   claim any line in result { line.item == :line_post and corners + line.quantity == bays }
 
-  band_lines(fence.panels(), perimeter, supplies)
+  band_lines(fence.runs(), perimeter, supplies)
     + edge_lines(fence, perimeter, supplies)
     + post_lines(fence, perimeter)
 }
@@ -77,12 +77,12 @@ fn roll_line(part: Part, strip: Strip, supplies: Supplies) -> Line {
   Line { item: :rolls(part, layout), quantity: layout.rolls() }
 }
 
-fn band_lines(panels: [Panel], perimeter: Perimeter, supplies: Supplies) -> List<Line> {
+fn band_lines(runs: [Run], perimeter: Perimeter, supplies: Supplies) -> List<Line> {
   length = perimeter.length()
-  List.filled_by(panels.size, i => {
-    panel = panels[i]
-    width = panel.top - panel.bottom + (if i == 0 { 0 } else { supplies.overlap })
-    roll_line(:band(i), Strip { mesh: panel.mesh, width, length }, supplies)
+  List.filled_by(runs.size, i => {
+    run = runs[i]
+    width = run.top - run.bottom + (if i == 0 { 0 } else { supplies.overlap })
+    roll_line(:bands(run.first, run.last), Strip { mesh: run.mesh, width, length }, supplies)
   })
 }
 

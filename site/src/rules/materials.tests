@@ -24,7 +24,7 @@ test "a band that's taller than a roll takes more rows, which overlap too" {
 }
 
 test "an upper band needs room to lap over the one below" {
-  stacked = Fence { ..bare_fence, height: 240, lower_bands: [Band { mesh: :fine, height: 120 }] }
+  stacked = Fence { ..bare_fence, height: 240, lower_bands: [Band { mesh: :aviary, height: 120 }] }
   expect quantities(stacked, usual_supplies)[..2] == [5, 10]
 }
 

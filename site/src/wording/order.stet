@@ -30,7 +30,8 @@ fn order_row(plan: Design, line: Line) -> OrderRow {
 
 fn part_name(part: Part) -> Text {
   match part {
-    :band(index) => "Band {index + 1}"
+    :bands(first, last) if first == last => "Band {first + 1}"
+    :bands(first, last) => "Bands {first + 1}–{last + 1}"
     :hood => "Hood"
     :skirt => "Skirt"
   }
