@@ -29,7 +29,7 @@ test "the mesh that's offered is no finer than it has to be" {
 }
 
 test "an animal that both climbs and jumps a fence needs height and a hood together" {
-  expect offered(farm, :adult, :cat, :over) == [:raise_with_hood(230, 50)]
+  expect offered(farm, :adult, :cat, :over) == [:raise_with_hood(230, 45)]
 }
 
 test "nothing is offered against an animal that nothing would stop" {

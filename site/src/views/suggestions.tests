@@ -1,4 +1,4 @@
-import test_tabs { css, open_tab }
+import test_tabs { BrowserTab, css, open_tab }
 import ../page_steps { enter }
 
 with test_tabs
@@ -37,6 +37,33 @@ test "taking the first suggestion three times leaves one strip of mesh to buy" {
     == "Covers 353.72 m × 230 cm with 2 rows of 12, each 30 m × 120 cm"
   expect tab.texts(css(".quantity"))[0] == "24 rolls" and tab.texts(css(".cost"))[0] == "$12,960.00"
   expect tab.texts(css("#total")) == ["$31,578.00"]
+}
+
+fn open_farm() -> BrowserTab {
+  tab = open_tab("/")
+  tab.click("Examples")
+  tab.click("Farm netting")
+  tab
+}
+
+test "a hood alone is offered, though a wider one would be within a leap of the rock" {
+  tab = open_farm()
+  tab.click("Over: adult rat")
+  expect tab.texts(css(".fix")) == ["Fit a hood of 45 cm"]
+}
+
+test "a narrow hood is widened by no more than it takes" {
+  tab = open_farm()
+  tab.click("Fit a hood")
+  enter(tab, "Hood overhang", "20")
+  tab.click("Over: adult rat")
+  expect tab.texts(css(".fix")) == ["Widen the hood to 25 cm"]
+}
+
+test "a higher fence gets the narrowest hood that works" {
+  tab = open_farm()
+  tab.click("Over: adult cat")
+  expect tab.texts(css(".fix")) == ["Build 230 cm high, with a hood of 45 cm"]
 }
 
 test "a double click takes only one suggestion" {
