@@ -38,10 +38,70 @@ pub fn Fix.applied_to(self, take plan: Design) -> Design {
   plan
 }
 
+spec fn closes(fix: Fix, plan: Design, abilities: Abilities, way: Way) -> Bool {
+  has_no_route(fix.applied_to(plan).section(), abilities, way)
+}
+
+// The sizes to choose from are the present one and each larger multiple of 5 cm.
+spec fn is_size(size: Int, now: Int) -> Bool { size == now or (size > now and size % 5 == 0) }
+
+// Whether this is one of the changes to choose from, against this animal and this way.
+spec fn is_choice(fix: Fix, plan: Design, abilities: Abilities, way: Way) -> Bool {
+  fence = plan.fence
+  match fix {
+    :raise(height) => way == :over and is_size(height, fence.height)
+    :hood(overhang) => way == :over and is_size(overhang, fence.hood.overhang)
+    :raise_with_hood(height, overhang) =>
+      way == :over and is_size(height, fence.height) and is_size(overhang, fence.hood.overhang)
+    :finer_mesh(mesh) => way == :through and mesh == coarsest_that_stops(abilities)
+    :skirt(skirt) => way == :under
+      and skirt.is_fitted
+      and skirt.mesh == skirt_mesh(fence.skirt, abilities)
+      and ((skirt.depth == fence.skirt.depth and is_size(skirt.width, fence.skirt.width))
+        or (skirt.width == fence.skirt.width and is_size(skirt.depth, fence.skirt.depth)))
+    :posts_inside => way != :under
+    :clear_rock(index) => way == :over and index < plan.ground.rocks.size
+    :level_ground => way == :over
+  }
+}
+
+// Whether one fix is a smaller size of another. With height and a hood, the height counts first.
+spec fn is_milder(fix: Fix, other: Fix) -> Bool {
+  match (fix, other) {
+    (:raise(low), :raise(high)) => low < high
+    (:hood(narrow), :hood(wide)) => narrow < wide
+    (:raise_with_hood(low, narrow), :raise_with_hood(high, wide)) =>
+      low < high or (low == high and narrow < wide)
+    (:skirt(small), :skirt(large)) =>
+      small != large and small.depth <= large.depth and small.width <= large.width
+    else => false
+  }
+}
+
 pub fn fixes(plan: Design, attempt: Attempt) -> List<Fix> {
+  spec able = attempt.abilities(plan.animals)
+  spec way = attempt.way
+
   // After any one of these, that animal has no route by that way.
   claim every fix in result {
-    has_no_route(fix.applied_to(plan).section(), attempt.abilities(plan.animals), attempt.way)
+    is_choice(fix, plan, able, way) and closes(fix, plan, able, way)
+  }
+
+  claim every other: Fix {
+    if is_choice(other, plan, able, way) and closes(other, plan, able, way) {
+      // Something is offered, and none of it is larger than a size that would do.
+      not result.is_empty() and not result.any(fix => is_milder(other, fix))
+    }
+  }
+
+  // A single change that works is offered, if need be in a milder size, and no double one is.
+  claim every other: Fix {
+    if other is not :raise_with_hood(_, _)
+        and is_choice(other, plan, able, way)
+        and closes(other, plan, able, way) {
+      (any fix in result { fix == other or is_milder(fix, other) })
+        and every fix in result { fix is not :raise_with_hood(_, _) }
+    }
   }
 
   abilities = attempt.abilities(plan.animals)
@@ -70,11 +130,11 @@ fn open_ways(plan: Design) -> List<Attempt> {
 fn mildest(series: [Fix], plan: Design, abilities: Abilities, way: Way) -> Fix? {
   claim if result is some(fix) { has_no_route(fix.applied_to(plan).section(), abilities, way) }
 
-  first = try series.get(series.partition_point(fix => not closes(fix, plan, abilities, way)))
-  if closes(first, plan, abilities, way) { first } else { none }
+  first = try series.get(series.partition_point(fix => not stops(fix, plan, abilities, way)))
+  if stops(first, plan, abilities, way) { first } else { none }
 }
 
-fn closes(fix: Fix, plan: Design, abilities: Abilities, way: Way) -> Bool {
+fn stops(fix: Fix, plan: Design, abilities: Abilities, way: Way) -> Bool {
   find_route(fix.applied_to(plan).section(), abilities, way) is none
 }
 
@@ -108,11 +168,23 @@ fn raised_hoods(plan: Design, abilities: Abilities) -> List<Fix> {
 }
 
 fn under_candidates(plan: Design, abilities: Abilities) -> List<List<Fix>> {
-  var skirt = Skirt { ..plan.fence.skirt, is_fitted: true }
-  if abilities.allows(:squeeze(skirt.mesh.opening)) { skirt.mesh = coarsest_that_stops(abilities) }
+  skirt = Skirt {
+    ..plan.fence.skirt,
+    is_fitted: true,
+    mesh: skirt_mesh(plan.fence.skirt, abilities),
+  }
+
   wider = lengths_from(plan, :skirt_width).map(width => Fix.skirt(Skirt { ..skirt, width }))
   deeper = lengths_from(plan, :skirt_depth).map(depth => Fix.skirt(Skirt { ..skirt, depth }))
   [wider, deeper]
+}
+
+fn skirt_mesh(skirt: Skirt, abilities: Abilities) -> Mesh {
+  if abilities.allows(:squeeze(skirt.mesh.opening)) {
+    coarsest_that_stops(abilities)
+  } else {
+    skirt.mesh
+  }
 }
 
 fn coarsest_that_stops(abilities: Abilities) -> Mesh {

@@ -1,6 +1,8 @@
+import random
 import ./animals { Age }
 import ./design { first_design }
 import ./examples { Preset }
+import ./random_designs { random_abilities, random_fence, random_ground }
 
 const farm = Design { ..first_design, fence: Preset.farm_netting.fence() }
 
@@ -36,4 +38,80 @@ test "nothing is offered against an animal that nothing would stop" {
   var plan = copy first_design
   plan.animals.cat.adult.jump_up = 400
   expect offered(plan, :adult, :cat, :over) == []
+}
+
+fn is_open(plan: Design, way: Way) -> Bool {
+  find_route(plan.section(), plan.animals.rat.adult, way) is not none
+}
+
+fn sizes(now: Int, most: Int) -> List<Int> {
+  List.filled_by(most - now + 1, i => now + i).filter(size => size == now or size % 5 == 0)
+}
+
+// Searches each size of each change afresh, and keeps the first that stops the adult rat.
+fn plain_offer(plan: Design, way: Way) -> List<Fix> {
+  (built, able) = (plan.fence, plan.animals.rat.adult)
+  (heights, overhangs) = (sizes(built.height, 300), sizes(built.hood.overhang, 80))
+  meshes = Mesh.all.reversed().filter(mesh => mesh.opening <= built.skirt.mesh.opening)
+  mesh = meshes.first_where(each => each.opening < able.squeeze) else :sheet
+  laid = Skirt { ..built.skirt, is_fitted: true, mesh }
+  var ideas: List<List<Fix>> = match way {
+    :over => [
+      heights.map(height => Fix.raise(height)),
+      overhangs.map(overhang => Fix.hood(overhang)),
+      [:posts_inside],
+      [:level_ground],
+    ]
+    :through => [Mesh.all.reversed().map(each => Fix.finer_mesh(each)), [:posts_inside]]
+    :under => [
+      sizes(laid.width, 150).map(width => Fix.skirt(Skirt { ..laid, width })),
+      sizes(laid.depth, 80).map(depth => Fix.skirt(Skirt { ..laid, depth })),
+    ]
+  }
+
+  if way == :over {
+    for index in 0..plan.ground.rocks.size { ideas.push([:clear_rock(index)]) }
+  }
+
+  var found = List<Fix>()
+  for idea in ideas {
+    fix = idea.first_where(each => not is_open(each.applied_to(plan), way)) else continue
+    if not found.has(fix) { found.push(fix) }
+  }
+
+  if way != :over or not found.is_empty() { return found }
+  for height in heights {
+    for overhang in overhangs {
+      fix = Fix.raise_with_hood(height, overhang)
+      if not is_open(fix.applied_to(plan), way) { return [fix] }
+    }
+  }
+
+  []
+}
+
+test "the suggestions are those that trying every size finds" {
+  set_time_limit(120s)
+  var dice = random.new(4), together = 0, hopeless = 0
+  for _ in 0..400 {
+    var plan = Design {
+      ..first_design,
+      fence: random_fence(edit dice),
+      ground: random_ground(edit dice),
+    }
+
+    // A strong climber is the kind that neither height nor a hood stops alone.
+    plan.animals.rat.adult = random_abilities(edit dice)
+    if dice.below(2) == 0 { plan.animals.rat.adult.climb = 900 }
+    for way in Way.all {
+      if not is_open(plan, way) { continue }
+      found = offered(plan, :adult, :rat, way)
+      expect (plan, found) == (plan, plain_offer(plan, way))
+      if found is [:raise_with_hood(_, _)] { together += 1 }
+      if found.is_empty() { hopeless += 1 }
+    }
+  }
+
+  // The comparison says little unless the rarer answers come up.
+  expect together > 10 and hopeless > 5
 }
