@@ -32,6 +32,12 @@ Gates, corners, trees, water and wear aren't tested, and post spacing changes on
 
 Bands that touch and have the same mesh are bought as one strip, on one line, which laps over the band below it. The hood and the skirt keep their own lines, whatever they're made of.
 
+## What's suggested
+
+The single changes are a higher fence, a hood or a wider one, finer mesh, a wider or a deeper skirt, posts inside, level ground and one rock fewer. The sizes to choose from are the present one and each larger multiple of 5 cm that's allowed, and a hood or a skirt that isn't fitted starts from the size that it remembers. Each change is offered in the least size that works.
+
+If no single change will do, the page offers the least height at which any hood works, with the least overhang that works at that height.
+
 ## The rules, and how they're kept
 
 The proofs are about calls that return. That the search always finishes, and is given the figures that were entered, is only tested.
@@ -39,8 +45,12 @@ The proofs are about calls that return. That the search always finishes, and is 
 **An animal is excluded only when neither adults nor young have a route.**
 - Proved: if a species is judged excluded, no chain of the moves above gets an adult or a young one in, from any centimeter of the ground (`verdict.stet`).
 - Proved: a route exists if a fence with no hood is no higher than the jump, if a digger meets no skirt, or if the lowest band's openings are large enough (`plain_breaches.stet`).
-- Proved: after a suggested change, that animal has no route by that way (`fixes.stet`). That holds because the search checks each one before it's offered. That the change is the mildest, and the warning that it lets another animal in, are only tested.
 - Only tested: that the moves are measured rightly from the fence and the ground. There are cases worked by hand, and 2,000 random designs are compared with a separate, plain model.
+
+**A suggested change closes that way for that animal, and no milder size of it would.**
+- Proved: after a suggested change, that animal has no route by that way, and after any smaller size of it, it still has one (`fixes.stet`).
+- Proved: a single change is offered whenever one of its sizes works, height and hood together only when none does, and nothing only when no height and hood work either.
+- Only tested: that the mesh that's offered is the coarsest that will do, the words on the buttons, and the warning that a change lets another animal in. The suggestions for 400 random designs are compared with trying every size.
 
 **Every drawn move is within that animal's limits.**
 - Proved: each route that's found runs unbroken from open ground to the inside, and each move, as measured, is within the limits for that species and age (`verdict.stet`).

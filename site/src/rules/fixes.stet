@@ -2,9 +2,10 @@
 import ./animals { Abilities, Species }
 import ./design { Design }
 import ./dimensions { Dimension, range_of }
-import ./fence { Height, Hood, Mesh, Overhang, Skirt }
-import ./moves { Way }
-import ./search { find_route, has_no_route }
+import ./fence { Height, Hood, Mesh, Overhang, Skirt, SkirtDepth, SkirtWidth }
+import ./moves { Move, Way }
+import ./search { find_route, has_no_route, is_still_open }
+import ./section { Section }
 import ./verdict { Attempt, judge }
 
 // Suggested lengths are round numbers.
@@ -78,41 +79,58 @@ spec fn is_milder(fix: Fix, other: Fix) -> Bool {
   }
 }
 
+spec fn works(fix: Fix, plan: Design, abilities: Abilities, way: Way) -> Bool {
+  is_choice(fix, plan, abilities, way) and closes(fix, plan, abilities, way)
+}
+
+spec fn is_mildest(fix: Fix, plan: Design, abilities: Abilities, way: Way) -> Bool {
+  works(fix, plan, abilities, way) and every other: Fix {
+    if is_milder(other, fix) { not works(other, plan, abilities, way) }
+  }
+}
+
 pub fn fixes(plan: Design, attempt: Attempt) -> List<Fix> {
   spec able = attempt.abilities(plan.animals)
   spec way = attempt.way
 
-  // After any one of these, that animal has no route by that way.
-  claim every fix in result {
-    is_choice(fix, plan, able, way) and closes(fix, plan, able, way)
+  // After any one of these, that animal has no route by that way, and no milder size would do.
+  claim every fix in result { is_mildest(fix, plan, able, way) }
+
+  // Nothing is offered only if nothing works.
+  claim every other: Fix {
+    if works(other, plan, able, way) { not result.is_empty() }
   }
 
+  // A single change that works is offered, if need be in a milder size, and then no double one is.
   claim every other: Fix {
-    if is_choice(other, plan, able, way) and closes(other, plan, able, way) {
-      // Something is offered, and none of it is larger than a size that would do.
-      not result.is_empty() and not result.any(fix => is_milder(other, fix))
-    }
-  }
-
-  // A single change that works is offered, if need be in a milder size, and no double one is.
-  claim every other: Fix {
-    if other is not :raise_with_hood(_, _)
-        and is_choice(other, plan, able, way)
-        and closes(other, plan, able, way) {
+    if other is not :raise_with_hood(_, _) and works(other, plan, able, way) {
       (any fix in result { fix == other or is_milder(fix, other) })
         and every fix in result { fix is not :raise_with_hood(_, _) }
     }
   }
 
   abilities = attempt.abilities(plan.animals)
+  ideas = candidates(plan, abilities, attempt.way)
   var found = List<Fix>()
-  for series in candidates(plan, abilities, attempt.way) {
+  for done, series in ideas {
+    invariant every fix in found {
+      is_mildest(fix, plan, able, way) and fix is not :raise_with_hood(_, _)
+    }
+
+    invariant every i in 0..done {
+      every other in ideas[i] {
+        if closes(other, plan, able, way) {
+          any fix in found { fix == other or is_milder(fix, other) }
+        }
+      }
+    }
+
     fix = mildest(series, plan, abilities, attempt.way) else continue
     if not found.has(fix) { found.push(fix) }
   }
 
   if not found.is_empty() or attempt.way != :over { return found }
-  [mildest(raised_hoods(plan, abilities), plan, abilities, :over) else return []]
+  [mildest(raised_hoods(plan), plan, abilities, :over) else return []]
 }
 
 // A fix for one animal can help another, as when a wider hood comes within a leap of a rock.
@@ -127,19 +145,66 @@ fn open_ways(plan: Design) -> List<Attempt> {
   routes.map(route => route.attempt)
 }
 
+// A series is one idea, from its mildest form to its strongest, with no size left out.
+spec fn is_series(series: [Fix], plan: Design, abilities: Abilities, way: Way) -> Bool {
+  every i, fix in series {
+    is_choice(fix, plan, abilities, way)
+      and (every j in 0..i { is_milder(series[j], fix) })
+      and every other: Fix {
+        if is_choice(other, plan, abilities, way) and is_milder(other, fix) { series.has(other) }
+      }
+  }
+}
+
+// Tries each in turn, since a larger size can fail where a smaller one works.
 fn mildest(series: [Fix], plan: Design, abilities: Abilities, way: Way) -> Fix? {
-  claim if result is some(fix) { has_no_route(fix.applied_to(plan).section(), abilities, way) }
+  proved require is_series(series, plan, abilities, way)
+  claim if result is some(fix) { series.has(fix) and is_mildest(fix, plan, abilities, way) }
+  claim every other in series {
+    if closes(other, plan, abilities, way) {
+      result is some(fix) and (fix == other or is_milder(fix, other))
+    }
+  }
 
-  first = try series.get(series.partition_point(fix => not stops(fix, plan, abilities, way)))
-  if stops(first, plan, abilities, way) { first } else { none }
+  present = plan.section()
+
+  // A route that got past one size usually gets past the next, and checking it saves a search.
+  var routes = List<List<Move>>()
+  for done, fix in series {
+    invariant every j in 0..done { not closes(series[j], plan, abilities, way) }
+
+    section = section_after(fix, plan, present)
+    if routes.any(moves => is_still_open(section, abilities, moves, way)) { continue }
+    route = find_route(section, abilities, way) else return fix
+    routes.insert(0, route)
+  }
+
+  none
 }
 
-fn stops(fix: Fix, plan: Design, abilities: Abilities, way: Way) -> Bool {
-  find_route(fix.applied_to(plan).section(), abilities, way) is none
+fn section_after(fix: Fix, plan: Design, present: Section) -> Section {
+  claim result == fix.applied_to(plan).section()
+
+  fixed = fix.applied_to(plan)
+  present.changed_to(fixed.fence, fixed.ground)
 }
 
-// Each series is one idea, from its mildest form to its strongest.
+// Whether these series have every single change that there is to choose from, and nothing else.
+spec fn lists_all(ideas: [List<Fix>], plan: Design, abilities: Abilities, way: Way) -> Bool {
+  (every series in ideas {
+    is_series(series, plan, abilities, way)
+      and every fix in series { fix is not :raise_with_hood(_, _) }
+  })
+    and every fix: Fix {
+      if fix is not :raise_with_hood(_, _) and is_choice(fix, plan, abilities, way) {
+        any series in ideas { series.has(fix) }
+      }
+    }
+}
+
 fn candidates(plan: Design, abilities: Abilities, way: Way) -> List<List<Fix>> {
+  claim lists_all(result, plan, abilities, way)
+
   match way {
     :over => over_candidates(plan)
     :through => [[:finer_mesh(coarsest_that_stops(abilities))], [:posts_inside]]
@@ -148,34 +213,99 @@ fn candidates(plan: Design, abilities: Abilities, way: Way) -> List<List<Fix>> {
 }
 
 fn over_candidates(plan: Design) -> List<List<Fix>> {
+  claim every abilities: Abilities { lists_all(result, plan, abilities, :over) }
+
   (heights, overhangs) = (lengths_from(plan, :height), lengths_from(plan, :overhang))
-  var series: List<List<Fix>> = [
+  series: List<List<Fix>> = [
     heights.map(height => Fix.raise(height)),
     overhangs.map(overhang => Fix.hood(overhang)),
     [:posts_inside],
     [:level_ground],
   ]
 
-  for index in 0..plan.ground.rocks.size { series.push([:clear_rock(index)]) }
-  series
+  rocks: List<List<Fix>> = List.filled_by(plan.ground.rocks.size, index => [:clear_rock(index)])
+  ideas = series + rocks
+  prove every height: Height {
+    if is_size(height, plan.fence.height) { heights.has(height) and ideas[0].has(:raise(height)) }
+  }
+
+  prove every overhang: Overhang {
+    if is_size(overhang, plan.fence.hood.overhang) {
+      overhangs.has(overhang) and ideas[1].has(:hood(overhang))
+    }
+  }
+
+  prove ideas[2].has(:posts_inside) and ideas[3].has(:level_ground)
+  prove every index: Size {
+    if index < plan.ground.rocks.size { ideas[index + 4].has(:clear_rock(index)) }
+  }
+
+  ideas
 }
 
 // An animal that both climbs and jumps the fence isn't stopped by height or a hood alone.
-fn raised_hoods(plan: Design, abilities: Abilities) -> List<Fix> {
-  overhang =
-    lengths_from(plan, :overhang).first_where(length => length > abilities.reach) else return []
-  lengths_from(plan, :height).map(height => Fix.raise_with_hood(height, overhang))
+fn raised_hoods(plan: Design) -> List<Fix> {
+  claim every abilities: Abilities { is_series(result, plan, abilities, :over) }
+  claim every height: Height {
+    every overhang: Overhang {
+      if is_size(height, plan.fence.height) and is_size(overhang, plan.fence.hood.overhang) {
+        result.has(:raise_with_hood(height, overhang))
+      }
+    }
+  }
+
+  overhangs = lengths_from(plan, :overhang)
+  heights = lengths_from(plan, :height)
+  var series = List<Fix>()
+  for done, height in heights {
+    invariant every fix in series {
+      fix is :raise_with_hood(low, overhang)
+        and heights[..done].has(low)
+        and overhangs.has(overhang)
+    }
+
+    invariant every low: Height {
+      every overhang: Overhang {
+        if heights[..done].has(low) and overhangs.has(overhang) {
+          series.has(:raise_with_hood(low, overhang))
+        }
+      }
+    }
+
+    invariant every i, fix in series {
+      every j in 0..i { is_milder(series[j], fix) }
+    }
+
+    series += overhangs.map(overhang => Fix.raise_with_hood(height, overhang))
+  }
+
+  series
 }
 
 fn under_candidates(plan: Design, abilities: Abilities) -> List<List<Fix>> {
+  claim lists_all(result, plan, abilities, :under)
+
   skirt = Skirt {
     ..plan.fence.skirt,
     is_fitted: true,
     mesh: skirt_mesh(plan.fence.skirt, abilities),
   }
 
-  wider = lengths_from(plan, :skirt_width).map(width => Fix.skirt(Skirt { ..skirt, width }))
-  deeper = lengths_from(plan, :skirt_depth).map(depth => Fix.skirt(Skirt { ..skirt, depth }))
+  (widths, depths) = (lengths_from(plan, :skirt_width), lengths_from(plan, :skirt_depth))
+  wider = widths.map(width => Fix.skirt(Skirt { ..skirt, width }))
+  deeper = depths.map(depth => Fix.skirt(Skirt { ..skirt, depth }))
+  prove every width: SkirtWidth {
+    if is_size(width, skirt.width) {
+      widths.has(width) and wider.has(:skirt(Skirt { ..skirt, width }))
+    }
+  }
+
+  prove every depth: SkirtDepth {
+    if is_size(depth, skirt.depth) {
+      depths.has(depth) and deeper.has(:skirt(Skirt { ..skirt, depth }))
+    }
+  }
+
   [wider, deeper]
 }
 
@@ -193,6 +323,15 @@ fn coarsest_that_stops(abilities: Abilities) -> Mesh {
 
 // Returns the length that a dimension has now, and then each larger round number that it may have.
 fn lengths_from(plan: Design, dimension: Dimension) -> List<Int> {
+  require dimension is :height | :overhang | :skirt_width | :skirt_depth
+  claim every size: Int {
+    result.has(size) == (is_size(size, dimension.read_from(plan)) and size <= range_of(dimension).1)
+  }
+
+  claim every i in 0..result.size {
+    every j in 0..i { result[j] < result[i] }
+  }
+
   now = dimension.read_from(plan)
   var lengths: List<Int> = [now]
   for length in (now + 1).round_up(step)..=range_of(dimension).1 by step { lengths.push(length) }

@@ -100,9 +100,10 @@ test "the suggestions are those that trying every size finds" {
       ground: random_ground(edit dice),
     }
 
-    // A strong climber is the kind that neither height nor a hood stops alone.
-    plan.animals.rat.adult = random_abilities(edit dice)
-    if dice.below(2) == 0 { plan.animals.rat.adult.climb = 900 }
+    // A strong climber may take both height and a hood to stop, or have too long a reach for any.
+    able = random_abilities(edit dice)
+    climber = Abilities { ..able, climb: 900, reach: dice.below(100) }
+    plan.animals.rat.adult = if dice.below(2) == 0 { able } else { climber }
     for way in Way.all {
       if not is_open(plan, way) { continue }
       found = offered(plan, :adult, :rat, way)

@@ -49,6 +49,16 @@ pub fn find_route(section: Section, abilities: Abilities, way: Way) -> List<Move
   none
 }
 
+// Whether moves that were found in another section are a route in this one too.
+pub fn is_still_open(section: Section, abilities: Abilities, moves: [Move], way: Way) -> Bool {
+  claim if result { not has_no_route(section, abilities, way) }
+
+  moves.first()?.from is some(:ground(_))
+    and moves.last()?.to == :inside(way)
+    and (moves.size - 1).all_below(i => moves[i].to == moves[i + 1].from)
+    and moves.all(move => can_make(section, abilities, move))
+}
+
 spec fn is_sound(section: Section, abilities: Abilities, lead: Lead, goal: Place) -> Bool {
   if lead.moves.is_empty() { return lead.place == goal }
   lead.place is not :ground(_)

@@ -14,14 +14,30 @@ pub type Section {
   pub readonly skirt_edge: Distance,
   slicks: List<Slick>,
 }
+  claim @rock_tops == rock_tops_of(@ground)
 
 pub fn Section.new(fence: Fence, ground: Ground) -> Section {
+  measured(fence, ground, rock_tops_of(ground))
+}
+
+// Measuring the rocks is most of the work, so this keeps them if the ground is the same.
+pub fn Section.changed_to(self, fence: Fence, ground: Ground) -> Section {
+  claim result == Section(fence, ground)
+
+  if ground == @ground { measured(fence, ground, @rock_tops) } else { Section(fence, ground) }
+}
+
+fn rock_tops_of(ground: Ground) -> List<Ledge> { ground.rocks.map(rock => ground.top_of(rock)) }
+
+fn measured(fence: Fence, ground: Ground, rock_tops: [Ledge]) -> Section {
+  proved require rock_tops == rock_tops_of(ground)
+
   panels = fence.panels()
   Section {
     fence,
     ground,
     panels,
-    rock_tops: ground.rocks.map(rock => ground.top_of(rock)),
+    rock_tops,
     skirt_edge: if fence.skirt.is_fitted { distance_along(ground, fence.skirt.width) } else { 0 },
     slicks: if fence.post_side == :outside { [] } else { slicks_of(panels) },
   }
