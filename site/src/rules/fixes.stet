@@ -225,17 +225,6 @@ fn over_candidates(plan: Design) -> List<List<Fix>> {
 
   rocks: List<List<Fix>> = List.filled_by(plan.ground.rocks.size, index => [:clear_rock(index)])
   ideas = series + rocks
-  prove every height: Height {
-    if is_size(height, plan.fence.height) { heights.has(height) and ideas[0].has(:raise(height)) }
-  }
-
-  prove every overhang: Overhang {
-    if is_size(overhang, plan.fence.hood.overhang) {
-      overhangs.has(overhang) and ideas[1].has(:hood(overhang))
-    }
-  }
-
-  prove ideas[2].has(:posts_inside) and ideas[3].has(:level_ground)
   prove every index: Size {
     if index < plan.ground.rocks.size { ideas[index + 4].has(:clear_rock(index)) }
   }

@@ -20,6 +20,8 @@ pub fn find_route(section: Section, abilities: Abilities, way: Way) -> List<Move
   var next = 0
   while next < leads.size {
     invariant every lead in leads { is_sound(section, abilities, lead, goal) }
+
+    // No way to any lead before `next` has been missed.
     invariant every i in 0..next { is_explored(section, abilities, leads[i].place, leads) }
 
     lead = copy leads[next]
