@@ -48,7 +48,7 @@ The proofs are about calls that return. That the search always finishes, and is 
 - Only tested: that the moves are measured rightly from the fence and the ground. There are cases worked by hand, and 2,000 random designs are compared with a separate, plain model.
 
 **A suggested change closes that way for that animal, and no milder size of it would.**
-- Proved: after a suggested change, that animal has no route by that way, and after any smaller size of it, it still has one (`fixes.stet`).
+- Proved: after a suggested change, that animal has no route by that way, and after any smaller size of it, it still has one (`fixes.stet`, `choices.stet`).
 - Proved: a single change is offered whenever one of its sizes works, height and hood together only when none does, and nothing only when no height and hood work either.
 - Only tested: that the mesh that's offered is the coarsest that will do, the words on the buttons, and the warning that a change lets another animal in. The suggestions for 400 random designs are compared with trying every size.
 

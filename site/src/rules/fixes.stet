@@ -1,15 +1,12 @@
 // Suggests changes that would close a way in. These are only guesses until the search agrees.
 import ./animals { Abilities, Species }
+import ./choices { candidates, is_choice, is_milder, is_series, raised_hoods }
 import ./design { Design }
-import ./dimensions { Dimension, range_of }
-import ./fence { Height, Hood, Mesh, Overhang, Skirt, SkirtDepth, SkirtWidth }
+import ./fence { Height, Hood, Mesh, Overhang, Skirt }
 import ./moves { Move, Way }
 import ./search { find_route, has_no_route, is_still_open }
 import ./section { Section }
 import ./verdict { Attempt, judge }
-
-// Suggested lengths are round numbers.
-const step = 5
 
 pub type Fix =
   | raise(Height)
@@ -41,42 +38,6 @@ pub fn Fix.applied_to(self, take plan: Design) -> Design {
 
 spec fn closes(fix: Fix, plan: Design, abilities: Abilities, way: Way) -> Bool {
   has_no_route(fix.applied_to(plan).section(), abilities, way)
-}
-
-// The sizes to choose from are the present one and each larger multiple of 5 cm.
-spec fn is_size(size: Int, now: Int) -> Bool { size == now or (size > now and size % 5 == 0) }
-
-// Whether this is one of the changes to choose from, against this animal and this way.
-spec fn is_choice(fix: Fix, plan: Design, abilities: Abilities, way: Way) -> Bool {
-  fence = plan.fence
-  match fix {
-    :raise(height) => way == :over and is_size(height, fence.height)
-    :hood(overhang) => way == :over and is_size(overhang, fence.hood.overhang)
-    :raise_with_hood(height, overhang) =>
-      way == :over and is_size(height, fence.height) and is_size(overhang, fence.hood.overhang)
-    :finer_mesh(mesh) => way == :through and mesh == coarsest_that_stops(abilities)
-    :skirt(skirt) => way == :under
-      and skirt.is_fitted
-      and skirt.mesh == skirt_mesh(fence.skirt, abilities)
-      and ((skirt.depth == fence.skirt.depth and is_size(skirt.width, fence.skirt.width))
-        or (skirt.width == fence.skirt.width and is_size(skirt.depth, fence.skirt.depth)))
-    :posts_inside => way != :under
-    :clear_rock(index) => way == :over and index < plan.ground.rocks.size
-    :level_ground => way == :over
-  }
-}
-
-// Whether one fix is a smaller size of another. With height and a hood, the height counts first.
-spec fn is_milder(fix: Fix, other: Fix) -> Bool {
-  match (fix, other) {
-    (:raise(low), :raise(high)) => low < high
-    (:hood(narrow), :hood(wide)) => narrow < wide
-    (:raise_with_hood(low, narrow), :raise_with_hood(high, wide)) =>
-      low < high or (low == high and narrow < wide)
-    (:skirt(small), :skirt(large)) =>
-      small != large and small.depth <= large.depth and small.width <= large.width
-    else => false
-  }
 }
 
 spec fn works(fix: Fix, plan: Design, abilities: Abilities, way: Way) -> Bool {
@@ -145,17 +106,6 @@ fn open_ways(plan: Design) -> List<Attempt> {
   routes.map(route => route.attempt)
 }
 
-// A series is one idea, from its mildest form to its strongest, with no size left out.
-spec fn is_series(series: [Fix], plan: Design, abilities: Abilities, way: Way) -> Bool {
-  every i, fix in series {
-    is_choice(fix, plan, abilities, way)
-      and (every j in 0..i { is_milder(series[j], fix) })
-      and every other: Fix {
-        if is_choice(other, plan, abilities, way) and is_milder(other, fix) { series.has(other) }
-      }
-  }
-}
-
 // Tries each in turn, since a larger size can fail where a smaller one works.
 fn mildest(series: [Fix], plan: Design, abilities: Abilities, way: Way) -> Fix? {
   proved require is_series(series, plan, abilities, way)
@@ -187,142 +137,4 @@ fn section_after(fix: Fix, plan: Design, present: Section) -> Section {
 
   fixed = fix.applied_to(plan)
   present.changed_to(fixed.fence, fixed.ground)
-}
-
-// Whether these series have every single change that there is to choose from, and nothing else.
-spec fn lists_all(ideas: [List<Fix>], plan: Design, abilities: Abilities, way: Way) -> Bool {
-  (every series in ideas {
-    is_series(series, plan, abilities, way)
-      and every fix in series { fix is not :raise_with_hood(_, _) }
-  })
-    and every fix: Fix {
-      if fix is not :raise_with_hood(_, _) and is_choice(fix, plan, abilities, way) {
-        any series in ideas { series.has(fix) }
-      }
-    }
-}
-
-fn candidates(plan: Design, abilities: Abilities, way: Way) -> List<List<Fix>> {
-  claim lists_all(result, plan, abilities, way)
-
-  match way {
-    :over => over_candidates(plan)
-    :through => [[:finer_mesh(coarsest_that_stops(abilities))], [:posts_inside]]
-    :under => under_candidates(plan, abilities)
-  }
-}
-
-fn over_candidates(plan: Design) -> List<List<Fix>> {
-  claim every abilities: Abilities { lists_all(result, plan, abilities, :over) }
-
-  (heights, overhangs) = (lengths_from(plan, :height), lengths_from(plan, :overhang))
-  series: List<List<Fix>> = [
-    heights.map(height => Fix.raise(height)),
-    overhangs.map(overhang => Fix.hood(overhang)),
-    [:posts_inside],
-    [:level_ground],
-  ]
-
-  rocks: List<List<Fix>> = List.filled_by(plan.ground.rocks.size, index => [:clear_rock(index)])
-  ideas = series + rocks
-  prove every index: Size {
-    if index < plan.ground.rocks.size { ideas[index + 4].has(:clear_rock(index)) }
-  }
-
-  ideas
-}
-
-// An animal that both climbs and jumps the fence isn't stopped by height or a hood alone.
-fn raised_hoods(plan: Design) -> List<Fix> {
-  claim every abilities: Abilities { is_series(result, plan, abilities, :over) }
-  claim every height: Height {
-    every overhang: Overhang {
-      if is_size(height, plan.fence.height) and is_size(overhang, plan.fence.hood.overhang) {
-        result.has(:raise_with_hood(height, overhang))
-      }
-    }
-  }
-
-  overhangs = lengths_from(plan, :overhang)
-  heights = lengths_from(plan, :height)
-  var series = List<Fix>()
-  for done, height in heights {
-    invariant every fix in series {
-      fix is :raise_with_hood(low, overhang)
-        and heights[..done].has(low)
-        and overhangs.has(overhang)
-    }
-
-    invariant every low: Height {
-      every overhang: Overhang {
-        if heights[..done].has(low) and overhangs.has(overhang) {
-          series.has(:raise_with_hood(low, overhang))
-        }
-      }
-    }
-
-    invariant every i, fix in series {
-      every j in 0..i { is_milder(series[j], fix) }
-    }
-
-    series += overhangs.map(overhang => Fix.raise_with_hood(height, overhang))
-  }
-
-  series
-}
-
-fn under_candidates(plan: Design, abilities: Abilities) -> List<List<Fix>> {
-  claim lists_all(result, plan, abilities, :under)
-
-  skirt = Skirt {
-    ..plan.fence.skirt,
-    is_fitted: true,
-    mesh: skirt_mesh(plan.fence.skirt, abilities),
-  }
-
-  (widths, depths) = (lengths_from(plan, :skirt_width), lengths_from(plan, :skirt_depth))
-  wider = widths.map(width => Fix.skirt(Skirt { ..skirt, width }))
-  deeper = depths.map(depth => Fix.skirt(Skirt { ..skirt, depth }))
-  prove every width: SkirtWidth {
-    if is_size(width, skirt.width) {
-      widths.has(width) and wider.has(:skirt(Skirt { ..skirt, width }))
-    }
-  }
-
-  prove every depth: SkirtDepth {
-    if is_size(depth, skirt.depth) {
-      depths.has(depth) and deeper.has(:skirt(Skirt { ..skirt, depth }))
-    }
-  }
-
-  [wider, deeper]
-}
-
-fn skirt_mesh(skirt: Skirt, abilities: Abilities) -> Mesh {
-  if abilities.allows(:squeeze(skirt.mesh.opening)) {
-    coarsest_that_stops(abilities)
-  } else {
-    skirt.mesh
-  }
-}
-
-fn coarsest_that_stops(abilities: Abilities) -> Mesh {
-  Mesh.all.last_where(mesh => mesh.opening < abilities.squeeze) else :sheet
-}
-
-// Returns the length that a dimension has now, and then each larger round number that it may have.
-fn lengths_from(plan: Design, dimension: Dimension) -> List<Int> {
-  require dimension is :height | :overhang | :skirt_width | :skirt_depth
-  claim every size: Int {
-    result.has(size) == (is_size(size, dimension.read_from(plan)) and size <= range_of(dimension).1)
-  }
-
-  claim every i in 0..result.size {
-    every j in 0..i { result[j] < result[i] }
-  }
-
-  now = dimension.read_from(plan)
-  var lengths: List<Int> = [now]
-  for length in (now + 1).round_up(step)..=range_of(dimension).1 by step { lengths.push(length) }
-  lengths
 }
