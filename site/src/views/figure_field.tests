@@ -1,4 +1,4 @@
-import test_tabs { css, open_tab }
+import test_tabs { BrowserTab, css, open_tab }
 import ../page_steps { enter }
 
 with test_tabs
@@ -25,4 +25,52 @@ test "a height that's refused says what it takes" {
   enter(tab, "Fence height", "190.5")
   expect tab.is_visible("Fence height: This takes a whole number of centimeters from 50 to 300.")
   expect tab.value("Fence height") == "190"
+}
+
+// Returns the names of the fields that have a figure in them, from the screen's `<Name: "12">`.
+fn figure_fields(tab: BrowserTab) -> List<Text> {
+  var names = List<Text>()
+  for piece in tab.screen().split('<') {
+    (name, some(rest)) = piece.cut_text(`: "`) else continue
+    if rest.cut('"').0.to_float() is not none and not name.ends_with("slider") { names.push(name) }
+  }
+
+  names
+}
+
+// Returns what the page says to an entry, or none if it takes it.
+fn refusal(tab: BrowserTab, field: Str, text: Str) -> Text? {
+  before = tab.value(field)
+  enter(tab, field, text)
+  if tab.value(field).to_float() == text.to_float() and tab.count(css(".toast")) == 0 {
+    return none
+  }
+
+  expect tab.value(field) == before
+  said = tab.texts(css(".toast")).join(" ")
+  tab.click(css(".toast button"))
+  said
+}
+
+test "every field says what it takes, and takes just that" {
+  set_time_limit(240s)
+  (button, count) = each(("Fence", 20), ("Ground", 8), ("Animals", 14), ("Rolls and prices", 21))
+  tab = open_tab("/")
+  seen = if button == "Fence" { [] } else { figure_fields(tab) }
+  tab.click(button)
+  names = figure_fields(tab).filter(name => not seen.has(name))
+  expect names.size == count
+  for name in names {
+    said = refusal(tab, name, "many") else ""
+    expect said.starts_with("{name}: This takes ")
+    expect ["millimeters", "centimeters", " meters", "dollars"].count(unit => said.contains(unit))
+      == 1
+
+    range = (said.cut_text(" from ").1 else "").replace(",", " ").replace(".", " ")
+    [some(least), _, some(most), ..] =
+      range.words().list().map(word => word.to_int()) else panic("no range")
+    expect refusal(tab, name, "{least - 1}") == said and refusal(tab, name, "{most + 1}") == said
+    expect (refusal(tab, name, "{most - 1}.5") is none) == not said.contains("whole")
+    expect refusal(tab, name, "{least}") is none and refusal(tab, name, "{most}") is none
+  }
 }
