@@ -14,7 +14,7 @@ A web page for fencing a nesting area against rats, cats and rabbits. It chains 
 3. Press **Over**, **Through** or **Under** to watch a route, and see each move beside the animal's limit. The page suggests changes that would close it, with their cost.
 4. Shape the **Perimeter**, enter your supplier's rolls and prices, and download or print the **Materials**.
 
-The browser keeps the design, any change can be undone, and **Save** and **Open** move it as a file.
+A field that refuses a figure keeps the last one, and says what it takes. The browser keeps the design, any change can be undone, and **Save** and **Open** move it as a file.
 
 ## What counts as a route
 

@@ -1,5 +1,6 @@
 // The animals, and the limits on what they can do.
 import json { Json }
+import ./lengths { Unit }
 
 pub table Species | label: Str | plural: Str {
   rat             | "Rat"      | "Rats"
@@ -12,7 +13,9 @@ pub table Age | label: Str {
   young       | "Young"
 }
 
-pub type Limit = Int where 0 <= it <= 9999, "Enter a whole number from 0 to 9999."
+pub const max_limit = 9999
+
+pub type Limit = Int where 0 <= it <= max_limit
 
 // `squeeze` is the smallest opening that the animal fits through, in millimeters. The others are
 // the most that it can do, in centimeters.
@@ -26,14 +29,14 @@ pub data Abilities is Json {
   squeeze: Limit,
 }
 
-pub table Ability | label: Str    | unit: Str | meaning: Str {
-  jump_up         | "Jump up"     | "cm"      | "Above where it takes off"
-  jump_across     | "Jump across" | "cm"      | "Even at its full height"
-  climb           | "Climb"       | "cm"      | "Up mesh, a post or a rock"
-  reach           | "Reach"       | "cm"      | "Past sheet, or to the lip"
-  dig             | "Dig"         | "cm"      | "Below the surface"
-  tunnel          | "Tunnel"      | "cm"      | "Along under a skirt"
-  squeeze         | "Squeeze"     | "mm"      | "The smallest gap it fits"
+pub table Ability | label: Str    | unit: Unit | meaning: Str {
+  jump_up         | "Jump up"     | :cm       | "Above where it takes off"
+  jump_across     | "Jump across" | :cm       | "Even at its full height"
+  climb           | "Climb"       | :cm       | "Up mesh, a post or a rock"
+  reach           | "Reach"       | :cm       | "Past sheet, or to the lip"
+  dig             | "Dig"         | :cm       | "Below the surface"
+  tunnel          | "Tunnel"      | :cm       | "Along under a skirt"
+  squeeze         | "Squeeze"     | :mm       | "The smallest gap it fits"
 }
 
 pub fn Abilities.limit(self, ability: Ability) -> edit Limit {

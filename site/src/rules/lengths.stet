@@ -1,3 +1,9 @@
+pub table Unit | plural: Str {
+  mm | "millimeters"
+  cm | "centimeters"
+  m | "meters"
+}
+
 // Far longer than any side of a fence, and short enough to square.
 pub type Extent = Int where -1_000_000_000 <= it <= 1_000_000_000
 

@@ -7,8 +7,7 @@ pub const min_corners = 3
 pub const max_corners = 26  // Each is named by a letter.
 pub const max_coordinate = 9999
 
-pub type Coordinate = Int
-  where -max_coordinate <= it <= max_coordinate, "Enter whole meters, from -9999 to 9999."
+pub type Coordinate = Int where -max_coordinate <= it <= max_coordinate
 
 pub data Corner is Json { east: Coordinate, north: Coordinate }
 pub type Corners = List<Corner> where min_corners <= it.size <= max_corners

@@ -2,12 +2,17 @@
 import json { Json }
 import ./fence { Mesh }
 
+pub const max_price: Money = 100_000
+pub const max_roll_meters = 1000
+pub const min_roll_width = 30
+pub const max_roll_width = 500
+
 pub type Money = Decimal(2)
-pub type Price = Money where 0 <= it <= 100_000, "Enter a price from 0 to 100000."
-pub type RollMeters = Int where 1 <= it <= 1000, "Enter whole meters, from 1 to 1000."
+pub type Price = Money where 0 <= it <= max_price
+pub type RollMeters = Int where 1 <= it <= max_roll_meters
 
 // A roll is always longer and wider than an overlap, or no number of rolls would be enough.
-pub type RollWidth = Int where 30 <= it <= 500, "Enter whole centimeters, from 30 to 500."
+pub type RollWidth = Int where min_roll_width <= it <= max_roll_width
 pub type Overlap = Int where 0 <= it <= 25
 
 pub data Roll is Json { meters: RollMeters, width: RollWidth, price: Price }

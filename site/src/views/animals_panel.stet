@@ -1,9 +1,10 @@
 // The abilities of one species at a time, for its adults and its young.
 import fields
 import extra/data_table { column }
-import ../rules/animals { Ability, Age, Species }
+import ../rules/animals { Ability, Age, Species, max_limit }
 import ../rules/examples { usual_animals }
 import ../workbench
+import ./figure_field { WholeField }
 import ./silhouettes { Portrait }
 
 data AbilityRow { ability: Ability }
@@ -59,7 +60,7 @@ view AbilityTable(species: Species) {
       if Age.from_name(field) is some(age) {
         <LimitField species={species} age={age} ability={row.ability}/>
       } else {
-        "{row.ability.label}, {row.ability.unit}"
+        "{row.ability.label}, {row.ability.unit.name}"
         <small class="detail">{row.ability.meaning}</small>
       }
     }
@@ -67,11 +68,12 @@ view AbilityTable(species: Species) {
 }
 
 view LimitField(species: Species, age: Age, ability: Ability) {
-  <input
-    class="figure"
-    inputmode="numeric"
-    aria-label="{ability.label}, {age.name} {species.name}"
-    value={workbench.animals.get(species).at(age).limit(ability)}
-    on.change={workbench.change(it => it.animals.get(species).at(age).limit(ability) = value)}
+  <WholeField
+    class="limit"
+    name="{ability.label}, {age.name} {species.name}"
+    figure={workbench.animals.get(species).at(age).limit(ability)}
+    unit={ability.unit}
+    range={(0, max_limit)}
+    on.enter={workbench.change(it => it.animals.get(species).at(age).limit(ability) = value)}
   />
 }

@@ -49,6 +49,6 @@ test "bands are added and removed, and one that's above the fence says so" {
 test "a length that's out of range is refused, with the reason" {
   tab = open_tab("/")
   enter(tab, "Fence height", "2")
-  expect tab.is_visible("Fence height has to be from 50 to 300 cm.")
+  expect tab.is_visible("Fence height: This takes a whole number of centimeters from 50 to 300.")
   expect tab.value("Fence height") == "190"
 }

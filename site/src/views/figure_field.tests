@@ -27,6 +27,18 @@ test "a height that's refused says what it takes" {
   expect tab.value("Fence height") == "190"
 }
 
+test "a field that's left blank says what it takes, and a figure may have a comma" {
+  tab = open_tab("/")
+  tab.click("Rolls and prices")
+  tab.type("Line post, $", "")
+  enter(tab, "Corner post, $", "1,000")
+  expect tab.is_visible(
+    "Line post, $: This takes a number of dollars from 0 to 100000, with up to two decimals."
+  )
+  tab.click("Done")
+  expect tab.texts(css(".cost"))[4..6] == ["$6,000.00", "$3,648.00"]
+}
+
 // Returns the names of the fields that have a figure in them, from the screen's `<Name: "12">`.
 fn figure_fields(tab: BrowserTab) -> List<Text> {
   var names = List<Text>()

@@ -5,5 +5,5 @@
   gap: 0.45rem;
 }
 
-input { width: 100%; min-width: 0 }
+input, .length { width: 100%; min-width: 0 }
 input[type="range"] { min-height: 0; margin: 0 }

@@ -1,1 +1,1 @@
-input { width: 3.6rem }
+.coordinate { width: 3.6rem }

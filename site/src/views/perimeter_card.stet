@@ -2,9 +2,10 @@
 import fields
 import icons { Icon }
 import extra/data_table { Query, column }
-import ../rules/perimeter { Side, corner_name, max_corners, min_corners }
+import ../rules/perimeter { Side, corner_name, max_coordinate, max_corners, min_corners }
 import ../wording/order { meters }
 import ../workbench
+import ./figure_field { WholeField }
 import ./plan { Plan }
 
 data CornerRow { index: Size }
@@ -59,17 +60,21 @@ view CornerCell(index: Size, side: Side, field: Str) {
 
   match field {
     "index" => <strong>{name}</strong>
-    "east" => <input
-      class="figure"
-      aria-label="Corner {name} east"
-      value={side.from.east}
-      on.change={workbench.change(it => it.perimeter.corners[index].east = value)}
+    "east" => <WholeField
+      class="coordinate"
+      name="Corner {name} east"
+      figure={side.from.east}
+      unit={:m}
+      range={(-max_coordinate, max_coordinate)}
+      on.enter={workbench.change(it => it.perimeter.corners[index].east = value)}
     />
-    "north" => <input
-      class="figure"
-      aria-label="Corner {name} north"
-      value={side.from.north}
-      on.change={workbench.change(it => it.perimeter.corners[index].north = value)}
+    "north" => <WholeField
+      class="coordinate"
+      name="Corner {name} north"
+      figure={side.from.north}
+      unit={:m}
+      range={(-max_coordinate, max_coordinate)}
+      on.enter={workbench.change(it => it.perimeter.corners[index].north = value)}
     />
     "bays" => <span class="bays">
       "{bays.with_noun("bay")} of {(F64(side.length()) / F64(bays * 100)).to_fixed(2)} m"

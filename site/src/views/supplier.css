@@ -1,3 +1,3 @@
-input { width: 4.6rem }
+.roll { width: 4.6rem }
 .prices { display: grid; grid-template-columns: repeat(3, 1fr); align-items: end; gap: 0.75rem }
-.prices input { width: 100% }
+.price { width: 100% }

@@ -3,8 +3,9 @@ import fields
 import extra/data_table { column }
 import widgets/dialog
 import ../rules/fence { Mesh }
-import ../rules/supplies { Price }
+import ../rules/supplies { Price, max_roll_meters, max_roll_width, min_roll_width }
 import ../workbench
+import ./figure_field { PriceField, WholeField }
 
 data MeshRow { mesh: Mesh }
 MeshRow is fields.Fields
@@ -18,17 +19,17 @@ pub view SupplierDialog(on.close) {
       <p class="muted">"The starting figures are only examples. Enter your supplier's."</p>
       <RollTable/>
       <div class="prices">
-        <PriceField
+        <LabeledPrice
           label="Corner post, $"
           price={@supplies.corner_post}
           on.enter={workbench.change(it => it.supplies.corner_post = value)}
         />
-        <PriceField
+        <LabeledPrice
           label="Line post, $"
           price={@supplies.line_post}
           on.enter={workbench.change(it => it.supplies.line_post = value)}
         />
-        <PriceField
+        <LabeledPrice
           label="Bracket, $"
           price={@supplies.bracket}
           on.enter={workbench.change(it => it.supplies.bracket = value)}
@@ -58,33 +59,34 @@ view RollCell(mesh: Mesh, field: Str) {
   live roll = workbench.design.supplies.roll(mesh)
 
   match field {
-    "meters" => <input
-      class="figure"
-      inputmode="numeric"
-      aria-label="Length of {mesh.label}"
-      value={@roll.meters}
-      on.change={workbench.change(it => it.supplies.roll(mesh).meters = value)}
+    "meters" => <WholeField
+      class="roll"
+      name="Length of {mesh.label}"
+      figure={@roll.meters}
+      unit={:m}
+      range={(1, max_roll_meters)}
+      on.enter={workbench.change(it => it.supplies.roll(mesh).meters = value)}
     />
-    "width" => <input
-      class="figure"
-      inputmode="numeric"
-      aria-label="Width of {mesh.label}"
-      value={@roll.width}
-      on.change={workbench.change(it => it.supplies.roll(mesh).width = value)}
+    "width" => <WholeField
+      class="roll"
+      name="Width of {mesh.label}"
+      figure={@roll.width}
+      unit={:cm}
+      range={(min_roll_width, max_roll_width)}
+      on.enter={workbench.change(it => it.supplies.roll(mesh).width = value)}
     />
-    "price" => <input
-      class="figure"
-      inputmode="decimal"
-      aria-label="Price of {mesh.label}"
-      value={@roll.price}
-      on.change={workbench.change(it => it.supplies.roll(mesh).price = value)}
+    "price" => <PriceField
+      class="roll"
+      name="Price of {mesh.label}"
+      price={@roll.price}
+      on.enter={workbench.change(it => it.supplies.roll(mesh).price = value)}
     />
     else => "{mesh.label}"
   }
 }
 
-view PriceField(label: Str, price: Price, on.enter: Price) {
+view LabeledPrice(label: Str, price: Price, on.enter: Price) {
   <label>
-    {label}<input class="figure" inputmode="decimal" value={price} on.change={on.enter(value)}/>
+    {label}<PriceField class="price" name={label} price={price} on.enter={on.enter(value)}/>
   </label>
 }

@@ -43,7 +43,7 @@ view SpeciesVerdict(verdict: Verdict) {
 // A printed verdict gives the abilities that it rests on, since the fields aren't printed.
 fn summary(abilities: Abilities) -> Text {
   Ability.all
-    .map(ability => "{ability.label} {abilities.limit(ability)} {ability.unit}")
+    .map(ability => "{ability.label} {abilities.limit(ability)} {ability.unit.name}")
     .join(" · ")
 }
 

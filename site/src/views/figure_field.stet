@@ -1,0 +1,66 @@
+// Fields for figures, which say what they take whenever they refuse one. Each is tied to a var of
+// its own, which is none while its text doesn't read, since no handler would hear of that
+// otherwise.
+import widgets/toasts
+import ../rules/lengths { Unit }
+import ../rules/supplies { Price, max_price }
+
+// `range` is the least and the most.
+pub view WholeField(
+  name: Str,
+  figure: Int,
+  unit: Unit,
+  range: (Int, Int),
+  on.enter: Int,
+  ...input,
+) {
+  var typed: Int? = figure
+
+  task follow_figure {
+    restart on figure
+
+    @typed = figure
+  }
+
+  fn enter() {
+    if @typed is some(wanted) and range.0 <= wanted <= range.1 { return on.enter(wanted) }
+    refuse(name, "a whole number of {unit.plural} from {range.0} to {range.1}")
+    @typed = figure
+  }
+
+  <input
+    class="figure"
+    aria-label={name}
+    inputmode={if range.0 < 0 { "text" } else { "numeric" }}
+    value={edit @typed}
+    on.change={enter()}
+    ...
+  />
+}
+
+pub view PriceField(name: Str, price: Price, on.enter: Price, ...input) {
+  var typed: Price? = price
+
+  task follow_price {
+    restart on price
+
+    @typed = price
+  }
+
+  fn enter() {
+    if @typed is some(wanted) { return on.enter(wanted) }
+    refuse(name, "a number of dollars from 0 to {max_price.units / 100}, with up to two decimals")
+    @typed = price
+  }
+
+  <input
+    class="figure"
+    aria-label={name}
+    inputmode="decimal"
+    value={edit @typed}
+    on.change={enter()}
+    ...
+  />
+}
+
+fn refuse(name: Str, takes: Str) { toasts.show("{name}: This takes {takes}.", kind: :warning) }
