@@ -1,5 +1,9 @@
-import test_tabs { BrowserTab, css, open_tab }
+import json
+import random
+import test_tabs { BoundingBox, BrowserTab, css, open_tab }
 import ../page_steps { enter }
+import ../rules/design { Design, first_design }
+import ../rules/random_designs { random_fence, random_ground }
 
 with test_tabs
 
@@ -31,4 +35,55 @@ test "three thin bands have their names one above another" {
   for _ in 0..2 { tab.click("Add a band") }
   for band in 1..=3 { enter(tab, "Band {band} height", "10") }
   expect tab.count(css(".part")) == 6 and clashes(tab) == []
+}
+
+// Pushes a random design's parts to the ends of their ranges, where they crowd together.
+fn crowded_design(edit dice: random.Rng) -> Design {
+  var fence = random_fence(edit dice), ground = random_ground(edit dice)
+  fence.height = [50, 300, fence.height][dice.below(3)]
+  fence.skirt.depth = [80, fence.skirt.depth][dice.below(2)]
+  for edit band in fence.lower_bands {
+    band.height = [10, 10, fence.height - 25, band.height][dice.below(4)]
+  }
+
+  if dice.below(2) == 0 { ground.survey.fill([-60, 100, 200][dice.below(3)]) }
+  huddle = [10, 200, 400][dice.below(3)]
+  for edit rock in ground.rocks {
+    if dice.below(3) > 0 { rock.distance = huddle }
+    rock.height = [10, 150, rock.height][dice.below(3)]
+  }
+
+  Design { ..first_design, fence, ground }
+}
+
+fn is_inside(box: BoundingBox, frame: BoundingBox) -> Bool {
+  frame.x <= box.x <= frame.x + frame.width - box.width
+    and frame.y <= box.y <= frame.y + frame.height - box.height
+}
+
+test "no label is crossed, covered or cut off, however crowded the design" {
+  set_time_limit(240s)
+  width = each(390, 1280)
+  tab = open_tab("/")
+  tab.resize(width, 800)
+  var dice = random.new(u64(width))
+  for _ in 0..80 {
+    plan = crowded_design(edit dice)
+    tab.store(:local, "design", json.encode(plan))
+    expect tab.value("Fence height") == "{plan.fence.height}"
+    expect (plan.fence, plan.ground, clashes(tab)) == (plan.fence, plan.ground, [])
+
+    // A step's number has a disc of its own, so it can be read even on the fence.
+    frame = tab.bounding_box(css("#section"))
+    parts = tab.bounding_boxes(css("#section :is(.band, .post, .hood, .knob, .egg)"))
+    discs = tab.bounding_boxes(css("#section :is(.knob, .step circle)"))
+    for box in tab.bounding_boxes(css("#section text:not(.step *)")) {
+      expect is_inside(box, frame) and not (parts + discs).any(other => box.overlaps(other))
+    }
+
+    expect discs.all(box => is_inside(box, frame))
+
+    // The soil, the rocks and the animals are drawn first.
+    expect tab.count(css("#section text:has(~ polygon, ~ .route, ~ .turned-away)")) == 0
+  }
 }
