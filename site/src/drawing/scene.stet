@@ -4,11 +4,14 @@ import ../rules/ground { Distance, Ground, Ledge, survey_step }
 import ../rules/section { Section }
 
 pub const scene_left = -540
-pub const scene_top = -375
+pub const scene_top = -408
 pub const scene_width = 760
-pub const scene_height = 525
+pub const scene_height = 558
 pub const scene_right = scene_left + scene_width
 pub const scene_bottom = scene_top + scene_height
+
+// The heading and the hint have the top of the scene to themselves, above the tallest rock's name.
+pub const heading_bottom = -378
 
 // The mesh is given some thickness, so that its weave can be seen.
 pub const mesh_thickness = 12

@@ -9,8 +9,6 @@ svg {
   user-select: none;
 }
 
-.hint { fill: var(--ink); font-size: calc(var(--small-print) + 2px); font-style: italic; text-anchor: middle }
-
 @media (width < 40rem) {
   svg { --small-print: 17px }
 }

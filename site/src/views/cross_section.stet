@@ -5,6 +5,7 @@ import ../drawing/scene { scene_height, scene_left, scene_top, scene_width }
 import ../workbench
 import ./dragging { drag }
 import ./fence_drawing { FenceDrawing }
+import ./labels { Labels }
 import ./landscape { Landscape }
 import ./trails { Trails }
 
@@ -29,9 +30,7 @@ pub view CrossSection() {
     <Landscape section={workbench.section}/>
     <FenceDrawing section={workbench.section}/>
     <Trails/>
-    <text class="hint screen-only" x={scene_left + scene_width / 2} y={scene_top + 52}>
-      "Drag a white dot to change the fence or the ground"
-    </text>
+    <Labels section={workbench.section}/>
     for grip in grips(workbench.section) {
       <g
         class="grip"

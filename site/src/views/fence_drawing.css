@@ -2,8 +2,6 @@
 .wire.solid { fill: #9db0ba; stroke: #9db0ba }
 .band { stroke: var(--steel); stroke-width: 1.4 }
 .post { fill: light-dark(#a97c50, #8b6642); stroke: light-dark(#7a5532, #5c4026) }
-.bracket { fill: none; stroke: var(--ink); opacity: 0.45 }
-.part { fill: var(--ink); font-size: clamp(12.5px, var(--small-print), 14px) }
 
 .hood, .rolled-lip, .skirt { fill: none; stroke: var(--steel); stroke-linejoin: round }
 .hood { stroke-width: 4.5; stroke-linecap: round }

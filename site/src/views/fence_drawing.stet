@@ -5,7 +5,6 @@ import ../rules/materials { post_length }
 import ../rules/section { Section }
 
 const post_thickness = 10
-const label_x = 40
 
 pub view FenceDrawing(section: Section) {
   <defs>
@@ -46,8 +45,6 @@ view Band(panel: Panel) {
     width={mesh_thickness}
     height={panel.top - panel.bottom}
   />
-  <path class="bracket" d="M{label_x - 12} {2 - panel.top}h5V{-2 - panel.bottom}h-5"/>
-  <text class="part" x={label_x} y={4 - (panel.bottom + panel.top) / 2}>{panel.mesh.label}</text>
 }
 
 view Hood(fence: Fence) {
@@ -58,9 +55,6 @@ view Hood(fence: Fence) {
     d="M0 {-fence.height}a{@hood.overhang} {@hood.rise} 0 0 0 {-@hood.overhang} {-@hood.rise}"
   />
   <path class="rolled-lip" d="M{-@hood.overhang} {-fence.lip_height()}a3.5 3.5 0 1 0 3.5 5"/>
-  <text class="part" x={label_x} y={-4 - fence.lip_height()}>
-    "Hood, lip at {fence.lip_height()} cm"
-  </text>
 }
 
 view Skirt(section: Section) {
@@ -71,7 +65,4 @@ view Skirt(section: Section) {
     class.woven={@skirt.mesh != :sheet}
     points={point_list(apron(section) + [point(0, 0)])}
   />
-  <text class="part" x={label_x} y={@skirt.depth + 22}>
-    "Skirt, {@skirt.depth} cm down, {@skirt.width} out"
-  </text>
 }

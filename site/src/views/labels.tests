@@ -35,6 +35,10 @@ test "three thin bands have their names one above another" {
   for _ in 0..2 { tab.click("Add a band") }
   for band in 1..=3 { enter(tab, "Band {band} height", "10") }
   expect tab.count(css(".part")) == 6 and clashes(tab) == []
+
+  // The skirt comes first, then the bands from the ground up, and then the hood.
+  tops = tab.bounding_boxes(css(".part")).map(box => box.y)
+  expect (tops.size - 1).all_below(i => tops[i] > tops[i + 1])
 }
 
 // Pushes a random design's parts to the ends of their ranges, where they crowd together.

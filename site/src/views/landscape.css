@@ -3,15 +3,6 @@
 .sky { fill: url(#sky) }
 .hills { fill: light-dark(#7fa99a, #0d1a1a); opacity: 0.2 }
 .rule { stroke: var(--ink); stroke-dasharray: 2 6; opacity: 0.3 }
-.scale { fill: var(--ink); font-size: var(--small-print); opacity: 0.8 }
-
-.side {
-  fill: var(--ink);
-  font-size: var(--small-print);
-  font-weight: 600;
-  letter-spacing: 0.14em;
-  text-transform: uppercase;
-}
 
 .rock {
   fill: light-dark(#a3a6a3, #686e70);

@@ -1,9 +1,9 @@
 // The sky, the ground and the nests, which the fence is drawn over.
 import ../drawing/scene {
-  point_list, rock_outline, scene_bottom, scene_height, scene_left, scene_right, scene_top,
+  point_list, rock_outline, scene_height, scene_left, scene_top,
   scene_width, soil, surface,
 }
-import ../rules/ground { Distance, Ground, survey_count, survey_step }
+import ../rules/ground { Distance, Ground }
 import ../rules/section { Section }
 
 const tufts: List<Distance> = [128, 272, 345, 362, 438, 476]
@@ -26,20 +26,12 @@ pub view Landscape(section: Section) {
     <polygon class="rock" points={point_list(rock_outline(top))}/>
   }
   <Soil ground={section.ground}/>
-  for index, top in section.rock_tops key index {
-    <text class="scale" x={-(top.near + top.far) / 2} y={-12 - top.height} text-anchor="middle">
-      "Rock {index + 1}"
-    </text>
-  }
   <Nest/>
-  <text class="side" x={scene_left + 14} y={scene_top + 26}>"Outside"</text>
-  <text class="side" x={scene_right - 14} y={scene_top + 26} text-anchor="end">"Nesting area"</text>
 }
 
 view HeightLines() {
   for meters in 1..=3 {
     <path class="rule" d="M{scene_left + 42} {-meters * 100}H0"/>
-    <text class="scale" x={scene_left + 14} y={4 - meters * 100}>"{meters} m"</text>
   }
 }
 
@@ -51,11 +43,6 @@ view Soil(ground: Ground) {
   <polygon class="gritty" points={@outline}/>
   <polyline class="turf" points={point_list(surface(ground))}/>
   for distance in tufts { <Tuft x={-distance} y={-ground.elevation(distance)}/> }
-  for meters in 1..=survey_count {
-    <text class="scale" x={-meters * survey_step} y={scene_bottom - 10} text-anchor="middle">
-      "{meters} m"
-    </text>
-  }
 }
 
 view Tuft(x: Int, y: Int) {

@@ -1,6 +1,7 @@
 // The routes that are drawn over the cross section.
+import ../drawing/labels { step_points }
 import ../drawing/scene { Point, point_list }
-import ../drawing/trail { Trail, along }
+import ../drawing/trail { Trail }
 import ../findings
 import ../rules/animals { Species }
 import ../rules/ground { Distance }
@@ -46,30 +47,20 @@ view RouteDrawing(route: Route, is_featured: Bool) {
     for i, line in @trail.moves key i {
       <polyline class="move" points={point_list(line)}/>
     }
-    if is_featured {
-      for i, line in @trail.moves key i { <StepNumber number={i + 1} line={line}/> }
-    }
     <Runner
       attempt={route.attempt}
       track={@trail.track}
       progress={findings.progress_of(route.attempt)}
     />
+    if is_featured { <StepNumbers lines={@trail.moves}/> }
   </g>
 }
 
-// The number goes to one side of its line, so that it doesn't hide a short move.
-view StepNumber(number: Int, line: [Point]) {
-  (start, middle, end) = (line[0], along(line, 0.5), line[line.size - 1])
-  (dx, dy) = if start.x == end.x {
-    (-15.0, 0.0)
-  } else if end.x > 0.0 {
-    (22.0, -12.0)
-  } else {
-    (-3.0, 15.0)
+view StepNumbers(lines: [List<Point>]) {
+  for i, at in step_points(workbench.section, lines) key i {
+    <g class="step" transform="translate({at.x} {at.y})">
+      <circle r="9"/>
+      <text y="4">"{i + 1}"</text>
+    </g>
   }
-
-  <g class="step" transform="translate({middle.x + dx} {middle.y + dy})">
-    <circle r="9"/>
-    <text y="4">"{number}"</text>
-  </g>
 }

@@ -1,0 +1,118 @@
+// Finds each label in the cross section a place where it can be read. The sizes allow for a phone,
+// where the print is largest.
+import ../rules/fence { max_height }
+import ../rules/ground { survey_count, survey_step }
+import ../rules/section { Section }
+import ./grips { grips }
+import ./scene { Point, heading_bottom, point, scene_bottom, scene_left }
+import ./trail { along }
+
+const name_height = 18
+const above_nest = 46
+
+// The room that something takes up.
+pub data Plot { middle: Point, width: F64, height: F64 }
+
+pub data Label { text: Text, plot: Plot }
+
+// Returns the levels of the bands' names from the ground up, and then that of the hood's.
+pub fn name_levels(section: Section) -> List<Int> {
+  var levels = section.panels.map(panel => Int(panel.bottom + panel.top) / 2)
+  levels.push(section.fence.lip_height() + 8)
+  var least = above_nest
+  for edit level in levels {
+    level = max(level, least)
+    least = level + name_height
+  }
+
+  levels
+}
+
+// Returns the marks of height and distance, and the rocks' names.
+pub fn landmarks(section: Section) -> List<Label> {
+  var wanted = List<Label>()
+  for meters in 1..=max_height / 100 {
+    wanted.push(label("{meters} m", point(-scene_left - 18, meters * 100), width: 30.0))
+  }
+
+  for meters in 1..=survey_count {
+    wanted.push(label("{meters} m", point(meters * survey_step, 14 - scene_bottom), width: 30.0))
+  }
+
+  // The name of a rock that's against the fence keeps to this side of the posts.
+  for index, top in section.rock_tops {
+    at = point(max((top.near + top.far) / 2, 42), top.height + 17)
+    wanted.push(label("Rock {index + 1}", at, width: 60.0))
+  }
+
+  var taken = fixtures(section)
+  for edit each in wanted { each.plot = settle(each.plot, edit taken) }
+  wanted
+}
+
+fn label(text: Str, middle: Point, width: F64) -> Label {
+  Label { text, plot: Plot { middle, width, height: 22.0 } }
+}
+
+// Returns the middle of each move's number, given the moves' lines.
+pub fn step_points(section: Section, lines: [List<Point>]) -> List<Point> {
+  var taken = fixtures(section) + landmarks(section).map(each => each.plot)
+  var points = List<Point>()
+  for line in lines {
+    points.push(settle(Plot { middle: beside(line), width: 18.0, height: 18.0 }, edit taken).middle)
+  }
+
+  points
+}
+
+// A number goes to one side of its line, so that it doesn't hide a short move.
+fn beside(line: [Point]) -> Point {
+  (start, middle, end) = (line[0], along(line, 0.5), line[line.size - 1])
+  (dx, dy) = if start.x == end.x {
+    (-15.0, 0.0)
+  } else if end.x > 0.0 {
+    (26.0, -12.0)
+  } else {
+    (-3.0, 15.0)
+  }
+
+  Point { x: middle.x + dx, y: middle.y + dy }
+}
+
+// The grips and the hood, which no label may cross.
+fn fixtures(section: Section) -> List<Plot> {
+  var plots = grips(section).map(grip => Plot { middle: grip.at, width: 12.0, height: 12.0 })
+  fence = section.fence
+  if fence.hood.is_fitted {
+    middle = point(0, fence.height).part_way(point(fence.lip_distance(), fence.lip_height()), 0.5)
+    plots.push(Plot { middle, width: F64(fence.hood.overhang + 5), height: F64(fence.hood.rise + 5) })
+  }
+
+  plots
+}
+
+// Moves a plot up or down to the nearest place that's free, and takes that place.
+fn settle(wanted: Plot, edit taken: List<Plot>) -> Plot {
+  var choices: List<Plot> = [wanted]
+  for other in taken {
+    clear = (other.height + wanted.height) / 2.0 + 1.0
+    for y in [other.middle.y - clear, other.middle.y + clear] {
+      choices.push(Plot { ..wanted, middle: Point { ..wanted.middle, y } })
+    }
+  }
+
+  choices.sort_by(plot => (plot.middle.y - wanted.middle.y).abs())
+  free = choices.first_where(plot => plot.is_in_view() and not taken.any(other => plot.overlaps(other)))
+  plot = free else panic("the drawing is taller than all that can be stacked in it")
+  taken.push(plot)
+  plot
+}
+
+fn Plot.is_in_view(self) -> Bool {
+  F64(heading_bottom) <= @middle.y - @height / 2.0 and @middle.y + @height / 2.0 <= F64(scene_bottom)
+}
+
+fn Plot.overlaps(self, other: Plot) -> Bool {
+  (@middle.x - other.middle.x).abs() < (@width + other.width) / 2.0
+    and (@middle.y - other.middle.y).abs() < (@height + other.height) / 2.0
+}
