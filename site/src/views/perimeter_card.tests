@@ -37,3 +37,10 @@ test "a tangled fence is pointed out" {
   enter(tab, "Corner C north", "-40")
   expect tab.is_visible("The fence runs into itself. Move a corner to untangle it.")
 }
+
+test "on a phone, a side's bays take no more than two lines" {
+  tab = open_tab("/")
+  tab.resize(each(360, 390), 800)
+  line = tab.bounding_box(css("strong", text: "A")).height
+  expect tab.bounding_boxes(css(".bays")).all(box => box.height < line * 3.0)
+}
