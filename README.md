@@ -65,7 +65,7 @@ The proofs are about calls that return. That the search always finishes, and is 
 **Splitting a band into two of the same mesh never changes the rolls or the total.**
 - Only tested, on random fences. Their rolls are also compared with the fewest that a plain count finds.
 
-No claim covers what the page shows. Page tests read back its verdicts, figures and drawings, and try dragging, undo, saving, two tabs and bad input. They also check that every field takes just what it says, and that no label in the cross section is crossed or cut off, on 160 crowded designs.
+No claim covers what the page shows. Page tests read back its verdicts, figures and drawings, and try dragging, undo, saving, two tabs and bad input. They also check that every field takes just what it says, that no line breaks between a figure and its unit, and that no label in the cross section is crossed or cut off, on 160 crowded designs.
 
 ## The code
 

@@ -52,6 +52,7 @@ input.figure:invalid { border-color: var(--destructive); outline-color: var(--de
 .grip:hover .target { opacity: 0.2 }
 .grip .knob { fill: #fff; stroke: #27604a; stroke-width: 2 }
 
+.unbroken { white-space: nowrap }
 .detail { display: block; color: var(--muted-foreground); font-size: 0.8rem; line-height: 1.25 }
 .compact table :is(th, td) { height: auto; padding: 0.35rem 0.3rem; background: var(--card) }
 .compact table :is(tr, td) { box-shadow: none }

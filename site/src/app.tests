@@ -15,7 +15,7 @@ test "the first design is drawn to scale" {
 
 test "no panel is wider than the window" {
   tab = open_tab("/")
-  tab.resize(each(360, 900, 1280), 800)
+  tab.resize(each(360, 390, 900, 1280), 800)
   for panel in ["Fence", "Ground", "Animals"] {
     tab.click(panel)
     expect not tab.overflows_horizontally(css("html"))

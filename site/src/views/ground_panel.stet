@@ -3,6 +3,7 @@ import icons { Icon }
 import ../rules/ground { max_rocks, survey_count }
 import ../workbench
 import ./measure { Measure }
+import ./phrase { Phrase }
 
 pub view GroundPanel() {
   live rock_count = workbench.design.ground.rocks.size
@@ -26,7 +27,7 @@ pub view GroundPanel() {
   for index in 0..@rock_count { <RockControls index={index}/> }
   <section class="controls">
     if @rock_count == 0 {
-      <p class="muted">"There are no rocks within 5 m of the fence."</p>
+      <p class="muted"><Phrase text="There are no rocks within 5 m of the fence."/></p>
     }
     <button
       disabled={@rock_count == max_rocks}

@@ -4,6 +4,7 @@ import extra/data_table { column }
 import ../wording/order { dollars, order_csv, order_rows }
 import ../workbench
 import ./measure { Measure }
+import ./phrase { Phrase }
 import ./supplier { SupplierDialog }
 
 pub view MaterialsList() {
@@ -33,7 +34,8 @@ pub view MaterialsList() {
       view cell(row, field) {
         match field {
           "item" => <span>
-            <span class="item">{row.item}</span><small class="detail">{row.detail}</small>
+            <span class="item"><Phrase text={row.item}/></span>
+            <small class="detail"><Phrase text={row.detail}/></small>
           </span>
           "quantity" => <span class="quantity">{row.quantity.with_noun(row.unit)}</span>
           else => <span class="cost">{dollars(row.cost)}</span>

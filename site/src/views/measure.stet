@@ -2,6 +2,7 @@
 import ../rules/dimensions { Dimension, range_of }
 import ../workbench
 import ./figure_field { WholeField }
+import ./phrase { Phrase }
 
 // `name` is the whole of what it measures, and `label` is as much as is needed under its heading.
 pub view Measure(dimension: Dimension, label: Str, name: Str) {
@@ -11,7 +12,7 @@ pub view Measure(dimension: Dimension, label: Str, name: Str) {
   fn enter(wanted: Int) { workbench.change(it => dimension.set(edit it, wanted)) }
 
   <div class="measure">
-    <span>{label}</span>
+    <span><Phrase text={label}/></span>
     <input
       type="range"
       aria-label="{name} slider"

@@ -6,6 +6,7 @@ import ../rules/perimeter { Side, corner_name, max_coordinate, max_corners, min_
 import ../wording/order { meters }
 import ../workbench
 import ./figure_field { WholeField }
+import ./phrase { Phrase }
 import ./plan { Plan }
 
 data CornerRow { index: Size }
@@ -18,8 +19,8 @@ pub view PerimeterCard() {
     <div class="row">
       <h2>"Perimeter"</h2>
       <p id="extent" class="muted end">
-        "{meters(@perimeter.length())} of fence"
-        if @perimeter.area() is some(area) { " round {area.with_commas()} m²" }
+        <Phrase text="{meters(@perimeter.length())} of fence"/>
+        if @perimeter.area() is some(area) { <Phrase text=" round {area.with_commas()} m²"/> }
       </p>
     </div>
     <Plan/>
@@ -77,7 +78,8 @@ view CornerCell(index: Size, side: Side, field: Str) {
       on.enter={workbench.change(it => it.perimeter.corners[index].north = value)}
     />
     "bays" => <span class="bays">
-      "{bays.with_noun("bay")} of {(F64(side.length()) / F64(bays * 100)).to_fixed(2)} m"
+      <span class="unbroken">{bays.with_noun("bay")}</span>" "
+      <span class="unbroken">"of {(F64(side.length()) / F64(bays * 100)).to_fixed(2)} m"</span>
     </span>
     else => <CornerButtons index={index}/>
   }

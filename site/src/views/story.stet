@@ -4,6 +4,7 @@ import ../findings
 import ../rules/verdict { Route }
 import ../wording/steps { Step, describe }
 import ../workbench
+import ./phrase { Phrase }
 
 pub view Story() {
   <div class="story padded">
@@ -29,11 +30,11 @@ view RouteStory(route: Route) {
 
 view StepLine(step: Step) {
   <li>
-    <span class="sentence">{step.sentence}</span>
+    <span class="sentence"><Phrase text={step.sentence}/></span>
     <span class="gauges">
       for i, gauge in step.gauges key i {
         <span class="gauge">
-          {gauge.label}<span class="bar"><span style.width="{gauge.percent}%"></span></span>
+          <Phrase text={gauge.label}/><span class="bar"><span style.width="{gauge.percent}%"></span></span>
         </span>
       }
     </span>

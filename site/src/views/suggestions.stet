@@ -4,6 +4,7 @@ import ../rules/fixes { Fix, fixes }
 import ../rules/verdict { Attempt }
 import ../wording/advice { cost_change, fix_label }
 import ../workbench
+import ./phrase { Phrase }
 
 pub view Suggestions() {
   if findings.featured?.attempt is some(attempt) { <FixList attempt={attempt}/> }
@@ -24,7 +25,7 @@ view FixList(attempt: Attempt) {
 view FixButton(fix: Fix) {
   // The second half of a double click would land on the next route's fix.
   <button on.click={if event.click_count < 2 { workbench.change(it => it = fix.applied_to(it)) }}>
-    <span class="fix">{fix_label(fix, workbench.design)}</span>
+    <span class="fix"><Phrase text={fix_label(fix, workbench.design)}/></span>
     <small class="detail">{cost_change(fix, workbench.design)}</small>
     for attempt in fix.opens(workbench.design) key attempt {
       <small class="detail caution">

@@ -6,6 +6,7 @@ import ../rules/fence { Mesh }
 import ../rules/supplies { Price, max_roll_meters, max_roll_width, min_roll_width }
 import ../workbench
 import ./figure_field { PriceField, WholeField }
+import ./phrase { Phrase }
 
 data MeshRow { mesh: Mesh }
 MeshRow is fields.Fields
@@ -81,7 +82,7 @@ view RollCell(mesh: Mesh, field: Str) {
       price={@roll.price}
       on.enter={workbench.change(it => it.supplies.roll(mesh).price = value)}
     />
-    else => "{mesh.label}"
+    else => <Phrase text={mesh.label}/>
   }
 }
 

@@ -3,6 +3,7 @@ import ../findings
 import ../rules/animals { Abilities, Ability, Age }
 import ../rules/verdict { Route, Verdict }
 import ../workbench
+import ./phrase { Phrase }
 import ./silhouettes { Portrait }
 
 pub view Verdicts() {
@@ -34,7 +35,7 @@ view SpeciesVerdict(verdict: Verdict) {
         for route in routes { <RouteButton route={route}/> }
       </div>
       <small class="print-only muted">
-        {summary(workbench.animals.get(verdict.species).at(age))}
+        <Phrase text={summary(workbench.animals.get(verdict.species).at(age))}/>
       </small>
     }
   </div>
