@@ -48,9 +48,9 @@ The proofs are about calls that return. That the search always finishes, and is 
 - Only tested: that the moves are measured rightly from the fence and the ground. There are cases worked by hand, and 2,000 random designs are compared with a separate, plain model.
 
 **A suggested change closes that way for that animal, and no milder size of it would.**
-- Proved: after a suggested change, that animal has no route by that way, and after any smaller size of it, it still has one (`fixes.stet`, `choices.stet`).
+- Proved: after a suggested change, that animal has no route by that way, and with any smaller of the sizes to choose from, it still has one (`fixes.stet`, `choices.stet`).
 - Proved: a single change is offered whenever one of its sizes works, height and hood together only when none does, and nothing only when no height and hood work either.
-- Only tested: that the mesh that's offered is the coarsest that will do, the words on the buttons, and the warning that a change lets another animal in. The suggestions for 400 random designs are compared with trying every size.
+- Only tested: that the mesh that's offered for the bands or the skirt is the coarsest that will do, that a change alters just what it names, the words on the buttons, and the warning that a change lets another animal in. The suggestions for 400 random designs are compared with trying every size.
 
 **Every drawn move is within that animal's limits.**
 - Proved: each route that's found runs unbroken from open ground to the inside, and each move, as measured, is within the limits for that species and age (`verdict.stet`).
@@ -65,7 +65,7 @@ The proofs are about calls that return. That the search always finishes, and is 
 **Splitting a band into two of the same mesh never changes the rolls or the total.**
 - Only tested, on random fences. Their rolls are also compared with the fewest that a plain count finds.
 
-No claim covers what the page shows. Page tests read back its verdicts, figures and drawings, and try dragging, undo, saving, two tabs and bad input. They also check that every field takes just what it says, that no line breaks between a figure and its unit, and that no label in the cross section is crossed or cut off, on 160 crowded designs.
+No claim covers what the page shows. Page tests read back its verdicts, figures and drawings, and try dragging, undo, saving, two tabs and bad input. They also check that every field takes just what it says, and that no line breaks between a length and its unit. On 160 crowded designs, they check that no label in the cross section is crossed or cut off.
 
 ## The code
 

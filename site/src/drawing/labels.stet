@@ -85,7 +85,11 @@ fn fixtures(section: Section) -> List<Plot> {
   fence = section.fence
   if fence.hood.is_fitted {
     middle = point(0, fence.height).part_way(point(fence.lip_distance(), fence.lip_height()), 0.5)
-    plots.push(Plot { middle, width: F64(fence.hood.overhang + 5), height: F64(fence.hood.rise + 5) })
+    plots.push(Plot {
+      middle,
+      width: F64(fence.hood.overhang + 5),
+      height: F64(fence.hood.rise + 5),
+    })
   }
 
   plots
@@ -102,14 +106,16 @@ fn settle(wanted: Plot, edit taken: List<Plot>) -> Plot {
   }
 
   choices.sort_by(plot => (plot.middle.y - wanted.middle.y).abs())
-  free = choices.first_where(plot => plot.is_in_view() and not taken.any(other => plot.overlaps(other)))
+  free =
+    choices.first_where(plot => plot.is_in_view() and not taken.any(other => plot.overlaps(other)))
   plot = free else panic("the drawing is taller than all that can be stacked in it")
   taken.push(plot)
   plot
 }
 
 fn Plot.is_in_view(self) -> Bool {
-  F64(heading_bottom) <= @middle.y - @height / 2.0 and @middle.y + @height / 2.0 <= F64(scene_bottom)
+  F64(heading_bottom) <= @middle.y - @height / 2.0
+    and @middle.y + @height / 2.0 <= F64(scene_bottom)
 }
 
 fn Plot.overlaps(self, other: Plot) -> Bool {

@@ -1,7 +1,7 @@
 pub table Unit | plural: Str {
-  mm | "millimeters"
-  cm | "centimeters"
-  m | "meters"
+  mm           | "millimeters"
+  cm           | "centimeters"
+  m            | "meters"
 }
 
 // Far longer than any side of a fence, and short enough to square.

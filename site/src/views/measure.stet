@@ -22,7 +22,14 @@ pub view Measure(dimension: Dimension, label: Str, name: Str) {
       on.input={workbench.preview(it => dimension.set(edit it, value))}
       on.change={enter(value)}
     />
-    <WholeField class="length" name={name} figure={@length} unit={:cm} range={@range} on.enter={enter(value)}/>
+    <WholeField
+      class="length"
+      name={name}
+      figure={@length}
+      unit={:cm}
+      range={@range}
+      on.enter={enter(value)}
+    />
     <span class="muted">"cm"</span>
   </div>
 }

@@ -34,7 +34,8 @@ view StepLine(step: Step) {
     <span class="gauges">
       for i, gauge in step.gauges key i {
         <span class="gauge">
-          <Phrase text={gauge.label}/><span class="bar"><span style.width="{gauge.percent}%"></span></span>
+          <Phrase text={gauge.label}/>
+          <span class="bar"><span style.width="{gauge.percent}%"></span></span>
         </span>
       }
     </span>
