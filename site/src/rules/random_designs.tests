@@ -1,47 +1,70 @@
-// Random values of realistic sizes, so that animals are kept out about as often as they get in.
+// Random values for the tests. Most figures are of realistic sizes, so that animals are kept out
+// about as often as they get in, but any figure may be anywhere in its range, and often at an end.
 import random
-import ./animals { Abilities }
+import ./animals { Abilities, Ability, max_limit }
+import ./design { Design, first_design }
+import ./dimensions { Dimension, range_of }
 import ./fence { Band, Fence, Hood, Mesh, Skirt }
 import ./ground { Ground, Rock }
+
+fn anywhere(edit dice: random.Rng, range: (Int, Int)) -> Int {
+  (least, most) = range
+  match dice.below(8) {
+    0 => least
+    1 => most
+    else => least + dice.below(most - least + 1)
+  }
+}
+
+fn length(edit dice: random.Rng, dimension: Dimension) -> Int {
+  anywhere(edit dice, range_of(dimension))
+}
+
+// Returns a length that's usually from `least` to `most`.
+fn usually(edit dice: random.Rng, dimension: Dimension, least: Int, most: Int) -> Int {
+  if dice.below(3) == 0 { length(edit dice, dimension) } else { anywhere(edit dice, (least, most)) }
+}
 
 pub fn random_fence(edit dice: random.Rng) -> Fence {
   meshes = Mesh.all[..] + [Mesh.sheet, Mesh.sheet]
   Fence {
-    height: 50 + dice.below(251),
-    lower_bands: List.filled_by(dice.below(4), _ => Band {
+    height: length(edit dice, :height),
+    lower_bands: List.filled_by(dice.below(4), index => Band {
       mesh: meshes[dice.below(8)],
-      height: 10 + dice.below(80),
+      height: usually(edit dice, :band(index), 10, 90),
     }),
     top_mesh: meshes[dice.below(8)],
     hood: Hood {
       is_fitted: dice.below(2) == 0,
-      overhang: 10 + dice.below(71),
-      rise: 5 + dice.below(36),
+      overhang: length(edit dice, :overhang),
+      rise: length(edit dice, :hood_rise),
     },
     skirt: Skirt {
       is_fitted: dice.below(5) > 0,
       mesh: meshes[dice.below(8)],
-      depth: 5 + dice.below(76),
-      width: dice.below(16) * 10,
+      depth: length(edit dice, :skirt_depth),
+
+      // A round width often ties with an animal's limit.
+      width: length(edit dice, :skirt_width).round_down([1, 10][dice.below(2)]),
     },
     post_side: if dice.below(5) == 0 { :outside } else { :inside },
-    post_spacing: 300,
+    post_spacing: length(edit dice, :post_spacing),
   }
 }
 
 pub fn random_ground(edit dice: random.Rng) -> Ground {
   Ground {
-    survey: List.filled_by(5, step => dice.below(60 + step * 40) - 40),
-    rocks: List.filled_by(dice.below(5), _ => Rock {
-      distance: 10 + dice.below(300),
-      width: 20 + dice.below(81),
-      height: 10 + dice.below(141),
+    survey: List.filled_by(5, step => usually(edit dice, :elevation(step), -40, 20 + step * 40)),
+    rocks: List.filled_by(dice.below(5), index => Rock {
+      distance: length(edit dice, :rock_distance(index)),
+      width: length(edit dice, :rock_width(index)),
+      height: length(edit dice, :rock_height(index)),
     }),
   }
 }
 
 pub fn random_abilities(edit dice: random.Rng) -> Abilities {
-  Abilities {
+  var able = Abilities {
     jump_up: dice.below(130),
     jump_across: dice.below(200),
     climb: dice.below(120),
@@ -49,5 +72,55 @@ pub fn random_abilities(edit dice: random.Rng) -> Abilities {
     dig: dice.below(10) * 10,
     tunnel: dice.below(16) * 10,
     squeeze: dice.below(70),
+  }
+
+  // One in three has a single ability that may be out of all proportion.
+  if dice.below(3) == 0 {
+    most = [500, max_limit][dice.below(2)]
+    able.limit(Ability.all[dice.below(Ability.all.size)]) = anywhere(edit dice, (0, most))
+  }
+
+  able
+}
+
+// The dimensions of the fence and the ground that this design has.
+fn dimensions_of(plan: Design) -> List<Dimension> {
+  var all: List<Dimension> = [
+    :height, :overhang, :hood_rise, :skirt_depth, :skirt_width, :post_spacing,
+  ]
+  for index in 0..plan.fence.lower_bands.size { all.push(:band(index)) }
+  for index in 0..plan.ground.survey.size { all.push(:elevation(index)) }
+  for index in 0..plan.ground.rocks.size {
+    all += [:rock_distance(index), :rock_width(index), :rock_height(index)]
+  }
+
+  all
+}
+
+test "the random designs go to both ends of every range that the page allows" {
+  var dice = random.new(5), seen = Map<Dimension, Set<Int>>()
+  for _ in 0..2000 {
+    (fence, ground) = (random_fence(edit dice), random_ground(edit dice))
+    plan = Design { ..first_design, fence, ground }
+    for dimension in dimensions_of(plan) {
+      seen.get_or_insert(dimension, Set()).add(dimension.read_from(plan))
+    }
+  }
+
+  // That's six of the fence's own, three bands, five points of ground and four rocks.
+  expect seen.size == 6 + 3 + 5 + 4 * 3
+  for dimension, lengths in seen {
+    (least, most) = range_of(dimension)
+    expect (dimension, lengths.has(least), lengths.has(most)) == (dimension, true, true)
+    expect lengths.size > (most - least) / 2
+  }
+}
+
+test "the random animals go to both ends of every ability" {
+  var dice = random.new(6)
+  herd = List.filled_by(2000, _ => random_abilities(edit dice))
+  for ability in Ability.all {
+    limits = herd.map(able => Int(able.limit(ability)))
+    expect (limits.min(), limits.max()) == (some(0), some(max_limit))
   }
 }
