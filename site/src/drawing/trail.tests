@@ -1,19 +1,35 @@
 import random
+import ../rules/fence { Fence, Skirt }
+import ../rules/ground { Ground }
 import ../rules/moves { Kind, Way }
 import ../rules/random_designs { random_abilities, random_fence, random_ground }
+import ../rules/samples { bare_fence, skirt }
 import ../rules/search { find_route }
 import ../rules/verdict { Attempt }
+
+// A sum of square roots can be out in its last digits.
+const rounding = 0.000_001
+
+fn length_of(line: [Point]) -> F64 {
+  List.filled_by(line.size - 1, i => line[i].distance_to(line[i + 1])).sum()
+}
+
+fn depth_of(at: Point, section: Section) -> F64 {
+  distance = (-at.x).to_int() else panic("a tunnel bends at a whole centimeter")
+  at.y + F64(section.ground.elevation(distance))
+}
 
 // Measures the line itself, as someone would with a ruler.
 fn is_within_limits(line: [Point], kind: Kind, able: Abilities, section: Section) -> Bool {
   (start, end) = (line[0], line[line.size - 1])
-  (across, length) = ((end.x - start.x).abs(), start.distance_to(end))
+  (across, length) = ((end.x - start.x).abs(), length_of(line))
   match kind {
     :jump => across <= F64(able.jump_across) and line.all(at => start.y - at.y <= F64(able.jump_up))
     :climb => length <= F64(able.climb)
     :reach => length <= F64(able.reach)
     :dig => length <= F64(able.dig)
-    :tunnel => across <= F64(able.tunnel) and end.y <= F64(able.dig)
+    :tunnel => length_of(line) <= F64(able.tunnel) + rounding
+      and line.all(at => depth_of(at, section) <= F64(able.dig))
     :squeeze if start.y > 0.0 => section.fence.skirt.mesh.opening >= able.squeeze
     :squeeze => section.panels.any(
       panel => F64(panel.bottom) <= -start.y <= F64(panel.top)
@@ -39,6 +55,29 @@ test "every line that's drawn for a move is within the animal's limits" {
   }
 
   expect kinds_seen.size == Kind.all.size
+}
+
+fn tunnel_under(width: Int, first_rise: Int, second_rise: Int) -> List<Point> {
+  bank = Ground { survey: [first_rise, second_rise, 0, 0, 0], rocks: [] }
+  apron(Section(Fence { ..bare_fence, skirt: Skirt { ..skirt, width } }, bank))
+}
+
+// The skirt reaches 27.7 cm out, and a line from 28 cm would be 50.5 cm long.
+test "a tunnel down a steep bank isn't drawn longer than the skirt" {
+  expect tunnel_under(50, 150, 0) == [point(27, 20), point(0, -20)]
+}
+
+test "a tunnel is drawn as long as the skirt, or a little less, at every width on every slope" {
+  for width in 0..=150 {
+    expect length_of(tunnel_under(width, 0, 0)) == F64(width)
+    for first in -60..=200 {
+      // Only a skirt that's wider than a meter can get to the second slope.
+      for second in if width > 100 { [-60, 0, first, 77, 200][..] } else { [0][..] } {
+        spare = F64(width) - length_of(tunnel_under(width, first, second))
+        expect (width, first, second, -rounding <= spare < 4.0) == (width, first, second, true)
+      }
+    }
+  }
 }
 
 test "a point along a line goes by length, and passes over repeated points" {

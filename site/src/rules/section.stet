@@ -1,5 +1,5 @@
 // A cross section through the fence and the ground, measured once for all the animals that try it.
-import ./fence { Fence, Level, Panel }
+import ./fence { Fence, Level, Panel, SkirtWidth }
 import ./ground { Distance, Ground, Ledge, survey_step }
 import ./lengths { diagonal }
 
@@ -43,8 +43,26 @@ fn measured(fence: Fence, ground: Ground, rock_tops: [Ledge]) -> Section {
   }
 }
 
-// Returns how far out a length of mesh gets when it follows the ground, which is less on a slope.
-fn distance_along(ground: Ground, length: Int) -> Distance {
+// Returns how far out a skirt gets when it follows the ground, which is less on a slope.
+fn distance_along(ground: Ground, width: SkirtWidth) -> Distance {
+  // The tunnel that's drawn from there is never longer than the one that's measured.
+  claim result <= width and length_along(ground, result) <= width
+
+  var distance = nearest_distance_along(ground, width)
+  while length_along(ground, distance) > width { distance -= 1 }
+  distance
+}
+
+// The length of the ground from the fence to a place in the first two meters, rounded up.
+fn length_along(ground: Ground, distance: Distance) -> Int {
+  require distance <= 2 * survey_step
+
+  bend = min(distance, survey_step)
+  diagonal(bend, ground.elevation(bend))
+    + diagonal(distance - bend, ground.elevation(distance) - ground.elevation(bend))
+}
+
+fn nearest_distance_along(ground: Ground, length: SkirtWidth) -> Distance {
   step = F64(survey_step)
   var left = F64(length), distance = 0.0, elevation = 0
   for next in ground.survey {
