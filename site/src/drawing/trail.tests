@@ -1,9 +1,9 @@
 import random
 import ../rules/fence { Fence, Skirt }
-import ../rules/ground { Ground }
+import ../rules/ground { Ground, Ledge }
 import ../rules/moves { Kind, Way }
 import ../rules/random_designs { random_abilities, random_fence, random_ground }
-import ../rules/samples { bare_fence, skirt }
+import ../rules/samples { bare_fence, helpless, skirt }
 import ../rules/search { find_route }
 import ../rules/verdict { Attempt }
 
@@ -15,7 +15,7 @@ fn length_of(line: [Point]) -> F64 {
 }
 
 fn depth_of(at: Point, section: Section) -> F64 {
-  distance = (-at.x).to_int() else panic("a tunnel bends at a whole centimeter")
+  distance = (-at.x).to_int() else panic("it should be at a whole centimeter")
   at.y + F64(section.ground.elevation(distance))
 }
 
@@ -38,23 +38,84 @@ fn is_within_limits(line: [Point], kind: Kind, able: Abilities, section: Section
   }
 }
 
-test "every line that's drawn for a move is within the animal's limits" {
-  set_time_limit(120s)
+// Returns the weakest animal that could make these moves, which leaves a drawing no room for error.
+fn just_able(section: Section, moves: [Move]) -> Abilities {
+  var able = copy helpless
+  for move in moves {
+    match move.effort(section) else panic("each move of a route can be made") {
+      :jump(up, across) => {
+        able.jump_up = max(able.jump_up, up)
+        able.jump_across = max(able.jump_across, across)
+      }
+      :climb(height, smooth) => {
+        able.climb = max(able.climb, height)
+        able.reach = max(able.reach, smooth)
+      }
+      :reach(distance) => able.reach = max(able.reach, distance)
+      :dig(depth) => able.dig = depth
+      :tunnel(length) => able.tunnel = length
+      :squeeze(opening) => able.squeeze = opening
+    }
+  }
+
+  able
+}
+
+// Calls `check` with each route that's found on 2,000 random designs.
+fn for_random_routes(check: fn(Section, Abilities, Route)) {
   var dice = random.new(2), kinds_seen = Set<Kind>()
   for _ in 0..2000 {
     section = Section(random_fence(edit dice), random_ground(edit dice))
     able = random_abilities(edit dice)
     for way in Way.all {
-      found = find_route(section, able, way) else continue
-      route = Route { attempt: Attempt { species: :cat, age: :adult, way }, moves: found }
-      for i, line in Trail(section, able, route).moves {
-        expect is_within_limits(line, found[i].kind, able, section)
-        kinds_seen.add(found[i].kind)
-      }
+      moves = find_route(section, able, way) else continue
+      check(section, able, Route { attempt: Attempt { species: :cat, age: :adult, way }, moves })
+      for move in moves { kinds_seen.add(move.kind) }
     }
   }
 
   expect kinds_seen.size == Kind.all.size
+}
+
+test "every line that's drawn for a move is within the animal's limits" {
+  set_time_limit(120s)
+  for_random_routes((section, found_for, route) => {
+    for able in [found_for, just_able(section, route.moves)] {
+      for i, line in Trail(section, able, route).moves {
+        expect is_within_limits(line, route.moves[i].kind, able, section)
+      }
+    }
+  })
+}
+
+fn is_on(top: Ledge, at: Point) -> Bool {
+  F64(top.near) <= -at.x <= F64(top.far) and -at.y == F64(top.height)
+}
+
+fn is_past_the_fence(at: Point, way: Way, built: Fence) -> Bool {
+  match way {
+    :over if built.hood.is_fitted =>
+      at == point(built.hood.overhang, built.height + built.hood.rise)
+    :over => at == point(0, built.height)
+    :through => at.x > 0.0 and 0.0 <= -at.y <= F64(built.height)
+    :under => at.x >= 0.0 and at.y > 0.0
+  }
+}
+
+// A line could keep within any limit by stopping short, or by skipping part of the way.
+test "the lines run from the ground to past the fence, with no gap but a walk across a rock" {
+  set_time_limit(120s)
+  for_random_routes((section, able, route) => {
+    lines = Trail(section, able, route).moves
+    var at = copy lines[0][0]
+    expect lines.size == route.moves.size and depth_of(at, section) == 0.0
+    for line in lines {
+      expect line[0] == at or section.rock_tops.any(top => is_on(top, at) and is_on(top, line[0]))
+      at = line[line.size - 1]
+    }
+
+    expect is_past_the_fence(at, route.attempt.way, section.fence)
+  })
 }
 
 fn tunnel_under(width: Int, first_rise: Int, second_rise: Int) -> List<Point> {
