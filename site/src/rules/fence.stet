@@ -52,6 +52,18 @@ pub data Fence is Json {
 pub Mesh is Json
 pub PostSide is Json
 
+// Where a band begins, by the heights that were entered for those below it.
+spec fn Fence.seam(self, band: Int) -> Int { @lower_bands[..band].sum(each => each.height) }
+
+// The mesh that the planner chose for the centimeter above a level.
+pub spec fn Fence.chosen_mesh(self, level: Int) -> Mesh {
+  for band in 0..@lower_bands.size {
+    if level < @seam(band + 1) { return @lower_bands[band].mesh }
+  }
+
+  @top_mesh
+}
+
 // A band as it's built, once it has been cut to the fence's height.
 pub data Panel { mesh: Mesh, bottom: Level, top: Level }
 
@@ -61,6 +73,21 @@ pub fn Fence.panels(self) -> List<Panel> {
   claim result.size > 0 and result[0].bottom == 0 and result[result.size - 1].top == @height
   claim every i in 1..result.size { result[i].bottom == result[i - 1].top }
   claim every panel in result { panel.bottom < panel.top }
+
+  // Each has the mesh and the height that were chosen for its band, unless the fence ends first.
+  claim result.size <= @lower_bands.size + 1
+  claim every i, panel in result {
+    if @lower_bands.get(i) is some(band) {
+      panel.mesh == band.mesh and panel.top == min(panel.bottom + band.height, @height)
+    } else {
+      panel.mesh == @top_mesh
+    }
+  }
+
+  // So no centimeter of the fence is built of another mesh.
+  claim every panel in result {
+    every level in panel.bottom..panel.top { @chosen_mesh(level) == panel.mesh }
+  }
 
   var panels = List<Panel>()
   var bottom: Level = 0
@@ -96,6 +123,11 @@ pub fn Fence.runs(self) -> List<Run> {
         and run.bottom <= band.bottom
         and band.top <= run.top
     }
+  }
+
+  // Every centimeter of a run is of the mesh that was chosen for it.
+  claim every run in result {
+    run.bottom < run.top and every level in run.bottom..run.top { @chosen_mesh(level) == run.mesh }
   }
 
   var runs = List<Run>()
