@@ -125,7 +125,11 @@ pub fn Fence.runs(self) -> List<Run> {
     }
   }
 
-  // Every centimeter of a run is of the mesh that was chosen for it.
+  // Every centimeter is in a run, which is of the mesh that was chosen for it.
+  claim every level in 0..@height {
+    any run in result { run.bottom <= level < run.top }
+  }
+
   claim every run in result {
     run.bottom < run.top and every level in run.bottom..run.top { @chosen_mesh(level) == run.mesh }
   }

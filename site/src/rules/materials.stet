@@ -1,5 +1,5 @@
 // The list of what to buy.
-import ./fence { Fence, Mesh, Run }
+import ./fence { Fence, Level, Mesh, Run }
 import ./perimeter { Perimeter }
 import ./supplies { Layout, Money, Strip, Supplies, goes_across, goes_round }
 
@@ -32,10 +32,11 @@ pub fn materials(fence: Fence, perimeter: Perimeter, supplies: Supplies) -> List
   spec bays = perimeter.sides().sum(side => side.bays(fence.post_spacing))
   spec lap = supplies.overlap
 
-  // Each run of one mesh goes right round as one strip, and laps over the band below it.
+  // Each run of one mesh goes right round on a line of its own, and laps over the band below it.
   claim every i, run in fence.runs() {
     width = run.top - run.bottom + (if i > 0 { lap } else { 0 })
-    covers(result, supplies, :bands(run.first, run.last), run.mesh, width, length)
+    i < result.size
+      and covers([result[i]], supplies, :bands(run.first, run.last), run.mesh, width, length)
   }
 
   // The hood and the skirt lap onto the mesh, and have enough over to wrap each corner.
@@ -67,9 +68,38 @@ pub fn materials(fence: Fence, perimeter: Perimeter, supplies: Supplies) -> List
   claim result.has(Line { item: :corner_post, quantity: corners })
   claim any line in result { line.item == :line_post and corners + line.quantity == bays }
 
+  // A hood has a bracket on every post.
+  claim if fence.hood.is_fitted { result.has(Line { item: :bracket, quantity: bays }) }
+
   band_lines(fence.runs(), perimeter, supplies)
     + edge_lines(fence, perimeter, supplies)
     + post_lines(fence, perimeter)
+}
+
+// At no height is the fence left without the mesh that was chosen, for any part of its length.
+pub proof fn no_level_is_left_bare(
+  fence: Fence,
+  perimeter: Perimeter,
+  supplies: Supplies,
+  level: Level,
+) {
+  require level < fence.height
+  claim if materials(fence, perimeter, supplies) returns lines {
+    any line in lines {
+      would_go_round(line, supplies, fence.chosen_mesh(level), perimeter)
+    }
+  }
+
+  if materials(fence, perimeter, supplies) returns lines
+      and fence.runs().find_where(run => run.bottom <= level < run.top) is some(i) {
+    prove would_go_round(lines[i], supplies, fence.chosen_mesh(level), perimeter)
+  }
+}
+
+spec fn would_go_round(line: Line, supplies: Supplies, mesh: Mesh, perimeter: Perimeter) -> Bool {
+  line.item is :rolls(:bands(_, _), layout)
+    and layout.strip.mesh == mesh
+    and line.quantity * supplies.roll(mesh).meters * 100 >= perimeter.length()
 }
 
 fn roll_line(part: Part, strip: Strip, supplies: Supplies) -> Line {

@@ -29,16 +29,25 @@ pub fn Perimeter.sides(self) -> List<Side> {
   })
 }
 
-// It's rounded up, so that nothing is ordered short.
+// It's rounded up to the next centimeter, so that nothing is ordered short.
 pub fn Side.length(self) -> Int {
   spec east = @to.east - @from.east
   spec north = @to.north - @from.north
   claim result >= 0 and result * result >= (east * east + north * north) * 100 * 100
+  claim result == 0 or (result - 1) * (result - 1) < (east * east + north * north) * 100 * 100
 
   diagonal((@to.east - @from.east) * 100, (@to.north - @from.north) * 100)
 }
 
-pub fn Perimeter.length(self) -> Int { @sides().sum(side => side.length()) }
+pub fn Perimeter.length(self) -> Int {
+  spec count = @corners.size
+
+  // It adds up the way from each corner to the next, and from the last back to the first.
+  claim result == range_list(0, count)
+    .sum(i => Side { from: @corners[i], to: @corners[(i + 1) % count] }.length())
+
+  @sides().sum(side => side.length())
+}
 
 // A side is split into equal bays, and each begins with a post. The first of those is at the
 // corner.
@@ -48,6 +57,19 @@ pub fn Side.bays(self, spacing: Spacing) -> Int {
   claim result == 1 or (result - 1) * spacing < @length()
 
   max(@length().ceil_div(spacing), 1)
+}
+
+// With a post for each bay, there are never too few to hold up the whole length at that spacing.
+pub proof fn the_bays_go_round(perimeter: Perimeter, spacing: Spacing) {
+  claim perimeter.sides().sum(side => side.bays(spacing)) * spacing >= perimeter.length()
+
+  bays_add_up(perimeter.sides(), spacing)
+}
+
+proof fn bays_add_up(sides: [Side], spacing: Spacing) {
+  claim sides.sum(side => side.bays(spacing)) * spacing >= sides.sum(side => side.length())
+
+  if sides.size > 0 { bays_add_up(sides[..sides.size - 1], spacing) }
 }
 
 pub fn Side.middle(self) -> Corner {

@@ -30,6 +30,10 @@ pub data Supplies is Json {
 
 pub fn Supplies.roll(self, mesh: Mesh) -> edit Roll { @rolls[Int(mesh)] }
 
+pub proof fn each_mesh_has_its_own_roll(supplies: Supplies) {
+  claim every i, mesh in Mesh.all { supplies.roll(mesh) == supplies.rolls[i] }
+}
+
 // A ring of one material that goes right round the fence, in centimeters.
 pub data Strip { mesh: Mesh, width: Size, length: Size }
 
