@@ -51,6 +51,19 @@ pub fn Abilities.limit(self, ability: Ability) -> edit Limit {
   }
 }
 
+// The page's fields find a figure by its ability, its species and its age.
+pub proof fn each_ability_has_its_own_limit(abilities: Abilities) {
+  claim abilities == Abilities {
+    jump_up: abilities.limit(:jump_up),
+    jump_across: abilities.limit(:jump_across),
+    climb: abilities.limit(:climb),
+    reach: abilities.limit(:reach),
+    dig: abilities.limit(:dig),
+    tunnel: abilities.limit(:tunnel),
+    squeeze: abilities.limit(:squeeze),
+  }
+}
+
 pub data Animal is Json { adult: Abilities, young: Abilities }
 pub data Animals is Json { rat: Animal, cat: Animal, rabbit: Animal }
 
@@ -67,6 +80,13 @@ pub fn Animal.at(self, age: Age) -> edit Abilities {
     :adult => @adult
     :young => @young
   }
+}
+
+// The verdict's claims look an animal up as the code does, so they'd miss a mix-up but for this.
+pub proof fn each_animal_has_its_own_figures(animals: Animals, animal: Animal) {
+  claim animals
+    == Animals { rat: animals.get(:rat), cat: animals.get(:cat), rabbit: animals.get(:rabbit) }
+  claim animal == Animal { adult: animal.at(:adult), young: animal.at(:young) }
 }
 
 // What one move asks of an animal. A climb's `smooth` is the widest stretch of it that has no grip.

@@ -28,6 +28,15 @@ pub data Ledge { near: Distance, far: Distance, height: Altitude } where near <=
 
 // The ground runs straight from each surveyed point to the next.
 pub fn Ground.elevation(self, distance: Distance) -> Elevation {
+  spec points = [0] + @survey.map(elevation => Int(elevation))
+
+  // It's less than a centimeter off that line, so it passes through each point exactly.
+  claim every i in 0..survey_count {
+    past = distance - i * survey_step
+    exact = points[i] * (survey_step - past) + points[i + 1] * past
+    if 0 <= past <= survey_step { (result * survey_step - exact).abs() < survey_step }
+  }
+
   step = min(distance / survey_step, survey_count - 1)
   nearer = if step == 0 { 0 } else { @survey[step - 1] }
   nearer + (@survey[step] - nearer) * (distance - step * survey_step) / survey_step
@@ -49,6 +58,10 @@ pub fn Ground.summit(self, near: Distance, far: Distance) -> Distance {
 
 // A rock's height is measured from the highest ground under it, so a slope never buries it.
 pub fn Ground.top_of(self, rock: Rock) -> Ledge {
+  claim result.near == rock.distance and result.far == rock.distance + rock.width
+  claim every at in result.near..=result.far { @elevation(at) + rock.height <= result.height }
+  claim any at in result.near..=result.far { @elevation(at) + rock.height == result.height }
+
   (near, far) = (rock.distance, rock.distance + rock.width)
   Ledge { near, far, height: @elevation(@summit(near, far)) + rock.height }
 }

@@ -1,5 +1,5 @@
 // A cross section through the fence and the ground, measured once for all the animals that try it.
-import ./fence { Fence, Level, Panel, SkirtWidth }
+import ./fence { Fence, Level, Panel, PostSide, SkirtWidth }
 import ./ground { Distance, Ground, Ledge, survey_step }
 import ./lengths { diagonal }
 
@@ -14,9 +14,15 @@ pub type Section {
   pub readonly skirt_edge: Distance,
   slicks: List<Slick>,
 }
+  // Nothing that's measured is ever from another fence, or other ground.
+  claim @panels == @fence.panels()
   claim @rock_tops == rock_tops_of(@ground)
+  claim @skirt_edge == skirt_edge_of(@fence, @ground)
+  claim @slicks == slicks_of(@fence.post_side, @panels)
 
 pub fn Section.new(fence: Fence, ground: Ground) -> Section {
+  claim result.fence == fence and result.ground == ground
+
   measured(fence, ground, rock_tops_of(ground))
 }
 
@@ -27,7 +33,12 @@ pub fn Section.changed_to(self, fence: Fence, ground: Ground) -> Section {
   if ground == @ground { measured(fence, ground, @rock_tops) } else { Section(fence, ground) }
 }
 
-fn rock_tops_of(ground: Ground) -> List<Ledge> { ground.rocks.map(rock => ground.top_of(rock)) }
+fn rock_tops_of(ground: Ground) -> List<Ledge> {
+  claim result.size == ground.rocks.size
+  claim every i, rock in ground.rocks { result[i] == ground.top_of(rock) }
+
+  ground.rocks.map(rock => ground.top_of(rock))
+}
 
 fn measured(fence: Fence, ground: Ground, rock_tops: [Ledge]) -> Section {
   proved require rock_tops == rock_tops_of(ground)
@@ -38,9 +49,13 @@ fn measured(fence: Fence, ground: Ground, rock_tops: [Ledge]) -> Section {
     ground,
     panels,
     rock_tops,
-    skirt_edge: if fence.skirt.is_fitted { distance_along(ground, fence.skirt.width) } else { 0 },
-    slicks: if fence.post_side == :outside { [] } else { slicks_of(panels) },
+    skirt_edge: skirt_edge_of(fence, ground),
+    slicks: slicks_of(fence.post_side, panels),
   }
+}
+
+fn skirt_edge_of(fence: Fence, ground: Ground) -> Distance {
+  if fence.skirt.is_fitted { distance_along(ground, fence.skirt.width) } else { 0 }
 }
 
 // Returns how far out a skirt gets when it follows the ground, which is less on a slope.
@@ -76,8 +91,10 @@ fn nearest_distance_along(ground: Ground, length: SkirtWidth) -> Distance {
   distance.round().to_int_clamped(0, length)
 }
 
-// Sheets that touch count as one stretch.
-fn slicks_of(panels: [Panel]) -> List<Slick> {
+// Sheets that touch count as one stretch, and posts that are outside give a grip past them all.
+fn slicks_of(post_side: PostSide, panels: [Panel]) -> List<Slick> {
+  if post_side == :outside { return [] }
+
   var slicks = List<Slick>()
   for panel in panels {
     if panel.mesh != :sheet { continue }
