@@ -64,6 +64,15 @@ pub spec fn Fence.chosen_mesh(self, level: Int) -> Mesh {
   @top_mesh
 }
 
+// Whether more than `length` of smooth sheet comes unbroken, somewhere between two levels.
+pub spec fn Fence.has_sheet_over(self, length: Int, from: Int, to: Int) -> Bool {
+  any low in from..to - length { @is_all_sheet(low, low + length + 1) }
+}
+
+pub spec fn Fence.is_all_sheet(self, from: Int, to: Int) -> Bool {
+  every level in from..to { @chosen_mesh(level) == :sheet }
+}
+
 // A band as it's built, once it has been cut to the fence's height.
 pub data Panel { mesh: Mesh, bottom: Level, top: Level }
 
@@ -84,7 +93,12 @@ pub fn Fence.panels(self) -> List<Panel> {
     }
   }
 
-  // So no centimeter of the fence is built of another mesh.
+  // So every centimeter of the fence is built, and of no other mesh.
+  claim every level in 0..@height {
+    any panel in result { panel.bottom <= level < panel.top }
+  }
+
+  claim every panel in result { panel.top <= @height }
   claim every panel in result {
     every level in panel.bottom..panel.top { @chosen_mesh(level) == panel.mesh }
   }
@@ -125,13 +139,15 @@ pub fn Fence.runs(self) -> List<Run> {
     }
   }
 
-  // Every centimeter is in a run, which is of the mesh that was chosen for it.
+  // Every centimeter is in a run, which is of the chosen mesh and goes on as far as that does.
   claim every level in 0..@height {
     any run in result { run.bottom <= level < run.top }
   }
 
   claim every run in result {
-    run.bottom < run.top and every level in run.bottom..run.top { @chosen_mesh(level) == run.mesh }
+    run.bottom < run.top <= @height
+      and (every level in run.bottom..run.top { @chosen_mesh(level) == run.mesh })
+      and (run.top == @height or @chosen_mesh(run.top) != run.mesh)
   }
 
   var runs = List<Run>()

@@ -1,5 +1,5 @@
 // A cross section through the fence and the ground, measured once for all the animals that try it.
-import ./fence { Fence, Level, Panel, PostSide, SkirtWidth }
+import ./fence { Fence, Level, Panel, SkirtWidth }
 import ./ground { Distance, Ground, Ledge, survey_step }
 import ./lengths { diagonal }
 
@@ -18,7 +18,7 @@ pub type Section {
   claim @panels == @fence.panels()
   claim @rock_tops == rock_tops_of(@ground)
   claim @skirt_edge == skirt_edge_of(@fence, @ground)
-  claim @slicks == slicks_of(@fence.post_side, @panels)
+  claim @slicks == slicks_of(@fence)
 
 pub fn Section.new(fence: Fence, ground: Ground) -> Section {
   claim result.fence == fence and result.ground == ground
@@ -43,18 +43,17 @@ fn rock_tops_of(ground: Ground) -> List<Ledge> {
 fn measured(fence: Fence, ground: Ground, rock_tops: [Ledge]) -> Section {
   proved require rock_tops == rock_tops_of(ground)
 
-  panels = fence.panels()
   Section {
     fence,
     ground,
-    panels,
+    panels: fence.panels(),
     rock_tops,
     skirt_edge: skirt_edge_of(fence, ground),
-    slicks: slicks_of(fence.post_side, panels),
+    slicks: slicks_of(fence),
   }
 }
 
-fn skirt_edge_of(fence: Fence, ground: Ground) -> Distance {
+pub fn skirt_edge_of(fence: Fence, ground: Ground) -> Distance {
   if fence.skirt.is_fitted { distance_along(ground, fence.skirt.width) } else { 0 }
 }
 
@@ -92,20 +91,25 @@ fn nearest_distance_along(ground: Ground, length: SkirtWidth) -> Distance {
 }
 
 // Sheets that touch count as one stretch, and posts that are outside give a grip past them all.
-fn slicks_of(post_side: PostSide, panels: [Panel]) -> List<Slick> {
-  if post_side == :outside { return [] }
+fn slicks_of(fence: Fence) -> List<Slick> {
+  claim if fence.post_side == :outside { result.is_empty() }
 
-  var slicks = List<Slick>()
-  for panel in panels {
-    if panel.mesh != :sheet { continue }
-    if slicks.last()?.top == panel.bottom {
-      slicks[slicks.size - 1].top = panel.top
-    } else {
-      slicks.push(Slick { bottom: panel.bottom, top: panel.top })
+  // Each is all sheet, and goes on as far as the sheet does.
+  claim every slick in result {
+    slick.top <= fence.height
+      and fence.is_all_sheet(slick.bottom, slick.top)
+      and (slick.top == fence.height or fence.chosen_mesh(slick.top) != :sheet)
+  }
+
+  claim every level in 0..fence.height {
+    if fence.post_side == :inside and fence.chosen_mesh(level) == :sheet {
+      any slick in result { slick.bottom <= level < slick.top }
     }
   }
 
-  slicks
+  if fence.post_side == :outside { return [] }
+  sheets = fence.runs().filter(run => run.mesh == :sheet)
+  sheets.map(run => Slick { bottom: run.bottom, top: run.top })
 }
 
 pub fn Section.lip(self) -> Ledge {
@@ -124,6 +128,11 @@ pub fn Section.opening_at(self, level: Level) -> Int {
     if panel.bottom <= level <= panel.top { panel.mesh.opening <= result }
   }
 
+  claim result == max(
+    if 0 < level <= @fence.height { @fence.chosen_mesh(level - 1).opening } else { 0 },
+    if level < @fence.height { @fence.chosen_mesh(level).opening } else { 0 },
+  )
+
   var widest = 0
   for panel in @panels {
     if panel.bottom <= level <= panel.top { widest = max(widest, panel.mesh.opening) }
@@ -141,6 +150,12 @@ pub fn Section.widest_slick(self, from: Level, to: Level) -> Int {
   var widest = 0
   for slick in @slicks { widest = max(widest, slick.crossed(from, to)) }
   widest
+}
+
+pub proof fn Section.finds_all_the_sheet(self, reach: Size, from: Level, to: Level) {
+  require to <= @fence.height
+  claim (@widest_slick(from, to) > reach)
+    == (@fence.post_side == :inside and @fence.has_sheet_over(reach, from, to))
 }
 
 fn Slick.crossed(self, from: Level, to: Level) -> Int { min(@top, to) - max(@bottom, from) }
