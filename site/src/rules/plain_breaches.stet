@@ -1,7 +1,9 @@
 // The verdict's claims are only as good as the moves that they allow. These state, without those
 // moves, some fences that nobody would trust, and prove that none of them is passed as sound.
 import ./animals { Abilities }
-import ./moves { Move, is_route }
+import ./fence { Fence, Level }
+import ./ground { Distance }
+import ./moves { Kind, Move, is_route }
 import ./search { has_no_route }
 import ./section { Section }
 
@@ -30,4 +32,136 @@ pub proof fn coarse_mesh_at_the_foot_is_walked_through(section: Section, abiliti
 
   moves: List<Move> = [Move { kind: :squeeze, from: :ground(0), to: :inside(:through) }]
   prove is_route(section, abilities, moves, :through)
+}
+
+// Whether a leap from this distance and height gets to the hood's edge, or to a bare fence's top.
+spec fn is_a_leap_away(fence: Fence, abilities: Abilities, distance: Int, height: Int) -> Bool {
+  hood = fence.hood
+  if hood.is_fitted {
+    (distance - hood.overhang).abs() <= abilities.jump_across
+      and fence.height + hood.rise <= height + abilities.jump_up
+  } else {
+    distance <= abilities.jump_across and fence.height <= height + abilities.jump_up
+  }
+}
+
+pub proof fn even_a_hood_is_jumped_from_a_bank(
+  section: Section,
+  abilities: Abilities,
+  at: Distance,
+) {
+  require is_a_leap_away(section.fence, abilities, at, section.ground.elevation(at))
+  claim not has_no_route(section, abilities, :over)
+
+  moves: List<Move> = [Move { kind: :jump, from: :ground(at), to: :inside(:over) }]
+  prove is_route(section, abilities, moves, :over)
+}
+
+pub proof fn a_rock_that_can_be_climbed_or_jumped_is_a_step(
+  section: Section,
+  abilities: Abilities,
+  index: Size,
+  at: Distance,
+) {
+  require index < section.ground.rocks.size
+
+  spec rock = section.ground.rocks[index]
+
+  require rock.height <= abilities.climb or rock.height <= abilities.jump_up
+  require rock.distance <= at <= rock.distance + rock.width
+  require is_a_leap_away(section.fence, abilities, at, section.ground.elevation(at) + rock.height)
+
+  claim not has_no_route(section, abilities, :over)
+
+  foot = section.ground.summit(rock.distance, rock.distance + rock.width)
+  kind: Kind = if rock.height <= abilities.climb { :climb } else { :jump }
+  moves: List<Move> = [
+    Move { kind, from: :ground(foot), to: :rock(index) },
+    Move { kind: :jump, from: :rock(index), to: :inside(:over) },
+  ]
+
+  prove is_route(section, abilities, moves, :over)
+}
+
+// Whether there's a post or mesh to hold, all the way from one level to another.
+spec fn is_a_ladder(fence: Fence, from: Level, to: Level) -> Bool {
+  from < to <= fence.height
+    and (fence.post_side == :outside
+      or every level in from..to { fence.chosen_mesh(level) != :sheet })
+}
+
+// Sheet is no help below the level that an animal jumps to, and nor is a hood within its reach.
+pub proof fn a_ladder_to_the_top_is_climbed(section: Section, abilities: Abilities, start: Level) {
+  spec fence = section.fence
+  spec hood = fence.hood
+
+  require start <= abilities.jump_up and is_a_ladder(fence, start, fence.height)
+  require fence.height - start <= abilities.climb
+  require not hood.is_fitted
+    or hood.overhang * hood.overhang + hood.rise * hood.rise <= abilities.reach * abilities.reach
+
+  claim not has_no_route(section, abilities, :over)
+
+  prove section.has_grip(start) and section.has_grip(fence.height)
+  section.finds_all_the_sheet(abilities.reach, start, fence.height)
+  prove section.widest_slick(start, fence.height) <= abilities.reach
+  prove section.reach_to_lip(fence.height) <= abilities.reach
+  moves: List<Move> = [
+    Move { kind: :jump, from: :ground(0), to: :hold(start) },
+    Move { kind: :climb, from: :hold(start), to: :climbed(fence.height) },
+    Move { kind: :reach, from: :climbed(fence.height), to: :inside(:over) },
+  ]
+
+  prove is_route(section, abilities, moves, :over)
+}
+
+pub proof fn coarse_mesh_higher_up_is_climbed_to(
+  section: Section,
+  abilities: Abilities,
+  level: Level,
+) {
+  spec mesh = section.fence.chosen_mesh(level)
+
+  require level < section.fence.height and mesh != :sheet and mesh.opening >= abilities.squeeze
+  require level <= abilities.climb and is_a_ladder(section.fence, 0, level)
+
+  claim not has_no_route(section, abilities, :through)
+
+  moves: List<Move> = [
+    Move { kind: :climb, from: :ground(0), to: :climbed(level) },
+    Move { kind: :squeeze, from: :climbed(level), to: :inside(:through) },
+  ]
+
+  prove is_route(section, abilities, moves, :through)
+}
+
+pub proof fn a_small_skirt_is_tunneled_under(section: Section, abilities: Abilities) {
+  spec skirt = section.fence.skirt
+
+  require skirt.is_fitted and skirt.depth <= abilities.dig and skirt.width <= abilities.tunnel
+
+  claim not has_no_route(section, abilities, :under)
+
+  moves: List<Move> = [
+    Move { kind: :dig, from: :ground(section.skirt_edge), to: :skirt_edge },
+    Move { kind: :tunnel, from: :skirt_edge, to: :inside(:under) },
+  ]
+
+  prove is_route(section, abilities, moves, :under)
+}
+
+pub proof fn a_coarse_skirt_is_dug_through(section: Section, abilities: Abilities) {
+  spec skirt = section.fence.skirt
+
+  require skirt.is_fitted and skirt.mesh != :sheet and skirt.mesh.opening >= abilities.squeeze
+  require abilities.dig > 0
+
+  claim not has_no_route(section, abilities, :under)
+
+  moves: List<Move> = [
+    Move { kind: :dig, from: :ground(0), to: :against_skirt },
+    Move { kind: :squeeze, from: :against_skirt, to: :inside(:under) },
+  ]
+
+  prove is_route(section, abilities, moves, :under)
 }
