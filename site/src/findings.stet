@@ -1,6 +1,5 @@
 // Who gets past the design, and which of their routes the planner is looking at.
-import ./rules/animals { Species }
-import ./rules/verdict { Attempt, Route, Verdict, judge }
+import ./rules/verdict { Attempt, Route, pick, routes_to_draw }
 import ./workbench
 
 const run_ms = 4000.0
@@ -10,17 +9,11 @@ var chosen: Attempt? = none
 // The animal that's running its route, and how far it has got, from 0 to 1.
 var runner: (Attempt, F64)? = none
 
-pub live verdicts = Species.all.map(species => judge(workbench.section, workbench.animals, species))
-
-// Each species that gets in has one route drawn.
-pub live drawn = @verdicts.filter_map(verdict => pick(verdict.routes, @chosen))
+pub live verdicts = workbench.design.verdicts()
+pub live drawn = routes_to_draw(@verdicts, @chosen)
 
 // Once the chosen route is closed, this moves on to the next one that's open.
 pub live featured: Route? = pick(@drawn, @chosen)
-
-fn pick(routes: [Route], wanted: Attempt?) -> Route? {
-  routes.first_where(route => route.attempt == wanted) else routes.first()
-}
 
 pub fn choose(attempt: Attempt) {
   @chosen = attempt

@@ -1,13 +1,15 @@
 // Everything that the planner has entered. It's what is saved, and what Undo goes back through.
 import json { Json }
-import ./animals { Animals }
+import ./animals { Animal, Animals, Species }
 import ./examples { Preset, dune, headland, usual_animals, usual_supplies }
 import ./fence { Fence }
 import ./ground { Ground }
 import ./materials { Line, materials }
+import ./moves { is_route }
 import ./perimeter { Perimeter }
 import ./section { Section }
 import ./supplies { Money, Supplies }
+import ./verdict { Verdict, is_kept_out, judge }
 
 pub data Design is Json {
   fence: Fence,
@@ -28,3 +30,29 @@ pub const first_design = Design {
 pub fn Design.section(self) -> Section { Section(@fence, @ground) }
 pub fn Design.materials(self) -> List<Line> { materials(@fence, @perimeter, @supplies) }
 pub fn Design.cost(self) -> Money { @materials().sum(line => line.cost(@supplies)) }
+
+// These are the verdicts that the page shows.
+pub fn Design.verdicts(self) -> List<Verdict> {
+  claim result.size == 3
+  claim @bears_out(result[0], :rat, @animals.rat)
+  claim @bears_out(result[1], :cat, @animals.cat)
+  claim @bears_out(result[2], :rabbit, @animals.rabbit)
+
+  section = @section()
+  Species.all.map(species => judge(section, @animals, species))
+}
+
+// The badge is green, and reads "Excluded", just when neither adults nor young have a route past
+// the fence and the ground that were entered. Each route that's listed is one that its age can
+// take.
+spec fn Design.bears_out(self, verdict: Verdict, species: Species, animal: Animal) -> Bool {
+  section = Section(@fence, @ground)
+  verdict.species == species
+    and (verdict.badge().label == "Excluded") == is_kept_out(section, animal)
+    and (verdict.badge().tone == "success") == is_kept_out(section, animal)
+    and every route in verdict.routes {
+      abilities = if route.attempt.age == :adult { animal.adult } else { animal.young }
+      route.attempt.species == species
+        and is_route(section, abilities, route.moves, route.attempt.way)
+    }
+}

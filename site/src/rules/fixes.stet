@@ -1,12 +1,12 @@
 // Suggests changes that would close a way in. These are only guesses until the search agrees.
-import ./animals { Abilities, Species }
+import ./animals { Abilities }
 import ./choices { candidates, is_choice, is_milder, is_series, raised_hoods }
 import ./design { Design }
 import ./fence { Height, Hood, Mesh, Overhang, Skirt }
 import ./moves { Move, Way }
 import ./search { find_route, has_no_route, is_still_open }
 import ./section { Section }
-import ./verdict { Attempt, judge }
+import ./verdict { Attempt }
 
 pub type Fix =
   | raise(Height)
@@ -101,9 +101,7 @@ pub fn Fix.opens(self, plan: Design) -> List<Attempt> {
 }
 
 fn open_ways(plan: Design) -> List<Attempt> {
-  section = plan.section()
-  routes = Species.all.flat_map(species => judge(section, plan.animals, species).routes)
-  routes.map(route => route.attempt)
+  plan.verdicts().flat_map(verdict => verdict.routes).map(route => route.attempt)
 }
 
 // Tries each in turn, since a larger size can fail where a smaller one works.

@@ -1,5 +1,5 @@
 import random
-import ./animals { Age }
+import ./animals { Age, Species }
 import ./design { first_design }
 import ./examples { Preset }
 import ./random_designs { random_abilities, random_fence, random_ground }

@@ -1,5 +1,5 @@
 // Whether a fence keeps a species out.
-import ./animals { Abilities, Age, Animals, Species }
+import ./animals { Abilities, Age, Animal, Animals, Species }
 import ./moves { Move, Way, is_route }
 import ./search { find_route, has_no_route }
 import ./section { Section }
@@ -12,18 +12,32 @@ pub data Verdict { key species: Species, routes: List<Route> }
 
 pub fn Verdict.is_excluded(self) -> Bool { @routes.is_empty() }
 
+pub table Badge | label: Str | tone: Literal {
+  excluded      | "Excluded" | "success"
+  gets_in       | "Get in"   | "danger"
+}
+
+pub fn Verdict.badge(self) -> Badge {
+  claim (result.label == "Excluded") == @routes.is_empty()
+  claim (result.tone == "success") == @routes.is_empty()
+
+  if @is_excluded() { :excluded } else { :gets_in }
+}
+
 pub fn Attempt.abilities(self, animals: Animals) -> Abilities { animals.get(@species).at(@age) }
+
+// Neither its adults nor its young have any route at all.
+pub spec fn is_kept_out(section: Section, animal: Animal) -> Bool {
+  every way: Way {
+    has_no_route(section, animal.adult, way) and has_no_route(section, animal.young, way)
+  }
+}
 
 // Tries each way in, for the adults and for the young.
 pub fn judge(section: Section, animals: Animals, species: Species) -> Verdict {
   spec animal = animals.get(species)
-
-  // It's excluded only if neither its adults nor its young have any route at all.
-  claim if result.is_excluded() {
-    every way: Way {
-      has_no_route(section, animal.adult, way) and has_no_route(section, animal.young, way)
-    }
-  }
+  claim result.species == species
+  claim result.is_excluded() == is_kept_out(section, animal)
 
   // A way in is left out only if it has no route for that age.
   claim every age: Age {
@@ -49,5 +63,30 @@ pub fn judge(section: Section, animals: Animals, species: Species) -> Verdict {
     }
   }
 
+  prove if routes.first() is some(route) {
+    not has_no_route(section, animal.at(route.attempt.age), route.attempt.way)
+  }
+
   Verdict { species, routes }
+}
+
+// Returns a route for each species that gets in, which is the wanted one if that's open.
+pub fn routes_to_draw(verdicts: [Verdict], wanted: Attempt?) -> List<Route> {
+  claim result.size == verdicts.count(verdict => not verdict.is_excluded())
+  claim every verdict in verdicts {
+    verdict.is_excluded() or any route in result { verdict.routes.has(route) }
+  }
+
+  claim every route in result {
+    any verdict in verdicts { verdict.routes.has(route) }
+  }
+
+  verdicts.filter_map(verdict => pick(verdict.routes, wanted))
+}
+
+pub fn pick(routes: [Route], wanted: Attempt?) -> Route? {
+  claim if result is some(route) { routes.has(route) } else { routes.is_empty() }
+  claim if routes.any(route => route.attempt == wanted) { result?.attempt == wanted }
+
+  routes.first_where(route => route.attempt == wanted) else routes.first()
 }

@@ -21,11 +21,7 @@ view SpeciesVerdict(verdict: Verdict) {
     <div class="title">
       <Portrait species={verdict.species}/>
       <h3>{verdict.species.plural}</h3>
-      if verdict.is_excluded() {
-        <span class="badge success">"Excluded"</span>
-      } else {
-        <span class="badge danger">"Get in"</span>
-      }
+      <span class="badge {verdict.badge().tone}">{verdict.badge().label}</span>
     </div>
     for age in Age.all {
       routes = verdict.routes.filter(route => route.attempt.age == age)
