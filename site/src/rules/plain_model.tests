@@ -48,7 +48,7 @@ fn can_jump(points: [(Int, Int)], x: Int, y: Int, able: Abilities) -> Bool {
 }
 
 // Whether the animal gets over, through and under.
-fn plain_answer(built: Fence, land: Ground, able: Abilities) -> List<Bool> {
+pub fn plain_answer(built: Fence, land: Ground, able: Abilities) -> List<Bool> {
   points = perches(land, able)
   hood = built.hood
   (out, up) = if hood.is_fitted {
