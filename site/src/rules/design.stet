@@ -28,11 +28,20 @@ pub const first_design = Design {
 }
 
 pub fn Design.section(self) -> Section { Section(@fence, @ground) }
-pub fn Design.materials(self) -> List<Line> { materials(@fence, @perimeter, @supplies) }
+
+pub fn Design.materials(self) -> List<Line> {
+  claim terminates
+  claim never panics
+
+  materials(@fence, @perimeter, @supplies)
+}
+
 pub fn Design.cost(self) -> Money { @materials().sum(line => line.cost(@supplies)) }
 
 // These are the verdicts that the page shows.
 pub fn Design.verdicts(self) -> List<Verdict> {
+  claim terminates
+  claim never panics
   claim result.size == 3
   claim @bears_out(result[0], :rat, @animals.rat)
   claim @bears_out(result[1], :cat, @animals.cat)

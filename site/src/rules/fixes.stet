@@ -53,6 +53,8 @@ spec fn is_mildest(fix: Fix, plan: Design, abilities: Abilities, way: Way) -> Bo
 pub fn fixes(plan: Design, attempt: Attempt) -> List<Fix> {
   spec able = attempt.abilities(plan.animals)
   spec way = attempt.way
+  claim terminates
+  claim never panics
 
   // After any one of these, that animal has no route by that way, and no milder size would do.
   claim every fix in result { is_mildest(fix, plan, able, way) }

@@ -7,6 +7,9 @@ pub const min_corners = 3
 pub const max_corners = 26  // Each is named by a letter.
 pub const max_coordinate = 9999
 
+// No side is longer than going right across the plan, and then right up it.
+const max_side = 4 * max_coordinate * 100
+
 pub type Coordinate = Int where -max_coordinate <= it <= max_coordinate
 
 pub data Corner is Json { east: Coordinate, north: Coordinate }
@@ -35,12 +38,14 @@ pub fn Side.length(self) -> Int {
   spec north = @to.north - @from.north
   claim result >= 0 and result * result >= (east * east + north * north) * 100 * 100
   claim result == 0 or (result - 1) * (result - 1) < (east * east + north * north) * 100 * 100
+  claim result <= max_side
 
   diagonal((@to.east - @from.east) * 100, (@to.north - @from.north) * 100)
 }
 
 pub fn Perimeter.length(self) -> Int {
   spec count = @corners.size
+  claim 0 <= result <= max_corners * max_side
 
   // It adds up the way from each corner to the next, and from the last back to the first.
   claim result == range_list(0, count)

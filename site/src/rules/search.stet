@@ -1,6 +1,8 @@
 // Chains moves into a route, working back from the inside until it gets to open ground.
 import ./animals { Abilities }
 import ./approaches { approaches, is_as_easy, stands_for }
+import ./fence { max_height }
+import ./ground { max_rocks }
 import ./moves { Move, Place, Way, can_make, is_route, leads_to }
 import ./section { Section }
 
@@ -14,20 +16,26 @@ pub spec fn has_no_route(section: Section, abilities: Abilities, way: Way) -> Bo
 pub fn find_route(section: Section, abilities: Abilities, way: Way) -> List<Move>? {
   claim if result is some(moves) { is_route(section, abilities, moves, way) }
   claim if result is none { has_no_route(section, abilities, way) }
+  claim terminates
+  claim never panics
 
   goal = Place.inside(way)
   var leads: List<Lead> = [Lead { place: goal, moves: [] }]
   var next = 0
   while next < leads.size {
+    decreases place_count - next
+    invariant are_numbered_apart(leads)
     invariant every lead in leads { is_sound(section, abilities, lead, goal) }
 
     // No way to any lead before `next` has been missed.
     invariant every i in 0..next { is_explored(section, abilities, leads[i].place, leads) }
 
+    proof pigeonhole_in_range(leads, lead => number_of(lead.place), 0, place_count)
     lead = copy leads[next]
     found = approaches(section, abilities, lead.place)
     spec known_before = leads
     for done, move in found {
+      invariant are_numbered_apart(leads)
       invariant every i in 0..done {
         any known in leads { known.place == found[i].from }
       }
@@ -59,6 +67,26 @@ pub fn is_still_open(section: Section, abilities: Abilities, moves: [Move], way:
     and moves.last()?.to == :inside(way)
     and (moves.size - 1).all_below(i => moves[i].to == moves[i + 1].from)
     and moves.all(move => can_make(section, abilities, move))
+}
+
+// The search ends because no place is a lead twice, and there are only so many that can be.
+const place_count = 3 + 2 * (max_height + 1) + max_rocks
+
+spec fn number_of(place: Place) -> Int {
+  match place {
+    :ground(_) => -1
+    :inside(_) => 0
+    :against_skirt => 1
+    :skirt_edge => 2
+    :hold(level) => 3 + level
+    :climbed(level) => 3 + (max_height + 1) + level
+    :rock(index) => 3 + 2 * (max_height + 1) + index
+  }
+}
+
+spec fn are_numbered_apart(leads: [Lead]) -> Bool {
+  leads.all_distinct(lead => number_of(lead.place))
+    and every lead in leads { 0 <= number_of(lead.place) < place_count }
 }
 
 spec fn is_sound(section: Section, abilities: Abilities, lead: Lead, goal: Place) -> Bool {
