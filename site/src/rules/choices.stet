@@ -165,7 +165,14 @@ fn under_candidates(plan: Design, abilities: Abilities) -> List<List<Fix>> {
   [wider, deeper]
 }
 
+spec fn stops(mesh: Mesh, abilities: Abilities) -> Bool {
+  mesh == :sheet or mesh.opening < abilities.squeeze
+}
+
 fn skirt_mesh(skirt: Skirt, abilities: Abilities) -> Mesh {
+  claim result
+    == if stops(skirt.mesh, abilities) { skirt.mesh } else { coarsest_that_stops(abilities) }
+
   if abilities.allows(:squeeze(skirt.mesh.opening)) {
     coarsest_that_stops(abilities)
   } else {
@@ -174,6 +181,8 @@ fn skirt_mesh(skirt: Skirt, abilities: Abilities) -> Mesh {
 }
 
 fn coarsest_that_stops(abilities: Abilities) -> Mesh {
+  claim every mesh: Mesh { stops(mesh, abilities) == (mesh.opening <= result.opening) }
+
   Mesh.all.last_where(mesh => mesh.opening < abilities.squeeze) else :sheet
 }
 

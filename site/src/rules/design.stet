@@ -1,15 +1,16 @@
 // Everything that the planner has entered. It's what is saved, and what Undo goes back through.
 import json { Json }
-import ./animals { Animal, Animals, Species }
+import ./animals { Age, Animal, Animals, Species }
 import ./examples { Preset, dune, headland, usual_animals, usual_supplies }
 import ./fence { Fence }
 import ./ground { Ground }
 import ./materials { Line, materials }
-import ./moves { is_route }
+import ./moves { Way, is_route }
 import ./perimeter { Perimeter }
+import ./search { has_no_route }
 import ./section { Section }
 import ./supplies { Money, Supplies }
-import ./verdict { Verdict, is_kept_out, judge }
+import ./verdict { Attempt, Verdict, is_kept_out, judge }
 
 pub data Design is Json {
   fence: Fence,
@@ -52,16 +53,20 @@ pub fn Design.verdicts(self) -> List<Verdict> {
 }
 
 // The badge is green, and reads "Excluded", just when neither adults nor young have a route past
-// the fence and the ground that were entered. Each route that's listed is one that its age can
-// take.
+// the fence and the ground that were entered. Each way that's open is listed with a real route.
 spec fn Design.bears_out(self, verdict: Verdict, species: Species, animal: Animal) -> Bool {
   section = Section(@fence, @ground)
   verdict.species == species
     and (verdict.badge().label == "Excluded") == is_kept_out(section, animal)
     and (verdict.badge().tone == "success") == is_kept_out(section, animal)
-    and every route in verdict.routes {
-      abilities = if route.attempt.age == :adult { animal.adult } else { animal.young }
+    and (every route in verdict.routes {
       route.attempt.species == species
-        and is_route(section, abilities, route.moves, route.attempt.way)
+        and is_route(section, animal.at(route.attempt.age), route.moves, route.attempt.way)
+    })
+    and every age: Age {
+      every way: Way {
+        has_no_route(section, animal.at(age), way)
+          or any route in verdict.routes { route.attempt == Attempt { species, age, way } }
+      }
     }
 }

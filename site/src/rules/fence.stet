@@ -201,8 +201,21 @@ pub fn Fence.remove_band(edit self, band: Size) {
 
 // Puts this mesh in each band that's coarser.
 pub fn Fence.refine_mesh(edit self, mesh: Mesh) {
+  claim @is_refined_from(old self, mesh)
+
   if @top_mesh.opening > mesh.opening { @top_mesh = mesh }
   for edit band in @lower_bands {
     if band.mesh.opening > mesh.opening { band.mesh = mesh }
   }
+}
+
+// Whether each band has the finer of its old mesh and this one, and nothing else has changed.
+pub spec fn Fence.is_refined_from(self, before: Fence, mesh: Mesh) -> Bool {
+  self == Fence { ..before, lower_bands: @lower_bands, top_mesh: @top_mesh }
+    and @top_mesh.opening == min(before.top_mesh.opening, mesh.opening)
+    and @lower_bands.size == before.lower_bands.size
+    and every i, band in before.lower_bands {
+      @lower_bands[i].height == band.height
+        and @lower_bands[i].mesh.opening == min(band.mesh.opening, mesh.opening)
+    }
 }

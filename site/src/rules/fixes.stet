@@ -2,7 +2,8 @@
 import ./animals { Abilities }
 import ./choices { candidates, is_choice, is_milder, is_series, raised_hoods }
 import ./design { Design }
-import ./fence { Height, Hood, Mesh, Overhang, Skirt }
+import ./fence { Fence, Height, Hood, Mesh, Overhang, Skirt }
+import ./ground { Ground }
 import ./moves { Move, Way }
 import ./search { find_route, has_no_route, is_still_open }
 import ./section { Section }
@@ -19,6 +20,10 @@ pub type Fix =
   | level_ground
 
 pub fn Fix.applied_to(self, take plan: Design) -> Design {
+  // No way is closed by weakening an animal, and the fence line and the prices are left alone.
+  claim result == Design { ..old plan, fence: result.fence, ground: result.ground }
+  claim @makes_fence(old plan.fence, result.fence) and @makes_ground(old plan.ground, result.ground)
+
   match self {
     :raise(height) => plan.fence.height = height
     :hood(overhang) => plan.fence.hood = Hood { ..plan.fence.hood, is_fitted: true, overhang }
@@ -34,6 +39,30 @@ pub fn Fix.applied_to(self, take plan: Design) -> Design {
   }
 
   plan
+}
+
+// A change alters just what it names.
+spec fn Fix.makes_fence(self, before: Fence, after: Fence) -> Bool {
+  rise = before.hood.rise
+  match self {
+    :raise(height) => after == Fence { ..before, height }
+    :hood(overhang) => after == Fence { ..before, hood: Hood { is_fitted: true, overhang, rise } }
+    :raise_with_hood(height, overhang) => after
+      == Fence { ..before, height, hood: Hood { is_fitted: true, overhang, rise } }
+    :finer_mesh(mesh) => after.is_refined_from(before, mesh)
+    :skirt(skirt) => after == Fence { ..before, skirt }
+    :posts_inside => after == Fence { ..before, post_side: :inside }
+    :clear_rock(_) | :level_ground => after == before
+  }
+}
+
+spec fn Fix.makes_ground(self, before: Ground, after: Ground) -> Bool {
+  match self {
+    :clear_rock(index) if index < before.rocks.size =>
+      after.survey == before.survey and after.rocks == before.rocks.without(index)
+    :level_ground => after.rocks == before.rocks and after.survey.all(elevation => elevation == 0)
+    else => after == before
+  }
 }
 
 spec fn closes(fix: Fix, plan: Design, abilities: Abilities, way: Way) -> Bool {
@@ -98,12 +127,42 @@ pub fn fixes(plan: Design, attempt: Attempt) -> List<Fix> {
 
 // A fix for one animal can help another, as when a wider hood comes within a leap of a rock.
 pub fn Fix.opens(self, plan: Design) -> List<Attempt> {
+  claim every attempt: Attempt {
+    result.has(attempt) == (is_closed(plan, attempt) and not is_closed(@applied_to(plan), attempt))
+  }
+
   already = open_ways(plan)
   open_ways(@applied_to(plan)).filter(attempt => not already.has(attempt))
 }
 
+spec fn is_closed(plan: Design, attempt: Attempt) -> Bool {
+  has_no_route(plan.section(), attempt.abilities(plan.animals), attempt.way)
+}
+
 fn open_ways(plan: Design) -> List<Attempt> {
-  plan.verdicts().flat_map(verdict => verdict.routes).map(route => route.attempt)
+  claim every attempt: Attempt { result.has(attempt) != is_closed(plan, attempt) }
+
+  verdicts = plan.verdicts()
+  routes = verdicts.flat_map(verdict => verdict.routes)
+  prove every verdict in verdicts {
+    every route in verdict.routes { not is_closed(plan, route.attempt) }
+  }
+
+  prove every route in routes { not is_closed(plan, route.attempt) }
+  prove every attempt: Attempt {
+    is_closed(plan, attempt)
+      or any route in verdicts[Int(attempt.species)].routes { route.attempt == attempt }
+  }
+
+  prove every verdict in verdicts {
+    every route in verdict.routes { routes.has(route) }
+  }
+
+  prove every attempt: Attempt {
+    is_closed(plan, attempt) or any route in routes { route.attempt == attempt }
+  }
+
+  routes.map(route => route.attempt)
 }
 
 // Tries each in turn, since a larger size can fail where a smaller one works.
