@@ -164,6 +164,38 @@ pub fn Fence.runs(self) -> List<Run> {
   runs
 }
 
+// Whether two fences differ only in where one band ends and another of the same mesh begins.
+pub spec fn Fence.is_built_like(self, other: Fence) -> Bool {
+  other == Fence { ..self, lower_bands: other.lower_bands, top_mesh: other.top_mesh }
+    and every level in 0..@height { @chosen_mesh(level) == other.chosen_mesh(level) }
+}
+
+pub spec fn Run.lies_like(self, other: Run) -> Bool {
+  @mesh == other.mesh and @bottom == other.bottom and @top == other.top
+}
+
+pub proof fn runs_ignore_seams(fence: Fence, other: Fence) {
+  require fence.is_built_like(other)
+  claim fence.runs().size == other.runs().size
+  claim every i, run in fence.runs() { run.lies_like(other.runs()[i]) }
+
+  prove every i in 0..min(fence.runs().size, other.runs().size) {
+    fence.runs()[i].lies_like(other.runs()[i])
+  } by {
+    runs_agree_at(fence, other, i)
+  }
+}
+
+proof fn runs_agree_at(fence: Fence, other: Fence, i: Size) {
+  require fence.is_built_like(other) and i < fence.runs().size and i < other.runs().size
+  claim fence.runs()[i].lies_like(other.runs()[i])
+
+  if i > 0 { runs_agree_at(fence, other, i - 1) }
+  (run, twin) = (fence.runs()[i], other.runs()[i])
+  prove run.bottom == twin.bottom
+  prove run.mesh == fence.chosen_mesh(run.bottom) and twin.mesh == other.chosen_mesh(run.bottom)
+}
+
 // The lip is the edge that an animal has to get onto: the hood's, or else the top of the mesh.
 pub fn Fence.lip_height(self) -> Int {
   @height + (if @hood.is_fitted { @hood.rise } else { 0 })
@@ -186,6 +218,9 @@ pub fn Fence.can_add_band(self) -> Bool {
 
 // Splits the top band in two, so that the fence stops the same animals as before.
 pub fn Fence.add_band(edit self) {
+  claim @is_built_like(old self)
+  claim @lower_bands.size == old @lower_bands.size + (if old @can_add_band() { 1 } else { 0 })
+
   if not @can_add_band() { return }
   @lower_bands.push(Band { mesh: @top_mesh, height: (@top_band_height() / 2).round_down(5) })
 }

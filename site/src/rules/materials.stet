@@ -1,5 +1,5 @@
 // The list of what to buy.
-import ./fence { Fence, Level, Mesh, Run }
+import ./fence { Fence, Level, Mesh, Run, runs_ignore_seams }
 import ./perimeter { Perimeter }
 import ./supplies { Layout, Money, Strip, Supplies, goes_across, goes_round }
 
@@ -100,6 +100,25 @@ spec fn would_go_round(line: Line, supplies: Supplies, mesh: Mesh, perimeter: Pe
   line.item is :rolls(:bands(_, _), layout)
     and layout.strip.mesh == mesh
     and line.quantity * supplies.roll(mesh).meters * 100 >= perimeter.length()
+}
+
+// So splitting a band into two of the same mesh changes no quantity and no cost.
+pub proof fn seams_cost_nothing(
+  fence: Fence,
+  other: Fence,
+  perimeter: Perimeter,
+  supplies: Supplies,
+) {
+  require fence.is_built_like(other)
+  claim if materials(fence, perimeter, supplies) returns lines
+      and materials(other, perimeter, supplies) returns others {
+    lines.size == others.size and every i, line in lines {
+      line.quantity == others[i].quantity
+        and line.item.price(supplies) == others[i].item.price(supplies)
+    }
+  }
+
+  runs_ignore_seams(fence, other)
 }
 
 fn roll_line(part: Part, strip: Strip, supplies: Supplies) -> Line {
