@@ -1,8 +1,10 @@
 import random
+import ./design { Design, first_design }
 import ./examples { usual_supplies }
 import ./fence { Band, BandHeight, LowerBands }
-import ./random_designs { random_fence }
+import ./random_designs { random_fence, random_perimeter, random_supplies }
 import ./samples { bare_fence, hood, outline, skirt }
+import ./supplies { Roll }
 
 // It's 120 m round, which is exactly four rolls of fine mesh.
 const triangle = outline([(0, 0), (30, 0), (30, 40)])
@@ -69,6 +71,80 @@ test "each stretch of one mesh takes the fewest whole rolls, however many bands 
 
   // The comparison says little unless bands often share a mesh.
   expect joined > 200
+}
+
+// Lays rolls end to end and then side by side, until the strip is covered.
+fn rolls_for(roll: Roll, lap: Int, width: Int, length: Int) -> Int {
+  var along = 0, laid = 0
+  while laid < length {
+    along += 1
+    laid += roll.meters * 100 - lap
+  }
+
+  var rows = 1, covered = Int(roll.width)
+  while covered < width {
+    rows += 1
+    covered += roll.width - lap
+  }
+
+  along * rows
+}
+
+// Returns each line's quantity and price, worked out without any of the code that it checks.
+fn plain_order(built: Fence, plot: Perimeter, stock: Supplies) -> List<(Int, Money)> {
+  (corners, lap) = (plot.corners.size, stock.overlap)
+  var length = 0, posts = 0
+  for i, from in plot.corners {
+    to = plot.corners[(i + 1) % corners]
+    square = ((to.east - from.east).pow(2) + (to.north - from.north).pow(2)) * 10_000
+    side = F64(square).sqrt().ceil()
+    length += side.to_int() else panic("a side has a length")
+    posts += max((side / F64(built.post_spacing)).ceil().to_int() else panic("it has bays"), 1)
+  }
+
+  // Each strip has a mesh, a width with its lap, and a distance that it sticks out.
+  var strips = List<(Mesh, Int, Int)>()
+  for (mesh, height) in stretches(built) {
+    strips.push((mesh, if strips.is_empty() { height } else { height + lap }, 0))
+  }
+
+  (cap, apron) = (built.hood, built.skirt)
+  if cap.is_fitted {
+    strips.push((:sheet, cap.rise + cap.overhang + lap, cap.overhang))
+  }
+
+  if apron.is_fitted {
+    strips.push((apron.mesh, apron.depth + apron.width + lap, apron.width))
+  }
+
+  var order = List<(Int, Money)>()
+  for (mesh, width, out) in strips {
+    roll = stock.rolls[Int(mesh)]
+    order.push((rolls_for(roll, lap, width, length + corners * 2 * out), roll.price))
+  }
+
+  order += [(corners, stock.corner_post), (posts - corners, stock.line_post)]
+  if cap.is_fitted { order.push((posts, stock.bracket)) }
+  order
+}
+
+test "the whole list and its total match a plain count, for any perimeter and any supplier" {
+  set_time_limit(120s)
+  var dice = random.new(8)
+  for _ in 0..1000 {
+    plan = Design {
+      ..first_design,
+      fence: random_fence(edit dice),
+      perimeter: random_perimeter(edit dice),
+      supplies: random_supplies(edit dice),
+    }
+
+    order = plain_order(plan.fence, plan.perimeter, plan.supplies)
+    needed = order.map(((quantity, price)) => (quantity, price * quantity))
+    listed = plan.materials().map(line => (line.quantity, line.cost(plan.supplies)))
+    expect (plan, listed) == (plan, needed)
+    expect plan.cost() == needed.sum(line => line.1)
+  }
 }
 
 // Returns the fence with a new seam at this level, or none if its bands leave no room for one.

@@ -6,6 +6,10 @@ import ./design { Design, first_design }
 import ./dimensions { Dimension, range_of }
 import ./fence { Band, Fence, Hood, Mesh, Skirt }
 import ./ground { Ground, Rock }
+import ./perimeter { Corner, Perimeter, max_coordinate, max_corners, min_corners }
+import ./supplies {
+  Money, Price, Roll, Supplies, max_price, max_roll_meters, max_roll_width, min_roll_width,
+}
 
 fn anywhere(edit dice: random.Rng, range: (Int, Int)) -> Int {
   (least, most) = range
@@ -81,6 +85,35 @@ pub fn random_abilities(edit dice: random.Rng) -> Abilities {
   }
 
   able
+}
+
+// It may be a garden plot or fill the plan, and may cross itself or repeat a corner.
+pub fn random_perimeter(edit dice: random.Rng) -> Perimeter {
+  extent = [1, 100, max_coordinate][dice.below(3)]
+  Perimeter {
+    corners: List.filled_by(anywhere(edit dice, (min_corners, max_corners)), _ => Corner {
+      east: anywhere(edit dice, (-extent, extent)),
+      north: anywhere(edit dice, (-extent, extent)),
+    }),
+  }
+}
+
+fn random_price(edit dice: random.Rng) -> Price {
+  Money.units(anywhere(edit dice, (0, max_price.units)))
+}
+
+pub fn random_supplies(edit dice: random.Rng) -> Supplies {
+  Supplies {
+    rolls: List.filled_by(Mesh.all.size, _ => Roll {
+      meters: anywhere(edit dice, (1, max_roll_meters)),
+      width: anywhere(edit dice, (min_roll_width, max_roll_width)),
+      price: random_price(edit dice),
+    }),
+    overlap: length(edit dice, :overlap),
+    corner_post: random_price(edit dice),
+    line_post: random_price(edit dice),
+    bracket: random_price(edit dice),
+  }
 }
 
 // The dimensions of the fence and the ground that this design has.

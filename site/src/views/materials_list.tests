@@ -1,5 +1,10 @@
+import json
 import test_tabs { css, open_tab }
 import ../page_steps { enter }
+import ../rules/design { Design, first_design }
+import ../rules/fence { Band, Fence, Hood, Mesh, Skirt }
+import ../rules/samples { outline }
+import ../rules/supplies { Roll, Supplies }
 
 with test_tabs
 
@@ -67,4 +72,36 @@ test "bands of one mesh that don't touch are bought apart" {
     == ["Band 1: 6 mm woven mesh", "Band 2: 13 mm welded mesh", "Band 3: 6 mm woven mesh"]
   expect tab.texts(css(".quantity"))[..3] == ["12 rolls", "12 rolls", "12 rolls"]
   expect tab.texts(css("#total")) == ["$34,698.00"]
+}
+
+// Every side runs from corner to corner of the plan, which is 28,281.43 m, or 28,282 bays. A roll
+// adds 75 cm to its row, and each row after the first adds 5 cm to its strip.
+test "the longest and dearest list is shown in full, to the cent" {
+  fence = Fence {
+    height: 300,
+    lower_bands: [Mesh.fine, :aviary, :welded].map(mesh => Band { mesh, height: 75 }),
+    top_mesh: :netting,
+    hood: Hood { is_fitted: true, overhang: 80, rise: 40 },
+    skirt: Skirt { is_fitted: true, mesh: :fine, depth: 80, width: 150 },
+    post_side: :inside,
+    post_spacing: 100,
+  }
+
+  perimeter = outline(List.filled_by(26, i => [(-9999, -9999), (9999, 9999)][i % 2]))
+  supplies = Supplies {
+    rolls: List.filled(6, Roll { meters: 1, width: 30, price: 99_999.99 }),
+    overlap: 25,
+    corner_post: 100_000,
+    line_post: 100_000,
+    bracket: 100_000,
+  }
+
+  tab = open_tab("/")
+  tab.store(:local, "design", json.encode(Design { ..first_design, fence, perimeter, supplies }))
+  expect tab.texts(css(".bays")) == List.filled(26, Text("28,282 bays of 1.00 m"))
+  expect tab.texts(css(".quantity")) == [
+    "9,804,240 rolls", "14,706,360 rolls", "14,706,360 rolls", "14,706,360 rolls",
+    "23,531,520 rolls", "45,104,288 rolls", "26 posts", "735,306 posts", "735,332 brackets",
+  ]
+  expect tab.texts(css("#total")) == ["$12,402,977,974,408.72"]
 }
