@@ -124,7 +124,17 @@ fn footholds(section: Section, abilities: Abilities, kind: Kind, to: Place) -> L
   require kind is :climb | :reach | :squeeze and to is :climbed(_) | :inside(:over | :through)
   claim misses_nothing(section, abilities, kind, to, result)
 
+  // Having climbed to a level allows nothing that landing there wouldn't.
+  prove every level: Level {
+    if can_make(section, abilities, Move { kind, from: :climbed(level), to }) {
+      can_make(section, abilities, Move { kind, from: :hold(level), to })
+    }
+  }
+
   lowest = lowest_hold(section, abilities, kind, to) else return []
+
+  // And only a second climb is ruled out by having climbed.
+  prove kind == :climb or can_make(section, abilities, Move { kind, from: :climbed(lowest), to })
 
   // An animal that can climb to the top of the mesh has no need to stretch for the lip.
   easiest = if kind == :reach { section.fence.height } else { lowest }

@@ -102,7 +102,6 @@ pub proof fn a_ladder_to_the_top_is_climbed(section: Section, abilities: Abiliti
 
   claim not has_no_route(section, abilities, :over)
 
-  prove section.has_grip(start) and section.has_grip(fence.height)
   section.finds_all_the_sheet(abilities.reach, start, fence.height)
   prove section.widest_slick(start, fence.height) <= abilities.reach
   prove section.reach_to_lip(fence.height) <= abilities.reach

@@ -46,8 +46,10 @@ pub fn find_route(section: Section, abilities: Abilities, way: Way) -> List<Move
       leads.push(Lead { place: move.from, moves })
     }
 
-    // This lead is now explored, and adding leads hasn't undone that for the earlier ones.
+    // This lead is now explored.
     prove is_explored(section, abilities, lead.place, leads)
+
+    // Adding leads hasn't undone that for the earlier ones.
     prove every place: Place {
       if is_covered(section, place, known_before) { is_covered(section, place, leads) }
     }
