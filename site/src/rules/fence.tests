@@ -5,6 +5,14 @@ const banded = Fence {
   lower_bands: [Band { mesh: :aviary, height: 60 }, Band { mesh: :sheet, height: 50 }],
 }
 
+// The claims and the plain model both take a mesh's opening from this table.
+test "each mesh has the opening that its name gives" {
+  for mesh in Mesh.all {
+    name = if mesh.opening == 0 { "Smooth steel sheet" } else { "{mesh.opening} mm " }
+    expect mesh.label.starts_with(name)
+  }
+}
+
 test "the top band fills the height that the lower bands leave" {
   expect banded.panels() == [
     Panel { mesh: :aviary, bottom: 0, top: 60 },
