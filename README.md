@@ -40,36 +40,47 @@ If no single change will do, the page offers the least height at which any hood 
 
 ## The rules, and how they're kept
 
-The proofs are about calls that return. That the search always finishes, and is given the figures that were entered, is only tested.
+The proofs begin at a design, which is all the figures that were entered, and end at its verdicts, suggestions and list. It's proved that working those out always finishes, and never panics. That each field puts its figure in the right part of the design is only tested, as is the table of meshes and their openings. No rule is left to a check at run time, apart from the ranges of the figures in a file or in the browser's storage.
+
+The random designs in the tests go to both ends of every range that the page allows.
 
 **An animal is excluded only when neither adults nor young have a route.**
-- Proved: if a species is judged excluded, no chain of the moves above gets an adult or a young one in, from any centimeter of the ground (`verdict.stet`).
-- Proved: a route exists if a fence with no hood is no higher than the jump, if a digger meets no skirt, or if the lowest band's openings are large enough (`plain_breaches.stet`).
-- Only tested: that the moves are measured rightly from the fence and the ground. There are cases worked by hand, and 2,000 random designs are compared with a separate, plain model.
+- Proved: a species' badge reads "Excluded" just when no chain of the moves above gets an adult or a young one in, from any centimeter of the ground, with the design's own fence, ground and abilities (`design.stet`, `verdict.stet`).
+- Proved: the search allows just the moves of the table above, which `rulebook.stet` states a second time from the entered figures. The two share the ground's height, the rocks' tops and the place of the skirt's edge. The ground is proved to be within a centimeter of the surveyed line, and each rock to stand its height above the highest ground under it (`ground.stet`). The edge's place changes no verdict, since an animal can walk anywhere.
+- Proved, in case the table itself is wrong, that these are never passed as sound (`plain_breaches.stet`):
+  - a top or a hood that's within a leap of the ground, or of a rock that the animal can climb or jump onto;
+  - mesh or posts that it can climb to the top, with no hood or one that's within its reach;
+  - coarse mesh at the foot, or higher up where it can climb to it;
+  - against a digger, no skirt, a coarse one, or one that's shallow and narrow enough to tunnel under.
+- Only tested: that the page draws that badge, the score and each age's ways in. They're compared with a separate, plain model on 60 random designs, and the search is on 2,000.
 
 **A suggested change closes that way for that animal, and no milder size of it would.**
 - Proved: after a suggested change, that animal has no route by that way, and with any smaller of the sizes to choose from, it still has one (`fixes.stet`, `choices.stet`).
 - Proved: a single change is offered whenever one of its sizes works, height and hood together only when none does, and nothing only when no height and hood work either.
-- Only tested: that the mesh that's offered for the bands or the skirt is the coarsest that will do, that a change alters just what it names, the words on the buttons, and the warning that a change lets another animal in. The suggestions for 400 random designs are compared with trying every size.
+- Proved: a change alters just what it names, and a new mesh is the coarsest that the animal can't squeeze through. The warning that it lets another animal in lists just the ways that were closed and would be open.
+- Only tested: the words and costs on the buttons, and that pressing one makes its change. The suggestions for 400 random designs are also compared with trying every size.
 
 **Every drawn move is within that animal's limits.**
-- Proved: each route that's found runs unbroken from open ground to the inside, and each move, as measured, is within the limits for that species and age (`verdict.stet`).
-- Only tested: which limit each kind of move is compared with, and the lines and words that show it. The drawn lines are measured on 2,000 random designs.
+- Proved: each route runs unbroken from open ground to the inside, and each move is within the limits for that species and age (`design.stet`, `rulebook.stet`). A route is chosen for drawing for each species that gets in, and for no other (`verdict.stet`).
+- Proved: the ground from the fence to the skirt's edge, measured along the slope, is no longer than the skirt is wide (`section.stet`). So on a slope the skirt and its tunnel may be drawn a few centimeters short.
+- Only tested: the lines and words that show a move. On 2,000 random designs, the lines join up from the ground to past the fence, and are within the limits of even the weakest animal that could take that route.
 
 **Whole rolls and posts cover the full perimeter, overlaps included.**
-- Proved: the sides go to every corner and close the loop, and none is measured short (`perimeter.stet`). The strips fill the fence's height, each band lies in a strip of its own mesh, and strips that touch differ in mesh (`fence.stet`).
+- Proved: the sides go to every corner and close the loop, each is rounded up to the next centimeter, and the perimeter's length adds up all of them (`perimeter.stet`).
+- Proved: each band has the mesh and the height that were chosen, unless the fence ends first. The strips fill the fence's height, every centimeter in its chosen mesh, and strips that touch differ in mesh (`fence.stet`).
 - Proved: the list has enough whole rolls for each strip, the hood and the skirt, with an overlap at every join, and an allowance for the hood and skirt at each corner (`materials.stet`). That the allowance closes a real corner is a rule of thumb.
-- Proved: the list has a post for every bay, no bay is wider than the spacing, and no side could do with fewer.
-- Only tested: adding up the sides' lengths, and the costs, brackets, post lengths, area and CSV file.
+- Proved: the list has a post for every bay, no bay is wider than the spacing, and no side could do with fewer. A hood has a bracket for every post.
+- Only tested: that the list is given the design's own figures and has nothing spare, and the costs, post lengths, area and CSV file. The quantities and the total are compared with a plain count on 1,000 random fences, perimeters and suppliers.
 
 **Splitting a band into two of the same mesh never changes the rolls or the total.**
-- Only tested, on random fences. Their rolls are also compared with the fewest that a plain count finds.
+- Proved: two fences that differ only in their seams, with the same mesh at every height, get the same quantities at the same prices (`materials.stet`). **Add a band** only adds a seam (`fence.stet`).
+- Only tested: splitting a band at any other height, on random fences.
 
 No claim covers what the page shows. Page tests read back its verdicts, figures and drawings, and try dragging, undo, saving, two tabs and bad input. They also check that every field takes just what it says, and that no line breaks between a length and its unit. On 160 crowded designs, they check that no label in the cross section is crossed or cut off.
 
 ## The code
 
-In site/src, `rules/` has the model and its claims, `drawing/` the geometry, `wording/` the sentences and `views/` the markup. `workbench.stet` and `findings.stet` hold the state.
+In site/src, `rules/` has the model and its claims, `drawing/` the geometry, `wording/` the sentences and `views/` the markup. `workbench.stet` and `findings.stet` hold the state. To change what a move is, change the table above, `moves.stet`, `rulebook.stet` and `plain_model.tests`, and keep the last three apart.
 
 The page uses Stet's look, data tables, tabs, menus, dialog, toasts, tooltips, shortcuts, uploads, icons and undo. It leaves out three parts that might have fitted:
 
