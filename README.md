@@ -40,7 +40,7 @@ If no single change will do, the page offers the least height at which any hood 
 
 ## The rules, and how they're kept
 
-The proofs begin at a design, which is all the figures that were entered, and end at its verdicts, suggestions and list. It's proved that working those out always finishes, and never panics. That each field puts its figure in the right part of the design is only tested, as is the table of meshes and their openings. No rule is left to a check at run time, apart from the ranges of the figures in a file or in the browser's storage.
+The proofs begin at a design, which is all the figures that were entered, and end at its verdicts, suggestions and list. It's proved that working those out always finishes, and never panics, which for the costs, the warnings and the drawing is only tested. That each field puts its figure in the right part of the design is only tested, as is the table of meshes and their openings. A figure's range is checked at run time, whenever it's typed or read from a file or the browser's storage.
 
 The random designs in the tests go to both ends of every range that the page allows.
 
@@ -50,7 +50,7 @@ The random designs in the tests go to both ends of every range that the page all
 - Proved, in case the table itself is wrong, that these are never passed as sound (`plain_breaches.stet`):
   - a top or a hood that's within a leap of the ground, or of a rock that the animal can climb or jump onto;
   - mesh or posts that it can climb to the top, with no hood or one that's within its reach;
-  - coarse mesh at the foot, or higher up where it can climb to it;
+  - coarse mesh at the foot, or higher up with mesh or posts that it can climb all the way there;
   - against a digger, no skirt, a coarse one, or one that's shallow and narrow enough to tunnel under.
 - Only tested: that the page draws that badge, the score and each age's ways in. They're compared with a separate, plain model on 60 random designs, and the search is on 2,000.
 
