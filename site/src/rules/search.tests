@@ -31,6 +31,35 @@ test "a low rock is a step to a tall one, which a climber doesn't need" {
   expect kinds(bare_fence, lone, Abilities { ..jumper, climb: 130 }, :over) == [:climb, :jump]
 }
 
+test "a jump and a climb add up on a rock as they do on mesh, to the centimeter" {
+  boulder = Ground { ..level_ground, rocks: [Rock { distance: 100, width: 50, height: 125 }] }
+  able = Abilities { ..helpless, jump_up: 85, jump_across: 100, climb: 40 }
+  expect kinds(bare_fence, boulder, able, :over) == [:jump, :climb, :jump]
+  expect kinds(bare_fence, boulder, Abilities { ..able, climb: 39 }, :over) == []
+}
+
+test "a rock is climbed from another that it touches" {
+  (low, tall) =
+    (Rock { distance: 150, width: 50, height: 75 }, Rock { distance: 100, width: 50, height: 150 })
+  steps = Ground { ..level_ground, rocks: [low, tall] }
+  built = Fence { ..bare_fence, height: 150, top_mesh: :sheet }
+  climber = Abilities { ..helpless, jump_across: 100, climb: 75 }
+  expect kinds(built, steps, climber, :over) == [:climb, :jump, :climb, :jump]
+  expect kinds(built, steps, Abilities { ..climber, climb: 74 }, :over) == []
+}
+
+test "the lip is reached from a rock's top, or from its side" {
+  smooth = Fence { ..bare_fence, height: 100, top_mesh: :sheet }
+  climber = Abilities { ..helpless, climb: 60, reach: 50 }
+  beside = Ground {
+    ..level_ground,
+    rocks: [Rock { distance: 30, width: 50, height: each(60, 150) }],
+  }
+
+  expect kinds(smooth, beside, climber, :over) == [:climb, :reach]
+  expect kinds(smooth, beside, Abilities { ..climber, reach: 49 }, :over) == []
+}
+
 test "a jump can begin partway up a slope" {
   slope = Ground { survey: [0, 100, 200, 200, 200], rocks: [] }
   jumper = Abilities { ..helpless, jump_up: 163, jump_across: 137 }

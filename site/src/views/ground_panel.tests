@@ -30,3 +30,15 @@ test "there can be four rocks, and removing one leaves the others as they were" 
   tab.click("Remove rock 3")
   expect tab.count(css(".rock")) == 2
 }
+
+// The adult rabbit jumps 85 cm and climbs 40, and the lip is 80 cm above the rock.
+test "rabbits aren't excluded by a rock that they can jump at and climb" {
+  tab = open_tab("/")
+  enter(tab, "Fence height", "160")
+  enter(tab, "Skirt width", "70")
+  tab.click("Ground")
+  tab.click("Make it level")
+  expect tab.texts(css(".for-rabbit .badge")) == ["Excluded"]
+  enter(tab, "Rock 1 height", "100")
+  expect tab.texts(css(".for-rabbit .badge")) == ["Get in"]
+}
