@@ -57,7 +57,8 @@ pub proof fn even_a_hood_is_jumped_from_a_bank(
   prove is_route(section, abilities, moves, :over)
 }
 
-pub proof fn a_rock_that_can_be_climbed_or_jumped_is_a_step(
+// A rock is no harder to get up than mesh of the same height.
+pub proof fn a_rock_that_can_be_scaled_is_a_step(
   section: Section,
   abilities: Abilities,
   index: Size,
@@ -67,7 +68,7 @@ pub proof fn a_rock_that_can_be_climbed_or_jumped_is_a_step(
 
   spec rock = section.ground.rocks[index]
 
-  require rock.height <= abilities.climb or rock.height <= abilities.jump_up
+  require rock.height <= abilities.jump_up + abilities.climb
   require rock.distance <= at <= rock.distance + rock.width
   require is_a_leap_away(section.fence, abilities, at, section.ground.elevation(at) + rock.height)
 
@@ -81,6 +82,28 @@ pub proof fn a_rock_that_can_be_climbed_or_jumped_is_a_step(
   ]
 
   prove is_route(section, abilities, moves, :over)
+}
+
+pub proof fn a_lip_within_reach_of_a_rock_is_reached(
+  section: Section,
+  abilities: Abilities,
+  index: Size,
+  at: Distance,
+  level: Level,
+) {
+  require index < section.ground.rocks.size
+
+  spec rock = section.ground.rocks[index]
+  spec (fence, hood) = (section.fence, section.fence.hood)
+  spec out = at - (if hood.is_fitted { hood.overhang } else { 0 })
+  spec up = fence.height + (if hood.is_fitted { hood.rise } else { 0 })
+    - (section.ground.top_of(rock).height - rock.height + level)
+
+  require level <= rock.height and level <= abilities.jump_up + abilities.climb
+  require rock.distance <= at <= rock.distance + rock.width
+  require out * out + up * up <= abilities.reach * abilities.reach
+
+  claim not has_no_route(section, abilities, :over)
 }
 
 // Whether there's a post or mesh to hold, all the way from one level to another.
