@@ -18,13 +18,13 @@ A field that refuses a figure keeps the last one, and says what it takes. The br
 
 ## What counts as a route
 
-A route begins anywhere on the ground within 5 m of the fence. Lengths are whole centimeters, and a move that's exactly at a limit succeeds. Walking outside, and getting down or up to the nests once it's past the fence, are always possible, and are drawn dotted.
+A route begins anywhere on the ground within 5 m of the fence. Lengths are whole centimeters, and a move that's exactly at a limit succeeds. Walking outside, getting round a rock at one level, and getting down or up to the nests once it's past the fence, are always possible, and are drawn dotted.
 
 | Move | Where it goes |
 |-|-|
-| Jump | From the ground or a rock, to a rock, a hold on the fence, or the lip, which is the hood's edge or else the fence's top. It may use its full height and length at once, and nothing blocks it. |
-| Climb | Up a rock, or once up the fence. Mesh and outside posts give a grip. Smooth sheet is passed only if it's within the animal's reach. |
-| Reach | In a straight line from a hold to the lip. An animal can't jump from the fence, so count a lunge in its reach. |
+| Jump | From the ground or a rock's top, to a rock's top, a hold on a rock or the fence, or the lip, which is the hood's edge or else the fence's top. It may use its full height and length at once, and nothing blocks it. |
+| Climb | Once up each rock, and once up the fence, from the ground or a hold that it has jumped to. Mesh and outside posts give a grip, and so does a rock, from the highest ground under it to its top. Smooth sheet is passed only if it's within the animal's reach. |
+| Reach | In a straight line to the lip, from the fence's foot, a hold or a rock's top. An animal can't jump from a hold, so count a lunge in its reach. |
 | Dig, tunnel | Under a fence with no skirt, or down at the skirt's outer edge and along under it. |
 | Squeeze | Through any band that it can get to, or the skirt, if the opening is large enough. |
 
@@ -48,11 +48,12 @@ The random designs in the tests go to both ends of every range that the page all
 - Proved: a species' badge reads "Excluded" just when no chain of the moves above gets an adult or a young one in, from any centimeter of the ground, with the design's own fence, ground and abilities (`design.stet`, `verdict.stet`).
 - Proved: the search allows just the moves of the table above, which `rulebook.stet` states a second time from the entered figures. The two share the ground's height, the rocks' tops and the place of the skirt's edge. The ground is proved to be within a centimeter of the surveyed line, and each rock to stand its height above the highest ground under it (`ground.stet`). The edge's place changes no verdict, since an animal can walk anywhere.
 - Proved, in case the table itself is wrong, that these are never passed as sound (`plain_breaches.stet`):
-  - a top or a hood that's within a leap of the ground, or of a rock that the animal can climb or jump onto;
+  - a top or a hood that's within a leap of the ground, or of a rock that a jump and a climb together get the animal onto;
+  - a top or a hood that's within reach of any part of a rock that it can get to;
   - mesh or posts that it can climb to the top, with no hood or one that's within its reach;
   - coarse mesh at the foot, or higher up with mesh or posts that it can climb all the way there;
   - against a digger, no skirt, a coarse one, or one that's shallow and narrow enough to tunnel under.
-- Only tested: that the page draws that badge, the score and each age's ways in. They're compared with a separate, plain model on 60 random designs, and the search is on 2,000.
+- Only tested: that the page draws that badge, the score and each age's ways in. They're compared with a separate, plain model on 60 random designs, and the search is on 4,000.
 
 **A suggested change closes that way for that animal, and no milder size of it would.**
 - Proved: after a suggested change, that animal has no route by that way, and with any smaller of the sizes to choose from, it still has one (`fixes.stet`, `choices.stet`).

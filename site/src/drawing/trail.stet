@@ -1,7 +1,7 @@
 // Turns a route into lines. Each move is drawn between the points that it was measured between.
 import ../rules/animals { Abilities, Species }
-import ../rules/ground { max_distance }
-import ../rules/moves { Move, Place }
+import ../rules/ground { Ledge, max_distance }
+import ../rules/moves { Move, Place, grip }
 import ../rules/section { Section }
 import ../rules/verdict { Route }
 import ./scene { Point, apron, mesh_thickness, point }
@@ -15,14 +15,25 @@ const nest = point(-100, 0)
 pub data Trail { moves: List<List<Point>>, track: List<Point> }
 
 pub fn Trail.new(section: Section, abilities: Abilities, route: Route) -> Trail {
-  lines = route.moves.map(move => line_of(section, abilities, move))
-  var track = walk_up(section, route) + lines.flat_map(line => line)
+  var lines = List<List<Point>>(), track = walk_up(section, route)
+  for move in route.moves {
+    line = line_of(section, abilities, move, track[track.size - 1])
+    track += line
+    lines.push(line)
+  }
+
   track += way_to_nest(track[track.size - 1])
   Trail { moves: lines, track }
 }
 
-fn line_of(section: Section, abilities: Abilities, move: Move) -> List<Point> {
-  aim = point_at(section, abilities, move.to, toward: nest)
+// `arrival` is where the animal has got to, and a climb goes straight up from there.
+fn line_of(section: Section, abilities: Abilities, move: Move, arrival: Point) -> List<Point> {
+  aim = if move.kind == :climb {
+    arrival
+  } else {
+    point_at(section, abilities, move.to, toward: nest)
+  }
+
   start = point_at(section, abilities, move.from, toward: aim)
   end = point_at(section, abilities, move.to, toward: start)
   match move.kind {
@@ -33,7 +44,7 @@ fn line_of(section: Section, abilities: Abilities, move: Move) -> List<Point> {
   }
 }
 
-// A rock's top has some width, so its point is the one that's nearest to `toward`.
+// A rock has some width, so its point is the one that's nearest to `toward`.
 fn point_at(section: Section, abilities: Abilities, place: Place, toward: Point) -> Point {
   skirt = section.fence.skirt
 
@@ -41,17 +52,19 @@ fn point_at(section: Section, abilities: Abilities, place: Place, toward: Point)
   scrape = min(abilities.dig, visible_scrape)
   match place {
     :ground(at) => point(at, section.ground.elevation(at))
-    :rock(index) => {
-      top = section.rock_tops[index]
-      Point { x: toward.x.clamp(F64(-top.far), F64(-top.near)), y: F64(-top.height) }
-    }
-    :hold(level) | :climbed(level) => point(0, level)
+    :rock(index) => nearest_point(section.rock_tops[index], toward)
+    :hold(face, level) | :climbed(face, level) =>
+      nearest_point(grip(section, face, level) else panic("a route's holds have a grip"), toward)
     :against_skirt => point(0, -min(scrape, skirt.depth / 2))
     :skirt_edge => apron(section)[0]
     :inside(:over) => point(section.fence.lip_distance(), section.fence.lip_height())
     :inside(:through) => toward
     :inside(:under) => point(0, if skirt.is_fitted { -skirt.depth } else { -scrape })
   }
+}
+
+fn nearest_point(ledge: Ledge, toward: Point) -> Point {
+  Point { x: toward.x.clamp(F64(-ledge.far), F64(-ledge.near)), y: F64(-ledge.height) }
 }
 
 // A curve never passes its bend, so the arc rises no more than the animal can jump.

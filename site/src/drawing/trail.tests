@@ -92,6 +92,13 @@ fn is_on(top: Ledge, at: Point) -> Bool {
   F64(top.near) <= -at.x <= F64(top.far) and -at.y == F64(top.height)
 }
 
+// Whether a way from one point to another keeps level, on the side of a rock.
+fn goes_round(top: Ledge, from: Point, to: Point) -> Bool {
+  from.y == to.y
+    and -from.y < F64(top.height)
+    and [from, to].all(at => F64(top.near) <= -at.x <= F64(top.far))
+}
+
 fn is_past_the_fence(at: Point, way: Way, built: Fence) -> Bool {
   match way {
     :over if built.hood.is_fitted =>
@@ -103,14 +110,17 @@ fn is_past_the_fence(at: Point, way: Way, built: Fence) -> Bool {
 }
 
 // A line could keep within any limit by stopping short, or by skipping part of the way.
-test "the lines run from the ground to past the fence, with no gap but a walk across a rock" {
+test "the lines run from the ground to past the fence, with no gap but to get across or round a rock" {
   set_time_limit(120s)
   for_random_routes((section, able, route) => {
     lines = Trail(section, able, route).moves
     var at = copy lines[0][0]
     expect lines.size == route.moves.size and depth_of(at, section) == 0.0
-    for line in lines {
-      expect line[0] == at or section.rock_tops.any(top => is_on(top, at) and is_on(top, line[0]))
+    for i, line in lines {
+      expect line[0] == at
+        or section.rock_tops.any(top => is_on(top, at) and is_on(top, line[0]))
+        or (route.moves[i].kind == :reach
+          and section.rock_tops.any(top => goes_round(top, at, line[0])))
       at = line[line.size - 1]
     }
 

@@ -3,7 +3,7 @@
 import ./animals { Abilities, Limit }
 import ./fence { Level, max_height }
 import ./ground { Distance, Ledge, max_distance }
-import ./moves { Kind, Move, Place, can_make, landing }
+import ./moves { Face, Kind, Move, Place, can_make, grip, landing }
 import ./section { Section }
 
 // Where there's a choice, a jump begins this far back, which is easier to read in a drawing.
@@ -13,8 +13,8 @@ const run_up = 60
 pub spec fn stands_for(section: Section, best: Place, place: Place) -> Bool {
   match (best, place) {
     (:ground(_), :ground(_)) => true
-    (:hold(low), :hold(high)) => low <= high and section.has_grip(low)
-    (:climbed(low), :climbed(high)) => low <= high and section.has_grip(low)
+    (:hold(face, low), :hold(other, high)) | (:climbed(face, low), :climbed(other, high)) =>
+      face == other and low <= high and grip(section, face, low) is not none
     else => best == place
   }
 }
@@ -57,11 +57,15 @@ spec fn misses_nothing(
   places: [Place],
 ) -> Bool {
   every from: Place {
-    if can_make(section, abilities, Move { kind, from, to }) {
-      any best in places {
-        stands_for(section, best, from)
-          and can_make(section, abilities, Move { kind, from: best, to })
-      }
+    has_stand_in(section, abilities, Move { kind, from, to }, places)
+  }
+}
+
+spec fn has_stand_in(section: Section, abilities: Abilities, move: Move, places: [Place]) -> Bool {
+  if can_make(section, abilities, move) {
+    any best in places {
+      stands_for(section, best, move.from)
+        and can_make(section, abilities, Move { ..move, from: best })
     }
   }
 }
@@ -71,9 +75,11 @@ fn starts(section: Section, abilities: Abilities, kind: Kind, to: Place) -> List
 
   match (kind, to) {
     (:jump, _) => takeoffs(section, abilities, to)
-    (:climb, :rock(index)) => rock_feet(section, index)
-    (:climb, :climbed(_)) | (:reach, :inside(:over)) | (:squeeze, :inside(:through)) =>
-      footholds(section, abilities, kind, to)
+    (:climb, :rock(index) | :climbed(:rock(index), _)) =>
+      rock_feet(section, index) + lowest_holds(section, abilities, kind, :rock(index), to)
+    (:climb, :climbed(:fence, _)) | (:squeeze, :inside(:through)) =>
+      [:ground(0)] + lowest_holds(section, abilities, kind, :fence, to)
+    (:reach, :inside(:over)) => near_the_lip(section, abilities)
     (:dig, _) => [:ground(0), :ground(section.skirt_edge)]
     (:tunnel, _) => [:skirt_edge]
     (:squeeze, _) => [:against_skirt]
@@ -120,40 +126,68 @@ fn summit_near(section: Section, ledge: Ledge, range: Limit) -> Distance {
   section.ground.summit(max(ledge.near - range, 0), min(ledge.far + range, max_distance))
 }
 
-fn footholds(section: Section, abilities: Abilities, kind: Kind, to: Place) -> List<Place> {
-  require kind is :climb | :reach | :squeeze and to is :climbed(_) | :inside(:over | :through)
-  claim misses_nothing(section, abilities, kind, to, result)
+fn near_the_lip(section: Section, abilities: Abilities) -> List<Place> {
+  claim misses_nothing(section, abilities, :reach, :inside(:over), result)
 
-  // Having climbed to a level allows nothing that landing there wouldn't.
-  prove every level: Level {
-    if can_make(section, abilities, Move { kind, from: :climbed(level), to }) {
-      can_make(section, abilities, Move { kind, from: :hold(level), to })
+  // An animal that can climb to the top of the mesh has no need to stretch for the lip.
+  var places: List<Place> = [:ground(0), :climbed(:fence, section.fence.height)]
+  places += lowest_holds(section, abilities, :reach, :fence, :inside(:over))
+  for index in 0..section.rock_tops.size {
+    invariant every from: Place {
+      if not is_on_rock_from(index, from) {
+        has_stand_in(section, abilities, Move { kind: :reach, from, to: :inside(:over) }, places)
+      }
+    }
+
+    places.push(:rock(index))
+    places += lowest_holds(section, abilities, :reach, :rock(index), :inside(:over))
+  }
+
+  places
+}
+
+// Whether a place is on this rock or a later one.
+spec fn is_on_rock_from(first: Int, place: Place) -> Bool {
+  place is :rock(index) | :hold(:rock(index), _) | :climbed(:rock(index), _) and index >= first
+}
+
+// Returns the lowest level of a face that the move works from, whether it's climbed to or not.
+fn lowest_holds(
+  section: Section,
+  abilities: Abilities,
+  kind: Kind,
+  face: Face,
+  to: Place,
+) -> List<Place> {
+  claim every from: Place {
+    if from is :hold(held, _) | :climbed(held, _) and held == face {
+      has_stand_in(section, abilities, Move { kind, from, to }, result)
     }
   }
 
-  lowest = lowest_hold(section, abilities, kind, to) else return []
-
-  // And only a second climb is ruled out by having climbed.
-  prove kind == :climb or can_make(section, abilities, Move { kind, from: :climbed(lowest), to })
-
-  // An animal that can climb to the top of the mesh has no need to stretch for the lip.
-  easiest = if kind == :reach { section.fence.height } else { lowest }
-  [:ground(0), :climbed(easiest), :climbed(lowest), :hold(lowest)]
+  lowest = lowest_hold(section, abilities, kind, face, to) else return []
+  [:climbed(face, lowest), :hold(face, lowest)]
 }
 
-fn lowest_hold(section: Section, abilities: Abilities, kind: Kind, to: Place) -> Level? {
+fn lowest_hold(
+  section: Section,
+  abilities: Abilities,
+  kind: Kind,
+  face: Face,
+  to: Place,
+) -> Level? {
   claim if result is some(level) {
-    can_make(section, abilities, Move { kind, from: :hold(level), to })
+    can_make(section, abilities, Move { kind, from: :hold(face, level), to })
   }
 
   claim every level: Level {
-    if can_make(section, abilities, Move { kind, from: :hold(level), to }) {
+    if can_make(section, abilities, Move { kind, from: :hold(face, level), to }) {
       result is some(lowest) and lowest <= level
     }
   }
 
   for level in 0..max_height + 1 {
-    if can_make(section, abilities, Move { kind, from: :hold(level), to }) { return level }
+    if can_make(section, abilities, Move { kind, from: :hold(face, level), to }) { return level }
   }
 
   none

@@ -1,8 +1,9 @@
 // Every place that an animal can be, and every move between them. This is what "a route" means in
-// the claims, and it allows any centimeter of the ground and of the fence.
+// the claims, and it allows any centimeter of the ground, the rocks and the fence.
 import ./animals { Abilities, Effort }
 import ./fence { Level }
 import ./ground { Distance, Ledge }
+import ./lengths { diagonal }
 import ./section { Section }
 
 // Any animal that digs at all can scrape just below the surface.
@@ -14,13 +15,16 @@ pub table Way | label: Str {
   under       | "Under"
 }
 
+// What an animal can cling to.
+pub type Face = fence | rock(Size)
+
 // A climb begins at a `hold` and ends at `climbed`, where no other climb can begin. Otherwise an
 // animal could get round its limit by making many short climbs.
 pub type Place =
   | ground(Distance)
   | rock(Size)
-  | hold(Level)
-  | climbed(Level)
+  | hold(Face, Level)
+  | climbed(Face, Level)
   | against_skirt
   | skirt_edge
   | inside(Way)
@@ -59,6 +63,15 @@ pub spec fn is_route(section: Section, abilities: Abilities, moves: [Move], way:
   leads_to(section, abilities, moves, :inside(way)) and moves[0].from is :ground(_)
 }
 
+// Returns where a hold is, or none if there's nothing to hold at that level.
+pub fn grip(section: Section, face: Face, level: Level) -> Ledge? {
+  match face {
+    :fence if section.has_grip(level) => Ledge { near: 0, far: 0, height: level }
+    :fence => none
+    :rock(index) => section.rock_side(index, level)
+  }
+}
+
 pub fn takeoff(section: Section, place: Place) -> Ledge? {
   match place {
     :ground(at) => Ledge { near: at, far: at, height: section.ground.elevation(at) }
@@ -70,7 +83,7 @@ pub fn takeoff(section: Section, place: Place) -> Ledge? {
 pub fn landing(section: Section, place: Place) -> Ledge? {
   match place {
     :rock(index) => section.rock_tops.get(index)
-    :hold(level) if section.has_grip(level) => Ledge { near: 0, far: 0, height: level }
+    :hold(face, level) => grip(section, face, level)
     :inside(:over) => section.lip()
     else => none
   }
@@ -79,30 +92,39 @@ pub fn landing(section: Section, place: Place) -> Ledge? {
 // Nothing blocks a jump, and its height and its length are judged apart. Both favor the animal.
 fn jump(section: Section, from: Place, to: Place) -> Effort? {
   (start, end) = (try takeoff(section, from), try landing(section, to))
-  gap = max(start.near - end.far, end.near - start.far)
-  :jump(up: max(end.height - start.height, 0), across: max(gap, 0))
+  :jump(up: max(end.height - start.height, 0), across: gap(start, end))
 }
+
+fn gap(one: Ledge, other: Ledge) -> Int { max(max(one.near - other.far, other.near - one.far), 0) }
 
 // Returns the level at which an animal is on the fence, which includes standing at its foot.
 fn foothold(section: Section, place: Place) -> Level? {
   match place {
     :ground(0) => 0
-    :hold(level) | :climbed(level) if section.has_grip(level) => level
+    :hold(:fence, level) | :climbed(:fence, level) if section.has_grip(level) => level
     else => none
   }
 }
 
 fn climb(section: Section, from: Place, to: Place) -> Effort? {
   match (from, to) {
-    (:ground(at), :rock(index)) => climb_rock(section, at, try section.rock_tops.get(index))
-    (:ground(_) | :hold(_), :climbed(end)) => climb_fence(section, try foothold(section, from), end)
+    (_, :rock(index)) => climb_rock(section, from, index, try section.rock_tops.get(index))
+    (_, :climbed(:rock(index), level)) =>
+      climb_rock(section, from, index, try section.rock_side(index, level))
+    (:ground(_) | :hold(_, _), :climbed(:fence, end)) =>
+      climb_fence(section, try foothold(section, from), end)
     else => none
   }
 }
 
-fn climb_rock(section: Section, at: Distance, top: Ledge) -> Effort? {
-  if at < top.near or at > top.far { return none }
-  :climb(height: top.height - section.ground.elevation(at), smooth: 0)
+fn climb_rock(section: Section, from: Place, index: Size, end: Ledge) -> Effort? {
+  start: Int = match from {
+    :ground(at) if end.near <= at <= end.far => section.ground.elevation(at)
+    :hold(:rock(held), level) if held == index => (try section.rock_side(index, level)).height
+    else => return none
+  }
+
+  :climb(height: max(end.height - start, 0), smooth: 0)
 }
 
 fn climb_fence(section: Section, start: Level, end: Level) -> Effort? {
@@ -110,9 +132,17 @@ fn climb_fence(section: Section, start: Level, end: Level) -> Effort? {
   :climb(height: max(end - start, 0), smooth: section.widest_slick(start, end))
 }
 
+// A reach is the straight line to the lip, rounded up to a whole centimeter.
 fn reach(section: Section, from: Place, to: Place) -> Effort? {
   if to != :inside(:over) { return none }
-  :reach(section.reach_to_lip(try foothold(section, from)))
+  start = match from {
+    :ground(0) => try grip(section, :fence, 0)
+    :rock(index) => try section.rock_tops.get(index)
+    :hold(face, level) | :climbed(face, level) => try grip(section, face, level)
+    else => return none
+  }
+
+  :reach(diagonal(gap(start, section.lip()), section.lip().height - start.height))
 }
 
 fn dig(section: Section, from: Place, to: Place) -> Effort? {

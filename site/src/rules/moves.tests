@@ -29,24 +29,24 @@ test "a jump is measured between the nearest edges" {
   expect measure(:jump, :rock(0), :inside(:over)) == :jump(105, 110)
   expect measure(:jump, :ground(220), :rock(0)) == :jump(50, 30)
   expect measure(:jump, :ground(40), :rock(0)) == :jump(95, 110)
-  expect measure(:jump, :rock(0), :hold(110)) == :jump(0, 150)
+  expect measure(:jump, :rock(0), :hold(:fence, 110)) == :jump(0, 150)
 }
 
 test "smooth sheet gives no hold, and sheets that touch are crossed as one" {
-  expect measure(:jump, :rock(0), :hold(80)) is none
-  expect measure(:climb, :ground(0), :climbed(109)) is none
-  expect measure(:climb, :hold(10), :climbed(200)) == :climb(190, 50)
-  expect measure(:climb, :hold(110), :climbed(200)) == :climb(90, 0)
+  expect measure(:jump, :rock(0), :hold(:fence, 80)) is none
+  expect measure(:climb, :ground(0), :climbed(:fence, 109)) is none
+  expect measure(:climb, :hold(:fence, 10), :climbed(:fence, 200)) == :climb(190, 50)
+  expect measure(:climb, :hold(:fence, 110), :climbed(:fence, 200)) == :climb(90, 0)
 }
 
 test "posts on the outside give a grip all the way up, and no higher" {
   exposed = Fence { ..banded, post_side: :outside }
-  expect measure(:climb, :hold(80), :climbed(200), built: exposed) == :climb(120, 0)
-  expect measure(:climb, :hold(80), :climbed(201), built: exposed) is none
+  expect measure(:climb, :hold(:fence, 80), :climbed(:fence, 200), built: exposed) == :climb(120, 0)
+  expect measure(:climb, :hold(:fence, 80), :climbed(:fence, 201), built: exposed) is none
 }
 
 test "one climb can't follow another" {
-  expect measure(:climb, :climbed(120), :climbed(130)) is none
+  expect measure(:climb, :climbed(:fence, 120), :climbed(:fence, 130)) is none
 }
 
 test "a rock is climbed from the ground under it" {
@@ -54,14 +54,23 @@ test "a rock is climbed from the ground under it" {
   expect measure(:climb, :ground(191), :rock(0)) is none
 }
 
+test "a rock's side is held from its foot to its top, and no higher" {
+  expect measure(:jump, :ground(220), :hold(:rock(0), 20)) == :jump(20, 30)
+  expect measure(:jump, :ground(220), :hold(:rock(0), 51)) is none
+  expect measure(:climb, :hold(:rock(0), 20), :rock(0)) == :climb(30, 0)
+  expect measure(:climb, :climbed(:rock(0), 20), :rock(0)) is none
+  expect measure(:jump, :hold(:rock(0), 20), :inside(:over)) is none
+  expect measure(:reach, :climbed(:rock(0), 35), :inside(:over)) == :reach(163)
+}
+
 test "a reach is the straight line to the lip" {
-  expect measure(:reach, :climbed(200), :inside(:over)) == :reach(50)
-  expect measure(:reach, :hold(185), :inside(:over), built: bare_fence) == :reach(15)
+  expect measure(:reach, :climbed(:fence, 200), :inside(:over)) == :reach(50)
+  expect measure(:reach, :hold(:fence, 185), :inside(:over), built: bare_fence) == :reach(15)
 }
 
 test "a squeeze goes through the mesh that the animal is at" {
   expect measure(:squeeze, :ground(0), :inside(:through)) == :squeeze(25)
-  expect measure(:squeeze, :hold(150), :inside(:through)) == :squeeze(6)
+  expect measure(:squeeze, :hold(:fence, 150), :inside(:through)) == :squeeze(6)
   expect measure(:squeeze, :against_skirt, :inside(:under)) == :squeeze(6)
 }
 

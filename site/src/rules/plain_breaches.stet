@@ -3,7 +3,8 @@
 import ./animals { Abilities }
 import ./fence { Fence, Level }
 import ./ground { Distance }
-import ./moves { Kind, Move, is_route }
+import ./lengths { diagonal }
+import ./moves { Move, Place, can_make, is_route }
 import ./search { has_no_route }
 import ./section { Section }
 
@@ -75,9 +76,10 @@ pub proof fn a_rock_that_can_be_scaled_is_a_step(
   claim not has_no_route(section, abilities, :over)
 
   foot = section.ground.summit(rock.distance, rock.distance + rock.width)
-  kind: Kind = if rock.height <= abilities.climb { :climb } else { :jump }
+  hold = Place.hold(:rock(index), min(abilities.jump_up, rock.height))
   moves: List<Move> = [
-    Move { kind, from: :ground(foot), to: :rock(index) },
+    Move { kind: :jump, from: :ground(foot), to: hold },
+    Move { kind: :climb, from: hold, to: :rock(index) },
     Move { kind: :jump, from: :rock(index), to: :inside(:over) },
   ]
 
@@ -96,7 +98,8 @@ pub proof fn a_lip_within_reach_of_a_rock_is_reached(
   spec rock = section.ground.rocks[index]
   spec (fence, hood) = (section.fence, section.fence.hood)
   spec out = at - (if hood.is_fitted { hood.overhang } else { 0 })
-  spec up = fence.height + (if hood.is_fitted { hood.rise } else { 0 })
+  spec up = fence.height
+    + (if hood.is_fitted { hood.rise } else { 0 })
     - (section.ground.top_of(rock).height - rock.height + level)
 
   require level <= rock.height and level <= abilities.jump_up + abilities.climb
@@ -104,6 +107,23 @@ pub proof fn a_lip_within_reach_of_a_rock_is_reached(
   require out * out + up * up <= abilities.reach * abilities.reach
 
   claim not has_no_route(section, abilities, :over)
+
+  foot = section.ground.summit(rock.distance, rock.distance + rock.width)
+  hold = Place.hold(:rock(index), min(abilities.jump_up, level))
+  edge = fence.lip_distance()
+  gap = max(max(rock.distance - edge, edge - rock.distance - rock.width), 0)
+  prove gap * gap <= out * out
+  moves: List<Move> = [
+    Move { kind: :jump, from: :ground(foot), to: hold },
+    Move { kind: :climb, from: hold, to: :climbed(:rock(index), level) },
+    Move { kind: :reach, from: :climbed(:rock(index), level), to: :inside(:over) },
+  ]
+
+  prove can_make(section, abilities, moves[0])
+  prove can_make(section, abilities, moves[1])
+  prove moves[2].effort(section) == :reach(diagonal(gap, up))
+  prove can_make(section, abilities, moves[2])
+  prove is_route(section, abilities, moves, :over)
 }
 
 // Whether there's a post or mesh to hold, all the way from one level to another.
@@ -127,11 +147,10 @@ pub proof fn a_ladder_to_the_top_is_climbed(section: Section, abilities: Abiliti
 
   section.finds_all_the_sheet(abilities.reach, start, fence.height)
   prove section.widest_slick(start, fence.height) <= abilities.reach
-  prove section.reach_to_lip(fence.height) <= abilities.reach
   moves: List<Move> = [
-    Move { kind: :jump, from: :ground(0), to: :hold(start) },
-    Move { kind: :climb, from: :hold(start), to: :climbed(fence.height) },
-    Move { kind: :reach, from: :climbed(fence.height), to: :inside(:over) },
+    Move { kind: :jump, from: :ground(0), to: :hold(:fence, start) },
+    Move { kind: :climb, from: :hold(:fence, start), to: :climbed(:fence, fence.height) },
+    Move { kind: :reach, from: :climbed(:fence, fence.height), to: :inside(:over) },
   ]
 
   prove is_route(section, abilities, moves, :over)
@@ -150,8 +169,8 @@ pub proof fn coarse_mesh_higher_up_is_climbed_to(
   claim not has_no_route(section, abilities, :through)
 
   moves: List<Move> = [
-    Move { kind: :climb, from: :ground(0), to: :climbed(level) },
-    Move { kind: :squeeze, from: :climbed(level), to: :inside(:through) },
+    Move { kind: :climb, from: :ground(0), to: :climbed(:fence, level) },
+    Move { kind: :squeeze, from: :climbed(:fence, level), to: :inside(:through) },
   ]
 
   prove is_route(section, abilities, moves, :through)

@@ -4,11 +4,27 @@
 import ./animals { Abilities }
 import ./fence { Fence, Level }
 import ./ground { Ground }
+import ./lengths { diagonal }
 import ./moves { Move, Place, can_make }
 import ./section { Section, skirt_edge_of }
 
 pub proof fn moves_are_by_the_book(section: Section, able: Abilities, move: Move) {
   claim can_make(section, able, move) == is_possible(section.fence, section.ground, able, move)
+
+  if move.kind == :reach { reaches_are_by_the_book(section, able, move.from) }
+}
+
+proof fn reaches_are_by_the_book(section: Section, able: Abilities, from: Place) {
+  claim can_make(section, able, Move { kind: :reach, from, to: :inside(:over) })
+    == can_reach_lip(section.fence, section.ground, able, from)
+
+  effort = Move { kind: :reach, from, to: :inside(:over) }.effort(section)
+  if way_to_lip(section.fence, section.ground, from) is some((out, up)) {
+    prove effort == :reach(diagonal(out, up))
+    prove (diagonal(out, up) <= able.reach) == (out * out + up * up <= able.reach * able.reach)
+  } else {
+    prove effort is none
+  }
 }
 
 spec fn is_possible(fence: Fence, ground: Ground, able: Abilities, move: Move) -> Bool {
@@ -16,7 +32,7 @@ spec fn is_possible(fence: Fence, ground: Ground, able: Abilities, move: Move) -
   match move.kind {
     :jump => can_jump(fence, ground, able, from, to)
     :climb => can_climb(fence, ground, able, from, to)
-    :reach => to == :inside(:over) and can_reach_lip(fence, able, from)
+    :reach => to == :inside(:over) and can_reach_lip(fence, ground, able, from)
     :dig => can_dig(fence, ground, able, from, to)
     :tunnel => from == :skirt_edge and to == :inside(:under) and skirt.width <= able.tunnel
     :squeeze => can_squeeze(fence, able, from, to)
@@ -32,18 +48,20 @@ spec fn lip(fence: Fence) -> Perch {
   Perch { near: hood.overhang, far: hood.overhang, height: fence.height + hood.rise }
 }
 
+// The stretch that's this far up a rock, from the highest ground under it.
+spec fn on_rock(ground: Ground, index: Size, level: Int) -> Perch? {
+  rock = try ground.rocks.get(index)
+  if level > rock.height { return none }
+  foot = ground.top_of(rock).height - rock.height
+  Perch { near: rock.distance, far: rock.distance + rock.width, height: foot + level }
+}
+
 spec fn perch(fence: Fence, ground: Ground, place: Place) -> Perch? {
   match place {
     :ground(at) => Perch { near: at, far: at, height: ground.elevation(at) }
-    :rock(index) if index < ground.rocks.size => {
-      rock = ground.rocks[index]
-      Perch {
-        near: rock.distance,
-        far: rock.distance + rock.width,
-        height: ground.top_of(rock).height,
-      }
-    }
-    :hold(level) if can_hold(fence, level) => Perch { near: 0, far: 0, height: level }
+    :rock(index) if index < ground.rocks.size => on_rock(ground, index, ground.rocks[index].height)
+    :hold(:fence, level) if can_hold(fence, level) => Perch { near: 0, far: 0, height: level }
+    :hold(:rock(index), level) => on_rock(ground, index, level)
     :inside(:over) => lip(fence)
     else => none
   }
@@ -75,7 +93,7 @@ spec fn can_hold(fence: Fence, level: Level) -> Bool {
 spec fn level_at(fence: Fence, place: Place) -> Level? {
   match place {
     :ground(0) => 0
-    :hold(level) | :climbed(level) if can_hold(fence, level) => level
+    :hold(:fence, level) | :climbed(:fence, level) if can_hold(fence, level) => level
     else => none
   }
 }
@@ -85,7 +103,17 @@ spec fn can_climb(fence: Fence, ground: Ground, able: Abilities, from: Place, to
     (:ground(at), :rock(_)) => perch(fence, ground, to) is some(top)
       and top.near <= at <= top.far
       and top.height <= ground.elevation(at) + able.climb
-    (:ground(_) | :hold(_), :climbed(end)) => level_at(fence, from) is some(start)
+    (:ground(at), :climbed(:rock(index), level)) => on_rock(ground, index, level) is some(end)
+      and end.near <= at <= end.far
+      and end.height <= ground.elevation(at) + able.climb
+    (:hold(:rock(index), start), :rock(same)) => index == same
+      and ground.rocks.get(index) is some(rock)
+      and start <= rock.height <= start + able.climb
+    (:hold(:rock(index), start), :climbed(:rock(same), end)) => index == same
+      and ground.rocks.get(index) is some(rock)
+      and max(start, end) <= rock.height
+      and end <= start + able.climb
+    (:ground(_) | :hold(_, _), :climbed(:fence, end)) => level_at(fence, from) is some(start)
       and can_hold(fence, end)
       and end <= start + able.climb
       and (fence.post_side == :outside or not fence.has_sheet_over(able.reach, start, end))
@@ -93,10 +121,21 @@ spec fn can_climb(fence: Fence, ground: Ground, able: Abilities, from: Place, to
   }
 }
 
-spec fn can_reach_lip(fence: Fence, able: Abilities, from: Place) -> Bool {
-  level = level_at(fence, from) else return false
-  (out, up) = (lip(fence).near, lip(fence).height - level)
-  out * out + up * up <= able.reach * able.reach
+// How far out and up the lip is, from the nearest point of whatever the animal is holding.
+spec fn way_to_lip(fence: Fence, ground: Ground, from: Place) -> (Int, Int)? {
+  start = try match from {
+    :ground(0) | :rock(_) => perch(fence, ground, from)
+    :hold(face, level) | :climbed(face, level) => perch(fence, ground, :hold(face, level))
+    else => none
+  }
+
+  edge = lip(fence)
+  (max(max(start.near - edge.near, edge.near - start.far), 0), edge.height - start.height)
+}
+
+spec fn can_reach_lip(fence: Fence, ground: Ground, able: Abilities, from: Place) -> Bool {
+  way_to_lip(fence, ground, from) is some((out, up))
+    and out * out + up * up <= able.reach * able.reach
 }
 
 spec fn can_dig(fence: Fence, ground: Ground, able: Abilities, from: Place, to: Place) -> Bool {

@@ -3,7 +3,7 @@ import ./animals { Abilities }
 import ./approaches { approaches, is_as_easy, stands_for }
 import ./fence { max_height }
 import ./ground { max_rocks }
-import ./moves { Move, Place, Way, can_make, is_route, leads_to }
+import ./moves { Face, Move, Place, Way, can_make, is_route, leads_to }
 import ./section { Section }
 
 // A place from which the animal can get in, and the moves that it takes from there.
@@ -72,7 +72,8 @@ pub fn is_still_open(section: Section, abilities: Abilities, moves: [Move], way:
 }
 
 // The search ends because no place is a lead twice, and there are only so many that can be.
-const place_count = 3 + 2 * (max_height + 1) + max_rocks
+const place_count = 3 + (1 + max_rocks) * places_per_face
+const places_per_face = 2 * (max_height + 1) + 1
 
 spec fn number_of(place: Place) -> Int {
   match place {
@@ -80,10 +81,14 @@ spec fn number_of(place: Place) -> Int {
     :inside(_) => 0
     :against_skirt => 1
     :skirt_edge => 2
-    :hold(level) => 3 + level
-    :climbed(level) => 3 + (max_height + 1) + level
-    :rock(index) => 3 + 2 * (max_height + 1) + index
+    :hold(face, level) => first_number(face) + level
+    :climbed(face, level) => first_number(face) + (max_height + 1) + level
+    :rock(index) => first_number(:rock(index)) + 2 * (max_height + 1)
   }
+}
+
+spec fn first_number(face: Face) -> Int {
+  if face is :rock(index) { 3 + (1 + index) * places_per_face } else { 3 }
 }
 
 spec fn are_numbered_apart(leads: [Lead]) -> Bool {

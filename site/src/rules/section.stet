@@ -116,6 +116,13 @@ pub fn Section.lip(self) -> Ledge {
   Ledge { near: @fence.lip_distance(), far: @fence.lip_distance(), height: @fence.lip_height() }
 }
 
+// A rock can be held all the way up, from the highest ground under it, which is its level 0.
+pub fn Section.rock_side(self, index: Size, level: Level) -> Ledge? {
+  (rock, top) = (try @ground.rocks.get(index), try @rock_tops.get(index))
+  if level > rock.height { return none }
+  Ledge { ..top, height: top.height - rock.height + level }
+}
+
 // An animal can hold on to any mesh, and to the posts if they're on its side.
 pub fn Section.has_grip(self, level: Level) -> Bool {
   if level > @fence.height { return false }
@@ -159,8 +166,3 @@ pub proof fn Section.finds_all_the_sheet(self, reach: Size, from: Level, to: Lev
 }
 
 fn Slick.crossed(self, from: Level, to: Level) -> Int { min(@top, to) - max(@bottom, from) }
-
-// The straight line from a hold to the lip, rounded up to a whole centimeter.
-pub fn Section.reach_to_lip(self, level: Level) -> Int {
-  diagonal(@fence.lip_distance(), @fence.lip_height() - level)
-}

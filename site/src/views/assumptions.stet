@@ -19,7 +19,7 @@ pub view Assumptions() {
       <h3>"What an animal can hold"</h3>
       <p class="muted">
         "It can hold any mesh or rock, and posts that are outside, but not sheet or the hood. "
-        "It gets one climb on the fence, and from there can reach but not jump."
+        "It gets one climb on each rock and on the fence, and while it clings can reach but not jump."
       </p>
     </div>
   </section>

@@ -41,4 +41,12 @@ test "rabbits aren't excluded by a rock that they can jump at and climb" {
   expect tab.texts(css(".for-rabbit .badge")) == ["Excluded"]
   enter(tab, "Rock 1 height", "100")
   expect tab.texts(css(".for-rabbit .badge")) == ["Get in"]
+
+  tab.click("Over: adult rabbit")
+  expect tab.texts(css(".sentence")) == [
+    "Jumps from the ground 290 cm out to rock 1 at 60 cm",
+    "Climbs rock 1",
+    "Jumps from rock 1 to the hood's lip",
+  ]
+  expect tab.attribute(css(".featured > :nth-child(2 of .move)"), "points") == "-230,-60 -230,-100"
 }

@@ -17,13 +17,14 @@ fn sentence(section: Section, move: Move) -> Text {
   grip = if section.fence.post_side == :outside { "a post" } else { "the fence" }
   match (move.kind, move.from, move.to) {
     (:jump, _, _) => "Jumps from {from} to {to}"
-    (:climb, _, :climbed(level)) => "Climbs {grip} to {level} cm"
+    (:climb, _, :climbed(:fence, level)) => "Climbs {grip} to {level} cm"
+    (:climb, _, :climbed(:rock(index), level)) => "Climbs rock {index + 1} to {level} cm"
     (:climb, _, _) => "Climbs {to}"
     (:reach, _, _) => "Pulls itself onto {to}"
     (:dig, _, :inside(_)) => "Digs under the foot of the fence"
     (:dig, _, _) => "Digs down to {to}"
     (:tunnel, _, _) => "Tunnels along under the skirt"
-    (:squeeze, :hold(level) | :climbed(level), _) => "Squeezes through the mesh at {level} cm"
+    (:squeeze, :hold(_, level) | :climbed(_, level), _) => "Squeezes through the mesh at {level} cm"
     (:squeeze, :against_skirt, _) => "Squeezes through the skirt"
     (:squeeze, _, _) => "Squeezes through the mesh at ground level"
   }
@@ -34,7 +35,8 @@ fn place_name(section: Section, place: Place) -> Text {
     :ground(0) => "the foot of the fence"
     :ground(at) => "the ground {at} cm out"
     :rock(index) => "rock {index + 1}"
-    :hold(level) | :climbed(level) => "the fence at {level} cm"
+    :hold(:fence, level) | :climbed(:fence, level) => "the fence at {level} cm"
+    :hold(:rock(index), level) | :climbed(:rock(index), level) => "rock {index + 1} at {level} cm"
     :against_skirt => "the skirt"
     :skirt_edge => "the skirt's outer edge"
     :inside(:over) if section.fence.hood.is_fitted => "the hood's lip"
