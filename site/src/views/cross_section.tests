@@ -64,3 +64,25 @@ test "the post is drawn on the side that's chosen" {
   tab.click(css("button", text: "Outside"))
   expect tab.attribute(css(".post"), "x") == "-10"
 }
+
+test "a band's seam that's dragged past the top of the fence is kept when it's let go outside" {
+  tab = open_tab("/")
+  pull(tab, "#section", from: (17.0, -80.0), to: (17.0, -200.0))
+  tab.point_at(css("#section"), 17.0, -250.0)
+  tab.point_at(css("#section"), 240.0, -250.0)
+  tab.pointer_up()
+  expect tab.value("Band 1 height") == "250"
+  tab.reload()
+  expect tab.value("Band 1 height") == "250"
+}
+
+test "a finger can take a band's seam past the top of the fence, and back" {
+  tab = open_blank_tab()
+  tab.add_touch_screen()
+  tab.visit("/")
+  tab.finger_down(css("#section"), 17.0, -80.0)
+  for y in [-200.0, -260.0, -150.0] { tab.finger_move(css("#section"), 17.0, y) }
+  tab.finger_up()
+  tab.reload()
+  expect tab.value("Band 1 height") == "150"
+}

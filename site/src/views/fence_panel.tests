@@ -1,4 +1,4 @@
-import test_tabs { css, open_tab }
+import test_tabs { css, open_blank_tab, open_tab }
 import ../page_steps { enter, ways_in }
 
 with test_tabs
@@ -51,4 +51,15 @@ test "a length that's out of range is refused, with the reason" {
   enter(tab, "Fence height", "2")
   expect tab.is_visible("Fence height: This takes a whole number of centimeters from 50 to 300.")
   expect tab.value("Fence height") == "190"
+}
+
+test "a touch on a slider that's interrupted changes nothing" {
+  tab = open_blank_tab()
+  tab.add_touch_screen()
+  tab.visit("/")
+  tab.finger_down("Fence height slider", 75.0, 8.0)
+  for x in [100.0, 125.0] { tab.finger_move("Fence height slider", x, 8.0) }
+  expect tab.value("Fence height") != "190"
+  tab.cancel_touch()
+  expect tab.value("Fence height") == "190" and tab.value("Fence height slider") == "190"
 }
