@@ -1,0 +1,19 @@
+import random
+import ../rules/design { first_design }
+import ../rules/random_designs { random_fence, random_ground }
+
+// A grip that's taken away can't hear the pointer let go, so its drag would never be kept.
+test "a grip stays for as long as it's held, wherever it's dragged" {
+  set_time_limit(120s)
+  var dice = random.new(9)
+  for _ in 0..500 {
+    (fence, ground) = (random_fence(edit dice), random_ground(edit dice))
+    plan = Design { ..first_design, fence, ground }
+    for held in grips(plan.section()) {
+      var dragged = copy plan
+      held.drag(edit dragged, left: dice.below(800) - 400, up: dice.below(800) - 400)
+      names = grips(dragged.section()).map(grip => grip.name)
+      expect (fence, held.name, names.has(held.name)) == (fence, held.name, true)
+    }
+  }
+}
