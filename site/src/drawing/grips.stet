@@ -5,6 +5,8 @@ import ../rules/ground { survey_step }
 import ../rules/section { Section }
 import ./scene { Point, apron, mesh_thickness, point }
 
+const behind_mesh = -mesh_thickness - 5
+
 // Dragging it up adds to `upward`, and dragging it away from the fence adds to `outward`.
 pub data Grip { key name: Text, at: Point, upward: Dimension, outward: Dimension? = none }
 
@@ -33,17 +35,15 @@ fn ground_grips(section: Section) -> List<Grip> {
 fn fence_grips(section: Section) -> List<Grip> {
   fence = section.fence
   var found = List<Grip>()
-  for index, panel in section.panels {
-    at = point(-mesh_thickness - 5, panel.top)
-    found.push(
-      if panel.top == fence.height {
-        Grip { name: "the top of the fence", at, upward: :height }
-      } else {
-        Grip { name: "the top of band {index + 1}", at, upward: :band(index) }
-      }
-    )
+
+  // A band that's dragged to the top keeps its grip, which is then hidden under the fence's.
+  for index in 0..min(fence.lower_bands.size, section.panels.size) {
+    at = point(behind_mesh, section.panels[index].top)
+    found.push(Grip { name: "the top of band {index + 1}", at, upward: :band(index) })
   }
 
+  top = point(behind_mesh, fence.height)
+  found.push(Grip { name: "the top of the fence", at: top, upward: :height })
   if fence.hood.is_fitted {
     at = point(fence.lip_distance(), fence.lip_height())
     found.push(Grip { name: "the hood", at, upward: :hood_rise, outward: :overhang })

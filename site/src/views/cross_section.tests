@@ -86,3 +86,11 @@ test "a finger can take a band's seam past the top of the fence, and back" {
   tab.reload()
   expect tab.value("Band 1 height") == "150"
 }
+
+test "where a band ends at the top of the fence, the grip there is the fence's" {
+  tab = open_tab("/")
+  tab.type("Band 1 height slider", "190")
+  pull(tab, "#section", from: (17.0, -190.0), to: (17.0, -220.0))
+  tab.pointer_up()
+  expect tab.value("Fence height") == "220" and tab.value("Band 1 height") == "190"
+}

@@ -63,3 +63,14 @@ test "a touch on a slider that's interrupted changes nothing" {
   tab.cancel_touch()
   expect tab.value("Fence height") == "190" and tab.value("Fence height slider") == "190"
 }
+
+test "a touch on a slider is kept when the finger lifts" {
+  tab = open_blank_tab()
+  tab.add_touch_screen()
+  tab.visit("/")
+  tab.finger_down("Fence height slider", 75.0, 8.0)
+  for x in [100.0, 200.0] { tab.finger_move("Fence height slider", x, 8.0) }
+  tab.finger_up()
+  tab.reload()
+  expect tab.value("Fence height") == "300"
+}

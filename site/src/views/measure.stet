@@ -21,6 +21,7 @@ pub view Measure(dimension: Dimension, label: Str, name: Str) {
       value={@length}
       on.input={workbench.preview(it => dimension.set(edit it, value))}
       on.change={enter(value)}
+      on.pointercancel={workbench.cancel_preview()}
     />
     <WholeField
       class="length"
