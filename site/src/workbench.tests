@@ -78,3 +78,13 @@ test "a drag whose rock has gone doesn't come back with the next preview" {
   tab.point_at(css("#section"), -300.0, -300.0)
   expect tab.count(css(".rock")) == 1 and tab.value("Rock 1 distance") == "170"
 }
+
+test "a drag goes ahead when its press enters a figure that was typed" {
+  tab = open_tab("/")
+  tab.type("Fence height", "240")
+  pull(tab, "#section", from: (-50.0, 30.0), to: (-70.0, 30.0))
+  tab.pointer_up()
+  expect tab.value("Fence height") == "240" and tab.value("Skirt width") == "70"
+  tab.click("Undo")
+  expect tab.value("Fence height") == "240" and tab.value("Skirt width") == "50"
+}
