@@ -1,4 +1,4 @@
-import test_tabs { css, open_tab }
+import test_tabs { BrowserTab, css, open_tab }
 import ./page_steps { enter, pull }
 
 with test_tabs
@@ -87,4 +87,39 @@ test "a drag goes ahead when its press enters a figure that was typed" {
   expect tab.value("Fence height") == "240" and tab.value("Skirt width") == "70"
   tab.click("Undo")
   expect tab.value("Fence height") == "240" and tab.value("Skirt width") == "50"
+}
+
+// Moves a dot in one of the drawings, or presses a slider's far end.
+fn use_pointer(tab: BrowserTab, target: Str) {
+  match target {
+    "#section" => pull(tab, target, from: (-50.0, 30.0), to: (-70.0, 30.0))
+    "#plan" => pull(tab, target, from: (245.0, 330.0), to: (105.0, 330.0))
+    else => {
+      tab.point_at(target, tab.bounding_box(target).width - 2.0, 8.0)
+      tab.pointer_down()
+    }
+  }
+
+  tab.pointer_up()
+}
+
+test "a figure and then a drag give the same design, with Enter between them or without" {
+  set_time_limit(240s)
+  (panel, field) =
+    each(("Fence", "Hood rise"), ("Fence", "Corner B east"), ("Animals", "Reach, adult rat"))
+
+  for target in ["#section", "#plan", "Overlap slider"] {
+    var designs = List<Text?>()
+    for presses_enter in [true, false] {
+      tab = open_tab("/", browser: "{target} {presses_enter}")
+      tab.click(panel)
+      tab.type(field, "33")
+      if presses_enter { tab.press("enter") }
+      use_pointer(tab, target)
+      designs.push(tab.stored(:local, "design"))
+      tab.close()
+    }
+
+    expect (target, designs[0]) == (target, designs[1])
+  }
 }
