@@ -41,6 +41,16 @@ pub fn change(make_change: fn(edit Design)) {
   keep_preview()
 }
 
+// A figure is entered as its field is left, which may be by the press that begins a drag. Any other
+// change ends a drag, since it might take away the part that's held.
+pub fn enter_figure(make_change: fn(edit Design)) {
+  was_previewing = @is_previewing
+  change(make_change)
+  if was_previewing {
+    preview(_ => {})
+  }
+}
+
 pub fn step_back() {
   var next = copy @kept
   cancel_preview()

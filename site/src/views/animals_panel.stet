@@ -74,6 +74,6 @@ view LimitField(species: Species, age: Age, ability: Ability) {
     figure={workbench.animals.get(species).at(age).limit(ability)}
     unit={ability.unit}
     range={(0, max_limit)}
-    on.enter={workbench.change(it => it.animals.get(species).at(age).limit(ability) = value)}
+    on.enter={workbench.enter_figure(it => it.animals.get(species).at(age).limit(ability) = value)}
   />
 }

@@ -9,8 +9,6 @@ pub view Measure(dimension: Dimension, label: Str, name: Str) {
   live length = dimension.read_from(workbench.design)
   live range = range_of(dimension)
 
-  fn enter(wanted: Int) { workbench.change(it => dimension.set(edit it, wanted)) }
-
   <div class="measure">
     <span><Phrase text={label}/></span>
     <input
@@ -20,7 +18,7 @@ pub view Measure(dimension: Dimension, label: Str, name: Str) {
       max={@range.1}
       value={@length}
       on.input={workbench.preview(it => dimension.set(edit it, value))}
-      on.change={enter(value)}
+      on.change={workbench.change(it => dimension.set(edit it, value))}
       on.pointercancel={workbench.cancel_preview()}
     />
     <WholeField
@@ -29,7 +27,7 @@ pub view Measure(dimension: Dimension, label: Str, name: Str) {
       figure={@length}
       unit={:cm}
       range={@range}
-      on.enter={enter(value)}
+      on.enter={workbench.enter_figure(it => dimension.set(edit it, value))}
     />
     <span class="muted">"cm"</span>
   </div>

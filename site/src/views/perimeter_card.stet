@@ -67,7 +67,7 @@ view CornerCell(index: Size, side: Side, field: Str) {
       figure={side.from.east}
       unit={:m}
       range={(-max_coordinate, max_coordinate)}
-      on.enter={workbench.change(it => it.perimeter.corners[index].east = value)}
+      on.enter={workbench.enter_figure(it => it.perimeter.corners[index].east = value)}
     />
     "north" => <WholeField
       class="coordinate"
@@ -75,7 +75,7 @@ view CornerCell(index: Size, side: Side, field: Str) {
       figure={side.from.north}
       unit={:m}
       range={(-max_coordinate, max_coordinate)}
-      on.enter={workbench.change(it => it.perimeter.corners[index].north = value)}
+      on.enter={workbench.enter_figure(it => it.perimeter.corners[index].north = value)}
     />
     "bays" => <span class="bays">
       <span class="unbroken">{bays.with_noun("bay")}</span>" "

@@ -23,17 +23,17 @@ pub view SupplierDialog(on.close) {
         <LabeledPrice
           label="Corner post, $"
           price={@supplies.corner_post}
-          on.enter={workbench.change(it => it.supplies.corner_post = value)}
+          on.enter={workbench.enter_figure(it => it.supplies.corner_post = value)}
         />
         <LabeledPrice
           label="Line post, $"
           price={@supplies.line_post}
-          on.enter={workbench.change(it => it.supplies.line_post = value)}
+          on.enter={workbench.enter_figure(it => it.supplies.line_post = value)}
         />
         <LabeledPrice
           label="Bracket, $"
           price={@supplies.bracket}
-          on.enter={workbench.change(it => it.supplies.bracket = value)}
+          on.enter={workbench.enter_figure(it => it.supplies.bracket = value)}
         />
       </div>
       <button class="primary" on.click={on.close()}>"Done"</button>
@@ -66,7 +66,7 @@ view RollCell(mesh: Mesh, field: Str) {
       figure={@roll.meters}
       unit={:m}
       range={(1, max_roll_meters)}
-      on.enter={workbench.change(it => it.supplies.roll(mesh).meters = value)}
+      on.enter={workbench.enter_figure(it => it.supplies.roll(mesh).meters = value)}
     />
     "width" => <WholeField
       class="roll"
@@ -74,13 +74,13 @@ view RollCell(mesh: Mesh, field: Str) {
       figure={@roll.width}
       unit={:cm}
       range={(min_roll_width, max_roll_width)}
-      on.enter={workbench.change(it => it.supplies.roll(mesh).width = value)}
+      on.enter={workbench.enter_figure(it => it.supplies.roll(mesh).width = value)}
     />
     "price" => <PriceField
       class="roll"
       name="Price of {mesh.label}"
       price={@roll.price}
-      on.enter={workbench.change(it => it.supplies.roll(mesh).price = value)}
+      on.enter={workbench.enter_figure(it => it.supplies.roll(mesh).price = value)}
     />
     else => <Phrase text={mesh.label}/>
   }
