@@ -88,3 +88,12 @@ test "a suggestion that would let another animal in says so" {
   expect tab.texts(css(".fix")) == ["Widen the hood to 50 cm"]
   expect tab.texts(css(".caution")) == ["But it lets the adult cat over"]
 }
+
+// The press enters the height, which stops the cat, so the rat's suggestion takes the cat's place.
+test "a press on a suggestion doesn't take the one that replaces it" {
+  tab = open_tab("/")
+  tab.click("Over: adult cat")
+  tab.type("Fence height", "240")
+  tab.click(css(".fix", text: "Raise the fence to 230 cm"))
+  expect tab.value("Fence height") == "240" and tab.value("Band 2 mesh") == "aviary"
+}
