@@ -1,5 +1,9 @@
+import json
+import random
 import test_tabs { BrowserTab, css, open_tab }
 import ../page_steps { enter }
+import ../rules/design { Design, first_design }
+import ../rules/random_designs { random_fence, random_ground }
 
 with test_tabs
 
@@ -96,4 +100,31 @@ test "a press on a suggestion doesn't take the one that replaces it" {
   tab.type("Fence height", "240")
   tab.click(css(".fix", text: "Raise the fence to 230 cm"))
   expect tab.value("Fence height") == "240" and tab.value("Band 2 mesh") == "aviary"
+}
+
+test "whatever its press enters first, a suggestion makes the change that it named, or none" {
+  set_time_limit(240s)
+  tab = open_tab("/")
+  var dice = random.new(10), made = 0, withdrawn = 0
+  for _ in 0..30 {
+    (fence, ground) = (random_fence(edit dice), random_ground(edit dice))
+    var plan = Design { ..first_design, fence, ground }
+    route = plan.verdicts().flat_map(verdict => verdict.routes).first() else continue
+    pressed = fixes(plan, route.attempt).last() else continue
+    tab.store(:local, "design", json.encode(plan))
+    label = fix_label(pressed, plan)
+
+    plan.fence.height = 50 + dice.below(251)
+    tab.type("Fence height", "{plan.fence.height}")
+    tab.click(css(".fix", text: label))
+    after = json.decode<Design>(tab.stored(:local, "design") else "")
+    if after == plan {
+      withdrawn += 1
+    } else {
+      expect (label, after) == (label, pressed.applied_to(plan))
+      made += 1
+    }
+  }
+
+  expect made > 5 and withdrawn > 2
 }
