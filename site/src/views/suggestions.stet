@@ -18,7 +18,8 @@ view FixList(attempt: Attempt) {
     if @offered.is_empty() {
       <p class="muted">"No simple change does it. Try changing both the fence and the ground."</p>
     }
-    for index, fix in @offered key index { <FixButton fix={fix}/> }
+    // A press may enter a figure, and so change the list. A button goes when its fix does.
+    for fix in @offered key fix { <FixButton fix={fix}/> }
   </section>
 }
 

@@ -128,3 +128,9 @@ test "whatever its press enters first, a suggestion makes the change that it nam
 
   expect made > 5 and withdrawn > 2
 }
+
+test "after a suggestion is taken by keyboard, the focus stays among the results" {
+  tab = open_tab("/")
+  tab.press_in(css("button:has(.fix)"), "enter")
+  expect tab.value("Band 2 mesh") == "fine" and tab.is_focused(css(".results"))
+}
