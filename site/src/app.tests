@@ -29,3 +29,21 @@ test "clicking and typing at random breaks nothing" {
   set_time_limit(240s)
   open_tab("/").run_random_steps(150)
 }
+
+// The next row moves up under the pointer, and would take the second half of the click.
+test "a double click removes only one band, rock or corner" {
+  set_time_limit(120s)
+  (panel, add, part, remove) = each(
+    ("Fence", "Add a band", ".band", "Remove band 1"),
+    ("Fence", "Add a band", ".band", "Remove band 3"),
+    ("Ground", "Add a rock", ".rock", "Remove rock 1"),
+    ("Fence", "Add a corner after A", ".bays", "Remove corner B"),
+  )
+
+  tab = open_tab("/")
+  tab.click(panel)
+  tab.click(add)
+  before = tab.count(css(part))
+  tab.double_click(remove)
+  expect tab.count(css(part)) == before - 1
+}
