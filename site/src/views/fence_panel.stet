@@ -3,6 +3,7 @@ import icons { Icon }
 import ../rules/fence { Mesh, PostSide }
 import ../workbench
 import ./measure { Measure }
+import ./remove_button { RemoveButton }
 
 pub view FencePanel() {
   <HoodControls/>
@@ -64,13 +65,10 @@ view BandChoice(index: Size, mesh: Mesh) {
       on.pick={workbench.change(it => it.fence.set_mesh(index, value))}
     />
     if not workbench.fence.lower_bands.is_empty() {
-      <button
-        class="ghost small icon"
-        aria-label="Remove band {index + 1}"
-        on.click={workbench.change(it => it.fence.remove_band(index))}
-      >
-        <Icon name={icons.x}/>
-      </button>
+      <RemoveButton
+        name="band {index + 1}"
+        on.remove={workbench.change(it => it.fence.remove_band(index))}
+      />
     }
   </div>
   if index >= workbench.section.panels.size {

@@ -4,6 +4,7 @@ import ../rules/ground { max_rocks, survey_count }
 import ../workbench
 import ./measure { Measure }
 import ./phrase { Phrase }
+import ./remove_button { RemoveButton }
 
 pub view GroundPanel() {
   live rock_count = workbench.design.ground.rocks.size
@@ -44,13 +45,10 @@ view RockControls(index: Size) {
   <section class="controls">
     <header>
       <h3>{name}</h3>
-      <button
-        class="ghost small icon"
-        aria-label="Remove rock {index + 1}"
-        on.click={workbench.change(it => it.ground.remove_rock(index))}
-      >
-        <Icon name={icons.x}/>
-      </button>
+      <RemoveButton
+        name="rock {index + 1}"
+        on.remove={workbench.change(it => it.ground.remove_rock(index))}
+      />
     </header>
     <Measure dimension={:rock_distance(index)} label="Distance" name="{name} distance"/>
     <Measure dimension={:rock_height(index)} label="Height" name="{name} height"/>

@@ -8,6 +8,7 @@ import ../workbench
 import ./figure_field { WholeField }
 import ./phrase { Phrase }
 import ./plan { Plan }
+import ./remove_button { RemoveButton }
 
 data CornerRow { index: Size }
 CornerRow is fields.Fields
@@ -97,13 +98,10 @@ view CornerButtons(index: Size) {
   >
     <Icon name={icons.plus}/>
   </button>
-  <button
-    class="ghost small icon screen-only"
-    aria-label="Remove corner {corner_name(index)}"
+  <RemoveButton
+    name="corner {corner_name(index)}"
     data-tip="Remove this corner"
     disabled={@count == min_corners}
-    on.click={workbench.change(it => it.perimeter.remove_corner(index))}
-  >
-    <Icon name={icons.x}/>
-  </button>
+    on.remove={workbench.change(it => it.perimeter.remove_corner(index))}
+  />
 }
