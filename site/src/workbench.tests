@@ -123,3 +123,15 @@ test "a figure and then a drag give the same design, with Enter between them or 
     expect (target, designs[0]) == (target, designs[1])
   }
 }
+
+// Each repeat of the key is a step of its own.
+test "a key that's held on a slider doesn't put earlier changes beyond undoing" {
+  set_time_limit(240s)
+  tab = open_tab("/")
+  enter(tab, "Fence height", "240")
+  tab.focus("Post spacing slider")
+  for _ in 0..200 { tab.press("left") }
+  expect tab.value("Post spacing") == "100"
+  for _ in 0..201 { tab.press("ctrl+z") }
+  expect tab.value("Post spacing") == "300" and tab.value("Fence height") == "190"
+}
