@@ -3,7 +3,8 @@ import storage
 import extra/undo { History }
 import ./rules/design { Design, first_design }
 
-var history = History<Design>.new(max_steps: 200)
+// A key that's held on a slider makes hundreds of steps, and a design is small, so all are kept.
+var history = History<Design>.new(max_steps: Size.max_items())
 
 // This is the design as it would be if the slider or the grip that's held were let go.
 var draft: Design? = none
