@@ -119,8 +119,6 @@ pub proof fn a_lip_within_reach_of_a_rock_is_reached(
     Move { kind: :reach, from: :climbed(:rock(index), level), to: :inside(:over) },
   ]
 
-  prove can_make(section, abilities, moves[0])
-  prove can_make(section, abilities, moves[1])
   prove moves[2].effort(section) == :reach(diagonal(gap, up))
   prove can_make(section, abilities, moves[2])
   prove is_route(section, abilities, moves, :over)

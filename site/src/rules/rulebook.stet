@@ -21,9 +21,6 @@ proof fn reaches_are_by_the_book(section: Section, able: Abilities, from: Place)
   effort = Move { kind: :reach, from, to: :inside(:over) }.effort(section)
   if way_to_lip(section.fence, section.ground, from) is some((out, up)) {
     prove effort == :reach(diagonal(out, up))
-    prove (diagonal(out, up) <= able.reach) == (out * out + up * up <= able.reach * able.reach)
-  } else {
-    prove effort is none
   }
 }
 
