@@ -7,6 +7,17 @@ A web page for fencing a nesting area against rats, cats and rabbits. It chains 
     stet prove          # proves the claims
     stet release        # writes the site to site/dist
 
+## Open questions for the owner
+
+The spec settles none of these. The first three can make "Excluded" too hopeful.
+
+1. **Can an animal jump from the mesh?** Here it can only reach. Full exclusion stops the adult cat because the lip is 50 cm from the top of the mesh, and its reach is 45. If it could use its jump there, no hood would stop a cat or a rat that climbs.
+2. **Which side does a band lap on?** The verdict takes smooth sheet to be bare for its whole height, which is so only if the mesh above it laps on the inside. A band of 35 cm stops the adult rat, but the 25 cm that an outside lap of 10 would leave doesn't. The page could say which side, or take the overlap off.
+3. **Should an animal reach from open ground, or from a rock to the mesh?** Here it has to jump, which matters only if its jump is entered as less than its reach. A young rat with a jump of 5 cm, on a rock 14 cm from coarse mesh, is excluded though it reaches 18.
+4. **Should the perimeter take in hills?** It's measured on the level, and the page doesn't say so. The first design's rolls of mesh have 1.4% to spare, which a line at a slope of 1 in 5 would overrun.
+5. **Should each tab have a design of its own?** Opening a file in one tab replaces the design in all of them, and an edit in another tab then loses the old one unless it was saved to a file.
+6. **Should more changes be suggested?** The hood's rise and a band of sheet never are, so "No simple change does it" may be said where one of them would do.
+
 ## Using it
 
 1. Under **Fence**, choose the height, mesh bands, hood, skirt and posts. Under **Ground**, enter the worst slope and rocks on your fence line. You can also drag the white dots, and Escape abandons a drag.
@@ -14,7 +25,7 @@ A web page for fencing a nesting area against rats, cats and rabbits. It chains 
 3. Press **Over**, **Through** or **Under** to watch a route, and see each move beside the animal's limit. The page suggests changes that would close it, with their cost.
 4. Shape the **Perimeter**, enter your supplier's rolls and prices, and download or print the **Materials**.
 
-A field that refuses a figure keeps the last one, and says what it takes. The browser keeps the design, any change can be undone, and **Save** and **Open** move it as a file.
+A field that refuses a figure keeps the last one, and says what it takes. The browser keeps one design for all its tabs, though a crash may lose the last minute, and **Save** and **Open** move it as a file. Any change can be undone, until the page is reloaded or another tab changes the design.
 
 ## What counts as a route
 
@@ -49,7 +60,7 @@ The random designs in the tests go to both ends of every range that the page all
 - Proved: the search allows just the moves of the table above, which `rulebook.stet` states a second time from the entered figures. The two share the ground's height, the rocks' tops and the place of the skirt's edge. The ground is proved to be within a centimeter of the surveyed line, and each rock to stand its height above the highest ground under it (`ground.stet`). The edge's place changes no verdict, since an animal can walk anywhere.
 - Proved, in case the table itself is wrong, that these are never passed as sound (`plain_breaches.stet`):
   - a top or a hood that's within a leap of the ground, or of a rock that a jump and a climb together get the animal onto;
-  - a top or a hood that's within reach of any part of a rock that it can get to;
+  - a top or a hood that's within reach of a rock, as far up it as a jump and a climb go;
   - mesh or posts that it can climb to the top, with no hood or one that's within its reach;
   - coarse mesh at the foot, or higher up with mesh or posts that it can climb all the way there;
   - against a digger, no skirt, a coarse one, or one that's shallow and narrow enough to tunnel under.
@@ -59,7 +70,7 @@ The random designs in the tests go to both ends of every range that the page all
 - Proved: after a suggested change, that animal has no route by that way, and with any smaller of the sizes to choose from, it still has one (`fixes.stet`, `choices.stet`).
 - Proved: a single change is offered whenever one of its sizes works, height and hood together only when none does, and nothing only when no height and hood work either.
 - Proved: a change alters just what it names, and a new mesh is the coarsest that the animal can't squeeze through. The warning that it lets another animal in lists just the ways that were closed and would be open.
-- Only tested: the words and costs on the buttons, and that pressing one makes its change. The suggestions for 400 random designs are also compared with trying every size.
+- Only tested: the words and costs on the buttons, and that pressing one makes its change and no other. The suggestions for 400 random designs are also compared with trying every size.
 
 **Every drawn move is within that animal's limits.**
 - Proved: each route runs unbroken from open ground to the inside, and each move is within the limits for that species and age (`design.stet`, `rulebook.stet`). A route is chosen for drawing for each species that gets in, and for no other (`verdict.stet`).
@@ -77,7 +88,7 @@ The random designs in the tests go to both ends of every range that the page all
 - Proved: two fences that differ only in their seams, with the same mesh at every height, get the same quantities at the same prices (`materials.stet`). **Add a band** only adds a seam (`fence.stet`).
 - Only tested: splitting a band at any other height, on random fences.
 
-No claim covers what the page shows. Page tests read back its verdicts, figures and drawings, and try dragging, undo, saving, two tabs and bad input. They also check that every field takes just what it says, and that no line breaks between a length and its unit. On 160 crowded designs, they check that no label in the cross section is crossed or cut off.
+No claim covers what the page shows. Page tests read back its verdicts, figures and drawings, and try dragging, double clicks, undo, saving, two tabs and bad input. They also check that every field takes just what it says, and that no line breaks between a length and its unit. On 160 crowded designs, they check that no label in the cross section is crossed or cut off.
 
 ## The code
 
