@@ -1,7 +1,9 @@
 // Plain values for the tests to vary.
-import ./animals { Abilities }
-import ./fence { Fence, Hood, Skirt }
-import ./ground { Ground }
+import ./animals { Abilities, Animal, Animals, Limit }
+import ./design { Design, first_design }
+import ./examples { usual_animals }
+import ./fence { Band, Fence, Height, Hood, Skirt }
+import ./ground { Ground, Rock, RockDistance }
 import ./perimeter { Corner, Perimeter }
 
 pub const hood = Hood { is_fitted: true, overhang: 40, rise: 30 }
@@ -33,4 +35,48 @@ pub const helpless = Abilities {
 
 pub fn outline(points: [(Int, Int)]) -> Perimeter {
   Perimeter { corners: points.map(((east, north)) => Corner { east, north }) }
+}
+
+// No animal in the designs below can get under this.
+const wide_skirt = Skirt { ..skirt, depth: 30, width: 70 }
+
+// Rats of both ages are like the usual young ones, but can hardly jump.
+fn poor_jumpers(reach: Limit) -> Animals {
+  rat = Abilities { ..usual_animals.rat.young, jump_up: 5, jump_across: 5, reach }
+  Animals { ..usual_animals, rat: Animal { adult: rat, young: rat } }
+}
+
+// The rock is too tall for a rabbit to get on top of.
+pub fn tall_rock_by_mesh(height: Height, distance: RockDistance) -> Design {
+  Design {
+    ..first_design,
+    fence: Fence { ..bare_fence, height, skirt: wide_skirt },
+    ground: Ground { ..level_ground, rocks: [Rock { distance, width: 50, height: 150 }] },
+  }
+}
+
+// The rock's top is level with the top of the sheet.
+pub fn rock_by_sheet(distance: RockDistance) -> Design {
+  Design {
+    ..first_design,
+    fence: Fence {
+      ..bare_fence,
+      height: 190,
+      lower_bands: [Band { mesh: :sheet, height: 100 }],
+      top_mesh: :aviary,
+      hood: Hood { is_fitted: true, overhang: 45, rise: 20 },
+      skirt: wide_skirt,
+    },
+    ground: Ground { ..level_ground, rocks: [Rock { distance, width: 50, height: 100 }] },
+    animals: poor_jumpers(18),
+  }
+}
+
+pub fn bank_by_sheet(height: Height) -> Design {
+  Design {
+    ..first_design,
+    fence: Fence { ..bare_fence, height, top_mesh: :sheet, skirt: wide_skirt },
+    ground: Ground { survey: [200, 200, 200, 200, 200], rocks: [] },
+    animals: poor_jumpers(50),
+  }
 }
