@@ -4,7 +4,7 @@ import ./animals { Abilities }
 import ./fence { Fence, Level }
 import ./ground { Distance }
 import ./lengths { diagonal }
-import ./moves { Move, Place, can_make, is_route }
+import ./moves { Move, Place, Way, can_make, is_route, leads_to }
 import ./search { has_no_route }
 import ./section { Section }
 
@@ -172,6 +172,111 @@ pub proof fn coarse_mesh_higher_up_is_climbed_to(
   ]
 
   prove is_route(section, abilities, moves, :through)
+}
+
+// Whether an animal at this distance and height could touch something at that distance and height.
+spec fn is_within_reach(abilities: Abilities, from: (Int, Int), to: (Int, Int)) -> Bool {
+  (out, up) = (from.0 - to.0, to.1 - from.1)
+  out * out + up * up <= abilities.reach * abilities.reach
+}
+
+pub proof fn a_lip_within_reach_of_a_bank_is_reached(
+  section: Section,
+  abilities: Abilities,
+  at: Distance,
+) {
+  spec (fence, hood) = (section.fence, section.fence.hood)
+  spec out = if hood.is_fitted { hood.overhang } else { 0 }
+  spec up = fence.height + (if hood.is_fitted { hood.rise } else { 0 })
+
+  require is_within_reach(abilities, (at, section.ground.elevation(at)), (out, up))
+  claim not has_no_route(section, abilities, :over)
+
+  moves: List<Move> = [Move { kind: :reach, from: :ground(at), to: :inside(:over) }]
+  prove is_route(section, abilities, moves, :over)
+}
+
+// Whether an animal that has hold of the fence at this level would plainly get in by this way.
+spec fn is_a_way_in(fence: Fence, abilities: Abilities, level: Level, way: Way) -> Bool {
+  mesh = fence.chosen_mesh(level)
+  match way {
+    :over => not fence.hood.is_fitted
+      and is_a_ladder(fence, level, fence.height)
+      and fence.height - level <= abilities.climb
+    :through => level < fence.height and mesh != :sheet and mesh.opening >= abilities.squeeze
+    :under => false
+  }
+}
+
+// Sheet is no help below mesh that can be touched from a bank, whether that's up or down.
+pub proof fn mesh_within_reach_of_a_bank_is_held(
+  section: Section,
+  abilities: Abilities,
+  at: Distance,
+  level: Level,
+  way: Way,
+) {
+  require is_within_reach(abilities, (at, section.ground.elevation(at)), (0, level))
+  require is_a_way_in(section.fence, abilities, level, way)
+  claim not has_no_route(section, abilities, way)
+
+  moves: List<Move> = [Move { kind: :reach, from: :ground(at), to: :hold(:fence, level) }]
+  goes_on_from_the_hold(section, abilities, moves, level, way)
+}
+
+// Nor is it below mesh that can be touched from a rock, as far up that as a jump and a climb go.
+pub proof fn mesh_within_reach_of_a_rock_is_held(
+  section: Section,
+  abilities: Abilities,
+  index: Size,
+  scaled: Level,
+  level: Level,
+  way: Way,
+) {
+  require index < section.ground.rocks.size
+
+  spec rock = section.ground.rocks[index]
+  spec height = section.ground.top_of(rock).height - rock.height + scaled
+
+  require scaled <= rock.height and scaled <= abilities.jump_up + abilities.climb
+  require is_within_reach(abilities, (rock.distance, height), (0, level))
+  require is_a_way_in(section.fence, abilities, level, way)
+  claim not has_no_route(section, abilities, way)
+
+  foot = section.ground.summit(rock.distance, rock.distance + rock.width)
+  hold = Place.hold(:rock(index), min(abilities.jump_up, scaled))
+  moves: List<Move> = [
+    Move { kind: :jump, from: :ground(foot), to: hold },
+    Move { kind: :climb, from: hold, to: :climbed(:rock(index), scaled) },
+    Move { kind: :reach, from: :climbed(:rock(index), scaled), to: :hold(:fence, level) },
+  ]
+
+  goes_on_from_the_hold(section, abilities, moves, level, way)
+}
+
+proof fn goes_on_from_the_hold(
+  section: Section,
+  abilities: Abilities,
+  so_far: [Move],
+  level: Level,
+  way: Way,
+) {
+  require leads_to(section, abilities, so_far, :hold(:fence, level))
+  require so_far.size <= 3 and so_far[0].from is :ground(_)
+  require is_a_way_in(section.fence, abilities, level, way)
+  claim not has_no_route(section, abilities, way)
+
+  (hold, top) = (Place.hold(:fence, level), Place.climbed(:fence, section.fence.height))
+  if way == :through {
+    squeeze = Move { kind: :squeeze, from: hold, to: :inside(:through) }
+    prove is_route(section, abilities, so_far + [squeeze], :through)
+  } else {
+    section.finds_all_the_sheet(abilities.reach, level, section.fence.height)
+    climb = Move { kind: :climb, from: hold, to: top }
+    reach = Move { kind: :reach, from: top, to: :inside(:over) }
+    prove can_make(section, abilities, climb) and can_make(section, abilities, reach)
+    prove is_route(section, abilities, so_far + [climb, reach], :over)
+  }
 }
 
 pub proof fn a_small_skirt_is_tunneled_under(section: Section, abilities: Abilities) {

@@ -5,7 +5,7 @@ import ./animals { Abilities }
 import ./fence { Fence, Mesh, Skirt }
 import ./ground { Ground, Rock }
 import ./moves { Way }
-import ./random_designs { random_abilities, random_fence, random_ground }
+import ./random_designs { close_quarters, random_abilities, random_fence, random_ground }
 import ./search { find_route }
 import ./section { Section }
 
@@ -18,6 +18,11 @@ fn mesh_above(built: Fence, level: Int) -> Mesh {
   }
 
   built.top_mesh
+}
+
+fn opening_at(built: Fence, level: Int) -> Int {
+  (below, above) = (max(level - 1, 0), min(level, built.height - 1))
+  max(mesh_above(built, below).opening, mesh_above(built, above).opening)
 }
 
 // Every point that the animal can stand on, as a distance and a height.
@@ -37,25 +42,38 @@ fn base_of(land: Ground, rock: Rock) -> Int {
   List.filled_by(rock.width + 1, x => land.elevation(rock.distance + x)).max() else 0
 }
 
-// How far up a rock the animal gets, by its best jump at it and then a climb.
+// How far up a rock the animal gets, by its best jump or reach at it and then a climb.
 fn scaled(land: Ground, rock: Rock, points: [(Int, Int)], able: Abilities) -> Int {
-  (near, far) = (rock.distance - able.jump_across, rock.distance + rock.width + able.jump_across)
-  takeoff = points.filter(point => near <= point.0 <= far).map(point => point.1).max() else 0
-  min(takeoff + able.jump_up + able.climb - base_of(land, rock), rock.height)
+  base = base_of(land, rock)
+  var held = base
+  for (x, y) in points {
+    gap = (x - x.clamp(rock.distance, rock.distance + rock.width)).abs()
+    if gap <= able.jump_across { held = max(held, y + able.jump_up) }
+    if gap > able.reach { continue }
+    stretch = (able.reach.pow(2) - gap.pow(2)).isqrt()
+    if y - stretch <= base + rock.height { held = max(held, y + stretch) }
+  }
+
+  min(held + able.climb - base, rock.height)
 }
 
-// Whether a point is within reach of any part of the rock that the animal gets to.
-fn can_reach(
+// Every point that the animal stands on or clings to, off the fence, within reach of a distance.
+fn reaching_from(
   land: Ground,
-  rock: Rock,
   points: [(Int, Int)],
-  to: (Int, Int),
+  out: Int,
   able: Abilities,
-) -> Bool {
-  base = base_of(land, rock)
-  x = to.0.clamp(rock.distance, rock.distance + rock.width)
-  y = to.1.clamp(base, base + scaled(land, rock, points, able))
-  (to.0 - x).pow(2) + (to.1 - y).pow(2) <= able.reach.pow(2)
+) -> List<(Int, Int)> {
+  sides = land.rocks.flat_map(rock => {
+    (x, base) = (out.clamp(rock.distance, rock.distance + rock.width), base_of(land, rock))
+    List.filled_by(scaled(land, rock, points, able) + 1, level => (x, base + level))
+  })
+
+  (sides + points).filter(point => (point.0 - out).abs() <= able.reach)
+}
+
+fn can_reach(points: [(Int, Int)], x: Int, y: Int, able: Abilities) -> Bool {
+  points.any(point => (point.0 - x).pow(2) + (point.1 - y).pow(2) <= able.reach.pow(2))
 }
 
 fn can_jump(points: [(Int, Int)], x: Int, y: Int, able: Abilities) -> Bool {
@@ -73,22 +91,27 @@ pub fn plain_answer(built: Fence, land: Ground, able: Abilities) -> List<Bool> {
   }
 
   has_posts = built.post_side == :outside
+  holds = List
+    .filled_by(built.height + 1, level => Int(level))
+    .filter(level => level == 0 or has_posts or opening_at(built, level) > 0)
+
+  // It can come down from the highest hold that it gets to, and so has all those below.
+  nearby = reaching_from(land, points, 0, able)
+  landed = holds.last_where(
+    level => can_jump(points, 0, level, able) or can_reach(nearby, 0, level, able)
+  ) else 0
 
   var over = can_jump(points, out, up, able)
-    or land.rocks.any(rock => can_reach(land, rock, points, (out, up), able))
+    or can_reach(reaching_from(land, points, out, able), out, up, able)
   var through = false
-  var landed = 0, last_hold = 0
-  for level in 0..=built.height {
+  var last_hold = 0
+  for level in holds {
     below = mesh_above(built, max(level - 1, 0))
-    opening = max(below.opening, mesh_above(built, min(level, built.height - 1)).opening)
-    if level > 0 and opening == 0 and not has_posts { continue }
-    if can_jump(points, 0, level, able) { landed = level }
-
     is_too_smooth = below == :sheet and not has_posts and level - last_hold > able.reach
     if landed < level and (is_too_smooth or level - landed > able.climb) { break }
     last_hold = level
     over = over or out.pow(2) + (up - level).pow(2) <= able.reach.pow(2)
-    through = through or opening >= max(able.squeeze, 1)
+    through = through or opening_at(built, level) >= max(able.squeeze, 1)
   }
 
   [over, through, digs_in(built.skirt, able)]
@@ -136,4 +159,22 @@ test "the search agrees with the plain flood where a rock is the only way up" {
   }
 
   expect by_rock > 200
+}
+
+test "the search agrees with the plain flood where rocks and banks are within reach" {
+  set_time_limit(120s)
+  var dice = random.new(9), by_reach = 0, stopped = 0
+  for _ in 0..2000 {
+    (built, land, able) = close_quarters(edit dice)
+    routes = Way.all.map(way => find_route(Section(built, land), able, way))
+    found = routes.map(route => route is not none)
+    expect (built, land, able, found) == (built, land, able, plain_answer(built, land, able))
+    for route in routes[..2] {
+      moves = route else []
+      if moves.is_empty() { stopped += 1 }
+      if moves.any(move => move.kind == :reach and move.to is not :inside(_)) { by_reach += 1 }
+    }
+  }
+
+  expect by_reach > 300 and stopped > 1000
 }

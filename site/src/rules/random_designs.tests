@@ -87,6 +87,23 @@ pub fn random_abilities(edit dice: random.Rng) -> Abilities {
   able
 }
 
+// A poor jumper among rocks and banks that crowd the fence, which has sheet at its foot.
+pub fn close_quarters(edit dice: random.Rng) -> (Fence, Ground, Abilities) {
+  var built = random_fence(edit dice), land = random_ground(edit dice)
+  foot = Band { mesh: :sheet, height: usually(edit dice, :band(0), 10, 90) }
+  built.lower_bands = [foot] + built.lower_bands[..min(built.lower_bands.size, 2)]
+  land.survey[0] = length(edit dice, :elevation(0))
+  for index, edit rock in land.rocks { rock.distance = 10 + rock.distance % (40 + index * 60) }
+  able = Abilities {
+    ..random_abilities(edit dice),
+    jump_up: dice.below(40),
+    jump_across: dice.below(20),
+    squeeze: dice.below(40),
+  }
+
+  (built, land, able)
+}
+
 // It may be a garden plot or fill the plan, and may cross itself or repeat a corner.
 pub fn random_perimeter(edit dice: random.Rng) -> Perimeter {
   extent = [1, 100, max_coordinate][dice.below(3)]
