@@ -9,14 +9,13 @@ A web page for fencing a nesting area against rats, cats and rabbits. It chains 
 
 ## Open questions for the owner
 
-The spec settles none of these. The first three can make "Excluded" too hopeful.
+The spec settles none of these. The first two can make "Excluded" too hopeful.
 
 1. **Can an animal jump from the mesh?** Here it can only reach. Full exclusion stops the adult cat because the lip is 50 cm from the top of the mesh, and its reach is 45. If it could use its jump there, no hood would stop a cat or a rat that climbs.
 2. **Which side does a band lap on?** The verdict takes smooth sheet to be bare for its whole height, which is so only if the mesh above it laps on the inside. A band of 35 cm stops the adult rat, but the 25 cm that an outside lap of 10 would leave doesn't. The page could say which side, or take the overlap off.
-3. **Should an animal reach from open ground, or from a rock to the mesh?** Here it has to jump, which matters only if its jump is entered as less than its reach. A young rat with a jump of 5 cm, on a rock 14 cm from coarse mesh, is excluded though it reaches 18.
-4. **Should the perimeter take in hills?** It's measured on the level, and the page doesn't say so. The first design's rolls of mesh have 1.4% to spare, which a line at a slope of 1 in 5 would overrun.
-5. **Should each tab have a design of its own?** Opening a file in one tab replaces the design in all of them, and an edit in another tab then loses the old one unless it was saved to a file.
-6. **Should more changes be suggested?** The hood's rise and a band of sheet never are, so "No simple change does it" may be said where one of them would do.
+3. **Should the perimeter take in hills?** It's measured on the level, and the page doesn't say so. The first design's rolls of mesh have 1.4% to spare, which a line at a slope of 1 in 5 would overrun.
+4. **Should each tab have a design of its own?** Opening a file in one tab replaces the design in all of them, and an edit in another tab then loses the old one unless it was saved to a file.
+5. **Should more changes be suggested?** The hood's rise and a band of sheet never are, so "No simple change does it" may be said where one of them would do.
 
 ## Using it
 
@@ -34,8 +33,8 @@ A route begins anywhere on the ground within 5 m of the fence. Lengths are whole
 | Move | Where it goes |
 |-|-|
 | Jump | From the ground or a rock's top, to a rock's top, a hold on a rock or the fence, or the lip, which is the hood's edge or else the fence's top. It may use its full height and length at once, and nothing blocks it. |
-| Climb | Once up each rock, and once up the fence, from the ground or a hold that it has jumped to. Mesh and outside posts give a grip, and so does a rock, from the highest ground under it to its top. Smooth sheet is passed only if it's within the animal's reach. |
-| Reach | In a straight line to the lip, from the fence's foot, a hold or a rock's top. An animal can't jump from a hold, so count a lunge in its reach. |
+| Climb | Once up each rock, and once up the fence, from the ground or a hold that it has jumped to or reached. Mesh and outside posts give a grip, and so does a rock, from the highest ground under it to its top. Smooth sheet is passed on the way up only if it's within the animal's reach. It may let itself down to a lower hold instead, which like a jump's drop has no limit. |
+| Reach | In a straight line, up or down, between the nearest points. From the ground or a rock's top, to anywhere that a jump may end. From a rock's side, to a hold on the fence or the lip, but not to another rock. From the fence, only to the lip. An animal can't jump from a hold, so count a lunge in its reach. |
 | Dig, tunnel | Under a fence with no skirt, or down at the skirt's outer edge and along under it. |
 | Squeeze | Through any band that it can get to, or the skirt, if the opening is large enough. |
 
@@ -60,11 +59,12 @@ The random designs in the tests go to both ends of every range that the page all
 - Proved: the search allows just the moves of the table above, which `rulebook.stet` states a second time from the entered figures. The two share the ground's height, the rocks' tops and the place of the skirt's edge. The ground is proved to be within a centimeter of the surveyed line, and each rock to stand its height above the highest ground under it (`ground.stet`). The edge's place changes no verdict, since an animal can walk anywhere.
 - Proved, in case the table itself is wrong, that these are never passed as sound (`plain_breaches.stet`):
   - a top or a hood that's within a leap of the ground, or of a rock that a jump and a climb together get the animal onto;
-  - a top or a hood that's within reach of a rock, as far up it as a jump and a climb go;
+  - a top or a hood that's within reach of the ground, or of a rock as far up it as a jump and a climb go;
+  - mesh that's within reach of those places, if it's coarse, or can be climbed from there to a top with no hood;
   - mesh or posts that it can climb to the top, with no hood or one that's within its reach;
   - coarse mesh at the foot, or higher up with mesh or posts that it can climb all the way there;
   - against a digger, no skirt, a coarse one, or one that's shallow and narrow enough to tunnel under.
-- Only tested: that the page draws that badge, the score and each age's ways in. They're compared with a separate, plain model on 60 random designs, and the search is on 4,000.
+- Only tested: that the page draws that badge, the score and each age's ways in. They're compared with a separate, plain model on 60 random designs, and the search is on 6,000.
 
 **A suggested change closes that way for that animal, and no milder size of it would.**
 - Proved: after a suggested change, that animal has no route by that way, and with any smaller of the sizes to choose from, it still has one (`fixes.stet`, `choices.stet`).
@@ -75,7 +75,7 @@ The random designs in the tests go to both ends of every range that the page all
 **Every drawn move is within that animal's limits.**
 - Proved: each route runs unbroken from open ground to the inside, and each move is within the limits for that species and age (`design.stet`, `rulebook.stet`). A route is chosen for drawing for each species that gets in, and for no other (`verdict.stet`).
 - Proved: the ground from the fence to the skirt's edge, measured along the slope, is no longer than the skirt is wide (`section.stet`). So on a slope the skirt and its tunnel may be drawn a few centimeters short.
-- Only tested: the lines and words that show a move. On 2,000 random designs, the lines join up from the ground to past the fence, and are within the limits of even the weakest animal that could take that route.
+- Only tested: the lines and words that show a move. On 4,000 random designs, the lines join up from the ground to past the fence, and are within the limits of even the weakest animal that could take that route.
 
 **Whole rolls and posts cover the full perimeter, overlaps included.**
 - Proved: the sides go to every corner and close the loop, each is rounded up to the next centimeter, and the perimeter's length adds up all of them (`perimeter.stet`).

@@ -2,7 +2,7 @@ import random
 import ../rules/fence { Fence, Skirt }
 import ../rules/ground { Ground, Ledge }
 import ../rules/moves { Kind, Way }
-import ../rules/random_designs { random_abilities, random_fence, random_ground }
+import ../rules/random_designs { close_quarters, random_abilities, random_fence, random_ground }
 import ../rules/samples { bare_fence, helpless, skirt }
 import ../rules/search { find_route }
 import ../rules/verdict { Attempt }
@@ -25,7 +25,7 @@ fn is_within_limits(line: [Point], kind: Kind, able: Abilities, section: Section
   (across, length) = ((end.x - start.x).abs(), length_of(line))
   match kind {
     :jump => across <= F64(able.jump_across) and line.all(at => start.y - at.y <= F64(able.jump_up))
-    :climb => length <= F64(able.climb)
+    :climb => across == 0.0 and start.y - end.y <= F64(able.climb)
     :reach => length <= F64(able.reach)
     :dig => length <= F64(able.dig)
     :tunnel => length_of(line) <= F64(able.tunnel) + rounding
@@ -61,12 +61,18 @@ fn just_able(section: Section, moves: [Move]) -> Abilities {
   able
 }
 
-// Calls `check` with each route that's found on 2,000 random designs.
+// Calls `check` with each route that's found on 4,000 random designs, the last half at close
+// quarters.
 fn for_random_routes(check: fn(Section, Abilities, Route)) {
   var dice = random.new(2), kinds_seen = Set<Kind>()
-  for _ in 0..2000 {
-    section = Section(random_fence(edit dice), random_ground(edit dice))
-    able = random_abilities(edit dice)
+  for done in 0..4000 {
+    (built, land, able) = if done < 2000 {
+      (random_fence(edit dice), random_ground(edit dice), random_abilities(edit dice))
+    } else {
+      close_quarters(edit dice)
+    }
+
+    section = Section(built, land)
     for way in Way.all {
       moves = find_route(section, able, way) else continue
       check(section, able, Route { attempt: Attempt { species: :cat, age: :adult, way }, moves })

@@ -3,6 +3,7 @@ import ./animals { Age, Species }
 import ./design { first_design }
 import ./examples { Preset }
 import ./random_designs { random_abilities, random_fence, random_ground }
+import ./samples { rock_by_sheet, tall_rock_by_mesh }
 
 const farm = Design { ..first_design, fence: Preset.farm_netting.fence() }
 
@@ -38,6 +39,19 @@ test "nothing is offered against an animal that nothing would stop" {
   var plan = copy first_design
   plan.animals.cat.adult.jump_up = 400
   expect offered(plan, :adult, :cat, :over) == []
+}
+
+test "a suggestion allows for a reach from a rock to the mesh" {
+  expect offered(tall_rock_by_mesh(180, 10), :adult, :rabbit, :over)
+    == [:raise(195), :hood(40), :clear_rock(0)]
+}
+
+// The fence is all sheet until it's raised.
+test "so does the warning that a change lets another animal in" {
+  var plan = rock_by_sheet(18)
+  plan.fence.height = 100
+  expect Fix.raise(150).opens(plan)
+    == Age.all.map(age => Attempt { species: :rat, age, way: :through })
 }
 
 fn is_open(plan: Design, way: Way) -> Bool {

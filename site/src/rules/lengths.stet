@@ -17,6 +17,13 @@ pub fn diagonal(width: Extent, height: Extent) -> Int {
   if root * root == square { root } else { root + 1 }
 }
 
+pub proof fn taller_is_longer(width: Extent, low: Extent, high: Extent) {
+  require 0 <= low <= high
+  claim diagonal(width, low) <= diagonal(width, high)
+
+  prove low * low <= high * high
+}
+
 expect diagonal(30, -40) == 50
 expect diagonal(10, 10) == 15
 expect diagonal(0, 0) == 0

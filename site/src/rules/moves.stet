@@ -95,7 +95,9 @@ fn jump(section: Section, from: Place, to: Place) -> Effort? {
   :jump(up: max(end.height - start.height, 0), across: gap(start, end))
 }
 
-fn gap(one: Ledge, other: Ledge) -> Int { max(max(one.near - other.far, other.near - one.far), 0) }
+pub fn gap(one: Ledge, other: Ledge) -> Int {
+  max(max(one.near - other.far, other.near - one.far), 0)
+}
 
 // Returns the level at which an animal is on the fence, which includes standing at its foot.
 fn foothold(section: Section, place: Place) -> Level? {
@@ -132,17 +134,28 @@ fn climb_fence(section: Section, start: Level, end: Level) -> Effort? {
   :climb(height: max(end - start, 0), smooth: section.widest_slick(start, end))
 }
 
-// A reach is the straight line to the lip, rounded up to a whole centimeter.
-fn reach(section: Section, from: Place, to: Place) -> Effort? {
-  if to != :inside(:over) { return none }
-  start = match from {
-    :ground(0) => try grip(section, :fence, 0)
-    :rock(index) => try section.rock_tops.get(index)
-    :hold(face, level) | :climbed(face, level) => try grip(section, face, level)
-    else => return none
+// Returns what an animal at this place stands on or clings to.
+pub fn support(section: Section, place: Place) -> Ledge? {
+  match place {
+    :hold(face, level) | :climbed(face, level) => grip(section, face, level)
+    else => takeoff(section, place)
   }
+}
 
-  :reach(diagonal(gap(start, section.lip()), section.lip().height - start.height))
+// One that stands can reach whatever a jump may end on, but one that clings has less choice.
+pub fn may_reach(from: Place, to: Place) -> Bool {
+  match from {
+    :ground(_) | :rock(_) => true
+    :hold(:rock(_), _) | :climbed(:rock(_), _) => to is :hold(:fence, _) | :inside(:over)
+    else => to == :inside(:over)
+  }
+}
+
+// A reach is the straight line between the nearest points, rounded up to a whole centimeter.
+fn reach(section: Section, from: Place, to: Place) -> Effort? {
+  if not may_reach(from, to) { return none }
+  (start, end) = (try support(section, from), try landing(section, to))
+  :reach(diagonal(gap(start, end), end.height - start.height))
 }
 
 fn dig(section: Section, from: Place, to: Place) -> Effort? {

@@ -68,6 +68,27 @@ test "a reach is the straight line to the lip" {
   expect measure(:reach, :hold(:fence, 185), :inside(:over), built: bare_fence) == :reach(15)
 }
 
+test "from the ground or a rock's top, a reach goes up or down to wherever a jump may end" {
+  expect measure(:reach, :ground(120), :rock(0)) == :reach(59)
+  expect measure(:reach, :ground(220), :hold(:rock(0), 40)) == :reach(50)
+  expect measure(:reach, :ground(40), :hold(:fence, 60)) == :reach(50)
+  expect measure(:reach, :ground(40), :inside(:over)) == :reach(200)
+  expect measure(:reach, :rock(0), :hold(:fence, 45)) == :reach(170)
+  expect measure(:reach, :rock(0), :hold(:fence, 80)) is none
+  expect measure(:reach, :rock(0), :ground(140)) is none
+}
+
+test "from a rock's side a reach goes to the fence but no rock, and from the fence only to the lip" {
+  expect measure(:reach, :climbed(:rock(0), 35), :hold(:fence, 110)) == :reach(150)
+  expect measure(:reach, :hold(:rock(0), 35), :hold(:fence, 190)) == :reach(170)
+  for rock in [Place.rock(0), :hold(:rock(0), 40)] {
+    expect measure(:reach, :hold(:rock(0), 35), rock) is none
+    expect measure(:reach, :hold(:fence, 110), rock) is none
+  }
+
+  expect measure(:reach, :climbed(:fence, 110), :hold(:fence, 120)) is none
+}
+
 test "a squeeze goes through the mesh that the animal is at" {
   expect measure(:squeeze, :ground(0), :inside(:through)) == :squeeze(25)
   expect measure(:squeeze, :hold(:fence, 150), :inside(:through)) == :squeeze(6)

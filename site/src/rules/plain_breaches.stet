@@ -151,6 +151,9 @@ pub proof fn a_ladder_to_the_top_is_climbed(section: Section, abilities: Abiliti
     Move { kind: :reach, from: :climbed(:fence, fence.height), to: :inside(:over) },
   ]
 
+  prove moves[2].effort(section)
+    == :reach(diagonal(fence.lip_distance(), fence.lip_height() - fence.height))
+  prove can_make(section, abilities, moves[2])
   prove is_route(section, abilities, moves, :over)
 }
 
@@ -190,9 +193,13 @@ pub proof fn a_lip_within_reach_of_a_bank_is_reached(
   spec up = fence.height + (if hood.is_fitted { hood.rise } else { 0 })
 
   require is_within_reach(abilities, (at, section.ground.elevation(at)), (out, up))
+
   claim not has_no_route(section, abilities, :over)
 
   moves: List<Move> = [Move { kind: :reach, from: :ground(at), to: :inside(:over) }]
+  prove moves[0].effort(section)
+    == :reach(diagonal((at - out).abs(), up - section.ground.elevation(at)))
+  prove can_make(section, abilities, moves[0])
   prove is_route(section, abilities, moves, :over)
 }
 
@@ -241,6 +248,7 @@ pub proof fn mesh_within_reach_of_a_rock_is_held(
   require scaled <= rock.height and scaled <= abilities.jump_up + abilities.climb
   require is_within_reach(abilities, (rock.distance, height), (0, level))
   require is_a_way_in(section.fence, abilities, level, way)
+
   claim not has_no_route(section, abilities, way)
 
   foot = section.ground.summit(rock.distance, rock.distance + rock.width)
@@ -251,6 +259,9 @@ pub proof fn mesh_within_reach_of_a_rock_is_held(
     Move { kind: :reach, from: :climbed(:rock(index), scaled), to: :hold(:fence, level) },
   ]
 
+  prove section.has_grip(level)
+  prove moves[2].effort(section) == :reach(diagonal(rock.distance, level - height))
+  prove can_make(section, abilities, moves[2])
   goes_on_from_the_hold(section, abilities, moves, level, way)
 }
 

@@ -11,15 +11,15 @@ import ./section { Section, skirt_edge_of }
 pub proof fn moves_are_by_the_book(section: Section, able: Abilities, move: Move) {
   claim can_make(section, able, move) == is_possible(section.fence, section.ground, able, move)
 
-  if move.kind == :reach { reaches_are_by_the_book(section, able, move.from) }
+  if move.kind == :reach { reaches_are_by_the_book(section, able, move.from, move.to) }
 }
 
-proof fn reaches_are_by_the_book(section: Section, able: Abilities, from: Place) {
-  claim can_make(section, able, Move { kind: :reach, from, to: :inside(:over) })
-    == can_reach_lip(section.fence, section.ground, able, from)
+proof fn reaches_are_by_the_book(section: Section, able: Abilities, from: Place, to: Place) {
+  claim can_make(section, able, Move { kind: :reach, from, to })
+    == can_reach(section.fence, section.ground, able, from, to)
 
-  effort = Move { kind: :reach, from, to: :inside(:over) }.effort(section)
-  if way_to_lip(section.fence, section.ground, from) is some((out, up)) {
+  effort = Move { kind: :reach, from, to }.effort(section)
+  if stretch(section.fence, section.ground, from, to) is some((out, up)) {
     prove effort == :reach(diagonal(out, up))
   }
 }
@@ -29,7 +29,7 @@ spec fn is_possible(fence: Fence, ground: Ground, able: Abilities, move: Move) -
   match move.kind {
     :jump => can_jump(fence, ground, able, from, to)
     :climb => can_climb(fence, ground, able, from, to)
-    :reach => to == :inside(:over) and can_reach_lip(fence, ground, able, from)
+    :reach => can_reach(fence, ground, able, from, to)
     :dig => can_dig(fence, ground, able, from, to)
     :tunnel => from == :skirt_edge and to == :inside(:under) and skirt.width <= able.tunnel
     :squeeze => can_squeeze(fence, able, from, to)
@@ -118,20 +118,24 @@ spec fn can_climb(fence: Fence, ground: Ground, able: Abilities, from: Place, to
   }
 }
 
-// How far out and up the lip is, from the nearest point of whatever the animal is holding.
-spec fn way_to_lip(fence: Fence, ground: Ground, from: Place) -> (Int, Int)? {
-  start = try match from {
-    :ground(0) | :rock(_) => perch(fence, ground, from)
-    :hold(face, level) | :climbed(face, level) => perch(fence, ground, :hold(face, level))
+// How far out and up a reach goes, between the nearest points, if it's one that the table has.
+spec fn stretch(fence: Fence, ground: Ground, from: Place, to: Place) -> (Int, Int)? {
+  start = try match (from, to) {
+    (_, :ground(_)) => none
+    (:ground(_) | :rock(_), _) => perch(fence, ground, from)
+    (:hold(face, level) | :climbed(face, level), :inside(:over)) =>
+      perch(fence, ground, :hold(face, level))
+    (:hold(:rock(index), level) | :climbed(:rock(index), level), :hold(:fence, _)) =>
+      on_rock(ground, index, level)
     else => none
   }
 
-  edge = lip(fence)
-  (max(max(start.near - edge.near, edge.near - start.far), 0), edge.height - start.height)
+  end = try perch(fence, ground, to)
+  (max(max(start.near - end.far, end.near - start.far), 0), end.height - start.height)
 }
 
-spec fn can_reach_lip(fence: Fence, ground: Ground, able: Abilities, from: Place) -> Bool {
-  way_to_lip(fence, ground, from) is some((out, up))
+spec fn can_reach(fence: Fence, ground: Ground, able: Abilities, from: Place, to: Place) -> Bool {
+  stretch(fence, ground, from, to) is some((out, up))
     and out * out + up * up <= able.reach * able.reach
 }
 

@@ -1,6 +1,6 @@
 // Chains moves into a route, working back from the inside until it gets to open ground.
 import ./animals { Abilities }
-import ./approaches { approaches, is_as_easy, stands_for }
+import ./approaches { approaches, ends_at, gets_there, is_as_easy, stands_for }
 import ./fence { max_height }
 import ./ground { max_rocks }
 import ./moves { Face, Move, Place, Way, can_make, is_route, leads_to }
@@ -41,7 +41,7 @@ pub fn find_route(section: Section, abilities: Abilities, way: Way) -> List<Move
       }
 
       if leads.any(known => known.place == move.from) { continue }
-      moves = [move] + lead.moves
+      moves = lead.after(move, section, abilities)
       if move.from is :ground(_) { return moves }
       leads.push(Lead { place: move.from, moves })
     }
@@ -59,6 +59,32 @@ pub fn find_route(section: Section, abilities: Abilities, way: Way) -> List<Move
 
   proof rules_out_routes(section, abilities, way, leads)
   none
+}
+
+// Returns a move and then the rest of the way in. If it ends above this lead's hold, the animal
+// goes on from there if it can, and otherwise lets itself down until it can.
+fn Lead.after(self, move: Move, section: Section, abilities: Abilities) -> List<Move> {
+  proved require ends_at(move, @place) and can_make(section, abilities, move)
+  claim result.size > 0 and result[0] == move
+  claim every way: Way {
+    if is_sound(section, abilities, self, :inside(way)) {
+      leads_to(section, abilities, result, :inside(way))
+    }
+  }
+
+  (:hold(face, low), :hold(_, high), some(next)) =
+    (@place, move.to, @moves.first()) else return [move] + @moves
+
+  onward = Move { ..next, from: move.to }
+  if can_make(section, abilities, onward) { return [move, onward] + @moves[1..] }
+  var level = high
+  while level > low
+      and not can_make(section, abilities, Move { ..next, from: :climbed(face, level) }) {
+    level -= 1
+  }
+
+  down = Move { kind: :climb, from: move.to, to: :climbed(face, level) }
+  [move, down, Move { ..next, from: down.to }] + @moves[1..]
 }
 
 // Whether moves that were found in another section are a route in this one too.
@@ -110,7 +136,7 @@ spec fn is_covered(section: Section, place: Place, leads: [Lead]) -> Bool {
 // A lead stands for the start of every move that ends at this place.
 spec fn is_explored(section: Section, abilities: Abilities, place: Place, leads: [Lead]) -> Bool {
   every move: Move {
-    if move.to == place and can_make(section, abilities, move) {
+    if move.to == place and gets_there(section, abilities, move) {
       is_covered(section, move.from, leads)
     }
   }

@@ -1,6 +1,6 @@
 import ./fence { Band, Fence, Skirt }
 import ./ground { Ground, Rock }
-import ./moves { Kind }
+import ./moves { Kind, Place }
 import ./samples { bare_fence, helpless, hood, level_ground, skirt }
 
 // The kinds of move in the route that's found, of which there are none if the animal is kept out.
@@ -57,7 +57,35 @@ test "the lip is reached from a rock's top, or from its side" {
   }
 
   expect kinds(smooth, beside, climber, :over) == [:climb, :reach]
-  expect kinds(smooth, beside, Abilities { ..climber, reach: 49 }, :over) == []
+
+  // It needs the whole of its first reach too, up the rock, if it can climb only 10.
+  expect kinds(smooth, beside, Abilities { ..climber, climb: 10 }, :over)
+    == [:reach, :climb, :reach]
+  expect kinds(smooth, beside, Abilities { ..climber, climb: 10, reach: 49 }, :over) == []
+}
+
+test "a reach up the fence adds to a climb, as a jump does" {
+  able = Abilities { ..helpless, climb: 140, reach: 30 }
+  expect kinds(bare_fence, level_ground, able, :over) == [:reach, :climb, :reach]
+  expect kinds(Fence { ..bare_fence, height: 201 }, level_ground, able, :over) == []
+}
+
+// The rock's foot is 120 up the bank, so the animal can reach only from 104 to 146 cm of the fence.
+fn route_from_above(bands: [Band]) -> List<Place> {
+  built = Fence { ..bare_fence, lower_bands: [Band { mesh: :sheet, height: 60 }] + bands }
+  bank = Ground { survey: [200, 0, 0, 0, 0], rocks: [Rock { distance: 12, width: 48, height: 10 }] }
+  able = Abilities { ..helpless, reach: 20, squeeze: 40 }
+  (find_route(Section(built, bank), able, :through) else []).map(move => move.to)
+}
+
+test "a reach down that falls short of the lowest coarse mesh gets to some that's higher" {
+  expect route_from_above([Band { mesh: :netting, height: 50 }])[1..]
+    == [:hold(:fence, 104), :inside(:through)]
+}
+
+test "from a hold above the coarse mesh, an animal lets itself down no farther than it must" {
+  expect route_from_above([Band { mesh: :netting, height: 20 }])[1..]
+    == [:hold(:fence, 104), :climbed(:fence, 80), :inside(:through)]
 }
 
 test "a jump can begin partway up a slope" {

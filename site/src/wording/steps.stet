@@ -17,10 +17,13 @@ fn sentence(section: Section, move: Move) -> Text {
   grip = if section.fence.post_side == :outside { "a post" } else { "the fence" }
   match (move.kind, move.from, move.to) {
     (:jump, _, _) => "Jumps from {from} to {to}"
+    (:climb, :hold(_, start), :climbed(_, end)) if end < start => "Lets itself down to {to}"
     (:climb, _, :climbed(:fence, level)) => "Climbs {grip} to {level} cm"
     (:climb, _, :climbed(:rock(index), level)) => "Climbs rock {index + 1} to {level} cm"
     (:climb, _, _) => "Climbs {to}"
-    (:reach, _, _) => "Pulls itself onto {to}"
+    (:reach, :ground(0) | :rock(_) | :hold(_, _) | :climbed(_, _), :inside(_)) =>
+      "Pulls itself onto {to}"
+    (:reach, _, _) => "Reaches from {from} to {to}"
     (:dig, _, :inside(_)) => "Digs under the foot of the fence"
     (:dig, _, _) => "Digs down to {to}"
     (:tunnel, _, _) => "Tunnels along under the skirt"

@@ -1,4 +1,5 @@
 import ../rules/animals { Limit }
+import ../rules/samples { bare_fence, level_ground }
 
 // No two limits are alike, so a gauge that took the wrong one would show it.
 const stoat = Abilities {
@@ -23,6 +24,14 @@ test shown {
   :dig(8)        => "8 of 40 cm deep (20%)"
   :tunnel(20)    => "20 of 50 cm long (40%)"
   :squeeze(40)   => "Needs 25 mm, has 40 (62%)"
+}
+
+test "a way down the fence isn't told as a climb, and takes none of the animal's" {
+  down = Move { kind: :climb, from: :hold(:fence, 104), to: :climbed(:fence, 80) }
+  expect describe(Section(bare_fence, level_ground), stoat, down) == Step {
+    sentence: "Lets itself down to the fence at 80 cm",
+    gauges: [Gauge { label: "0 of 200 cm climbed", percent: 0 }],
+  }
 }
 
 test "no gauge is over full for a move that's within the limits" (
