@@ -72,10 +72,26 @@ function titleAndCard() {
   return [style("h1").color, style(".sheet-card").backgroundColor];
 }
 
+// A line for each element, with every property that can change how it's colored.
+function everyColor() {
+  const names = [...getComputedStyle(document.body)]
+    .filter(name => /^(?!--).*(color|fill|stroke|shadow|image|filter|opacity)/.test(name));
+  return [...document.querySelectorAll("html, body, body *")].flatMap(element =>
+    ["", "::before", "::after"].map(part => {
+      const style = getComputedStyle(element, part);
+      return `${element.localName}${part} ${names.map(name => style.getPropertyValue(name))}`;
+    }));
+}
+
 try {
   const light = await seen("screen", "light", titleAndCard);
   assert.notDeepEqual(await seen("screen", "dark", titleAndCard), light, "the screen stays dark");
   assert.deepEqual(await seen("print", "dark", titleAndCard), light);
+
+  const wanted = await seen("print", "light", everyColor);
+  const printed = await seen("print", "dark", everyColor);
+  const differing = wanted.filter((line, i) => line !== printed[i]);
+  assert.ok(differing.length === 0, `${differing.length} of ${wanted.length} differ: ${differing[0]}`);
 } finally {
   chromium.kill();
   await closed;
