@@ -3,7 +3,7 @@
 A web page for fencing a nesting area against rats, cats and rabbits. It chains each animal's jumps, climbs, digs and squeezes into ways past your fence, draws them on a cross section, and lists the materials to buy. It has no server. It's written in Stet, whose pages are experimental, and has been tried only in Chromium.
 
     stet run --watch    # serves it at http://127.0.0.1:8080, and needs Node 22.15 or later
-    stet test           # runs the tests, some of them in Chromium
+    stet test --scripts # runs the tests, some of them in Chromium
     stet prove          # proves the claims
     stet release        # writes the site to site/dist
 
@@ -22,7 +22,7 @@ The spec settles none of these. The first two can make "Excluded" too hopeful.
 1. Under **Fence**, choose the height, mesh bands, hood, skirt and posts. Under **Ground**, enter the worst slope and rocks on your fence line. You can also drag the white dots, and Escape abandons a drag.
 2. Under **Animals**, enter what adults and young can do. **The starting abilities and prices are examples, and not field data.**
 3. Press **Over**, **Through** or **Under** to watch a route, and see each move beside the animal's limit. The page suggests changes that would close it, with their cost.
-4. Shape the **Perimeter**, enter your supplier's rolls and prices, and download or print the **Materials**.
+4. Shape the **Perimeter**, enter your supplier's rolls and prices, and download or print the **Materials**. A printout is light, even from a device in dark mode.
 
 A field that refuses a figure keeps the last one, and says what it takes. The browser keeps one design for all its tabs, though a crash may lose the last minute, and **Save** and **Open** move it as a file. Any change can be undone, until the page is reloaded or another tab changes the design.
 
@@ -88,7 +88,7 @@ The random designs in the tests go to both ends of every range that the page all
 - Proved: two fences that differ only in their seams, with the same mesh at every height, get the same quantities at the same prices (`materials.stet`). **Add a band** only adds a seam (`fence.stet`).
 - Only tested: splitting a band at any other height, on random fences.
 
-No claim covers what the page shows. Page tests read back its verdicts, figures and drawings, and try dragging, double clicks, undo, saving, two tabs and bad input. They also check that every field takes just what it says, and that no line breaks between a length and its unit. On 160 crowded designs, they check that no label in the cross section is crossed or cut off.
+No claim covers what the page shows. Page tests read back its verdicts, figures and drawings, and try dragging, double clicks, undo, saving, two tabs and bad input. They also check that every field takes just what it says, and that no line breaks between a length and its unit. On 160 crowded designs, they check that no label in the cross section is crossed or cut off. test/printout.mjs checks that the first design has the same colors in dark and light mode, under Chromium's print styles.
 
 ## The code
 

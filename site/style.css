@@ -64,7 +64,7 @@ input.figure:invalid { border-color: var(--destructive); outline-color: var(--de
 }
 
 @media print {
-  :root { --paper: #fff }
+  :root { --paper: #fff; color-scheme: light }
   .screen-only, #section .grip { display: none !important }
   .sheet-card { break-inside: avoid; print-color-adjust: exact }
 }
