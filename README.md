@@ -9,13 +9,12 @@ A web page for fencing a nesting area against rats, cats and rabbits. It chains 
 
 ## Open questions for the owner
 
-The spec settles none of these. The first two can make "Excluded" too hopeful.
+The spec settles none of these. The first can make "Excluded" too hopeful.
 
 1. **Can an animal jump from the mesh?** Here it can only reach. Full exclusion stops the adult cat because the lip is 50 cm from the top of the mesh, and its reach is 45. If it could use its jump there, no hood would stop a cat or a rat that climbs.
-2. **Which side does a band lap on?** The verdict takes smooth sheet to be bare for its whole height, which is so only if the mesh above it laps on the inside. A band of 35 cm stops the adult rat, but the 25 cm that an outside lap of 10 would leave doesn't. The page could say which side, or take the overlap off.
-3. **Should the perimeter take in hills?** It's measured on the level, and the page doesn't say so. The first design's rolls of mesh have 1.4% to spare, which a line at a slope of 1 in 5 would overrun.
-4. **Should each tab have a design of its own?** Opening a file in one tab replaces the design in all of them, and an edit in another tab then loses the old one unless it was saved to a file.
-5. **Should more changes be suggested?** The hood's rise and a band of sheet never are, so "No simple change does it" may be said where one of them would do.
+2. **Should the perimeter take in hills?** It's measured on the level, and the page doesn't say so. The first design's rolls of mesh have 1.4% to spare, which a line at a slope of 1 in 5 would overrun.
+3. **Should each tab have a design of its own?** Opening a file in one tab replaces the design in all of them, and an edit in another tab then loses the old one unless it was saved to a file.
+4. **Should more changes be suggested?** The hood's rise and a band of sheet never are, so "No simple change does it" may be said where one of them would do.
 
 ## Using it
 
@@ -41,6 +40,8 @@ A route begins anywhere on the ground within 5 m of the fence. Lengths are whole
 Gates, corners, trees, water and wear aren't tested, and post spacing changes only the materials. The perimeter is measured on the level, so allow extra where the line runs up and down hills. Rolls aren't slit, and offcuts aren't reused.
 
 Bands that touch and have the same mesh are bought as one strip, on one line, which laps over the band below it. The hood and the skirt keep their own lines, whatever they're made of.
+
+Mesh always laps on the inside of sheet, so the verdict takes a band of sheet to be bare for its whole height. That matters, since 35 cm of sheet stops an adult rat and 25 doesn't, so each line for a band of sheet tells the builder, on the screen, on paper and in the CSV file.
 
 ## What's suggested
 

@@ -37,8 +37,8 @@ pub fn outline(points: [(Int, Int)]) -> Perimeter {
   Perimeter { corners: points.map(((east, north)) => Corner { east, north }) }
 }
 
-// No animal in the designs below can get under this.
-const wide_skirt = Skirt { ..skirt, depth: 30, width: 70 }
+// No animal with the starting abilities can get under this.
+pub const wide_skirt = Skirt { ..skirt, depth: 30, width: 70 }
 
 // Rats of both ages are like the usual young ones, but can hardly jump.
 fn poor_jumpers(reach: Limit) -> Animals {

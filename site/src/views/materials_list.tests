@@ -1,9 +1,9 @@
 import json
-import test_tabs { css, open_tab }
+import test_tabs { BrowserTab, css, open_tab }
 import ../page_steps { enter }
 import ../rules/design { Design, first_design }
 import ../rules/fence { Band, Fence, Hood, Mesh, Skirt }
-import ../rules/samples { outline }
+import ../rules/samples { level_ground, outline, wide_skirt }
 import ../rules/supplies { Roll, Supplies }
 
 with test_tabs
@@ -72,6 +72,51 @@ test "bands of one mesh that don't touch are bought apart" {
     == ["Band 1: 6 mm woven mesh", "Band 2: 13 mm welded mesh", "Band 3: 6 mm woven mesh"]
   expect tab.texts(css(".quantity"))[..3] == ["12 rolls", "12 rolls", "12 rolls"]
   expect tab.texts(css("#total")) == ["$34,698.00"]
+}
+
+const lap_advice = ". Keep its outside bare, and lap any mesh on the inside"
+
+// The items whose detail tells the builder which side to lap on.
+fn advised(tab: BrowserTab) -> List<Text> {
+  var items = List<Text>()
+  for i, detail in tab.texts(css("#materials .detail")) {
+    if detail.ends_with(lap_advice) { items.push(tab.texts(css(".item"))[i]) }
+  }
+
+  items
+}
+
+test "a band of sheet says which side to lap on, on the page, on paper and in the download" {
+  fence = Fence {
+    ..first_design.fence,
+    lower_bands: [Band { mesh: :fine, height: 120 }, Band { mesh: :sheet, height: 35 }],
+    top_mesh: :fine,
+    hood: Hood { ..first_design.fence.hood, is_fitted: false },
+    skirt: wide_skirt,
+  }
+
+  tab = open_tab("/")
+  tab.store(:local, "design", json.encode(Design { ..first_design, fence, ground: level_ground }))
+  expect tab.texts(css(".for-rat .badge")) == ["Excluded"]
+  expect tab.texts(css("#total")) == ["$30,438.00"]
+
+  detail = "Covers 353.72 m × 45 cm with 1 row of 15, each 25 m × 90 cm{lap_advice}"
+  tab.click("Download CSV")
+  expect tab.downloads()[0].text().lines().filter(line => line.contains("bare"))
+    == ["Band 2: smooth steel sheet,\"{detail}\",15,roll,6300.00"]
+
+  tab.set_printing(each(false, true))
+  expect tab.texts(css("#materials .detail"))[1] == detail
+  expect advised(tab) == ["Band 2: smooth steel sheet"]
+}
+
+test "so do touching bands of sheet, but not a hood or a skirt of it" {
+  tab = open_tab("/")
+  tab.type("Skirt mesh", "Smooth steel sheet")
+  expect advised(tab) == []
+  tab.type("Band 1 mesh", "Smooth steel sheet")
+  tab.type("Band 2 mesh", "Smooth steel sheet")
+  expect advised(tab) == ["Bands 1–2: smooth steel sheet"]
 }
 
 // Every side runs from corner to corner of the plan, which is 28,281.43 m, or 28,282 bays. A roll

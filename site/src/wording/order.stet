@@ -17,7 +17,7 @@ fn order_row(plan: Design, line: Line) -> OrderRow {
   (item, detail, unit) = match line.item {
     :rolls(part, layout) => (
       "{part_name(part)}: {layout.strip.mesh.label.lower_ascii()}",
-      layout_detail(plan, layout),
+      layout_detail(plan, layout) + lap_advice(part, layout),
       "roll",
     )
     :corner_post => ("Corner posts", post, "post")
@@ -42,6 +42,15 @@ fn layout_detail(plan: Design, layout: Layout) -> Text {
   needed = "{meters(layout.strip.length)} × {layout.strip.width} cm"
   bought = "{layout.rows.with_noun("row")} of {layout.rolls_per_row}"
   "Covers {needed} with {bought}, each {roll.meters} m × {roll.width} cm"
+}
+
+// The verdict takes a band of sheet to be bare for its whole height.
+fn lap_advice(part: Part, layout: Layout) -> Str {
+  if part is :bands(_, _) and layout.strip.mesh == :sheet {
+    ". Keep its outside bare, and lap any mesh on the inside"
+  } else {
+    ""
+  }
 }
 
 pub fn meters(centimeters: Int) -> Text { "{F64(centimeters) / 100.0} m" }
