@@ -12,9 +12,8 @@ A web page for fencing a nesting area against rats, cats and rabbits. It chains 
 The spec settles none of these. The first can make "Excluded" too hopeful.
 
 1. **Can an animal jump from the mesh?** Here it can only reach. Full exclusion stops the adult cat because the lip is 50 cm from the top of the mesh, and its reach is 45. If it could use its jump there, no hood would stop a cat or a rat that climbs.
-2. **Should the perimeter take in hills?** It's measured on the level, and the page doesn't say so. The first design's rolls of mesh have 1.4% to spare, which a line at a slope of 1 in 5 would overrun.
-3. **Should each tab have a design of its own?** Opening a file in one tab replaces the design in all of them, and an edit in another tab then loses the old one unless it was saved to a file.
-4. **Should more changes be suggested?** The hood's rise and a band of sheet never are, so "No simple change does it" may be said where one of them would do.
+2. **Should each tab have a design of its own?** Opening a file in one tab replaces the design in all of them, and an edit in another tab then loses the old one unless it was saved to a file.
+3. **Should more changes be suggested?** The hood's rise and a band of sheet never are, so "No simple change does it" may be said where one of them would do.
 
 ## Using it
 
@@ -37,7 +36,7 @@ A route begins anywhere on the ground within 5 m of the fence. Lengths are whole
 | Dig, tunnel | Under a fence with no skirt, or down at the skirt's outer edge and along under it. |
 | Squeeze | Through any band that it can get to, or the skirt, if the opening is large enough. |
 
-Gates, corners, trees, water and wear aren't tested, and post spacing changes only the materials. The perimeter is measured on the level, so allow extra where the line runs up and down hills. Rolls aren't slit, and offcuts aren't reused.
+Gates, corners, trees, water and wear aren't tested, and post spacing changes only the materials. The perimeter is measured on the level, so the Perimeter and the Materials each say to allow extra where the line runs over hills. Rolls aren't slit, and offcuts aren't reused.
 
 Bands that touch and have the same mesh are bought as one strip, on one line, which laps over the band below it. The hood and the skirt keep their own lines, whatever they're made of.
 

@@ -13,6 +13,13 @@ test "the first design is drawn to scale" {
   expect (tab.attribute(css(".rock"), "points") else "").contains("-170,-66 -230,-66")
 }
 
+test "the perimeter and the materials each say that lengths are level, on paper too" {
+  tab = open_tab("/")
+  tab.set_printing(each(false, true))
+  note = "Lengths are measured on the level. Allow extra where the line runs over hills."
+  expect tab.has_text(css("section:has(#plan)"), note) and tab.has_text(css("#materials"), note)
+}
+
 test "no panel is wider than the window" {
   tab = open_tab("/")
   tab.resize(each(360, 390, 900, 1280), 800)

@@ -3,6 +3,7 @@ import icons { Icon }
 import extra/data_table { column }
 import ../wording/order { dollars, order_csv, order_rows }
 import ../workbench
+import ./level_note { LevelNote }
 import ./measure { Measure }
 import ./phrase { Phrase }
 import ./supplier { SupplierDialog }
@@ -48,6 +49,7 @@ pub view MaterialsList() {
       "Every join overlaps, at the ends of rolls and along their edges. The hood and the skirt have "
       "extra to wrap each corner. Gates, fixings and labor aren't counted."
     </small>
+    <LevelNote/>
   </section>
   if @is_pricing { <SupplierDialog on.close={@is_pricing = false}/> }
 }

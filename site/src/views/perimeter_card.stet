@@ -6,6 +6,7 @@ import ../rules/perimeter { Side, corner_name, max_coordinate, max_corners, min_
 import ../wording/order { meters }
 import ../workbench
 import ./figure_field { WholeField }
+import ./level_note { LevelNote }
 import ./phrase { Phrase }
 import ./plan { Plan }
 import ./remove_button { RemoveButton }
@@ -31,6 +32,7 @@ pub view PerimeterCard() {
       </p>
     }
     <CornerTable/>
+    <LevelNote/>
   </section>
 }
 
