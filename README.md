@@ -7,14 +7,6 @@ A web page for fencing a nesting area against rats, cats and rabbits. It chains 
     stet prove          # proves the claims
     stet release        # writes the site to site/dist
 
-## Open questions for the owner
-
-The spec settles none of these. The first can make "Excluded" too hopeful.
-
-1. **Can an animal jump from the mesh?** Here it can only reach. Full exclusion stops the adult cat because the lip is 50 cm from the top of the mesh, and its reach is 45. If it could use its jump there, no hood would stop a cat or a rat that climbs.
-2. **Should each tab have a design of its own?** Opening a file in one tab replaces the design in all of them, and an edit in another tab then loses the old one unless it was saved to a file.
-3. **Should more changes be suggested?** The hood's rise and a band of sheet never are, so "No simple change does it" may be said where one of them would do.
-
 ## Using it
 
 1. Under **Fence**, choose the height, mesh bands, hood, skirt and posts. Under **Ground**, enter the worst slope and rocks on your fence line. You can also drag the white dots, and Escape abandons a drag.
@@ -22,7 +14,7 @@ The spec settles none of these. The first can make "Excluded" too hopeful.
 3. Press **Over**, **Through** or **Under** to watch a route, and see each move beside the animal's limit. The page suggests changes that would close it, with their cost.
 4. Shape the **Perimeter**, enter your supplier's rolls and prices, and download or print the **Materials**. A printout is light, even from a device in dark mode.
 
-A field that refuses a figure keeps the last one, and says what it takes. The browser keeps one design for all its tabs, though a crash may lose the last minute, and **Save** and **Open** move it as a file. Any change can be undone, until the page is reloaded or another tab changes the design.
+A field that refuses a figure keeps the last one, and says what it takes. The browser keeps one design for all its tabs, though a crash may lose the last minute, and **Save** and **Open** move it as a file. So opening a file in one tab replaces the design in all of them. Any change can be undone, until the page is reloaded or another tab changes the design.
 
 ## What counts as a route
 
@@ -32,7 +24,7 @@ A route begins anywhere on the ground within 5 m of the fence. Lengths are whole
 |-|-|
 | Jump | From the ground or a rock's top, to a rock's top, a hold on a rock or the fence, or the lip, which is the hood's edge or else the fence's top. It may use its full height and length at once, and nothing blocks it. |
 | Climb | Once up each rock, and once up the fence, from the ground or a hold that it has jumped to or reached. Mesh and outside posts give a grip, and so does a rock, from the highest ground under it to its top. Smooth sheet is passed on the way up only if it's within the animal's reach. It may let itself down to a lower hold instead, which like a jump's drop has no limit. |
-| Reach | In a straight line, up or down, between the nearest points. From the ground or a rock's top, to anywhere that a jump may end. From a rock's side, to a hold on the fence or the lip, but not to another rock. From the fence, only to the lip. An animal can't jump from a hold, so count a lunge in its reach. |
+| Reach | In a straight line, up or down, between the nearest points. From the ground or a rock's top, to anywhere that a jump may end. From a rock's side, to a hold on the fence or the lip, but not to another rock. From the fence, only to the lip. An animal can't jump from a hold, so the page says to count a lunge in its reach. |
 | Dig, tunnel | Under a fence with no skirt, or down at the skirt's outer edge and along under it. |
 | Squeeze | Through any band that it can get to, or the skirt, if the opening is large enough. |
 
@@ -44,7 +36,7 @@ Mesh always laps on the inside of sheet, so the verdict takes a band of sheet to
 
 ## What's suggested
 
-The single changes are a higher fence, a hood or a wider one, finer mesh, a wider or a deeper skirt, posts inside, level ground and one rock fewer. The sizes to choose from are the present one and each larger multiple of 5 cm that's allowed, and a hood or a skirt that isn't fitted starts from the size that it remembers. Each change is offered in the least size that works.
+The single changes are a higher fence, a hood or a wider one, finer mesh, a wider or a deeper skirt, posts inside, level ground and one rock fewer. The sizes to choose from are the present one and each larger multiple of 5 cm that's allowed, and a hood or a skirt that isn't fitted starts from the size that it remembers. Each change is offered in the least size that works. The hood's rise and a band of sheet are never suggested, so "No simple change does it" may be said where one of them would do.
 
 If no single change will do, the page offers the least height at which any hood works, with the least overhang that works at that height.
 

@@ -33,7 +33,7 @@ pub table Ability | label: Str    | unit: Unit | meaning: Str {
   jump_up         | "Jump up"     | :cm        | "Above where it takes off"
   jump_across     | "Jump across" | :cm        | "Even at its full height"
   climb           | "Climb"       | :cm        | "Up mesh, a post or a rock"
-  reach           | "Reach"       | :cm        | "Past sheet, or across a gap"
+  reach           | "Reach"       | :cm        | "Past sheet, or across a gap. Count a lunge in it."
   dig             | "Dig"         | :cm        | "Below the surface"
   tunnel          | "Tunnel"      | :cm        | "Along under a skirt"
   squeeze         | "Squeeze"     | :mm        | "The smallest gap it fits"

@@ -23,6 +23,16 @@ test "each field shows its own ability" {
   expect shown == ["45", "80", "25", "10", "30", "20", "35"]
 }
 
+test "beside each species' reach, the page says to count a lunge in it" {
+  tab = open_tab("/")
+  tab.click("Animals")
+  for species in Species.all {
+    tab.click(css("button", text: species.plural))
+    row = css("tr:has([aria-label='Reach, adult {species.name}'])")
+    expect tab.has_text(row, "Count a lunge in it.")
+  }
+}
+
 test "an entry that's left by choosing another species goes to the first" {
   tab = open_tab("/")
   tab.click("Animals")
