@@ -1,6 +1,6 @@
 # Sanctuary Fence Designer
 
-A web page for fencing a nesting area against rats, cats and rabbits. It chains each animal's jumps, climbs, digs and squeezes into ways past your fence, draws them on a cross section, and lists the materials to buy. It has no server. It's written in Stet, whose pages are experimental, and has been tried only in Chromium.
+A web page for fencing a nesting area against rats, cats and rabbits. It chains each animal's jumps, climbs, reaches, digs and squeezes into ways past your fence, draws them on a cross section, and lists the materials to buy. It has no server. It's written in Stet, whose pages are experimental, and has been tried only in Chromium.
 
     stet run --watch    # serves it at http://127.0.0.1:8080, and needs Node 22.15 or later
     stet test --scripts # runs the tests, some of them in Chromium
@@ -52,7 +52,7 @@ The random designs in the tests go to both ends of every range that the page all
 - Proved, in case the table itself is wrong, that these are never passed as sound (`plain_breaches.stet`):
   - a top or a hood that's within a leap of the ground, or of a rock that a jump and a climb together get the animal onto;
   - a top or a hood that's within reach of the ground, or of a rock as far up it as a jump and a climb go;
-  - mesh that's within reach of those places, if it's coarse, or can be climbed from there to a top with no hood;
+  - mesh that's within reach of those places, if it's coarse, or if mesh or posts lead from there to a top with no hood, within one climb;
   - mesh or posts that it can climb to the top, with no hood or one that's within its reach;
   - coarse mesh at the foot, or higher up with mesh or posts that it can climb all the way there;
   - against a digger, no skirt, a coarse one, or one that's shallow and narrow enough to tunnel under.

@@ -19,9 +19,9 @@ pub view Assumptions() {
       <h3>"What an animal can hold"</h3>
       <p class="muted">
         "It can hold any mesh or rock, and posts that are outside, but not sheet or the hood. "
-        "It gets one climb on each rock and on the fence. From the ground or a rock's top it can jump "
-        "or reach to any hold, rock or lip. While it clings it can't jump, but can reach the lip, "
-        "or the fence from a rock's side."
+        "It gets one climb on each rock and on the fence, and can let itself down any distance. "
+        "From the ground or a rock's top it can jump or reach to any hold, rock or lip. "
+        "While it clings it can't jump, but can reach the lip, or the fence from a rock's side."
       </p>
     </div>
   </section>
