@@ -37,11 +37,8 @@ pub proof fn is_as_easy(section: Section, abilities: Abilities, move: Move, best
   claim gets_there(section, abilities, Move { ..move, to: best })
 }
 
-// How far out a reach goes is the same, whichever level of a face it gets to.
-proof fn spans_the_gap(section: Section, abilities: Abilities, from: Place, to: Place) {
-  claim is_near_enough(section, abilities, from, to)
-}
-
+// A reach spans the gap, which is the same whichever level of a face it gets to. So the search can
+// pass over whatever is farther out than that.
 spec fn is_near_enough(section: Section, abilities: Abilities, from: Place, to: Place) -> Bool {
   if gets_there(section, abilities, Move { kind: :reach, from, to }) {
     may_reach(from, to)
@@ -91,7 +88,7 @@ fn as_made(section: Section, abilities: Abilities, move: Move) -> Move? {
   if can_make(section, abilities, move) { return move }
   (:reach, :hold(face, low)) = (move.kind, move.to) else return none
   (start, end) = (try support(section, move.from), try grip(section, face, low))
-  proof spans_the_gap(section, abilities, move.from, move.to)
+  prove is_near_enough(section, abilities, move.from, move.to)
   if gap(start, end) > abilities.reach { return none }
   if start.height <= end.height {
     prove every high: Level {
@@ -217,9 +214,7 @@ fn summit_near(section: Section, ledge: Ledge, range: Limit) -> Distance {
 fn within_reach(section: Section, abilities: Abilities, to: Place) -> List<Place> {
   claim misses_nothing(section, abilities, :reach, to, result)
 
-  prove every from: Place { is_near_enough(section, abilities, from, to) } by {
-    spans_the_gap(section, abilities, from, to)
-  }
+  prove every from: Place { is_near_enough(section, abilities, from, to) }
 
   target = landing(section, to) else return []
   var places = ground_within_reach(section, abilities, to)
@@ -252,9 +247,7 @@ fn ground_within_reach(section: Section, abilities: Abilities, to: Place) -> Lis
     has_stand_in(section, abilities, Move { kind: :reach, from: :ground(at), to }, result)
   }
 
-  prove every at: Distance { is_near_enough(section, abilities, :ground(at), to) } by {
-    spans_the_gap(section, abilities, :ground(at), to)
-  }
+  prove every at: Distance { is_near_enough(section, abilities, :ground(at), to) }
 
   target = landing(section, to) else return []
   near = max(target.near - abilities.reach, 0)

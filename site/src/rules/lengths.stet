@@ -20,8 +20,6 @@ pub fn diagonal(width: Extent, height: Extent) -> Int {
 pub proof fn taller_is_longer(width: Extent, low: Extent, high: Extent) {
   require 0 <= low <= high
   claim diagonal(width, low) <= diagonal(width, high)
-
-  prove low * low <= high * high
 }
 
 expect diagonal(30, -40) == 50

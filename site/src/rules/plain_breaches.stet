@@ -144,7 +144,6 @@ pub proof fn a_ladder_to_the_top_is_climbed(section: Section, abilities: Abiliti
   claim not has_no_route(section, abilities, :over)
 
   section.finds_all_the_sheet(abilities.reach, start, fence.height)
-  prove section.widest_slick(start, fence.height) <= abilities.reach
   moves: List<Move> = [
     Move { kind: :jump, from: :ground(0), to: :hold(:fence, start) },
     Move { kind: :climb, from: :hold(:fence, start), to: :climbed(:fence, fence.height) },
@@ -199,7 +198,6 @@ pub proof fn a_lip_within_reach_of_a_bank_is_reached(
   moves: List<Move> = [Move { kind: :reach, from: :ground(at), to: :inside(:over) }]
   prove moves[0].effort(section)
     == :reach(diagonal((at - out).abs(), up - section.ground.elevation(at)))
-  prove can_make(section, abilities, moves[0])
   prove is_route(section, abilities, moves, :over)
 }
 
@@ -259,7 +257,6 @@ pub proof fn mesh_within_reach_of_a_rock_is_held(
     Move { kind: :reach, from: :climbed(:rock(index), scaled), to: :hold(:fence, level) },
   ]
 
-  prove section.has_grip(level)
   prove moves[2].effort(section) == :reach(diagonal(rock.distance, level - height))
   prove can_make(section, abilities, moves[2])
   goes_on_from_the_hold(section, abilities, moves, level, way)
