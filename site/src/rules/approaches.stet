@@ -100,7 +100,15 @@ fn as_made(section: Section, abilities: Abilities, move: Move) -> Move? {
     return none
   }
 
-  for high in low + 1..max_height + 1 {
+  // Only the holds that are within a reach of the animal's own level are worth trying.
+  level = low + start.height - end.height
+  prove every high: Level {
+    if can_make(section, abilities, Move { ..move, to: :hold(face, high) }) {
+      (high - level).abs() <= abilities.reach
+    }
+  }
+
+  for high in max(level - abilities.reach, low + 1)..min(level + abilities.reach, max_height) + 1 {
     higher = Move { ..move, to: :hold(face, high) }
     if can_make(section, abilities, higher) { return higher }
   }

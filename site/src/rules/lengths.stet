@@ -10,6 +10,7 @@ pub type Extent = Int where -1_000_000_000 <= it <= 1_000_000_000
 // Returns the shortest whole length that spans a rectangle from corner to corner.
 pub fn diagonal(width: Extent, height: Extent) -> Int {
   claim result >= 0 and result * result >= width * width + height * height
+  claim result >= width.abs() and result >= height.abs()
   claim result == 0 or (result - 1) * (result - 1) < width * width + height * height
 
   square = width * width + height * height
