@@ -9,12 +9,23 @@ A web page for fencing a nesting area against rats, cats and rabbits. It chains 
 
 ## Using it
 
-1. Under **Fence**, choose the height, mesh bands, hood, skirt and posts. Under **Ground**, enter the worst slope and rocks on your fence line. You can also drag the white dots, and Escape abandons a drag.
+1. Under **Fence**, choose the height, mesh bands, hood, skirt and posts. Under **Spots**, add each place that you've surveyed, and under **Ground**, enter its name, position, slope and rocks. You can also drag the white dots, and Escape abandons a drag.
 2. Under **Animals**, enter what adults and young can do. **The starting abilities and prices are examples, and not field data.**
 3. Press **Over**, **Through** or **Under** to watch a route, and see each move beside the animal's limit. The page suggests changes that would close it, with their cost.
 4. Shape the **Perimeter**, enter your supplier's rolls and prices, and download or print the **Materials**. A printout is light, even from a device in dark mode.
 
 A field that refuses a figure keeps the last one, and says what it takes. The browser keeps one design for all its tabs, though a crash may lose the last minute, and **Save** and **Open** move it as a file. So opening a file in one tab replaces the design in all of them. Any change can be undone, until the page is reloaded or another tab changes the design.
+
+## Spots
+
+A design has 1 to 20 spots, each with a name, a position, a slope and rocks. They share the fence and the animals, and never change the materials. The badges, the score and each age's ways cover all of them, and say nothing of the ground between them.
+
+- **A name** is trimmed, has 1 to 30 characters, and is unique. Characters are counted as Unicode code points, and names are compared exactly, so "Gully" and "gully" are two names. A file that breaks these rules is refused.
+- **Add a spot** puts a level one last, with the first free name of "Spot 1", "Spot 2" and so on. It stands where a corner would be added on the first side without a spot, or else on A–B. Any spot but the only one can be removed.
+- **A spot is on every side that passes within 5 m of it.** One that's on none is flagged "Off the fence line", and still counts. Sides without a spot are named beside the verdicts, and change no badge. Changing corners never moves or removes a spot.
+- **One spot is shown at a time,** in the cross section and under Ground. Pressing a way keeps it if the way is open there, and else shows the first spot where it is. Choosing a spot isn't saved, and isn't a step for Undo. If the shown spot goes, the next takes its place, or else the last.
+- **A printout** has the shown cross section, and the list with every spot's position, slope and rocks.
+- **A design from before there were spots** opens with its ground as "Spot 1", halfway along A–B.
 
 ## What counts as a route
 
@@ -36,9 +47,13 @@ Mesh always laps on the inside of sheet, so the verdict takes a band of sheet to
 
 ## What's suggested
 
-The single changes are a higher fence, a hood or a wider one, finer mesh, a wider or a deeper skirt, posts inside, level ground and one rock fewer. The sizes to choose from are the present one and each larger multiple of 5 cm that's allowed, and a hood or a skirt that isn't fitted starts from the size that it remembers. Each change is offered in the least size that works. The hood's rise and a band of sheet are never suggested, so "No simple change does it" may be said where one of them would do.
+The single changes are a higher fence, a hood or a wider one, finer mesh, a wider or a deeper skirt, posts inside, level ground and one rock fewer. The sizes to choose from are the present one and each larger multiple of 5 cm that's allowed, and a hood or a skirt that isn't fitted starts from the size that it remembers. The hood's rise and a band of sheet are never suggested, so "No simple change does it" may be said where one of them would do.
 
-If no single change will do, the page offers the least height at which any hood works, with the least overhang that works at that height.
+A change to the fence is offered only if it closes the way at every spot, in the least size that does. Leveling and clearing a rock alter only the shown spot. They're offered if they close the way there, and name the spots where it's still open.
+
+If no single change closes the way at every spot, the page offers the least height at which any hood does, with the least overhang that does at that height.
+
+A warning is for a way that's closed at a spot and would open there, even if it's already open at another. It names those spots, unless the design has only one.
 
 ## The rules, and how they're kept
 
@@ -46,7 +61,7 @@ The proofs begin at a design, which is all the figures that were entered, and en
 
 The random designs in the tests go to both ends of every range that the page allows.
 
-**An animal is excluded only when neither adults nor young have a route.**
+**A species is excluded only when neither adults nor young have a route at any spot.**
 - Proved: a species' badge reads "Excluded" just when no chain of the moves above gets an adult or a young one in, from any centimeter of the ground, with the design's own fence, ground and abilities (`design.stet`, `verdict.stet`).
 - Proved: the search allows just the moves of the table above, which `rulebook.stet` states a second time from the entered figures. The two share the ground's height, the rocks' tops and the place of the skirt's edge. The ground is proved to be within a centimeter of the surveyed line, and each rock to stand its height above the highest ground under it (`ground.stet`). The edge's place changes no verdict, since an animal can walk anywhere.
 - Proved, in case the table itself is wrong, that these are never passed as sound (`plain_breaches.stet`):
@@ -58,13 +73,13 @@ The random designs in the tests go to both ends of every range that the page all
   - against a digger, no skirt, a coarse one, or one that's shallow and narrow enough to tunnel under.
 - Only tested: that the page draws that badge, the score and each age's ways in. They're compared with a separate, plain model on 60 random designs, and the search is on 6,000.
 
-**A suggested change closes that way for that animal, and no milder size of it would.**
+**A suggestion closes its way at every spot that it doesn't name as still open, and no milder size would.**
 - Proved: after a suggested change, that animal has no route by that way, and with any smaller of the sizes to choose from, it still has one (`fixes.stet`, `choices.stet`).
 - Proved: a single change is offered whenever one of its sizes works, height and hood together only when none does, and nothing only when no height and hood work either.
 - Proved: a change alters just what it names, and a new mesh is the coarsest that the animal can't squeeze through. The warning that it lets another animal in lists just the ways that were closed and would be open.
 - Only tested: the words and costs on the buttons, and that pressing one makes its change and no other. The suggestions for 400 random designs are also compared with trying every size.
 
-**Every drawn move is within that animal's limits.**
+**Every drawn move is within that animal's limits, on the shown spot's ground.**
 - Proved: each route runs unbroken from open ground to the inside, and each move is within the limits for that species and age (`design.stet`, `rulebook.stet`). A route is chosen for drawing for each species that gets in, and for no other (`verdict.stet`).
 - Proved: the ground from the fence to the skirt's edge, measured along the slope, is no longer than the skirt is wide (`section.stet`). So on a slope the skirt and its tunnel may be drawn a few centimeters short.
 - Only tested: the lines and words that show a move. On 4,000 random designs, the lines join up from the ground to past the fence, and are within the limits of even the weakest animal that could take that route.
