@@ -40,6 +40,17 @@ test "the list follows the overlap, the hood and the spacing" {
   expect tab.texts(css(".quantity")) == ["12 rolls", "24 rolls", "13 rolls", "6 posts", "66 posts"]
 }
 
+test "a long quantity stands well apart from its cost" {
+  tab = open_tab("/")
+  tab.resize(each(360, 1280), 800)
+  enter(tab, "Corner D east", "6500")
+  expect not tab.overflows_horizontally(css(".compact:has(.cost)"))
+  costs = tab.bounding_boxes(css(".cost"))
+  for i, quantity in tab.bounding_boxes(css(".quantity")) {
+    expect costs[i].x - (quantity.x + quantity.width) >= 20.0
+  }
+}
+
 test "the download has the same lines as the page" {
   tab = open_tab("/")
   tab.click("Download CSV")
