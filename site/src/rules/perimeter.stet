@@ -81,6 +81,23 @@ pub fn Side.middle(self) -> Corner {
   Corner { east: (@from.east + @to.east) / 2, north: (@from.north + @to.north) / 2 }
 }
 
+// Whether any point of the side is within so many meters of a place. Nothing is rounded.
+pub fn Side.passes_within(self, meters: Int, place: Corner) -> Bool {
+  (east, north) = (@to.east - @from.east, @to.north - @from.north)
+  squared_length = @from.squared_distance_to(@to)
+
+  // These are how far the place is along the side and off it, each times the side's length.
+  along = east * (place.east - @from.east) + north * (place.north - @from.north)
+  off = east * (place.north - @from.north) - north * (place.east - @from.east)
+  if along <= 0 { return place.squared_distance_to(@from) <= meters * meters }
+  if along >= squared_length { return place.squared_distance_to(@to) <= meters * meters }
+  off * off <= meters * meters * squared_length
+}
+
+fn Corner.squared_distance_to(self, other: Corner) -> Int {
+  (other.east - @east).pow(2) + (other.north - @north).pow(2)
+}
+
 pub fn Perimeter.split_side(edit self, index: Size) {
   if @corners.size >= max_corners { return }
   side = @sides().get(index) else return
