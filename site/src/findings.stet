@@ -9,7 +9,7 @@ var chosen: Attempt? = none
 // The animal that's running its route, and how far it has got, from 0 to 1.
 var runner: (Attempt, F64)? = none
 
-pub live verdicts = workbench.design.verdicts()
+pub live verdicts = workbench.design.verdicts(workbench.shown)
 pub live drawn = routes_to_draw(@verdicts, @chosen)
 
 // Once the chosen route is closed, this moves on to the next one that's open.

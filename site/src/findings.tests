@@ -2,20 +2,17 @@
 // the fields to the design, and from the verdicts to the screen.
 import json
 import random
-import test_tabs { BrowserTab, css, open_tab }
-import ./page_steps { enter, ways_in }
+import test_tabs { css, open_tab }
+import ./page_steps { enter, kept_design, ways_in }
 import ./rules/animals { Abilities, Animal, Animals }
 import ./rules/design { Design, first_design }
 import ./rules/fence { Band, Fence, Hood, Skirt }
 import ./rules/ground { Ground, Rock }
 import ./rules/plain_model { plain_answer }
 import ./rules/random_designs { random_abilities, random_fence, random_ground }
+import ./rules/samples { design_of }
 
 with test_tabs
-
-fn kept_design(tab: BrowserTab) -> Design {
-  json.decode<Design>(tab.stored(:local, "design") else "")
-}
 
 fn counting_from(first: Int) -> Abilities {
   Abilities {
@@ -100,7 +97,7 @@ test "each figure of the fence and the ground goes to its own part, and nowhere 
     ],
   }
 
-  expect kept_design(tab) == Design { ..first_design, fence, ground }
+  expect kept_design(tab) == design_of(fence, ground)
 }
 
 // The ways in that the plain model finds, as the page should list them.
@@ -133,7 +130,7 @@ test "on random designs, the badges, the score and the routes are those of the p
     })
 
     animals = Animals { rat: herd[0], cat: herd[1], rabbit: herd[2] }
-    tab.store(:local, "design", json.encode(Design { ..first_design, fence, ground, animals }))
+    tab.store(:local, "design", json.encode(Design { ..design_of(fence, ground), animals }))
 
     var ways = List<Text>(), excluded = 0
     for i, name in ["rat", "cat", "rabbit"] {

@@ -1,5 +1,7 @@
 // What the page tests have in common.
+import json
 import test_tabs { BrowserTab, css }
+import ./rules/design { Design }
 
 pub fn enter(tab: BrowserTab, field: Str, text: Str) {
   tab.type(field, text)
@@ -16,4 +18,13 @@ pub fn pull(tab: BrowserTab, drawing: Str, from: (F64, F64), to: (F64, F64)) {
   tab.point_at(css(drawing), from.0, from.1)
   tab.pointer_down()
   tab.point_at(css(drawing), to.0, to.1)
+}
+
+pub fn kept_design(tab: BrowserTab) -> Design {
+  json.decode<Design>(tab.stored(:local, "design") else "")
+}
+
+pub fn open_file(tab: BrowserTab, contents: Str) {
+  tab.add_file("design.json", "application/json", contents.bytes)
+  tab.drop_files(css("#section"), ["design.json"])
 }

@@ -15,7 +15,9 @@ pub live kept = @saved.value
 pub live design = @draft else @kept
 pub live fence = @design.fence
 pub live animals = @design.animals
-pub live section = @design.section()
+pub live shown: Size = 0
+pub live spot = @design.spots[@shown]
+pub live section = @design.section(@shown)
 pub live is_previewing = @draft is not none
 pub live is_unreadable = @saved.is_unreadable
 pub live can_undo = @history.can_undo()

@@ -58,8 +58,10 @@ fn fence_grips(section: Section) -> List<Grip> {
 }
 
 // `left` and `up` are how far the grip has come since the drag began, in centimeters.
-pub fn Grip.drag(self, edit design: Design, left: Int, up: Int) {
+pub fn Grip.drag(self, edit design: Design, spot: Size, left: Int, up: Int) {
   growth = if @upward == :skirt_depth { -up } else { up }
-  @upward.set(edit design, @upward.read_from(design) + growth)
-  if @outward is some(outward) { outward.set(edit design, outward.read_from(design) + left) }
+  @upward.set(edit design, spot, @upward.read_from(design, spot) + growth)
+  if @outward is some(outward) {
+    outward.set(edit design, spot, outward.read_from(design, spot) + left)
+  }
 }

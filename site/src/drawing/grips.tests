@@ -1,6 +1,6 @@
 import random
-import ../rules/design { first_design }
 import ../rules/random_designs { random_fence, random_ground }
+import ../rules/samples { design_of }
 
 // A grip that's taken away can't hear the pointer let go, so its drag would never be kept.
 test "a grip stays for as long as it's held, wherever it's dragged" {
@@ -8,11 +8,11 @@ test "a grip stays for as long as it's held, wherever it's dragged" {
   var dice = random.new(9)
   for _ in 0..500 {
     (fence, ground) = (random_fence(edit dice), random_ground(edit dice))
-    plan = Design { ..first_design, fence, ground }
-    for held in grips(plan.section()) {
+    plan = design_of(fence, ground)
+    for held in grips(plan.section(0)) {
       var dragged = copy plan
-      held.drag(edit dragged, left: dice.below(800) - 400, up: dice.below(800) - 400)
-      names = grips(dragged.section()).map(grip => grip.name)
+      held.drag(edit dragged, 0, left: dice.below(800) - 400, up: dice.below(800) - 400)
+      names = grips(dragged.section(0)).map(grip => grip.name)
       expect (fence, held.name, names.has(held.name)) == (fence, held.name, true)
     }
   }

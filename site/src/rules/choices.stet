@@ -1,10 +1,10 @@
 // The changes that a suggestion is chosen from, in order of size.
 import ./animals { Abilities }
-import ./design { Design }
 import ./dimensions { Dimension, range_of }
 import ./fence { Height, Mesh, Overhang, Skirt, SkirtDepth, SkirtWidth }
 import ./fixes { Fix }
 import ./moves { Way }
+import ./section { Section }
 
 // Suggested lengths are round numbers.
 const step = 5
@@ -12,9 +12,10 @@ const step = 5
 // The sizes to choose from are the present one and each larger multiple of 5 cm.
 spec fn is_size(size: Int, now: Int) -> Bool { size == now or (size > now and size % 5 == 0) }
 
-// Whether this is one of the changes to choose from, against this animal and this way.
-pub spec fn is_choice(fix: Fix, plan: Design, abilities: Abilities, way: Way) -> Bool {
-  fence = plan.fence
+// Whether this is one of the changes to choose from, against this animal and this way. The section
+// is the shown spot's.
+pub spec fn is_choice(fix: Fix, section: Section, abilities: Abilities, way: Way) -> Bool {
+  fence = section.fence
   match fix {
     :raise(height) => way == :over and is_size(height, fence.height)
     :hood(overhang) => way == :over and is_size(overhang, fence.hood.overhang)
@@ -27,7 +28,7 @@ pub spec fn is_choice(fix: Fix, plan: Design, abilities: Abilities, way: Way) ->
       and ((skirt.depth == fence.skirt.depth and is_size(skirt.width, fence.skirt.width))
         or (skirt.width == fence.skirt.width and is_size(skirt.depth, fence.skirt.depth)))
     :posts_inside => way != :under
-    :clear_rock(index) => way == :over and index < plan.ground.rocks.size
+    :clear_rock(index) => way == :over and index < section.ground.rocks.size
     :level_ground => way == :over
   }
 }
@@ -46,43 +47,46 @@ pub spec fn is_milder(fix: Fix, other: Fix) -> Bool {
 }
 
 // A series is one idea, from its mildest form to its strongest, with no size left out.
-pub spec fn is_series(series: [Fix], plan: Design, abilities: Abilities, way: Way) -> Bool {
+pub spec fn is_series(series: [Fix], section: Section, abilities: Abilities, way: Way) -> Bool {
   every i, fix in series {
-    is_choice(fix, plan, abilities, way)
+    is_choice(fix, section, abilities, way)
       and (every j in 0..i { is_milder(series[j], fix) })
       and every other: Fix {
-        if is_choice(other, plan, abilities, way) and is_milder(other, fix) { series.has(other) }
+        if is_choice(other, section, abilities, way) and is_milder(other, fix) { series.has(other) }
       }
   }
 }
 
 // Whether these series have every single change that there is to choose from, and nothing else.
-spec fn lists_all(ideas: [List<Fix>], plan: Design, abilities: Abilities, way: Way) -> Bool {
+spec fn lists_all(ideas: [List<Fix>], section: Section, abilities: Abilities, way: Way) -> Bool {
   (every series in ideas {
-    is_series(series, plan, abilities, way)
+    is_series(series, section, abilities, way)
       and every fix in series { fix is not :raise_with_hood(_, _) }
   })
     and every fix: Fix {
-      if fix is not :raise_with_hood(_, _) and is_choice(fix, plan, abilities, way) {
+      if fix is not :raise_with_hood(_, _) and is_choice(fix, section, abilities, way) {
         any series in ideas { series.has(fix) }
       }
     }
 }
 
-pub fn candidates(plan: Design, abilities: Abilities, way: Way) -> List<List<Fix>> {
-  claim lists_all(result, plan, abilities, way)
+pub fn candidates(section: Section, abilities: Abilities, way: Way) -> List<List<Fix>> {
+  claim lists_all(result, section, abilities, way)
 
   match way {
-    :over => over_candidates(plan)
+    :over => over_candidates(section)
     :through => [[:finer_mesh(coarsest_that_stops(abilities))], [:posts_inside]]
-    :under => under_candidates(plan, abilities)
+    :under => under_candidates(section, abilities)
   }
 }
 
-fn over_candidates(plan: Design) -> List<List<Fix>> {
-  claim every abilities: Abilities { lists_all(result, plan, abilities, :over) }
+fn over_candidates(section: Section) -> List<List<Fix>> {
+  claim every abilities: Abilities { lists_all(result, section, abilities, :over) }
 
-  (heights, overhangs) = (lengths_from(plan, :height), lengths_from(plan, :overhang))
+  (heights, overhangs) = (
+    lengths_from(section.fence.height, :height),
+    lengths_from(section.fence.hood.overhang, :overhang),
+  )
   series: List<List<Fix>> = [
     heights.map(height => Fix.raise(height)),
     overhangs.map(overhang => Fix.hood(overhang)),
@@ -90,28 +94,28 @@ fn over_candidates(plan: Design) -> List<List<Fix>> {
     [:level_ground],
   ]
 
-  rocks: List<List<Fix>> = List.filled_by(plan.ground.rocks.size, index => [:clear_rock(index)])
+  rocks: List<List<Fix>> = List.filled_by(section.ground.rocks.size, index => [:clear_rock(index)])
   ideas = series + rocks
   prove every index: Size {
-    if index < plan.ground.rocks.size { ideas[index + 4].has(:clear_rock(index)) }
+    if index < section.ground.rocks.size { ideas[index + 4].has(:clear_rock(index)) }
   }
 
   ideas
 }
 
 // An animal that both climbs and jumps the fence isn't stopped by height or a hood alone.
-pub fn raised_hoods(plan: Design) -> List<Fix> {
-  claim every abilities: Abilities { is_series(result, plan, abilities, :over) }
+pub fn raised_hoods(section: Section) -> List<Fix> {
+  claim every abilities: Abilities { is_series(result, section, abilities, :over) }
   claim every height: Height {
     every overhang: Overhang {
-      if is_size(height, plan.fence.height) and is_size(overhang, plan.fence.hood.overhang) {
+      if is_size(height, section.fence.height) and is_size(overhang, section.fence.hood.overhang) {
         result.has(:raise_with_hood(height, overhang))
       }
     }
   }
 
-  overhangs = lengths_from(plan, :overhang)
-  heights = lengths_from(plan, :height)
+  overhangs = lengths_from(section.fence.hood.overhang, :overhang)
+  heights = lengths_from(section.fence.height, :height)
   var series = List<Fix>()
   for done, height in heights {
     invariant every fix in series {
@@ -138,16 +142,17 @@ pub fn raised_hoods(plan: Design) -> List<Fix> {
   series
 }
 
-fn under_candidates(plan: Design, abilities: Abilities) -> List<List<Fix>> {
-  claim lists_all(result, plan, abilities, :under)
+fn under_candidates(section: Section, abilities: Abilities) -> List<List<Fix>> {
+  claim lists_all(result, section, abilities, :under)
 
   skirt = Skirt {
-    ..plan.fence.skirt,
+    ..section.fence.skirt,
     is_fitted: true,
-    mesh: skirt_mesh(plan.fence.skirt, abilities),
+    mesh: skirt_mesh(section.fence.skirt, abilities),
   }
 
-  (widths, depths) = (lengths_from(plan, :skirt_width), lengths_from(plan, :skirt_depth))
+  (widths, depths) =
+    (lengths_from(skirt.width, :skirt_width), lengths_from(skirt.depth, :skirt_depth))
   wider = widths.map(width => Fix.skirt(Skirt { ..skirt, width }))
   deeper = depths.map(depth => Fix.skirt(Skirt { ..skirt, depth }))
   prove every width: SkirtWidth {
@@ -187,17 +192,17 @@ fn coarsest_that_stops(abilities: Abilities) -> Mesh {
 }
 
 // Returns the length that a dimension has now, and then each larger round number that it may have.
-fn lengths_from(plan: Design, dimension: Dimension) -> List<Int> {
+fn lengths_from(now: Size, dimension: Dimension) -> List<Int> {
   require dimension is :height | :overhang | :skirt_width | :skirt_depth
+  require now <= range_of(dimension).1
   claim every size: Int {
-    result.has(size) == (is_size(size, dimension.read_from(plan)) and size <= range_of(dimension).1)
+    result.has(size) == (is_size(size, now) and size <= range_of(dimension).1)
   }
 
   claim every i in 0..result.size {
     every j in 0..i { result[j] < result[i] }
   }
 
-  now = dimension.read_from(plan)
   var lengths: List<Int> = [now]
   for length in (now + 1).round_up(step)..=range_of(dimension).1 by step { lengths.push(length) }
   lengths

@@ -9,10 +9,35 @@ import ./moves { Way, is_route }
 import ./perimeter { Perimeter }
 import ./search { has_no_route }
 import ./section { Section }
+import ./spots { Spots, only_spot }
 import ./supplies { Money, Supplies }
 import ./verdict { Attempt, Verdict, is_kept_out, judge }
 
-pub data Design is Json {
+pub data Design {
+  fence: Fence,
+  spots: Spots,
+  animals: Animals,
+  perimeter: Perimeter,
+  supplies: Supplies,
+}
+
+pub Design is Json {
+  is_saved = true
+  version = 2
+
+  fn upgrade(take old: DesignV1) -> Design {
+    Design {
+      fence: old.fence,
+      spots: only_spot(old.ground, old.perimeter),
+      animals: old.animals,
+      perimeter: old.perimeter,
+      supplies: old.supplies,
+    }
+  }
+}
+
+// A design from before there were spots, which files and browsers may still have.
+data DesignV1 {
   fence: Fence,
   ground: Ground,
   animals: Animals,
@@ -20,15 +45,17 @@ pub data Design is Json {
   supplies: Supplies,
 }
 
+pub DesignV1 is Json
+
 pub const first_design = Design {
   fence: Preset.first_draft.fence(),
-  ground: dune,
+  spots: only_spot(dune, headland),
   animals: usual_animals,
   perimeter: headland,
   supplies: usual_supplies,
 }
 
-pub fn Design.section(self) -> Section { Section(@fence, @ground) }
+pub fn Design.section(self, spot: Size) -> Section { Section(@fence, @spots[spot].ground) }
 
 pub fn Design.materials(self) -> List<Line> {
   claim terminates
@@ -40,22 +67,29 @@ pub fn Design.materials(self) -> List<Line> {
 pub fn Design.cost(self) -> Money { @materials().sum(line => line.cost(@supplies)) }
 
 // These are the verdicts that the page shows.
-pub fn Design.verdicts(self) -> List<Verdict> {
+pub fn Design.verdicts(self, spot: Size) -> List<Verdict> {
+  require spot < @spots.size
   claim terminates
   claim never panics
   claim result.size == 3
-  claim @bears_out(result[0], :rat, @animals.rat)
-  claim @bears_out(result[1], :cat, @animals.cat)
-  claim @bears_out(result[2], :rabbit, @animals.rabbit)
+  claim @bears_out(spot, result[0], :rat, @animals.rat)
+  claim @bears_out(spot, result[1], :cat, @animals.cat)
+  claim @bears_out(spot, result[2], :rabbit, @animals.rabbit)
 
-  section = @section()
+  section = @section(spot)
   Species.all.map(species => judge(section, @animals, species))
 }
 
 // The badge is green, and reads "Excluded", just when neither adults nor young have a route past
 // the fence and the ground that were entered. Each way that's open is listed with a real route.
-spec fn Design.bears_out(self, verdict: Verdict, species: Species, animal: Animal) -> Bool {
-  section = Section(@fence, @ground)
+spec fn Design.bears_out(
+  self,
+  spot: Size,
+  verdict: Verdict,
+  species: Species,
+  animal: Animal,
+) -> Bool {
+  section = Section(@fence, @spots[spot].ground)
   verdict.species == species
     and (verdict.badge().label == "Excluded") == is_kept_out(section, animal)
     and (verdict.badge().tone == "success") == is_kept_out(section, animal)

@@ -31,7 +31,8 @@ pub table range_of(dimension: Dimension) -> (Int, Int) {
   :rock_width(_)    => (20, 100)
 }
 
-pub fn Dimension.read_from(self, design: Design) -> Int {
+// A length of the slope or a rock is that spot's, and the others are the same at every spot.
+pub fn Dimension.read_from(self, design: Design, spot: Size) -> Int {
   match self {
     :height => design.fence.height
     :band(index) => design.fence.lower_bands[index].height
@@ -41,15 +42,15 @@ pub fn Dimension.read_from(self, design: Design) -> Int {
     :skirt_width => design.fence.skirt.width
     :post_spacing => design.fence.post_spacing
     :overlap => design.supplies.overlap
-    :elevation(index) => design.ground.survey[index]
-    :rock_distance(index) => design.ground.rocks[index].distance
-    :rock_height(index) => design.ground.rocks[index].height
-    :rock_width(index) => design.ground.rocks[index].width
+    :elevation(index) => design.spots[spot].ground.survey[index]
+    :rock_distance(index) => design.spots[spot].ground.rocks[index].distance
+    :rock_height(index) => design.spots[spot].ground.rocks[index].height
+    :rock_width(index) => design.spots[spot].ground.rocks[index].width
   }
 }
 
 // A length that's out of range stops at the nearer end, as a slider does.
-pub fn Dimension.set(self, edit design: Design, wanted: Int) {
+pub fn Dimension.set(self, edit design: Design, spot: Size, wanted: Int) {
   (least, most) = range_of(self)
   length = wanted.clamp(least, most)
   match self {
@@ -61,9 +62,9 @@ pub fn Dimension.set(self, edit design: Design, wanted: Int) {
     :skirt_width => design.fence.skirt.width = length
     :post_spacing => design.fence.post_spacing = length
     :overlap => design.supplies.overlap = length
-    :elevation(index) => design.ground.survey[index] = length
-    :rock_distance(index) => design.ground.rocks[index].distance = length
-    :rock_height(index) => design.ground.rocks[index].height = length
-    :rock_width(index) => design.ground.rocks[index].width = length
+    :elevation(index) => design.spots[spot].ground.survey[index] = length
+    :rock_distance(index) => design.spots[spot].ground.rocks[index].distance = length
+    :rock_height(index) => design.spots[spot].ground.rocks[index].height = length
+    :rock_width(index) => design.spots[spot].ground.rocks[index].width = length
   }
 }

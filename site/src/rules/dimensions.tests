@@ -8,11 +8,11 @@ const all: List<Dimension> = [
 test "each dimension goes to both ends of its range, and moves no other" {
   for dimension in all {
     var changed = copy first_design
-    dimension.set(edit changed, -9999)
-    expect dimension.read_from(changed) == range_of(dimension).0
-    dimension.set(edit changed, 9999)
-    expect dimension.read_from(changed) == range_of(dimension).1
-    expect all.filter(other => other.read_from(changed) != other.read_from(first_design))
+    dimension.set(edit changed, 0, -9999)
+    expect dimension.read_from(changed, 0) == range_of(dimension).0
+    dimension.set(edit changed, 0, 9999)
+    expect dimension.read_from(changed, 0) == range_of(dimension).1
+    expect all.filter(other => other.read_from(changed, 0) != other.read_from(first_design, 0))
       == [dimension]
   }
 }

@@ -3,12 +3,12 @@ import ./animals { Age, Species }
 import ./design { first_design }
 import ./examples { Preset }
 import ./random_designs { random_abilities, random_fence, random_ground }
-import ./samples { rock_by_sheet, tall_rock_by_mesh }
+import ./samples { design_of, rock_by_sheet, tall_rock_by_mesh }
 
 const farm = Design { ..first_design, fence: Preset.farm_netting.fence() }
 
 fn offered(plan: Design, age: Age, species: Species, way: Way) -> List<Fix> {
-  fixes(plan, Attempt { species, age, way })
+  fixes(plan, 0, Attempt { species, age, way })
 }
 
 test "a leap from a rock is stopped by the least round height, or by clearing the rock" {
@@ -50,12 +50,12 @@ test "a suggestion allows for a reach from a rock to the mesh" {
 test "so does the warning that a change lets another animal in" {
   var plan = rock_by_sheet(18)
   plan.fence.height = 100
-  expect Fix.raise(150).opens(plan)
+  expect Fix.raise(150).opens(plan, 0)
     == Age.all.map(age => Attempt { species: :rat, age, way: :through })
 }
 
 fn is_open(plan: Design, way: Way) -> Bool {
-  find_route(plan.section(), plan.animals.rat.adult, way) is not none
+  find_route(plan.section(0), plan.animals.rat.adult, way) is not none
 }
 
 fn sizes(now: Int, most: Int) -> List<Int> {
@@ -84,12 +84,12 @@ fn plain_offer(plan: Design, way: Way) -> List<Fix> {
   }
 
   if way == :over {
-    for index in 0..plan.ground.rocks.size { ideas.push([:clear_rock(index)]) }
+    for index in 0..plan.spots[0].ground.rocks.size { ideas.push([:clear_rock(index)]) }
   }
 
   var found = List<Fix>()
   for idea in ideas {
-    fix = idea.first_where(each => not is_open(each.applied_to(plan), way)) else continue
+    fix = idea.first_where(each => not is_open(each.applied_to(plan, 0), way)) else continue
     if not found.has(fix) { found.push(fix) }
   }
 
@@ -97,7 +97,7 @@ fn plain_offer(plan: Design, way: Way) -> List<Fix> {
   for height in heights {
     for overhang in overhangs {
       fix = Fix.raise_with_hood(height, overhang)
-      if not is_open(fix.applied_to(plan), way) { return [fix] }
+      if not is_open(fix.applied_to(plan, 0), way) { return [fix] }
     }
   }
 
@@ -108,11 +108,7 @@ test "the suggestions are those that trying every size finds" {
   set_time_limit(120s)
   var dice = random.new(4), together = 0, hopeless = 0
   for _ in 0..400 {
-    var plan = Design {
-      ..first_design,
-      fence: random_fence(edit dice),
-      ground: random_ground(edit dice),
-    }
+    var plan = design_of(random_fence(edit dice), random_ground(edit dice))
 
     // A strong climber may take both height and a hood to stop, or have too long a reach for any.
     able = random_abilities(edit dice)

@@ -2,11 +2,12 @@
 // about as often as they get in, but any figure may be anywhere in its range, and often at an end.
 import random
 import ./animals { Abilities, Ability, max_limit }
-import ./design { Design, first_design }
+import ./design { Design }
 import ./dimensions { Dimension, range_of }
 import ./fence { Band, Fence, Hood, Mesh, Skirt }
 import ./ground { Ground, Rock }
 import ./perimeter { Corner, Perimeter, max_coordinate, max_corners, min_corners }
+import ./samples { design_of }
 import ./supplies {
   Money, Price, Roll, Supplies, max_price, max_roll_meters, max_roll_width, min_roll_width,
 }
@@ -139,8 +140,8 @@ fn dimensions_of(plan: Design) -> List<Dimension> {
     :height, :overhang, :hood_rise, :skirt_depth, :skirt_width, :post_spacing,
   ]
   for index in 0..plan.fence.lower_bands.size { all.push(:band(index)) }
-  for index in 0..plan.ground.survey.size { all.push(:elevation(index)) }
-  for index in 0..plan.ground.rocks.size {
+  for index in 0..plan.spots[0].ground.survey.size { all.push(:elevation(index)) }
+  for index in 0..plan.spots[0].ground.rocks.size {
     all += [:rock_distance(index), :rock_width(index), :rock_height(index)]
   }
 
@@ -151,9 +152,9 @@ test "the random designs go to both ends of every range that the page allows" {
   var dice = random.new(5), seen = Map<Dimension, Set<Int>>()
   for _ in 0..2000 {
     (fence, ground) = (random_fence(edit dice), random_ground(edit dice))
-    plan = Design { ..first_design, fence, ground }
+    plan = design_of(fence, ground)
     for dimension in dimensions_of(plan) {
-      seen.get_or_insert(dimension, Set()).add(dimension.read_from(plan))
+      seen.get_or_insert(dimension, Set()).add(dimension.read_from(plan, 0))
     }
   }
 

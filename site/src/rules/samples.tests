@@ -5,6 +5,7 @@ import ./examples { usual_animals }
 import ./fence { Band, Fence, Height, Hood, Skirt }
 import ./ground { Ground, Rock, RockDistance }
 import ./perimeter { Corner, Perimeter }
+import ./spots { only_spot }
 
 pub const hood = Hood { is_fitted: true, overhang: 40, rise: 30 }
 pub const skirt = Skirt { is_fitted: true, mesh: :fine, depth: 20, width: 50 }
@@ -37,6 +38,11 @@ pub fn outline(points: [(Int, Int)]) -> Perimeter {
   Perimeter { corners: points.map(((east, north)) => Corner { east, north }) }
 }
 
+// The first design, with this fence, and this ground at its one spot.
+pub fn design_of(fence: Fence, ground: Ground) -> Design {
+  Design { ..first_design, fence, spots: only_spot(ground, first_design.perimeter) }
+}
+
 // No animal with the starting abilities can get under this.
 pub const wide_skirt = Skirt { ..skirt, depth: 30, width: 70 }
 
@@ -48,35 +54,29 @@ fn poor_jumpers(reach: Limit) -> Animals {
 
 // The rock is too tall for a rabbit to get on top of.
 pub fn tall_rock_by_mesh(height: Height, distance: RockDistance) -> Design {
-  Design {
-    ..first_design,
-    fence: Fence { ..bare_fence, height, skirt: wide_skirt },
-    ground: Ground { ..level_ground, rocks: [Rock { distance, width: 50, height: 150 }] },
-  }
+  design_of(
+    Fence { ..bare_fence, height, skirt: wide_skirt },
+    Ground { ..level_ground, rocks: [Rock { distance, width: 50, height: 150 }] },
+  )
 }
 
 // The rock's top is level with the top of the sheet.
 pub fn rock_by_sheet(distance: RockDistance) -> Design {
-  Design {
-    ..first_design,
-    fence: Fence {
-      ..bare_fence,
-      height: 190,
-      lower_bands: [Band { mesh: :sheet, height: 100 }],
-      top_mesh: :aviary,
-      hood: Hood { is_fitted: true, overhang: 45, rise: 20 },
-      skirt: wide_skirt,
-    },
-    ground: Ground { ..level_ground, rocks: [Rock { distance, width: 50, height: 100 }] },
-    animals: poor_jumpers(18),
+  fence = Fence {
+    ..bare_fence,
+    height: 190,
+    lower_bands: [Band { mesh: :sheet, height: 100 }],
+    top_mesh: :aviary,
+    hood: Hood { is_fitted: true, overhang: 45, rise: 20 },
+    skirt: wide_skirt,
   }
+
+  ground = Ground { ..level_ground, rocks: [Rock { distance, width: 50, height: 100 }] }
+  Design { ..design_of(fence, ground), animals: poor_jumpers(18) }
 }
 
 pub fn bank_by_sheet(height: Height) -> Design {
-  Design {
-    ..first_design,
-    fence: Fence { ..bare_fence, height, top_mesh: :sheet, skirt: wide_skirt },
-    ground: Ground { survey: [200, 200, 200, 200, 200], rocks: [] },
-    animals: poor_jumpers(50),
-  }
+  fence = Fence { ..bare_fence, height, top_mesh: :sheet, skirt: wide_skirt }
+  ground = Ground { survey: [200, 200, 200, 200, 200], rocks: [] }
+  Design { ..design_of(fence, ground), animals: poor_jumpers(50) }
 }

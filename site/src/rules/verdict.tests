@@ -7,7 +7,7 @@ fn ways_in(preset: Preset, species: Species) -> List<Text> {
 }
 
 fn ways_past(plan: Design, species: Species) -> List<Text> {
-  verdict = judge(plan.section(), plan.animals, species)
+  verdict = judge(plan.section(0), plan.animals, species)
   verdict.routes.map(route => "{route.attempt.age.name} {route.attempt.way.name}")
 }
 

@@ -14,7 +14,7 @@ pub view CrossSection() {
 
   fn follow(pointer: PointerEvent) {
     (grip, right, down) = @hand.travel(pointer, F64(scene_width)) else return
-    workbench.preview(it => grip.drag(edit it, left: -right, up: -down))
+    workbench.preview(it => grip.drag(edit it, workbench.shown, left: -right, up: -down))
   }
 
   <svg

@@ -1,18 +1,18 @@
 // The controls for the slope and the rocks outside the fence.
 import icons { Icon }
-import ../rules/ground { max_rocks, survey_count }
+import ../rules/ground { Ground, max_rocks, survey_count }
 import ../workbench
 import ./measure { Measure }
 import ./phrase { Phrase }
 import ./remove_button { RemoveButton }
 
 pub view GroundPanel() {
-  live rock_count = workbench.design.ground.rocks.size
+  live rock_count = workbench.spot.ground.rocks.size
 
   <section class="controls">
     <header>
       <h3>"Slope"</h3>
-      <button class="ghost small" on.click={workbench.change(it => it.ground.survey.fill(0))}>
+      <button class="ghost small" on.click={change_ground(it => it.survey.fill(0))}>
         "Make it level"
       </button>
     </header>
@@ -30,10 +30,7 @@ pub view GroundPanel() {
     if @rock_count == 0 {
       <p class="muted"><Phrase text="There are no rocks within 5 m of the fence."/></p>
     }
-    <button
-      disabled={@rock_count == max_rocks}
-      on.click={workbench.change(it => it.ground.add_rock())}
-    >
+    <button disabled={@rock_count == max_rocks} on.click={change_ground(it => it.add_rock())}>
       <Icon name={icons.plus}/>"Add a rock"
     </button>
   </section>
@@ -45,13 +42,14 @@ view RockControls(index: Size) {
   <section class="controls">
     <header>
       <h3>{name}</h3>
-      <RemoveButton
-        name="rock {index + 1}"
-        on.remove={workbench.change(it => it.ground.remove_rock(index))}
-      />
+      <RemoveButton name="rock {index + 1}" on.remove={change_ground(it => it.remove_rock(index))}/>
     </header>
     <Measure dimension={:rock_distance(index)} label="Distance" name="{name} distance"/>
     <Measure dimension={:rock_height(index)} label="Height" name="{name} height"/>
     <Measure dimension={:rock_width(index)} label="Width" name="{name} width"/>
   </section>
+}
+
+fn change_ground(make_change: fn(edit Ground)) {
+  workbench.change(it => make_change(edit it.spots[workbench.shown].ground))
 }

@@ -2,8 +2,9 @@ import json
 import random
 import test_tabs { BoundingBox, BrowserTab, css, open_tab }
 import ../page_steps { enter }
-import ../rules/design { Design, first_design }
+import ../rules/design { Design }
 import ../rules/random_designs { random_fence, random_ground }
+import ../rules/samples { design_of }
 
 with test_tabs
 
@@ -57,7 +58,7 @@ fn crowded_design(edit dice: random.Rng) -> Design {
     rock.height = [10, 150, rock.height][dice.below(3)]
   }
 
-  Design { ..first_design, fence, ground }
+  design_of(fence, ground)
 }
 
 fn is_inside(box: BoundingBox, frame: BoundingBox) -> Bool {
@@ -75,7 +76,7 @@ test "no label is crossed, covered or cut off, however crowded the design" {
     plan = crowded_design(edit dice)
     tab.store(:local, "design", json.encode(plan))
     expect tab.value("Fence height") == "{plan.fence.height}"
-    expect (plan.fence, plan.ground, clashes(tab)) == (plan.fence, plan.ground, [])
+    expect (plan.fence, plan.spots, clashes(tab)) == (plan.fence, plan.spots, [])
 
     // A step's number has a disc of its own, so it can be read even on the fence.
     frame = tab.bounding_box(css("#section"))

@@ -3,7 +3,7 @@ import test_tabs { BrowserTab, css, open_tab }
 import ../page_steps { enter }
 import ../rules/design { Design, first_design }
 import ../rules/fence { Band, Fence, Hood, Mesh, Skirt }
-import ../rules/samples { level_ground, outline, wide_skirt }
+import ../rules/samples { design_of, level_ground, outline, wide_skirt }
 import ../rules/supplies { Roll, Supplies }
 
 with test_tabs
@@ -107,7 +107,7 @@ test "a band of sheet says which side to lap on, on the page, on paper and in th
   }
 
   tab = open_tab("/")
-  tab.store(:local, "design", json.encode(Design { ..first_design, fence, ground: level_ground }))
+  tab.store(:local, "design", json.encode(design_of(fence, level_ground)))
   expect tab.texts(css(".for-rat .badge")) == ["Excluded"]
   expect tab.texts(css("#total")) == ["$30,438.00"]
 

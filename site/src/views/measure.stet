@@ -6,7 +6,7 @@ import ./phrase { Phrase }
 
 // `name` is the whole of what it measures, and `label` is as much as is needed under its heading.
 pub view Measure(dimension: Dimension, label: Str, name: Str) {
-  live length = dimension.read_from(workbench.design)
+  live length = dimension.read_from(workbench.design, workbench.shown)
   live range = range_of(dimension)
 
   <div class="measure">
@@ -17,8 +17,8 @@ pub view Measure(dimension: Dimension, label: Str, name: Str) {
       min={@range.0}
       max={@range.1}
       value={@length}
-      on.input={workbench.preview(it => dimension.set(edit it, value))}
-      on.change={workbench.change(it => dimension.set(edit it, value))}
+      on.input={workbench.preview(it => dimension.set(edit it, workbench.shown, value))}
+      on.change={workbench.change(it => dimension.set(edit it, workbench.shown, value))}
       on.pointercancel={workbench.cancel_preview()}
     />
     <WholeField
@@ -27,7 +27,7 @@ pub view Measure(dimension: Dimension, label: Str, name: Str) {
       figure={@length}
       unit={:cm}
       range={@range}
-      on.enter={workbench.enter_figure(it => dimension.set(edit it, value))}
+      on.enter={workbench.enter_figure(it => dimension.set(edit it, workbench.shown, value))}
     />
     <span class="muted">"cm"</span>
   </div>

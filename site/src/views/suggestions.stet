@@ -11,7 +11,7 @@ pub view Suggestions() {
 }
 
 view FixList(attempt: Attempt) {
-  live offered = fixes(workbench.design, attempt)
+  live offered = fixes(workbench.design, workbench.shown, attempt)
 
   <section class="sheet-card padded screen-only for-{attempt.species.name}">
     <h3>"To stop the {attempt.age.name} {attempt.species.name} getting {attempt.way.name}"</h3>
@@ -25,10 +25,16 @@ view FixList(attempt: Attempt) {
 
 view FixButton(fix: Fix) {
   // The second half of a double click would land on the next route's fix.
-  <button on.click={if event.click_count < 2 { workbench.change(it => it = fix.applied_to(it)) }}>
+  <button
+    on.click={
+      if event.click_count < 2 {
+        workbench.change(it => it = fix.applied_to(it, workbench.shown))
+      }
+    }
+  >
     <span class="fix"><Phrase text={fix_label(fix, workbench.design)}/></span>
-    <small class="detail">{cost_change(fix, workbench.design)}</small>
-    for attempt in fix.opens(workbench.design) key attempt {
+    <small class="detail">{cost_change(fix, workbench.design, workbench.shown)}</small>
+    for attempt in fix.opens(workbench.design, workbench.shown) key attempt {
       <small class="detail caution">
         "But it lets the {attempt.age.name} {attempt.species.name} {attempt.way.name}"
       </small>

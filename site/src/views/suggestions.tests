@@ -2,8 +2,9 @@ import json
 import random
 import test_tabs { BrowserTab, css, open_tab }
 import ../page_steps { enter }
-import ../rules/design { Design, first_design }
+import ../rules/design { Design }
 import ../rules/random_designs { random_fence, random_ground }
+import ../rules/samples { design_of }
 
 with test_tabs
 
@@ -108,9 +109,9 @@ test "whatever its press enters first, a suggestion makes the change that it nam
   var dice = random.new(10), made = 0, withdrawn = 0
   for _ in 0..30 {
     (fence, ground) = (random_fence(edit dice), random_ground(edit dice))
-    var plan = Design { ..first_design, fence, ground }
-    route = plan.verdicts().flat_map(verdict => verdict.routes).first() else continue
-    pressed = fixes(plan, route.attempt).last() else continue
+    var plan = design_of(fence, ground)
+    route = plan.verdicts(0).flat_map(verdict => verdict.routes).first() else continue
+    pressed = fixes(plan, 0, route.attempt).last() else continue
     tab.store(:local, "design", json.encode(plan))
     label = fix_label(pressed, plan)
 
@@ -121,7 +122,7 @@ test "whatever its press enters first, a suggestion makes the change that it nam
     if after == plan {
       withdrawn += 1
     } else {
-      expect (label, after) == (label, pressed.applied_to(plan))
+      expect (label, after) == (label, pressed.applied_to(plan, 0))
       made += 1
     }
   }

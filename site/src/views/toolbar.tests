@@ -1,12 +1,7 @@
-import test_tabs { BrowserTab, css, open_tab }
-import ../page_steps { enter }
+import test_tabs { css, open_tab }
+import ../page_steps { enter, open_file }
 
 with test_tabs
-
-fn open_file(tab: BrowserTab, contents: Str) {
-  tab.add_file("design.json", "application/json", contents.bytes)
-  tab.drop_files(css("#section"), ["design.json"])
-}
 
 test "an example fence leaves the planner's animals alone, and starting over can be undone" {
   tab = open_tab("/")

@@ -28,8 +28,8 @@ fn skirt_label(now: Skirt, next: Skirt) -> Text {
   }
 }
 
-pub fn cost_change(fix: Fix, plan: Design) -> Text {
-  extra = fix.applied_to(plan).cost() - plan.cost()
+pub fn cost_change(fix: Fix, plan: Design, shown: Size) -> Text {
+  extra = fix.applied_to(plan, shown).cost() - plan.cost()
   if extra > 0 {
     "Adds {dollars(extra)}"
   } else if extra < 0 {

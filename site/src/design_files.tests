@@ -1,0 +1,87 @@
+import test_tabs { BrowserTab, css, open_tab }
+import ./page_steps { kept_design, open_file, ways_in }
+import ./rules/design { first_design }
+import ./rules/examples { dune }
+import ./rules/perimeter { Corner }
+import ./rules/spots { Spot }
+
+with test_tabs
+
+// The first design, as the page saved it before there were spots.
+const old_file = [
+  `{"fence":{"height":190,"lower_bands":[{"mesh":"fine","height":80}],"top_mesh":"aviary",`,
+  `"hood":{"is_fitted":true,"overhang":45,"rise":20},"skirt":{"is_fitted":true,"mesh":"fine",`,
+  `"depth":30,"width":50},"post_side":"inside","post_spacing":300},`,
+  `"ground":{"survey":[0,5,25,65,85],"rocks":[{"distance":170,"width":60,"height":55}]},`,
+  `"animals":{"rat":{"adult":{"jump_up":90,"jump_across":120,"climb":900,"reach":30,"dig":45,`,
+  `"tunnel":30,"squeeze":20},"young":{"jump_up":50,"jump_across":70,"climb":600,"reach":18,`,
+  `"dig":20,"tunnel":15,"squeeze":12}},"cat":{"adult":{"jump_up":180,"jump_across":220,"climb":500,`,
+  `"reach":45,"dig":10,"tunnel":10,"squeeze":70},"young":{"jump_up":110,"jump_across":130,`,
+  `"climb":400,"reach":30,"dig":5,"tunnel":0,"squeeze":50}},"rabbit":{"adult":{"jump_up":85,`,
+  `"jump_across":150,"climb":40,"reach":15,"dig":70,"tunnel":55,"squeeze":55},`,
+  `"young":{"jump_up":45,"jump_across":80,"climb":25,"reach":10,"dig":30,"tunnel":20,`,
+  `"squeeze":35}}},"perimeter":{"corners":[{"east":0,"north":30},{"east":30,"north":70},{"east":95,`,
+  `"north":80},{"east":140,"north":50},{"east":120,"north":0},{"east":40,"north":0}]},`,
+  `"supplies":{"rolls":[{"meters":25,"width":90,"price":420.00},{"meters":30,"width":120,`,
+  `"price":540.00},{"meters":30,"width":120,"price":260.00},{"meters":30,"width":120,`,
+  `"price":190.00},{"meters":50,"width":120,"price":150.00},{"meters":25,"width":180,`,
+  `"price":130.00}],"overlap":10,"corner_post":85.00,"line_post":32.00,"bracket":9.50}}`,
+].join("")
+
+fn open_old(text: Str) -> BrowserTab {
+  tab = open_tab("/")
+  tab.type("Fence height slider", "240")
+  if each("file", "browser") == "file" {
+    open_file(tab, text)
+  } else {
+    tab.store(:local, "design", text)
+    tab.reload()
+  }
+
+  tab
+}
+
+test "a design from before there were spots opens as it was, with its ground as Spot 1" {
+  tab = open_old(old_file)
+  expect ways_in(tab) == "- Through Over - Under -" and tab.texts(css("#total")) == ["$28,218.00"]
+  tab.click("Over: adult cat")
+  expect tab.texts(css(".fix")) == ["Raise the fence to 230 cm", "Clear away rock 1"]
+  expect kept_design(tab) == first_design
+  expect first_design.spots
+    == [Spot { name: "Spot 1", position: Corner { east: 15, north: 50 }, ground: dune }]
+}
+
+test "its spot has its own ground, halfway along its own first side" {
+  tab = open_old(old_file.replace(`"east":0,`, `"east":-41,`).replace("65,85", "65,99"))
+  tab.type("Fence height slider", "200")
+  tab.reload()
+  [spot] = kept_design(tab).spots else panic("it should have one spot")
+  expect spot.position == Corner { east: -5, north: 50 }
+  expect spot.ground.survey == [0, 5, 25, 65, 99] and spot.ground.rocks == dune.rocks
+}
+
+test "a file with no spots, too many, two of one name or a bad name is refused" {
+  set_time_limit(120s)
+  tab = open_tab("/")
+  tab.click("Save")
+  (good, first) = (tab.downloads()[0].text(), json.encode(first_design.spots[0]))
+  twenty = List.filled_by(20, i => "Place {i}")
+  refused: List<List<Text>> = [
+    [],
+    twenty + ["Last"],
+    ["Gully", "Bank", "Gully"],
+    [""],
+    [" Gully"],
+    ["x".repeat(31)],
+  ]
+
+  for names in refused {
+    open_file(tab, good.replace(first, names.map(name => first.replace("Spot 1", name)).join(",")))
+    expect tab.is_visible("That file isn't a fence design, so nothing has changed.")
+    expect tab.is_disabled("Undo")
+    tab.click(css(".toast button"))
+  }
+
+  open_file(tab, good.replace(first, twenty.map(name => first.replace("Spot 1", name)).join(",")))
+  expect kept_design(tab).spots.size == 20
+}
