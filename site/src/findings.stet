@@ -1,5 +1,6 @@
 // Who gets past the design, and which of their routes the planner is looking at.
-import ./rules/verdict { Attempt, Route, pick, routes_to_draw }
+import ./rules/report { Report }
+import ./rules/verdict { Attempt, Route, pick }
 import ./workbench
 
 const run_ms = 4000.0
@@ -9,10 +10,11 @@ var chosen: Attempt? = none
 // The animal that's running its route, and how far it has got, from 0 to 1.
 var runner: (Attempt, F64)? = none
 
-pub live verdicts = workbench.design.verdicts(workbench.shown)
-pub live drawn = routes_to_draw(@verdicts, @chosen)
+pub live report = Report(workbench.design)
+pub live standings = @report.standings()
+pub live drawn = @report.drawn_at(workbench.shown, @chosen)
 
-// Once the chosen route is closed, this moves on to the next one that's open.
+// Once the chosen route is closed, this moves on to the next one that's open at the shown spot.
 pub live featured: Route? = pick(@drawn, @chosen)
 
 pub fn choose(attempt: Attempt) {

@@ -9,8 +9,9 @@ import ./rules/design { Design, first_design }
 import ./rules/fence { Band, Fence, Hood, Skirt }
 import ./rules/ground { Ground, Rock }
 import ./rules/plain_model { plain_answer }
-import ./rules/random_designs { random_abilities, random_fence, random_ground }
+import ./rules/random_designs { random_abilities, random_survey }
 import ./rules/samples { design_of }
+import ./rules/spots { Spot }
 
 with test_tabs
 
@@ -100,18 +101,27 @@ test "each figure of the fence and the ground goes to its own part, and nowhere 
   expect kept_design(tab) == design_of(fence, ground)
 }
 
-// The ways in that the plain model finds, as the page should list them.
-fn plain_ways(fence: Fence, ground: Ground, able: Abilities) -> Text {
-  answer = plain_answer(fence, ground, able)
-  ways = [0, 1, 2].filter(i => answer[i]).map(i => Text(["Over", "Through", "Under"][i]))
-  if ways.is_empty() { "-" } else { ways.join(" ") }
+// The ways in that the plain model finds at any of these spots, as the page should list them.
+fn plain_ways(fence: Fence, spots: [Spot], able: Abilities) -> Text {
+  answers = spots.map(spot => plain_answer(fence, spot.ground, able))
+  open = [0, 1, 2].filter(i => answers.any(answer => answer[i]))
+  if open.is_empty() {
+    "-"
+  } else {
+    open.map(i => Text(["Over", "Through", "Under"][i])).join(" ")
+  }
 }
 
-// Few random animals are stopped in all three ways, so half the time this looks for one that is.
-fn often_stopped(edit dice: random.Rng, fence: Fence, ground: Ground) -> Abilities {
+fn gets_in(fence: Fence, spots: [Spot], animal: Animal) -> Bool {
+  [animal.adult, animal.young].any(able => plain_ways(fence, spots, able) != "-")
+}
+
+// Few random animals are stopped in all three ways, so half the time this looks for one that is, at
+// the first spot.
+fn often_stopped(edit dice: random.Rng, plan: Design) -> Abilities {
   var able = random_abilities(edit dice)
   for _ in 0..30 * dice.below(2) {
-    if plain_ways(fence, ground, able) == "-" { break }
+    if plain_ways(plan.fence, plan.spots[..1], able) == "-" { break }
     able = random_abilities(edit dice)
   }
 
@@ -121,28 +131,29 @@ fn often_stopped(edit dice: random.Rng, fence: Fence, ground: Ground) -> Abiliti
 test "on random designs, the badges, the score and the routes are those of the plain model" {
   set_time_limit(240s)
   tab = open_tab("/")
-  var dice = random.new(7), seen = Map<(Bool, Bool), Int>()
-  for _ in 0..60 {
-    (fence, ground) = (random_fence(edit dice), random_ground(edit dice))
+  var dice = random.new(7), seen = Map<(Bool, Bool), Int>(), only_elsewhere = 0
+  for round in 0..90 {
+    plan = random_survey(edit dice, 1 + round % 4)
     herd = List.filled_by(3, _ => Animal {
-      adult: often_stopped(edit dice, fence, ground),
-      young: often_stopped(edit dice, fence, ground),
+      adult: often_stopped(edit dice, plan),
+      young: often_stopped(edit dice, plan),
     })
 
     animals = Animals { rat: herd[0], cat: herd[1], rabbit: herd[2] }
-    tab.store(:local, "design", json.encode(Design { ..design_of(fence, ground), animals }))
+    tab.store(:local, "design", json.encode(Design { ..plan, animals }))
 
     var ways = List<Text>(), excluded = 0
     for i, name in ["rat", "cat", "rabbit"] {
-      adult = plain_ways(fence, ground, herd[i].adult)
-      young = plain_ways(fence, ground, herd[i].young)
+      adult = plain_ways(plan.fence, plan.spots, herd[i].adult)
+      young = plain_ways(plan.fence, plan.spots, herd[i].young)
+      is_drawn = gets_in(plan.fence, plan.spots[..1], herd[i])
+      expect tab.count(css(".route.for-{name}")) == if is_drawn { 1 } else { 0 }
       if adult == "-" and young == "-" {
         expect tab.texts(css(".for-{name} .badge.success")) == ["Excluded"]
-        expect tab.count(css(".route.for-{name}")) == 0
         excluded += 1
       } else {
         expect tab.texts(css(".for-{name} .badge.danger")) == ["Get in"]
-        expect tab.count(css(".route.for-{name}")) == 1
+        if not is_drawn { only_elsewhere += 1 }
       }
 
       ways.push("{adult} {young}")
@@ -151,9 +162,13 @@ test "on random designs, the badges, the score and the routes are those of the p
 
     expect ways_in(tab) == ways.join(" ")
     expect tab.texts(css("#score")) == ["{excluded} of 3 species excluded"]
-    expect tab.is_visible("Nothing gets in") == (excluded == 3)
+    heading = tab.texts(css(".story h2"))[0]
+    is_clear_here = tab.count(css(".route")) == 0
+    expect (heading == "Nothing gets in") == (excluded == 3)
+    expect (heading == "Nothing gets in at this spot") == (is_clear_here and excluded < 3)
   }
 
   // Often both ages get in, or neither does, or just the adults, or just the young.
   expect seen.size == 4 and seen.all((_, count) => count > 20)
+  expect only_elsewhere > 10
 }

@@ -66,7 +66,14 @@ pub fn Design.materials(self) -> List<Line> {
 
 pub fn Design.cost(self) -> Money { @materials().sum(line => line.cost(@supplies)) }
 
-// These are the verdicts that the page shows.
+pub spec fn Design.is_closed(self, spot: Size, attempt: Attempt) -> Bool {
+  has_no_route(@section(spot), attempt.abilities(@animals), attempt.way)
+}
+
+pub spec fn Design.lets_in(self, attempt: Attempt) -> Bool {
+  any spot in 0..@spots.size { not @is_closed(spot, attempt) }
+}
+
 pub fn Design.verdicts(self, spot: Size) -> List<Verdict> {
   require spot < @spots.size
   claim terminates
@@ -80,8 +87,8 @@ pub fn Design.verdicts(self, spot: Size) -> List<Verdict> {
   Species.all.map(species => judge(section, @animals, species))
 }
 
-// The badge is green, and reads "Excluded", just when neither adults nor young have a route past
-// the fence and the ground that were entered. Each way that's open is listed with a real route.
+// A species is excluded at a spot just when neither adults nor young have a route past the fence
+// and the ground that were entered. Each way that's open is listed with a real route.
 spec fn Design.bears_out(
   self,
   spot: Size,
@@ -91,8 +98,7 @@ spec fn Design.bears_out(
 ) -> Bool {
   section = Section(@fence, @spots[spot].ground)
   verdict.species == species
-    and (verdict.badge().label == "Excluded") == is_kept_out(section, animal)
-    and (verdict.badge().tone == "success") == is_kept_out(section, animal)
+    and verdict.is_excluded() == is_kept_out(section, animal)
     and (every route in verdict.routes {
       route.attempt.species == species
         and is_route(section, animal.at(route.attempt.age), route.moves, route.attempt.way)

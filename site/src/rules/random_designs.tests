@@ -8,6 +8,7 @@ import ./fence { Band, Fence, Hood, Mesh, Skirt }
 import ./ground { Ground, Rock }
 import ./perimeter { Corner, Perimeter, max_coordinate, max_corners, min_corners }
 import ./samples { design_of }
+import ./spots { add_spot }
 import ./supplies {
   Money, Price, Roll, Supplies, max_price, max_roll_meters, max_roll_width, min_roll_width,
 }
@@ -66,6 +67,17 @@ pub fn random_ground(edit dice: random.Rng) -> Ground {
       height: length(edit dice, :rock_height(index)),
     }),
   }
+}
+
+// The first design, with a random fence, and random ground at each of so many spots.
+pub fn random_survey(edit dice: random.Rng, spot_count: Int) -> Design {
+  var plan = design_of(random_fence(edit dice), random_ground(edit dice))
+  for spot in 1..spot_count {
+    add_spot(edit plan.spots, plan.perimeter)
+    plan.spots[spot].ground = random_ground(edit dice)
+  }
+
+  plan
 }
 
 pub fn random_abilities(edit dice: random.Rng) -> Abilities {

@@ -5,7 +5,7 @@ import ./examples { usual_animals }
 import ./fence { Band, Fence, Height, Hood, Skirt }
 import ./ground { Ground, Rock, RockDistance }
 import ./perimeter { Corner, Perimeter }
-import ./spots { only_spot }
+import ./spots { add_spot, only_spot }
 
 pub const hood = Hood { is_fitted: true, overhang: 40, rise: 30 }
 pub const skirt = Skirt { is_fitted: true, mesh: :fine, depth: 20, width: 50 }
@@ -41,6 +41,21 @@ pub fn outline(points: [(Int, Int)]) -> Perimeter {
 // The first design, with this fence, and this ground at its one spot.
 pub fn design_of(fence: Fence, ground: Ground) -> Design {
   Design { ..first_design, fence, spots: only_spot(ground, first_design.perimeter) }
+}
+
+// Adds a level spot with one rock, whose figures are its distance, width and height.
+pub fn with_rocky_spot(take plan: Design, rock: (Int, Int, Int)) -> Design {
+  add_spot(edit plan.spots, plan.perimeter)
+  (distance, width, height) = rock
+  plan.spots[plan.spots.size - 1].ground.rocks = [Rock { distance, width, height }]
+  plan
+}
+
+// The dune, a rock that's worse for cats, and level ground.
+pub fn three_spots(rock_height: Int = 90) -> Design {
+  var plan = with_rocky_spot(first_design, (100, 50, rock_height))
+  add_spot(edit plan.spots, plan.perimeter)
+  plan
 }
 
 // No animal with the starting abilities can get under this.

@@ -1,4 +1,4 @@
-// Whether a fence keeps a species out.
+// Whether a fence keeps a species out, at one spot.
 import ./animals { Abilities, Age, Animal, Animals, Species }
 import ./moves { Move, Way, is_route }
 import ./search { find_route, has_no_route }
@@ -11,18 +11,6 @@ pub data Route { key attempt: Attempt, moves: List<Move> }
 pub data Verdict { key species: Species, routes: List<Route> }
 
 pub fn Verdict.is_excluded(self) -> Bool { @routes.is_empty() }
-
-pub table Badge | label: Str | tone: Literal {
-  excluded      | "Excluded" | "success"
-  gets_in       | "Get in"   | "danger"
-}
-
-pub fn Verdict.badge(self) -> Badge {
-  claim (result.label == "Excluded") == @routes.is_empty()
-  claim (result.tone == "success") == @routes.is_empty()
-
-  if @is_excluded() { :excluded } else { :gets_in }
-}
 
 pub fn Attempt.abilities(self, animals: Animals) -> Abilities { animals.get(@species).at(@age) }
 

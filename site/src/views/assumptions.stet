@@ -4,8 +4,9 @@ pub view Assumptions() {
     <div>
       <h3>"What excluded means"</h3>
       <p class="muted">
-        "Neither adults nor young have a route in this cross section, with the abilities entered. "
-        "It says nothing of gates, corners, streams, trees or wear, and it's no substitute for a trial."
+        "Neither adults nor young have a route at any spot, with the abilities entered. "
+        "It says nothing of the ground between spots, or of gates, corners, streams, trees or wear, "
+        "and it's no substitute for a trial."
       </p>
     </div>
     <div>

@@ -43,9 +43,14 @@ view StepLine(step: Step) {
 }
 
 view AllClear() {
-  <h2>"Nothing gets in"</h2>
-  <p class="muted">
-    "No adult or young has a route over, through or under this section, with the abilities entered. "
-    "Try the worst rock and the steepest bank on your fence line too."
-  </p>
+  if findings.standings.all(standing => standing.badge() == :excluded) {
+    <h2>"Nothing gets in"</h2>
+    <p class="muted">
+      "No adult or young has a route over, through or under at any spot, with the abilities entered. "
+      "Make sure that the worst rock and the steepest bank on your fence line each have a spot."
+    </p>
+  } else {
+    <h2>"Nothing gets in at this spot"</h2>
+    <p class="muted">"Something does at another. Press its way in to see where."</p>
+  }
 }

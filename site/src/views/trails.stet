@@ -11,7 +11,7 @@ import ./runner { Runner }
 import ./silhouettes { Silhouette }
 
 pub view Trails() {
-  for verdict in findings.verdicts {
+  for verdict in findings.report.verdicts[workbench.shown] {
     if verdict.is_excluded() { <TurnedAway species={verdict.species}/> }
   }
   for route in findings.drawn {

@@ -1,37 +1,38 @@
-// Says which animals are excluded, and offers each route of those that aren't.
+// Says which animals are excluded at every spot, and offers each way in of those that aren't.
 import ../findings
 import ../rules/animals { Abilities, Ability, Age }
-import ../rules/verdict { Route, Verdict }
+import ../rules/report { Standing }
+import ../rules/verdict { Attempt }
 import ../workbench
 import ./phrase { Phrase }
 import ./silhouettes { Portrait }
 
 pub view Verdicts() {
-  live excluded = findings.verdicts.count(verdict => verdict.is_excluded())
-  live total = findings.verdicts.size
+  live excluded = findings.standings.count(standing => standing.badge() == :excluded)
+  live total = findings.standings.size
 
   <section class="sheet-card padded" aria-label="Verdicts">
     <h2 id="score" aria-live="polite">"{@excluded} of {@total} species excluded"</h2>
-    for verdict in findings.verdicts { <SpeciesVerdict verdict={verdict}/> }
+    for standing in findings.standings { <SpeciesVerdict standing={standing}/> }
   </section>
 }
 
-view SpeciesVerdict(verdict: Verdict) {
-  <div class="verdict for-{verdict.species.name}">
+view SpeciesVerdict(standing: Standing) {
+  <div class="verdict for-{standing.species.name}">
     <div class="title">
-      <Portrait species={verdict.species}/>
-      <h3>{verdict.species.plural}</h3>
-      <span class="badge {verdict.badge().tone}">{verdict.badge().label}</span>
+      <Portrait species={standing.species}/>
+      <h3>{standing.species.plural}</h3>
+      <span class="badge {standing.badge().tone}">{standing.badge().label}</span>
     </div>
     for age in Age.all {
-      routes = verdict.routes.filter(route => route.attempt.age == age)
+      ways_in = standing.ways_in.filter(attempt => attempt.age == age)
       <div class="ways">
         <span class="age">{age.label}</span>
-        if routes.is_empty() { <span class="muted">"No route"</span> }
-        for route in routes { <RouteButton route={route}/> }
+        if ways_in.is_empty() { <span class="muted">"No route"</span> }
+        for attempt in ways_in key attempt { <WayButton attempt={attempt}/> }
       </div>
       <small class="print-only muted">
-        <Phrase text={summary(workbench.animals.get(verdict.species).at(age))}/>
+        <Phrase text={summary(workbench.animals.get(standing.species).at(age))}/>
       </small>
     }
   </div>
@@ -44,9 +45,7 @@ fn summary(abilities: Abilities) -> Text {
     .join(" · ")
 }
 
-view RouteButton(route: Route) {
-  attempt = route.attempt
-
+view WayButton(attempt: Attempt) {
   <button
     class="small"
     aria-label="{attempt.way.label}: {attempt.age.name} {attempt.species.name}"

@@ -1,0 +1,125 @@
+// What gets in at each spot of a design, and what that comes to for the whole fence.
+import ./animals { Age, Animal, Species }
+import ./design { Design }
+import ./moves { Way, is_route }
+import ./section { Section }
+import ./spots { indexes }
+import ./verdict { Attempt, Route, Verdict, is_kept_out, routes_to_draw }
+
+// `verdicts` has a list for each spot.
+pub type Report { pub readonly plan: Design, pub readonly verdicts: List<List<Verdict>> }
+  // No spot is left out, and no verdict is from another spot or another design.
+  claim @verdicts.size == @plan.spots.size
+  claim every spot in 0..@verdicts.size { @verdicts[spot] == @plan.verdicts(spot) }
+
+// The ways by which a species gets in, at one spot or more.
+pub data Standing { key species: Species, ways_in: List<Attempt> }
+
+pub table Badge | label: Str | tone: Literal {
+  excluded      | "Excluded" | "success"
+  gets_in       | "Get in"   | "danger"
+}
+
+pub fn Standing.badge(self) -> Badge {
+  claim (result.label == "Excluded") == @ways_in.is_empty()
+  claim (result.tone == "success") == @ways_in.is_empty()
+
+  if @ways_in.is_empty() { :excluded } else { :gets_in }
+}
+
+pub fn Report.new(plan: Design) -> Report {
+  claim terminates
+  claim never panics
+  claim result.plan == plan
+
+  Report { plan, verdicts: List.filled_by(plan.spots.size, spot => plan.verdicts(spot)) }
+}
+
+// These are the badges and the ways that the page shows.
+pub fn Report.standings(self) -> List<Standing> {
+  claim terminates
+  claim never panics
+  claim result.size == 3
+  claim sums_up(result[0], @plan, :rat, @plan.animals.rat)
+  claim sums_up(result[1], @plan, :cat, @plan.animals.cat)
+  claim sums_up(result[2], @plan, :rabbit, @plan.animals.rabbit)
+
+  Species.all.map(species => @standing(species))
+}
+
+// The badge is green, and reads "Excluded", just when neither adults nor young have a route past
+// the fence, on the ground of any spot. A way is listed just when it's open at some spot.
+spec fn sums_up(standing: Standing, plan: Design, species: Species, animal: Animal) -> Bool {
+  is_excluded = every spot in plan.spots { is_kept_out(Section(plan.fence, spot.ground), animal) }
+  standing.species == species
+    and (standing.badge().label == "Excluded") == is_excluded
+    and (standing.badge().tone == "success") == is_excluded
+    and every attempt: Attempt {
+      standing.ways_in.has(attempt) == (attempt.species == species and plan.lets_in(attempt))
+    }
+}
+
+fn Report.standing(self, species: Species) -> Standing {
+  claim sums_up(result, @plan, species, @plan.animals.get(species))
+
+  ways_in = attempts().filter(attempt => attempt.species == species and @lets_in(attempt))
+  Standing { species, ways_in }
+}
+
+pub fn attempts() -> List<Attempt> {
+  claim every attempt: Attempt { result.has(attempt) }
+
+  var all = List<Attempt>()
+  for species in Species.all {
+    for way in Way.all {
+      for age in Age.all { all.push(Attempt { species, age, way }) }
+    }
+  }
+
+  all
+}
+
+pub fn Report.lets_in(self, attempt: Attempt) -> Bool {
+  claim result == @plan.lets_in(attempt)
+
+  @verdicts.size.any_below(spot => @is_open(spot, attempt))
+}
+
+pub fn Report.is_open(self, spot: Size, attempt: Attempt) -> Bool {
+  require spot < @plan.spots.size
+  claim result != @plan.is_closed(spot, attempt)
+
+  @verdicts[spot][Int(attempt.species)].routes.any(route => route.attempt == attempt)
+}
+
+// Returns the spots where a way is open, in the list's order.
+pub fn Report.open_at(self, attempt: Attempt) -> List<Size> {
+  claim every spot: Size {
+    result.has(spot) == (spot < @plan.spots.size and not @plan.is_closed(spot, attempt))
+  }
+
+  indexes(@verdicts.size).filter(spot => @is_open(spot, attempt))
+}
+
+// Returns the species that get in at a spot.
+pub fn Report.intruders(self, spot: Size) -> List<Species> {
+  require spot < @plan.spots.size
+  claim every species: Species {
+    result.has(species) != is_kept_out(@plan.section(spot), @plan.animals.get(species))
+  }
+
+  Species.all.filter(species => not @verdicts[spot][Int(species)].is_excluded())
+}
+
+// Returns a route for each species that gets in at the shown spot.
+pub fn Report.drawn_at(self, shown: Size, wanted: Attempt?) -> List<Route> {
+  require shown < @plan.spots.size
+  spec section = Section(@plan.fence, @plan.spots[shown].ground)
+
+  // Every move is within that animal's limits, on that spot's ground.
+  claim every route in result {
+    is_route(section, route.attempt.abilities(@plan.animals), route.moves, route.attempt.way)
+  }
+
+  routes_to_draw(@verdicts[shown], wanted)
+}
