@@ -1,6 +1,6 @@
 // What the page tests have in common.
 import json
-import test_tabs { BrowserTab, css }
+import test_tabs { BrowserTab, css, open_tab }
 import ./rules/design { Design }
 
 pub fn enter(tab: BrowserTab, field: Str, text: Str) {
@@ -27,4 +27,10 @@ pub fn kept_design(tab: BrowserTab) -> Design {
 pub fn open_file(tab: BrowserTab, contents: Str) {
   tab.add_file("design.json", "application/json", contents.bytes)
   tab.drop_files(css("#section"), ["design.json"])
+}
+
+pub fn open_design(plan: Design) -> BrowserTab {
+  tab = open_tab("/")
+  tab.store(:local, "design", json.encode(plan))
+  tab
 }

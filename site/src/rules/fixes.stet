@@ -1,13 +1,12 @@
 // Suggests changes that would close a way in. These are only guesses until the search agrees.
-import ./animals { Abilities }
 import ./choices { candidates, is_choice, is_milder, is_series, raised_hoods }
 import ./design { Design }
 import ./fence { Fence, Height, Hood, Mesh, Overhang, Skirt }
 import ./ground { Ground }
-import ./moves { Move, Way }
-import ./search { find_route, has_no_route, is_still_open }
-import ./section { Section }
-import ./spots { Spot }
+import ./moves { Move }
+import ./report { Report, attempts }
+import ./search { find_route, is_still_open }
+import ./spots { Spot, indexes }
 import ./verdict { Attempt }
 
 pub type Fix =
@@ -76,141 +75,224 @@ spec fn Fix.makes_ground(self, before: Ground, after: Ground) -> Bool {
   }
 }
 
-spec fn closes(fix: Fix, plan: Design, shown: Size, abilities: Abilities, way: Way) -> Bool {
-  has_no_route(fix.applied_to(plan, shown).section(shown), abilities, way)
+// The fence is shared by every spot, but each has its own ground.
+fn Fix.alters(self, spot: Size, shown: Size) -> Bool {
+  spot == shown or self is not :clear_rock(_) | :level_ground
 }
 
-spec fn works(fix: Fix, plan: Design, shown: Size, abilities: Abilities, way: Way) -> Bool {
-  is_choice(fix, plan.section(shown), abilities, way) and closes(fix, plan, shown, abilities, way)
+spec fn closes_at(fix: Fix, plan: Design, shown: Size, attempt: Attempt, spot: Size) -> Bool {
+  fix.applied_to(plan, shown).is_closed(spot, attempt)
 }
 
-spec fn is_mildest(fix: Fix, plan: Design, shown: Size, abilities: Abilities, way: Way) -> Bool {
-  works(fix, plan, shown, abilities, way) and every other: Fix {
-    if is_milder(other, fix) { not works(other, plan, shown, abilities, way) }
+spec fn closes_everywhere(fix: Fix, plan: Design, shown: Size, attempt: Attempt) -> Bool {
+  every spot in 0..plan.spots.size { closes_at(fix, plan, shown, attempt, spot) }
+}
+
+// A change to the ground has to close the way at the shown spot, and any other at every spot.
+spec fn closes(fix: Fix, plan: Design, shown: Size, attempt: Attempt) -> Bool {
+  if fix is :clear_rock(_) | :level_ground {
+    closes_at(fix, plan, shown, attempt, shown)
+  } else {
+    closes_everywhere(fix, plan, shown, attempt)
   }
 }
 
-pub fn fixes(plan: Design, shown: Size, attempt: Attempt) -> List<Fix> {
-  require shown < plan.spots.size
-  spec able = attempt.abilities(plan.animals)
-  spec way = attempt.way
+spec fn works(fix: Fix, plan: Design, shown: Size, attempt: Attempt) -> Bool {
+  is_choice(fix, plan.section(shown), attempt.abilities(plan.animals), attempt.way)
+    and closes(fix, plan, shown, attempt)
+}
+
+spec fn is_mildest(fix: Fix, plan: Design, shown: Size, attempt: Attempt) -> Bool {
+  works(fix, plan, shown, attempt) and every other: Fix {
+    if is_milder(other, fix) { not works(other, plan, shown, attempt) }
+  }
+}
+
+spec fn one_change_does_it(plan: Design, shown: Size, attempt: Attempt) -> Bool {
+  any fix: Fix {
+    fix is not :raise_with_hood(_, _)
+      and works(fix, plan, shown, attempt)
+      and closes_everywhere(fix, plan, shown, attempt)
+  }
+}
+
+// A suggestion, with the spots that it names as still open.
+pub data Offer { key fix: Fix, still_open: List<Size> }
+
+pub fn offers(report: Report, shown: Size, attempt: Attempt) -> List<Offer> {
+  require shown < report.plan.spots.size
   claim terminates
   claim never panics
+  claim result.map(offer => offer.fix) == fixes(report, shown, attempt)
 
-  // After any one of these, that animal has no route by that way, and no milder size would do.
-  claim every fix in result { is_mildest(fix, plan, shown, able, way) }
-
-  // Nothing is offered only if nothing works.
-  claim every other: Fix {
-    if works(other, plan, shown, able, way) { not result.is_empty() }
-  }
-
-  // A single change that works is offered, if need be in a milder size, and then no double one is.
-  claim every other: Fix {
-    if other is not :raise_with_hood(_, _) and works(other, plan, shown, able, way) {
-      (any fix in result { fix == other or is_milder(fix, other) })
-        and every fix in result { fix is not :raise_with_hood(_, _) }
+  // It closes its way at the shown spot, and at just those others that it doesn't name.
+  claim every offer in result {
+    not offer.still_open.has(shown) and every spot in 0..report.plan.spots.size {
+      closes_at(offer.fix, report.plan, shown, attempt, spot) != offer.still_open.has(spot)
     }
   }
 
-  abilities = attempt.abilities(plan.animals)
-  ideas = candidates(plan.section(shown), abilities, attempt.way)
+  fixes(report, shown, attempt)
+    .map(fix => Offer { fix, still_open: fix.still_open(report, shown, attempt) })
+}
+
+fn fixes(report: Report, shown: Size, attempt: Attempt) -> List<Fix> {
+  require shown < report.plan.spots.size
+  spec design = report.plan
+  claim terminates
+  claim never panics
+
+  // Each closes that way for that animal wherever it has to, and no milder size would.
+  claim every fix in result { is_mildest(fix, design, shown, attempt) }
+
+  // A change that works is offered, if need be in a milder size. But height and hood together are
+  // offered only when no single change closes the way at every spot.
+  claim every other: Fix {
+    if other is :raise_with_hood(_, _) and one_change_does_it(design, shown, attempt) {
+      not result.has(other)
+    } else if works(other, design, shown, attempt) {
+      any fix in result { fix == other or is_milder(fix, other) }
+    }
+  }
+
+  found = single_fixes(report, shown, attempt)
+  if attempt.way != :over or found.any(fix => fix.still_open(report, shown, attempt).is_empty()) {
+    return found
+  }
+
+  both = mildest(raised_hoods(report.sections[shown]), report, shown, attempt) else return found
+  [both] + found
+}
+
+fn single_fixes(report: Report, shown: Size, attempt: Attempt) -> List<Fix> {
+  require shown < report.plan.spots.size
+  spec design = report.plan
+  claim every fix in result {
+    is_mildest(fix, design, shown, attempt) and fix is not :raise_with_hood(_, _)
+  }
+
+  claim every other: Fix {
+    if other is not :raise_with_hood(_, _) and works(other, design, shown, attempt) {
+      any fix in result { fix == other or is_milder(fix, other) }
+    }
+  }
+
+  ideas = candidates(report.sections[shown], attempt.abilities(report.plan.animals), attempt.way)
   var found = List<Fix>()
   for done, series in ideas {
     invariant every fix in found {
-      is_mildest(fix, plan, shown, able, way) and fix is not :raise_with_hood(_, _)
+      is_mildest(fix, design, shown, attempt) and fix is not :raise_with_hood(_, _)
     }
 
     invariant every i in 0..done {
       every other in ideas[i] {
-        if closes(other, plan, shown, able, way) {
+        if closes(other, design, shown, attempt) {
           any fix in found { fix == other or is_milder(fix, other) }
         }
       }
     }
 
-    fix = mildest(series, plan, shown, abilities, attempt.way) else continue
+    fix = mildest(series, report, shown, attempt) else continue
     if not found.has(fix) { found.push(fix) }
   }
 
-  if not found.is_empty() or attempt.way != :over { return found }
-  [mildest(raised_hoods(plan.section(shown)), plan, shown, abilities, :over) else return []]
+  found
 }
 
-// A fix for one animal can help another, as when a wider hood comes within a leap of a rock.
-pub fn Fix.opens(self, plan: Design, shown: Size) -> List<Attempt> {
-  claim every attempt: Attempt {
-    result.has(attempt)
-      == (is_closed(plan, shown, attempt)
-        and not is_closed(@applied_to(plan, shown), shown, attempt))
+// Returns the spots where the way would still be open.
+fn Fix.still_open(self, report: Report, shown: Size, attempt: Attempt) -> List<Size> {
+  require shown < report.plan.spots.size
+  proved require closes(self, report.plan, shown, attempt)
+  claim every spot: Size {
+    result.has(spot)
+      == (spot < report.plan.spots.size and not closes_at(self, report.plan, shown, attempt, spot))
   }
 
-  already = open_ways(plan, shown)
-  open_ways(@applied_to(plan, shown), shown).filter(attempt => not already.has(attempt))
-}
-
-spec fn is_closed(plan: Design, shown: Size, attempt: Attempt) -> Bool {
-  has_no_route(plan.section(shown), attempt.abilities(plan.animals), attempt.way)
-}
-
-fn open_ways(plan: Design, shown: Size) -> List<Attempt> {
-  claim every attempt: Attempt { result.has(attempt) != is_closed(plan, shown, attempt) }
-
-  verdicts = plan.verdicts(shown)
-  routes = verdicts.flat_map(verdict => verdict.routes)
-  prove every verdict in verdicts {
-    every route in verdict.routes { not is_closed(plan, shown, route.attempt) }
-  }
-
-  prove every route in routes { not is_closed(plan, shown, route.attempt) }
-  prove every attempt: Attempt {
-    is_closed(plan, shown, attempt)
-      or any route in verdicts[Int(attempt.species)].routes { route.attempt == attempt }
-  }
-
-  prove every verdict in verdicts {
-    every route in verdict.routes { routes.has(route) }
-  }
-
-  prove every attempt: Attempt {
-    is_closed(plan, shown, attempt) or any route in routes { route.attempt == attempt }
-  }
-
-  routes.map(route => route.attempt)
+  report.open_at(attempt).filter(spot => not @alters(spot, shown))
 }
 
 // Tries each in turn, since a larger size can fail where a smaller one works.
-fn mildest(series: [Fix], plan: Design, shown: Size, abilities: Abilities, way: Way) -> Fix? {
-  proved require is_series(series, plan.section(shown), abilities, way)
-  claim if result is some(fix) {
-    series.has(fix) and is_mildest(fix, plan, shown, abilities, way)
-  }
-
+fn mildest(series: [Fix], report: Report, shown: Size, attempt: Attempt) -> Fix? {
+  require shown < report.plan.spots.size
+  spec design = report.plan
+  proved require is_series(
+    series,
+    design.section(shown),
+    attempt.abilities(design.animals),
+    attempt.way,
+  )
+  claim if result is some(fix) { series.has(fix) and is_mildest(fix, design, shown, attempt) }
   claim every other in series {
-    if closes(other, plan, shown, abilities, way) {
+    if closes(other, design, shown, attempt) {
       result is some(fix) and (fix == other or is_milder(fix, other))
     }
   }
 
-  present = plan.section(shown)
-
-  // A route that got past one size usually gets past the next, and checking it saves a search.
-  var routes = List<List<Move>>()
+  var hunch = Hunch { spot: shown, routes: [] }
   for done, fix in series {
-    invariant every j in 0..done { not closes(series[j], plan, shown, abilities, way) }
+    invariant every j in 0..done { not closes(series[j], design, shown, attempt) }
 
-    section = section_after(fix, plan, shown, present)
-    if routes.any(moves => is_still_open(section, abilities, moves, way)) { continue }
-    route = find_route(section, abilities, way) else return fix
-    routes.insert(0, route)
+    if not hunch.finds_a_way_past(fix, report, shown, attempt) { return fix }
   }
 
   none
 }
 
-fn section_after(fix: Fix, plan: Design, shown: Size, present: Section) -> Section {
-  claim result == fix.applied_to(plan, shown).section(shown)
+// What got past one size usually gets past the next, and at the same spot. Trying that first saves
+// most of the searches.
+data Hunch { spot: Size, routes: List<List<Move>> }
 
-  fixed = fix.applied_to(plan, shown)
-  present.changed_to(fixed.fence, fixed.spots[shown].ground)
+fn Hunch.finds_a_way_past(
+  edit self,
+  fix: Fix,
+  report: Report,
+  shown: Size,
+  attempt: Attempt,
+) -> Bool {
+  require shown < report.plan.spots.size
+  claim result != closes(fix, report.plan, shown, attempt)
+
+  fixed = fix.applied_to(report.plan, shown)
+  abilities = attempt.abilities(fixed.animals)
+  for spot in fix.spots_altered(report, shown).sorted_by(spot => spot != @spot) {
+    section = report.section_in(fixed, spot)
+    if not @routes.any(moves => is_still_open(section, abilities, moves, attempt.way)) {
+      @routes.insert(0, find_route(section, abilities, attempt.way) else continue)
+    }
+
+    @spot = spot
+    return true
+  }
+
+  false
+}
+
+fn Fix.spots_altered(self, report: Report, shown: Size) -> List<Size> {
+  indexes(report.plan.spots.size).filter(spot => @alters(spot, shown))
+}
+
+// A way that's closed at these spots, and would be open.
+pub data Warning { key attempt: Attempt, spots: List<Size> }
+
+// A fix for one animal can help another, as when a wider hood comes within a leap of a rock.
+pub fn Fix.warnings(self, report: Report, shown: Size) -> List<Warning> {
+  require shown < report.plan.spots.size
+  claim every warning in result { not warning.spots.is_empty() }
+  claim every attempt: Attempt {
+    every spot: Size {
+      (any warning in result { warning.attempt == attempt and warning.spots.has(spot) })
+        == (spot < report.plan.spots.size
+          and report.plan.is_closed(spot, attempt)
+          and not closes_at(self, report.plan, shown, attempt, spot))
+    }
+  }
+
+  fixed = @applied_to(report.plan, shown)
+  altered = @spots_altered(report, shown)
+  attempts()
+    .map(attempt => Warning {
+      attempt,
+      spots: altered.filter(spot => report.would_open(fixed, spot, attempt)),
+    })
+    .filter(warning => not warning.spots.is_empty())
 }

@@ -1,14 +1,15 @@
 import random
-import ./animals { Age, Species }
+import ./animals { Abilities, Age, Species }
 import ./design { first_design }
 import ./examples { Preset }
-import ./random_designs { random_abilities, random_fence, random_ground }
-import ./samples { design_of, rock_by_sheet, tall_rock_by_mesh }
+import ./moves { Way }
+import ./random_designs { random_abilities, random_survey }
+import ./samples { rock_by_sheet, tall_rock_by_mesh }
 
 const farm = Design { ..first_design, fence: Preset.farm_netting.fence() }
 
 fn offered(plan: Design, age: Age, species: Species, way: Way) -> List<Fix> {
-  fixes(plan, 0, Attempt { species, age, way })
+  fixes(Report(plan), 0, Attempt { species, age, way })
 }
 
 test "a leap from a rock is stopped by the least round height, or by clearing the rock" {
@@ -50,12 +51,18 @@ test "a suggestion allows for a reach from a rock to the mesh" {
 test "so does the warning that a change lets another animal in" {
   var plan = rock_by_sheet(18)
   plan.fence.height = 100
-  expect Fix.raise(150).opens(plan, 0)
-    == Age.all.map(age => Attempt { species: :rat, age, way: :through })
+  expect Fix.raise(150).warnings(Report(plan), 0) == Age.all.map(age => Warning {
+    attempt: Attempt { species: :rat, age, way: :through },
+    spots: [0],
+  })
 }
 
-fn is_open(plan: Design, way: Way) -> Bool {
-  find_route(plan.section(0), plan.animals.rat.adult, way) is not none
+fn is_open(plan: Design, spot: Size, attempt: Attempt) -> Bool {
+  find_route(plan.section(spot), attempt.abilities(plan.animals), attempt.way) is not none
+}
+
+fn is_open_anywhere(plan: Design, attempt: Attempt) -> Bool {
+  plan.spots.size.any_below(spot => is_open(plan, spot, attempt))
 }
 
 fn sizes(now: Int, most: Int) -> List<Int> {
@@ -63,7 +70,8 @@ fn sizes(now: Int, most: Int) -> List<Int> {
 }
 
 // Searches each size of each change afresh, and keeps the first that stops the adult rat.
-fn plain_offer(plan: Design, way: Way) -> List<Fix> {
+fn plain_offer(plan: Design, shown: Size, attempt: Attempt) -> List<Fix> {
+  way = attempt.way
   (built, able) = (plan.fence, plan.animals.rat.adult)
   (heights, overhangs) = (sizes(built.height, 300), sizes(built.hood.overhang, 80))
   meshes = Mesh.all.reversed().filter(mesh => mesh.opening <= built.skirt.mesh.opening)
@@ -74,7 +82,6 @@ fn plain_offer(plan: Design, way: Way) -> List<Fix> {
       heights.map(height => Fix.raise(height)),
       overhangs.map(overhang => Fix.hood(overhang)),
       [:posts_inside],
-      [:level_ground],
     ]
     :through => [Mesh.all.reversed().map(each => Fix.finer_mesh(each)), [:posts_inside]]
     :under => [
@@ -83,46 +90,72 @@ fn plain_offer(plan: Design, way: Way) -> List<Fix> {
     ]
   }
 
-  if way == :over {
-    for index in 0..plan.spots[0].ground.rocks.size { ideas.push([:clear_rock(index)]) }
-  }
-
   var found = List<Fix>()
   for idea in ideas {
-    fix = idea.first_where(each => not is_open(each.applied_to(plan, 0), way)) else continue
+    fix = idea.first_where(each => not is_open_anywhere(each.applied_to(plan, shown), attempt))
+      else continue
     if not found.has(fix) { found.push(fix) }
   }
 
-  if way != :over or not found.is_empty() { return found }
+  if way != :over { return found }
+  clearings = List.filled_by(plan.spots[shown].ground.rocks.size, index => Fix.clear_rock(index))
+  for fix in [Fix.level_ground] + clearings {
+    if not is_open(fix.applied_to(plan, shown), shown, attempt) { found.push(fix) }
+  }
+
+  if found.any(fix => not is_open_anywhere(fix.applied_to(plan, shown), attempt)) { return found }
   for height in heights {
     for overhang in overhangs {
       fix = Fix.raise_with_hood(height, overhang)
-      if not is_open(fix.applied_to(plan, 0), way) { return [fix] }
+      if not is_open_anywhere(fix.applied_to(plan, shown), attempt) { return [fix] + found }
     }
   }
 
-  []
+  found
+}
+
+// Checks what's offered against the adult rat at a random spot, and returns each way's offers.
+fn checked_offers(edit dice: random.Rng, spot_count: Int) -> List<List<Offer>> {
+  var plan = random_survey(edit dice, spot_count)
+  shown = dice.below(spot_count)
+
+  // A strong climber may take both height and a hood to stop, or have too long a reach for any.
+  able = random_abilities(edit dice)
+  climber = Abilities { ..able, climb: 900, reach: dice.below(100) }
+  plan.animals.rat.adult = if dice.below(2) == 0 { able } else { climber }
+  report = Report(plan)
+  var all = List<List<Offer>>()
+  for way in Way.all {
+    attempt = Attempt { species: :rat, age: :adult, way }
+    if not is_open(plan, shown, attempt) { continue }
+    wanted = plain_offer(plan, shown, attempt).map(fix => Offer {
+      fix,
+      still_open: indexes(spot_count)
+        .filter(spot => is_open(fix.applied_to(plan, shown), spot, attempt)),
+    })
+
+    expect (plan, shown, offers(report, shown, attempt)) == (plan, shown, wanted)
+    all.push(wanted)
+  }
+
+  all
 }
 
 test "the suggestions are those that trying every size finds" {
   set_time_limit(120s)
-  var dice = random.new(4), together = 0, hopeless = 0
-  for _ in 0..400 {
-    var plan = design_of(random_fence(edit dice), random_ground(edit dice))
-
-    // A strong climber may take both height and a hood to stop, or have too long a reach for any.
-    able = random_abilities(edit dice)
-    climber = Abilities { ..able, climb: 900, reach: dice.below(100) }
-    plan.animals.rat.adult = if dice.below(2) == 0 { able } else { climber }
-    for way in Way.all {
-      if not is_open(plan, way) { continue }
-      found = offered(plan, :adult, :rat, way)
-      expect (plan, found) == (plan, plain_offer(plan, way))
-      if found is [:raise_with_hood(_, _)] { together += 1 }
-      if found.is_empty() { hopeless += 1 }
-    }
-  }
+  var dice = random.new(4), all = List<List<Offer>>()
+  for _ in 0..400 { all += checked_offers(edit dice, 1) }
 
   // The comparison says little unless the rarer answers come up.
-  expect together > 10 and hopeless > 5
+  expect all.count(found => found is [Offer { fix: :raise_with_hood(_, _), .. }]) > 10
+  expect all.count(found => found.is_empty()) > 5
+}
+
+test "with several spots, they're those that trying every size at every spot finds" {
+  set_time_limit(120s)
+  var dice = random.new(12), all = List<List<Offer>>()
+  for round in 0..400 { all += checked_offers(edit dice, 2 + round % 3) }
+  expect all.count(found => found.any(offer => not offer.still_open.is_empty())) > 10
+  expect all.count(found => found is [Offer { fix: :raise_with_hood(_, _), .. }]) > 10
+  expect all.any(found => found is [Offer { fix: :raise_with_hood(_, _), .. }, _, ..])
 }

@@ -2,14 +2,20 @@
 import ./animals { Age, Animal, Species }
 import ./design { Design }
 import ./moves { Way, is_route }
+import ./search { find_route }
 import ./section { Section }
 import ./spots { indexes }
 import ./verdict { Attempt, Route, Verdict, is_kept_out, routes_to_draw }
 
-// `verdicts` has a list for each spot.
-pub type Report { pub readonly plan: Design, pub readonly verdicts: List<List<Verdict>> }
-  // No spot is left out, and no verdict is from another spot or another design.
-  claim @verdicts.size == @plan.spots.size
+// Each spot has a section, and a verdict on each species.
+pub type Report {
+  pub readonly plan: Design,
+  pub readonly sections: List<Section>,
+  pub readonly verdicts: List<List<Verdict>>,
+}
+  // No spot is left out, and nothing is from another spot or another design.
+  claim @sections.size == @plan.spots.size and @verdicts.size == @plan.spots.size
+  claim every spot in 0..@sections.size { @sections[spot] == @plan.section(spot) }
   claim every spot in 0..@verdicts.size { @verdicts[spot] == @plan.verdicts(spot) }
 
 // The ways by which a species gets in, at one spot or more.
@@ -32,7 +38,11 @@ pub fn Report.new(plan: Design) -> Report {
   claim never panics
   claim result.plan == plan
 
-  Report { plan, verdicts: List.filled_by(plan.spots.size, spot => plan.verdicts(spot)) }
+  Report {
+    plan,
+    sections: List.filled_by(plan.spots.size, spot => plan.section(spot)),
+    verdicts: List.filled_by(plan.spots.size, spot => plan.verdicts(spot)),
+  }
 }
 
 // These are the badges and the ways that the page shows.
@@ -122,4 +132,21 @@ pub fn Report.drawn_at(self, shown: Size, wanted: Attempt?) -> List<Route> {
   }
 
   routes_to_draw(@verdicts[shown], wanted)
+}
+
+// Returns a spot's section in a changed design, without measuring the same rocks again.
+pub fn Report.section_in(self, changed: Design, spot: Size) -> Section {
+  require spot < @plan.spots.size and spot < changed.spots.size
+  claim result == changed.section(spot)
+
+  @sections[spot].changed_to(changed.fence, changed.spots[spot].ground)
+}
+
+pub fn Report.would_open(self, changed: Design, spot: Size, attempt: Attempt) -> Bool {
+  require spot < @plan.spots.size and spot < changed.spots.size
+  claim result == (@plan.is_closed(spot, attempt) and not changed.is_closed(spot, attempt))
+
+  abilities = attempt.abilities(changed.animals)
+  not @is_open(spot, attempt)
+    and find_route(@section_in(changed, spot), abilities, attempt.way) is not none
 }

@@ -8,8 +8,9 @@ button {
   line-height: 1.35;
   text-align: left;
   white-space: normal;
+  overflow-wrap: anywhere;
 }
 
 button:hover { background: color-mix(in srgb, var(--animal) 17%, var(--card)) }
 .fix { color: var(--animal); font-weight: 600 }
-.caution { color: var(--foreground); font-weight: 600 }
+.remaining, .caution { color: var(--foreground); font-weight: 600 }

@@ -1,8 +1,8 @@
 // Offers the changes that would close the featured route's way in.
 import ../findings
-import ../rules/fixes { Fix, fixes }
+import ../rules/fixes { Offer, offers }
 import ../rules/verdict { Attempt }
-import ../wording/advice { cost_change, fix_label }
+import ../wording/advice { cost_change, fix_label, spot_names, warning_text }
 import ../workbench
 import ./phrase { Phrase }
 
@@ -11,7 +11,7 @@ pub view Suggestions() {
 }
 
 view FixList(attempt: Attempt) {
-  live offered = fixes(workbench.design, workbench.shown, attempt)
+  live offered = offers(findings.report, workbench.shown, attempt)
 
   <section class="sheet-card padded screen-only for-{attempt.species.name}">
     <h3>"To stop the {attempt.age.name} {attempt.species.name} getting {attempt.way.name}"</h3>
@@ -19,25 +19,25 @@ view FixList(attempt: Attempt) {
       <p class="muted">"No simple change does it. Try changing both the fence and the ground."</p>
     }
     // A press may enter a figure, and so change the list. A button goes when its fix does.
-    for fix in @offered key fix { <FixButton fix={fix}/> }
+    for offer in @offered { <FixButton offer={offer} shown={workbench.shown}/> }
   </section>
 }
 
-view FixButton(fix: Fix) {
+view FixButton(offer: Offer, shown: Size) {
+  fix = offer.fix
+  plan = workbench.design
+
   // The second half of a double click would land on the next route's fix.
   <button
-    on.click={
-      if event.click_count < 2 {
-        workbench.change(it => it = fix.applied_to(it, workbench.shown))
-      }
-    }
+    on.click={if event.click_count < 2 { workbench.change(it => it = fix.applied_to(it, shown)) }}
   >
-    <span class="fix"><Phrase text={fix_label(fix, workbench.design)}/></span>
-    <small class="detail">{cost_change(fix, workbench.design, workbench.shown)}</small>
-    for attempt in fix.opens(workbench.design, workbench.shown) key attempt {
-      <small class="detail caution">
-        "But it lets the {attempt.age.name} {attempt.species.name} {attempt.way.name}"
-      </small>
+    <span class="fix"><Phrase text={fix_label(fix, plan)}/></span>
+    <small class="detail">{cost_change(fix, plan, shown)}</small>
+    if not offer.still_open.is_empty() {
+      <small class="detail remaining">"Still open at {spot_names(offer.still_open, plan)}"</small>
+    }
+    for warning in fix.warnings(findings.report, shown) {
+      <small class="detail caution">{warning_text(warning, plan)}</small>
     }
   </button>
 }

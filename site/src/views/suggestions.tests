@@ -1,10 +1,11 @@
 import json
 import random
 import test_tabs { BrowserTab, css, open_tab }
-import ../page_steps { enter }
-import ../rules/design { Design }
+import ../page_steps { enter, kept_design, open_design }
+import ../rules/design { Design, first_design }
 import ../rules/random_designs { random_fence, random_ground }
-import ../rules/samples { design_of }
+import ../rules/report { Report }
+import ../rules/samples { design_of, level_ground, three_spots, with_rocky_spot }
 
 with test_tabs
 
@@ -111,7 +112,7 @@ test "whatever its press enters first, a suggestion makes the change that it nam
     (fence, ground) = (random_fence(edit dice), random_ground(edit dice))
     var plan = design_of(fence, ground)
     route = plan.verdicts(0).flat_map(verdict => verdict.routes).first() else continue
-    pressed = fixes(plan, 0, route.attempt).last() else continue
+    pressed = offers(Report(plan), 0, route.attempt).last()?.fix else continue
     tab.store(:local, "design", json.encode(plan))
     label = fix_label(pressed, plan)
 
@@ -134,4 +135,60 @@ test "after a suggestion is taken by keyboard, the focus stays among the results
   tab = open_tab("/")
   tab.press_in(css("button:has(.fix)"), "enter")
   expect tab.value("Band 2 mesh") == "fine" and tab.is_focused(css(".results"))
+}
+
+// Each suggestion's lines, in turn.
+fn advice(tab: BrowserTab) -> List<Text> { tab.texts(css("button:has(.fix) > *")) }
+
+const no_dearer = "The materials cost the same"
+
+test "the fence is raised for the worst spot, and a rock is cleared only at the shown one" {
+  tab = open_design(three_spots())
+  tab.click("Over: adult cat")
+  expect advice(tab) == [
+    "Raise the fence to 255 cm", "Adds $3,120.00",
+    "Clear away rock 1", no_dearer, "Still open at Spot 2",
+  ]
+
+  if each("raise", "clear") == "raise" {
+    tab.click(css(".fix", text: "Raise the fence to 255 cm"))
+    expect tab.texts(css(".for-cat .badge")) == ["Excluded"]
+  } else {
+    tab.click(css(".fix", text: "Clear away rock 1"))
+    expect kept_design(tab).spots.map(spot => spot.ground.rocks.size) == [0, 1, 0]
+    expect tab.texts(css(".for-cat .badge")) == ["Get in"]
+  }
+}
+
+test "no change to the fence is offered if it would leave another spot open" {
+  tab = open_design(three_spots(rock_height: 150))
+  tab.click("Over: adult cat")
+  expect advice(tab) == ["Clear away rock 1", no_dearer, "Still open at Spot 2"]
+}
+
+// The first spot is level, and the second has a rock.
+fn narrow_hood(overhang: Int, rock: (Int, Int, Int)) -> Design {
+  var plan = with_rocky_spot(design_of(first_design.fence, level_ground), rock)
+  plan.fence.hood.overhang = overhang
+  plan
+}
+
+test "a hood that could be jumped to at another spot is offered only with more height" {
+  tab = open_design(narrow_hood(30, (266, 50, 60)))
+  tab.click("Over: adult cat")
+  expect tab.texts(css(".fix")) == ["Widen the hood to 45 cm"]
+  tab.store(:local, "design", json.encode(narrow_hood(30, (265, 50, 60))))
+  expect advice(tab) == ["Build 225 cm high, with a hood of 45 cm", "Adds $3,120.00"]
+}
+
+test "a warning names the spots where a way would open, even if it's open at another already" {
+  plan = narrow_hood(20, (175, 50, 125))
+  tab = open_design(plan)
+  tab.click("Over: adult rat")
+  expect tab.texts(css(".fix")) == ["Widen the hood to 25 cm"]
+  expect tab.texts(css(".caution")) == ["But it lets the adult rabbit over at Spot 2"]
+
+  more = with_rocky_spot(with_rocky_spot(plan, (170, 50, 125)), (174, 50, 125))
+  tab.store(:local, "design", json.encode(more))
+  expect tab.texts(css(".caution")) == ["But it lets the adult rabbit over at Spot 2, Spot 4"]
 }

@@ -1,7 +1,7 @@
 // Puts a fix into words, with what it does to the cost.
 import ../rules/design { Design }
 import ../rules/fence { Skirt }
-import ../rules/fixes { Fix }
+import ../rules/fixes { Fix, Warning }
 import ./order { dollars }
 
 pub fn fix_label(fix: Fix, plan: Design) -> Text {
@@ -37,4 +37,14 @@ pub fn cost_change(fix: Fix, plan: Design, shown: Size) -> Text {
   } else {
     "The materials cost the same"
   }
+}
+
+pub fn warning_text(warning: Warning, plan: Design) -> Text {
+  attempt = warning.attempt
+  place = if plan.spots.size == 1 { "" } else { " at {spot_names(warning.spots, plan)}" }
+  "But it lets the {attempt.age.name} {attempt.species.name} {attempt.way.name}{place}"
+}
+
+pub fn spot_names(spots: [Size], plan: Design) -> Text {
+  spots.map(spot => Text(plan.spots[spot].name)).join(", ")
 }
