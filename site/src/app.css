@@ -4,16 +4,17 @@ hgroup { flex: 1 1 15rem }
 main, .bench, .site, .results { display: grid; align-items: start; gap: 1rem }
 main { grid-template-columns: minmax(0, 1fr) }
 
-.bench { grid-template: "editor stage results" / 21rem minmax(0, 1fr) 19rem }
+.bench { grid-template: "editor stage results" auto "editor spots results" 1fr / 21rem minmax(0, 1fr) 19rem }
 .stage { grid-area: stage }
 .results { grid-area: results; outline: none }
 .editor { grid-area: editor }
+#spots { grid-area: spots; gap: 0.25rem }
 .editor :global([role="tablist"]) { padding-inline: 1rem }
 .editor :global([role="tabpanel"]) { margin: 0; padding: 0 }
 .site { grid-template-columns: repeat(auto-fit, minmax(min(28rem, 100%), 1fr)) }
 
 @media (width < 78rem) {
-  .bench { grid-template: "editor stage" auto "editor results" 1fr / 21rem minmax(0, 1fr) }
+  .bench { grid-template: "editor stage" auto "editor results" auto "editor spots" 1fr / 21rem minmax(0, 1fr) }
   .results { grid-template-columns: repeat(auto-fit, minmax(17rem, 1fr)) }
 }
 
@@ -29,6 +30,6 @@ main { grid-template-columns: minmax(0, 1fr) }
 }
 
 @media print {
-  .bench { grid-template: "stage" "results" / minmax(0, 1fr) }
+  .bench { grid-template: "stage" "results" "spots" / minmax(0, 1fr) }
   .editor { display: none }
 }

@@ -8,6 +8,7 @@ import ./views/cross_section { CrossSection }
 import ./views/editor { Editor }
 import ./views/materials_list { MaterialsList, RunningTotal }
 import ./views/perimeter_card { PerimeterCard }
+import ./views/spot_list { SpotList }
 import ./views/story { Story }
 import ./views/suggestions { Suggestions }
 import ./views/toolbar { Toolbar }
@@ -40,6 +41,7 @@ view Page() {
         </section>
         <div class="results" tabindex="-1"><Verdicts/><Suggestions/><RunningTotal/></div>
         <section class="sheet-card editor" aria-label="Design"><Editor/></section>
+        <section id="spots" class="sheet-card padded stack" aria-label="Spots"><SpotList/></section>
       </div>
       <div class="site"><PerimeterCard/><MaterialsList/></div>
       <Assumptions/>

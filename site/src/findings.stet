@@ -19,6 +19,7 @@ pub live featured: Route? = pick(@drawn, @chosen)
 
 pub fn choose(attempt: Attempt) {
   @chosen = attempt
+  workbench.show(@report.spot_to_show(attempt, workbench.shown))
   if not Window.matches_media("(prefers-reduced-motion: reduce)") { play(attempt) }
 }
 

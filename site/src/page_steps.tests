@@ -34,3 +34,11 @@ pub fn open_design(plan: Design) -> BrowserTab {
   tab.store(:local, "design", json.encode(plan))
   tab
 }
+
+// Each row of the list of spots, as "name: sides: what gets in".
+pub fn spot_rows(tab: BrowserTab) -> List<Text> {
+  cells = tab.texts(css("#spots :is(.spot-name, .sides, .intruders)"))
+  List.filled_by(cells.size / 3, row => cells[row * 3..row * 3 + 3].join(": "))
+}
+
+pub fn shown_spot(tab: BrowserTab) -> Text { tab.texts(css("#shown-spot"))[0] }

@@ -9,13 +9,18 @@ var history = History<Design>.new(max_steps: Size.max_items())
 // This is the design as it would be if the slider or the grip that's held were let go.
 var draft: Design? = none
 
+// The shown spot is known by its name, since a change may move it up or down the list. If that name
+// goes, the spot that's in its place is shown.
+var shown_name = "", shown_place: Size = 0
+
 live saved = storage.slot("design", first_design, on.outside_change: forget_steps())
 
 pub live kept = @saved.value
 pub live design = @draft else @kept
 pub live fence = @design.fence
 pub live animals = @design.animals
-pub live shown: Size = 0
+pub live shown: Size = @design.spots.find_where(spot => spot.name == @shown_name)
+  else min(@shown_place, @design.spots.size - 1)
 pub live spot = @design.spots[@shown]
 pub live section = @design.section(@shown)
 pub live is_previewing = @draft is not none
@@ -34,7 +39,7 @@ pub fn keep_preview() {
   next = @draft.take() else return
   if next == @kept { return }
   @history.record(@kept)
-  @saved.set(next)
+  save(next)
 }
 
 pub fn cancel_preview() { @draft = none }
@@ -57,17 +62,29 @@ pub fn enter_figure(make_change: fn(edit Design)) {
 pub fn step_back() {
   var next = copy @kept
   cancel_preview()
-  if @history.undo(edit next) { @saved.set(next) }
+  if @history.undo(edit next) { save(next) }
 }
 
 pub fn step_forward() {
   var next = copy @kept
   cancel_preview()
-  if @history.redo(edit next) { @saved.set(next) }
+  if @history.redo(edit next) { save(next) }
+}
+
+fn save(next: Design) {
+  @saved.set(next)
+  show(@shown)
+}
+
+// This ends a drag, whose rock may not be at the other spot. It's no step for Undo.
+pub fn show(spot: Size) {
+  if spot != @shown { cancel_preview() }
+  (@shown_name, @shown_place) = (@design.spots[spot].name, spot)
 }
 
 // Once another tab has changed the design, an Undo here would erase its work.
 fn forget_steps() {
   cancel_preview()
   @history.clear()
+  show(@shown)
 }

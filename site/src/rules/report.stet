@@ -111,6 +111,17 @@ pub fn Report.open_at(self, attempt: Attempt) -> List<Size> {
   indexes(@verdicts.size).filter(spot => @is_open(spot, attempt))
 }
 
+// Returns the shown spot if a way is open there, and else the first where it is.
+pub fn Report.spot_to_show(self, attempt: Attempt, shown: Size) -> Size {
+  require shown < @plan.spots.size
+  claim result < @plan.spots.size
+  claim if @plan.lets_in(attempt) { not @plan.is_closed(result, attempt) }
+  claim result == shown
+    or (@plan.is_closed(shown, attempt) and every spot in 0..result { @plan.is_closed(spot, attempt) })
+
+  if @is_open(shown, attempt) { shown } else { @open_at(attempt).min() else shown }
+}
+
 // Returns the species that get in at a spot.
 pub fn Report.intruders(self, spot: Size) -> List<Species> {
   require spot < @plan.spots.size

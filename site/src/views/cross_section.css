@@ -5,9 +5,10 @@ svg {
 
   display: block;
   width: 100%;
-  border-radius: 11px 11px 0 0;
   user-select: none;
 }
+
+h2 { padding: 0.35rem 1rem; font-size: 1.05rem; overflow-wrap: anywhere }
 
 @media (width < 40rem) {
   svg { --small-print: 17px }

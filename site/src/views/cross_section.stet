@@ -17,11 +17,12 @@ pub view CrossSection() {
     workbench.preview(it => grip.drag(edit it, workbench.shown, left: -right, up: -down))
   }
 
+  <h2 id="shown-spot">{workbench.spot.name}</h2>
   <svg
     id="section"
     viewBox="{scene_left} {scene_top} {scene_width} {scene_height}"
     role="img"
-    aria-label="Cross section of the fence and the ground outside it"
+    aria-label="Cross section of the fence and the ground outside it, at {workbench.spot.name}"
     on.pointermove={follow(event)}
     on.pointerup={@hand.drop(event)}
     on.pointercancel={@hand.cancel(event)}

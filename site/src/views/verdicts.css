@@ -1,4 +1,4 @@
-.verdict { margin-top: 0.5rem; padding-top: 0.5rem; border-top: 1px solid var(--border) }
+.verdict, #unsurveyed { margin-top: 0.5rem; padding-top: 0.5rem; border-top: 1px solid var(--border) }
 .title, .ways { display: flex; align-items: center }
 .title { gap: 0.6rem }
 .title h3 { flex: 1 }

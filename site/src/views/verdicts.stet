@@ -2,7 +2,9 @@
 import ../findings
 import ../rules/animals { Abilities, Ability, Age }
 import ../rules/report { Standing }
+import ../rules/spots { unsurveyed_sides }
 import ../rules/verdict { Attempt }
+import ../wording/survey { side_names }
 import ../workbench
 import ./phrase { Phrase }
 import ./silhouettes { Portrait }
@@ -14,7 +16,19 @@ pub view Verdicts() {
   <section class="sheet-card padded" aria-label="Verdicts">
     <h2 id="score" aria-live="polite">"{@excluded} of {@total} species excluded"</h2>
     for standing in findings.standings { <SpeciesVerdict standing={standing}/> }
+    <UnsurveyedSides/>
   </section>
+}
+
+view UnsurveyedSides() {
+  live perimeter = workbench.design.perimeter
+  live sides = unsurveyed_sides(workbench.design.spots, @perimeter)
+
+  if not @sides.is_empty() {
+    <p id="unsurveyed" class="warning">
+      <Phrase text="No spot surveyed on {side_names(@sides, @perimeter)}"/>
+    </p>
+  }
 }
 
 view SpeciesVerdict(standing: Standing) {
