@@ -34,7 +34,7 @@ h3 { margin: 0; font: 600 0.95rem var(--font-sans) }
 .controls > header { display: flex; align-items: center; justify-content: space-between; min-height: 1.8rem }
 .choice { display: flex; align-items: center; gap: 0.45rem }
 .choice > span { flex: 0 0 4.4rem }
-.choice select { flex: 1; width: 0; min-height: 1.9rem; padding-block: 0 }
+.choice :is(select, input) { flex: 1; width: 0; min-height: 1.9rem; padding-block: 0 }
 
 input.figure {
   min-height: 1.9rem;

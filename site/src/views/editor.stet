@@ -1,4 +1,5 @@
 import widgets/tabs
+import ../workbench
 import ./animals_panel { AnimalsPanel }
 import ./fence_panel { FencePanel }
 import ./ground_panel { GroundPanel }
@@ -24,7 +25,7 @@ pub view Editor() {
   <tabs.Panel id="topics">
     match @topic {
       :fence => <FencePanel/>
-      :ground => <GroundPanel/>
+      :ground => <GroundPanel key={workbench.shown}/>
       :animals => <AnimalsPanel/>
     }
   </tabs.Panel>

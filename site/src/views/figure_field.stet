@@ -1,8 +1,9 @@
-// Fields for figures, which say what they take whenever they refuse one. Each is tied to a var of
+// Fields for figures and names, which say what they take whenever they refuse one. Each is tied to a var of
 // its own, which is none while its text doesn't read, since no handler would hear of that
 // otherwise.
 import widgets/toasts
 import ../rules/lengths { Unit }
+import ../rules/spots { Spot, SpotName, max_name_length, name_for }
 import ../rules/supplies { Price, max_price }
 
 // `range` is the least and the most.
@@ -61,6 +62,29 @@ pub view PriceField(name: Str, price: Price, on.enter: Price, ...input) {
     on.change={enter()}
     ...
   />
+}
+
+pub view SpotNameField(spots: [Spot], index: Size, on.enter: SpotName) {
+  live name = Text(spots[index].name)
+  var typed = @name
+
+  task follow_name {
+    restart on @name
+
+    @typed = @name
+  }
+
+  fn enter() {
+    if name_for(spots, index, @typed) is some(wanted) {
+      @typed = wanted
+      return on.enter(wanted)
+    }
+
+    refuse("Spot name", "1 to {max_name_length} characters, and no other spot's name")
+    @typed = @name
+  }
+
+  <input aria-label="Spot name" autocomplete="off" value={edit @typed} on.change={enter()}/>
 }
 
 fn refuse(name: Str, takes: Str) { toasts.show("{name}: This takes {takes}.", kind: :warning) }

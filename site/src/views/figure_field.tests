@@ -66,7 +66,7 @@ fn refusal(tab: BrowserTab, field: Str, text: Str) -> Text? {
 
 test "every field says what it takes, and takes just that" {
   set_time_limit(240s)
-  (button, count) = each(("Fence", 20), ("Ground", 8), ("Animals", 14), ("Rolls and prices", 21))
+  (button, count) = each(("Fence", 20), ("Ground", 10), ("Animals", 14), ("Rolls and prices", 21))
   tab = open_tab("/")
   seen = if button == "Fence" { [] } else { figure_fields(tab) }
   tab.click(button)

@@ -1,7 +1,9 @@
-// The controls for the slope and the rocks outside the fence.
+// The controls for the shown spot, and its slope and rocks.
 import icons { Icon }
 import ../rules/ground { Ground, max_rocks, survey_count }
+import ../rules/perimeter { max_coordinate }
 import ../workbench
+import ./figure_field { SpotNameField, WholeField }
 import ./measure { Measure }
 import ./phrase { Phrase }
 import ./remove_button { RemoveButton }
@@ -9,6 +11,7 @@ import ./remove_button { RemoveButton }
 pub view GroundPanel() {
   live rock_count = workbench.spot.ground.rocks.size
 
+  <SpotControls index={workbench.shown}/>
   <section class="controls">
     <header>
       <h3>"Slope"</h3>
@@ -34,6 +37,45 @@ pub view GroundPanel() {
       <Icon name={icons.plus}/>"Add a rock"
     </button>
   </section>
+}
+
+view SpotControls(index: Size) {
+  live position = workbench.spot.position
+
+  <section class="controls">
+    <div class="choice">
+      <span>"Spot"</span>
+      <SpotNameField
+        spots={workbench.design.spots}
+        index={index}
+        on.enter={workbench.enter_figure(it => it.spots[index].name = copy value)}
+      />
+    </div>
+    <div class="choice">
+      <span>"Position"</span>
+      <CoordinateField
+        direction="east"
+        figure={@position.east}
+        on.enter={workbench.enter_figure(it => it.spots[index].position.east = value)}
+      />
+      <CoordinateField
+        direction="north"
+        figure={@position.north}
+        on.enter={workbench.enter_figure(it => it.spots[index].position.north = value)}
+      />
+    </div>
+  </section>
+}
+
+view CoordinateField(direction: Str, figure: Int, on.enter: Int) {
+  <WholeField
+    name="Spot {direction}"
+    figure={figure}
+    unit={:m}
+    range={(-max_coordinate, max_coordinate)}
+    on.enter={on.enter(value)}
+  />
+  <small class="muted unbroken">"m {direction}"</small>
 }
 
 view RockControls(index: Size) {

@@ -1,5 +1,6 @@
 import test_tabs { css, open_tab }
-import ../page_steps { enter, ways_in }
+import ../page_steps { enter, kept_design, open_design, open_file, shown_spot, spot_rows, ways_in }
+import ../rules/samples { three_spots }
 
 with test_tabs
 
@@ -49,4 +50,68 @@ test "rabbits aren't excluded by a rock that they can jump at and climb" {
     "Jumps from rock 1 to the hood's lip",
   ]
   expect tab.attribute(css(".featured > :nth-child(2 of .move)"), "points") == "-230,-60 -230,-100"
+}
+
+test "a spot is on each side within 5 m of its position, and counts wherever it is" {
+  tab = open_tab("/")
+  tab.click("Ground")
+  expect tab.value("Spot east") == "15" and tab.value("Spot north") == "50"
+  for (east, north, sides, bare) in [
+    (80, -5, "E–F", "A–B, B–C, C–D, D–E, F–A"),
+    (123, -4, "D–E, E–F", "A–B, B–C, C–D, F–A"),
+    (80, -6, "Off the fence line", "A–B, B–C, C–D, D–E, E–F, F–A"),
+    (124, -4, "Off the fence line", "A–B, B–C, C–D, D–E, E–F, F–A"),
+  ] {
+    enter(tab, "Spot east", "{east}")
+    enter(tab, "Spot north", "{north}")
+    expect spot_rows(tab) == ["Spot 1: {sides}: Rats, Cats, Rabbits"]
+    expect tab.texts(css("#unsurveyed")) == ["No spot surveyed on {bare}"]
+    expect tab.texts(css("#score")) == ["0 of 3 species excluded"]
+  }
+}
+
+test "a new name is trimmed, is used everywhere, and can be undone" {
+  tab = open_design(three_spots())
+  tab.click("Show Spot 2")
+  tab.click("Ground")
+  for _ in 0..2 {
+    enter(tab, "Spot name", " Gully ")
+    expect tab.value("Spot name") == "Gully" and shown_spot(tab) == "Gully"
+  }
+
+  tab.click("Undo")
+  expect tab.value("Spot name") == "Spot 2" and tab.is_disabled("Undo")
+  tab.type("Spot name", "Gully")
+  tab.click("Show Spot 1")
+  tab.click("Over: adult cat")
+  expect tab.texts(css(".remaining")) == ["Still open at Gully"]
+}
+
+test "a name that's taken, blank or too long is refused, with the reason" {
+  var plan = three_spots()
+  plan.spots[1].name = "Gully"
+  tab = open_design(plan)
+  tab.click("Show Spot 3")
+  tab.click("Ground")
+  enter(tab, "Spot name", each("Gully", " ", "x".repeat(31)))
+  expect tab.is_visible("Spot name: This takes 1 to 30 characters, and no other spot's name.")
+  expect tab.value("Spot name") == "Spot 3" and kept_design(tab) == plan
+}
+
+test "every spot outlasts a reload, and goes with the file" {
+  office = open_design(three_spots())
+  office.click("Show Spot 2")
+  office.click("Ground")
+  enter(office, "Spot name", "Gully")
+  enter(office, "Spot north", "77")
+  var wanted = three_spots()
+  wanted.spots[1].name = "Gully"
+  wanted.spots[1].position.north = 77
+  office.reload()
+  expect spot_rows(office)[1] == "Gully: B–C: Rats, Cats, Rabbits"
+
+  office.click("Save")
+  field = open_tab("/", browser: "laptop")
+  open_file(field, office.downloads()[0].text())
+  expect kept_design(field) == wanted
 }
