@@ -1,6 +1,6 @@
 // What the page tests have in common.
 import json
-import test_tabs { BrowserTab, css, open_tab }
+import test_tabs { BoundingBox, BrowserTab, css, open_tab }
 import ./rules/design { Design }
 
 pub fn enter(tab: BrowserTab, field: Str, text: Str) {
@@ -42,3 +42,8 @@ pub fn spot_rows(tab: BrowserTab) -> List<Text> {
 }
 
 pub fn shown_spot(tab: BrowserTab) -> Text { tab.texts(css("#shown-spot"))[0] }
+
+pub fn is_inside(box: BoundingBox, frame: BoundingBox) -> Bool {
+  frame.x <= box.x <= frame.x + frame.width - box.width
+    and frame.y <= box.y <= frame.y + frame.height - box.height
+}

@@ -118,7 +118,7 @@ fn Plot.is_in_view(self) -> Bool {
     and @middle.y + @height / 2.0 <= F64(scene_bottom)
 }
 
-fn Plot.overlaps(self, other: Plot) -> Bool {
+pub fn Plot.overlaps(self, other: Plot) -> Bool {
   (@middle.x - other.middle.x).abs() < (@width + other.width) / 2.0
     and (@middle.y - other.middle.y).abs() < (@height + other.height) / 2.0
 }

@@ -104,12 +104,9 @@ pub fn Perimeter.split_side(edit self, index: Size) {
   @corners.insert(index + 1, side.middle())
 }
 
-pub fn Perimeter.move_corner(edit self, index: Size, east: Int, north: Int) {
-  corner = @corners[index]
-  @corners[index] = Corner {
-    east: (corner.east + east).clamp(-max_coordinate, max_coordinate),
-    north: (corner.north + north).clamp(-max_coordinate, max_coordinate),
-  }
+pub fn Corner.move(edit self, east: Int, north: Int) {
+  @east = (@east + east).clamp(-max_coordinate, max_coordinate)
+  @north = (@north + north).clamp(-max_coordinate, max_coordinate)
 }
 
 pub fn Perimeter.remove_corner(edit self, index: Size) {

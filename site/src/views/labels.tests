@@ -1,7 +1,7 @@
 import json
 import random
-import test_tabs { BoundingBox, BrowserTab, css, open_tab }
-import ../page_steps { enter }
+import test_tabs { BrowserTab, css, open_tab }
+import ../page_steps { enter, is_inside }
 import ../rules/design { Design }
 import ../rules/random_designs { random_fence, random_ground }
 import ../rules/samples { design_of }
@@ -59,11 +59,6 @@ fn crowded_design(edit dice: random.Rng) -> Design {
   }
 
   design_of(fence, ground)
-}
-
-fn is_inside(box: BoundingBox, frame: BoundingBox) -> Bool {
-  frame.x <= box.x <= frame.x + frame.width - box.width
-    and frame.y <= box.y <= frame.y + frame.height - box.height
 }
 
 test "no label is crossed, covered or cut off, however crowded the design" {

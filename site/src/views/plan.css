@@ -11,8 +11,18 @@ polygon {
 text { fill: var(--foreground); font-size: 13px; text-anchor: middle }
 .grip text { fill: #27604a; font-size: 12px; font-weight: 700 }
 
+.leader { stroke: var(--foreground); stroke-width: 1.2 }
+.place { fill: var(--foreground) }
+.shape { fill: #b3261e; stroke: #fff; stroke-width: 1.2 }
+.sound .shape { fill: #27604a }
+.sign { fill: none; stroke: #fff; stroke-width: 2.4; stroke-linecap: round; stroke-linejoin: round }
+.ring { fill: transparent }
+.shown .ring { fill: var(--card); stroke: var(--foreground); stroke-width: 2 }
+.legend { overflow-wrap: anywhere }
+
 @media (width < 40rem) {
   text, .grip text { font-size: 19px }
   .grip text { translate: 0 3px }
-  .grip circle { scale: 1.6 }
+  .grip > circle { scale: 1.6 }
+  .marker > * { scale: 1.35 }
 }

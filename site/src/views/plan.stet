@@ -1,28 +1,39 @@
-// The fence from above, with a dot for each post and a grip on each corner.
+// The fence from above, with a dot for each post, a grip on each corner and a marker for each spot.
+import markup
 import ../drawing/frame { Frame, plan_height, plan_width }
-import ../drawing/scene { point_list }
+import ../drawing/markers { marker_offsets }
+import ../drawing/scene { Point, point_list }
+import ../findings
 import ../rules/perimeter { Side, corner_name }
 import ../wording/order { meters }
+import ../wording/survey { intruder_names }
 import ../workbench
 import ./dragging { drag }
 
+type Part = corner(Size) | spot(Size)
+
 pub view Plan() {
-  live hand = drag<Size>()
+  live hand = drag<Part>()
   live perimeter = workbench.design.perimeter
 
   // The frame holds still during a drag, or the corner would slide out from under the pointer.
-  live frame = Frame.around(workbench.kept.perimeter)
+  live frame = Frame.around(workbench.kept)
+  live offsets = marker_offsets(workbench.kept.spots, workbench.kept.perimeter, @frame)
+  live places = workbench.design.spots.map(spot => @frame.place(spot.position))
 
   fn follow(pointer: PointerEvent) {
-    (index, right, down) = @hand.travel(pointer, plan_width / @frame.scale) else return
-    workbench.preview(it => it.perimeter.move_corner(index, east: right, north: -down))
+    (part, right, down) = @hand.travel(pointer, plan_width / @frame.scale) else return
+    workbench.preview(it => match part {
+      :corner(index) => it.perimeter.corners[index].move(east: right, north: -down)
+      :spot(index) => it.spots[index].position.move(east: right, north: -down)
+    })
   }
 
   <svg
     id="plan"
     viewBox="0 0 {plan_width} {plan_height}"
     role="img"
-    aria-label="Plan of the fence line and its posts"
+    aria-label="Plan of the fence line, its posts and the spots"
     on.pointermove={follow(event)}
     on.pointerup={@hand.drop(event)}
     on.pointercancel={@hand.cancel(event)}
@@ -31,12 +42,24 @@ pub view Plan() {
     <text x="28" y="28">"N ↑"</text>
     <polygon points={point_list(@perimeter.corners.map(corner => @frame.place(corner)))}/>
     for index, side in @perimeter.sides() key index { <SideDrawing side={side} frame={@frame}/> }
+    for index, at in @places key index {
+      <SpotGrip index={index} at={at} on.lift={@hand.lift(:spot(index), value)}>
+        <path class="leader" d="M0 0L{@offsets[index].x} {@offsets[index].y}"/>
+        <circle class="place" r="5"/>
+      </SpotGrip>
+    }
+    // No marker is crossed by another's line.
+    for index, at in @places key index {
+      <SpotGrip index={index} at={at} on.lift={@hand.lift(:spot(index), value)}>
+        <Marker index={index} offset={@offsets[index]}/>
+      </SpotGrip>
+    }
     for index, corner in @perimeter.corners key index {
       at = @frame.place(corner)
       <g
         class="grip"
         transform="translate({at.x} {at.y})"
-        on.pointerdown={@hand.lift(index, event)}
+        on.pointerdown={@hand.lift(:corner(index), event)}
         on.pointermove={}
       >
         <circle class="target" r="22"/>
@@ -45,25 +68,59 @@ pub view Plan() {
       </g>
     }
   </svg>
+  <small class="muted legend">
+    "A diamond marks a spot where something gets in, and a ticked square one where nothing does. "
+    "The ring is round {workbench.spot.name}."
+  </small>
 }
 
 // The posts are the line's dashes, one to each bay, since a long side may have thousands.
 view SideDrawing(side: Side, frame: Frame) {
   (from, to) = (frame.place(side.from), frame.place(side.to))
-  middle = from.part_way(to, 0.5)
-  length = from.distance_to(to)
 
   <path
     class="posts"
     d="M{from.x} {from.y}L{to.x} {to.y}"
     pathLength={side.bays(workbench.fence.post_spacing)}
   />
-  if length > 70.0 {
-    <text
-      x={middle.x + (to.y - from.y) * 42.0 / length}
-      y={middle.y + 4.0 - (to.x - from.x) * 18.0 / length}
-    >
-      {meters(side.length())}
-    </text>
-  }
+  if frame.place_length(side) is some(at) { <text x={at.x} y={at.y}>{meters(side.length())}</text> }
+}
+
+// The spot is shown by the click, and not by the press. That way a figure that was being typed has
+// gone to the spot that it was meant for. With a keyboard, it's chosen from the list.
+view SpotGrip(index: Size, at: Point, children: view(), on.lift: PointerEvent) {
+  name = workbench.design.spots[index].name
+  intruders = intruder_names(findings.report.intruders(index))
+
+  <g
+    class="grip"
+    role="presentation"
+    transform="translate({at.x} {at.y})"
+    data-tip={markup.attribute_text("What gets in at {name}: {intruders}")}
+    on.pointerdown={on.lift(event)}
+    on.pointermove={}
+    on.click={workbench.show(index)}
+  >
+    children()
+  </g>
+}
+
+view Marker(index: Size, offset: Point) {
+  live is_sound = findings.report.intruders(index).is_empty()
+
+  <g
+    class="marker"
+    class.sound={@is_sound}
+    class.shown={index == workbench.shown}
+    transform="translate({offset.x} {offset.y})"
+  >
+    <circle class="ring" r="15"/>
+    if @is_sound {
+      <rect class="shape" x="-8.5" y="-8.5" width="17" height="17" rx="3"/>
+      <path class="sign tick" d="M-4.5 0.5l3 3l6 -7"/>
+    } else {
+      <path class="shape" d="M0 -12l12 12l-12 12l-12 -12Z"/>
+      <path class="sign alarm" d="M0 -5.5v6M0 5v0.1"/>
+    }
+  </g>
 }

@@ -1,0 +1,85 @@
+import json
+import test_tabs { css, open_blank_tab, open_tab }
+import ../page_steps { is_inside, kept_design, open_design, pull, shown_spot, spot_rows }
+import ../rules/design { Design, first_design }
+import ../rules/examples { Preset }
+import ../rules/perimeter { Corner }
+import ../rules/samples { three_spots, with_rocky_spot }
+import ../rules/spots { add_spot }
+
+with test_tabs
+
+fn marker_of(name: Str) -> Text { "#plan [data-tip^='What gets in at {name}:'] .marker" }
+
+test "a marker shows by its shape whether anything gets in, and pressing it shows its spot" {
+  sound = Design { ..first_design, fence: Preset.full_exclusion.fence() }
+  tab = open_design(with_rocky_spot(sound, (100, 50, 90)))
+  expect tab.count(css(".tick")) == 1 and tab.count(css("{marker_of("Spot 1")} .tick")) == 1
+  expect tab.count(css(".alarm")) == 1 and tab.count(css("{marker_of("Spot 2")} .alarm")) == 1
+
+  tab.click(css(marker_of("Spot 2")))
+  expect shown_spot(tab) == "Spot 2" and tab.is_disabled("Undo")
+  expect tab.count(css(".marker.shown")) == 1 and tab.count(css("{marker_of("Spot 2")}.shown")) == 1
+}
+
+// There are 3.5 units to a meter.
+test "a spot is dragged in whole meters, by its marker or its dot, as one step" {
+  tab = open_tab("/")
+  if each("marker", "dot") == "dot" {
+    pull(tab, "#plan", from: (157.5, 155.0), to: (385.0, 347.5))
+  } else {
+    (marker, plan) = (tab.bounding_box(css(".marker")), tab.bounding_box(css("#plan")))
+    scale = 700.0 / plan.width
+    x = (marker.x + marker.width / 2.0 - plan.x) * scale
+    y = (marker.y + marker.height / 2.0 - plan.y) * scale
+    pull(tab, "#plan", from: (x, y), to: (x + 227.5, y + 192.5))
+  }
+
+  expect spot_rows(tab) == ["Spot 1: E–F: Rats, Cats, Rabbits"]
+  tab.pointer_up()
+  var wanted = copy first_design
+  wanted.spots[0].position = Corner { east: 80, north: -5 }
+  expect kept_design(tab) == wanted
+  tab.click("Undo")
+  expect kept_design(tab) == first_design and tab.is_disabled("Undo")
+}
+
+test "a corner that's added on a spot can be dragged away, and leaves the spot" {
+  tab = open_tab("/")
+  tab.click("Add a corner after A")
+  pull(tab, "#plan", from: (157.5, 155.0), to: (122.5, 155.0))
+  tab.pointer_up()
+  expect tab.value("Corner B east") == "5" and kept_design(tab).spots == first_design.spots
+}
+
+test "a figure that's left by pressing a marker goes to the spot that was shown" {
+  tab = open_blank_tab()
+  tab.add_touch_screen()
+  tab.visit("/")
+  tab.store(:local, "design", json.encode(three_spots()))
+  tab.click("Ground")
+  tab.type("Rock 1 height", "70")
+  marker = css(marker_of("Spot 2"))
+  if each("mouse", "finger") == "mouse" { tab.click(marker) } else { tab.tap(marker) }
+  expect shown_spot(tab) == "Spot 2"
+  expect kept_design(tab).spots.map(spot => spot.ground.rocks.first()?.height) == [70, 90, none]
+}
+
+test "20 markers are in sight and clear of each other, even at one place or far off the line" {
+  set_time_limit(120s)
+  var plan = copy first_design
+  for _ in 1..20 { add_spot(edit plan.spots, plan.perimeter) }
+  tab = open_tab("/")
+  tab.resize(each(390, 1280), 800)
+  for last in [Corner { east: 0, north: 30 }, Corner { east: 9999, north: -9999 }] {
+    plan.spots[19].position = last
+    tab.store(:local, "design", json.encode(plan))
+    frame = tab.bounding_box(css("#plan"))
+    markers = tab.bounding_boxes(css("#plan .shape"))
+    others = tab.bounding_boxes(css("#plan :is(.knob, text)"))
+    expect markers.size == 20
+    for i, box in markers {
+      expect is_inside(box, frame) and not (markers[..i] + others).any(other => box.overlaps(other))
+    }
+  }
+}
