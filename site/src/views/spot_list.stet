@@ -4,7 +4,7 @@ import icons { Icon }
 import extra/data_table { Query, column }
 import ../findings
 import ../rules/spots { Spot, add_spot, indexes, max_spots, remove_spot }
-import ../wording/survey { intruder_names, side_names }
+import ../wording/survey { intruder_names, side_names, spot_figures }
 import ../workbench
 import ./phrase { Phrase }
 import ./remove_button { RemoveButton }
@@ -46,14 +46,7 @@ pub view SpotList() {
 
 view SpotCell(index: Size, spot: Spot, field: Str) {
   match field {
-    "name" => <button
-      class="spot-name small"
-      aria-label="Show {spot.name}"
-      aria-pressed={index == workbench.shown}
-      on.click={workbench.show(index)}
-    >
-      {spot.name}
-    </button>
+    "name" => <NameAndFigures index={index} spot={spot}/>
     "sides" => <Sides spot={spot}/>
     "intruders" => <Intruders index={index}/>
     else => <RemoveButton
@@ -63,6 +56,21 @@ view SpotCell(index: Size, spot: Spot, field: Str) {
       on.remove={workbench.change(it => remove_spot(edit it.spots, index))}
     />
   }
+}
+
+// A printout gives the figures that each spot's verdict rests on, since the fields aren't printed.
+view NameAndFigures(index: Size, spot: Spot) {
+  <button
+    class="spot-name small"
+    aria-label="Show {spot.name}"
+    aria-pressed={index == workbench.shown}
+    on.click={workbench.show(index)}
+  >
+    {spot.name}
+  </button>
+  <div class="print-only">
+    for i, line in spot_figures(spot) key i { <small class="detail"><Phrase text={line}/></small> }
+  </div>
 }
 
 view Sides(spot: Spot) {

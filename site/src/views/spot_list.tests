@@ -1,7 +1,8 @@
 import test_tabs { BrowserTab, css, open_tab }
 import ../page_steps { enter, kept_design, open_design, pull, shown_spot, spot_rows, ways_in }
+import ../rules/design { first_design }
 import ../rules/perimeter { Corner }
-import ../rules/samples { level_ground, three_spots }
+import ../rules/samples { level_ground, three_spots, with_rocky_spot }
 
 with test_tabs
 
@@ -149,4 +150,47 @@ test "there can be 20 spots, and with one on every side no side is named" {
   for _ in 0..19 { tab.click("Add a spot") }
   expect tab.is_disabled("Add a spot") and spot_rows(tab).size == 20
   expect shown_spot(tab) == "Spot 20" and unsurveyed(tab) == []
+}
+
+test "a printout has the shown cross section, and every spot's position, slope and rocks" {
+  var plan = three_spots()
+  plan.spots[1].name = "Gully"
+  plan.spots[1].ground.add_rock()
+  tab = open_design(plan)
+  tab.click("Show Gully")
+  tab.set_printing(true)
+  expect shown_spot(tab) == "Gully" and tab.count(css(".rock")) == 2
+  expect spot_rows(tab) == [
+    "Spot 1: A–B: Rats, Cats, Rabbits",
+    "Gully: B–C: Rats, Cats, Rabbits",
+    "Spot 3: C–D: Rats, Rabbits",
+  ]
+  expect tab.texts(css("#spots .detail")) == [
+    "15 m east, 50 m north",
+    "Ground at 1 to 5 m out: 0, 5, 25, 65, 85 cm",
+    "Rock 1: 170 cm out, 60 cm wide, 55 cm high",
+    "62 m east, 75 m north",
+    "Ground at 1 to 5 m out: 0, 0, 0, 0, 0 cm",
+    "Rock 1: 100 cm out, 50 cm wide, 90 cm high",
+    "Rock 2: 400 cm out, 50 cm wide, 50 cm high",
+    "117 m east, 65 m north",
+    "Ground at 1 to 5 m out: 0, 0, 0, 0, 0 cm",
+    "No rocks",
+  ]
+}
+
+test "20 spots with the longest names fit a phone" {
+  set_time_limit(120s)
+  var plan = copy first_design
+  for _ in 1..20 { plan = with_rocky_spot(plan, (100, 50, 90)) }
+  for i in 0..20 { plan.spots[i].name = "W".repeat(28) + i.zero_pad(2) }
+  plan.spots[0].position.east = -40
+  tab = open_design(plan)
+  tab.resize(360, 800)
+  tab.click("Ground")
+  tab.click("Over: adult cat")
+  expect tab.count(css(".remaining")) == 1
+  for part in ["html", "#spots .compact", "button:has(.remaining)", "#shown-spot"] {
+    expect (part, tab.overflows_horizontally(css(part))) == (part, false)
+  }
 }

@@ -1,6 +1,8 @@
 // Puts what's known of a spot into words.
 import ../rules/animals { Species }
+import ../rules/ground { survey_count }
 import ../rules/perimeter { Perimeter, corner_name }
+import ../rules/spots { Spot }
 
 pub fn side_names(sides: [Size], perimeter: Perimeter) -> Text {
   count = perimeter.corners.size
@@ -10,4 +12,22 @@ pub fn side_names(sides: [Size], perimeter: Perimeter) -> Text {
 pub fn intruder_names(intruders: [Species]) -> Text {
   if intruders.is_empty() { return "Nothing" }
   intruders.map(species => Text(species.plural)).join(", ")
+}
+
+// Returns a line for the position, the slope and each rock.
+pub fn spot_figures(spot: Spot) -> List<Text> {
+  slope = spot.ground.survey.map(elevation => "{elevation}").join(", ")
+  var lines: List<Text> = [
+    "{spot.position.east} m east, {spot.position.north} m north",
+    "Ground at 1 to {survey_count} m out: {slope} cm",
+  ]
+
+  for index, rock in spot.ground.rocks {
+    lines.push(
+      "Rock {index + 1}: {rock.distance} cm out, {rock.width} cm wide, {rock.height} cm high"
+    )
+  }
+
+  if spot.ground.rocks.is_empty() { lines.push("No rocks") }
+  lines
 }
