@@ -23,6 +23,6 @@ text { fill: var(--foreground); font-size: 13px; text-anchor: middle }
 @media (width < 40rem) {
   text, .grip text { font-size: 19px }
   .grip text { translate: 0 3px }
-  .grip > circle { scale: 1.6 }
+  .knob, .target { scale: 1.6 }
   .marker > * { scale: 1.35 }
 }
