@@ -3,7 +3,7 @@
 import ./animals { Abilities, Limit }
 import ./fence { Level, max_height }
 import ./ground { Distance, Ledge, max_distance }
-import ./lengths { taller_is_longer }
+import ./lengths { taller_is_longer, tallest_spanned }
 import ./moves { Face, Kind, Move, Place, can_make, gap, grip, landing, may_reach, support }
 import ./section { Section }
 
@@ -100,20 +100,32 @@ fn as_made(section: Section, abilities: Abilities, move: Move) -> Move? {
     return none
   }
 
-  // Only the holds that are within a reach of the animal's own level are worth trying.
+  // It gets to just those holds that are within this far of its own level.
   level = low + start.height - end.height
+  leeway = tallest_spanned(gap(start, end), abilities.reach)
   prove every high: Level {
-    if can_make(section, abilities, Move { ..move, to: :hold(face, high) }) {
-      (high - level).abs() <= abilities.reach
+    can_make(section, abilities, Move { ..move, to: :hold(face, high) })
+      == (may_reach(move.from, move.to)
+        and grip(section, face, high) is not none
+        and (high - level).abs() <= leeway)
+  }
+
+  high = try first_hold(section, face, try Level.of(max(level - leeway, low + 1)))
+  higher = Move { ..move, to: :hold(face, high) }
+  if can_make(section, abilities, higher) { higher } else { none }
+}
+
+// Returns the lowest level with a grip, from `least` up.
+fn first_hold(section: Section, face: Face, least: Level) -> Level? {
+  claim if result is some(first) { least <= first and grip(section, face, first) is not none }
+  claim every level: Level {
+    if least <= level and grip(section, face, level) is not none {
+      result is some(first) and first <= level
     }
   }
 
-  for high in max(level - abilities.reach, low + 1)..min(level + abilities.reach, max_height) + 1 {
-    higher = Move { ..move, to: :hold(face, high) }
-    if can_make(section, abilities, higher) { return higher }
-  }
-
-  none
+  if grip(section, face, least) is not none { return least }
+  if face == :fence { section.mesh_above(least) } else { none }
 }
 
 // Returns the moves by which the animal can get to a place, the most natural first.

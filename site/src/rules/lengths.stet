@@ -18,6 +18,15 @@ pub fn diagonal(width: Extent, height: Extent) -> Int {
   if root * root == square { root } else { root + 1 }
 }
 
+// Returns the height of the tallest rectangle of this width that a length spans.
+pub fn tallest_spanned(width: Extent, length: Extent) -> Int {
+  require 0 <= width <= length
+  claim 0 <= result <= length
+  claim every height: Extent { (diagonal(width, height) <= length) == (height.abs() <= result) }
+
+  (length * length - width * width).isqrt()
+}
+
 pub proof fn taller_is_longer(width: Extent, low: Extent, high: Extent) {
   require 0 <= low <= high
   claim diagonal(width, low) <= diagonal(width, high)
@@ -26,3 +35,4 @@ pub proof fn taller_is_longer(width: Extent, low: Extent, high: Extent) {
 expect diagonal(30, -40) == 50
 expect diagonal(10, 10) == 15
 expect diagonal(0, 0) == 0
+expect tallest_spanned(30, 50) == 40 and tallest_spanned(31, 50) == 39
