@@ -2,69 +2,12 @@
 // A printout is the same from a device in dark mode as from one in light mode. A page test can't
 // read a color, so this asks Chromium about the built site.
 import assert from "node:assert/strict";
-import { spawn } from "node:child_process";
-import { once } from "node:events";
-import { mkdtemp, readFile, rm } from "node:fs/promises";
-import { createServer } from "node:http";
-import { tmpdir } from "node:os";
-import { extname, join } from "node:path";
+import { closeChromium, openPage } from "./helpers/chromium.mjs";
 
-const types = {
-  ".html": "text/html", ".js": "text/javascript", ".css": "text/css",
-  ".svg": "image/svg+xml", ".wasm": "application/wasm",
-};
-
-const server = createServer((request, response) => {
-  const file = request.url === "/" ? "index.html" : request.url;
-  readFile(join(process.env.SITE, file)).then(
-    body => response.writeHead(200, { "content-type": types[extname(file)] ?? "" }).end(body),
-    () => response.writeHead(404).end(),
-  );
-}).listen(0, "127.0.0.1");
-
-const profile = await mkdtemp(join(tmpdir(), "printout-"));
-
-// Chromium won't start as root with its sandbox on.
-const asRoot = process.getuid() === 0 ? ["--no-sandbox"] : [];
-const chromium = spawn(
-  process.env.CHROME_PATH ?? process.env.CHROME ?? "chromium",
-  ["--headless", "--remote-debugging-pipe", `--user-data-dir=${profile}`, ...asRoot],
-  { stdio: ["ignore", "ignore", "ignore", "pipe", "pipe"], timeout: 120_000 },
-);
-
-// Chromium's messages are JSON, and each ends with a zero byte.
-const waiting = [];
-let unread = "";
-chromium.stdio[4].setEncoding("utf8").on("data", text => {
-  const messages = (unread + text).split("\0");
-  unread = messages.pop();
-  for (const reply of messages.map(message => JSON.parse(message))) waiting[reply.id]?.(reply);
-});
-
-const closed = once(chromium, "close");
-
-async function ask(method, params, sessionId) {
-  const replied = new Promise(resolve => waiting.push(resolve));
-  chromium.stdio[3].write(JSON.stringify({ id: waiting.length - 1, method, params, sessionId }) + "\0");
-  const reply = await Promise.race([replied, closed]);
-  assert.ok(reply.result && !reply.result.exceptionDetails, `${method}: ${JSON.stringify(reply)}`);
-  return reply.result;
-}
-
-// Opens the first design, and returns what `look` returns in the page once that's drawn.
+// Opens the first design, and returns what `look` returns in the page.
 async function seen(media, mode, look) {
-  const { targetId } = await ask("Target.createTarget", { url: "about:blank" });
-  const { sessionId } = await ask("Target.attachToTarget", { targetId, flatten: true });
-  const features = [{ name: "prefers-color-scheme", value: mode }];
-  await ask("Emulation.setEmulatedMedia", { media, features }, sessionId);
-  await ask("Page.navigate", { url: `http://127.0.0.1:${server.address().port}/` }, sessionId);
-  const expression = `(async () => {
-    while (!document.querySelector("#total")) await new Promise(done => setTimeout(done, 50));
-    await Promise.all(document.getAnimations().map(animation => animation.finish()));
-    return (${look})();
-  })()`;
-  const options = { expression, awaitPromise: true, returnByValue: true };
-  return (await ask("Runtime.evaluate", options, sessionId)).result.value;
+  const inPage = await openPage({ media, features: [{ name: "prefers-color-scheme", value: mode }] });
+  return inPage(look);
 }
 
 function titleAndCard() {
@@ -93,8 +36,5 @@ try {
   const differing = wanted.filter((line, i) => line !== printed[i]);
   assert.ok(differing.length === 0, `${differing.length} of ${wanted.length} differ: ${differing[0]}`);
 } finally {
-  chromium.kill();
-  await closed;
-  server.close();
-  await rm(profile, { recursive: true, force: true, maxRetries: 5 });
+  await closeChromium();
 }
