@@ -19,8 +19,10 @@ pub live kept = @saved.value
 pub live design = @draft else @kept
 pub live fence = @design.fence
 pub live animals = @design.animals
+
 pub live shown: Size = @design.spots.find_where(spot => spot.name == @shown_name)
   else min(@shown_place, @design.spots.size - 1)
+
 pub live spot = @design.spots[@shown]
 pub live section = @design.section(@shown)
 pub live is_previewing = @draft is not none

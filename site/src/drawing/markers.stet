@@ -32,7 +32,10 @@ fn nearest_first() -> List<Point> {
   var offsets = List<Point>()
   for down in -most_steps..=most_steps {
     for right in -most_steps..=most_steps {
-      offsets.push(Point { x: F64(right) * (marker_size + 1.0), y: F64(down) * (marker_size + 1.0) })
+      offsets.push(Point {
+        x: F64(right) * (marker_size + 1.0),
+        y: F64(down) * (marker_size + 1.0),
+      })
     }
   }
 
@@ -55,7 +58,11 @@ fn fixtures(perimeter: Perimeter, frame: Frame) -> List<Plot> {
   for side in perimeter.sides() {
     plots.push(Plot { middle: frame.place(side.from), width: corner_size, height: corner_size })
     if frame.place_length(side) is some(baseline) {
-      plots.push(Plot { middle: Point { ..baseline, y: baseline.y - 7.0 }, width: 90.0, height: 24.0 })
+      plots.push(Plot {
+        middle: Point { ..baseline, y: baseline.y - 7.0 },
+        width: 90.0,
+        height: 24.0,
+      })
     }
   }
 

@@ -124,8 +124,8 @@ fn first_hold(section: Section, face: Face, least: Level) -> Level? {
     }
   }
 
-  if grip(section, face, least) is not none { return least }
-  if face == :fence { section.mesh_above(least) } else { none }
+  if face == :fence { return section.first_grip(least) }
+  if grip(section, face, least) is none { none } else { least }
 }
 
 // Returns the moves by which the animal can get to a place, the most natural first.

@@ -55,7 +55,11 @@ pub const first_design = Design {
   supplies: usual_supplies,
 }
 
-pub fn Design.section(self, spot: Size) -> Section { Section(@fence, @spots[spot].ground) }
+pub fn Design.section(self, spot: Size) -> Section {
+  require spot < @spots.size
+
+  Section(@fence, @spots[spot].ground)
+}
 
 pub fn Design.materials(self) -> List<Line> {
   claim terminates
@@ -65,6 +69,10 @@ pub fn Design.materials(self) -> List<Line> {
 }
 
 pub fn Design.cost(self) -> Money { @materials().sum(line => line.cost(@supplies)) }
+
+pub proof fn spots_cost_nothing(plan: Design, spots: Spots) {
+  claim Design { ..plan, spots }.materials() == plan.materials()
+}
 
 pub spec fn Design.is_closed(self, spot: Size, attempt: Attempt) -> Bool {
   has_no_route(@section(spot), attempt.abilities(@animals), attempt.way)

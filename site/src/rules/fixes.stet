@@ -21,6 +21,8 @@ pub type Fix =
 
 pub fn Fix.applied_to(self, take plan: Design, shown: Size) -> Design {
   require shown < plan.spots.size
+  claim terminates
+  claim never panics
 
   // No way is closed by weakening an animal, and the fence line and the prices are left alone.
   claim result == Design { ..old plan, fence: result.fence, spots: result.spots }
@@ -160,6 +162,9 @@ fn fixes(report: Report, shown: Size, attempt: Attempt) -> List<Fix> {
     return found
   }
 
+  prove every fix in found { not closes_everywhere(fix, design, shown, attempt) }
+  prove every fix in found { fix is :clear_rock(_) | :level_ground }
+  prove not one_change_does_it(design, shown, attempt)
   both = mildest(raised_hoods(report.sections[shown]), report, shown, attempt) else return found
   [both] + found
 }
@@ -208,7 +213,16 @@ fn Fix.still_open(self, report: Report, shown: Size, attempt: Attempt) -> List<S
       == (spot < report.plan.spots.size and not closes_at(self, report.plan, shown, attempt, spot))
   }
 
-  report.open_at(attempt).filter(spot => not @alters(spot, shown))
+  claim result.is_empty() == closes_everywhere(self, report.plan, shown, attempt)
+
+  spots = report.open_at(attempt).filter(spot => not @alters(spot, shown))
+  prove every spot: Size {
+    spots.has(spot)
+      == (spot < report.plan.spots.size and not closes_at(self, report.plan, shown, attempt, spot))
+  }
+
+  prove if spots.first() is some(spot) { spots.has(spot) }
+  spots
 }
 
 // Tries each in turn, since a larger size can fail where a smaller one works.
@@ -254,7 +268,10 @@ fn Hunch.finds_a_way_past(
 
   fixed = fix.applied_to(report.plan, shown)
   abilities = attempt.abilities(fixed.animals)
-  for spot in fix.spots_altered(report, shown).sorted_by(spot => spot != @spot) {
+  spots = fix.spots_altered(report, shown).sorted_by(spot => spot != @spot)
+  for done, spot in spots {
+    invariant every i in 0..done { fixed.is_closed(spots[i], attempt) }
+
     section = report.section_in(fixed, spot)
     if not @routes.any(moves => is_still_open(section, abilities, moves, attempt.way)) {
       @routes.insert(0, find_route(section, abilities, attempt.way) else continue)
@@ -268,6 +285,10 @@ fn Hunch.finds_a_way_past(
 }
 
 fn Fix.spots_altered(self, report: Report, shown: Size) -> List<Size> {
+  claim every spot: Size {
+    result.has(spot) == (spot < report.plan.spots.size and @alters(spot, shown))
+  }
+
   indexes(report.plan.spots.size).filter(spot => @alters(spot, shown))
 }
 

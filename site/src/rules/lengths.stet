@@ -22,7 +22,9 @@ pub fn diagonal(width: Extent, height: Extent) -> Int {
 pub fn tallest_spanned(width: Extent, length: Extent) -> Int {
   require 0 <= width <= length
   claim 0 <= result <= length
-  claim every height: Extent { (diagonal(width, height) <= length) == (height.abs() <= result) }
+  claim every height: Extent {
+    (diagonal(width, height) <= length) == (height.abs() <= result)
+  }
 
   (length * length - width * width).isqrt()
 }

@@ -17,6 +17,7 @@ pub type Report {
   claim @sections.size == @plan.spots.size and @verdicts.size == @plan.spots.size
   claim every spot in 0..@sections.size { @sections[spot] == @plan.section(spot) }
   claim every spot in 0..@verdicts.size { @verdicts[spot] == @plan.verdicts(spot) }
+  claim every found in @verdicts { found.size == Species.all.size }
 
 // The ways by which a species gets in, at one spot or more.
 pub data Standing { key species: Species, ways_in: List<Attempt> }
@@ -73,6 +74,20 @@ fn Report.standing(self, species: Species) -> Standing {
   claim sums_up(result, @plan, species, @plan.animals.get(species))
 
   ways_in = attempts().filter(attempt => attempt.species == species and @lets_in(attempt))
+  spec animal = @plan.animals.get(species)
+  prove every spot in 0..@plan.spots.size {
+    is_kept_out(@plan.section(spot), animal)
+      == every attempt: Attempt { attempt.species != species or @plan.is_closed(spot, attempt) }
+  }
+
+  prove every attempt: Attempt {
+    ways_in.has(attempt) == (attempt.species == species and @plan.lets_in(attempt))
+  }
+
+  prove if ways_in.first() is some(attempt) {
+    attempt.species == species and @plan.lets_in(attempt)
+  }
+
   Standing { species, ways_in }
 }
 
@@ -117,7 +132,8 @@ pub fn Report.spot_to_show(self, attempt: Attempt, shown: Size) -> Size {
   claim result < @plan.spots.size
   claim if @plan.lets_in(attempt) { not @plan.is_closed(result, attempt) }
   claim result == shown
-    or (@plan.is_closed(shown, attempt) and every spot in 0..result { @plan.is_closed(spot, attempt) })
+    or (@plan.is_closed(shown, attempt)
+      and every spot in 0..result { @plan.is_closed(spot, attempt) })
 
   if @is_open(shown, attempt) { shown } else { @open_at(attempt).min() else shown }
 }
@@ -140,6 +156,11 @@ pub fn Report.drawn_at(self, shown: Size, wanted: Attempt?) -> List<Route> {
   // Every move is within that animal's limits, on that spot's ground.
   claim every route in result {
     is_route(section, route.attempt.abilities(@plan.animals), route.moves, route.attempt.way)
+  }
+
+  claim every species: Species {
+    (any route in result { route.attempt.species == species })
+      != is_kept_out(section, @plan.animals.get(species))
   }
 
   routes_to_draw(@verdicts[shown], wanted)

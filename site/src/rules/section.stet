@@ -129,15 +129,15 @@ pub fn Section.has_grip(self, level: Level) -> Bool {
   level == 0 or @fence.post_side == :outside or @opening_at(level) > 0
 }
 
-// Returns where the next grip is, going up from a level that has none.
-pub fn Section.mesh_above(self, bare: Level) -> Level? {
-  proved require not @has_grip(bare)
-  claim if result is some(first) { bare < first and @has_grip(first) }
+// Returns the lowest level of the fence that has a grip, from `least` up.
+pub fn Section.first_grip(self, least: Level) -> Level? {
+  claim if result is some(first) { least <= first and @has_grip(first) }
   claim every level: Level {
-    if bare < level and @has_grip(level) { result is some(first) and first <= level }
+    if least <= level and @has_grip(level) { result is some(first) and first <= level }
   }
 
-  @panels.first_where(panel => panel.bottom > bare and panel.mesh != :sheet)?.bottom
+  if @has_grip(least) { return least }
+  @panels.first_where(panel => panel.bottom > least and panel.mesh != :sheet)?.bottom
 }
 
 // Where two bands meet, an animal can use the coarser one.

@@ -17,6 +17,8 @@ pub data Spot is Json { name: SpotName, position: Corner, ground: Ground }
 pub type Spots = List<Spot> where 1 <= it.size <= max_spots and are_named_apart(it)
 
 fn are_named_apart(spots: [Spot]) -> Bool {
+  claim result == spots.all_distinct(spot => spot.name)
+
   spots.size.all_below(i => i.all_below(j => spots[i].name != spots[j].name))
 }
 
@@ -24,6 +26,8 @@ const first_name: SpotName = "Spot 1"
 
 // The spots of a design that has just one piece of ground.
 pub fn only_spot(ground: Ground, perimeter: Perimeter) -> Spots {
+  claim result.size == 1 and result[0].ground == ground
+
   [Spot { name: first_name, position: perimeter.sides()[0].middle(), ground }]
 }
 
@@ -41,7 +45,11 @@ pub fn unsurveyed_sides(spots: [Spot], perimeter: Perimeter) -> List<Size> {
   indexes(sides.size).filter(index => not spots.any(spot => spot.is_on(sides[index])))
 }
 
-pub fn indexes(count: Size) -> List<Size> { List.filled_by(count, index => index) }
+pub fn indexes(count: Size) -> List<Size> {
+  claim every index: Size { result.has(index) == (index < count) }
+
+  List.filled_by(count, index => index)
+}
 
 pub fn add_spot(edit spots: Spots, perimeter: Perimeter) {
   if spots.size >= max_spots { return }

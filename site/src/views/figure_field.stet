@@ -1,5 +1,5 @@
-// Fields for figures and names, which say what they take whenever they refuse one. Each is tied to a var of
-// its own, which is none while its text doesn't read, since no handler would hear of that
+// Fields for figures and names, which say what they take whenever they refuse one. Each is tied to
+// a var of its own, which is none while its text doesn't read, since no handler would hear of that
 // otherwise.
 import widgets/toasts
 import ../rules/lengths { Unit }
