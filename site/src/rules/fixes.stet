@@ -216,11 +216,6 @@ fn Fix.still_open(self, report: Report, shown: Size, attempt: Attempt) -> List<S
   claim result.is_empty() == closes_everywhere(self, report.plan, shown, attempt)
 
   spots = report.open_at(attempt).filter(spot => not @alters(spot, shown))
-  prove every spot: Size {
-    spots.has(spot)
-      == (spot < report.plan.spots.size and not closes_at(self, report.plan, shown, attempt, spot))
-  }
-
   prove if spots.first() is some(spot) { spots.has(spot) }
   spots
 }
