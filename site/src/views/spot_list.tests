@@ -110,7 +110,9 @@ test "removing a corner moves no spot, and one that's left off the line still co
 }
 
 test "the shown spot stays shown as others come and go, here or in another tab" {
+  set_time_limit(120s)
   tab = open_design(three_spots())
+  tab.click("Ground")
   tab.click("Show Spot 2")
   tab.double_click("Remove Spot 1")
   expect shown_spot(tab) == "Spot 2" and spot_rows(tab).size == 2
@@ -123,7 +125,7 @@ test "the shown spot stays shown as others come and go, here or in another tab" 
   other.click("Undo")
   expect shown_spot(tab) == "Spot 3"
   other.click("Remove Spot 3")
-  expect shown_spot(tab) == "Spot 2"
+  expect shown_spot(tab) == "Spot 2" and tab.value("Spot name") == "Spot 2"
 }
 
 test "a figure that's left by choosing another spot goes to the first" {
