@@ -1,6 +1,6 @@
 # Sanctuary Fence Designer
 
-A web page for fencing a nesting area against rats, cats and rabbits. It chains each animal's jumps, climbs, reaches, digs and squeezes into ways past your fence, draws them on a cross section, and lists the materials to buy. It has no server. It's written in Stet, whose pages are experimental, and has been tried only in Chromium.
+A web page for fencing a nesting area against rats, cats and rabbits. It chains each animal's jumps, climbs, reaches, digs and squeezes into ways past your fence at every spot that you've surveyed, draws them on a cross section, and lists the materials to buy. It has no server. It's written in Stet, whose pages are experimental, and has been tried only in Chromium.
 
     stet run --watch    # serves it at http://127.0.0.1:8080, and needs Node 22.15 or later
     stet test --scripts # runs the tests, some of them in Chromium
@@ -12,7 +12,7 @@ A web page for fencing a nesting area against rats, cats and rabbits. It chains 
 1. Under **Fence**, choose the height, mesh bands, hood, skirt and posts. Under **Spots**, add each place that you've surveyed, and under **Ground**, enter its name, position, slope and rocks. You can also drag the white dots, and Escape abandons a drag.
 2. Under **Animals**, enter what adults and young can do. **The starting abilities and prices are examples, and not field data.**
 3. Press **Over**, **Through** or **Under** to watch a route, and see each move beside the animal's limit. The page suggests changes that would close it, with their cost.
-4. Shape the **Perimeter**, enter your supplier's rolls and prices, and download or print the **Materials**. A printout is light, even from a device in dark mode.
+4. Shape the **Perimeter** and drag the spots' markers along it, enter your supplier's rolls and prices, and download or print the **Materials**. A printout is light, even from a device in dark mode.
 
 A field that refuses a figure keeps the last one, and says what it takes. The browser keeps one design for all its tabs, though a crash may lose the last minute, and **Save** and **Open** move it as a file. So opening a file in one tab replaces the design in all of them. Any change can be undone, until the page is reloaded or another tab changes the design.
 
@@ -23,13 +23,14 @@ A design has 1 to 20 spots, each with a name, a position, a slope and rocks. The
 - **A name** is trimmed, has 1 to 30 characters, and is unique. Characters are counted as Unicode code points, and names are compared exactly, so "Gully" and "gully" are two names. A file that breaks these rules is refused.
 - **Add a spot** puts a level one last, with the first free name of "Spot 1", "Spot 2" and so on. It stands where a corner would be added on the first side without a spot, or else on A–B. Any spot but the only one can be removed.
 - **A spot is on every side that passes within 5 m of it.** One that's on none is flagged "Off the fence line", and still counts. Sides without a spot are named beside the verdicts, and change no badge. Changing corners never moves or removes a spot.
-- **One spot is shown at a time,** in the cross section and under Ground. Pressing a way keeps it if the way is open there, and else shows the first spot where it is. Choosing a spot isn't saved, and isn't a step for Undo. If the shown spot goes, the next takes its place, or else the last.
+- **A marker** in the plan is a diamond if anything gets in, and else a ticked square. Where it would cover a corner, a length or another marker, it stands aside, on a line from its spot's dot. Either can be dragged, and the plan takes in every spot, however far off.
+- **One spot is shown at a time,** in the cross section and under Ground, and is chosen from the list or the plan. Pressing a way keeps it if the way is open there, and else shows the first spot where it is. Choosing a spot isn't saved, and isn't a step for Undo. If the shown spot goes, the next takes its place, or else the last.
 - **A printout** has the shown cross section, and the list with every spot's position, slope and rocks.
 - **A design from before there were spots** opens with its ground as "Spot 1", halfway along A–B.
 
 ## What counts as a route
 
-A route begins anywhere on the ground within 5 m of the fence. Lengths are whole centimeters, and a move that's exactly at a limit succeeds. Walking outside, getting round a rock at one level, and getting down or up to the nests once it's past the fence, are always possible, and are drawn dotted.
+At each spot, a route begins anywhere on the ground within 5 m of the fence. Lengths are whole centimeters, and a move that's exactly at a limit succeeds. Walking outside, getting round a rock at one level, and getting down or up to the nests once it's past the fence, are always possible, and are drawn dotted.
 
 | Move | Where it goes |
 |-|-|
@@ -57,12 +58,12 @@ A warning is for a way that's closed at a spot and would open there, even if it'
 
 ## The rules, and how they're kept
 
-The proofs begin at a design, which is all the figures that were entered, and end at its verdicts, suggestions and list. It's proved that working those out always finishes, and never panics, which for the costs, the warnings and the drawing is only tested. That each field puts its figure in the right part of the design is only tested, as is the table of meshes and their openings. A figure's range is checked at run time, whenever it's typed or read from a file or the browser's storage.
+The proofs begin at a design, which is all the figures that were entered, and end at its verdicts, suggestions and list. It's proved that working those out always finishes, and never panics, which for the costs, the warnings and the drawing is only tested. That each field puts its figure in the right part of the design is only tested, as is the table of meshes and their openings. A figure's range, a spot's name and the number of spots are checked at run time, whenever they're entered or read from a file or the browser's storage.
 
 The random designs in the tests go to both ends of every range that the page allows.
 
 **A species is excluded only when neither adults nor young have a route at any spot.**
-- Proved: a species' badge reads "Excluded" just when no chain of the moves above gets an adult or a young one in, from any centimeter of the ground, with the design's own fence, ground and abilities (`design.stet`, `verdict.stet`).
+- Proved: a species' badge reads "Excluded" just when no chain of the moves above gets an adult or a young one in, from any centimeter of any spot's ground, with the design's own fence and abilities. An age's way is listed just when it's open at some spot, and a spot's species are just those that get in there (`report.stet`, `design.stet`, `verdict.stet`).
 - Proved: the search allows just the moves of the table above, which `rulebook.stet` states a second time from the entered figures. The two share the ground's height, the rocks' tops and the place of the skirt's edge. The ground is proved to be within a centimeter of the surveyed line, and each rock to stand its height above the highest ground under it (`ground.stet`). The edge's place changes no verdict, since an animal can walk anywhere.
 - Proved, in case the table itself is wrong, that these are never passed as sound (`plain_breaches.stet`):
   - a top or a hood that's within a leap of the ground, or of a rock that a jump and a climb together get the animal onto;
@@ -71,18 +72,18 @@ The random designs in the tests go to both ends of every range that the page all
   - mesh or posts that it can climb to the top, with no hood or one that's within its reach;
   - coarse mesh at the foot, or higher up with mesh or posts that it can climb all the way there;
   - against a digger, no skirt, a coarse one, or one that's shallow and narrow enough to tunnel under.
-- Only tested: that the page draws that badge, the score and each age's ways in. They're compared with a separate, plain model on 60 random designs, and the search is on 6,000.
+- Only tested: that the page draws that badge, the score and each age's ways in. They're compared with a separate, plain model on 90 random designs of one to four spots, and the search is on 6,000 cross sections. The list of spots and their markers are read back on a few designs.
 
 **A suggestion closes its way at every spot that it doesn't name as still open, and no milder size would.**
-- Proved: after a suggested change, that animal has no route by that way, and with any smaller of the sizes to choose from, it still has one (`fixes.stet`, `choices.stet`).
-- Proved: a single change is offered whenever one of its sizes works, height and hood together only when none does, and nothing only when no height and hood work either.
-- Proved: a change alters just what it names, and a new mesh is the coarsest that the animal can't squeeze through. The warning that it lets another animal in lists just the ways that were closed and would be open.
-- Only tested: the words and costs on the buttons, and that pressing one makes its change and no other. The suggestions for 400 random designs are also compared with trying every size.
+- Proved: after a suggested change, that animal has no route by that way at the shown spot, and has one at just those spots that are named as still open. A change to the fence leaves none open, and any smaller of the sizes to choose from would (`fixes.stet`, `choices.stet`).
+- Proved: a single change is offered whenever one of its sizes works, and height and hood together just when they work and no single change closes the way at every spot.
+- Proved: a change alters just what it names, and no other spot's ground. A new mesh is the coarsest that the animal can't squeeze through. The warning that it lets another animal in lists just the ways that were closed at a spot and would be open there, with just those spots.
+- Only tested: the words, spots' names and costs on the buttons, and that pressing one makes its change and no other. The suggestions for 800 random designs, half of them with several spots, are also compared with trying every size at every spot.
 
 **Every drawn move is within that animal's limits, on the shown spot's ground.**
-- Proved: each route runs unbroken from open ground to the inside, and each move is within the limits for that species and age (`design.stet`, `rulebook.stet`). A route is chosen for drawing for each species that gets in, and for no other (`verdict.stet`).
+- Proved: each route that's chosen for drawing runs unbroken from the shown spot's ground to the inside, and each move is within the limits for that species and age (`report.stet`, `rulebook.stet`). One is chosen for each species that gets in at that spot, and for no other. Pressing a way picks the shown spot if it's open there, and else the first where it is.
 - Proved: the ground from the fence to the skirt's edge, measured along the slope, is no longer than the skirt is wide (`section.stet`). So on a slope the skirt and its tunnel may be drawn a few centimeters short.
-- Only tested: the lines and words that show a move. On 4,000 random designs, the lines join up from the ground to past the fence, and are within the limits of even the weakest animal that could take that route.
+- Only tested: that the ground that's drawn is that same spot's, and the lines and words that show a move. On 4,000 random designs, the lines join up from the ground to past the fence, and are within the limits of even the weakest animal that could take that route.
 
 **Whole rolls and posts cover the full perimeter, overlaps included.**
 - Proved: the sides go to every corner and close the loop, each is rounded up to the next centimeter, and the perimeter's length adds up all of them (`perimeter.stet`).
@@ -95,7 +96,12 @@ The random designs in the tests go to both ends of every range that the page all
 - Proved: two fences that differ only in their seams, with the same mesh at every height, get the same quantities at the same prices (`materials.stet`). **Add a band** only adds a seam (`fence.stet`).
 - Only tested: splitting a band at any other height, on random fences.
 
-No claim covers what the page shows. Page tests read back its verdicts, figures and drawings, and try dragging, double clicks, undo, saving, two tabs and bad input. They also check that every field takes just what it says, and that no line breaks between a length and its unit. On 160 crowded designs, they check that no label in the cross section is crossed or cut off. test/printout.mjs checks that the first design has the same colors in dark and light mode, under Chromium's print styles.
+**Spots never change the materials.**
+- Proved: a design has the same list whatever its spots are (`design.stet`).
+
+Which sides a spot is on is only tested, against a plain search on 1,000 random sides. So are adding, removing and naming spots, and opening an older design.
+
+No claim covers what the page shows. Page tests read back its verdicts, figures and drawings, and try dragging, double clicks, undo, saving, two tabs and bad input. They also check that every field takes just what it says, and that no line breaks between a length and its unit. On 160 crowded designs, they check that no label in the cross section is crossed or cut off. test/printout.mjs checks that the first design has the same colors in dark and light mode, under Chromium's print styles. test/largest.mjs checks that a change is drawn within a second, on four slow designs of 20 spots with four rocks each. They took about a tenth of that on a server, and weren't timed on a phone.
 
 ## The code
 
