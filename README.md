@@ -12,7 +12,7 @@ A web page for fencing a nesting area against rats, cats and rabbits. It chains 
 1. Under **Fence**, choose the height, mesh bands, hood, skirt and posts. Under **Spots**, add each place that you've surveyed, and under **Ground**, enter its name, position, slope and rocks. You can also drag the white dots, and Escape abandons a drag.
 2. Under **Animals**, enter what adults and young can do. **The starting abilities and prices are examples, and not field data.**
 3. Press **Over**, **Through** or **Under** to watch a route, and see each move beside the animal's limit. The page suggests changes that would close it, with their cost.
-4. Shape the **Perimeter** and drag the spots' markers along it, enter your supplier's rolls and prices, and download or print the **Materials**. A printout is light, even from a device in dark mode.
+4. Shape the **Perimeter**, enter any taped lengths, and drag the spots' markers along it. Enter your supplier's rolls and prices, and download or print the **Materials**. A printout is light, even from a device in dark mode.
 
 A field that refuses a figure keeps the last one, and says what it takes. The browser keeps one design for all its tabs, though a crash may lose the last minute, and **Save** and **Open** move it as a file. So opening a file in one tab replaces the design in all of them. Any change can be undone, until the page is reloaded or another tab changes the design.
 
@@ -25,8 +25,18 @@ A design has 1 to 20 spots, each with a name, a position, a slope and rocks. The
 - **A spot is on every side that passes within 5 m of it.** One that's on none is flagged "Off the fence line", and still counts. Sides without a spot are named beside the verdicts, and change no badge. Changing corners never moves or removes a spot.
 - **A marker** in the plan is a diamond if anything gets in, and else a ticked square. Where it would cover a corner, a length or another marker, it stands aside, on a line from its spot's dot. Either can be dragged, and the plan takes in every spot, however far off.
 - **One spot is shown at a time,** in the cross section and under Ground, and is chosen from the list or the plan. Pressing a way keeps it if the way is open there, and else shows the first spot where it is. Choosing a spot isn't saved, and isn't a step for Undo. If the shown spot goes, the next takes its place, or else the last.
-- **A printout** has the shown cross section, and the list with every spot's position, slope and rocks.
+- **A printout** has the shown cross section, and the list with every spot's position, slope and rocks. Its rows are numbered from 1, and each marker has its row's number.
 - **A design from before there were spots** opens with its ground as "Spot 1", halfway along A–B.
+
+## Taped lengths
+
+A side is measured on the level, from corner to corner, unless a length is entered under **Taped**. That takes 0 to 30,000 m, with up to two decimals, and emptying it clears it. Taped lengths are saved with the design, and older designs open with none.
+
+- **A taped side goes by that length** in its bays, the length of fence, the materials and the costs of suggestions. The plan's shape, the area and which sides a spot is on go by the corners.
+- **A figure that's shorter than the side is on the level doesn't count,** since rolls and posts have to cover the full perimeter, and no line between two corners is shorter than that. It's kept, with a warning, and the side is treated as blank until the figure or the corners are put right.
+- **The plan labels a taped side** like "58.4 m taped". A side that's drawn too short for a label has none, taped or not.
+- **The Perimeter and the Materials each say to allow extra over hills.** Once any side is taped they name the others, and they go when every side is taped.
+- **A taped length stays with its side** when corners are moved, or are added or removed elsewhere. Adding a corner on the side, or removing one of its own, clears it, since nobody has taped the new sides. The page says so, and Undo brings it back.
 
 ## What counts as a route
 
@@ -40,7 +50,7 @@ At each spot, a route begins anywhere on the ground within 5 m of the fence. Len
 | Dig, tunnel | Under a fence with no skirt, or down at the skirt's outer edge and along under it. |
 | Squeeze | Through any band that it can get to, or the skirt, if the opening is large enough. |
 
-Gates, corners, trees, water and wear aren't tested, and post spacing changes only the materials. The perimeter is measured on the level, so the Perimeter and the Materials each say to allow extra where the line runs over hills. Rolls aren't slit, and offcuts aren't reused.
+Gates, corners, trees, water and wear aren't tested, and post spacing changes only the materials. Rolls aren't slit, and offcuts aren't reused.
 
 Bands that touch and have the same mesh are bought as one strip, on one line, which laps over the band below it. The hood and the skirt keep their own lines, whatever they're made of.
 
