@@ -11,7 +11,8 @@ const margin = 50.0
 pub data Frame { scale: F64, east: F64, north: F64 }
 
 pub fn Frame.around(design: Design) -> Frame {
-  places = design.perimeter.corners + design.spots.map(spot => spot.position)
+  places =
+    design.perimeter.corners.map(stake => stake.corner()) + design.spots.map(spot => spot.position)
   (east, width) = middle_and_size(places.map(place => Int(place.east)))
   (north, height) = middle_and_size(places.map(place => Int(place.north)))
   scale = min((plan_width - 2.0 * margin) / width, (plan_height - 2.0 * margin) / height)

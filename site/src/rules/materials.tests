@@ -2,7 +2,7 @@ import random
 import ./design { Design, first_design }
 import ./examples { usual_supplies }
 import ./fence { Band, BandHeight, LowerBands }
-import ./random_designs { random_fence, random_perimeter, random_supplies }
+import ./random_designs { random_fence, random_perimeter, random_supplies, randomly_taped }
 import ./samples { bare_fence, hood, outline, skirt }
 import ./supplies { Roll }
 
@@ -97,7 +97,8 @@ fn plain_order(built: Fence, plot: Perimeter, stock: Supplies) -> List<(Int, Mon
   for i, from in plot.corners {
     to = plot.corners[(i + 1) % corners]
     square = ((to.east - from.east).pow(2) + (to.north - from.north).pow(2)) * 10_000
-    side = F64(square).sqrt().ceil()
+    taped = from.taped?.units else 0
+    side = max(F64(square).sqrt().ceil(), F64(taped))
     length += side.to_int() else panic("a side has a length")
     posts += max((side / F64(built.post_spacing)).ceil().to_int() else panic("it has bays"), 1)
   }
@@ -131,14 +132,16 @@ fn plain_order(built: Fence, plot: Perimeter, stock: Supplies) -> List<(Int, Mon
 test "the whole list and its total match a plain count, for any perimeter and any supplier" {
   set_time_limit(120s)
   var dice = random.new(8)
+  is_taped = each(false, true)
   for _ in 0..1000 {
-    plan = Design {
+    var plan = Design {
       ..first_design,
       fence: random_fence(edit dice),
       perimeter: random_perimeter(edit dice),
       supplies: random_supplies(edit dice),
     }
 
+    if is_taped { plan.perimeter = randomly_taped(edit dice, plan.perimeter) }
     order = plain_order(plan.fence, plan.perimeter, plan.supplies)
     needed = order.map(((quantity, price)) => (quantity, price * quantity))
     listed = plan.materials().map(line => (line.quantity, line.cost(plan.supplies)))

@@ -1,4 +1,4 @@
-// The fence line as it's seen from above. Corners are in meters, and lengths in centimeters.
+// The fence line. Corners and taped figures are in meters, and lengths in centimeters.
 import json { Json }
 import ./fence { Spacing }
 import ./lengths { diagonal }
@@ -6,34 +6,50 @@ import ./lengths { diagonal }
 pub const min_corners = 3
 pub const max_corners = 26  // Each is named by a letter.
 pub const max_coordinate = 9999
+pub const max_taped: Meters = 30_000
 
-// No side is longer than going right across the plan, and then right up it.
+// No side is longer than going right across the plan, and then right up it, even if it's taped.
 const max_side = 4 * max_coordinate * 100
 
 pub type Coordinate = Int where -max_coordinate <= it <= max_coordinate
+pub type Meters = Decimal(2)
+pub type Taped = Meters where 0 <= it <= max_taped
 
 pub data Corner is Json { east: Coordinate, north: Coordinate }
-pub type Corners = List<Corner> where min_corners <= it.size <= max_corners
+
+// A corner of the fence, with the figure that was taped along the ground from it to the next.
+pub data Stake is Json { east: Coordinate, north: Coordinate, taped: Taped? = none }
+pub type Corners = List<Stake> where min_corners <= it.size <= max_corners
 pub data Perimeter is Json { corners: Corners }
-pub data Side { from: Corner, to: Corner }
+pub data Side { from: Corner, to: Corner, taped: Taped? }
 
 pub fn corner_name(index: Int) -> Text { "{Char(u8('A' + index))}" }
 
+pub fn Stake.corner(self) -> Corner { Corner { east: @east, north: @north } }
+
+fn Stake.side_to(self, next: Stake) -> Side {
+  claim result.from == Corner { east: @east, north: @north } and result.taped == @taped
+  claim result.to == Corner { east: next.east, north: next.north }
+
+  Side { from: @corner(), to: next.corner(), taped: @taped }
+}
+
 pub fn Perimeter.sides(self) -> List<Side> {
   // The sides go to every corner in turn, and back to the first.
-  claim result.size == @corners.size and result[result.size - 1].to == @corners[0]
-  claim every i in 0..result.size { result[i].from == @corners[i] }
-  claim every i in 1..result.size { result[i - 1].to == @corners[i] }
+  claim result.size == @corners.size and result[result.size - 1].to == @corners[0].corner()
+  claim every i in 0..result.size { result[i].from == @corners[i].corner() }
+  claim every i in 1..result.size { result[i - 1].to == @corners[i].corner() }
+  claim every i in 0..result.size { result[i].taped == @corners[i].taped }
 
   last = @corners.size - 1
-  List.filled_by(@corners.size, i => Side {
-    from: @corners[i],
-    to: @corners[if i == last { 0 } else { i + 1 }],
-  })
+  List.filled_by(
+    @corners.size,
+    i => @corners[i].side_to(@corners[if i == last { 0 } else { i + 1 }]),
+  )
 }
 
 // It's rounded up to the next centimeter, so that nothing is ordered short.
-pub fn Side.length(self) -> Int {
+pub fn Side.level_length(self) -> Int {
   spec east = @to.east - @from.east
   spec north = @to.north - @from.north
   claim result >= 0 and result * result >= (east * east + north * north) * 100 * 100
@@ -43,13 +59,31 @@ pub fn Side.length(self) -> Int {
   diagonal((@to.east - @from.east) * 100, (@to.north - @from.north) * 100)
 }
 
+// No line between two corners is shorter than the level one, so a figure that is doesn't count.
+// Going by it would leave part of the side with no fence.
+pub fn Side.taped_length(self) -> Int? {
+  length = (try @taped).units
+  if length >= @level_length() { length } else { none }
+}
+
+// This is the length that the side is built and ordered by.
+pub fn Side.length(self) -> Int {
+  claim if @taped is none { result == @level_length() }
+  claim if @taped is some(figure) { result == max(figure.units, @level_length()) }
+
+  // Whatever was entered, and wherever the corners have gone since, it spans them.
+  claim @level_length() <= result <= max_side
+
+  @taped_length() else @level_length()
+}
+
 pub fn Perimeter.length(self) -> Int {
   spec count = @corners.size
   claim 0 <= result <= max_corners * max_side
 
   // It adds up the way from each corner to the next, and from the last back to the first.
-  claim result == range_list(0, count)
-    .sum(i => Side { from: @corners[i], to: @corners[(i + 1) % count] }.length())
+  claim result
+    == range_list(0, count).sum(i => @corners[i].side_to(@corners[(i + 1) % count]).length())
 
   @sides().sum(side => side.length())
 }
@@ -98,10 +132,26 @@ fn Corner.squared_distance_to(self, other: Corner) -> Int {
   (other.east - @east).pow(2) + (other.north - @north).pow(2)
 }
 
+// Nobody has taped the two halves, so they begin blank.
 pub fn Perimeter.split_side(edit self, index: Size) {
+  spec before = old @sides()
+  claim if index < before.size < max_corners {
+    after = @sides()
+    after.size == before.size + 1
+      and after[index].taped is none
+      and after[index + 1].taped is none
+      and every i, side in before {
+        i == index or after[if i < index { i } else { i + 1 }] == side
+      }
+  } else {
+    self == old self
+  }
+
   if @corners.size >= max_corners { return }
   side = @sides().get(index) else return
-  @corners.insert(index + 1, side.middle())
+  middle = side.middle()
+  @corners[index].taped = none
+  @corners.insert(index + 1, Stake { east: middle.east, north: middle.north })
 }
 
 pub fn Corner.move(edit self, east: Int, north: Int) {
@@ -109,8 +159,37 @@ pub fn Corner.move(edit self, east: Int, north: Int) {
   @north = (@north + north).clamp(-max_coordinate, max_coordinate)
 }
 
+pub fn Stake.move(edit self, east: Int, north: Int) {
+  var moved = @corner()
+  moved.move(east, north)
+  (@east, @north) = (moved.east, moved.north)
+}
+
+// Returns the index of the side that ends at a corner.
+pub fn Perimeter.side_before(self, index: Size) -> Size {
+  if index == 0 { @corners.size - 1 } else { index - 1 }
+}
+
+// The corner's two sides become one, which nobody has taped.
 pub fn Perimeter.remove_corner(edit self, index: Size) {
-  if @corners.size > min_corners and index < @corners.size { _ = @corners.remove(index) }
+  spec before = old @sides()
+  claim if index < before.size and before.size > min_corners {
+    after = @sides()
+    after.size == before.size - 1 and every i, side in before {
+      kept = if i < index { i } else { i - 1 }
+      if (i + 1) % before.size == index {
+        after[kept].taped is none
+      } else {
+        i == index or after[kept] == side
+      }
+    }
+  } else {
+    self == old self
+  }
+
+  if @corners.size <= min_corners or index >= @corners.size { return }
+  @corners[@side_before(index)].taped = none
+  _ = @corners.remove(index)
 }
 
 // Returns the square meters inside the fence, or none if it runs into itself.

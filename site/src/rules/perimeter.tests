@@ -1,4 +1,4 @@
-import ./samples { outline }
+import ./samples { outline, with_tapes }
 
 const triangle = outline([(0, 0), (30, 0), (30, 40)])
 
@@ -26,4 +26,41 @@ test "a fence that runs into itself has no area" {
   expect outline([(0, 0), (30, 0), (30, 30), (10, 0), (0, 30)]).area() is none
   expect outline([(0, 0), (10, 0), (20, 0)]).area() is none
   expect outline([(0, 0), (30, 0), (30, 30), (10, 10), (0, 30)]).area() == 600
+}
+
+test "a taped side goes by its figure, and the area by the corners" {
+  plot = with_tapes(triangle, [30.01, none, 30_000])
+  expect plot.sides().map(side => side.length()) == [3001, 4000, 3_000_000]
+  expect plot.sides().map(side => side.bays(300)) == [11, 14, 10_000]
+  expect plot.length() == 3_007_001 and plot.area() == 600
+}
+
+test "a figure that's shorter than the level doesn't count, until the corners allow it" {
+  var plot = with_tapes(triangle, [29.99, 40, 0])
+  expect plot.sides().map(side => side.taped_length()) == [none, 4000, none]
+  expect plot.length() == 12_000
+  plot.corners[1].move(east: -1, north: 0)
+  expect plot.sides().map(side => side.taped_length()) == [2999, none, none]
+}
+
+const taped_square = with_tapes(outline([(0, 0), (0, 9), (9, 9), (9, 0)]), [11, 12, 13, 14])
+
+test "adding a corner clears only the side that it's on" {
+  var plot = copy taped_square
+  plot.split_side(1)
+  expect plot.sides().map(side => side.taped) == [11, none, none, 13, 14]
+  plot.split_side(4)
+  expect plot.sides().map(side => side.taped) == [11, none, none, 13, none, none]
+}
+
+fn tapes_without(corner: Size) -> List<Taped?> {
+  var plot = copy taped_square
+  plot.remove_corner(corner)
+  plot.sides().map(side => side.taped)
+}
+
+test "removing a corner clears only its own two sides" {
+  expect tapes_without(0) == [12, 13, none]
+  expect tapes_without(1) == [none, 13, 14]
+  expect tapes_without(3) == [11, 12, none]
 }

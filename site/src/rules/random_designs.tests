@@ -6,7 +6,7 @@ import ./design { Design }
 import ./dimensions { Dimension, range_of }
 import ./fence { Band, Fence, Hood, Mesh, Skirt }
 import ./ground { Ground, Rock }
-import ./perimeter { Corner, Perimeter, max_coordinate, max_corners, min_corners }
+import ./perimeter { Meters, Perimeter, Stake, max_coordinate, max_corners, max_taped, min_corners }
 import ./samples { design_of }
 import ./spots { add_spot }
 import ./supplies {
@@ -121,11 +121,24 @@ pub fn close_quarters(edit dice: random.Rng) -> (Fence, Ground, Abilities) {
 pub fn random_perimeter(edit dice: random.Rng) -> Perimeter {
   extent = [1, 100, max_coordinate][dice.below(3)]
   Perimeter {
-    corners: List.filled_by(anywhere(edit dice, (min_corners, max_corners)), _ => Corner {
+    corners: List.filled_by(anywhere(edit dice, (min_corners, max_corners)), _ => Stake {
       east: anywhere(edit dice, (-extent, extent)),
       north: anywhere(edit dice, (-extent, extent)),
     }),
   }
+}
+
+// Tapes most sides, at any figure, or at one that's close to the level length on either hand.
+pub fn randomly_taped(edit dice: random.Rng, take plot: Perimeter) -> Perimeter {
+  for index, side in plot.sides() {
+    plot.corners[index].taped = match dice.below(3) {
+      0 => none
+      1 => Meters.units(anywhere(edit dice, (0, max_taped.units)))
+      else => Meters.units(max(side.level_length() + dice.below(12) - 2, 0))
+    }
+  }
+
+  plot
 }
 
 fn random_price(edit dice: random.Rng) -> Price {

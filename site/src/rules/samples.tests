@@ -4,7 +4,7 @@ import ./design { Design, first_design }
 import ./examples { usual_animals }
 import ./fence { Band, Fence, Height, Hood, Skirt }
 import ./ground { Ground, Rock, RockDistance }
-import ./perimeter { Corner, Perimeter }
+import ./perimeter { Perimeter, Stake, Taped }
 import ./spots { add_spot, only_spot }
 
 pub const hood = Hood { is_fitted: true, overhang: 40, rise: 30 }
@@ -35,7 +35,13 @@ pub const helpless = Abilities {
 }
 
 pub fn outline(points: [(Int, Int)]) -> Perimeter {
-  Perimeter { corners: points.map(((east, north)) => Corner { east, north }) }
+  Perimeter { corners: points.map(((east, north)) => Stake { east, north }) }
+}
+
+// Gives the sides these taped figures, from A–B on.
+pub fn with_tapes(take plot: Perimeter, figures: [Taped?]) -> Perimeter {
+  for index, figure in figures { plot.corners[index].taped = figure }
+  plot
 }
 
 // The first design, with this fence, and this ground at its one spot.

@@ -40,7 +40,7 @@ pub view Plan() {
     on.touchmove={if @hand.is_holding { event.prevent_default() }}
   >
     <text x="28" y="28">"N ↑"</text>
-    <polygon points={point_list(@perimeter.corners.map(corner => @frame.place(corner)))}/>
+    <polygon points={point_list(@perimeter.sides().map(side => @frame.place(side.from)))}/>
     for index, side in @perimeter.sides() key index { <SideDrawing side={side} frame={@frame}/> }
     for index, at in @places key index {
       <SpotGrip index={index} at={at} on.lift={@hand.lift(:spot(index), value)}>
@@ -54,8 +54,8 @@ pub view Plan() {
         <Marker index={index} offset={@offsets[index]}/>
       </SpotGrip>
     }
-    for index, corner in @perimeter.corners key index {
-      at = @frame.place(corner)
+    for index, stake in @perimeter.corners key index {
+      at = @frame.place(stake.corner())
       <g
         class="grip"
         transform="translate({at.x} {at.y})"
