@@ -1,5 +1,5 @@
 import test_tabs { BrowserTab, css, open_tab }
-import ./page_steps { kept_design, open_file, ways_in }
+import ./page_steps { enter, kept_design, open_file, tapes, total, ways_in }
 import ./rules/design { first_design }
 import ./rules/examples { dune }
 import ./rules/perimeter { Corner }
@@ -27,6 +27,12 @@ const old_file = [
   `"price":190.00},{"meters":50,"width":120,"price":150.00},{"meters":25,"width":180,`,
   `"price":130.00}],"overlap":10,"corner_post":85.00,"line_post":32.00,"bracket":9.50}}`,
 ].join("")
+
+// The same design, as the page saved it once there were spots, but before sides were taped.
+const untaped_file = old_file
+  .replace(`{"fence":`, `{"stet_version":2,"fence":`)
+  .replace(`"ground":`, `"spots":[{"name":"Spot 1","position":{"east":15,"north":50},"ground":`)
+  .replace(`,"animals":`, `}],"animals":`)
 
 fn open_old(text: Str) -> BrowserTab {
   tab = open_tab("/")
@@ -84,4 +90,41 @@ test "a file with no spots, too many, two of one name or a bad name is refused" 
 
   open_file(tab, good.replace(first, twenty.map(name => first.replace("Spot 1", name)).join(",")))
   expect kept_design(tab).spots.size == 20
+}
+
+test "a design from before sides were taped opens with none, and the same order" {
+  set_time_limit(120s)
+  tab = open_old(each(old_file, untaped_file))
+  expect tapes(tab) == ["", "", "", "", "", ""] and kept_design(tab) == first_design
+  expect tab.texts(css("#extent")) == ["353.72 m of fence round 8,200 m²"]
+  expect tab.texts(css(".quantity"))[..4] == ["12 rolls", "12 rolls", "15 rolls", "13 rolls"]
+  expect total(tab) == "$28,218.00"
+}
+
+test "taped lengths outlast a reload, and are saved and opened with the design" {
+  tab = open_tab("/")
+  for side in ["A–B 58.4", "B–C 70", "C–D 60", "D–E 55", "E–F 90", "F–A 52.5", "C–D "] {
+    (name, figure) = side.cut(' ')
+    enter(tab, "Taped {name}", figure else "")
+  }
+
+  if each("reload", "file") == "reload" {
+    tab.reload()
+  } else {
+    tab.click("Save")
+    open_file(tab, untaped_file)
+    expect total(tab) == "$28,218.00"
+    open_file(tab, tab.downloads()[0].text())
+  }
+
+  expect tapes(tab) == ["58.4", "70", "", "55", "90", "52.5"] and total(tab) == "$29,853.00"
+}
+
+test "a file with a taped figure that its field would refuse is refused" {
+  tab = open_tab("/")
+  figure = each("-1", "81.015", "30000.01")
+  open_file(tab, untaped_file.replace(`"north":30`, `"north":30,"taped":` + figure))
+  expect tab.is_visible("That file isn't a fence design, so nothing has changed.")
+  open_file(tab, untaped_file.replace(`"north":30`, `"north":30,"taped":30000`))
+  expect tab.value("Taped A–B") == "30000"
 }

@@ -2,10 +2,19 @@
 import json
 import test_tabs { BoundingBox, BrowserTab, css, open_tab }
 import ./rules/design { Design }
+import ./rules/perimeter { corner_name }
 
 pub fn enter(tab: BrowserTab, field: Str, text: Str) {
   tab.type(field, text)
   tab.press("enter")
+}
+
+pub fn total(tab: BrowserTab) -> Text { tab.texts(css("#total"))[0] }
+
+// What's in the Taped fields, from A–B on.
+pub fn tapes(tab: BrowserTab) -> List<Text> {
+  count = tab.count(css(".taped"))
+  List.filled_by(count, i => tab.value("Taped {corner_name(i)}–{corner_name((i + 1) % count)}"))
 }
 
 // The routes that are offered, in the order of rats, cats and rabbits, each with its adults first.

@@ -1,8 +1,10 @@
 // Fields for figures and names, which say what they take whenever they refuse one. Each is tied to
 // a var of its own, which is none while its text doesn't read, since no handler would hear of that
 // otherwise.
+import editing { Draft }
 import widgets/toasts
 import ../rules/lengths { Unit }
+import ../rules/perimeter { Taped, max_taped }
 import ../rules/spots { Spot, SpotName, max_name_length, name_for }
 import ../rules/supplies { Price, max_price }
 
@@ -62,6 +64,40 @@ pub view PriceField(name: Str, price: Price, on.enter: Price, ...input) {
     on.change={enter()}
     ...
   />
+}
+
+// A draft keeps the text, which tells a field that was emptied from one that doesn't read.
+pub view TapedField(name: Str, taped: Taped?, on.enter: Taped?, ...input) {
+  var typed = draft_of(taped)
+
+  task follow_taped {
+    restart on taped
+
+    @typed = draft_of(taped)
+  }
+
+  fn enter() {
+    if @typed.text().is_blank() { return on.enter(none) }
+    if @typed.value() is some(wanted) { return on.enter(wanted) }
+    refuse(name, "a number of meters from 0 to {max_taped.units / 100}, with up to two decimals")
+    @typed = draft_of(taped)
+  }
+
+  <input
+    class="figure"
+    aria-label={name}
+    inputmode="decimal"
+    value={edit @typed}
+    on.change={enter()}
+    ...
+  />
+}
+
+// It shows 58.4 as the plan does, and not as 58.40.
+fn draft_of(taped: Taped?) -> Draft<Taped> {
+  var draft = Draft<Taped>.blank()
+  if taped is some(figure) { editing.enter(edit draft, "{F64(figure.units) / 100.0}") }
+  draft
 }
 
 pub view SpotNameField(spots: [Spot], index: Size, on.enter: SpotName) {

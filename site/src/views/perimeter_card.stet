@@ -4,8 +4,9 @@ import icons { Icon }
 import extra/data_table { Query, column }
 import ../rules/perimeter { Side, corner_name, max_coordinate, max_corners, min_corners }
 import ../wording/order { meters }
+import ../wording/survey { side_names }
 import ../workbench
-import ./figure_field { WholeField }
+import ./figure_field { TapedField, WholeField }
 import ./level_note { LevelNote }
 import ./phrase { Phrase }
 import ./plan { Plan }
@@ -42,6 +43,7 @@ view CornerTable() {
     column("index", "Corner", has_data: false),
     column("east", "East, m", numeric: true, has_data: false),
     column("north", "North, m", numeric: true, has_data: false),
+    column("taped", "Taped, m", numeric: true, has_data: false),
     column("bays", "To the next", numeric: true, cell_class: "wrap", has_data: false),
     data_table.actions_column("Add or remove", width: 76),
   ]
@@ -79,6 +81,12 @@ view CornerCell(index: Size, side: Side, field: Str) {
       unit={:m}
       range={(-max_coordinate, max_coordinate)}
       on.enter={workbench.enter_figure(it => it.perimeter.corners[index].north = value)}
+    />
+    "taped" => <TapedField
+      class="taped"
+      name="Taped {side_names([index], workbench.design.perimeter)}"
+      taped={side.taped}
+      on.enter={workbench.enter_figure(it => it.perimeter.corners[index].taped = value)}
     />
     "bays" => <span class="bays">
       <span class="unbroken">{bays.with_noun("bay")}</span>" "

@@ -1,5 +1,5 @@
-import test_tabs { css, open_tab }
-import ../page_steps { enter, pull }
+import test_tabs { BrowserTab, css, open_tab }
+import ../page_steps { enter, pull, spot_rows, tapes, total, ways_in }
 
 with test_tabs
 
@@ -43,4 +43,95 @@ test "on a phone, a side's bays take no more than two lines" {
   tab.resize(each(360, 390), 800)
   line = tab.bounding_box(css("strong", text: "A")).height
   expect tab.bounding_boxes(css(".bays")).all(box => box.height < line * 3.0)
+}
+
+fn rolls(tab: BrowserTab) -> Text {
+  tab.texts(css(".quantity"))[..4].join(" ").replace(" rolls", "")
+}
+
+test "a taped side goes by that length in its bays, the fence, the list and the download" {
+  tab = open_tab("/")
+  enter(tab, "Taped A–B", "58.4")
+  expect tab.texts(css(".bays"))[..2] == ["20 bays of 2.92 m", "22 bays of 2.99 m"]
+  expect tab.texts(css("#extent")) == ["362.12 m of fence round 8,200 m²"]
+  expect rolls(tab) == "13 13 15 13" and total(tab) == "$29,142.50"
+  expect tab.texts(css(".quantity"))[4..] == ["6 posts", "117 posts", "123 brackets"]
+  expect ways_in(tab) == "- Through Over - Under -"
+  expect spot_rows(tab) == ["Spot 1: A–B: Rats, Cats, Rabbits"]
+
+  tab.click("Download CSV")
+  lines = tab.downloads()[0].text().lines().map(line => Text(line))
+  expect lines[1].contains("Covers 362.12 m × 80 cm")
+  expect lines[1..].map(line => line.split(',').list().reversed()[..3].reversed().join(" ")) == [
+    "13 roll 7020.00", "13 roll 3380.00", "15 roll 6300.00", "13 roll 7020.00", "6 post 510.00",
+    "117 post 3744.00", "123 bracket 1168.50",
+  ]
+}
+
+test "so does the cost of a suggestion" {
+  tab = open_tab("/")
+  tab.click("Over: adult cat")
+  expect tab.texts(css(".fix + .detail"))[0] == "Adds $3,120.00"
+  enter(tab, "Taped A–B", "58.4")
+  expect tab.texts(css(".fix")) == ["Raise the fence to 230 cm", "Clear away rock 1"]
+  expect tab.texts(css(".fix + .detail"))[0] == "Adds $3,380.00"
+}
+
+test "a centimeter of tape can cost a roll, and entering or clearing it is a step for Undo" {
+  tab = open_tab("/")
+  enter(tab, "Taped A–B", "55.08")
+  expect rolls(tab) == "12 12 15 13" and total(tab) == "$28,301.00"
+  enter(tab, "Taped A–B", "55.09")
+  expect rolls(tab) == "13 13 15 13" and total(tab) == "$29,101.00"
+  enter(tab, "Taped A–B", each("", " "))
+  expect total(tab) == "$28,218.00" and tab.count(css(".toast")) == 0
+  for figure in ["55.09", "55.08", ""] {
+    tab.click("Undo")
+    expect tab.value("Taped A–B") == figure
+  }
+
+  expect tab.is_disabled("Undo")
+}
+
+test "a taped figure has up to two decimals and is 30,000 at most, and a bad one clears nothing" {
+  set_time_limit(120s)
+  tab = open_tab("/")
+  enter(tab, "Taped E–F", "81")
+  expect tab.texts(css(".bays"))[4] == "27 bays of 3.00 m" and total(tab) == "$28,218.00"
+  enter(tab, "Taped E–F", "81.01")
+  expect tab.texts(css(".bays"))[4] == "28 bays of 2.89 m" and total(tab) == "$28,259.50"
+
+  for bad in ["abc", "81.015", "30000.01", "-81"] {
+    enter(tab, "Taped E–F", bad)
+    expect tab.is_visible(
+      "Taped E–F: This takes a number of meters from 0 to 30000, with up to two decimals."
+    )
+    expect tab.value("Taped E–F") == "81.01" and total(tab) == "$28,259.50"
+    tab.click(css(".toast button"))
+  }
+
+  enter(tab, "Taped E–F", "30000")
+  enter(tab, "Taped F–A", "30,000")
+  expect tab.texts(css(".bays"))[4..] == ["10,000 bays of 3.00 m", "10,000 bays of 3.00 m"]
+}
+
+test "a taped length stays with its side when corners are added or removed elsewhere" {
+  tab = open_tab("/")
+  enter(tab, "Taped E–F", "90")
+  expect total(tab) == "$29,142.50"
+  tab.click("Add a corner after A")
+  expect tapes(tab) == ["", "", "", "", "", "90", ""] and total(tab) == "$29,237.00"
+  tab.click("Undo")
+  tab.click("Remove corner B")
+  expect tapes(tab) == ["", "", "", "90", ""] and total(tab) == "$28,165.00"
+}
+
+test "the table still fits with the longest tape" {
+  set_time_limit(120s)
+  tab = open_tab("/")
+  enter(tab, "Taped A–B", "30000")
+  for width in [360, 416, 480, 944] {
+    tab.resize(width, 800)
+    expect (width, tab.overflows_horizontally(css(".compact:has(.bays)"))) == (width, false)
+  }
 }
