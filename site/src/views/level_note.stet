@@ -1,6 +1,22 @@
+import ../rules/spots { indexes }
+import ../wording/survey { side_names }
+import ../workbench
+import ./phrase { Phrase }
+
 // The perimeter and the materials both say this, since either may be read without the other.
 pub view LevelNote() {
-  <small class="muted">
-    "Lengths are measured on the level. Allow extra where the line runs over hills."
-  </small>
+  live perimeter = workbench.design.perimeter
+  live sides = @perimeter.sides()
+  live level = indexes(@sides.size).filter(index => @sides[index].taped_length() is none)
+
+  if @level.size == @sides.size {
+    <small class="muted level-note">
+      "Lengths are measured on the level. Allow extra where the line runs over hills."
+    </small>
+  } else if not @level.is_empty() {
+    <small class="muted level-note">
+      <Phrase text="Measured on the level: {side_names(@level, @perimeter)}."/>
+      " Allow extra where these run over hills."
+    </small>
+  }
 }

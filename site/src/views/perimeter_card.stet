@@ -2,7 +2,9 @@
 import fields
 import icons { Icon }
 import extra/data_table { Query, column }
+import widgets/toasts
 import ../rules/perimeter { Side, corner_name, max_coordinate, max_corners, min_corners }
+import ../rules/spots { indexes }
 import ../wording/order { meters }
 import ../wording/survey { side_names }
 import ../workbench
@@ -32,9 +34,27 @@ pub view PerimeterCard() {
         "The fence runs into itself. Move a corner to untangle it."
       </p>
     }
+    <ShortTapes/>
     <CornerTable/>
     <LevelNote/>
   </section>
+}
+
+view ShortTapes() {
+  live perimeter = workbench.design.perimeter
+  live sides = @perimeter.sides()
+  live short = indexes(@sides.size)
+    .filter(index => @sides[index].taped is not none and @sides[index].taped_length() is none)
+
+  if not @short.is_empty() {
+    <p id="short-tapes" class="alert warning" role="alert">
+      <span>
+        <Phrase text="Taped shorter than a straight line: {side_names(@short, @perimeter)}."/>
+        " The level length is used instead, so that the order isn't short. Check the figure and the "
+        "corners."
+      </span>
+    </p>
+  }
 }
 
 view CornerTable() {
@@ -99,12 +119,22 @@ view CornerCell(index: Size, side: Side, field: Str) {
 view CornerButtons(index: Size) {
   live count = workbench.design.perimeter.corners.size
 
+  fn add() {
+    tell_of_cleared_tapes([index])
+    workbench.change(it => it.perimeter.split_side(index))
+  }
+
+  fn remove() {
+    tell_of_cleared_tapes([workbench.kept.perimeter.side_before(index), index])
+    workbench.change(it => it.perimeter.remove_corner(index))
+  }
+
   <button
     class="ghost small icon screen-only"
     aria-label="Add a corner after {corner_name(index)}"
     data-tip="Add a corner after this one"
     disabled={@count == max_corners}
-    on.click={workbench.change(it => it.perimeter.split_side(index))}
+    on.click={add()}
   >
     <Icon name={icons.plus}/>
   </button>
@@ -112,6 +142,15 @@ view CornerButtons(index: Size) {
     name="corner {corner_name(index)}"
     data-tip="Remove this corner"
     disabled={@count == min_corners}
-    on.remove={workbench.change(it => it.perimeter.remove_corner(index))}
+    on.remove={remove()}
   />
+}
+
+// These sides are about to be replaced, and their taped lengths go with them.
+fn tell_of_cleared_tapes(sides: [Size]) {
+  perimeter = workbench.kept.perimeter
+  taped = sides.filter(index => perimeter.corners[index].taped is not none)
+  if taped.is_empty() { return }
+  names = side_names(taped, perimeter)
+  toasts.show("The taped length is cleared from what was {names}. Undo brings it back.")
 }

@@ -115,6 +115,24 @@ test "a taped figure has up to two decimals and is 30,000 at most, and a bad one
   expect tab.texts(css(".bays"))[4..] == ["10,000 bays of 3.00 m", "10,000 bays of 3.00 m"]
 }
 
+test "the notes about hills name the sides that aren't taped, and go when all are" {
+  tab = open_tab("/")
+  for side in ["A–B 58.4", "B–C 70", "C–D 60", "D–E 55", "E–F 90", "F–A 52.5"] {
+    (name, figure) = side.cut(' ')
+    enter(tab, "Taped {name}", figure else "")
+  }
+
+  expect tab.texts(css("#extent")) == ["385.9 m of fence round 8,200 m²"]
+  expect rolls(tab) == "13 13 16 14" and total(tab) == "$30,434.50"
+  expect not tab.has_text(css("main"), "hills")
+
+  enter(tab, "Taped C–D", "")
+  note = "Measured on the level: C–D. Allow extra where these run over hills."
+  expect total(tab) == "$29,853.00" and tab.texts(css(".level-note")) == [note, note]
+  enter(tab, "Taped F–A", "")
+  expect tab.has_text(css("#materials"), "Measured on the level: C–D, F–A. Allow extra")
+}
+
 test "a taped length stays with its side when corners are added or removed elsewhere" {
   tab = open_tab("/")
   enter(tab, "Taped E–F", "90")
@@ -124,6 +142,36 @@ test "a taped length stays with its side when corners are added or removed elsew
   tab.click("Undo")
   tab.click("Remove corner B")
   expect tapes(tab) == ["", "", "", "90", ""] and total(tab) == "$28,165.00"
+  expect tab.count(css(".toast")) == 0
+}
+
+test "splitting a taped side or removing its corner clears it, says so, and can be undone" {
+  (button, left) = each(("Add a corner after F", "    90  "), ("Remove corner A", "   90 "))
+
+  tab = open_tab("/")
+  enter(tab, "Taped E–F", "90")
+  tab.type("Taped F–A", "52.5")
+  tab.click(button)
+  expect tapes(tab).join(" ") == left
+  expect tab.is_visible("The taped length is cleared from what was F–A. Undo brings it back.")
+  tab.click("Undo")
+  expect tapes(tab) == ["", "", "", "", "90", "52.5"]
+}
+
+test "a taped figure that's shorter than the level is kept and pointed out, but not ordered by" {
+  tab = open_tab("/")
+  enter(tab, "Taped E–F", "80")
+  expect tab.count(css("#short-tapes")) == 0
+  enter(tab, "Taped A–B", "5.84")
+  expect tab.has_text(css("#short-tapes"), "Taped shorter than a straight line: A–B. The level")
+  expect total(tab) == "$28,218.00"
+  expect tab.has_text(css("#materials .level-note"), "level: A–B, B–C, C–D, D–E, F–A. Allow")
+
+  // Moving a corner can leave a figure short too.
+  enter(tab, "Corner F east", "0")
+  expect tab.has_text(css("#short-tapes"), "line: A–B, E–F. The level")
+  expect tapes(tab) == ["5.84", "", "", "", "80", ""]
+  expect tab.texts(css("#extent")) == ["373.72 m of fence round 8,800 m²"]
 }
 
 test "the table still fits with the longest tape" {
