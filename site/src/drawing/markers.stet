@@ -2,7 +2,7 @@
 // position with each other or a corner. The sizes allow for a phone, where the print is largest.
 import ../rules/perimeter { Perimeter }
 import ../rules/spots { Spot }
-import ./frame { Frame, plan_height, plan_width }
+import ./frame { Frame, label_height, label_width, plan_height, plan_width }
 import ./labels { Plot }
 import ./scene { Point }
 
@@ -60,8 +60,8 @@ fn fixtures(perimeter: Perimeter, frame: Frame) -> List<Plot> {
     if frame.place_length(side) is some(baseline) {
       plots.push(Plot {
         middle: Point { ..baseline, y: baseline.y - 7.0 },
-        width: 90.0,
-        height: 24.0,
+        width: label_width(side),
+        height: label_height,
       })
     }
   }

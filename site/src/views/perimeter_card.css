@@ -12,6 +12,6 @@ input.taped { width: 4.5rem; padding-inline: 0.3rem }
 /* On a narrow one, a row's two buttons stand one above the other. */
 @media (width < 26rem) {
   section :global(.compact table th) { font-size: 0.7rem }
-  section :global(td button) { display: flex }
+  section :global(td button) { display: flex; margin-left: auto }
   input.taped { width: 3.6rem }
 }

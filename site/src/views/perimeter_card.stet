@@ -65,7 +65,7 @@ view CornerTable() {
     column("north", "North, m", numeric: true, has_data: false),
     column("taped", "Taped, m", numeric: true, has_data: false),
     column("bays", "To the next", numeric: true, cell_class: "wrap", has_data: false),
-    data_table.actions_column("Add or remove", width: 76),
+    data_table.actions_column("Add or remove", width: 48),
   ]
   live rows = List.filled_by(@sides.size, index => CornerRow { index })
   live table =

@@ -5,7 +5,7 @@ import ../drawing/markers { marker_offsets }
 import ../drawing/scene { Point, point_list }
 import ../findings
 import ../rules/perimeter { Side, corner_name }
-import ../wording/order { meters }
+import ../wording/order { length_label }
 import ../wording/survey { intruder_names }
 import ../workbench
 import ./dragging { drag }
@@ -83,7 +83,7 @@ view SideDrawing(side: Side, frame: Frame) {
     d="M{from.x} {from.y}L{to.x} {to.y}"
     pathLength={side.bays(workbench.fence.post_spacing)}
   />
-  if frame.place_length(side) is some(at) { <text x={at.x} y={at.y}>{meters(side.length())}</text> }
+  if frame.place_length(side) is some(at) { <text x={at.x} y={at.y}>{length_label(side)}</text> }
 }
 
 // The spot is shown by the click, and not by the press. That way a figure that was being typed has

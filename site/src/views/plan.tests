@@ -1,10 +1,10 @@
 import json
 import test_tabs { css, open_blank_tab, open_tab }
-import ../page_steps { is_inside, kept_design, open_design, pull, shown_spot, spot_rows }
+import ../page_steps { enter, is_inside, kept_design, open_design, pull, shown_spot, spot_rows }
 import ../rules/design { Design, first_design }
 import ../rules/examples { Preset }
-import ../rules/perimeter { Corner }
-import ../rules/samples { three_spots, with_rocky_spot }
+import ../rules/perimeter { Corner, Perimeter, Taped }
+import ../rules/samples { outline, three_spots, with_rocky_spot, with_tapes }
 import ../rules/spots { add_spot }
 
 with test_tabs
@@ -80,6 +80,40 @@ test "20 markers are in sight and clear of each other, even at one place or far 
     expect markers.size == 20
     for i, box in markers {
       expect is_inside(box, frame) and not (markers[..i] + others).any(other => box.overlaps(other))
+    }
+  }
+}
+
+test "a taped side is labeled so, on paper too, and keeps its shape" {
+  tab = open_tab("/")
+  shape = tab.attribute(css("#plan polygon"), "points")
+  enter(tab, "Taped A–B", "58.4")
+  enter(tab, "Taped E–F", "79.99")
+  tab.set_printing(each(false, true))
+  expect tab.texts(css("#plan > text"))[1..]
+    == ["58.4 m taped", "65.77 m", "54.09 m", "53.86 m", "80 m", "50 m"]
+  expect tab.attribute(css("#plan polygon"), "points") == shape
+  expect tab.attribute(css("#plan > :nth-child(1 of .posts)"), "pathLength") == "20"
+}
+
+test "taped labels are in sight, and clear of the corners and the markers, even at the plan's edge" {
+  set_time_limit(120s)
+  wide = outline([(0, 0), (0, 100), (300, 100), (300, 0)])
+  tab = open_tab("/")
+  tab.resize(each(390, 1280), 800)
+  cases: List<(Perimeter, Taped)> = [(first_design.perimeter, 90.25), (wide, 29_999.99)]
+  for (plot, figure) in cases {
+    var plan = copy first_design
+    plan.perimeter = with_tapes(plot, plot.corners.map(_ => some(figure)))
+    plan.spots[0].position = plot.sides()[0].middle()
+    for _ in 1..8 { add_spot(edit plan.spots, plan.perimeter) }
+    tab.store(:local, "design", json.encode(plan))
+    frame = tab.bounding_box(css("#plan"))
+    labels = tab.bounding_boxes(css("#plan > text"))
+    others = tab.bounding_boxes(css("#plan :is(.knob, .shape, .place)"))
+    expect labels.size == plot.corners.size + 1
+    for i, box in labels {
+      expect is_inside(box, frame) and not (labels[..i] + others).any(other => box.overlaps(other))
     }
   }
 }

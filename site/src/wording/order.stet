@@ -3,6 +3,7 @@ import csv
 import fields
 import ../rules/design { Design }
 import ../rules/materials { Item, Line, Part, post_length }
+import ../rules/perimeter { Side }
 import ../rules/supplies { Layout, Money }
 
 pub data OrderRow { item: Text, detail: Text, quantity: Int, unit: Text, cost: Money }
@@ -54,6 +55,10 @@ fn lap_advice(part: Part, layout: Layout) -> Str {
 }
 
 pub fn meters(centimeters: Int) -> Text { "{F64(centimeters) / 100.0} m" }
+
+pub fn length_label(side: Side) -> Text {
+  if side.taped_length() is some(length) { "{meters(length)} taped" } else { meters(side.length()) }
+}
 
 pub fn dollars(amount: Money) -> Text {
   require amount >= 0
