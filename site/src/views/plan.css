@@ -18,6 +18,8 @@ text { fill: var(--foreground); font-size: 13px; text-anchor: middle }
 .sign { fill: none; stroke: #fff; stroke-width: 2.4; stroke-linecap: round; stroke-linejoin: round }
 .ring { fill: transparent }
 .shown .ring { fill: var(--card); stroke: var(--foreground); stroke-width: 2 }
+.tag { fill: #fff; stroke: var(--foreground) }
+.grip .number { font-size: 12px; translate: none }
 .legend { overflow-wrap: anywhere }
 
 @media (width < 40rem) {

@@ -71,6 +71,7 @@ pub view Plan() {
   <small class="muted legend">
     "A diamond marks a spot where something gets in, and a ticked square one where nothing does. "
     "The ring is round {workbench.spot.name}."
+    <span class="print-only">" The numbers are those in the list of spots."</span>
   </small>
 }
 
@@ -122,5 +123,7 @@ view Marker(index: Size, offset: Point) {
       <path class="shape" d="M0 -12l12 12l-12 12l-12 -12Z"/>
       <path class="sign alarm" d="M0 -5.5v6M0 5v0.1"/>
     }
+    <circle class="tag print-only" cx="12" cy="-12" r="9"/>
+    <text class="number print-only" x="12" y="-8">"{index + 1}"</text>
   </g>
 }

@@ -117,3 +117,30 @@ test "taped labels are in sight, and clear of the corners and the markers, even 
     }
   }
 }
+
+test "a printout numbers the list's rows from 1, and each marker by its row" {
+  tab = open_tab("/")
+  enter(tab, "Taped A–B", "58.4")
+  for button in ["Add a spot", "Add a spot", "Remove Spot 1"] { tab.click(button) }
+  expect not tab.is_visible(css(".spot-number")) and not tab.is_visible(css("#plan .number"))
+
+  tab.set_printing(true)
+  expect tab.is_visible("58.4 m taped") and tab.value("Taped A–B") == "58.4"
+  expect tab.texts(css("#spots :is(.spot-number, .spot-name, .sides)"))
+    == ["1", "Spot 2", "B–C", "2", "Spot 3", "C–D"]
+  expect tab.texts(css("{marker_of("Spot 2")} .number")) == ["1"]
+  expect tab.texts(css("{marker_of("Spot 3")} .number")) == ["2"]
+}
+
+test "on paper, each of 20 numbers is in sight and touches its own marker, and no other" {
+  var plan = copy first_design
+  for _ in 1..20 { add_spot(edit plan.spots, plan.perimeter) }
+  tab = open_design(plan)
+  tab.resize(720, 1000)
+  tab.set_printing(true)
+  expect tab.texts(css("#plan .number")) == List.filled_by(20, i => "{i + 1}")
+  (frame, markers) = (tab.bounding_box(css("#plan")), tab.bounding_boxes(css("#plan .shape")))
+  for i, number in tab.bounding_boxes(css("#plan .number")) {
+    expect is_inside(number, frame) and markers.filter(box => box.overlaps(number)) == [markers[i]]
+  }
+}

@@ -1,3 +1,5 @@
+.spot-number { margin-right: 0.5rem }
+
 .spot-name {
   height: auto;
   min-height: 1.6rem;

@@ -59,7 +59,9 @@ view SpotCell(index: Size, spot: Spot, field: Str) {
 }
 
 // A printout gives the figures that each spot's verdict rests on, since the fields aren't printed.
+// It has no tooltips either, so a number ties each row to its marker.
 view NameAndFigures(index: Size, spot: Spot) {
+  <strong class="spot-number print-only">"{index + 1}"</strong>
   <button
     class="spot-name small"
     aria-label="Show {spot.name}"
