@@ -34,12 +34,13 @@ pub view PerimeterCard() {
         "The fence runs into itself. Move a corner to untangle it."
       </p>
     }
-    <ShortTapes/>
     <CornerTable/>
+    <ShortTapes/>
     <LevelNote/>
   </section>
 }
 
+// It goes under the table, since a press that enters a figure mustn't move the rows from under it.
 view ShortTapes() {
   live perimeter = workbench.design.perimeter
   live sides = @perimeter.sides()
