@@ -62,5 +62,8 @@ fn place_wide_label(middle: Point, outward: Point, width: F64) -> Point {
   clear = (outward.x.abs() * width + outward.y.abs() * label_height) / 2.0 + 9.0
   (least, most) = (width / 2.0, plan_width - width / 2.0)
   away = if least <= middle.x + outward.x * clear <= most { clear } else { -clear }
-  Point { x: (middle.x + outward.x * away).clamp(least, most), y: middle.y + 4.0 + outward.y * away }
+  Point {
+    x: (middle.x + outward.x * away).clamp(least, most),
+    y: middle.y + 4.0 + outward.y * away,
+  }
 }

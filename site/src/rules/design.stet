@@ -74,6 +74,12 @@ pub proof fn spots_cost_nothing(plan: Design, spots: Spots) {
   claim Design { ..plan, spots }.materials() == plan.materials()
 }
 
+// The verdicts are the same whatever the perimeter is, and so whatever is taped.
+pub proof fn tapes_change_no_verdict(plan: Design, perimeter: Perimeter, spot: Size) {
+  require spot < plan.spots.size
+  claim Design { ..plan, perimeter }.verdicts(spot) == plan.verdicts(spot)
+}
+
 pub spec fn Design.is_closed(self, spot: Size, attempt: Attempt) -> Bool {
   has_no_route(@section(spot), attempt.abilities(@animals), attempt.way)
 }

@@ -4,6 +4,7 @@ import ./design { Design }
 import ./fence { Fence, Height, Hood, Mesh, Overhang, Skirt }
 import ./ground { Ground }
 import ./moves { Move }
+import ./perimeter { Perimeter }
 import ./report { Report, attempts }
 import ./search { find_route, is_still_open }
 import ./spots { Spot, indexes }
@@ -115,6 +116,49 @@ spec fn one_change_does_it(plan: Design, shown: Size, attempt: Attempt) -> Bool 
     fix is not :raise_with_hood(_, _)
       and works(fix, plan, shown, attempt)
       and closes_everywhere(fix, plan, shown, attempt)
+  }
+}
+
+// The same changes are suggested whatever the perimeter is, and so whatever is taped. Each leaves
+// the same spots open.
+pub proof fn tapes_change_no_suggestion(
+  plan: Design,
+  perimeter: Perimeter,
+  shown: Size,
+  attempt: Attempt,
+) {
+  require shown < plan.spots.size
+
+  spec taped = Design { ..plan, perimeter }
+  claim every fix: Fix {
+    every spot in 0..plan.spots.size {
+      closes_at(fix, taped, shown, attempt, spot) == closes_at(fix, plan, shown, attempt, spot)
+    }
+  }
+
+  claim every fix: Fix {
+    works(fix, taped, shown, attempt) == works(fix, plan, shown, attempt)
+  }
+
+  claim every fix: Fix {
+    is_mildest(fix, taped, shown, attempt) == is_mildest(fix, plan, shown, attempt)
+  }
+
+  claim one_change_does_it(taped, shown, attempt) == one_change_does_it(plan, shown, attempt)
+  claim every fix: Fix {
+    fixes(Report(taped), shown, attempt).has(fix) == fixes(Report(plan), shown, attempt).has(fix)
+  }
+
+  offered_just_when(Report(taped), shown, attempt)
+  offered_just_when(Report(plan), shown, attempt)
+}
+
+proof fn offered_just_when(report: Report, shown: Size, attempt: Attempt) {
+  require shown < report.plan.spots.size
+  claim every fix: Fix {
+    fixes(report, shown, attempt).has(fix)
+      == (is_mildest(fix, report.plan, shown, attempt)
+        and not (fix is :raise_with_hood(_, _) and one_change_does_it(report.plan, shown, attempt)))
   }
 }
 

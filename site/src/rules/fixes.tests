@@ -3,7 +3,7 @@ import ./animals { Abilities, Age, Species }
 import ./design { first_design }
 import ./examples { Preset }
 import ./moves { Way }
-import ./random_designs { random_abilities, random_survey }
+import ./random_designs { random_abilities, random_survey, randomly_taped }
 import ./samples { rock_by_sheet, tall_rock_by_mesh }
 
 const farm = Design { ..first_design, fence: Preset.farm_netting.fence() }
@@ -158,4 +158,26 @@ test "with several spots, they're those that trying every size at every spot fin
   expect all.count(found => found.any(offer => not offer.still_open.is_empty())) > 10
   expect all.count(found => found is [Offer { fix: :raise_with_hood(_, _), .. }]) > 10
   expect all.any(found => found is [Offer { fix: :raise_with_hood(_, _), .. }, _, ..])
+}
+
+test "taping the sides changes no verdict, no suggestion and no warning" {
+  set_time_limit(120s)
+  var dice = random.new(13), compared = 0
+  for round in 0..100 {
+    plan = random_survey(edit dice, 1 + round % 3)
+    shown = dice.below(plan.spots.size)
+    level = Report(plan)
+    taped = Report(Design { ..plan, perimeter: randomly_taped(edit dice, plan.perimeter) })
+    expect taped.standings() == level.standings()
+    for route in level.drawn_at(shown, none) {
+      wanted = offers(level, shown, route.attempt)
+      expect offers(taped, shown, route.attempt) == wanted
+      for offer in wanted {
+        expect offer.fix.warnings(taped, shown) == offer.fix.warnings(level, shown)
+        compared += 1
+      }
+    }
+  }
+
+  expect compared > 100
 }

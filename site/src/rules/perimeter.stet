@@ -88,6 +88,14 @@ pub fn Perimeter.length(self) -> Int {
   @sides().sum(side => side.length())
 }
 
+// However the sides are taped, the fence goes right round. With none taped, it goes by the corners
+// alone.
+pub proof fn tapes_only_add(perimeter: Perimeter) {
+  spec level = perimeter.sides().sum(side => side.level_length())
+  claim perimeter.length() >= level
+  claim if perimeter.corners.all(stake => stake.taped is none) { perimeter.length() == level }
+}
+
 // A side is split into equal bays, and each begins with a post. The first of those is at the
 // corner.
 pub fn Side.bays(self, spacing: Spacing) -> Int {
