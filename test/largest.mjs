@@ -33,11 +33,18 @@ const designs = {
     first: [6, 2917, 5, 16],
     others: [25, 102, 23, 83],
   },
+  "26 sides, each taped at 30 km": {
+    fence: { height: 105, post_spacing: 100 },
+    survey: [-5, -43, 37, 128, 90],
+    rocks: [[60, 75, 107], [48, 50, 87], [44, 100, 63], [137, 58, 40]],
+    corners: Array.from({ length: 26 }, (_, i) => ({ east: i * 6, north: (i % 2) * 80, taped: 30000 })),
+  },
 };
 
-function largest(start, { fence, survey, rocks, first, others }) {
+function largest(start, { fence, survey, rocks, first, others, corners }) {
   const design = structuredClone(start);
   Object.assign(design.fence, fence);
+  if (corners) design.perimeter = { corners };
   design.spots = Array.from({ length: 20 }, (_, i) => ({
     name: `Spot ${i + 1}`,
     position: { east: i * 7, north: 50 },

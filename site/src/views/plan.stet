@@ -10,6 +10,9 @@ import ../wording/survey { intruder_names }
 import ../workbench
 import ./dragging { drag }
 
+// This many dots make a solid line of even the longest side, and more only take longer to paint.
+const most_dots = 500
+
 type Part = corner(Size) | spot(Size)
 
 pub view Plan() {
@@ -82,7 +85,7 @@ view SideDrawing(side: Side, frame: Frame) {
   <path
     class="posts"
     d="M{from.x} {from.y}L{to.x} {to.y}"
-    pathLength={side.bays(workbench.fence.post_spacing)}
+    pathLength={min(side.bays(workbench.fence.post_spacing), most_dots)}
   />
   if frame.place_length(side) is some(at) { <text x={at.x} y={at.y}>{length_label(side)}</text> }
 }
