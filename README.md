@@ -96,11 +96,13 @@ The random designs in the tests go to both ends of every range that the page all
 - Only tested: that the ground that's drawn is that same spot's, and the lines and words that show a move. On 4,000 random designs, the lines join up from the ground to past the fence, and are within the limits of even the weakest animal that could take that route.
 
 **Whole rolls and posts cover the full perimeter, overlaps included.**
-- Proved: the sides go to every corner and close the loop, each is rounded up to the next centimeter, and the perimeter's length adds up all of them (`perimeter.stet`).
+- Proved: the sides go to every corner and close the loop, each one's level length is rounded up to the next centimeter, and the perimeter's length adds up all of them (`perimeter.stet`).
+- Proved: a side's length is its taped figure, unless that's blank or shorter than the level length, and then it's the level length. So no tape makes the fence too short to go round, and with none the list goes by the corners alone. The claims below are on these lengths.
+- Proved: adding or removing a corner leaves every other side as it was, with its taped figure, and the sides that it makes have none.
 - Proved: each band has the mesh and the height that were chosen, unless the fence ends first. The strips fill the fence's height, every centimeter in its chosen mesh, and strips that touch differ in mesh (`fence.stet`).
 - Proved: the list has enough whole rolls for each strip, the hood and the skirt, with an overlap at every join, and an allowance for the hood and skirt at each corner (`materials.stet`). That the allowance closes a real corner is a rule of thumb.
 - Proved: the list has a post for every bay, no bay is wider than the spacing, and no side could do with fewer. A hood has a bracket for every post.
-- Only tested: that the list is given the design's own figures and has nothing spare, and the costs, post lengths, area and CSV file. The quantities and the total are compared with a plain count on 1,000 random fences, perimeters and suppliers.
+- Only tested: that the list is given the design's own figures and has nothing spare, and the costs, post lengths, area and CSV file. The quantities and the total are compared with a plain count on 1,000 random fences, perimeters and suppliers with no tapes, and 1,000 with.
 
 **Splitting a band into two of the same mesh never changes the rolls or the total.**
 - Proved: two fences that differ only in their seams, with the same mesh at every height, get the same quantities at the same prices (`materials.stet`). **Add a band** only adds a seam (`fence.stet`).
@@ -109,9 +111,15 @@ The random designs in the tests go to both ends of every range that the page all
 **Spots never change the materials.**
 - Proved: a design has the same list whatever its spots are (`design.stet`).
 
+**Taping a side never changes a verdict, or which changes are suggested.**
+- Proved: each spot's verdicts are the same whatever the perimeter is (`design.stet`). So are the changes that are suggested, and the spots where each closes its way (`fixes.stet`).
+- Only tested: that the suggestions come in the same order with the same warnings, on 100 random designs.
+
+Saving taped lengths, the plan's labels, the notes about hills and a printout's numbers are only tested, on a few designs.
+
 Which sides a spot is on is only tested, against a plain search on 1,000 random sides. So are adding, removing and naming spots, and opening an older design.
 
-No claim covers what the page shows. Page tests read back its verdicts, figures and drawings, and try dragging, double clicks, undo, saving, two tabs and bad input. They also check that every field takes just what it says, and that no line breaks between a length and its unit. On 160 crowded designs, they check that no label in the cross section is crossed or cut off. test/printout.mjs checks that the first design has the same colors in dark and light mode, under Chromium's print styles. test/largest.mjs checks that a change is drawn within a second, on four slow designs of 20 spots with four rocks each. They took about a tenth of that on a server, and weren't timed on a phone.
+No claim covers what the page shows. Page tests read back its verdicts, figures and drawings, and try dragging, double clicks, undo, saving, two tabs and bad input. They also check that every field takes just what it says, and that no line breaks between a length and its unit. On 160 crowded designs, they check that no label in the cross section is crossed or cut off. test/printout.mjs checks that the first design has the same colors in dark and light mode, under Chromium's print styles. test/largest.mjs checks that a change is drawn within a second, on five slow designs of 20 spots with four rocks each, one of them with 26 sides taped at 30 km. They took about a tenth of that on a server, and weren't timed on a phone.
 
 ## The code
 
