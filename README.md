@@ -68,25 +68,25 @@ A warning is for a way that's closed at a spot and would open there, even if it'
 
 ## The rules, and how they're kept
 
-The proofs begin at a design, which is all the figures that were entered, and end at its verdicts, suggestions and list. It's proved that working those out always finishes, and never panics, which for the costs, the warnings and the drawing is only tested. That each field puts its figure in the right part of the design is only tested, as is the table of meshes and their openings. A figure's range, a spot's name and the number of spots are checked at run time, whenever they're entered or read from a file or the browser's storage.
+The proofs begin at a design, which is all the figures that were entered, and end at its verdicts, suggestions and materials list. It's proved that working those out always finishes, and never panics. For the costs, the warnings and the drawing, that's only tested. That each field puts its figure in the right part of the design is only tested, as is the table of meshes and their openings. A figure's range, a spot's name and the number of spots are checked at run time, whenever they're entered or read from a file or the browser's storage.
 
 The random designs in the tests go to both ends of every range that the page allows.
 
 **A species is excluded only when neither adults nor young have a route at any spot.**
 - Proved: a species' badge reads "Excluded" just when no chain of the moves above gets an adult or a young one in, from any centimeter of any spot's ground, with the design's own fence and abilities. An age's way is listed just when it's open at some spot, and a spot's species are just those that get in there (`report.stet`, `design.stet`, `verdict.stet`).
 - Proved: the search allows just the moves of the table above, which `rulebook.stet` states a second time from the entered figures. The two share the ground's height, the rocks' tops and the place of the skirt's edge. The ground is proved to be within a centimeter of the surveyed line, and each rock to stand its height above the highest ground under it (`ground.stet`). The edge's place changes no verdict, since an animal can walk anywhere.
-- Proved, in case the table itself is wrong, that these are never passed as sound (`plain_breaches.stet`):
+- Proved, in case the table itself is wrong: an animal is never listed as excluded by a fence that has any of these (`plain_breaches.stet`):
   - a top or a hood that's within a leap of the ground, or of a rock that a jump and a climb together get the animal onto;
   - a top or a hood that's within reach of the ground, or of a rock as far up it as a jump and a climb go;
   - mesh that's within reach of those places, if it's coarse, or if mesh or posts lead from there to a top with no hood, within one climb;
   - mesh or posts that it can climb to the top, with no hood or one that's within its reach;
   - coarse mesh at the foot, or higher up with mesh or posts that it can climb all the way there;
   - against a digger, no skirt, a coarse one, or one that's shallow and narrow enough to tunnel under.
-- Only tested: that the page draws that badge, the score and each age's ways in. They're compared with a separate, plain model on 90 random designs of one to four spots, and the search is on 6,000 cross sections. The list of spots and their markers are read back on a few designs.
+- Only tested: that the page draws that badge, the score and each age's ways in. They're compared with a separate, plain model on 90 random designs of one to four spots. The search is compared with it on 6,000 cross sections. The list of spots and their markers are read back on a few designs.
 
 **A suggestion closes its way at every spot that it doesn't name as still open, and no milder size would.**
-- Proved: after a suggested change, that animal has no route by that way at the shown spot, and has one at just those spots that are named as still open. A change to the fence leaves none open, and any smaller of the sizes to choose from would (`fixes.stet`, `choices.stet`).
-- Proved: a single change is offered whenever one of its sizes works, and height and hood together just when they work and no single change closes the way at every spot.
+- Proved: after a suggested change, that animal has no route by that way at the shown spot, and has one at just those spots that are named as still open. A change to the fence closes the way at every spot, and none of the smaller sizes to choose from does (`fixes.stet`, `choices.stet`).
+- Proved: a single change is offered whenever one of its sizes works. Height and hood together are offered just when they work, and no single change closes the way at every spot.
 - Proved: a change alters just what it names, and no other spot's ground. A new mesh is the coarsest that the animal can't squeeze through. The warning that it lets another animal in lists just the ways that were closed at a spot and would be open there, with just those spots.
 - Only tested: the words, spots' names and costs on the buttons, and that pressing one makes its change and no other. The suggestions for 800 random designs, half of them with several spots, are also compared with trying every size at every spot.
 
@@ -96,8 +96,9 @@ The random designs in the tests go to both ends of every range that the page all
 - Only tested: that the ground that's drawn is that same spot's, and the lines and words that show a move. On 4,000 random designs, the lines join up from the ground to past the fence, and are within the limits of even the weakest animal that could take that route.
 
 **Whole rolls and posts cover the full perimeter, overlaps included.**
+- The proofs go by the corners and tapes that were entered, and can't know the real ground. Over hills, the order can still be short if a side isn't taped, if its figure is too small, or if one of its corners has moved since it was taped. The page doesn't warn of that move, unless it makes the level length longer than the tape.
 - Proved: the sides go to every corner and close the loop, each one's level length is rounded up to the next centimeter, and the perimeter's length adds up all of them (`perimeter.stet`).
-- Proved: a side's length is its taped figure, unless that's blank or shorter than the level length, and then it's the level length. So no tape makes the fence too short to go round, and with none the list goes by the corners alone. The claims below are on these lengths.
+- Proved: a side's length is its taped figure, unless that's blank or shorter than the level length, and then it's the level length. So no side is ordered shorter than it is on the level, and with no tapes the list goes by the corners alone.
 - Proved: adding or removing a corner leaves every other side as it was, with its taped figure, and the sides that it makes have none.
 - Proved: each band has the mesh and the height that were chosen, unless the fence ends first. The strips fill the fence's height, every centimeter in its chosen mesh, and strips that touch differ in mesh (`fence.stet`).
 - Proved: the list has enough whole rolls for each strip, the hood and the skirt, with an overlap at every join, and an allowance for the hood and skirt at each corner (`materials.stet`). That the allowance closes a real corner is a rule of thumb.
@@ -115,7 +116,7 @@ The random designs in the tests go to both ends of every range that the page all
 - Proved: each spot's verdicts are the same whatever the perimeter is (`design.stet`). So are the changes that are suggested, and the spots where each closes its way (`fixes.stet`).
 - Only tested: that the suggestions come in the same order with the same warnings, on 100 random designs.
 
-Saving taped lengths, the plan's labels, the notes about hills and a printout's numbers are only tested, on a few designs.
+Saving taped lengths, the plan's labels, the notes about hills and a printout's numbers are only tested, on a few designs. On a very wide or narrow plot, a length in the plan can be cut off or stand at the wrong side (REVIEWS.md). The bays and the materials aren't affected.
 
 Which sides a spot is on is only tested, against a plain search on 1,000 random sides. So are adding, removing and naming spots, and opening an older design.
 
