@@ -38,3 +38,42 @@ All of it was on the built page, in Chromium.
 - A figure that's typed and then left by adding or removing a corner, Undo, Save or Download CSV. Double clicks, a drag, undo and redo, and two tabs.
 - Files that were cut short, doubled, nested, empty, from a later version or opened twice, and storage that was damaged or full.
 - A4 printouts of the ticket's case 7, and of 26 corners with 20 spots. Entering a tape in that design took under a tenth of a second.
+
+## 2027-01-08, of ea1553b
+
+Two more bugs, both in how a key or a drag becomes a figure. Every drawn move was within its animal's limits, and nothing panicked. No code has changed since the review above, so its bugs still stand.
+
+### Bugs
+
+Each begins from the first design, on a page that's just been loaded.
+
+**1. Ctrl+Z in a field can write its figure twice, and that figure is entered. Rats that get in then read "Excluded".**
+- Input: under Animals, select the 12 in the young rat's Squeeze, and press Backspace. Type 11.5 and press Enter. It's refused, and the field is back at 12. Press Ctrl+Z, and then Tab.
+- Right answer: the squeeze is 12, and rats still get through the 13 mm mesh. README.md says that a field that refuses a figure keeps the last one, and undoing can't rightly bring a figure that nobody typed.
+- Seen: the field reads **1212**, Tab enters it, and rats are **"Excluded"**, with no warning. That's saved, and is still so after a reload.
+- Also, with no refusal: select the 50 in corner D's north, press Backspace, and enter 55. Press the Undo button, click in the field again, and press Ctrl+Z and Tab. D is now **5050** m north, and the total is $776,834.00, where it was $28,218.00.
+- The Backspace matters: typing straight over the selected figure didn't do it. The Undo button does take the doubled figure back, if it's noticed before a reload.
+
+**2. Dragging a dot that's near another handle moves the other one, so moving a spot can change the fence line and the order.**
+- Input: under Ground, put Spot 1 at 3 east and 34 north, which is on A–B, 5 m from A. Its black dot is in plain sight beside A. In a window 1,400 pixels wide, drag from the middle of that dot, 30 pixels right and 40 up.
+- Right answer: the spot moves, and the total stays $28,218.00. README.md says of a marker and its dot that "either can be dragged", and that spots never change the materials.
+- Seen: the spot stays, and **corner A moves** to (9, 43). The fence is 340.94 m where it was 353.72, and the total is $27,092.00.
+- Also, in the cross section: make band 1 175 cm high, and drag its white dot down 30 pixels. The band stays, and **the fence is lowered** from 190 cm to 156. With the skirt 15 cm down and 100 out, dragging the ground's dot at 1 m buries the skirt deeper, and leaves the ground.
+
+### For the owner to decide
+
+1. **A printout doesn't give some figures that "Excluded" rests on.** It has no overhang, rise or height of the mesh, only "Hood, lip at 250 cm" and strips' widths with the overlap added. Yet Full exclusion lets the cat over with a hood of 40 cm in place of 45. The posts' side is drawn, but never stated. Add a band of sheet 35 cm high above band 1 of the first design, and rats are excluded with the posts inside, but get in with them outside. Should the paper tell the builder?
+2. **A click that slips while choosing a spot moves it.** A slip of 2 pixels on the marker moves Spot 1 by 1 m in the first design. On the same plot 20 times as wide, it moves 13 m, and is then "Off the fence line". Should a drag begin only after a few pixels?
+3. **Ctrl+Z in a field isn't the page's Undo, though it looks like it.** Enter a height of 230, and press Ctrl+Z. The field says 190, but the verdicts and the total go by 230 until the field is left.
+4. **Escape closes Rolls and prices, and drops a price that's just been typed, with no notice.** Done and a click outside the dialog both keep it.
+
+### What I tried
+
+All of it was on the built page, in Chromium. I left the verdicts' and totals' arithmetic, and files, to the review above.
+
+- 13,337 routes on 1,334 random designs of up to 20 spots. I pressed every way in, and checked its gauges and its drawn lines against the entered limits, the ground and the mesh. The slowest press took 115 ms.
+- 3,800 random presses, entries and drags, by mouse and by touch at a phone's width, with Escape, a second finger and canceled touches. After each 50, undoing everything gave the first design, redoing gave the last, and a reload showed the same figures.
+- Double clicks on about 20 buttons at three window sizes, Ctrl+Z in and out of fields, Escape on a held slider, and sorting the materials.
+- A tab that's frozen, or left and returned to by Back, while another changes the design. Neither lost anything.
+- Prices and abilities with commas and points, in English, German, French and Arabic. None was misread.
+- Long figures at widths from 320 to 1,400 pixels, and Letter printouts both ways up. On a phone, a tape of 12345.67 shows as "1234…". In landscape, the first page has only the title.
