@@ -1,5 +1,5 @@
 import test_tabs { BrowserTab, css, open_tab }
-import ../page_steps { enter }
+import ../page_steps { enter, total, ways_in }
 
 with test_tabs
 
@@ -85,4 +85,38 @@ test "every field says what it takes, and takes just that" {
     expect (refusal(tab, name, "{most - 1}.5") is none) == not said.contains("whole")
     expect refusal(tab, name, "{least}") is none and refusal(tab, name, "{most}") is none
   }
+}
+
+// Only Chromium keeps steps of its own for a field, and measuring the page moves a test there.
+fn open_in_chromium() -> BrowserTab {
+  tab = open_tab("/")
+  _ = tab.bounding_box(css("main"))
+  tab
+}
+
+fn press_keys(tab: BrowserTab, field: Str, keys: Str) {
+  tab.click(field)
+  for key in keys.words() { tab.press(key) }
+}
+
+test "Ctrl+Z after a refusal keeps the figure, and takes back typing that isn't entered" {
+  tab = open_in_chromium()
+  tab.click("Animals")
+  press_keys(tab, "Squeeze, young rat", "ctrl+a backspace 1 1 . 5 enter ctrl+z tab")
+  expect tab.value("Squeeze, young rat") == "12" and ways_in(tab) == "- Through Over - Under -"
+
+  tab.reload()
+  tab.click("Animals")
+  expect tab.value("Squeeze, young rat") == "12" and ways_in(tab) == "- Through Over - Under -"
+  press_keys(tab, "Squeeze, adult rat", "ctrl+a 3 5 ctrl+z tab")
+  expect tab.value("Squeeze, adult rat") == "20" and tab.is_disabled("Undo")
+}
+
+test "Ctrl+Z after the Undo button keeps the figure" {
+  tab = open_in_chromium()
+  press_keys(tab, "Corner D north", "ctrl+a backspace 5 5 enter")
+  expect total(tab) == "$28,259.50"
+  tab.click("Undo")
+  press_keys(tab, "Corner D north", "ctrl+z tab")
+  expect tab.value("Corner D north") == "50" and total(tab) == "$28,218.00"
 }
