@@ -1,3 +1,4 @@
+import random
 import test_tabs { BrowserTab, css, open_tab }
 import ../page_steps { enter, total, ways_in }
 
@@ -119,4 +120,61 @@ test "Ctrl+Z after the Undo button keeps the figure" {
   tab.click("Undo")
   press_keys(tab, "Corner D north", "ctrl+z tab")
   expect tab.value("Corner D north") == "50" and total(tab) == "$28,218.00"
+}
+
+fn one_of(edit dice: random.Rng, choices: [Str]) -> Text { choices[dice.below(choices.size)] }
+
+// Each round types in one of two fields, and ends that in some way. It then undoes and redoes, with
+// the focus in either field or on a button.
+test "no keys that undo or redo bring a field anything that it never held" {
+  set_time_limit(240s)
+  (panel, fields, button) = each(
+    ("Fence", ["Fence height", "Corner D north"], "Fence"),
+    ("Ground", ["Spot name", "Taped A–B"], "Ground"),
+    ("Rolls and prices", ["Line post, $", "Bracket, $"], "Done"),
+  )
+
+  tab = open_in_chromium()
+  tab.click(panel)
+  var dice = random.new(1), held = Set.of(fields.map(field => "{field}: {tab.value(field)}"))
+  for _ in 0..16 {
+    field = one_of(edit dice, fields)
+    keys = one_of(edit dice, ["ctrl+a backspace", "ctrl+a delete", "ctrl+a", "end backspace"])
+      + one_of(edit dice, ["", " 7 5", " 6 left 8", " 9 x"])
+      + one_of(edit dice, ["", " enter", " enter", " tab"])
+    tab.focus(field)
+    for key in keys.words() {
+      tab.press(key)
+      held.add("{field}: {tab.value(field)}")
+    }
+
+    if button != "Done" and dice.below(3) == 0 and tab.is_enabled("Undo") { tab.click("Undo") }
+    tab.focus(one_of(edit dice, [field, field, fields[0], fields[1], button]))
+    for name in fields { held.add("{name}: {tab.value(name)}") }
+    for _ in 0..4 {
+      tab.press(one_of(edit dice, ["ctrl+z", "ctrl+z", "ctrl+shift+z", "ctrl+y"]))
+      expect fields.map(name => "{name}: {tab.value(name)}").filter(now => not held.has(now)) == []
+    }
+  }
+}
+
+test "in every kind of field, typing is undone and redone, and never another field's" {
+  set_time_limit(120s)
+  (panel, field, other) = each(
+    ("Fence", "Corner D north", "Corner D east"),
+    ("Fence", "Taped A–B", "Taped B–C"),
+    ("Ground", "Spot name", "Spot east"),
+    ("Rolls and prices", "Line post, $", "Bracket, $"),
+  )
+
+  tab = open_in_chromium()
+  tab.click(panel)
+  press_keys(tab, other, "ctrl+a 9 9 enter")
+  (before, entered) = (tab.value(field), tab.value(other))
+  press_keys(tab, field, "ctrl+a 7 5 ctrl+z ctrl+z ctrl+z")
+  expect tab.value(field) == before and tab.value(other) == entered and tab.is_focused(field)
+  for key in ["ctrl+shift+z", "tab"] { tab.press(key) }
+  tab.reload()
+  tab.click(panel)
+  expect tab.value(field).to_float() == 75.0 and tab.value(other).to_float() == 99.0
 }
