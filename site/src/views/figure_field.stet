@@ -31,12 +31,13 @@ pub view WholeField(
     @typed = figure
   }
 
-  <input
+  <Field
     class="figure"
     aria-label={name}
     inputmode={if range.0 < 0 { "text" } else { "numeric" }}
     value={edit @typed}
     on.change={enter()}
+    on.revert={@typed = figure}
     ...
   />
 }
@@ -56,12 +57,13 @@ pub view PriceField(name: Str, price: Price, on.enter: Price, ...input) {
     @typed = price
   }
 
-  <input
+  <Field
     class="figure"
     aria-label={name}
     inputmode="decimal"
     value={edit @typed}
     on.change={enter()}
+    on.revert={@typed = price}
     ...
   />
 }
@@ -83,12 +85,13 @@ pub view TapedField(name: Str, taped: Taped?, on.enter: Taped?, ...input) {
     @typed = draft_of(taped)
   }
 
-  <input
+  <Field
     class="figure"
     aria-label={name}
     inputmode="decimal"
     value={edit @typed}
     on.change={enter()}
+    on.revert={@typed = draft_of(taped)}
     ...
   />
 }
@@ -120,7 +123,39 @@ pub view SpotNameField(spots: [Spot], index: Size, on.enter: SpotName) {
     @typed = @name
   }
 
-  <input aria-label="Spot name" autocomplete="off" value={edit @typed} on.change={enter()}/>
+  <Field
+    aria-label="Spot name"
+    autocomplete="off"
+    value={edit @typed}
+    on.change={enter()}
+    on.revert={@typed = @name}
+  />
+}
+
+// The browser has one list of undo steps for the whole page, and replays them even on text that the
+// page has since rewritten. So a step may only bring back what has been in this field since it was
+// last rewritten or left. After any other, `on.revert` asks for what's entered.
+view Field(on.revert, ...input) {
+  var held = List<Text>()
+
+  fn before_edit(change: TextEvent, text: Str) {
+    if @held.last() != text { @held = [text] }
+
+    // Any step before this text is out of date, or would take the focus to another field.
+    if change.input_type == "historyUndo" and text == @held[0] { change.prevent_default() }
+  }
+
+  fn after_edit(change: TextEvent, text: Str) {
+    if change.input_type.starts_with("history") and not @held.has(text) { return on.revert() }
+    @held.push(text)
+  }
+
+  <input
+    on.beforeinput={before_edit(event, value)}
+    on.input={after_edit(event, value)}
+    on.blur={@held.clear()}
+    ...
+  />
 }
 
 fn refuse(name: Str, takes: Str) { toasts.show("{name}: This takes {takes}.", kind: :warning) }
