@@ -29,6 +29,20 @@ pub fn pull(tab: BrowserTab, drawing: Str, from: (F64, F64), to: (F64, F64)) {
   tab.point_at(css(drawing), to.0, to.1)
 }
 
+// Drags from a point of a drawing, in its own units, by so many pixels right and down.
+pub fn drag_by(tab: BrowserTab, drawing: Str, from: (F64, F64), pixels: (F64, F64)) {
+  scale = view_box(tab, drawing).width / tab.bounding_box(css(drawing)).width
+  pull(tab, drawing, from, to: (from.0 + pixels.0 * scale, from.1 + pixels.1 * scale))
+  tab.pointer_up()
+}
+
+pub fn view_box(tab: BrowserTab, drawing: Str) -> BoundingBox {
+  figures = tab.attribute(css(drawing), "viewBox") else ""
+  [x, y, width, height] =
+    figures.words().list().filter_map(word => word.to_float()) else panic("no viewBox")
+  BoundingBox { x, y, width, height }
+}
+
 pub fn kept_design(tab: BrowserTab) -> Design {
   json.decode<Design>(tab.stored(:local, "design") else "")
 }

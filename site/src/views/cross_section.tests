@@ -1,5 +1,5 @@
 import test_tabs { css, open_blank_tab, open_tab }
-import ../page_steps { pull, ways_in }
+import ../page_steps { drag_by, enter, pull, ways_in }
 
 with test_tabs
 
@@ -93,4 +93,19 @@ test "where a band ends at the top of the fence, the grip there is the fence's" 
   pull(tab, "#section", from: (17.0, -190.0), to: (17.0, -220.0))
   tab.pointer_up()
   expect tab.value("Fence height") == "220" and tab.value("Band 1 height") == "190"
+}
+
+test "a dot that's beside another is dragged by itself" {
+  tab = open_tab("/")
+  tab.resize(1400, 900)
+  enter(tab, "Band 1 height", "175")
+  drag_by(tab, "#section", from: (17.0, -175.0), pixels: (0.0, 30.0))
+  expect tab.value("Band 1 height") == "142" and tab.value("Fence height") == "190"
+
+  enter(tab, "Skirt depth", "15")
+  enter(tab, "Skirt width", "100")
+  drag_by(tab, "#section", from: (-100.0, 0.0), pixels: (0.0, 30.0))
+  expect tab.value("Skirt depth") == "15" and tab.value("Skirt width") == "100"
+  tab.click("Ground")
+  expect tab.value("Ground at 1 m") == "-33"
 }

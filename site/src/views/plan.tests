@@ -1,6 +1,8 @@
 import json
 import test_tabs { css, open_blank_tab, open_tab }
-import ../page_steps { enter, is_inside, kept_design, open_design, pull, shown_spot, spot_rows }
+import ../page_steps {
+  drag_by, enter, is_inside, kept_design, open_design, pull, shown_spot, spot_rows, total,
+}
 import ../rules/design { Design, first_design }
 import ../rules/examples { Preset }
 import ../rules/perimeter { Corner, Perimeter, Taped }
@@ -50,6 +52,23 @@ test "a corner that's added on a spot can be dragged away, and leaves the spot" 
   pull(tab, "#plan", from: (157.5, 155.0), to: (122.5, 155.0))
   tab.pointer_up()
   expect tab.value("Corner B east") == "5" and kept_design(tab).spots == first_design.spots
+}
+
+test "a spot's dot that's beside a corner is dragged by itself, and so is the corner" {
+  tab = open_tab("/")
+  tab.resize(1400, 900)
+  tab.click("Ground")
+  enter(tab, "Spot east", "3")
+  enter(tab, "Spot north", "34")
+  placed = kept_design(tab)
+  drag_by(tab, "#plan", from: (115.5, 211.0), pixels: (30.0, -40.0))
+  expect kept_design(tab).perimeter == placed.perimeter and total(tab) == "$28,218.00"
+  expect tab.value("Spot east") == "12" and tab.value("Spot north") == "46"
+
+  tab.click("Undo")
+  drag_by(tab, "#plan", from: (105.0, 225.0), pixels: (30.0, -40.0))
+  expect kept_design(tab).spots == placed.spots
+  expect tab.value("Corner A east") == "9" and tab.value("Corner A north") == "42"
 }
 
 test "a figure that's left by pressing a marker goes to the spot that was shown" {
