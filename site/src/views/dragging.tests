@@ -1,0 +1,189 @@
+// Presses in and around handles that crowd each other. What each press should take is worked out
+// from the shapes that Chromium has drawn.
+import json
+import random
+import test_tabs { BrowserTab, css, open_blank_tab, open_tab }
+import ../drawing/grips { grips }
+import ../drawing/scene { Point }
+import ../page_steps { kept_design, pull, view_box }
+import ../rules/design { Design, first_design }
+import ../rules/examples { Preset }
+import ../rules/fence { Band }
+import ../rules/ground { Rock }
+import ../rules/perimeter { Corner }
+import ../rules/samples { outline }
+import ../rules/spots { add_spot }
+
+with test_tabs
+
+// A shape covers all that's within `inner` of its middle, and nothing beyond `outer`.
+data Drawn { part: Text, middle: Point, inner: F64, outer: F64 }
+
+fn Drawn.least_gap(self, at: Point) -> F64 { at.distance_to(@middle) - @outer }
+fn Drawn.most_gap(self, at: Point) -> F64 { at.distance_to(@middle) - @inner }
+
+// `parts` names what each match would move. A marker is a square or a diamond, and not a disc.
+fn measure(tab: BrowserTab, drawing: Str, shapes: Str, parts: [Text]) -> List<Drawn> {
+  (units, frame) = (view_box(tab, drawing), tab.bounding_box(css(drawing)))
+  scale = units.width / frame.width
+  boxes = tab.bounding_boxes(css("{drawing} {shapes}"))
+  expect boxes.size == parts.size
+  (inner, outer) = if shapes == ".shape" { (0.7, 1.3) } else { (1.0, 1.0) }
+  List.filled_by(boxes.size, i => {
+    box = boxes[i]
+    x = units.x + (box.x + box.width / 2.0 - frame.x) * scale
+    y = units.y + (box.y + box.height / 2.0 - frame.y) * scale
+    radius = box.width / 2.0 * scale
+    Drawn {
+      part: parts[i],
+      middle: Point { x, y },
+      inner: radius * inner - 1.0,
+      outer: radius * outer + 2.0,
+    }
+  })
+}
+
+// Returns the part that's in sight at a point, or else that's the nearest and is barely missed.
+// It's none if that's too close to call.
+fn meant(shapes: [Drawn], at: Point) -> Text? {
+  for i, shape in shapes {
+    gap = shape.most_gap(at)
+    rivals = if gap < 0.0 { shapes[i + 1..] } else { shapes[..] }
+    if gap < 10.0
+        and rivals.all(other => other.part == shape.part or other.least_gap(at) > max(gap, 0.0)) {
+      return shape.part
+    }
+  }
+
+  none
+}
+
+fn open_at(width: Int) -> BrowserTab {
+  tab = open_blank_tab()
+  tab.add_touch_screen()
+  tab.resize(width, 900)
+  tab.visit("/")
+  tab
+}
+
+// Returns points that are on or near the shapes, each with the part that a press there should take.
+fn presses(edit dice: random.Rng, shapes: [Drawn]) -> List<(Point, Text)> {
+  var found = List<(Point, Text)>()
+  for shape in shapes {
+    for spread in [shape.inner, shape.outer + 8.0] {
+      (away, turn) = (spread * dice.float().sqrt(), dice.float() * 6.28)
+      at = Point { x: shape.middle.x + away * turn.cos(), y: shape.middle.y + away * turn.sin() }
+      if meant(shapes, at) is some(part) { found.push((at, part)) }
+    }
+  }
+
+  expect found.size >= shapes.size
+  found
+}
+
+// Drags from a point, and returns the design that this makes, which is then undone.
+fn dragged(tab: BrowserTab, drawing: Str, at: Point, pointer: Str) -> Design {
+  if pointer == "mouse" {
+    pull(tab, drawing, from: (at.x, at.y), to: (at.x, at.y - 40.0))
+    tab.pointer_up()
+  } else {
+    tab.finger_down(css(drawing), at.x, at.y)
+    tab.finger_move(css(drawing), at.x, at.y - 40.0)
+    tab.finger_up()
+  }
+
+  design = kept_design(tab)
+  tab.press("ctrl+z")
+  design
+}
+
+// Two corners and three spots are within a few meters of each other.
+fn crowded_plan(edit dice: random.Rng) -> Design {
+  var plan = Design { ..first_design, fence: Preset.full_exclusion.fence() }
+  plan.perimeter = outline([(0, 0), (60, 40), (65 + dice.below(4), 38 + dice.below(5)), (140, 80)])
+  for _ in 0..2 { add_spot(edit plan.spots, plan.perimeter) }
+  plan.spots[1].ground.rocks = [Rock { distance: 100, width: 50, height: 90 }]
+  for edit spot in plan.spots {
+    spot.position = Corner { east: 54 + dice.below(18), north: 44 + dice.below(6) }
+  }
+
+  plan
+}
+
+test "in the plan, a press takes the corner or the spot that's under it, or else the nearest" {
+  set_time_limit(240s)
+  (width, pointer) = each((1400, "mouse"), (390, "finger"))
+  tab = open_at(width)
+  var dice = random.new(width)
+  for _ in 0..2 {
+    plan = crowded_plan(edit dice)
+    tab.store(:local, "design", json.encode(plan))
+    (spots, corners) =
+      (plan.spots.map(spot => Text(spot.name)), List.filled_by(4, i => "corner {i}"))
+    shapes = measure(tab, "#plan", ".place", spots)
+      + measure(tab, "#plan", ".shown .ring", spots[..1])
+      + measure(tab, "#plan", ".shape", spots)
+      + measure(tab, "#plan", ".knob", corners)
+    for (at, part) in presses(edit dice, shapes) {
+      after = dragged(tab, "#plan", at, pointer)
+      var moved = List<Text>()
+      for i, spot in after.spots {
+        if spot != plan.spots[i] { moved.push(spots[i]) }
+      }
+
+      for i, stake in after.perimeter.corners {
+        if stake != plan.perimeter.corners[i] { moved.push(corners[i]) }
+      }
+
+      expect (at, moved) == (at, [part])
+      tab.click(css("#spots .spot-name", text: "Spot 1"))
+    }
+  }
+}
+
+// The bands end near the top and the hood, and the skirt and a rock are near the ground's dots.
+fn crowded_section(edit dice: random.Rng) -> Design {
+  var plan = copy first_design
+  plan.fence.lower_bands = [
+    Band { mesh: :fine, height: 160 + dice.below(8) },
+    Band { mesh: :sheet, height: 10 + dice.below(8) },
+  ]
+  (plan.fence.hood.overhang, plan.fence.hood.rise) = (10, 5 + dice.below(8))
+  (plan.fence.skirt.depth, plan.fence.skirt.width) = (8 + dice.below(10), 92 + dice.below(16))
+  plan.spots[0].ground.survey = [0, 0, 0, 0, 0]
+  plan.spots[0].ground.rocks = [
+    Rock { distance: 180 + dice.below(20), width: 20, height: 10 + dice.below(8) },
+  ]
+  plan
+}
+
+test "in the cross section, a press takes the dot that's under it, or else the nearest" {
+  set_time_limit(240s)
+  (width, pointer) = each((1400, "mouse"), (390, "finger"))
+  tab = open_at(width)
+  var dice = random.new(width)
+  for _ in 0..2 {
+    plan = crowded_section(edit dice)
+    tab.store(:local, "design", json.encode(plan))
+    dots = grips(plan.section(0))
+    shapes = measure(tab, "#section", ".knob", dots.map(grip => grip.name))
+    for (at, part) in presses(edit dice, shapes) {
+      after = dragged(tab, "#section", at, pointer)
+      moved = dots.filter(grip => grip.upward.read_from(after, 0) != grip.upward.read_from(plan, 0))
+      expect (at, moved.map(grip => grip.name)) == (at, [part])
+    }
+  }
+}
+
+test "a press that enters a figure takes the dot that was in sight, though the figure moves it" {
+  tab = open_tab("/")
+  tab.type("Fence height", "240")
+  pull(tab, "#section", from: (17.0, -190.0), to: (17.0, -200.0))
+  tab.pointer_up()
+  expect tab.value("Fence height") == "250"
+
+  tab.type("Corner D east", "280")
+  pull(tab, "#plan", from: (245.0, 330.0), to: (245.0, 300.0))
+  tab.pointer_up()
+  expect tab.value("Corner D east") == "280" and tab.value("Corner F north") == "14"
+}
