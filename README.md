@@ -16,6 +16,8 @@ A web page for fencing a nesting area against rats, cats and rabbits. It chains 
 
 A field that refuses a figure keeps the last one, and says what it takes. The browser keeps one design for all its tabs, though a crash may lose the last minute, and **Save** and **Open** move it as a file. So opening a file in one tab replaces the design in all of them. Any change can be undone, until the page is reloaded or another tab changes the design.
 
+In both drawings, a press takes the dot, marker or corner that's in sight there, by mouse or touch. One that just misses takes the one whose edge is nearest.
+
 In a field, Ctrl+Z and redo go through only what has been typed there since it took the focus, or since the page last wrote in it. What they bring is entered like any other typing. Outside a field, Ctrl+Z is the page's Undo.
 
 ## Spots
@@ -122,7 +124,7 @@ Saving taped lengths, the plan's labels, the notes about hills and a printout's 
 
 Which sides a spot is on is only tested, against a plain search on 1,000 random sides. So are adding, removing and naming spots, and opening an older design.
 
-No claim covers what the page shows. Page tests read back its verdicts, figures and drawings, and try dragging, double clicks, undo, saving, two tabs and bad input. They also check that every field takes just what it says, that random undoing and redoing by the keyboard brings no kind of field any text that it never held, and that no line breaks between a length and its unit. On 160 crowded designs, they check that no label in the cross section is crossed or cut off. test/printout.mjs checks that the first design has the same colors in dark and light mode, under Chromium's print styles. test/largest.mjs checks that a change is drawn within a second, on five slow designs of 20 spots with four rocks each, one of them with 26 sides taped at 30 km. They took about a tenth of that on a server, and weren't timed on a phone.
+No claim covers what the page shows. Page tests read back its verdicts, figures and drawings, and try dragging, double clicks, undo, saving, two tabs and bad input. They also check that every field takes just what it says, that random undoing and redoing by the keyboard brings no kind of field any text that it never held, and that no line breaks between a length and its unit. On eight designs whose handles crowd each other, they check what a press takes, by mouse and by finger. On 160 crowded designs, they check that no label in the cross section is crossed or cut off. test/printout.mjs checks that the first design has the same colors in dark and light mode, under Chromium's print styles. test/largest.mjs checks that a change is drawn within a second, on five slow designs of 20 spots with four rocks each, one of them with 26 sides taped at 30 km. They took about a tenth of that on a server, and weren't timed on a phone.
 
 ## The code
 

@@ -46,10 +46,10 @@ input.figure {
 input.figure:invalid { border-color: var(--destructive); outline-color: var(--destructive) }
 
 /* A handle to drag, in either drawing. */
-.grip { cursor: move }
-.grip.upright { cursor: ns-resize }
-.grip .target { fill: var(--primary); opacity: 0 }
-.grip:hover .target { opacity: 0.2 }
+.draggable { cursor: move }
+.draggable.upright { cursor: ns-resize }
+.grip .target { fill: var(--primary); opacity: 0; pointer-events: none }
+.draggable:hover .pointed .target { opacity: 0.2; pointer-events: auto }
 .grip .knob { fill: #fff; stroke: #27604a; stroke-width: 2 }
 
 .unbroken { white-space: nowrap }

@@ -1,7 +1,8 @@
 // The cross section, with grips that reshape it.
 import markup
 import ../drawing/grips { Grip, grips }
-import ../drawing/scene { scene_height, scene_left, scene_top, scene_width }
+import ../drawing/handles { Handle }
+import ../drawing/scene { Point, scene_height, scene_left, scene_top, scene_width }
 import ../workbench
 import ./dragging { drag }
 import ./fence_drawing { FenceDrawing }
@@ -10,9 +11,13 @@ import ./landscape { Landscape }
 import ./trails { Trails }
 
 pub view CrossSection() {
-  live hand = drag<Grip>()
+  live handles =
+    grips(workbench.section).map(grip => Handle { part: grip, at: grip.at, shape: :disc(6.0) })
+  live hand =
+    drag<Grip>(@handles, Point { x: F64(scene_left), y: F64(scene_top) }, F64(scene_width))
 
   fn follow(pointer: PointerEvent) {
+    @hand.aim(pointer)
     (grip, right, down) = @hand.travel(pointer, F64(scene_width)) else return
     workbench.preview(it => grip.drag(edit it, workbench.shown, left: -right, up: -down))
   }
@@ -20,9 +25,12 @@ pub view CrossSection() {
   <h2 id="shown-spot">{workbench.spot.name}</h2>
   <svg
     id="section"
+    class.draggable={@hand.pointed is not none}
+    class.upright={@hand.pointed is some(grip) and grip.outward is none}
     viewBox="{scene_left} {scene_top} {scene_width} {scene_height}"
     role="img"
     aria-label="Cross section of the fence and the ground outside it, at {workbench.spot.name}"
+    on.pointerdown={@hand.lift(event)}
     on.pointermove={follow(event)}
     on.pointerup={@hand.drop(event)}
     on.pointercancel={@hand.cancel(event)}
@@ -35,11 +43,9 @@ pub view CrossSection() {
     for grip in grips(workbench.section) {
       <g
         class="grip"
-        class.upright={grip.outward is none}
+        class.pointed={@hand.pointed?.name == grip.name}
         transform="translate({grip.at.x} {grip.at.y})"
         data-tip={markup.attribute_text("Drag {grip.name}")}
-        on.pointerdown={@hand.lift(grip, event)}
-        on.pointermove={}
       >
         <circle class="target" r="17"/>
         <circle class="knob" r="5"/>

@@ -1,9 +1,20 @@
+import ../drawing/handles { Handle, part_at }
+import ../drawing/scene { Point }
 import ../workbench
 
+// A press may miss a handle by so many of a drawing's own units, or so many pixels if that's more.
+const near_miss = 11.0
+const mouse_pixels = 8.0
+const finger_pixels = 18.0
+
 // Follows one pointer that's dragging part of a drawing. A drag is a preview on the workbench, so
-// anything that ends the preview, such as Escape, ends the drag too.
-pub helper drag<T: Owned + Copy>() {
+// anything that ends the preview, such as Escape, ends the drag too. The whole drawing hears the
+// pointer, since handles may crowd each other. `top_left` and `width` are its viewBox's.
+pub helper drag<T: Owned + Copy>(handles: [Handle<T>], top_left: Point, width: F64) {
   var held: (T, PointerEvent)? = none
+
+  // This is the part that's held, or else the one that a press would take.
+  pub var pointed: T? = none
 
   pub live is_holding = @held is not none and workbench.is_previewing
 
@@ -14,8 +25,19 @@ pub helper drag<T: Owned + Copy>() {
     @held = none
   }
 
-  pub fn lift(part: T, pointer: PointerEvent) {
+  pub fn aim(pointer: PointerEvent) {
+    if @is_holding { return }
+    scale = width / pointer.width
+    at = Point { x: top_left.x + pointer.x * scale, y: top_left.y + pointer.y * scale }
+    pixels = if pointer.touch { finger_pixels } else { mouse_pixels }
+    is_phone = Window.matches_media("(width < 40rem)")
+    @pointed = part_at(handles, at, reach: max(near_miss, pixels * scale), is_phone)
+  }
+
+  pub fn lift(pointer: PointerEvent) {
     if pointer.button != 0 or @is_holding { return }
+    aim(pointer)
+    part = @pointed else return
     @held = (part, pointer)
     workbench.preview(_ => {})
   }

@@ -11,12 +11,12 @@ polygon {
 text { fill: var(--foreground); font-size: 13px; text-anchor: middle }
 .grip text { fill: #27604a; font-size: 12px; font-weight: 700 }
 
-.leader { stroke: var(--foreground); stroke-width: 1.2 }
+.leader { stroke: var(--foreground); stroke-width: 1.2; pointer-events: none }
 .place { fill: var(--foreground) }
 .shape { fill: #b3261e; stroke: #fff; stroke-width: 1.2 }
 .sound .shape { fill: #27604a }
 .sign { fill: none; stroke: #fff; stroke-width: 2.4; stroke-linecap: round; stroke-linejoin: round }
-.ring { fill: transparent }
+.ring { fill: none }
 .shown .ring { fill: var(--card); stroke: var(--foreground); stroke-width: 2 }
 .tag { fill: #fff; stroke: var(--foreground) }
 .grip .number { font-size: 12px; translate: none }

@@ -1,6 +1,7 @@
 // The fence from above, with a dot for each post, a grip on each corner and a marker for each spot.
 import markup
 import ../drawing/frame { Frame, plan_height, plan_width }
+import ../drawing/handles { Handle, Shape }
 import ../drawing/markers { marker_offsets }
 import ../drawing/scene { Point, point_list }
 import ../findings
@@ -16,15 +17,17 @@ const most_dots = 500
 type Part = corner(Size) | spot(Size)
 
 pub view Plan() {
-  live hand = drag<Part>()
   live perimeter = workbench.design.perimeter
 
   // The frame holds still during a drag, or the corner would slide out from under the pointer.
   live frame = Frame.around(workbench.kept)
   live offsets = marker_offsets(workbench.kept.spots, workbench.kept.perimeter, @frame)
   live places = workbench.design.spots.map(spot => @frame.place(spot.position))
+  live corners = @perimeter.corners.map(stake => @frame.place(stake.corner()))
+  live hand = drag<Part>(handles(@places, @offsets, @corners), Point { x: 0.0, y: 0.0 }, plan_width)
 
   fn follow(pointer: PointerEvent) {
+    @hand.aim(pointer)
     (part, right, down) = @hand.travel(pointer, plan_width / @frame.scale) else return
     workbench.preview(it => match part {
       :corner(index) => it.perimeter.corners[index].move(east: right, north: -down)
@@ -32,50 +35,85 @@ pub view Plan() {
     })
   }
 
-  <svg
-    id="plan"
-    viewBox="0 0 {plan_width} {plan_height}"
-    role="img"
-    aria-label="Plan of the fence line, its posts and the spots"
-    on.pointermove={follow(event)}
-    on.pointerup={@hand.drop(event)}
-    on.pointercancel={@hand.cancel(event)}
-    on.touchmove={if @hand.is_holding { event.prevent_default() }}
-  >
-    <text x="28" y="28">"N ↑"</text>
-    <polygon points={point_list(@perimeter.sides().map(side => @frame.place(side.from)))}/>
-    for index, side in @perimeter.sides() key index { <SideDrawing side={side} frame={@frame}/> }
-    for index, at in @places key index {
-      <SpotGrip index={index} at={at} on.lift={@hand.lift(:spot(index), value)}>
-        <path class="leader" d="M0 0L{@offsets[index].x} {@offsets[index].y}"/>
-        <circle class="place" r="5"/>
-      </SpotGrip>
-    }
-    // No marker is crossed by another's line.
-    for index, at in @places key index {
-      <SpotGrip index={index} at={at} on.lift={@hand.lift(:spot(index), value)}>
-        <Marker index={index} offset={@offsets[index]}/>
-      </SpotGrip>
-    }
-    for index, stake in @perimeter.corners key index {
-      at = @frame.place(stake.corner())
-      <g
-        class="grip"
-        transform="translate({at.x} {at.y})"
-        on.pointerdown={@hand.lift(:corner(index), event)}
-        on.pointermove={}
-      >
-        <circle class="target" r="22"/>
-        <circle class="knob" r="11"/>
-        <text y="4">{corner_name(index)}</text>
-      </g>
-    }
-  </svg>
+  // A spot is shown by the click, and not by the press. That way a figure that was being typed has
+  // gone to the spot that it was meant for. With a keyboard, it's chosen from the list.
+  fn choose() {
+    if @hand.pointed is some(:spot(index)) and index < @places.size { workbench.show(index) }
+  }
+
+  <div role="presentation" on.click={choose()}>
+    <svg
+      id="plan"
+      class.draggable={@hand.pointed is not none}
+      viewBox="0 0 {plan_width} {plan_height}"
+      role="img"
+      aria-label="Plan of the fence line, its posts and the spots"
+      on.pointerdown={@hand.lift(event)}
+      on.pointermove={follow(event)}
+      on.pointerup={@hand.drop(event)}
+      on.pointercancel={@hand.cancel(event)}
+      on.touchmove={if @hand.is_holding { event.prevent_default() }}
+    >
+      <text x="28" y="28">"N ↑"</text>
+      <polygon points={point_list(@corners)}/>
+      for index, side in @perimeter.sides() key index { <SideDrawing side={side} frame={@frame}/> }
+      for index, at in @places key index {
+        <SpotGrip index={index} at={at}>
+          <path class="leader" d="M0 0L{@offsets[index].x} {@offsets[index].y}"/>
+          <circle class="place" r="5"/>
+        </SpotGrip>
+      }
+      // No marker is crossed by another's line.
+      for index, at in @places key index {
+        <SpotGrip index={index} at={at}>
+          <Marker index={index} offset={@offsets[index]}/>
+        </SpotGrip>
+      }
+      for index, at in @corners key index {
+        <g
+          class="grip"
+          transform="translate({at.x} {at.y})"
+          class.pointed={@hand.pointed == Part.corner(index)}
+        >
+          <circle class="target" r="22"/>
+          <circle class="knob" r="11"/>
+          <text y="4">{corner_name(index)}</text>
+        </g>
+      }
+    </svg>
+  </div>
   <small class="muted legend">
     "A diamond marks a spot where something gets in, and a ticked square one where nothing does. "
     "The ring is round {workbench.spot.name}."
     <span class="print-only">" The numbers are those in the list of spots."</span>
   </small>
+}
+
+// These are the shapes that are drawn, in the same order, with their outlines and plan.css's sizes.
+fn handles(places: [Point], offsets: [Point], corners: [Point]) -> List<Handle<Part>> {
+  var found = List<Handle<Part>>()
+  for index, at in places {
+    found.push(Handle { part: :spot(index), at, shape: :disc(5.0) })
+  }
+
+  for index, place in places {
+    at = Point { x: place.x + offsets[index].x, y: place.y + offsets[index].y }
+    shape: Shape = if index == workbench.shown {
+      :disc(16.0)
+    } else if findings.report.intruders(index).is_empty() {
+      :square(9.1)
+    } else {
+      :diamond(12.8)
+    }
+
+    found.push(Handle { part: :spot(index), at, shape, phone_scale: 1.35 })
+  }
+
+  for index, at in corners {
+    found.push(Handle { part: :corner(index), at, shape: :disc(12.0), phone_scale: 1.6 })
+  }
+
+  found
 }
 
 // The posts are the line's dashes, one to each bay, since a long side may have thousands.
@@ -90,20 +128,14 @@ view SideDrawing(side: Side, frame: Frame) {
   if frame.place_length(side) is some(at) { <text x={at.x} y={at.y}>{length_label(side)}</text> }
 }
 
-// The spot is shown by the click, and not by the press. That way a figure that was being typed has
-// gone to the spot that it was meant for. With a keyboard, it's chosen from the list.
-view SpotGrip(index: Size, at: Point, children: view(), on.lift: PointerEvent) {
+view SpotGrip(index: Size, at: Point, children: view()) {
   name = workbench.design.spots[index].name
   intruders = intruder_names(findings.report.intruders(index))
 
   <g
     class="grip"
-    role="presentation"
     transform="translate({at.x} {at.y})"
     data-tip={markup.attribute_text("What gets in at {name}: {intruders}")}
-    on.pointerdown={on.lift(event)}
-    on.pointermove={}
-    on.click={workbench.show(index)}
   >
     children()
   </g>
