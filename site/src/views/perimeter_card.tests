@@ -1,4 +1,4 @@
-import test_tabs { BrowserTab, css, open_tab }
+import test_tabs { BrowserTab, css, open_tab, wait }
 import ../page_steps { enter, pull, spot_rows, tapes, total, ways_in }
 
 with test_tabs
@@ -182,4 +182,56 @@ test "the table still fits with the longest tape" {
     tab.resize(width, 800)
     expect (width, tab.overflows_horizontally(css(".compact:has(.bays)"))) == (width, false)
   }
+}
+
+fn tape(tab: BrowserTab, figures: [(Str, Str)]) {
+  for (side, figure) in figures { enter(tab, "Taped {side}", figure) }
+}
+
+test "moving a corner clears its two sides' tapes, names them, and is one step for Undo" {
+  tab = open_tab("/")
+  tape(tab, [("A–B", "58.4"), ("D–E", "60"), ("E–F", "120")])
+  expect tab.has_text(css("#extent"), "408.26 m of fence") and total(tab) == "$31,945.00"
+
+  enter(tab, "Corner E east", "155")
+  expect tapes(tab) == ["58.4", "", "", "", "", ""]
+  expect tab.texts(css("#plan > text"))[1..]
+    == ["58.4 m taped", "65.77 m", "54.09 m", "52.21 m", "115 m", "50 m"]
+  note = "Measured on the level: B–C, C–D, D–E, E–F, F–A. Allow extra where these run over hills."
+  expect tab.texts(css(".level-note")) == [note, note]
+  expect tab.has_text(css("#extent"), "395.47 m of fence") and total(tab) == "$31,820.50"
+
+  // The figures stay for as long as it takes to enter them again.
+  wait(10m)
+  expect tab.is_visible("Moving corner E cleared what was taped: D–E 60 m, E–F 120 m.")
+  tab.click("Undo")
+  expect tab.value("Corner E east") == "120" and total(tab) == "$31,945.00"
+  tab.reload()
+  expect tapes(tab) == ["58.4", "", "", "60", "120", ""]
+}
+
+test "a refused figure, an abandoned drag and a corner that's put back clear nothing" {
+  tab = open_tab("/")
+  tape(tab, [("A–B", "58.4"), ("B–C", "70"), ("F–A", "52.5")])
+  for attempt in ["refused", "the same", "abandoned", "put back"] {
+    match attempt {
+      "refused" => enter(tab, "Corner A north", "abc")
+      "the same" => enter(tab, "Corner A north", "030")
+      else => {
+        pull(tab, "#plan", from: (105.0, 225.0), to: (70.0, 260.0))
+        expect tab.value("Corner A north") == "20"
+        if attempt == "abandoned" { tab.press("escape") }
+        if attempt == "put back" { tab.point_at(css("#plan"), 105.0, 225.0) }
+        tab.pointer_up()
+      }
+    }
+
+    expect (attempt, tapes(tab)) == (attempt, ["58.4", "70", "", "", "", "52.5"])
+    expect total(tab) == "$29,687.00" and not tab.has_text(css("body"), "cleared")
+  }
+
+  enter(tab, "Corner A north", "31")
+  expect tapes(tab) == ["", "70", "", "", "", ""]
+  expect tab.has_text(css("#extent"), "357.77 m of fence") and total(tab) == "$28,301.00"
+  expect tab.is_visible("Moving corner A cleared what was taped: F–A 52.5 m, A–B 58.4 m.")
 }
