@@ -17,13 +17,23 @@ pub type Taped = Meters where 0 <= it <= max_taped
 
 pub data Corner is Json { east: Coordinate, north: Coordinate }
 
-// A corner of the fence, with the figure that was taped along the ground from it to the next.
-pub data Stake is Json { east: Coordinate, north: Coordinate, taped: Taped? = none }
+// A corner of the fence, with the figure that was taped along the ground from it to the next. Other
+// files can only move it by `move_corner`.
+pub type Stake {
+  pub readonly east: Coordinate,
+  pub readonly north: Coordinate,
+  pub taped: Taped? = none,
+}
+
+pub Stake is Json
+
 pub type Corners = List<Stake> where min_corners <= it.size <= max_corners
 pub data Perimeter is Json { corners: Corners }
 pub data Side { from: Corner, to: Corner, taped: Taped? }
 
 pub fn corner_name(index: Int) -> Text { "{Char(u8('A' + index))}" }
+
+pub fn Stake.new(east: Coordinate, north: Coordinate) -> Stake { Stake { east, north } }
 
 pub fn Stake.corner(self) -> Corner { Corner { east: @east, north: @north } }
 
@@ -162,15 +172,31 @@ pub fn Perimeter.split_side(edit self, index: Size) {
   @corners.insert(index + 1, Stake { east: middle.east, north: middle.north })
 }
 
-pub fn Corner.move(edit self, east: Int, north: Int) {
-  @east = (@east + east).clamp(-max_coordinate, max_coordinate)
-  @north = (@north + north).clamp(-max_coordinate, max_coordinate)
+pub fn Corner.moved(self, east: Int, north: Int) -> Corner {
+  Corner {
+    east: (@east + east).clamp(-max_coordinate, max_coordinate),
+    north: (@north + north).clamp(-max_coordinate, max_coordinate),
+  }
 }
 
-pub fn Stake.move(edit self, east: Int, north: Int) {
-  var moved = @corner()
-  moved.move(east, north)
-  (@east, @north) = (moved.east, moved.north)
+pub fn Perimeter.move_corner(edit self, index: Size, to: Corner) {
+  require index < @corners.size
+  spec before = old @sides()
+  claim @corners.size == before.size and every i, side in before {
+    @corners[i].corner() == if i == index { to } else { side.from }
+  }
+
+  // A figure belongs to the line that was taped. It stays for as long as that does, and any other
+  // line is ordered by its level length.
+  claim every i, side in @sides() {
+    if side.from == before[i].from and side.to == before[i].to {
+      side.taped == before[i].taped
+    } else {
+      side.taped is none and side.length() == side.level_length()
+    }
+  }
+
+  (@corners[index].east, @corners[index].north) = (to.east, to.north)
 }
 
 // Returns the index of the side that ends at a corner.

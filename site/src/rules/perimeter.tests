@@ -39,7 +39,7 @@ test "a figure that's shorter than the level doesn't count, until the corners al
   var plot = with_tapes(triangle, [29.99, 40, 0])
   expect plot.sides().map(side => side.taped_length()) == [none, 4000, none]
   expect plot.length() == 12_000
-  plot.corners[1].move(east: -1, north: 0)
+  plot.move_corner(1, to: Corner { east: 29, north: 0 })
   expect plot.sides().map(side => side.taped_length()) == [2999, none, none]
 }
 

@@ -121,10 +121,13 @@ pub fn close_quarters(edit dice: random.Rng) -> (Fence, Ground, Abilities) {
 pub fn random_perimeter(edit dice: random.Rng) -> Perimeter {
   extent = [1, 100, max_coordinate][dice.below(3)]
   Perimeter {
-    corners: List.filled_by(anywhere(edit dice, (min_corners, max_corners)), _ => Stake {
-      east: anywhere(edit dice, (-extent, extent)),
-      north: anywhere(edit dice, (-extent, extent)),
-    }),
+    corners: List.filled_by(
+      anywhere(edit dice, (min_corners, max_corners)),
+      _ => Stake(
+        east: anywhere(edit dice, (-extent, extent)),
+        north: anywhere(edit dice, (-extent, extent)),
+      ),
+    ),
   }
 }
 

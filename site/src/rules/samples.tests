@@ -35,7 +35,7 @@ pub const helpless = Abilities {
 }
 
 pub fn outline(points: [(Int, Int)]) -> Perimeter {
-  Perimeter { corners: points.map(((east, north)) => Stake { east, north }) }
+  Perimeter { corners: points.map(((east, north)) => Stake(east, north)) }
 }
 
 // Gives the sides these taped figures, from A–B on.

@@ -3,7 +3,7 @@ import fields
 import icons { Icon }
 import extra/data_table { Query, column }
 import widgets/toasts
-import ../rules/perimeter { Side, corner_name, max_coordinate, max_corners, min_corners }
+import ../rules/perimeter { Corner, Side, corner_name, max_coordinate, max_corners, min_corners }
 import ../rules/spots { indexes }
 import ../wording/order { meters }
 import ../wording/survey { side_names }
@@ -93,7 +93,7 @@ view CornerCell(index: Size, side: Side, field: Str) {
       figure={side.from.east}
       unit={:m}
       range={(-max_coordinate, max_coordinate)}
-      on.enter={workbench.enter_figure(it => it.perimeter.corners[index].east = value)}
+      on.enter={move_corner(index, it => it.east = value)}
     />
     "north" => <WholeField
       class="coordinate"
@@ -101,7 +101,7 @@ view CornerCell(index: Size, side: Side, field: Str) {
       figure={side.from.north}
       unit={:m}
       range={(-max_coordinate, max_coordinate)}
-      on.enter={workbench.enter_figure(it => it.perimeter.corners[index].north = value)}
+      on.enter={move_corner(index, it => it.north = value)}
     />
     "taped" => <TapedField
       class="taped"
@@ -115,6 +115,12 @@ view CornerCell(index: Size, side: Side, field: Str) {
     </span>
     else => <CornerButtons index={index}/>
   }
+}
+
+fn move_corner(index: Size, make_change: fn(edit Corner)) {
+  var to = workbench.kept.perimeter.corners[index].corner()
+  make_change(edit to)
+  workbench.enter_figure(it => it.perimeter.move_corner(index, to))
 }
 
 view CornerButtons(index: Size) {

@@ -30,8 +30,12 @@ pub view Plan() {
     @hand.aim(pointer)
     (part, right, down) = @hand.travel(pointer, plan_width / @frame.scale) else return
     workbench.preview(it => match part {
-      :corner(index) => it.perimeter.corners[index].move(east: right, north: -down)
-      :spot(index) => it.spots[index].position.move(east: right, north: -down)
+      :corner(index) => it.perimeter.move_corner(
+        index,
+        to: it.perimeter.corners[index].corner().moved(east: right, north: -down),
+      )
+      :spot(index) =>
+        it.spots[index].position = it.spots[index].position.moved(east: right, north: -down)
     })
   }
 
