@@ -37,10 +37,11 @@ A design has 1 to 20 spots, each with a name, a position, a slope and rocks. The
 A side is measured on the level, from corner to corner, unless a length is entered under **Taped**. That takes 0 to 30,000 m, with up to two decimals, and emptying it clears it. Taped lengths are saved with the design, and older designs open with none.
 
 - **A taped side goes by that length** in its bays, the length of fence, the materials and the costs of suggestions. The plan's shape, the area and which sides a spot is on go by the corners.
-- **A figure that's shorter than the side is on the level doesn't count,** since rolls and posts have to cover the full perimeter, and no line between two corners is shorter than that. It's kept, with a warning, and the side is treated as blank until the figure or the corners are put right.
+- **A figure that's shorter than the side is on the level doesn't count,** since rolls and posts have to cover the full perimeter, and no line between two corners is shorter than that. It's kept, with a warning, and the side is treated as blank until the figure is put right.
 - **The plan labels a taped side** like "58.4 m taped". A side that's drawn too short for a label has none, taped or not.
 - **The Perimeter and the Materials each say to allow extra over hills.** Once any side is taped they name the others, and they go when every side is taped.
-- **A taped length stays with its side** when corners are moved, or are added or removed elsewhere. Adding a corner on the side, or removing one of its own, clears it, since nobody has taped the new sides. The page says so, and Undo brings it back.
+- **Moving a corner clears the taped figures of its two sides,** by typing or dragging, even ones that were too short to count. The page can't tell a corrected corner from a moved one. It names those sides and their figures, in a notice that stays until it's dismissed, and one Undo brings back the corner and the figures. A refused figure, an abandoned drag, or a corner that ends where it began clears nothing.
+- **A taped length stays with its side** when other corners are moved, added or removed. Adding a corner on the side, or removing one of its own, clears it, since nobody has taped the new sides. The page says so, and Undo brings it back.
 
 ## What counts as a route
 
@@ -100,10 +101,11 @@ The random designs in the tests go to both ends of every range that the page all
 - Only tested: that the ground that's drawn is that same spot's, and the lines and words that show a move. On 4,000 random designs, the lines join up from the ground to past the fence, and are within the limits of even the weakest animal that could take that route.
 
 **Whole rolls and posts cover the full perimeter, overlaps included.**
-- The proofs go by the corners and tapes that were entered, and can't know the real ground. Over hills, the order can still be short if a side isn't taped, if its figure is too small, or if one of its corners has moved since it was taped. The page doesn't warn of that move, unless it makes the level length longer than the tape.
+- The proofs go by the corners and tapes that were entered, and can't know the real ground. Over hills, the order can still be short if a side isn't taped, or if its figure is too small. A design that was saved before moves cleared tapes opens with all of them, even one whose corner had moved.
 - Proved: the sides go to every corner and close the loop, each one's level length is rounded up to the next centimeter, and the perimeter's length adds up all of them (`perimeter.stet`).
 - Proved: a side's length is its taped figure, unless that's blank or shorter than the level length, and then it's the level length. So no side is ordered shorter than it is on the level, and with no tapes the list goes by the corners alone.
 - Proved: adding or removing a corner leaves every other side as it was, with its taped figure, and the sides that it makes have none.
+- Proved: moving a corner puts it where it was sent, and moves no other. Each side whose ends have changed has no taped figure, and goes by its level length, and every other side keeps its figure. No code outside `perimeter.stet` can write a corner's position. That typing and dragging move the right corner, the notice and Undo are only tested.
 - Proved: each band has the mesh and the height that were chosen, unless the fence ends first. The strips fill the fence's height, every centimeter in its chosen mesh, and strips that touch differ in mesh (`fence.stet`).
 - Proved: the list has enough whole rolls for each strip, the hood and the skirt, with an overlap at every join, and an allowance for the hood and skirt at each corner (`materials.stet`). That the allowance closes a real corner is a rule of thumb.
 - Proved: the list has a post for every bay, no bay is wider than the spacing, and no side could do with fewer. A hood has a bracket for every post.

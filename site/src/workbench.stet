@@ -1,6 +1,7 @@
 // The design that's being worked on, which the browser keeps, and the steps that led to it.
 import storage
 import extra/undo { History }
+import widgets/toasts
 import ./rules/design { Design, first_design }
 
 // A key that's held on a slider makes hundreds of steps, and a design is small, so all are kept.
@@ -8,6 +9,9 @@ var history = History<Design>.new(max_steps: Size.max_items())
 
 // This is the design as it would be if the slider or the grip that's held were let go.
 var draft: Design? = none
+
+// If the draft changes a figure that the planner didn't, this says so once it's kept.
+var draft_notice: Text? = none
 
 // The shown spot is known by its name, since a change may move it up or down the list. If that name
 // goes, the spot that's in its place is shown.
@@ -31,10 +35,10 @@ pub live can_undo = @history.can_undo()
 pub live can_redo = @history.can_redo()
 
 // Shows a change without keeping it. Each preview replaces the one before.
-pub fn preview(make_change: fn(edit Design)) {
+pub fn preview(make_change: fn(edit Design), take notice: Text? = none) {
   var next = copy @kept
   make_change(edit next)
-  @draft = next
+  (@draft, @draft_notice) = (next, notice)
 }
 
 pub fn keep_preview() {
@@ -42,20 +46,23 @@ pub fn keep_preview() {
   if next == @kept { return }
   @history.record(@kept)
   save(next)
+
+  // It stays until it's dismissed, since it has figures to enter again.
+  if @draft_notice is some(notice) { toasts.show(notice, duration: 0s) }
 }
 
 pub fn cancel_preview() { @draft = none }
 
-pub fn change(make_change: fn(edit Design)) {
-  preview(make_change)
+pub fn change(make_change: fn(edit Design), notice: Text? = none) {
+  preview(make_change, notice)
   keep_preview()
 }
 
 // A figure is entered as its field is left, which may be by the press that begins a drag. Any other
 // change ends a drag, since it might take away the part that's held.
-pub fn enter_figure(make_change: fn(edit Design)) {
+pub fn enter_figure(make_change: fn(edit Design), notice: Text? = none) {
   was_previewing = @is_previewing
-  change(make_change)
+  change(make_change, notice)
   if was_previewing {
     preview(_ => {})
   }

@@ -81,7 +81,7 @@ pub fn Side.length(self) -> Int {
   claim if @taped is none { result == @level_length() }
   claim if @taped is some(figure) { result == max(figure.units, @level_length()) }
 
-  // Whatever was entered, and wherever the corners have gone since, it spans them.
+  // Whatever was entered, it spans the corners.
   claim @level_length() <= result <= max_side
 
   @taped_length() else @level_length()
@@ -196,7 +196,9 @@ pub fn Perimeter.move_corner(edit self, index: Size, to: Corner) {
     }
   }
 
-  (@corners[index].east, @corners[index].north) = (to.east, to.north)
+  if to == @corners[index].corner() { return }
+  @corners[@side_before(index)].taped = none
+  @corners[index] = Stake(to.east, to.north)
 }
 
 // Returns the index of the side that ends at a corner.

@@ -35,12 +35,12 @@ test "a taped side goes by its figure, and the area by the corners" {
   expect plot.length() == 3_007_001 and plot.area() == 600
 }
 
-test "a figure that's shorter than the level doesn't count, until the corners allow it" {
+test "a figure that's shorter than the level doesn't count, and goes when its corner moves" {
   var plot = with_tapes(triangle, [29.99, 40, 0])
   expect plot.sides().map(side => side.taped_length()) == [none, 4000, none]
   expect plot.length() == 12_000
   plot.move_corner(1, to: Corner { east: 29, north: 0 })
-  expect plot.sides().map(side => side.taped_length()) == [2999, none, none]
+  expect plot.sides().map(side => side.taped) == [none, none, 0]
 }
 
 const taped_square = with_tapes(outline([(0, 0), (0, 9), (9, 9), (9, 0)]), [11, 12, 13, 14])

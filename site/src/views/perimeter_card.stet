@@ -6,7 +6,7 @@ import widgets/toasts
 import ../rules/perimeter { Corner, Side, corner_name, max_coordinate, max_corners, min_corners }
 import ../rules/spots { indexes }
 import ../wording/order { meters }
-import ../wording/survey { side_names }
+import ../wording/survey { move_notice, side_names }
 import ../workbench
 import ./figure_field { TapedField, WholeField }
 import ./level_note { LevelNote }
@@ -120,7 +120,8 @@ view CornerCell(index: Size, side: Side, field: Str) {
 fn move_corner(index: Size, make_change: fn(edit Corner)) {
   var to = workbench.kept.perimeter.corners[index].corner()
   make_change(edit to)
-  workbench.enter_figure(it => it.perimeter.move_corner(index, to))
+  notice = move_notice(index, workbench.kept.perimeter)
+  workbench.enter_figure(it => it.perimeter.move_corner(index, to), notice)
 }
 
 view CornerButtons(index: Size) {

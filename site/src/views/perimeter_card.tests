@@ -1,4 +1,4 @@
-import test_tabs { BrowserTab, css, open_tab, wait }
+import test_tabs { BrowserTab, css, open_blank_tab, open_tab, wait }
 import ../page_steps { enter, pull, spot_rows, tapes, total, ways_in }
 
 with test_tabs
@@ -167,11 +167,14 @@ test "a taped figure that's shorter than the level is kept and pointed out, but 
   expect total(tab) == "$28,218.00"
   expect tab.has_text(css("#materials .level-note"), "level: A–B, B–C, C–D, D–E, F–A. Allow")
 
-  // Moving a corner can leave a figure short too.
+  // It goes only when one of its own corners moves.
   enter(tab, "Corner F east", "0")
-  expect tab.has_text(css("#short-tapes"), "line: A–B, E–F. The level")
-  expect tapes(tab) == ["5.84", "", "", "", "80", ""]
+  expect tab.has_text(css("#short-tapes"), "line: A–B. The level")
+  expect tapes(tab) == ["5.84", "", "", "", "", ""]
   expect tab.texts(css("#extent")) == ["373.72 m of fence round 8,800 m²"]
+  enter(tab, "Corner B east", "31")
+  expect tab.is_visible("Moving corner B cleared what was taped: A–B 5.84 m.")
+  expect tab.count(css("#short-tapes")) == 0 and tab.value("Taped A–B") == ""
 }
 
 test "the table still fits with the longest tape" {
@@ -234,4 +237,27 @@ test "a refused figure, an abandoned drag and a corner that's put back clear not
   expect tapes(tab) == ["", "70", "", "", "", ""]
   expect tab.has_text(css("#extent"), "357.77 m of fence") and total(tab) == "$28,301.00"
   expect tab.is_visible("Moving corner A cleared what was taped: F–A 52.5 m, A–B 58.4 m.")
+}
+
+test "dragging a corner clears its tapes, even one that's still being typed, and says so at the end" {
+  tab = open_blank_tab()
+  tab.add_touch_screen()
+  tab.visit("/")
+  tape(tab, [("D–E", "60"), ("E–F", "90")])
+  tab.type("Taped F–A", "52.5")
+  if each("mouse", "finger") == "mouse" {
+    pull(tab, "#plan", from: (245.0, 330.0), to: (210.0, 330.0))
+    expect tab.count(css(".toast")) == 0
+    tab.pointer_up()
+  } else {
+    tab.finger_down(css("#plan"), 245.0, 330.0)
+    tab.finger_move(css("#plan"), 210.0, 330.0)
+    tab.finger_up()
+  }
+
+  tab.click("Ground")
+  expect tab.value("Corner F east") == "30" and tapes(tab) == ["", "", "", "60", "", ""]
+  expect tab.is_visible("Moving corner F cleared what was taped: E–F 90 m, F–A 52.5 m.")
+  tab.click("Undo")
+  expect tab.value("Corner F east") == "40" and tapes(tab) == ["", "", "", "60", "90", "52.5"]
 }

@@ -1,4 +1,5 @@
 // The fence from above, with a dot for each post, a grip on each corner and a marker for each spot.
+import browser
 import markup
 import ../drawing/frame { Frame, plan_height, plan_width }
 import ../drawing/handles { Handle, Shape }
@@ -7,7 +8,7 @@ import ../drawing/scene { Point, point_list }
 import ../findings
 import ../rules/perimeter { Side, corner_name }
 import ../wording/order { length_label }
-import ../wording/survey { intruder_names }
+import ../wording/survey { intruder_names, move_notice }
 import ../workbench
 import ./dragging { drag }
 
@@ -26,17 +27,30 @@ pub view Plan() {
   live corners = @perimeter.corners.map(stake => @frame.place(stake.corner()))
   live hand = drag<Part>(handles(@places, @offsets, @corners), Point { x: 0.0, y: 0.0 }, plan_width)
 
+  // A finger's drag doesn't leave a field, so a tape that's still being typed would be entered
+  // afterward, for a line that it wasn't taped along.
+  fn lift(pointer: PointerEvent) {
+    @hand.lift(pointer)
+    if @hand.pointed is some(:corner(_))
+        and document.active_element?.as<HTMLInputElement>() is some(field) {
+      field.blur()
+    }
+  }
+
   fn follow(pointer: PointerEvent) {
     @hand.aim(pointer)
     (part, right, down) = @hand.travel(pointer, plan_width / @frame.scale) else return
-    workbench.preview(it => match part {
-      :corner(index) => it.perimeter.move_corner(
-        index,
-        to: it.perimeter.corners[index].corner().moved(east: right, north: -down),
-      )
-      :spot(index) =>
-        it.spots[index].position = it.spots[index].position.moved(east: right, north: -down)
-    })
+    match part {
+      :corner(index) => {
+        to = workbench.kept.perimeter.corners[index].corner().moved(east: right, north: -down)
+        notice = move_notice(index, workbench.kept.perimeter)
+        workbench.preview(it => it.perimeter.move_corner(index, to), notice)
+      }
+      :spot(index) => {
+        to = workbench.kept.spots[index].position.moved(east: right, north: -down)
+        workbench.preview(it => it.spots[index].position = to)
+      }
+    }
   }
 
   // A spot is shown by the click, and not by the press. That way a figure that was being typed has
@@ -52,7 +66,7 @@ pub view Plan() {
       viewBox="0 0 {plan_width} {plan_height}"
       role="img"
       aria-label="Plan of the fence line, its posts and the spots"
-      on.pointerdown={@hand.lift(event)}
+      on.pointerdown={lift(event)}
       on.pointermove={follow(event)}
       on.pointerup={@hand.drop(event)}
       on.pointercancel={@hand.cancel(event)}
