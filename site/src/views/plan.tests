@@ -1,5 +1,5 @@
 import json
-import test_tabs { css, open_blank_tab, open_tab }
+import test_tabs { BrowserTab, css, open_blank_tab, open_tab }
 import ../page_steps {
   drag_by, enter, is_inside, kept_design, open_design, pull, shown_spot, spot_rows, total,
 }
@@ -8,6 +8,7 @@ import ../rules/examples { Preset }
 import ../rules/perimeter { Corner, Perimeter, Taped }
 import ../rules/samples { outline, three_spots, with_rocky_spot, with_tapes }
 import ../rules/spots { add_spot }
+import ../wording/order { meters }
 
 with test_tabs
 
@@ -133,6 +134,60 @@ test "taped labels are in sight, and clear of the corners and the markers, even 
     expect labels.size == plot.corners.size + 1
     for i, box in labels {
       expect is_inside(box, frame) and not (labels[..i] + others).any(other => box.overlaps(other))
+    }
+  }
+}
+
+// 718 pixels is an A4 page, inside its margins.
+fn open_on(medium: Str) -> BrowserTab {
+  tab = open_tab("/")
+  tab.resize(medium.to_int() else 718, 900)
+  tab.set_printing(medium == "paper")
+  tab
+}
+
+fn show_plot(tab: BrowserTab, perimeter: Perimeter) {
+  tab.store(:local, "design", json.encode(Design { ..first_design, perimeter }))
+}
+
+test "on a wide plot, every length is whole" {
+  set_time_limit(120s)
+  tab = open_on(each("1400", "1100", "390", "paper"))
+  for (corners, lengths) in [
+    ([(0, 0), (5, 150), (400, 150), (400, 0)], "150.09 m, 395 m, 150 m, 400 m"),
+    ([(0, 0), (7, 311), (1200, 320), (1210, 3)], "311.08 m, 1193.04 m, 317.16 m, 1210.01 m"),
+  ] {
+    show_plot(tab, outline(corners))
+    expect tab.texts(css("#plan > text"))[1..].join(", ") == lengths
+    frame = tab.bounding_box(css("#plan"))
+    expect tab.bounding_boxes(css("#plan > text")).all(box => is_inside(box, frame))
+  }
+}
+
+test "on a narrow plot, a taped length stands outside its own side, whichever way the corners go" {
+  set_time_limit(120s)
+  tab = open_on(each("1400", "390", "paper"))
+  cases: List<(Int, Int, Taped, Taped)> = [(20, 150, 158, 190), (40, 80, 95, 101.5)]
+  for (east, north, at_east, at_west) in cases {
+    for plot in [
+      with_tapes(outline([(0, 0), (east, 0), (east, north), (0, north)]), [
+        none,
+        at_east,
+        none,
+        at_west,
+      ]),
+      with_tapes(outline([(0, 0), (0, north), (east, north), (east, 0)]), [
+        at_west,
+        none,
+        at_east,
+        none,
+      ]),
+    ] {
+      show_plot(tab, plot)
+      fence = tab.bounding_box(css("#plan polygon"))
+      right = tab.bounding_box(css("#plan > text", text: "{meters(at_east.units)} taped"))
+      left = tab.bounding_box(css("#plan > text", text: "{meters(at_west.units)} taped"))
+      expect left.x + left.width < fence.x and fence.x + fence.width < right.x
     }
   }
 }
