@@ -58,6 +58,14 @@ pub fn open_design(plan: Design) -> BrowserTab {
   tab
 }
 
+// `medium` is a window's width, or "paper" for an A4 page inside its margins.
+pub fn open_on(medium: Str) -> BrowserTab {
+  tab = open_tab("/")
+  tab.resize(medium.to_int() else 718, 900)
+  tab.set_printing(medium == "paper")
+  tab
+}
+
 // Each row of the list of spots, as "name: sides: what gets in".
 pub fn spot_rows(tab: BrowserTab) -> List<Text> {
   cells = tab.texts(css("#spots :is(.spot-name, .sides, .intruders)"))

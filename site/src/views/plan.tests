@@ -1,7 +1,7 @@
 import json
 import test_tabs { BrowserTab, css, open_blank_tab, open_tab }
 import ../page_steps {
-  drag_by, enter, is_inside, kept_design, open_design, pull, shown_spot, spot_rows, total,
+  drag_by, enter, is_inside, kept_design, open_design, open_on, pull, shown_spot, spot_rows, total,
 }
 import ../rules/design { Design, first_design }
 import ../rules/examples { Preset }
@@ -136,14 +136,6 @@ test "taped labels are in sight, and clear of the corners and the markers, even 
       expect is_inside(box, frame) and not (labels[..i] + others).any(other => box.overlaps(other))
     }
   }
-}
-
-// 718 pixels is an A4 page, inside its margins.
-fn open_on(medium: Str) -> BrowserTab {
-  tab = open_tab("/")
-  tab.resize(medium.to_int() else 718, 900)
-  tab.set_printing(medium == "paper")
-  tab
 }
 
 fn show_plot(tab: BrowserTab, perimeter: Perimeter) {

@@ -1,0 +1,104 @@
+// Measures the lengths that Chromium draws in the plan, on plots of every shape.
+import json
+import random
+import test_tabs { BoundingBox, BrowserTab, css }
+import ../drawing/scene { Point }
+import ../page_steps { is_inside, open_on }
+import ../rules/design { Design, first_design }
+import ../rules/perimeter { Perimeter }
+import ../rules/random_designs { random_perimeter, randomly_taped }
+import ../rules/samples { outline }
+import ../rules/spots { add_spot }
+import ../wording/order { length_label }
+
+with test_tabs
+
+// It has four sides, is of any proportions, leans a little, and goes round either way.
+fn random_field(edit dice: random.Rng) -> Perimeter {
+  most = [60, 600, 9000][dice.below(3)]
+  (east, north, lean) = (5 + dice.below(most), 5 + dice.below(most), dice.below(most / 20))
+  corners = [(0, 0), (lean, north), (east + lean, north), (east, 0)]
+  if dice.below(2) == 0 { outline(corners) } else { outline(corners.reversed()) }
+}
+
+// Each spot is at the middle of a side, where its length would go.
+fn surveyed(perimeter: Perimeter, spot_count: Int) -> Design {
+  var plan = Design { ..first_design, perimeter }
+  plan.spots[0].position = perimeter.sides()[0].middle()
+  for _ in 1..spot_count { add_spot(edit plan.spots, perimeter) }
+  plan
+}
+
+fn middle_of(box: BoundingBox) -> Point {
+  Point { x: box.x + box.width / 2.0, y: box.y + box.height / 2.0 }
+}
+
+// Returns the pixels from a box to each side, by trying points along it.
+fn gaps(box: BoundingBox, corners: [Point]) -> List<F64> {
+  List.filled_by(corners.size, side => {
+    var least = 9999.0
+    for step in 0..=400 {
+      at = corners[side].part_way(corners[(side + 1) % corners.size], F64(step) / 400.0)
+      x = at.x.clamp(box.x, box.x + box.width)
+      y = at.y.clamp(box.y, box.y + box.height)
+      least = min(least, at.distance_to(Point { x, y }))
+    }
+
+    least
+  })
+}
+
+// Returns the lengths that the plan shows, once it has checked where each one stands.
+fn checked_lengths(tab: BrowserTab, plan: Design) -> List<Text> {
+  tab.store(:local, "design", json.encode(plan))
+  frame = tab.bounding_box(css("#plan"))
+  (texts, boxes) = (tab.texts(css("#plan > text")), tab.bounding_boxes(css("#plan > text")))
+  handles = tab.bounding_boxes(css("#plan :is(.knob, .place, .shape, .shown .ring, .tag)"))
+  corners = tab.bounding_boxes(css("#plan .knob")).map(middle_of)
+  labels = plan.perimeter.sides().map(length_label)
+
+  // The first text is the arrow to the north.
+  for i in 1..boxes.size {
+    (text, box) = (texts[i], boxes[i])
+    expect (text, is_inside(box, frame)) == (text, true)
+    expect (text, (boxes[..i] + handles).count(other => box.overlaps(other))) == (text, 0)
+    middle = BoundingBox { x: middle_of(box).x, y: middle_of(box).y, width: 0.0, height: 0.0 }
+    for away in [gaps(box, corners), gaps(middle, corners)] {
+      nearest = List.filled_by(away.size, side => side).sorted_by(side => away[side])[0]
+      expect (labels[nearest], away[nearest] > 1.0) == (text, true)
+    }
+  }
+
+  texts[1..]
+}
+
+test "every length that's shown is whole, is clear of all else, and is nearest its own side" {
+  set_time_limit(240s)
+  medium = each("1400", "390", "paper")
+  tab = open_on(medium)
+  var dice = random.new(medium.size), shown = 0
+  for _ in 0..40 {
+    plot = randomly_taped(edit dice, random_perimeter(edit dice))
+    shown += checked_lengths(tab, surveyed(plot, [1, 4, 20][dice.below(3)])).size
+  }
+
+  expect shown >= 40
+}
+
+test "on a plot of four sides, none that's drawn as long as a third of the plan loses its length" {
+  set_time_limit(240s)
+  medium = each("1400", "390", "paper")
+  tab = open_on(medium)
+  var dice = random.new(medium.size)
+  for _ in 0..40 {
+    plot = randomly_taped(edit dice, random_field(edit dice))
+    shown = checked_lengths(tab, surveyed(plot, 1 + dice.below(4)))
+    corners = tab.bounding_boxes(css("#plan .knob")).map(middle_of)
+    third = tab.bounding_box(css("#plan")).width / 3.0
+    for i, side in plot.sides() {
+      if corners[i].distance_to(corners[(i + 1) % 4]) >= third {
+        expect (plot, shown.has(length_label(side))) == (plot, true)
+      }
+    }
+  }
+}
