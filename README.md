@@ -38,7 +38,8 @@ A side is measured on the level, from corner to corner, unless a length is enter
 
 - **A taped side goes by that length** in its bays, the length of fence, the materials and the costs of suggestions. The plan's shape, the area and which sides a spot is on go by the corners.
 - **A figure that's shorter than the side is on the level doesn't count,** since rolls and posts have to cover the full perimeter, and no line between two corners is shorter than that. It's kept, with a warning, and the side is treated as blank until the figure is put right.
-- **The plan labels a taped side** like "58.4 m taped". A side that's drawn too short for a label has none, taped or not.
+- **The plan labels a taped side** like "58.4 m taped".
+- **Each length in the plan is whole, and is nearest its own side.** It stands outside the fence if it can, and else inside, or turned upright. It's left out if its side is drawn no longer than a tenth of the plan's width, or if no place along the side is nearer to it than to the other sides, and clear of the plan's edge, the corners, the spots and the other lengths. Room is judged at a phone's size of print, so every screen and a printout show the same lengths.
 - **The Perimeter and the Materials each say to allow extra over hills.** Once any side is taped they name the others, and they go when every side is taped.
 - **Moving a corner clears the taped figures of its two sides,** by typing or dragging, even ones that were too short to count. The page can't tell a corrected corner from a moved one. It names those sides and their figures, in a notice that stays until it's dismissed, and one Undo brings back the corner and the figures. A refused figure, an abandoned drag, or a corner that ends where it began clears nothing.
 - **A taped length stays with its side** when other corners are moved, added or removed. Adding a corner on the side, or removing one of its own, clears it, since nobody has taped the new sides. The page says so, and Undo brings it back.
@@ -122,7 +123,7 @@ The random designs in the tests go to both ends of every range that the page all
 - Proved: each spot's verdicts are the same whatever the perimeter is (`design.stet`). So are the changes that are suggested, and the spots where each closes its way (`fixes.stet`).
 - Only tested: that the suggestions come in the same order with the same warnings, on 100 random designs.
 
-Saving taped lengths, the plan's labels, the notes about hills and a printout's numbers are only tested, on a few designs. On a very wide or narrow plot, a length in the plan can be cut off or stand at the wrong side (REVIEWS.md). The bays and the materials aren't affected.
+Saving taped lengths, the notes about hills and a printout's numbers are only tested, on a few designs. Where the plan's lengths stand is only tested too. They're measured in Chromium on 80 random plots for each of a wide screen, a phone and paper.
 
 Which sides a spot is on is only tested, against a plain search on 1,000 random sides. So are adding, removing and naming spots, and opening an older design.
 

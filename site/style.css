@@ -52,6 +52,9 @@ input.figure:invalid { border-color: var(--destructive); outline-color: var(--de
 .draggable:hover .pointed .target { opacity: 0.2; pointer-events: auto }
 .grip .knob { fill: #fff; stroke: #27604a; stroke-width: 2 }
 
+/* A drag may remove what's under the finger, and the page would then scroll if that had the touch. */
+:is(#section, #plan) > :not(.grip) { pointer-events: none }
+
 .unbroken { white-space: nowrap }
 .detail { display: block; color: var(--muted-foreground); font-size: 0.8rem; line-height: 1.25 }
 .compact table :is(th, td) { height: auto; padding: 0.35rem 0.3rem; background: var(--card) }

@@ -1,13 +1,13 @@
 // Fits the perimeter and the spots into the plan, with north at the top.
 import ../rules/design { Design }
-import ../rules/perimeter { Corner, Side }
-import ../wording/order { length_label }
+import ../rules/perimeter { Corner, Perimeter }
+import ./labels { Plot }
 import ./scene { Point }
 
 pub const plan_width = 700.0
 pub const plan_height = 380.0
 const margin = 50.0
-pub const label_height = 24.0
+const corner_size = 38.0
 
 // `scale` is the plan's units to a meter, and `east` and `north` are at its middle.
 pub data Frame { scale: F64, east: F64, north: F64 }
@@ -34,36 +34,21 @@ pub fn Frame.place(self, corner: Corner) -> Point {
   }
 }
 
-// This allows for a phone, where the print is largest.
-pub fn label_width(side: Side) -> F64 {
-  if side.taped_length() is none { 90.0 } else { F64(length_label(side).size) * 10.0 }
+// The arrow to the north and the corners, as large as they are on a phone.
+pub fn fixtures(perimeter: Perimeter, frame: Frame) -> List<Plot> {
+  var plots: List<Plot> = [Plot { middle: Point { x: 28.0, y: 22.0 }, width: 40.0, height: 24.0 }]
+  for stake in perimeter.corners {
+    plots.push(Plot {
+      middle: frame.place(stake.corner()),
+      width: corner_size,
+      height: corner_size,
+    })
+  }
+
+  plots
 }
 
-// Returns where a side's length is written, or none if it's too short for that.
-pub fn Frame.place_length(self, side: Side) -> Point? {
-  (from, to) = (@place(side.from), @place(side.to))
-  middle = from.part_way(to, 0.5)
-  length = from.distance_to(to)
-  if length <= 70.0 { return none }
-  if side.taped_length() is not none {
-    outward = Point { x: (to.y - from.y) / length, y: (from.x - to.x) / length }
-    return place_wide_label(middle, outward, label_width(side))
-  }
-
-  Point {
-    x: middle.x + (to.y - from.y) * 42.0 / length,
-    y: middle.y + 4.0 - (to.x - from.x) * 18.0 / length,
-  }
-}
-
-// A taped side's label is wider than the margin, so it crosses to the other side of its line if it
-// would run off the plan.
-fn place_wide_label(middle: Point, outward: Point, width: F64) -> Point {
-  clear = (outward.x.abs() * width + outward.y.abs() * label_height) / 2.0 + 9.0
-  (least, most) = (width / 2.0, plan_width - width / 2.0)
-  away = if least <= middle.x + outward.x * clear <= most { clear } else { -clear }
-  Point {
-    x: (middle.x + outward.x * away).clamp(least, most),
-    y: middle.y + 4.0 + outward.y * away,
-  }
+pub fn is_in_plan(plot: Plot) -> Bool {
+  plot.width / 2.0 <= plot.middle.x <= plan_width - plot.width / 2.0
+    and plot.height / 2.0 <= plot.middle.y <= plan_height - plot.height / 2.0
 }

@@ -122,3 +122,9 @@ pub fn Plot.overlaps(self, other: Plot) -> Bool {
   (@middle.x - other.middle.x).abs() < (@width + other.width) / 2.0
     and (@middle.y - other.middle.y).abs() < (@height + other.height) / 2.0
 }
+
+// It's 0 for a point inside.
+pub fn Plot.gap_to(self, at: Point) -> F64 {
+  (x, y) = ((at.x - @middle.x).abs() - @width / 2.0, (at.y - @middle.y).abs() - @height / 2.0)
+  max(x, 0.0).hypot(max(y, 0.0))
+}

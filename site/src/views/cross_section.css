@@ -8,9 +8,6 @@ svg {
   user-select: none;
 }
 
-/* A drag may remove what's under the finger, and the page would then scroll if that had the touch. */
-svg > :global(:not(.grip)) { pointer-events: none }
-
 h2 { padding: 0.35rem 1rem; font-size: 1.05rem; overflow-wrap: anywhere }
 
 @media (width < 40rem) {

@@ -187,3 +187,16 @@ test "a press that enters a figure takes the dot that was in sight, though the f
   tab.pointer_up()
   expect tab.value("Corner D east") == "280" and tab.value("Corner F north") == "14"
 }
+
+test "a finger that's on a length beside a corner keeps the corner, though the length is left out" {
+  tab = open_at(390)
+  perimeter = outline([(0, 0), (0, 80), (140, 80), (22, 0)])
+  tab.store(:local, "design", json.encode(Design { ..first_design, perimeter }))
+  expect tab.is_visible("22 m")
+  tab.finger_down(css("#plan"), 155.0, 362.0)
+  tab.finger_move(css("#plan"), 120.0, 362.0)
+  expect tab.count(css("#plan .length")) == 3
+  tab.finger_move(css("#plan"), 120.0, 222.0)
+  tab.finger_up()
+  expect tab.value("Corner D east") == "12" and tab.value("Corner D north") == "40"
+}

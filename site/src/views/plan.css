@@ -9,6 +9,7 @@ polygon {
 
 .posts { stroke: light-dark(#7a5532, #d1a679); stroke-width: 5; stroke-dasharray: 0 1; stroke-linecap: round }
 text { fill: var(--foreground); font-size: 13px; text-anchor: middle }
+.length { dominant-baseline: central }
 .grip text { fill: #27604a; font-size: 12px; font-weight: 700 }
 
 .leader { stroke: var(--foreground); stroke-width: 1.2; pointer-events: none }

@@ -3,11 +3,12 @@ import browser
 import markup
 import ../drawing/frame { Frame, plan_height, plan_width }
 import ../drawing/handles { Handle, Shape }
-import ../drawing/markers { marker_offsets }
+import ../drawing/labels { Plot }
+import ../drawing/markers { marker_at, marker_offsets }
 import ../drawing/scene { Point, point_list }
+import ../drawing/side_labels { side_labels }
 import ../findings
 import ../rules/perimeter { Side, corner_name }
-import ../wording/order { length_label }
 import ../wording/survey { intruder_names, move_notice }
 import ../workbench
 import ./dragging { drag }
@@ -24,8 +25,12 @@ pub view Plan() {
   live frame = Frame.around(workbench.kept)
   live offsets = marker_offsets(workbench.kept.spots, workbench.kept.perimeter, @frame)
   live places = workbench.design.spots.map(spot => @frame.place(spot.position))
+  live markers = List.filled_by(@places.size, index => marker_at(@places[index], @offsets[index]))
   live corners = @perimeter.corners.map(stake => @frame.place(stake.corner()))
-  live hand = drag<Part>(handles(@places, @offsets, @corners), Point { x: 0.0, y: 0.0 }, plan_width)
+
+  // The markers have left room for these, unless the plan is crowded or something is being dragged.
+  live lengths = side_labels(@perimeter, @frame, @places, @markers)
+  live hand = drag<Part>(handles(@places, @markers, @corners), Point { x: 0.0, y: 0.0 }, plan_width)
 
   // A finger's drag doesn't leave a field, so a tape that's still being typed would be entered
   // afterward, for a line that it wasn't taped along.
@@ -75,6 +80,12 @@ pub view Plan() {
       <text x="28" y="28">"N ↑"</text>
       <polygon points={point_list(@corners)}/>
       for index, side in @perimeter.sides() key index { <SideDrawing side={side} frame={@frame}/> }
+      for index, label in @lengths key index {
+        (at, turn) = (label.plot.middle, if label.is_upright { -90 } else { 0 })
+        <text class="length" x={at.x} y={at.y} transform="rotate({turn} {at.x} {at.y})">
+          {label.text}
+        </text>
+      }
       for index, at in @places key index {
         <SpotGrip index={index} at={at}>
           <path class="leader" d="M0 0L{@offsets[index].x} {@offsets[index].y}"/>
@@ -108,14 +119,13 @@ pub view Plan() {
 }
 
 // These are the shapes that are drawn, in the same order, with their outlines and plan.css's sizes.
-fn handles(places: [Point], offsets: [Point], corners: [Point]) -> List<Handle<Part>> {
+fn handles(places: [Point], markers: [Plot], corners: [Point]) -> List<Handle<Part>> {
   var found = List<Handle<Part>>()
   for index, at in places {
     found.push(Handle { part: :spot(index), at, shape: :disc(5.0) })
   }
 
-  for index, place in places {
-    at = Point { x: place.x + offsets[index].x, y: place.y + offsets[index].y }
+  for index, marker in markers {
     shape: Shape = if index == workbench.shown {
       :disc(16.0)
     } else if findings.report.intruders(index).is_empty() {
@@ -124,7 +134,7 @@ fn handles(places: [Point], offsets: [Point], corners: [Point]) -> List<Handle<P
       :diamond(12.8)
     }
 
-    found.push(Handle { part: :spot(index), at, shape, phone_scale: 1.35 })
+    found.push(Handle { part: :spot(index), at: marker.middle, shape, phone_scale: 1.35 })
   }
 
   for index, at in corners {
@@ -143,7 +153,6 @@ view SideDrawing(side: Side, frame: Frame) {
     d="M{from.x} {from.y}L{to.x} {to.y}"
     pathLength={min(side.bays(workbench.fence.post_spacing), most_dots)}
   />
-  if frame.place_length(side) is some(at) { <text x={at.x} y={at.y}>{length_label(side)}</text> }
 }
 
 view SpotGrip(index: Size, at: Point, children: view()) {

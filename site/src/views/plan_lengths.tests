@@ -7,7 +7,7 @@ import ../page_steps { is_inside, open_on }
 import ../rules/design { Design, first_design }
 import ../rules/perimeter { Perimeter }
 import ../rules/random_designs { random_perimeter, randomly_taped }
-import ../rules/samples { outline }
+import ../rules/samples { outline, with_tapes }
 import ../rules/spots { add_spot }
 import ../wording/order { length_label }
 
@@ -101,4 +101,17 @@ test "on a plot of four sides, none that's drawn as long as a third of the plan 
       }
     }
   }
+}
+
+test "a length that has no room on the level stands upright, and one that has none at all is left out" {
+  set_time_limit(120s)
+  tab = open_on(each("1400", "390", "paper"))
+  wide = with_tapes(outline([(0, 0), (0, 100), (400, 100), (400, 0)]), [104.5, none, 110.25])
+  expect checked_lengths(tab, surveyed(wide, 1))
+    == ["104.5 m taped", "400 m", "110.25 m taped", "400 m"]
+
+  // B–C runs between the other two long sides, a meter or two from each.
+  folded = outline([(0, 0), (100, 0), (0, 2), (90, 2)])
+  expect not checked_lengths(tab, surveyed(folded, 1)).has("100.02 m")
+  expect folded.sides()[1].length() == 10_002
 }
