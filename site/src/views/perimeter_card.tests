@@ -173,7 +173,7 @@ test "a taped figure that's shorter than the level is kept and pointed out, but 
   expect tapes(tab) == ["5.84", "", "", "", "", ""]
   expect tab.texts(css("#extent")) == ["373.72 m of fence round 8,800 m²"]
   enter(tab, "Corner B east", "31")
-  expect tab.is_visible("Moving corner B cleared what was taped: A–B 5.84 m.")
+  expect tab.is_visible("Cleared A–B's 5.84 m, taped before corner B moved.")
   expect tab.count(css("#short-tapes")) == 0 and tab.value("Taped A–B") == ""
 }
 
@@ -206,7 +206,7 @@ test "moving a corner clears its two sides' tapes, names them, and is one step f
 
   // The figures stay for as long as it takes to enter them again.
   wait(10m)
-  expect tab.is_visible("Moving corner E cleared what was taped: D–E 60 m, E–F 120 m.")
+  expect tab.is_visible("Cleared D–E's 60 m and E–F's 120 m, taped before corner E moved.")
   tab.click("Undo")
   expect tab.value("Corner E east") == "120" and total(tab) == "$31,945.00"
   tab.reload()
@@ -230,13 +230,13 @@ test "a refused figure, an abandoned drag and a corner that's put back clear not
     }
 
     expect (attempt, tapes(tab)) == (attempt, ["58.4", "70", "", "", "", "52.5"])
-    expect total(tab) == "$29,687.00" and not tab.has_text(css("body"), "cleared")
+    expect total(tab) == "$29,687.00" and not tab.has_text(css("body"), "Cleared")
   }
 
   enter(tab, "Corner A north", "31")
   expect tapes(tab) == ["", "70", "", "", "", ""]
   expect tab.has_text(css("#extent"), "357.77 m of fence") and total(tab) == "$28,301.00"
-  expect tab.is_visible("Moving corner A cleared what was taped: F–A 52.5 m, A–B 58.4 m.")
+  expect tab.is_visible("Cleared F–A's 52.5 m and A–B's 58.4 m, taped before corner A moved.")
 }
 
 test "dragging a corner clears its tapes, even one that's still being typed, and says so at the end" {
@@ -257,7 +257,7 @@ test "dragging a corner clears its tapes, even one that's still being typed, and
 
   tab.click("Ground")
   expect tab.value("Corner F east") == "30" and tapes(tab) == ["", "", "", "60", "", ""]
-  expect tab.is_visible("Moving corner F cleared what was taped: E–F 90 m, F–A 52.5 m.")
+  expect tab.is_visible("Cleared E–F's 90 m and F–A's 52.5 m, taped before corner F moved.")
   tab.click("Undo")
   expect tab.value("Corner F east") == "40" and tapes(tab) == ["", "", "", "60", "90", "52.5"]
 }

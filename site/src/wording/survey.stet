@@ -14,11 +14,11 @@ pub fn side_names(sides: [Size], perimeter: Perimeter) -> Text {
 pub fn move_notice(corner: Size, perimeter: Perimeter) -> Text? {
   cleared = [perimeter.side_before(corner), corner].filter_map(side => {
     figure = try perimeter.corners[side].taped
-    "{side_names([side], perimeter)} {meters(figure.units)}"
+    "{side_names([side], perimeter)}'s {meters(figure.units)}"
   })
 
   if cleared.is_empty() { return none }
-  "Moving corner {corner_name(corner)} cleared what was taped: {cleared.join(", ")}."
+  "Cleared {cleared.join(" and ")}, taped before corner {corner_name(corner)} moved."
 }
 
 pub fn intruder_names(intruders: [Species]) -> Text {
