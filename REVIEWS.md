@@ -1,5 +1,7 @@
 # Reviews
 
+The four bugs below have been fixed, and a moved corner now clears its tapes. The other things to decide are as the reviews found them.
+
 ## 2027-01-08, of 3517544
 
 Two bugs, both in the lengths that the plan shows. I found no wrong verdict, suggestion, quantity or total, and no panic.
