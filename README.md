@@ -39,7 +39,7 @@ A side is measured on the level, from corner to corner, unless a length is enter
 - **A taped side goes by that length** in its bays, the length of fence, the materials and the costs of suggestions. The plan's shape, the area and which sides a spot is on go by the corners.
 - **A figure that's shorter than the side is on the level doesn't count,** since rolls and posts have to cover the full perimeter, and no line between two corners is shorter than that. It's kept, with a warning, and the side is treated as blank until the figure is put right.
 - **The plan labels a taped side** like "58.4 m taped".
-- **Each length in the plan is whole, and is nearest its own side.** It stands outside the fence if it can, and else inside, or turned upright. It's left out if its side is drawn no longer than a tenth of the plan's width, or if no place along the side is nearer to it than to the other sides, and clear of the plan's edge, the corners, the spots and the other lengths. Room is judged at a phone's size of print, so every screen and a printout show the same lengths.
+- **Each length in the plan is whole, and is nearest its own side.** It stands outside the fence if it can, and else inside, or turned upright. It's left out if its side is drawn no longer than a tenth of the plan's width, or if there's no room at any of five points along the side. Room means a place that's nearer that side than any other, and is clear of the plan's edge, the corners, the spots and the other lengths. It's judged at a phone's size of print, so every screen and a printout show the same lengths.
 - **The Perimeter and the Materials each say to allow extra over hills.** Once any side is taped they name the others, and they go when every side is taped.
 - **Moving a corner clears the taped figures of its two sides,** by typing or dragging, even ones that were too short to count. The page can't tell a corrected corner from a moved one. It names those sides and their figures, in a notice that stays until it's dismissed, and one Undo brings back the corner and the figures. A refused figure, an abandoned drag, or a corner that ends where it began clears nothing.
 - **A taped length stays with its side** when other corners are moved, added or removed. Adding a corner on the side, or removing one of its own, clears it, since nobody has taped the new sides. The page says so, and Undo brings it back.
@@ -106,7 +106,7 @@ The random designs in the tests go to both ends of every range that the page all
 - Proved: the sides go to every corner and close the loop, each one's level length is rounded up to the next centimeter, and the perimeter's length adds up all of them (`perimeter.stet`).
 - Proved: a side's length is its taped figure, unless that's blank or shorter than the level length, and then it's the level length. So no side is ordered shorter than it is on the level, and with no tapes the list goes by the corners alone.
 - Proved: adding or removing a corner leaves every other side as it was, with its taped figure, and the sides that it makes have none.
-- Proved: moving a corner puts it where it was sent, and moves no other. Each side whose ends have changed has no taped figure, and goes by its level length, and every other side keeps its figure. No code outside `perimeter.stet` can write a corner's position. That typing and dragging move the right corner, the notice and Undo are only tested.
+- Proved: moving a corner puts it where it was sent, and moves no other. Each side whose ends have changed has no taped figure, and goes by its level length, and every other side keeps its figure. That typing and dragging make that move, at the right corner, is only tested, as are the notice and Undo.
 - Proved: each band has the mesh and the height that were chosen, unless the fence ends first. The strips fill the fence's height, every centimeter in its chosen mesh, and strips that touch differ in mesh (`fence.stet`).
 - Proved: the list has enough whole rolls for each strip, the hood and the skirt, with an overlap at every join, and an allowance for the hood and skirt at each corner (`materials.stet`). That the allowance closes a real corner is a rule of thumb.
 - Proved: the list has a post for every bay, no bay is wider than the spacing, and no side could do with fewer. A hood has a bracket for every post.
