@@ -1,5 +1,5 @@
 import test_tabs { BrowserTab, css, open_tab }
-import ./page_steps { enter, kept_design, open_file, tapes, total, ways_in }
+import ./page_steps { kept_design, load_stored, open_file, tape, tapes, total, ways_in }
 import ./rules/design { first_design }
 import ./rules/examples { dune }
 import ./rules/perimeter { Corner }
@@ -37,12 +37,7 @@ const untaped_file = old_file
 fn open_old(text: Str) -> BrowserTab {
   tab = open_tab("/")
   tab.type("Fence height slider", "240")
-  if each("file", "browser") == "file" {
-    open_file(tab, text)
-  } else {
-    tab.store(:local, "design", text)
-    tab.reload()
-  }
+  if each("file", "browser") == "file" { open_file(tab, text) } else { load_stored(tab, text) }
 
   tab
 }
@@ -103,11 +98,10 @@ test "a design from before sides were taped opens with none, and the same order"
 
 test "taped lengths outlast a reload, and are saved and opened with the design" {
   tab = open_tab("/")
-  for side in ["A–B 58.4", "B–C 70", "C–D 60", "D–E 55", "E–F 90", "F–A 52.5", "C–D "] {
-    (name, figure) = side.cut(' ')
-    enter(tab, "Taped {name}", figure else "")
-  }
-
+  tape(tab, [
+    ("A–B", "58.4"), ("B–C", "70"), ("C–D", "60"), ("D–E", "55"), ("E–F", "90"), ("F–A", "52.5"),
+    ("C–D", ""),
+  ])
   if each("reload", "file") == "reload" {
     tab.reload()
   } else {

@@ -1,9 +1,8 @@
 // The claims begin at a design and end at its verdicts. These tests cover the rest of the way, from
 // the fields to the design, and from the verdicts to the screen.
-import json
 import random
 import test_tabs { css, open_tab }
-import ./page_steps { enter, kept_design, ways_in }
+import ./page_steps { enter, kept_design, store_design, ways_in }
 import ./rules/animals { Abilities, Animal, Animals }
 import ./rules/design { Design, first_design }
 import ./rules/fence { Band, Fence, Hood, Skirt }
@@ -140,7 +139,7 @@ test "on random designs, the badges, the score and the routes are those of the p
     })
 
     animals = Animals { rat: herd[0], cat: herd[1], rabbit: herd[2] }
-    tab.store(:local, "design", json.encode(Design { ..plan, animals }))
+    store_design(tab, Design { ..plan, animals })
 
     var ways = List<Text>(), excluded = 0
     for i, name in ["rat", "cat", "rabbit"] {

@@ -1,12 +1,69 @@
 // What the page tests have in common.
 import json
-import test_tabs { BoundingBox, BrowserTab, css, open_tab }
+import test_tabs { BoundingBox, BrowserTab, css, open_blank_tab, open_tab }
 import ./rules/design { Design }
 import ./rules/perimeter { corner_name }
+
+// Paper is an A4 page inside its margins.
+pub table Medium | width: Int {
+  wide_screen    | 1400
+  laptop         | 1100
+  phone          | 390
+  paper          | 718
+}
+
+pub fn open_on(medium: Medium) -> BrowserTab {
+  tab = open_tab("/")
+  show_on(tab, medium)
+  tab
+}
+
+// It has a mouse too.
+pub fn open_touch_screen(medium: Medium? = none) -> BrowserTab {
+  tab = open_blank_tab()
+  tab.add_touch_screen()
+  if medium is some(chosen) { show_on(tab, chosen) }
+  tab.visit("/")
+  tab
+}
+
+fn show_on(tab: BrowserTab, medium: Medium) {
+  tab.resize(medium.width, 900)
+  tab.set_printing(medium == :paper)
+}
+
+// Measuring the page moves a test out of the simulated browser.
+pub fn open_in_chromium() -> BrowserTab {
+  tab = open_tab("/")
+  _ = tab.bounding_box(css("main"))
+  tab
+}
+
+pub fn open_design(design: Design) -> BrowserTab {
+  tab = open_tab("/")
+  store_design(tab, design)
+  tab
+}
+
+// The page hears of it as it would from another tab.
+pub fn store_design(tab: BrowserTab, design: Design) {
+  tab.store(:local, "design", json.encode(design))
+}
+
+// Loads the page afresh, with this text as the design that the browser has kept.
+pub fn load_stored(tab: BrowserTab, text: Str) {
+  tab.store(:local, "design", text)
+  tab.reload()
+}
 
 pub fn enter(tab: BrowserTab, field: Str, text: Str) {
   tab.type(field, text)
   tab.press("enter")
+}
+
+// Enters each side's taped figure in turn.
+pub fn tape(tab: BrowserTab, figures: [(Str, Str)]) {
+  for (side, figure) in figures { enter(tab, "Taped {side}", figure) }
 }
 
 pub fn total(tab: BrowserTab) -> Text { tab.texts(css("#total"))[0] }
@@ -50,20 +107,6 @@ pub fn kept_design(tab: BrowserTab) -> Design {
 pub fn open_file(tab: BrowserTab, contents: Str) {
   tab.add_file("design.json", "application/json", contents.bytes)
   tab.drop_files(css("#section"), ["design.json"])
-}
-
-pub fn open_design(plan: Design) -> BrowserTab {
-  tab = open_tab("/")
-  tab.store(:local, "design", json.encode(plan))
-  tab
-}
-
-// `medium` is a window's width, or "paper" for an A4 page inside its margins.
-pub fn open_on(medium: Str) -> BrowserTab {
-  tab = open_tab("/")
-  tab.resize(medium.to_int() else 718, 900)
-  tab.set_printing(medium == "paper")
-  tab
 }
 
 // Each row of the list of spots, as "name: sides: what gets in".

@@ -1,5 +1,5 @@
 import test_tabs { BrowserTab, css, open_tab }
-import ./page_steps { enter, pull }
+import ./page_steps { enter, load_stored, pull }
 
 with test_tabs
 
@@ -60,8 +60,7 @@ test "the page still works when the browser has no room to save" {
 
 test "a saved design that can't be read is reported" {
   tab = open_tab("/")
-  tab.store(:local, "design", `{"fence": 3}`)
-  tab.reload()
+  load_stored(tab, `{"fence": 3}`)
   expect tab.is_visible("Your saved design couldn't be read, so this is the example.")
 }
 

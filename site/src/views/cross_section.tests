@@ -1,5 +1,5 @@
-import test_tabs { css, open_blank_tab, open_tab }
-import ../page_steps { drag_by, enter, pull, ways_in }
+import test_tabs { css, open_tab }
+import ../page_steps { drag_by, enter, open_on, open_touch_screen, pull, ways_in }
 
 with test_tabs
 
@@ -31,9 +31,7 @@ test "Escape abandons a drag, even if the pointer goes on moving" {
 }
 
 test "a touch that's interrupted changes nothing" {
-  tab = open_blank_tab()
-  tab.add_touch_screen()
-  tab.visit("/")
+  tab = open_touch_screen()
   tab.finger_down(css("#section"), -45.0, -210.0)
   tab.finger_move(css("#section"), -300.0, -300.0)
   expect tab.value("Hood overhang") == "80"
@@ -77,9 +75,7 @@ test "a band's seam that's dragged past the top of the fence is kept when it's l
 }
 
 test "a finger can take a band's seam past the top of the fence, and back" {
-  tab = open_blank_tab()
-  tab.add_touch_screen()
-  tab.visit("/")
+  tab = open_touch_screen()
   tab.finger_down(css("#section"), 17.0, -80.0)
   for y in [-200.0, -260.0, -150.0] { tab.finger_move(css("#section"), 17.0, y) }
   tab.finger_up()
@@ -96,8 +92,7 @@ test "where a band ends at the top of the fence, the grip there is the fence's" 
 }
 
 test "a dot that's beside another is dragged by itself" {
-  tab = open_tab("/")
-  tab.resize(1400, 900)
+  tab = open_on(:wide_screen)
   enter(tab, "Band 1 height", "175")
   drag_by(tab, "#section", from: (17.0, -175.0), pixels: (0.0, 30.0))
   expect tab.value("Band 1 height") == "142" and tab.value("Fence height") == "190"

@@ -1,11 +1,10 @@
 // Presses in and around handles that crowd each other. What each press should take is worked out
 // from the shapes that Chromium has drawn.
-import json
 import random
-import test_tabs { BrowserTab, css, open_blank_tab, open_tab }
+import test_tabs { BrowserTab, css, open_tab }
 import ../drawing/grips { grips }
 import ../drawing/scene { Point }
-import ../page_steps { kept_design, pull, view_box }
+import ../page_steps { Medium, kept_design, open_touch_screen, pull, store_design, view_box }
 import ../rules/design { Design, first_design }
 import ../rules/examples { Preset }
 import ../rules/fence { Band }
@@ -58,14 +57,6 @@ fn meant(shapes: [Drawn], at: Point) -> Text? {
   none
 }
 
-fn open_at(width: Int) -> BrowserTab {
-  tab = open_blank_tab()
-  tab.add_touch_screen()
-  tab.resize(width, 900)
-  tab.visit("/")
-  tab
-}
-
 // Returns points that are on or near the shapes, each with the part that a press there should take.
 fn presses(edit dice: random.Rng, shapes: [Drawn]) -> List<(Point, Text)> {
   var found = List<(Point, Text)>()
@@ -112,12 +103,12 @@ fn crowded_plan(edit dice: random.Rng) -> Design {
 
 test "in the plan, a press takes the corner or the spot that's under it, or else the nearest" {
   set_time_limit(240s)
-  (width, pointer) = each((1400, "mouse"), (390, "finger"))
-  tab = open_at(width)
-  var dice = random.new(width)
+  (medium, pointer) = each((Medium.wide_screen, "mouse"), (Medium.phone, "finger"))
+  tab = open_touch_screen(medium)
+  var dice = random.new(medium.width)
   for _ in 0..2 {
     plan = crowded_plan(edit dice)
-    tab.store(:local, "design", json.encode(plan))
+    store_design(tab, plan)
     (spots, corners) =
       (plan.spots.map(spot => Text(spot.name)), List.filled_by(4, i => "corner {i}"))
     shapes = measure(tab, "#plan", ".place", spots)
@@ -159,12 +150,12 @@ fn crowded_section(edit dice: random.Rng) -> Design {
 
 test "in the cross section, a press takes the dot that's under it, or else the nearest" {
   set_time_limit(240s)
-  (width, pointer) = each((1400, "mouse"), (390, "finger"))
-  tab = open_at(width)
-  var dice = random.new(width)
+  (medium, pointer) = each((Medium.wide_screen, "mouse"), (Medium.phone, "finger"))
+  tab = open_touch_screen(medium)
+  var dice = random.new(medium.width)
   for _ in 0..2 {
     plan = crowded_section(edit dice)
-    tab.store(:local, "design", json.encode(plan))
+    store_design(tab, plan)
     dots = grips(plan.section(0))
     shapes = measure(tab, "#section", ".knob", dots.map(grip => grip.name))
     for (at, part) in presses(edit dice, shapes) {
@@ -189,9 +180,9 @@ test "a press that enters a figure takes the dot that was in sight, though the f
 }
 
 test "a finger that's on a length beside a corner keeps the corner, though the length is left out" {
-  tab = open_at(390)
+  tab = open_touch_screen(:phone)
   perimeter = outline([(0, 0), (0, 80), (140, 80), (22, 0)])
-  tab.store(:local, "design", json.encode(Design { ..first_design, perimeter }))
+  store_design(tab, Design { ..first_design, perimeter })
   expect tab.is_visible("22 m")
   tab.finger_down(css("#plan"), 155.0, 362.0)
   tab.finger_move(css("#plan"), 120.0, 362.0)

@@ -1,5 +1,5 @@
-import test_tabs { css, open_blank_tab, open_tab }
-import ../page_steps { enter, ways_in }
+import test_tabs { css, open_tab }
+import ../page_steps { enter, open_touch_screen, ways_in }
 
 with test_tabs
 
@@ -54,9 +54,7 @@ test "a length that's out of range is refused, with the reason" {
 }
 
 test "a touch on a slider that's interrupted changes nothing" {
-  tab = open_blank_tab()
-  tab.add_touch_screen()
-  tab.visit("/")
+  tab = open_touch_screen()
   tab.finger_down("Fence height slider", 75.0, 8.0)
   for x in [100.0, 125.0] { tab.finger_move("Fence height slider", x, 8.0) }
   expect tab.value("Fence height") != "190"
@@ -65,9 +63,7 @@ test "a touch on a slider that's interrupted changes nothing" {
 }
 
 test "a touch on a slider is kept when the finger lifts" {
-  tab = open_blank_tab()
-  tab.add_touch_screen()
-  tab.visit("/")
+  tab = open_touch_screen()
   tab.finger_down("Fence height slider", 75.0, 8.0)
   for x in [100.0, 200.0] { tab.finger_move("Fence height slider", x, 8.0) }
   tab.finger_up()

@@ -1,6 +1,6 @@
 import random
 import test_tabs { BrowserTab, css, open_tab }
-import ../page_steps { enter, total, ways_in }
+import ../page_steps { enter, open_in_chromium, total, ways_in }
 
 with test_tabs
 
@@ -88,18 +88,12 @@ test "every field says what it takes, and takes just that" {
   }
 }
 
-// Only Chromium keeps steps of its own for a field, and measuring the page moves a test there.
-fn open_in_chromium() -> BrowserTab {
-  tab = open_tab("/")
-  _ = tab.bounding_box(css("main"))
-  tab
-}
-
 fn press_keys(tab: BrowserTab, field: Str, keys: Str) {
   tab.click(field)
   for key in keys.words() { tab.press(key) }
 }
 
+// Only Chromium keeps steps of its own for a field, so the tests of Ctrl+Z run there.
 test "Ctrl+Z after a refusal keeps the figure, and takes back typing that isn't entered" {
   tab = open_in_chromium()
   tab.click("Animals")

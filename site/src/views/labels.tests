@@ -1,7 +1,6 @@
-import json
 import random
 import test_tabs { BrowserTab, css, open_tab }
-import ../page_steps { enter, is_inside }
+import ../page_steps { enter, is_inside, store_design }
 import ../rules/design { Design }
 import ../rules/random_designs { random_fence, random_ground }
 import ../rules/samples { design_of }
@@ -69,7 +68,7 @@ test "no label is crossed, covered or cut off, however crowded the design" {
   var dice = random.new(u64(width))
   for _ in 0..80 {
     plan = crowded_design(edit dice)
-    tab.store(:local, "design", json.encode(plan))
+    store_design(tab, plan)
     expect tab.value("Fence height") == "{plan.fence.height}"
     expect (plan.fence, plan.spots, clashes(tab)) == (plan.fence, plan.spots, [])
 

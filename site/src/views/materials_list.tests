@@ -1,6 +1,5 @@
-import json
 import test_tabs { BrowserTab, css, open_tab }
-import ../page_steps { enter }
+import ../page_steps { enter, open_design }
 import ../rules/design { Design, first_design }
 import ../rules/fence { Band, Fence, Hood, Mesh, Skirt }
 import ../rules/samples { design_of, level_ground, outline, wide_skirt }
@@ -106,8 +105,7 @@ test "a band of sheet says which side to lap on, on the page, on paper and in th
     skirt: wide_skirt,
   }
 
-  tab = open_tab("/")
-  tab.store(:local, "design", json.encode(design_of(fence, level_ground)))
+  tab = open_design(design_of(fence, level_ground))
   expect tab.texts(css(".for-rat .badge")) == ["Excluded"]
   expect tab.texts(css("#total")) == ["$30,438.00"]
 
@@ -152,8 +150,7 @@ test "the longest and dearest list is shown in full, to the cent" {
     bracket: 100_000,
   }
 
-  tab = open_tab("/")
-  tab.store(:local, "design", json.encode(Design { ..first_design, fence, perimeter, supplies }))
+  tab = open_design(Design { ..first_design, fence, perimeter, supplies })
   expect tab.texts(css(".bays")) == List.filled(26, Text("28,282 bays of 1.00 m"))
   expect tab.texts(css(".quantity")) == [
     "9,804,240 rolls", "14,706,360 rolls", "14,706,360 rolls", "14,706,360 rolls",

@@ -1,5 +1,5 @@
-import test_tabs { BrowserTab, css, open_blank_tab, open_tab, wait }
-import ../page_steps { enter, pull, spot_rows, tapes, total, ways_in }
+import test_tabs { BrowserTab, css, open_tab, wait }
+import ../page_steps { enter, open_touch_screen, pull, spot_rows, tape, tapes, total, ways_in }
 
 with test_tabs
 
@@ -110,18 +110,15 @@ test "a taped figure has up to two decimals and is 30,000 at most, and a bad one
     tab.click(css(".toast button"))
   }
 
-  enter(tab, "Taped E–F", "30000")
-  enter(tab, "Taped F–A", "30,000")
+  tape(tab, [("E–F", "30000"), ("F–A", "30,000")])
   expect tab.texts(css(".bays"))[4..] == ["10,000 bays of 3.00 m", "10,000 bays of 3.00 m"]
 }
 
 test "the notes about hills name the sides that aren't taped, and go when all are" {
   tab = open_tab("/")
-  for side in ["A–B 58.4", "B–C 70", "C–D 60", "D–E 55", "E–F 90", "F–A 52.5"] {
-    (name, figure) = side.cut(' ')
-    enter(tab, "Taped {name}", figure else "")
-  }
-
+  tape(tab, [
+    ("A–B", "58.4"), ("B–C", "70"), ("C–D", "60"), ("D–E", "55"), ("E–F", "90"), ("F–A", "52.5"),
+  ])
   expect tab.texts(css("#extent")) == ["385.9 m of fence round 8,200 m²"]
   expect rolls(tab) == "13 13 16 14" and total(tab) == "$30,434.50"
   expect not tab.has_text(css("main"), "hills")
@@ -187,10 +184,6 @@ test "the table still fits with the longest tape" {
   }
 }
 
-fn tape(tab: BrowserTab, figures: [(Str, Str)]) {
-  for (side, figure) in figures { enter(tab, "Taped {side}", figure) }
-}
-
 test "moving a corner clears its two sides' tapes, names them, and is one step for Undo" {
   tab = open_tab("/")
   tape(tab, [("A–B", "58.4"), ("D–E", "60"), ("E–F", "120")])
@@ -240,9 +233,7 @@ test "a refused figure, an abandoned drag and a corner that's put back clear not
 }
 
 test "dragging a corner clears its tapes, even one that's still being typed, and says so at the end" {
-  tab = open_blank_tab()
-  tab.add_touch_screen()
-  tab.visit("/")
+  tab = open_touch_screen()
   tape(tab, [("D–E", "60"), ("E–F", "90")])
   tab.type("Taped F–A", "52.5")
   if each("mouse", "finger") == "mouse" {

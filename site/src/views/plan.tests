@@ -1,7 +1,7 @@
-import json
-import test_tabs { BrowserTab, css, open_blank_tab, open_tab }
+import test_tabs { BrowserTab, css, open_tab }
 import ../page_steps {
-  drag_by, enter, is_inside, kept_design, open_design, open_on, pull, shown_spot, spot_rows, total,
+  Medium, drag_by, enter, is_inside, kept_design, open_design, open_on, open_touch_screen, pull,
+  shown_spot, spot_rows, store_design, tape, total,
 }
 import ../rules/design { Design, first_design }
 import ../rules/examples { Preset }
@@ -56,8 +56,7 @@ test "a corner that's added on a spot can be dragged away, and leaves the spot" 
 }
 
 test "a spot's dot that's beside a corner is dragged by itself, and so is the corner" {
-  tab = open_tab("/")
-  tab.resize(1400, 900)
+  tab = open_on(:wide_screen)
   tab.click("Ground")
   enter(tab, "Spot east", "3")
   enter(tab, "Spot north", "34")
@@ -73,10 +72,8 @@ test "a spot's dot that's beside a corner is dragged by itself, and so is the co
 }
 
 test "a figure that's left by pressing a marker goes to the spot that was shown" {
-  tab = open_blank_tab()
-  tab.add_touch_screen()
-  tab.visit("/")
-  tab.store(:local, "design", json.encode(three_spots()))
+  tab = open_touch_screen()
+  store_design(tab, three_spots())
   tab.click("Ground")
   tab.type("Rock 1 height", "70")
   marker = css(marker_of("Spot 2"))
@@ -93,7 +90,7 @@ test "20 markers are in sight and clear of each other, even at one place or far 
   tab.resize(each(390, 1280), 800)
   for last in [Corner { east: 0, north: 30 }, Corner { east: 9999, north: -9999 }] {
     plan.spots[19].position = last
-    tab.store(:local, "design", json.encode(plan))
+    store_design(tab, plan)
     frame = tab.bounding_box(css("#plan"))
     markers = tab.bounding_boxes(css("#plan .shape"))
     others = tab.bounding_boxes(css("#plan :is(.knob, text)"))
@@ -107,8 +104,7 @@ test "20 markers are in sight and clear of each other, even at one place or far 
 test "a taped side is labeled so, on paper too, and keeps its shape" {
   tab = open_tab("/")
   shape = tab.attribute(css("#plan polygon"), "points")
-  enter(tab, "Taped A–B", "58.4")
-  enter(tab, "Taped E–F", "79.99")
+  tape(tab, [("A–B", "58.4"), ("E–F", "79.99")])
   tab.set_printing(each(false, true))
   expect tab.texts(css("#plan > text"))[1..]
     == ["58.4 m taped", "65.77 m", "54.09 m", "53.86 m", "80 m", "50 m"]
@@ -127,7 +123,7 @@ test "taped labels are in sight, and clear of the corners and the markers, even 
     plan.perimeter = with_tapes(plot, plot.corners.map(_ => some(figure)))
     plan.spots[0].position = plot.sides()[0].middle()
     for _ in 1..8 { add_spot(edit plan.spots, plan.perimeter) }
-    tab.store(:local, "design", json.encode(plan))
+    store_design(tab, plan)
     frame = tab.bounding_box(css("#plan"))
     labels = tab.bounding_boxes(css("#plan > text"))
     others = tab.bounding_boxes(css("#plan :is(.knob, .shape, .place)"))
@@ -139,12 +135,12 @@ test "taped labels are in sight, and clear of the corners and the markers, even 
 }
 
 fn show_plot(tab: BrowserTab, perimeter: Perimeter) {
-  tab.store(:local, "design", json.encode(Design { ..first_design, perimeter }))
+  store_design(tab, Design { ..first_design, perimeter })
 }
 
 test "on a wide plot, every length is whole" {
   set_time_limit(120s)
-  tab = open_on(each("1400", "1100", "390", "paper"))
+  tab = open_on(each(Medium.wide_screen, Medium.laptop, Medium.phone, Medium.paper))
   for (corners, lengths) in [
     ([(0, 0), (5, 150), (400, 150), (400, 0)], "150.09 m, 395 m, 150 m, 400 m"),
     ([(0, 0), (7, 311), (1200, 320), (1210, 3)], "311.08 m, 1193.04 m, 317.16 m, 1210.01 m"),
@@ -158,7 +154,7 @@ test "on a wide plot, every length is whole" {
 
 test "on a narrow plot, a taped length stands outside its own side, whichever way the corners go" {
   set_time_limit(120s)
-  tab = open_on(each("1400", "390", "paper"))
+  tab = open_on(each(Medium.wide_screen, Medium.phone, Medium.paper))
   cases: List<(Int, Int, Taped, Taped)> = [(20, 150, 158, 190), (40, 80, 95, 101.5)]
   for (east, north, at_east, at_west) in cases {
     for plot in [

@@ -1,9 +1,8 @@
 // Measures the lengths that Chromium draws in the plan, on plots of every shape.
-import json
 import random
 import test_tabs { BoundingBox, BrowserTab, css }
 import ../drawing/scene { Point }
-import ../page_steps { is_inside, open_on }
+import ../page_steps { Medium, is_inside, open_on, store_design }
 import ../rules/design { Design, first_design }
 import ../rules/perimeter { Perimeter }
 import ../rules/random_designs { random_perimeter, randomly_taped }
@@ -50,7 +49,7 @@ fn gaps(box: BoundingBox, corners: [Point]) -> List<F64> {
 
 // Returns the lengths that the plan shows, once it has checked where each one stands.
 fn checked_lengths(tab: BrowserTab, plan: Design) -> List<Text> {
-  tab.store(:local, "design", json.encode(plan))
+  store_design(tab, plan)
   frame = tab.bounding_box(css("#plan"))
   (texts, boxes) = (tab.texts(css("#plan > text")), tab.bounding_boxes(css("#plan > text")))
   handles = tab.bounding_boxes(css("#plan :is(.knob, .place, .shape, .shown .ring, .tag)"))
@@ -74,9 +73,9 @@ fn checked_lengths(tab: BrowserTab, plan: Design) -> List<Text> {
 
 test "every length that's shown is whole, is clear of all else, and is nearest its own side" {
   set_time_limit(240s)
-  medium = each("1400", "390", "paper")
+  (medium, seed) = each((Medium.wide_screen, 4), (Medium.phone, 3), (Medium.paper, 5))
   tab = open_on(medium)
-  var dice = random.new(medium.size), shown = 0
+  var dice = random.new(seed), shown = 0
   for _ in 0..40 {
     plot = randomly_taped(edit dice, random_perimeter(edit dice))
     shown += checked_lengths(tab, surveyed(plot, [1, 4, 20][dice.below(3)])).size
@@ -87,9 +86,9 @@ test "every length that's shown is whole, is clear of all else, and is nearest i
 
 test "on a plot of four sides, none that's drawn as long as a third of the plan loses its length" {
   set_time_limit(240s)
-  medium = each("1400", "390", "paper")
+  (medium, seed) = each((Medium.wide_screen, 4), (Medium.phone, 3), (Medium.paper, 5))
   tab = open_on(medium)
-  var dice = random.new(medium.size)
+  var dice = random.new(seed)
   for _ in 0..40 {
     plot = randomly_taped(edit dice, random_field(edit dice))
     shown = checked_lengths(tab, surveyed(plot, 1 + dice.below(4)))
@@ -105,7 +104,7 @@ test "on a plot of four sides, none that's drawn as long as a third of the plan 
 
 test "a length that has no room on the level stands upright, and one that has none at all is left out" {
   set_time_limit(120s)
-  tab = open_on(each("1400", "390", "paper"))
+  tab = open_on(each(Medium.wide_screen, Medium.phone, Medium.paper))
   wide = with_tapes(outline([(0, 0), (0, 100), (400, 100), (400, 0)]), [104.5, none, 110.25])
   expect checked_lengths(tab, surveyed(wide, 1))
     == ["104.5 m taped", "400 m", "110.25 m taped", "400 m"]

@@ -1,5 +1,5 @@
-import json
 import test_tabs { BrowserTab, css, open_tab, wait }
+import ../page_steps { open_design }
 import ../rules/design { Design }
 import ../rules/samples { bank_by_sheet, rock_by_sheet, tall_rock_by_mesh }
 
@@ -32,8 +32,7 @@ test "a climb past smooth sheet is measured against the animal's reach too" {
 }
 
 fn watch(plan: Design, route: Str) -> BrowserTab {
-  tab = open_tab("/")
-  tab.store(:local, "design", json.encode(plan))
+  tab = open_design(plan)
   tab.click(route)
   tab
 }

@@ -1,7 +1,6 @@
-import json
 import random
 import test_tabs { BrowserTab, css, open_tab }
-import ../page_steps { enter, kept_design, open_design }
+import ../page_steps { enter, kept_design, open_design, store_design }
 import ../rules/design { Design, first_design }
 import ../rules/random_designs { random_fence, random_ground }
 import ../rules/report { Report }
@@ -113,13 +112,13 @@ test "whatever its press enters first, a suggestion makes the change that it nam
     var plan = design_of(fence, ground)
     route = plan.verdicts(0).flat_map(verdict => verdict.routes).first() else continue
     pressed = offers(Report(plan), 0, route.attempt).last()?.fix else continue
-    tab.store(:local, "design", json.encode(plan))
+    store_design(tab, plan)
     label = fix_label(pressed, plan)
 
     plan.fence.height = 50 + dice.below(251)
     tab.type("Fence height", "{plan.fence.height}")
     tab.click(css(".fix", text: label))
-    after = json.decode<Design>(tab.stored(:local, "design") else "")
+    after = kept_design(tab)
     if after == plan {
       withdrawn += 1
     } else {
@@ -177,7 +176,7 @@ test "a hood that could be jumped to at another spot is offered only with more h
   tab = open_design(narrow_hood(30, (266, 50, 60)))
   tab.click("Over: adult cat")
   expect tab.texts(css(".fix")) == ["Widen the hood to 45 cm"]
-  tab.store(:local, "design", json.encode(narrow_hood(30, (265, 50, 60))))
+  store_design(tab, narrow_hood(30, (265, 50, 60)))
   expect advice(tab) == ["Build 225 cm high, with a hood of 45 cm", "Adds $3,120.00"]
 }
 
@@ -189,6 +188,6 @@ test "a warning names the spots where a way would open, even if it's open at ano
   expect tab.texts(css(".caution")) == ["But it lets the adult rabbit over at Spot 2"]
 
   more = with_rocky_spot(with_rocky_spot(plan, (170, 50, 125)), (174, 50, 125))
-  tab.store(:local, "design", json.encode(more))
+  store_design(tab, more)
   expect tab.texts(css(".caution")) == ["But it lets the adult rabbit over at Spot 2, Spot 4"]
 }
