@@ -1,14 +1,13 @@
-import test_tabs { BrowserTab, css, open_tab }
+import test_tabs { css, open_tab }
 import ../page_steps {
-  Medium, drag_by, enter, is_inside, kept_design, open_design, open_on, open_touch_screen, pull,
-  shown_spot, spot_rows, store_design, tape, total,
+  drag_by, enter, is_inside, kept_design, open_design, open_on, open_touch_screen, pull, shown_spot,
+  spot_rows, store_design, tape, total,
 }
 import ../rules/design { Design, first_design }
 import ../rules/examples { Preset }
-import ../rules/perimeter { Corner, Perimeter, Taped }
-import ../rules/samples { outline, three_spots, with_rocky_spot, with_tapes }
+import ../rules/perimeter { Corner, Taped }
+import ../rules/samples { three_spots, with_rocky_spot }
 import ../rules/spots { add_spot }
-import ../wording/order { meters }
 
 with test_tabs
 
@@ -110,74 +109,6 @@ test "a taped side is labeled so, on paper too, and keeps its shape" {
     == ["58.4 m taped", "65.77 m", "54.09 m", "53.86 m", "80 m", "50 m"]
   expect tab.attribute(css("#plan polygon"), "points") == shape
   expect tab.attribute(css("#plan > :nth-child(1 of .posts)"), "pathLength") == "20"
-}
-
-test "taped labels are in sight, and clear of the corners and the markers, even at the plan's edge" {
-  set_time_limit(120s)
-  wide = outline([(0, 0), (0, 100), (300, 100), (300, 0)])
-  tab = open_tab("/")
-  tab.resize(each(390, 1280), 800)
-  cases: List<(Perimeter, Taped)> = [(first_design.perimeter, 90.25), (wide, 29_999.99)]
-  for (plot, figure) in cases {
-    var plan = copy first_design
-    plan.perimeter = with_tapes(plot, plot.corners.map(_ => some(figure)))
-    plan.spots[0].position = plot.sides()[0].middle()
-    for _ in 1..8 { add_spot(edit plan.spots, plan.perimeter) }
-    store_design(tab, plan)
-    frame = tab.bounding_box(css("#plan"))
-    labels = tab.bounding_boxes(css("#plan > text"))
-    others = tab.bounding_boxes(css("#plan :is(.knob, .shape, .place)"))
-    expect labels.size == plot.corners.size + 1
-    for i, box in labels {
-      expect is_inside(box, frame) and not (labels[..i] + others).any(other => box.overlaps(other))
-    }
-  }
-}
-
-fn show_plot(tab: BrowserTab, perimeter: Perimeter) {
-  store_design(tab, Design { ..first_design, perimeter })
-}
-
-test "on a wide plot, every length is whole" {
-  set_time_limit(120s)
-  tab = open_on(each(Medium.wide_screen, Medium.laptop, Medium.phone, Medium.paper))
-  for (corners, lengths) in [
-    ([(0, 0), (5, 150), (400, 150), (400, 0)], "150.09 m, 395 m, 150 m, 400 m"),
-    ([(0, 0), (7, 311), (1200, 320), (1210, 3)], "311.08 m, 1193.04 m, 317.16 m, 1210.01 m"),
-  ] {
-    show_plot(tab, outline(corners))
-    expect tab.texts(css("#plan > text"))[1..].join(", ") == lengths
-    frame = tab.bounding_box(css("#plan"))
-    expect tab.bounding_boxes(css("#plan > text")).all(box => is_inside(box, frame))
-  }
-}
-
-test "on a narrow plot, a taped length stands outside its own side, whichever way the corners go" {
-  set_time_limit(120s)
-  tab = open_on(each(Medium.wide_screen, Medium.phone, Medium.paper))
-  cases: List<(Int, Int, Taped, Taped)> = [(20, 150, 158, 190), (40, 80, 95, 101.5)]
-  for (east, north, at_east, at_west) in cases {
-    for plot in [
-      with_tapes(outline([(0, 0), (east, 0), (east, north), (0, north)]), [
-        none,
-        at_east,
-        none,
-        at_west,
-      ]),
-      with_tapes(outline([(0, 0), (0, north), (east, north), (east, 0)]), [
-        at_west,
-        none,
-        at_east,
-        none,
-      ]),
-    ] {
-      show_plot(tab, plot)
-      fence = tab.bounding_box(css("#plan polygon"))
-      right = tab.bounding_box(css("#plan > text", text: "{meters(at_east.units)} taped"))
-      left = tab.bounding_box(css("#plan > text", text: "{meters(at_west.units)} taped"))
-      expect left.x + left.width < fence.x and fence.x + fence.width < right.x
-    }
-  }
 }
 
 test "a printout numbers the list's rows from 1, and each marker by its row" {

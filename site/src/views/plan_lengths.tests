@@ -1,14 +1,14 @@
 // Measures the lengths that Chromium draws in the plan, on plots of every shape.
 import random
-import test_tabs { BoundingBox, BrowserTab, css }
+import test_tabs { BoundingBox, BrowserTab, css, open_tab }
 import ../drawing/scene { Point }
 import ../page_steps { Medium, is_inside, open_on, store_design }
 import ../rules/design { Design, first_design }
-import ../rules/perimeter { Perimeter }
+import ../rules/perimeter { Perimeter, Taped }
 import ../rules/random_designs { random_perimeter, randomly_taped }
 import ../rules/samples { outline, with_tapes }
 import ../rules/spots { add_spot }
-import ../wording/order { length_label }
+import ../wording/order { length_label, meters }
 
 with test_tabs
 
@@ -56,11 +56,13 @@ fn checked_lengths(tab: BrowserTab, plan: Design) -> List<Text> {
   corners = tab.bounding_boxes(css("#plan .knob")).map(middle_of)
   labels = plan.perimeter.sides().map(length_label)
 
-  // The first text is the arrow to the north.
-  for i in 1..boxes.size {
-    (text, box) = (texts[i], boxes[i])
+  for i, box in boxes {
+    text = texts[i]
     expect (text, is_inside(box, frame)) == (text, true)
     expect (text, (boxes[..i] + handles).count(other => box.overlaps(other))) == (text, 0)
+
+    // The first text is the arrow to the north, which has no side.
+    if i == 0 { continue }
     middle = BoundingBox { x: middle_of(box).x, y: middle_of(box).y, width: 0.0, height: 0.0 }
     for away in [gaps(box, corners), gaps(middle, corners)] {
       nearest = List.filled_by(away.size, side => side).sorted_by(side => away[side])[0]
@@ -113,4 +115,48 @@ test "a length that has no room on the level stands upright, and one that has no
   folded = outline([(0, 0), (100, 0), (0, 2), (90, 2)])
   expect not checked_lengths(tab, surveyed(folded, 1)).has("100.02 m")
   expect folded.sides()[1].length() == 10_002
+}
+
+test "taped labels are in sight, and clear of the corners and the markers, even at the plan's edge" {
+  set_time_limit(120s)
+  wide = outline([(0, 0), (0, 100), (300, 100), (300, 0)])
+  tab = open_tab("/")
+  tab.resize(each(390, 1280), 800)
+  cases: List<(Perimeter, Taped)> = [(first_design.perimeter, 90.25), (wide, 29_999.99)]
+  for (plot, figure) in cases {
+    taped = with_tapes(plot, plot.corners.map(_ => some(figure)))
+    expect checked_lengths(tab, surveyed(taped, 8)).size == plot.corners.size
+  }
+}
+
+test "on a wide plot, every length is whole" {
+  set_time_limit(120s)
+  tab = open_on(each(Medium.wide_screen, Medium.laptop, Medium.phone, Medium.paper))
+  for (corners, lengths) in [
+    ([(0, 0), (5, 150), (400, 150), (400, 0)], "150.09 m, 395 m, 150 m, 400 m"),
+    ([(0, 0), (7, 311), (1200, 320), (1210, 3)], "311.08 m, 1193.04 m, 317.16 m, 1210.01 m"),
+  ] {
+    design = Design { ..first_design, perimeter: outline(corners) }
+    expect checked_lengths(tab, design).join(", ") == lengths
+  }
+}
+
+test "on a narrow plot, a taped length stands outside its own side, whichever way the corners go" {
+  set_time_limit(120s)
+  tab = open_on(each(Medium.wide_screen, Medium.phone, Medium.paper))
+  cases: List<(Int, Int, Taped, Taped)> = [(20, 150, 158, 190), (40, 80, 95, 101.5)]
+  for (east, north, at_east, at_west) in cases {
+    counterclockwise = outline([(0, 0), (east, 0), (east, north), (0, north)])
+    clockwise = outline([(0, 0), (0, north), (east, north), (east, 0)])
+    for perimeter in [
+      with_tapes(counterclockwise, [none, at_east, none, at_west]),
+      with_tapes(clockwise, [at_west, none, at_east, none]),
+    ] {
+      _ = checked_lengths(tab, Design { ..first_design, perimeter })
+      fence = tab.bounding_box(css("#plan polygon"))
+      right = tab.bounding_box(css("#plan > text", text: "{meters(at_east.units)} taped"))
+      left = tab.bounding_box(css("#plan > text", text: "{meters(at_west.units)} taped"))
+      expect left.x + left.width < fence.x and fence.x + fence.width < right.x
+    }
+  }
 }
