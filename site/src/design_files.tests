@@ -1,5 +1,5 @@
 import test_tabs { BrowserTab, css, open_tab }
-import ./page_steps { kept_design, load_stored, open_file, tape, tapes, total, ways_in }
+import ./page_steps { enter, kept_design, load_stored, open_file, tape, tapes, total, ways_in }
 import ./rules/design { first_design }
 import ./rules/examples { dune }
 import ./rules/perimeter { Corner }
@@ -121,4 +121,12 @@ test "a file with a taped figure that its field would refuse is refused" {
   expect tab.is_visible("That file isn't a fence design, so nothing has changed.")
   open_file(tab, untaped_file.replace(`"north":30`, `"north":30,"taped":30000`))
   expect tab.value("Taped A–B") == "30000"
+}
+
+test "a design is written with the names that earlier pages read, in a file and in the browser" {
+  tab = open_tab("/")
+  enter(tab, "Taped A–B", "58.4")
+  tab.click("Save")
+  written = untaped_file.replace(`"north":30`, `"north":30,"taped":58.40`)
+  expect tab.downloads()[0].text() == written and tab.stored(:local, "design") == written
 }

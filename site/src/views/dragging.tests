@@ -4,7 +4,9 @@ import random
 import test_tabs { BrowserTab, css, open_tab }
 import ../drawing/grips { grips }
 import ../drawing/scene { Point }
-import ../page_steps { Medium, kept_design, open_touch_screen, pull, store_design, view_box }
+import ../page_steps {
+  Medium, drag_by, kept_design, open_on, open_touch_screen, pull, store_design, view_box,
+}
 import ../rules/design { Design, first_design }
 import ../rules/examples { Preset }
 import ../rules/fence { Band }
@@ -190,4 +192,13 @@ test "a finger that's on a length beside a corner keeps the corner, though the l
   tab.finger_move(css("#plan"), 120.0, 222.0)
   tab.finger_up()
   expect tab.value("Corner D east") == "12" and tab.value("Corner D north") == "40"
+}
+
+test "a press 30 pixels from a corner's middle misses it, and one 16 pixels from it takes it" {
+  tab = open_on(:wide_screen)
+  pixel = view_box(tab, "#plan").width / tab.bounding_box(css("#plan")).width
+  drag_by(tab, "#plan", from: (595.0 + 30.0 * pixel, 155.0), pixels: (0.0, -30.0))
+  expect tab.value("Corner D north") == "50" and tab.is_disabled("Undo")
+  drag_by(tab, "#plan", from: (595.0 + 16.0 * pixel, 155.0), pixels: (0.0, -30.0))
+  expect tab.value("Corner D east") == "140" and tab.value("Corner D north") == "59"
 }

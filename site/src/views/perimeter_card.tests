@@ -252,3 +252,44 @@ test "dragging a corner clears its tapes, even one that's still being typed, and
   tab.click("Undo")
   expect tab.value("Corner F east") == "40" and tapes(tab) == ["", "", "", "60", "90", "52.5"]
 }
+
+test "removing a corner names both its taped sides for a while, and the keys undo and redo it" {
+  tab = open_tab("/")
+  tape(tab, [("A–B", "58.4"), ("B–C", "70"), ("E–F", "90")])
+  expect total(tab) == "$29,770.00"
+  tab.click("Remove corner B")
+  notice = "The taped length is cleared from what was A–B, B–C. Undo brings it back."
+  wait(4s)
+  expect tab.is_visible(notice)
+  wait(2s)
+  expect not tab.is_visible(notice)
+  expect tapes(tab) == ["", "", "", "90", ""]
+  expect tab.has_text(css("#extent"), "355.31 m of fence") and total(tab) == "$28,165.00"
+
+  tab.focus("Save")
+  tab.press("ctrl+z")
+  expect total(tab) == "$29,770.00"
+  tab.press("ctrl+shift+z")
+  expect total(tab) == "$28,165.00" and tab.count(css(".toast")) == 0
+}
+
+test "there can be 26 corners, and the last side is taped and cleared like any other" {
+  set_time_limit(120s)
+  tab = open_tab("/")
+  for _ in 0..20 { tab.click("Add a corner after A") }
+  expect tab.is_disabled("Add a corner after A") and total(tab) == "$30,486.50"
+  enter(tab, "Taped Z–A", "52.5")
+  expect tab.has_text(css("#extent"), "356.47 m of fence") and total(tab) == "$30,528.00"
+  enter(tab, "Corner A north", "31")
+  expect tab.is_visible("Cleared Z–A's 52.5 m, taped before corner A moved.")
+}
+
+test "an abandoned move isn't announced by the next change" {
+  tab = open_tab("/")
+  enter(tab, "Taped F–A", "52.5")
+  pull(tab, "#plan", from: (105.0, 225.0), to: (70.0, 260.0))
+  tab.press("escape")
+  tab.pointer_up()
+  enter(tab, "Fence height", "240")
+  expect tab.value("Taped F–A") == "52.5" and tab.count(css(".toast")) == 0
+}

@@ -1,6 +1,6 @@
 import random
 import test_tabs { BrowserTab, css, open_tab }
-import ../page_steps { enter, kept_design, open_design, store_design }
+import ../page_steps { enter, kept_design, open_design, store_design, total }
 import ../rules/design { Design, first_design }
 import ../rules/random_designs { random_fence, random_ground }
 import ../rules/report { Report }
@@ -190,4 +190,74 @@ test "a warning names the spots where a way would open, even if it's open at ano
   more = with_rocky_spot(with_rocky_spot(plan, (170, 50, 125)), (174, 50, 125))
   store_design(tab, more)
   expect tab.texts(css(".caution")) == ["But it lets the adult rabbit over at Spot 2, Spot 4"]
+}
+
+test "posts that were put outside a band of sheet are moved back in, for the same cost" {
+  tab = open_tab("/")
+  tab.type("Band 1 mesh", "Smooth steel sheet")
+  tab.click(css("button", text: "Outside"))
+  expect total(tab) == "$28,038.00" and tab.is_visible("To stop the young rat getting through")
+  expect advice(tab) == [
+    "Swap coarse bands for 6 mm woven mesh",
+    "Adds $3,360.00",
+    "Move the posts inside",
+    no_dearer,
+  ]
+
+  tab.click(css(".fix", text: "Move the posts inside"))
+  expect tab.texts(css(".for-rat .badge")) == ["Excluded"] and total(tab) == "$28,038.00"
+}
+
+test "a bank that lets the cat over is leveled at all five points" {
+  tab = open_tab("/")
+  tab.click("Ground")
+  tab.click("Remove rock 1")
+  enter(tab, "Ground at 2 m", "30")
+  tab.click("Over: adult cat")
+  expect advice(tab)
+    == ["Raise the fence to 195 cm", "Adds $3,120.00", "Level the ground", no_dearer]
+
+  tab.click(css(".fix", text: "Level the ground"))
+  for meters in 1..=5 { expect tab.value("Ground at {meters} m") == "0" }
+  expect tab.texts(css(".for-cat .badge")) == ["Excluded"] and total(tab) == "$28,218.00"
+}
+
+test "with no skirt, a rabbit digs under the foot, and a wide skirt or a deep one is offered" {
+  tab = open_tab("/")
+  tab.click("Fit a skirt")
+  expect total(tab) == "$21,198.00"
+  tab.click("Under: adult rabbit")
+  expect tab.texts(css(".sentence")) == ["Digs under the foot of the fence"]
+  expect tab.texts(css(".gauge")) == ["1 of 70 cm deep"]
+  expect advice(tab) == [
+    "Lay a skirt of 6 mm woven mesh, 30 cm down and 60 out",
+    "Adds $7,020.00",
+    "Lay a skirt of 6 mm woven mesh, 75 cm down and 50 out",
+    "Adds $14,040.00",
+  ]
+}
+
+test "a rat squeezes through a coarse skirt, and a finer one of the same size is offered" {
+  tab = open_tab("/")
+  tab.type("Skirt mesh", "40 mm wire netting")
+  expect total(tab) == "$22,398.00"
+  tab.click("Under: adult rat")
+  expect tab.texts(css(".sentence")) == ["Digs down to the skirt", "Squeezes through the skirt"]
+  expect tab.texts(css(".gauge"))[1] == "Needs 20 mm, has 40"
+  expect advice(tab)
+    == ["Lay a skirt of 13 mm welded mesh, 30 cm down and 50 out", "Adds $2,180.00"]
+}
+
+test "a suggestion goes by the last price that wasn't refused, and says what it saves" {
+  tab = open_tab("/")
+  tab.click("Rolls and prices")
+  for price in ["200", "199.999"] { enter(tab, "Price of 6 mm woven mesh", price) }
+  expect tab.has_text(css(".toast"), "Price of 6 mm woven mesh: This takes")
+  expect tab.value("Price of 6 mm woven mesh") == "200.00"
+  tab.click("Done")
+  expect total(tab) == "$19,718.00"
+  expect advice(tab) == ["Swap coarse bands for 6 mm woven mesh", "Saves $720.00"]
+
+  tab.click(css(".fix"))
+  expect total(tab) == "$18,998.00"
 }
