@@ -117,10 +117,10 @@ fn gets_in(fence: Fence, spots: [Spot], animal: Animal) -> Bool {
 
 // Few random animals are stopped in all three ways, so half the time this looks for one that is, at
 // the first spot.
-fn often_stopped(edit dice: random.Rng, plan: Design) -> Abilities {
+fn often_stopped(edit dice: random.Rng, design: Design) -> Abilities {
   var able = random_abilities(edit dice)
   for _ in 0..30 * dice.below(2) {
-    if plain_ways(plan.fence, plan.spots[..1], able) == "-" { break }
+    if plain_ways(design.fence, design.spots[..1], able) == "-" { break }
     able = random_abilities(edit dice)
   }
 
@@ -132,20 +132,20 @@ test "on random designs, the badges, the score and the routes are those of the p
   tab = open_tab("/")
   var dice = random.new(7), seen = Map<(Bool, Bool), Int>(), only_elsewhere = 0
   for round in 0..90 {
-    plan = random_survey(edit dice, 1 + round % 4)
+    design = random_survey(edit dice, 1 + round % 4)
     herd = List.filled_by(3, _ => Animal {
-      adult: often_stopped(edit dice, plan),
-      young: often_stopped(edit dice, plan),
+      adult: often_stopped(edit dice, design),
+      young: often_stopped(edit dice, design),
     })
 
     animals = Animals { rat: herd[0], cat: herd[1], rabbit: herd[2] }
-    store_design(tab, Design { ..plan, animals })
+    store_design(tab, Design { ..design, animals })
 
     var ways = List<Text>(), excluded = 0
     for i, name in ["rat", "cat", "rabbit"] {
-      adult = plain_ways(plan.fence, plan.spots, herd[i].adult)
-      young = plain_ways(plan.fence, plan.spots, herd[i].young)
-      is_drawn = gets_in(plan.fence, plan.spots[..1], herd[i])
+      adult = plain_ways(design.fence, design.spots, herd[i].adult)
+      young = plain_ways(design.fence, design.spots, herd[i].young)
+      is_drawn = gets_in(design.fence, design.spots[..1], herd[i])
       expect tab.count(css(".route.for-{name}")) == if is_drawn { 1 } else { 0 }
       if adult == "-" and young == "-" {
         expect tab.texts(css(".for-{name} .badge.success")) == ["Excluded"]

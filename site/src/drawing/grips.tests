@@ -8,9 +8,9 @@ test "a grip stays for as long as it's held, wherever it's dragged" {
   var dice = random.new(9)
   for _ in 0..500 {
     (fence, ground) = (random_fence(edit dice), random_ground(edit dice))
-    plan = design_of(fence, ground)
-    for held in grips(plan.section(0)) {
-      var dragged = copy plan
+    design = design_of(fence, ground)
+    for held in grips(design.section(0)) {
+      var dragged = copy design
       held.drag(edit dragged, 0, left: dice.below(800) - 400, up: dice.below(800) - 400)
       names = grips(dragged.section(0)).map(grip => grip.name)
       expect (fence, held.name, names.has(held.name)) == (fence, held.name, true)

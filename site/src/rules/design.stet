@@ -70,14 +70,14 @@ pub fn Design.materials(self) -> List<Line> {
 
 pub fn Design.cost(self) -> Money { @materials().sum(line => line.cost(@supplies)) }
 
-pub proof fn spots_cost_nothing(plan: Design, spots: Spots) {
-  claim Design { ..plan, spots }.materials() == plan.materials()
+pub proof fn spots_cost_nothing(design: Design, spots: Spots) {
+  claim Design { ..design, spots }.materials() == design.materials()
 }
 
 // The verdicts are the same whatever the perimeter is, and so whatever is taped.
-pub proof fn tapes_change_no_verdict(plan: Design, perimeter: Perimeter, spot: Size) {
-  require spot < plan.spots.size
-  claim Design { ..plan, perimeter }.verdicts(spot) == plan.verdicts(spot)
+pub proof fn tapes_change_no_verdict(design: Design, perimeter: Perimeter, spot: Size) {
+  require spot < design.spots.size
+  claim Design { ..design, perimeter }.verdicts(spot) == design.verdicts(spot)
 }
 
 pub spec fn Design.is_closed(self, spot: Size, attempt: Attempt) -> Bool {

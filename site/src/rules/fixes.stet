@@ -20,38 +20,38 @@ pub type Fix =
   | clear_rock(Size)
   | level_ground
 
-pub fn Fix.applied_to(self, take plan: Design, shown: Size) -> Design {
-  require shown < plan.spots.size
+pub fn Fix.applied_to(self, take design: Design, shown: Size) -> Design {
+  require shown < design.spots.size
   claim terminates
   claim never panics
 
   // No way is closed by weakening an animal, and the fence line and the prices are left alone.
-  claim result == Design { ..old plan, fence: result.fence, spots: result.spots }
-  claim @makes_fence(old plan.fence, result.fence)
+  claim result == Design { ..old design, fence: result.fence, spots: result.spots }
+  claim @makes_fence(old design.fence, result.fence)
 
   // Of all the spots, only the shown one's ground may change.
-  claim result.spots.size == old plan.spots.size
-  claim every spot, before in old plan.spots {
+  claim result.spots.size == old design.spots.size
+  claim every spot, before in old design.spots {
     after = result.spots[spot]
     after == Spot { ..before, ground: after.ground }
       and if spot == shown { @makes_ground(before.ground, after.ground) } else { after == before }
   }
 
   match self {
-    :raise(height) => plan.fence.height = height
-    :hood(overhang) => plan.fence.hood = Hood { ..plan.fence.hood, is_fitted: true, overhang }
+    :raise(height) => design.fence.height = height
+    :hood(overhang) => design.fence.hood = Hood { ..design.fence.hood, is_fitted: true, overhang }
     :raise_with_hood(height, overhang) => {
-      plan.fence.height = height
-      plan.fence.hood = Hood { ..plan.fence.hood, is_fitted: true, overhang }
+      design.fence.height = height
+      design.fence.hood = Hood { ..design.fence.hood, is_fitted: true, overhang }
     }
-    :finer_mesh(mesh) => plan.fence.refine_mesh(mesh)
-    :skirt(skirt) => plan.fence.skirt = skirt
-    :posts_inside => plan.fence.post_side = :inside
-    :clear_rock(index) => plan.spots[shown].ground.remove_rock(index)
-    :level_ground => plan.spots[shown].ground.survey.fill(0)
+    :finer_mesh(mesh) => design.fence.refine_mesh(mesh)
+    :skirt(skirt) => design.fence.skirt = skirt
+    :posts_inside => design.fence.post_side = :inside
+    :clear_rock(index) => design.spots[shown].ground.remove_rock(index)
+    :level_ground => design.spots[shown].ground.survey.fill(0)
   }
 
-  plan
+  design
 }
 
 // A change alters just what it names.
@@ -83,82 +83,83 @@ fn Fix.alters(self, spot: Size, shown: Size) -> Bool {
   spot == shown or self is not :clear_rock(_) | :level_ground
 }
 
-spec fn closes_at(fix: Fix, plan: Design, shown: Size, attempt: Attempt, spot: Size) -> Bool {
-  fix.applied_to(plan, shown).is_closed(spot, attempt)
+spec fn closes_at(fix: Fix, design: Design, shown: Size, attempt: Attempt, spot: Size) -> Bool {
+  fix.applied_to(design, shown).is_closed(spot, attempt)
 }
 
-spec fn closes_everywhere(fix: Fix, plan: Design, shown: Size, attempt: Attempt) -> Bool {
-  every spot in 0..plan.spots.size { closes_at(fix, plan, shown, attempt, spot) }
+spec fn closes_everywhere(fix: Fix, design: Design, shown: Size, attempt: Attempt) -> Bool {
+  every spot in 0..design.spots.size { closes_at(fix, design, shown, attempt, spot) }
 }
 
 // A change to the ground has to close the way at the shown spot, and any other at every spot.
-spec fn closes(fix: Fix, plan: Design, shown: Size, attempt: Attempt) -> Bool {
+spec fn closes(fix: Fix, design: Design, shown: Size, attempt: Attempt) -> Bool {
   if fix is :clear_rock(_) | :level_ground {
-    closes_at(fix, plan, shown, attempt, shown)
+    closes_at(fix, design, shown, attempt, shown)
   } else {
-    closes_everywhere(fix, plan, shown, attempt)
+    closes_everywhere(fix, design, shown, attempt)
   }
 }
 
-spec fn works(fix: Fix, plan: Design, shown: Size, attempt: Attempt) -> Bool {
-  is_choice(fix, plan.section(shown), attempt.abilities(plan.animals), attempt.way)
-    and closes(fix, plan, shown, attempt)
+spec fn works(fix: Fix, design: Design, shown: Size, attempt: Attempt) -> Bool {
+  is_choice(fix, design.section(shown), attempt.abilities(design.animals), attempt.way)
+    and closes(fix, design, shown, attempt)
 }
 
-spec fn is_mildest(fix: Fix, plan: Design, shown: Size, attempt: Attempt) -> Bool {
-  works(fix, plan, shown, attempt) and every other: Fix {
-    if is_milder(other, fix) { not works(other, plan, shown, attempt) }
+spec fn is_mildest(fix: Fix, design: Design, shown: Size, attempt: Attempt) -> Bool {
+  works(fix, design, shown, attempt) and every other: Fix {
+    if is_milder(other, fix) { not works(other, design, shown, attempt) }
   }
 }
 
-spec fn one_change_does_it(plan: Design, shown: Size, attempt: Attempt) -> Bool {
+spec fn one_change_does_it(design: Design, shown: Size, attempt: Attempt) -> Bool {
   any fix: Fix {
     fix is not :raise_with_hood(_, _)
-      and works(fix, plan, shown, attempt)
-      and closes_everywhere(fix, plan, shown, attempt)
+      and works(fix, design, shown, attempt)
+      and closes_everywhere(fix, design, shown, attempt)
   }
 }
 
 // The same changes are suggested whatever the perimeter is, and so whatever is taped. Each leaves
 // the same spots open.
 pub proof fn tapes_change_no_suggestion(
-  plan: Design,
+  design: Design,
   perimeter: Perimeter,
   shown: Size,
   attempt: Attempt,
 ) {
-  require shown < plan.spots.size
+  require shown < design.spots.size
 
-  spec taped = Design { ..plan, perimeter }
+  spec taped = Design { ..design, perimeter }
   claim every fix: Fix {
-    every spot in 0..plan.spots.size {
-      closes_at(fix, taped, shown, attempt, spot) == closes_at(fix, plan, shown, attempt, spot)
+    every spot in 0..design.spots.size {
+      closes_at(fix, taped, shown, attempt, spot) == closes_at(fix, design, shown, attempt, spot)
     }
   }
 
   claim every fix: Fix {
-    works(fix, taped, shown, attempt) == works(fix, plan, shown, attempt)
+    works(fix, taped, shown, attempt) == works(fix, design, shown, attempt)
   }
 
   claim every fix: Fix {
-    is_mildest(fix, taped, shown, attempt) == is_mildest(fix, plan, shown, attempt)
+    is_mildest(fix, taped, shown, attempt) == is_mildest(fix, design, shown, attempt)
   }
 
-  claim one_change_does_it(taped, shown, attempt) == one_change_does_it(plan, shown, attempt)
+  claim one_change_does_it(taped, shown, attempt) == one_change_does_it(design, shown, attempt)
   claim every fix: Fix {
-    fixes(Report(taped), shown, attempt).has(fix) == fixes(Report(plan), shown, attempt).has(fix)
+    fixes(Report(taped), shown, attempt).has(fix) == fixes(Report(design), shown, attempt).has(fix)
   }
 
   offered_just_when(Report(taped), shown, attempt)
-  offered_just_when(Report(plan), shown, attempt)
+  offered_just_when(Report(design), shown, attempt)
 }
 
 proof fn offered_just_when(report: Report, shown: Size, attempt: Attempt) {
-  require shown < report.plan.spots.size
+  require shown < report.design.spots.size
   claim every fix: Fix {
     fixes(report, shown, attempt).has(fix)
-      == (is_mildest(fix, report.plan, shown, attempt)
-        and not (fix is :raise_with_hood(_, _) and one_change_does_it(report.plan, shown, attempt)))
+      == (is_mildest(fix, report.design, shown, attempt)
+        and not (fix is :raise_with_hood(_, _)
+          and one_change_does_it(report.design, shown, attempt)))
   }
 }
 
@@ -166,15 +167,15 @@ proof fn offered_just_when(report: Report, shown: Size, attempt: Attempt) {
 pub data Offer { key fix: Fix, still_open: List<Size> }
 
 pub fn offers(report: Report, shown: Size, attempt: Attempt) -> List<Offer> {
-  require shown < report.plan.spots.size
+  require shown < report.design.spots.size
   claim terminates
   claim never panics
   claim result.map(offer => offer.fix) == fixes(report, shown, attempt)
 
   // It closes its way at the shown spot, and at just those others that it doesn't name.
   claim every offer in result {
-    not offer.still_open.has(shown) and every spot in 0..report.plan.spots.size {
-      closes_at(offer.fix, report.plan, shown, attempt, spot) != offer.still_open.has(spot)
+    not offer.still_open.has(shown) and every spot in 0..report.design.spots.size {
+      closes_at(offer.fix, report.design, shown, attempt, spot) != offer.still_open.has(spot)
     }
   }
 
@@ -183,8 +184,8 @@ pub fn offers(report: Report, shown: Size, attempt: Attempt) -> List<Offer> {
 }
 
 fn fixes(report: Report, shown: Size, attempt: Attempt) -> List<Fix> {
-  require shown < report.plan.spots.size
-  spec design = report.plan
+  require shown < report.design.spots.size
+  spec design = report.design
   claim terminates
   claim never panics
 
@@ -214,8 +215,8 @@ fn fixes(report: Report, shown: Size, attempt: Attempt) -> List<Fix> {
 }
 
 fn single_fixes(report: Report, shown: Size, attempt: Attempt) -> List<Fix> {
-  require shown < report.plan.spots.size
-  spec design = report.plan
+  require shown < report.design.spots.size
+  spec design = report.design
   claim every fix in result {
     is_mildest(fix, design, shown, attempt) and fix is not :raise_with_hood(_, _)
   }
@@ -226,7 +227,7 @@ fn single_fixes(report: Report, shown: Size, attempt: Attempt) -> List<Fix> {
     }
   }
 
-  ideas = candidates(report.sections[shown], attempt.abilities(report.plan.animals), attempt.way)
+  ideas = candidates(report.sections[shown], attempt.abilities(report.design.animals), attempt.way)
   var found = List<Fix>()
   for done, series in ideas {
     invariant every fix in found {
@@ -250,14 +251,15 @@ fn single_fixes(report: Report, shown: Size, attempt: Attempt) -> List<Fix> {
 
 // Returns the spots where the way would still be open.
 fn Fix.still_open(self, report: Report, shown: Size, attempt: Attempt) -> List<Size> {
-  require shown < report.plan.spots.size
-  proved require closes(self, report.plan, shown, attempt)
+  require shown < report.design.spots.size
+  proved require closes(self, report.design, shown, attempt)
   claim every spot: Size {
     result.has(spot)
-      == (spot < report.plan.spots.size and not closes_at(self, report.plan, shown, attempt, spot))
+      == (spot < report.design.spots.size
+        and not closes_at(self, report.design, shown, attempt, spot))
   }
 
-  claim result.is_empty() == closes_everywhere(self, report.plan, shown, attempt)
+  claim result.is_empty() == closes_everywhere(self, report.design, shown, attempt)
 
   spots = report.open_at(attempt).filter(spot => not @alters(spot, shown))
   prove if spots.first() is some(spot) { spots.has(spot) }
@@ -266,8 +268,8 @@ fn Fix.still_open(self, report: Report, shown: Size, attempt: Attempt) -> List<S
 
 // Tries each in turn, since a larger size can fail where a smaller one works.
 fn mildest(series: [Fix], report: Report, shown: Size, attempt: Attempt) -> Fix? {
-  require shown < report.plan.spots.size
-  spec design = report.plan
+  require shown < report.design.spots.size
+  spec design = report.design
   proved require is_series(
     series,
     design.section(shown),
@@ -302,10 +304,10 @@ fn Hunch.finds_a_way_past(
   shown: Size,
   attempt: Attempt,
 ) -> Bool {
-  require shown < report.plan.spots.size
-  claim result != closes(fix, report.plan, shown, attempt)
+  require shown < report.design.spots.size
+  claim result != closes(fix, report.design, shown, attempt)
 
-  fixed = fix.applied_to(report.plan, shown)
+  fixed = fix.applied_to(report.design, shown)
   abilities = attempt.abilities(fixed.animals)
   spots = fix.spots_altered(report, shown).sorted_by(spot => spot != @spot)
   for done, spot in spots {
@@ -325,10 +327,10 @@ fn Hunch.finds_a_way_past(
 
 fn Fix.spots_altered(self, report: Report, shown: Size) -> List<Size> {
   claim every spot: Size {
-    result.has(spot) == (spot < report.plan.spots.size and @alters(spot, shown))
+    result.has(spot) == (spot < report.design.spots.size and @alters(spot, shown))
   }
 
-  indexes(report.plan.spots.size).filter(spot => @alters(spot, shown))
+  indexes(report.design.spots.size).filter(spot => @alters(spot, shown))
 }
 
 // A way that's closed at these spots, and would be open.
@@ -336,18 +338,18 @@ pub data Warning { key attempt: Attempt, spots: List<Size> }
 
 // A fix for one animal can help another, as when a wider hood comes within a leap of a rock.
 pub fn Fix.warnings(self, report: Report, shown: Size) -> List<Warning> {
-  require shown < report.plan.spots.size
+  require shown < report.design.spots.size
   claim every warning in result { not warning.spots.is_empty() }
   claim every attempt: Attempt {
     every spot: Size {
       (any warning in result { warning.attempt == attempt and warning.spots.has(spot) })
-        == (spot < report.plan.spots.size
-          and report.plan.is_closed(spot, attempt)
-          and not closes_at(self, report.plan, shown, attempt, spot))
+        == (spot < report.design.spots.size
+          and report.design.is_closed(spot, attempt)
+          and not closes_at(self, report.design, shown, attempt, spot))
     }
   }
 
-  fixed = @applied_to(report.plan, shown)
+  fixed = @applied_to(report.design, shown)
   altered = @spots_altered(report, shown)
   attempts()
     .map(attempt => Warning {

@@ -8,8 +8,8 @@ import ./samples { rock_by_sheet, tall_rock_by_mesh }
 
 const farm = Design { ..first_design, fence: Preset.farm_netting.fence() }
 
-fn offered(plan: Design, age: Age, species: Species, way: Way) -> List<Fix> {
-  fixes(Report(plan), 0, Attempt { species, age, way })
+fn offered(design: Design, age: Age, species: Species, way: Way) -> List<Fix> {
+  fixes(Report(design), 0, Attempt { species, age, way })
 }
 
 test "a leap from a rock is stopped by the least round height, or by clearing the rock" {
@@ -23,9 +23,9 @@ test "a tunnel is stopped by a wider skirt or a deeper one" {
 }
 
 test "a fix that two ideas arrive at is offered once" {
-  var plan = copy first_design
-  plan.fence.skirt.is_fitted = false
-  expect offered(plan, :adult, :cat, :under) == [:skirt(first_design.fence.skirt)]
+  var design = copy first_design
+  design.fence.skirt.is_fitted = false
+  expect offered(design, :adult, :cat, :under) == [:skirt(first_design.fence.skirt)]
 }
 
 test "the mesh that's offered is no finer than it has to be" {
@@ -37,9 +37,9 @@ test "an animal that both climbs and jumps a fence needs height and a hood toget
 }
 
 test "nothing is offered against an animal that nothing would stop" {
-  var plan = copy first_design
-  plan.animals.cat.adult.jump_up = 400
-  expect offered(plan, :adult, :cat, :over) == []
+  var design = copy first_design
+  design.animals.cat.adult.jump_up = 400
+  expect offered(design, :adult, :cat, :over) == []
 }
 
 test "a suggestion allows for a reach from a rock to the mesh" {
@@ -49,20 +49,20 @@ test "a suggestion allows for a reach from a rock to the mesh" {
 
 // The fence is all sheet until it's raised.
 test "so does the warning that a change lets another animal in" {
-  var plan = rock_by_sheet(18)
-  plan.fence.height = 100
-  expect Fix.raise(150).warnings(Report(plan), 0) == Age.all.map(age => Warning {
+  var design = rock_by_sheet(18)
+  design.fence.height = 100
+  expect Fix.raise(150).warnings(Report(design), 0) == Age.all.map(age => Warning {
     attempt: Attempt { species: :rat, age, way: :through },
     spots: [0],
   })
 }
 
-fn is_open(plan: Design, spot: Size, attempt: Attempt) -> Bool {
-  find_route(plan.section(spot), attempt.abilities(plan.animals), attempt.way) is not none
+fn is_open(design: Design, spot: Size, attempt: Attempt) -> Bool {
+  find_route(design.section(spot), attempt.abilities(design.animals), attempt.way) is not none
 }
 
-fn is_open_anywhere(plan: Design, attempt: Attempt) -> Bool {
-  plan.spots.size.any_below(spot => is_open(plan, spot, attempt))
+fn is_open_anywhere(design: Design, attempt: Attempt) -> Bool {
+  design.spots.size.any_below(spot => is_open(design, spot, attempt))
 }
 
 fn sizes(now: Int, most: Int) -> List<Int> {
@@ -70,9 +70,9 @@ fn sizes(now: Int, most: Int) -> List<Int> {
 }
 
 // Searches each size of each change afresh, and keeps the first that stops the adult rat.
-fn plain_offer(plan: Design, shown: Size, attempt: Attempt) -> List<Fix> {
+fn plain_offer(design: Design, shown: Size, attempt: Attempt) -> List<Fix> {
   way = attempt.way
-  (built, able) = (plan.fence, plan.animals.rat.adult)
+  (built, able) = (design.fence, design.animals.rat.adult)
   (heights, overhangs) = (sizes(built.height, 300), sizes(built.hood.overhang, 80))
   meshes = Mesh.all.reversed().filter(mesh => mesh.opening <= built.skirt.mesh.opening)
   mesh = meshes.first_where(each => each.opening < able.squeeze) else :sheet
@@ -92,22 +92,22 @@ fn plain_offer(plan: Design, shown: Size, attempt: Attempt) -> List<Fix> {
 
   var found = List<Fix>()
   for idea in ideas {
-    fix = idea.first_where(each => not is_open_anywhere(each.applied_to(plan, shown), attempt))
+    fix = idea.first_where(each => not is_open_anywhere(each.applied_to(design, shown), attempt))
       else continue
     if not found.has(fix) { found.push(fix) }
   }
 
   if way != :over { return found }
-  clearings = List.filled_by(plan.spots[shown].ground.rocks.size, index => Fix.clear_rock(index))
+  clearings = List.filled_by(design.spots[shown].ground.rocks.size, index => Fix.clear_rock(index))
   for fix in [Fix.level_ground] + clearings {
-    if not is_open(fix.applied_to(plan, shown), shown, attempt) { found.push(fix) }
+    if not is_open(fix.applied_to(design, shown), shown, attempt) { found.push(fix) }
   }
 
-  if found.any(fix => not is_open_anywhere(fix.applied_to(plan, shown), attempt)) { return found }
+  if found.any(fix => not is_open_anywhere(fix.applied_to(design, shown), attempt)) { return found }
   for height in heights {
     for overhang in overhangs {
       fix = Fix.raise_with_hood(height, overhang)
-      if not is_open_anywhere(fix.applied_to(plan, shown), attempt) { return [fix] + found }
+      if not is_open_anywhere(fix.applied_to(design, shown), attempt) { return [fix] + found }
     }
   }
 
@@ -116,25 +116,25 @@ fn plain_offer(plan: Design, shown: Size, attempt: Attempt) -> List<Fix> {
 
 // Checks what's offered against the adult rat at a random spot, and returns each way's offers.
 fn checked_offers(edit dice: random.Rng, spot_count: Int) -> List<List<Offer>> {
-  var plan = random_survey(edit dice, spot_count)
+  var design = random_survey(edit dice, spot_count)
   shown = dice.below(spot_count)
 
   // A strong climber may take both height and a hood to stop, or have too long a reach for any.
   able = random_abilities(edit dice)
   climber = Abilities { ..able, climb: 900, reach: dice.below(100) }
-  plan.animals.rat.adult = if dice.below(2) == 0 { able } else { climber }
-  report = Report(plan)
+  design.animals.rat.adult = if dice.below(2) == 0 { able } else { climber }
+  report = Report(design)
   var all = List<List<Offer>>()
   for way in Way.all {
     attempt = Attempt { species: :rat, age: :adult, way }
-    if not is_open(plan, shown, attempt) { continue }
-    wanted = plain_offer(plan, shown, attempt).map(fix => Offer {
+    if not is_open(design, shown, attempt) { continue }
+    wanted = plain_offer(design, shown, attempt).map(fix => Offer {
       fix,
       still_open: indexes(spot_count)
-        .filter(spot => is_open(fix.applied_to(plan, shown), spot, attempt)),
+        .filter(spot => is_open(fix.applied_to(design, shown), spot, attempt)),
     })
 
-    expect (plan, shown, offers(report, shown, attempt)) == (plan, shown, wanted)
+    expect (design, shown, offers(report, shown, attempt)) == (design, shown, wanted)
     all.push(wanted)
   }
 
@@ -164,10 +164,10 @@ test "taping the sides changes no verdict, no suggestion and no warning" {
   set_time_limit(120s)
   var dice = random.new(13), compared = 0
   for round in 0..100 {
-    plan = random_survey(edit dice, 1 + round % 3)
-    shown = dice.below(plan.spots.size)
-    level = Report(plan)
-    taped = Report(Design { ..plan, perimeter: randomly_taped(edit dice, plan.perimeter) })
+    design = random_survey(edit dice, 1 + round % 3)
+    shown = dice.below(design.spots.size)
+    level = Report(design)
+    taped = Report(Design { ..design, perimeter: randomly_taped(edit dice, design.perimeter) })
     expect taped.standings() == level.standings()
     for route in level.drawn_at(shown, none) {
       wanted = offers(level, shown, route.attempt)

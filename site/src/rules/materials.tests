@@ -134,19 +134,22 @@ test "the whole list and its total match a plain count, for any perimeter and an
   var dice = random.new(8)
   is_taped = each(false, true)
   for _ in 0..1000 {
-    var plan = Design {
+    var design = Design {
       ..first_design,
       fence: random_fence(edit dice),
       perimeter: random_perimeter(edit dice),
       supplies: random_supplies(edit dice),
     }
 
-    if is_taped { plan.perimeter = randomly_taped(edit dice, plan.perimeter) }
-    order = plain_order(plan.fence, plan.perimeter, plan.supplies)
+    if is_taped {
+      design.perimeter = randomly_taped(edit dice, design.perimeter)
+    }
+
+    order = plain_order(design.fence, design.perimeter, design.supplies)
     needed = order.map(((quantity, price)) => (quantity, price * quantity))
-    listed = plan.materials().map(line => (line.quantity, line.cost(plan.supplies)))
-    expect (plan, listed) == (plan, needed)
-    expect plan.cost() == needed.sum(line => line.1)
+    listed = design.materials().map(line => (line.quantity, line.cost(design.supplies)))
+    expect (design, listed) == (design, needed)
+    expect design.cost() == needed.sum(line => line.1)
   }
 }
 

@@ -71,13 +71,13 @@ pub fn random_ground(edit dice: random.Rng) -> Ground {
 
 // The first design, with a random fence, and random ground at each of so many spots.
 pub fn random_survey(edit dice: random.Rng, spot_count: Int) -> Design {
-  var plan = design_of(random_fence(edit dice), random_ground(edit dice))
+  var design = design_of(random_fence(edit dice), random_ground(edit dice))
   for spot in 1..spot_count {
-    add_spot(edit plan.spots, plan.perimeter)
-    plan.spots[spot].ground = random_ground(edit dice)
+    add_spot(edit design.spots, design.perimeter)
+    design.spots[spot].ground = random_ground(edit dice)
   }
 
-  plan
+  design
 }
 
 pub fn random_abilities(edit dice: random.Rng) -> Abilities {
@@ -163,13 +163,13 @@ pub fn random_supplies(edit dice: random.Rng) -> Supplies {
 }
 
 // The dimensions of the fence and the ground that this design has.
-fn dimensions_of(plan: Design) -> List<Dimension> {
+fn dimensions_of(design: Design) -> List<Dimension> {
   var all: List<Dimension> = [
     :height, :overhang, :hood_rise, :skirt_depth, :skirt_width, :post_spacing,
   ]
-  for index in 0..plan.fence.lower_bands.size { all.push(:band(index)) }
-  for index in 0..plan.spots[0].ground.survey.size { all.push(:elevation(index)) }
-  for index in 0..plan.spots[0].ground.rocks.size {
+  for index in 0..design.fence.lower_bands.size { all.push(:band(index)) }
+  for index in 0..design.spots[0].ground.survey.size { all.push(:elevation(index)) }
+  for index in 0..design.spots[0].ground.rocks.size {
     all += [:rock_distance(index), :rock_width(index), :rock_height(index)]
   }
 
@@ -180,9 +180,9 @@ test "the random designs go to both ends of every range that the page allows" {
   var dice = random.new(5), seen = Map<Dimension, Set<Int>>()
   for _ in 0..2000 {
     (fence, ground) = (random_fence(edit dice), random_ground(edit dice))
-    plan = design_of(fence, ground)
-    for dimension in dimensions_of(plan) {
-      seen.get_or_insert(dimension, Set()).add(dimension.read_from(plan, 0))
+    design = design_of(fence, ground)
+    for dimension in dimensions_of(design) {
+      seen.get_or_insert(dimension, Set()).add(dimension.read_from(design, 0))
     }
   }
 

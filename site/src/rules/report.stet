@@ -9,14 +9,14 @@ import ./verdict { Attempt, Route, Verdict, is_kept_out, routes_to_draw }
 
 // Each spot has a section, and a verdict on each species.
 pub type Report {
-  pub readonly plan: Design,
+  pub readonly design: Design,
   pub readonly sections: List<Section>,
   pub readonly verdicts: List<List<Verdict>>,
 }
   // No spot is left out, and nothing is from another spot or another design.
-  claim @sections.size == @plan.spots.size and @verdicts.size == @plan.spots.size
-  claim every spot in 0..@sections.size { @sections[spot] == @plan.section(spot) }
-  claim every spot in 0..@verdicts.size { @verdicts[spot] == @plan.verdicts(spot) }
+  claim @sections.size == @design.spots.size and @verdicts.size == @design.spots.size
+  claim every spot in 0..@sections.size { @sections[spot] == @design.section(spot) }
+  claim every spot in 0..@verdicts.size { @verdicts[spot] == @design.verdicts(spot) }
   claim every found in @verdicts { found.size == Species.all.size }
 
 // The ways by which a species gets in, at one spot or more.
@@ -34,15 +34,15 @@ pub fn Standing.badge(self) -> Badge {
   if @ways_in.is_empty() { :excluded } else { :gets_in }
 }
 
-pub fn Report.new(plan: Design) -> Report {
+pub fn Report.new(design: Design) -> Report {
   claim terminates
   claim never panics
-  claim result.plan == plan
+  claim result.design == design
 
   Report {
-    plan,
-    sections: List.filled_by(plan.spots.size, spot => plan.section(spot)),
-    verdicts: List.filled_by(plan.spots.size, spot => plan.verdicts(spot)),
+    design,
+    sections: List.filled_by(design.spots.size, spot => design.section(spot)),
+    verdicts: List.filled_by(design.spots.size, spot => design.verdicts(spot)),
   }
 }
 
@@ -51,41 +51,45 @@ pub fn Report.standings(self) -> List<Standing> {
   claim terminates
   claim never panics
   claim result.size == 3
-  claim sums_up(result[0], @plan, :rat, @plan.animals.rat)
-  claim sums_up(result[1], @plan, :cat, @plan.animals.cat)
-  claim sums_up(result[2], @plan, :rabbit, @plan.animals.rabbit)
+  claim sums_up(result[0], @design, :rat, @design.animals.rat)
+  claim sums_up(result[1], @design, :cat, @design.animals.cat)
+  claim sums_up(result[2], @design, :rabbit, @design.animals.rabbit)
 
   Species.all.map(species => @standing(species))
 }
 
 // The badge is green, and reads "Excluded", just when neither adults nor young have a route past
 // the fence, on the ground of any spot. A way is listed just when it's open at some spot.
-spec fn sums_up(standing: Standing, plan: Design, species: Species, animal: Animal) -> Bool {
-  is_excluded = every spot in plan.spots { is_kept_out(Section(plan.fence, spot.ground), animal) }
+spec fn sums_up(standing: Standing, design: Design, species: Species, animal: Animal) -> Bool {
+  is_excluded = every spot in design.spots {
+    is_kept_out(Section(design.fence, spot.ground), animal)
+  }
+
   standing.species == species
     and (standing.badge().label == "Excluded") == is_excluded
     and (standing.badge().tone == "success") == is_excluded
     and every attempt: Attempt {
-      standing.ways_in.has(attempt) == (attempt.species == species and plan.lets_in(attempt))
+      standing.ways_in.has(attempt) == (attempt.species == species and design.lets_in(attempt))
     }
 }
 
 fn Report.standing(self, species: Species) -> Standing {
-  claim sums_up(result, @plan, species, @plan.animals.get(species))
+  claim sums_up(result, @design, species, @design.animals.get(species))
 
   ways_in = attempts().filter(attempt => attempt.species == species and @lets_in(attempt))
-  spec animal = @plan.animals.get(species)
-  prove every spot in 0..@plan.spots.size {
-    is_kept_out(@plan.section(spot), animal)
-      == every attempt: Attempt { attempt.species != species or @plan.is_closed(spot, attempt) }
+  spec animal = @design.animals.get(species)
+  prove every spot in 0..@design.spots.size {
+    is_kept_out(@design.section(spot), animal) == every attempt: Attempt {
+      attempt.species != species or @design.is_closed(spot, attempt)
+    }
   }
 
   prove every attempt: Attempt {
-    ways_in.has(attempt) == (attempt.species == species and @plan.lets_in(attempt))
+    ways_in.has(attempt) == (attempt.species == species and @design.lets_in(attempt))
   }
 
   prove if ways_in.first() is some(attempt) {
-    attempt.species == species and @plan.lets_in(attempt)
+    attempt.species == species and @design.lets_in(attempt)
   }
 
   Standing { species, ways_in }
@@ -105,14 +109,14 @@ pub fn attempts() -> List<Attempt> {
 }
 
 pub fn Report.lets_in(self, attempt: Attempt) -> Bool {
-  claim result == @plan.lets_in(attempt)
+  claim result == @design.lets_in(attempt)
 
   @verdicts.size.any_below(spot => @is_open(spot, attempt))
 }
 
 pub fn Report.is_open(self, spot: Size, attempt: Attempt) -> Bool {
-  require spot < @plan.spots.size
-  claim result != @plan.is_closed(spot, attempt)
+  require spot < @design.spots.size
+  claim result != @design.is_closed(spot, attempt)
 
   @verdicts[spot][Int(attempt.species)].routes.any(route => route.attempt == attempt)
 }
@@ -120,7 +124,7 @@ pub fn Report.is_open(self, spot: Size, attempt: Attempt) -> Bool {
 // Returns the spots where a way is open, in the list's order.
 pub fn Report.open_at(self, attempt: Attempt) -> List<Size> {
   claim every spot: Size {
-    result.has(spot) == (spot < @plan.spots.size and not @plan.is_closed(spot, attempt))
+    result.has(spot) == (spot < @design.spots.size and not @design.is_closed(spot, attempt))
   }
 
   indexes(@verdicts.size).filter(spot => @is_open(spot, attempt))
@@ -128,21 +132,21 @@ pub fn Report.open_at(self, attempt: Attempt) -> List<Size> {
 
 // Returns the shown spot if a way is open there, and else the first where it is.
 pub fn Report.spot_to_show(self, attempt: Attempt, shown: Size) -> Size {
-  require shown < @plan.spots.size
-  claim result < @plan.spots.size
-  claim if @plan.lets_in(attempt) { not @plan.is_closed(result, attempt) }
+  require shown < @design.spots.size
+  claim result < @design.spots.size
+  claim if @design.lets_in(attempt) { not @design.is_closed(result, attempt) }
   claim result == shown
-    or (@plan.is_closed(shown, attempt)
-      and every spot in 0..result { @plan.is_closed(spot, attempt) })
+    or (@design.is_closed(shown, attempt)
+      and every spot in 0..result { @design.is_closed(spot, attempt) })
 
   if @is_open(shown, attempt) { shown } else { @open_at(attempt).min() else shown }
 }
 
 // Returns the species that get in at a spot.
 pub fn Report.intruders(self, spot: Size) -> List<Species> {
-  require spot < @plan.spots.size
+  require spot < @design.spots.size
   claim every species: Species {
-    result.has(species) != is_kept_out(@plan.section(spot), @plan.animals.get(species))
+    result.has(species) != is_kept_out(@design.section(spot), @design.animals.get(species))
   }
 
   Species.all.filter(species => not @verdicts[spot][Int(species)].is_excluded())
@@ -150,17 +154,17 @@ pub fn Report.intruders(self, spot: Size) -> List<Species> {
 
 // Returns a route for each species that gets in at the shown spot.
 pub fn Report.drawn_at(self, shown: Size, wanted: Attempt?) -> List<Route> {
-  require shown < @plan.spots.size
-  spec section = Section(@plan.fence, @plan.spots[shown].ground)
+  require shown < @design.spots.size
+  spec section = Section(@design.fence, @design.spots[shown].ground)
 
   // Every move is within that animal's limits, on that spot's ground.
   claim every route in result {
-    is_route(section, route.attempt.abilities(@plan.animals), route.moves, route.attempt.way)
+    is_route(section, route.attempt.abilities(@design.animals), route.moves, route.attempt.way)
   }
 
   claim every species: Species {
     (any route in result { route.attempt.species == species })
-      != is_kept_out(section, @plan.animals.get(species))
+      != is_kept_out(section, @design.animals.get(species))
   }
 
   routes_to_draw(@verdicts[shown], wanted)
@@ -168,15 +172,15 @@ pub fn Report.drawn_at(self, shown: Size, wanted: Attempt?) -> List<Route> {
 
 // Returns a spot's section in a changed design, without measuring the same rocks again.
 pub fn Report.section_in(self, changed: Design, spot: Size) -> Section {
-  require spot < @plan.spots.size and spot < changed.spots.size
+  require spot < @design.spots.size and spot < changed.spots.size
   claim result == changed.section(spot)
 
   @sections[spot].changed_to(changed.fence, changed.spots[spot].ground)
 }
 
 pub fn Report.would_open(self, changed: Design, spot: Size, attempt: Attempt) -> Bool {
-  require spot < @plan.spots.size and spot < changed.spots.size
-  claim result == (@plan.is_closed(spot, attempt) and not changed.is_closed(spot, attempt))
+  require spot < @design.spots.size and spot < changed.spots.size
+  claim result == (@design.is_closed(spot, attempt) and not changed.is_closed(spot, attempt))
 
   abilities = attempt.abilities(changed.animals)
   not @is_open(spot, attempt)

@@ -50,18 +50,18 @@ pub fn design_of(fence: Fence, ground: Ground) -> Design {
 }
 
 // Adds a level spot with one rock, whose figures are its distance, width and height.
-pub fn with_rocky_spot(take plan: Design, rock: (Int, Int, Int)) -> Design {
-  add_spot(edit plan.spots, plan.perimeter)
+pub fn with_rocky_spot(take design: Design, rock: (Int, Int, Int)) -> Design {
+  add_spot(edit design.spots, design.perimeter)
   (distance, width, height) = rock
-  plan.spots[plan.spots.size - 1].ground.rocks = [Rock { distance, width, height }]
-  plan
+  design.spots[design.spots.size - 1].ground.rocks = [Rock { distance, width, height }]
+  design
 }
 
 // The dune, a rock that's worse for cats, and level ground.
 pub fn three_spots(rock_height: Int = 90) -> Design {
-  var plan = with_rocky_spot(first_design, (100, 50, rock_height))
-  add_spot(edit plan.spots, plan.perimeter)
-  plan
+  var design = with_rocky_spot(first_design, (100, 50, rock_height))
+  add_spot(edit design.spots, design.perimeter)
+  design
 }
 
 // No animal with the starting abilities can get under this.

@@ -6,8 +6,8 @@ fn ways_in(preset: Preset, species: Species) -> List<Text> {
   ways_past(Design { ..first_design, fence: preset.fence() }, species)
 }
 
-fn ways_past(plan: Design, species: Species) -> List<Text> {
-  verdict = judge(plan.section(0), plan.animals, species)
+fn ways_past(design: Design, species: Species) -> List<Text> {
+  verdict = judge(design.section(0), design.animals, species)
   verdict.routes.map(route => "{route.attempt.age.name} {route.attempt.way.name}")
 }
 

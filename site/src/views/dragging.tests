@@ -92,15 +92,16 @@ fn dragged(tab: BrowserTab, drawing: Str, at: Point, pointer: Str) -> Design {
 
 // Two corners and three spots are within a few meters of each other.
 fn crowded_plan(edit dice: random.Rng) -> Design {
-  var plan = Design { ..first_design, fence: Preset.full_exclusion.fence() }
-  plan.perimeter = outline([(0, 0), (60, 40), (65 + dice.below(4), 38 + dice.below(5)), (140, 80)])
-  for _ in 0..2 { add_spot(edit plan.spots, plan.perimeter) }
-  plan.spots[1].ground.rocks = [Rock { distance: 100, width: 50, height: 90 }]
-  for edit spot in plan.spots {
+  var design = Design { ..first_design, fence: Preset.full_exclusion.fence() }
+  design.perimeter =
+    outline([(0, 0), (60, 40), (65 + dice.below(4), 38 + dice.below(5)), (140, 80)])
+  for _ in 0..2 { add_spot(edit design.spots, design.perimeter) }
+  design.spots[1].ground.rocks = [Rock { distance: 100, width: 50, height: 90 }]
+  for edit spot in design.spots {
     spot.position = Corner { east: 54 + dice.below(18), north: 44 + dice.below(6) }
   }
 
-  plan
+  design
 }
 
 test "in the plan, a press takes the corner or the spot that's under it, or else the nearest" {
@@ -109,10 +110,10 @@ test "in the plan, a press takes the corner or the spot that's under it, or else
   tab = open_touch_screen(medium)
   var dice = random.new(medium.width)
   for _ in 0..2 {
-    plan = crowded_plan(edit dice)
-    store_design(tab, plan)
+    design = crowded_plan(edit dice)
+    store_design(tab, design)
     (spots, corners) =
-      (plan.spots.map(spot => Text(spot.name)), List.filled_by(4, i => "corner {i}"))
+      (design.spots.map(spot => Text(spot.name)), List.filled_by(4, i => "corner {i}"))
     shapes = measure(tab, "#plan", ".place", spots)
       + measure(tab, "#plan", ".shown .ring", spots[..1])
       + measure(tab, "#plan", ".shape", spots)
@@ -121,11 +122,11 @@ test "in the plan, a press takes the corner or the spot that's under it, or else
       after = dragged(tab, "#plan", at, pointer)
       var moved = List<Text>()
       for i, spot in after.spots {
-        if spot != plan.spots[i] { moved.push(spots[i]) }
+        if spot != design.spots[i] { moved.push(spots[i]) }
       }
 
       for i, stake in after.perimeter.corners {
-        if stake != plan.perimeter.corners[i] { moved.push(corners[i]) }
+        if stake != design.perimeter.corners[i] { moved.push(corners[i]) }
       }
 
       expect (at, moved) == (at, [part])
@@ -136,18 +137,18 @@ test "in the plan, a press takes the corner or the spot that's under it, or else
 
 // The bands end near the top and the hood, and the skirt and a rock are near the ground's dots.
 fn crowded_section(edit dice: random.Rng) -> Design {
-  var plan = copy first_design
-  plan.fence.lower_bands = [
+  var design = copy first_design
+  design.fence.lower_bands = [
     Band { mesh: :fine, height: 160 + dice.below(8) },
     Band { mesh: :sheet, height: 10 + dice.below(8) },
   ]
-  (plan.fence.hood.overhang, plan.fence.hood.rise) = (10, 5 + dice.below(8))
-  (plan.fence.skirt.depth, plan.fence.skirt.width) = (8 + dice.below(10), 92 + dice.below(16))
-  plan.spots[0].ground.survey = [0, 0, 0, 0, 0]
-  plan.spots[0].ground.rocks = [
+  (design.fence.hood.overhang, design.fence.hood.rise) = (10, 5 + dice.below(8))
+  (design.fence.skirt.depth, design.fence.skirt.width) = (8 + dice.below(10), 92 + dice.below(16))
+  design.spots[0].ground.survey = [0, 0, 0, 0, 0]
+  design.spots[0].ground.rocks = [
     Rock { distance: 180 + dice.below(20), width: 20, height: 10 + dice.below(8) },
   ]
-  plan
+  design
 }
 
 test "in the cross section, a press takes the dot that's under it, or else the nearest" {
@@ -156,13 +157,14 @@ test "in the cross section, a press takes the dot that's under it, or else the n
   tab = open_touch_screen(medium)
   var dice = random.new(medium.width)
   for _ in 0..2 {
-    plan = crowded_section(edit dice)
-    store_design(tab, plan)
-    dots = grips(plan.section(0))
+    design = crowded_section(edit dice)
+    store_design(tab, design)
+    dots = grips(design.section(0))
     shapes = measure(tab, "#section", ".knob", dots.map(grip => grip.name))
     for (at, part) in presses(edit dice, shapes) {
       after = dragged(tab, "#section", at, pointer)
-      moved = dots.filter(grip => grip.upward.read_from(after, 0) != grip.upward.read_from(plan, 0))
+      moved =
+        dots.filter(grip => grip.upward.read_from(after, 0) != grip.upward.read_from(design, 0))
       expect (at, moved.map(grip => grip.name)) == (at, [part])
     }
   }

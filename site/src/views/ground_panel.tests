@@ -88,14 +88,14 @@ test "a new name is trimmed, is used everywhere, and can be undone" {
 }
 
 test "a name that's taken, blank or too long is refused, with the reason" {
-  var plan = three_spots()
-  plan.spots[1].name = "Gully"
-  tab = open_design(plan)
+  var design = three_spots()
+  design.spots[1].name = "Gully"
+  tab = open_design(design)
   tab.click("Show Spot 3")
   tab.click("Ground")
   enter(tab, "Spot name", each("Gully", " ", "x".repeat(31)))
   expect tab.is_visible("Spot name: This takes 1 to 30 characters, and no other spot's name.")
-  expect tab.value("Spot name") == "Spot 3" and kept_design(tab) == plan
+  expect tab.value("Spot name") == "Spot 3" and kept_design(tab) == design
 }
 
 test "every spot outlasts a reload, and goes with the file" {

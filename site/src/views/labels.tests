@@ -67,10 +67,10 @@ test "no label is crossed, covered or cut off, however crowded the design" {
   tab.resize(width, 800)
   var dice = random.new(u64(width))
   for _ in 0..80 {
-    plan = crowded_design(edit dice)
-    store_design(tab, plan)
-    expect tab.value("Fence height") == "{plan.fence.height}"
-    expect (plan.fence, plan.spots, clashes(tab)) == (plan.fence, plan.spots, [])
+    design = crowded_design(edit dice)
+    store_design(tab, design)
+    expect tab.value("Fence height") == "{design.fence.height}"
+    expect (design.fence, design.spots, clashes(tab)) == (design.fence, design.spots, [])
 
     // A step's number has a disc of its own, so it can be read even on the fence.
     frame = tab.bounding_box(css("#section"))

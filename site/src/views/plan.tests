@@ -30,10 +30,10 @@ test "a spot is dragged in whole meters, by its marker or its dot, as one step" 
   if each("marker", "dot") == "dot" {
     pull(tab, "#plan", from: (157.5, 155.0), to: (385.0, 347.5))
   } else {
-    (marker, plan) = (tab.bounding_box(css(".marker")), tab.bounding_box(css("#plan")))
-    scale = 700.0 / plan.width
-    x = (marker.x + marker.width / 2.0 - plan.x) * scale
-    y = (marker.y + marker.height / 2.0 - plan.y) * scale
+    (marker, frame) = (tab.bounding_box(css(".marker")), tab.bounding_box(css("#plan")))
+    scale = 700.0 / frame.width
+    x = (marker.x + marker.width / 2.0 - frame.x) * scale
+    y = (marker.y + marker.height / 2.0 - frame.y) * scale
     pull(tab, "#plan", from: (x, y), to: (x + 227.5, y + 192.5))
   }
 
@@ -83,13 +83,13 @@ test "a figure that's left by pressing a marker goes to the spot that was shown"
 
 test "20 markers are in sight and clear of each other, even at one place or far off the line" {
   set_time_limit(120s)
-  var plan = copy first_design
-  for _ in 1..20 { add_spot(edit plan.spots, plan.perimeter) }
+  var design = copy first_design
+  for _ in 1..20 { add_spot(edit design.spots, design.perimeter) }
   tab = open_tab("/")
   tab.resize(each(390, 1280), 800)
   for last in [Corner { east: 0, north: 30 }, Corner { east: 9999, north: -9999 }] {
-    plan.spots[19].position = last
-    store_design(tab, plan)
+    design.spots[19].position = last
+    store_design(tab, design)
     frame = tab.bounding_box(css("#plan"))
     markers = tab.bounding_boxes(css("#plan .shape"))
     others = tab.bounding_boxes(css("#plan :is(.knob, text)"))
@@ -126,9 +126,9 @@ test "a printout numbers the list's rows from 1, and each marker by its row" {
 }
 
 test "on paper, each of 20 numbers is in sight and touches its own marker, and no other" {
-  var plan = copy first_design
-  for _ in 1..20 { add_spot(edit plan.spots, plan.perimeter) }
-  tab = open_design(plan)
+  var design = copy first_design
+  for _ in 1..20 { add_spot(edit design.spots, design.perimeter) }
+  tab = open_design(design)
   tab.resize(720, 1000)
   tab.set_printing(true)
   expect tab.texts(css("#plan .number")) == List.filled_by(20, i => "{i + 1}")

@@ -22,10 +22,10 @@ fn random_field(edit dice: random.Rng) -> Perimeter {
 
 // Each spot is at the middle of a side, where its length would go.
 fn surveyed(perimeter: Perimeter, spot_count: Int) -> Design {
-  var plan = Design { ..first_design, perimeter }
-  plan.spots[0].position = perimeter.sides()[0].middle()
-  for _ in 1..spot_count { add_spot(edit plan.spots, perimeter) }
-  plan
+  var design = Design { ..first_design, perimeter }
+  design.spots[0].position = perimeter.sides()[0].middle()
+  for _ in 1..spot_count { add_spot(edit design.spots, perimeter) }
+  design
 }
 
 fn middle_of(box: BoundingBox) -> Point {
@@ -48,13 +48,13 @@ fn gaps(box: BoundingBox, corners: [Point]) -> List<F64> {
 }
 
 // Returns the lengths that the plan shows, once it has checked where each one stands.
-fn checked_lengths(tab: BrowserTab, plan: Design) -> List<Text> {
-  store_design(tab, plan)
+fn checked_lengths(tab: BrowserTab, design: Design) -> List<Text> {
+  store_design(tab, design)
   frame = tab.bounding_box(css("#plan"))
   (texts, boxes) = (tab.texts(css("#plan > text")), tab.bounding_boxes(css("#plan > text")))
   handles = tab.bounding_boxes(css("#plan :is(.knob, .place, .shape, .shown .ring, .tag)"))
   corners = tab.bounding_boxes(css("#plan .knob")).map(middle_of)
-  labels = plan.perimeter.sides().map(length_label)
+  labels = design.perimeter.sides().map(length_label)
 
   for i, box in boxes {
     text = texts[i]

@@ -155,10 +155,10 @@ test "there can be 20 spots, and with one on every side no side is named" {
 }
 
 test "a printout has the shown cross section, and every spot's position, slope and rocks" {
-  var plan = three_spots()
-  plan.spots[1].name = "Gully"
-  plan.spots[1].ground.add_rock()
-  tab = open_design(plan)
+  var design = three_spots()
+  design.spots[1].name = "Gully"
+  design.spots[1].ground.add_rock()
+  tab = open_design(design)
   tab.click("Show Gully")
   tab.set_printing(true)
   expect shown_spot(tab) == "Gully" and tab.count(css(".rock")) == 2
@@ -183,11 +183,11 @@ test "a printout has the shown cross section, and every spot's position, slope a
 
 test "20 spots with the longest names fit a phone" {
   set_time_limit(120s)
-  var plan = copy first_design
-  for _ in 1..20 { plan = with_rocky_spot(plan, (100, 50, 90)) }
-  for i in 0..20 { plan.spots[i].name = "W".repeat(28) + i.zero_pad(2) }
-  plan.spots[0].position.east = -40
-  tab = open_design(plan)
+  var design = copy first_design
+  for _ in 1..20 { design = with_rocky_spot(design, (100, 50, 90)) }
+  for i in 0..20 { design.spots[i].name = "W".repeat(28) + i.zero_pad(2) }
+  design.spots[0].position.east = -40
+  tab = open_design(design)
   tab.resize(360, 800)
   tab.click("Ground")
   tab.click("Over: adult cat")

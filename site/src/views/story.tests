@@ -31,8 +31,8 @@ test "a climb past smooth sheet is measured against the animal's reach too" {
   expect (tab.attribute(css(".gauge + .gauge .bar span"), "style") else "").contains("66%")
 }
 
-fn watch(plan: Design, route: Str) -> BrowserTab {
-  tab = open_design(plan)
+fn watch(design: Design, route: Str) -> BrowserTab {
+  tab = open_design(design)
   tab.click(route)
   tab
 }

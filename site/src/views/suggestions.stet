@@ -25,19 +25,19 @@ view FixList(attempt: Attempt) {
 
 view FixButton(offer: Offer, shown: Size) {
   fix = offer.fix
-  plan = workbench.design
+  design = workbench.design
 
   // The second half of a double click would land on the next route's fix.
   <button
     on.click={if event.click_count < 2 { workbench.change(it => it = fix.applied_to(it, shown)) }}
   >
-    <span class="fix"><Phrase text={fix_label(fix, plan)}/></span>
-    <small class="detail">{cost_change(fix, plan, shown)}</small>
+    <span class="fix"><Phrase text={fix_label(fix, design)}/></span>
+    <small class="detail">{cost_change(fix, design, shown)}</small>
     if not offer.still_open.is_empty() {
-      <small class="detail remaining">"Still open at {spot_names(offer.still_open, plan)}"</small>
+      <small class="detail remaining">"Still open at {spot_names(offer.still_open, design)}"</small>
     }
     for warning in fix.warnings(findings.report, shown) {
-      <small class="detail caution">{warning_text(warning, plan)}</small>
+      <small class="detail caution">{warning_text(warning, design)}</small>
     }
   </button>
 }

@@ -109,20 +109,20 @@ test "whatever its press enters first, a suggestion makes the change that it nam
   var dice = random.new(10), made = 0, withdrawn = 0
   for _ in 0..30 {
     (fence, ground) = (random_fence(edit dice), random_ground(edit dice))
-    var plan = design_of(fence, ground)
-    route = plan.verdicts(0).flat_map(verdict => verdict.routes).first() else continue
-    pressed = offers(Report(plan), 0, route.attempt).last()?.fix else continue
-    store_design(tab, plan)
-    label = fix_label(pressed, plan)
+    var design = design_of(fence, ground)
+    route = design.verdicts(0).flat_map(verdict => verdict.routes).first() else continue
+    pressed = offers(Report(design), 0, route.attempt).last()?.fix else continue
+    store_design(tab, design)
+    label = fix_label(pressed, design)
 
-    plan.fence.height = 50 + dice.below(251)
-    tab.type("Fence height", "{plan.fence.height}")
+    design.fence.height = 50 + dice.below(251)
+    tab.type("Fence height", "{design.fence.height}")
     tab.click(css(".fix", text: label))
     after = kept_design(tab)
-    if after == plan {
+    if after == design {
       withdrawn += 1
     } else {
-      expect (label, after) == (label, pressed.applied_to(plan, 0))
+      expect (label, after) == (label, pressed.applied_to(design, 0))
       made += 1
     }
   }
@@ -167,9 +167,9 @@ test "no change to the fence is offered if it would leave another spot open" {
 
 // The first spot is level, and the second has a rock.
 fn narrow_hood(overhang: Int, rock: (Int, Int, Int)) -> Design {
-  var plan = with_rocky_spot(design_of(first_design.fence, level_ground), rock)
-  plan.fence.hood.overhang = overhang
-  plan
+  var design = with_rocky_spot(design_of(first_design.fence, level_ground), rock)
+  design.fence.hood.overhang = overhang
+  design
 }
 
 test "a hood that could be jumped to at another spot is offered only with more height" {
@@ -181,13 +181,13 @@ test "a hood that could be jumped to at another spot is offered only with more h
 }
 
 test "a warning names the spots where a way would open, even if it's open at another already" {
-  plan = narrow_hood(20, (175, 50, 125))
-  tab = open_design(plan)
+  design = narrow_hood(20, (175, 50, 125))
+  tab = open_design(design)
   tab.click("Over: adult rat")
   expect tab.texts(css(".fix")) == ["Widen the hood to 25 cm"]
   expect tab.texts(css(".caution")) == ["But it lets the adult rabbit over at Spot 2"]
 
-  more = with_rocky_spot(with_rocky_spot(plan, (170, 50, 125)), (174, 50, 125))
+  more = with_rocky_spot(with_rocky_spot(design, (170, 50, 125)), (174, 50, 125))
   store_design(tab, more)
   expect tab.texts(css(".caution")) == ["But it lets the adult rabbit over at Spot 2, Spot 4"]
 }

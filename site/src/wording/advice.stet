@@ -4,14 +4,14 @@ import ../rules/fence { Skirt }
 import ../rules/fixes { Fix, Warning }
 import ./order { dollars }
 
-pub fn fix_label(fix: Fix, plan: Design) -> Text {
+pub fn fix_label(fix: Fix, design: Design) -> Text {
   match fix {
     :raise(height) => "Raise the fence to {height} cm"
-    :hood(overhang) if plan.fence.hood.is_fitted => "Widen the hood to {overhang} cm"
+    :hood(overhang) if design.fence.hood.is_fitted => "Widen the hood to {overhang} cm"
     :hood(overhang) => "Fit a hood of {overhang} cm"
     :raise_with_hood(height, overhang) => "Build {height} cm high, with a hood of {overhang} cm"
     :finer_mesh(mesh) => "Swap coarse bands for {mesh.label.lower_ascii()}"
-    :skirt(skirt) => skirt_label(plan.fence.skirt, skirt)
+    :skirt(skirt) => skirt_label(design.fence.skirt, skirt)
     :posts_inside => "Move the posts inside"
     :clear_rock(index) => "Clear away rock {index + 1}"
     :level_ground => "Level the ground"
@@ -28,8 +28,8 @@ fn skirt_label(now: Skirt, next: Skirt) -> Text {
   }
 }
 
-pub fn cost_change(fix: Fix, plan: Design, shown: Size) -> Text {
-  extra = fix.applied_to(plan, shown).cost() - plan.cost()
+pub fn cost_change(fix: Fix, design: Design, shown: Size) -> Text {
+  extra = fix.applied_to(design, shown).cost() - design.cost()
   if extra > 0 {
     "Adds {dollars(extra)}"
   } else if extra < 0 {
@@ -39,12 +39,12 @@ pub fn cost_change(fix: Fix, plan: Design, shown: Size) -> Text {
   }
 }
 
-pub fn warning_text(warning: Warning, plan: Design) -> Text {
+pub fn warning_text(warning: Warning, design: Design) -> Text {
   attempt = warning.attempt
-  place = if plan.spots.size == 1 { "" } else { " at {spot_names(warning.spots, plan)}" }
+  place = if design.spots.size == 1 { "" } else { " at {spot_names(warning.spots, design)}" }
   "But it lets the {attempt.age.name} {attempt.species.name} {attempt.way.name}{place}"
 }
 
-pub fn spot_names(spots: [Size], plan: Design) -> Text {
-  spots.map(spot => Text(plan.spots[spot].name)).join(", ")
+pub fn spot_names(spots: [Size], design: Design) -> Text {
+  spots.map(spot => Text(design.spots[spot].name)).join(", ")
 }

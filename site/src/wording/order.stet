@@ -9,24 +9,25 @@ import ../rules/supplies { Layout, Money }
 pub data OrderRow { item: Text, detail: Text, quantity: Int, unit: Text, cost: Money }
 pub OrderRow is fields.Fields
 
-pub fn order_rows(plan: Design) -> List<OrderRow> {
-  plan.materials().map(line => order_row(plan, line))
+pub fn order_rows(design: Design) -> List<OrderRow> {
+  design.materials().map(line => order_row(design, line))
 }
 
-fn order_row(plan: Design, line: Line) -> OrderRow {
-  post = "{meters(post_length(plan.fence))} long"
+fn order_row(design: Design, line: Line) -> OrderRow {
+  post = "{meters(post_length(design.fence))} long"
   (item, detail, unit) = match line.item {
     :rolls(part, layout) => (
       "{part_name(part)}: {layout.strip.mesh.label.lower_ascii()}",
-      layout_detail(plan, layout) + lap_advice(part, layout),
+      layout_detail(design, layout) + lap_advice(part, layout),
       "roll",
     )
     :corner_post => ("Corner posts", post, "post")
-    :line_post => ("Line posts", "{post}, at most {meters(plan.fence.post_spacing)} apart", "post")
+    :line_post =>
+      ("Line posts", "{post}, at most {meters(design.fence.post_spacing)} apart", "post")
     :bracket => ("Hood brackets", "One on every post", "bracket")
   }
 
-  OrderRow { item, detail, quantity: line.quantity, unit, cost: line.cost(plan.supplies) }
+  OrderRow { item, detail, quantity: line.quantity, unit, cost: line.cost(design.supplies) }
 }
 
 fn part_name(part: Part) -> Text {
@@ -38,8 +39,8 @@ fn part_name(part: Part) -> Text {
   }
 }
 
-fn layout_detail(plan: Design, layout: Layout) -> Text {
-  roll = plan.supplies.roll(layout.strip.mesh)
+fn layout_detail(design: Design, layout: Layout) -> Text {
+  roll = design.supplies.roll(layout.strip.mesh)
   needed = "{meters(layout.strip.length)} × {layout.strip.width} cm"
   bought = "{layout.rows.with_noun("row")} of {layout.rolls_per_row}"
   "Covers {needed} with {bought}, each {roll.meters} m × {roll.width} cm"
