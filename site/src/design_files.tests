@@ -2,7 +2,7 @@ import test_tabs { BrowserTab, css, open_tab }
 import ./page_steps { enter, kept_design, load_stored, open_file, tape, tapes, total, ways_in }
 import ./rules/design { first_design }
 import ./rules/examples { dune }
-import ./rules/perimeter { Corner }
+import ./rules/perimeter { Position }
 import ./rules/spots { Spot }
 
 with test_tabs
@@ -49,7 +49,7 @@ test "a design from before there were spots opens as it was, with its ground as 
   expect tab.texts(css(".fix")) == ["Raise the fence to 230 cm", "Clear away rock 1"]
   expect kept_design(tab) == first_design
   expect first_design.spots
-    == [Spot { name: "Spot 1", position: Corner { east: 15, north: 50 }, ground: dune }]
+    == [Spot { name: "Spot 1", position: Position { east: 15, north: 50 }, ground: dune }]
 }
 
 test "its spot has its own ground, halfway along its own first side" {
@@ -57,7 +57,7 @@ test "its spot has its own ground, halfway along its own first side" {
   tab.type("Fence height slider", "200")
   tab.reload()
   [spot] = kept_design(tab).spots else panic("it should have one spot")
-  expect spot.position == Corner { east: -5, north: 50 }
+  expect spot.position == Position { east: -5, north: 50 }
   expect spot.ground.survey == [0, 5, 25, 65, 99] and spot.ground.rocks == dune.rocks
 }
 

@@ -1,6 +1,6 @@
 // Fits the perimeter and the spots into the plan, with north at the top.
 import ../rules/design { Design }
-import ../rules/perimeter { Corner, Perimeter }
+import ../rules/perimeter { Perimeter, Position }
 import ./labels { Plot }
 import ./scene { Point }
 
@@ -13,8 +13,8 @@ const corner_size = 38.0
 pub data Frame { scale: F64, east: F64, north: F64 }
 
 pub fn Frame.around(design: Design) -> Frame {
-  places =
-    design.perimeter.corners.map(stake => stake.corner()) + design.spots.map(spot => spot.position)
+  places = design.perimeter.corners.map(corner => corner.position())
+    + design.spots.map(spot => spot.position)
   (east, width) = middle_and_size(places.map(place => Int(place.east)))
   (north, height) = middle_and_size(places.map(place => Int(place.north)))
   scale = min((plan_width - 2.0 * margin) / width, (plan_height - 2.0 * margin) / height)
@@ -27,19 +27,19 @@ fn middle_and_size(coordinates: [Int]) -> (F64, F64) {
   (F64(least + most) / 2.0, F64(max(most - least, 10)))
 }
 
-pub fn Frame.place(self, corner: Corner) -> Point {
+pub fn Frame.place(self, position: Position) -> Point {
   Point {
-    x: plan_width / 2.0 + (F64(corner.east) - @east) * @scale,
-    y: plan_height / 2.0 - (F64(corner.north) - @north) * @scale,
+    x: plan_width / 2.0 + (F64(position.east) - @east) * @scale,
+    y: plan_height / 2.0 - (F64(position.north) - @north) * @scale,
   }
 }
 
 // The arrow to the north and the corners, as large as they are on a phone.
 pub fn fixtures(perimeter: Perimeter, frame: Frame) -> List<Plot> {
   var plots: List<Plot> = [Plot { middle: Point { x: 28.0, y: 22.0 }, width: 40.0, height: 24.0 }]
-  for stake in perimeter.corners {
+  for corner in perimeter.corners {
     plots.push(Plot {
-      middle: frame.place(stake.corner()),
+      middle: frame.place(corner.position()),
       width: corner_size,
       height: corner_size,
     })

@@ -2,7 +2,7 @@
 import ./animals { Abilities, Animal, Animals }
 import ./fence { Band, Fence, Hood, Skirt }
 import ./ground { Ground, Rock }
-import ./perimeter { Perimeter, Stake }
+import ./perimeter { Corner, Perimeter }
 import ./supplies { Roll, Supplies }
 
 const rat = Animal {
@@ -120,12 +120,12 @@ pub fn Preset.fence(self) -> Fence {
 
 pub const headland = Perimeter {
   corners: [
-    Stake(east: 0, north: 30),
-    Stake(east: 30, north: 70),
-    Stake(east: 95, north: 80),
-    Stake(east: 140, north: 50),
-    Stake(east: 120, north: 0),
-    Stake(east: 40, north: 0),
+    Corner(east: 0, north: 30),
+    Corner(east: 30, north: 70),
+    Corner(east: 95, north: 80),
+    Corner(east: 140, north: 50),
+    Corner(east: 120, north: 0),
+    Corner(east: 40, north: 0),
   ],
 }
 

@@ -15,40 +15,41 @@ pub type Coordinate = Int where -max_coordinate <= it <= max_coordinate
 pub type Meters = Decimal(2)
 pub type Taped = Meters where 0 <= it <= max_taped
 
-pub data Corner is Json { east: Coordinate, north: Coordinate }
+// Where a corner or a spot is.
+pub data Position is Json { east: Coordinate, north: Coordinate }
 
 // A corner of the fence, with the figure that was taped along the ground from it to the next. Other
 // files can only move it by `move_corner`.
-pub type Stake {
+pub type Corner {
   pub readonly east: Coordinate,
   pub readonly north: Coordinate,
   pub taped: Taped? = none,
 }
 
-pub Stake is Json
+pub Corner is Json
 
-pub type Corners = List<Stake> where min_corners <= it.size <= max_corners
+pub type Corners = List<Corner> where min_corners <= it.size <= max_corners
 pub data Perimeter is Json { corners: Corners }
-pub data Side { from: Corner, to: Corner, taped: Taped? }
+pub data Side { from: Position, to: Position, taped: Taped? }
 
 pub fn corner_name(index: Int) -> Text { "{Char(u8('A' + index))}" }
 
-pub fn Stake.new(east: Coordinate, north: Coordinate) -> Stake { Stake { east, north } }
+pub fn Corner.new(east: Coordinate, north: Coordinate) -> Corner { Corner { east, north } }
 
-pub fn Stake.corner(self) -> Corner { Corner { east: @east, north: @north } }
+pub fn Corner.position(self) -> Position { Position { east: @east, north: @north } }
 
-fn Stake.side_to(self, next: Stake) -> Side {
-  claim result.from == Corner { east: @east, north: @north } and result.taped == @taped
-  claim result.to == Corner { east: next.east, north: next.north }
+fn Corner.side_to(self, next: Corner) -> Side {
+  claim result.from == Position { east: @east, north: @north } and result.taped == @taped
+  claim result.to == Position { east: next.east, north: next.north }
 
-  Side { from: @corner(), to: next.corner(), taped: @taped }
+  Side { from: @position(), to: next.position(), taped: @taped }
 }
 
 pub fn Perimeter.sides(self) -> List<Side> {
   // The sides go to every corner in turn, and back to the first.
-  claim result.size == @corners.size and result[result.size - 1].to == @corners[0].corner()
-  claim every i in 0..result.size { result[i].from == @corners[i].corner() }
-  claim every i in 1..result.size { result[i - 1].to == @corners[i].corner() }
+  claim result.size == @corners.size and result[result.size - 1].to == @corners[0].position()
+  claim every i in 0..result.size { result[i].from == @corners[i].position() }
+  claim every i in 1..result.size { result[i - 1].to == @corners[i].position() }
   claim every i in 0..result.size { result[i].taped == @corners[i].taped }
 
   last = @corners.size - 1
@@ -103,7 +104,7 @@ pub fn Perimeter.length(self) -> Int {
 pub proof fn tapes_only_add(perimeter: Perimeter) {
   spec level = perimeter.sides().sum(side => side.level_length())
   claim perimeter.length() >= level
-  claim if perimeter.corners.all(stake => stake.taped is none) { perimeter.length() == level }
+  claim if perimeter.corners.all(corner => corner.taped is none) { perimeter.length() == level }
 }
 
 // A side is split into equal bays, and each begins with a post. The first of those is at the
@@ -129,12 +130,12 @@ proof fn bays_add_up(sides: [Side], spacing: Spacing) {
   if sides.size > 0 { bays_add_up(sides[..sides.size - 1], spacing) }
 }
 
-pub fn Side.middle(self) -> Corner {
-  Corner { east: (@from.east + @to.east) / 2, north: (@from.north + @to.north) / 2 }
+pub fn Side.middle(self) -> Position {
+  Position { east: (@from.east + @to.east) / 2, north: (@from.north + @to.north) / 2 }
 }
 
 // Whether any point of the side is within so many meters of a place. Nothing is rounded.
-pub fn Side.passes_within(self, meters: Int, place: Corner) -> Bool {
+pub fn Side.passes_within(self, meters: Int, place: Position) -> Bool {
   (east, north) = (@to.east - @from.east, @to.north - @from.north)
   squared_length = @from.squared_distance_to(@to)
 
@@ -146,7 +147,7 @@ pub fn Side.passes_within(self, meters: Int, place: Corner) -> Bool {
   off * off <= meters * meters * squared_length
 }
 
-fn Corner.squared_distance_to(self, other: Corner) -> Int {
+fn Position.squared_distance_to(self, other: Position) -> Int {
   (other.east - @east).pow(2) + (other.north - @north).pow(2)
 }
 
@@ -169,21 +170,21 @@ pub fn Perimeter.split_side(edit self, index: Size) {
   side = @sides().get(index) else return
   middle = side.middle()
   @corners[index].taped = none
-  @corners.insert(index + 1, Stake { east: middle.east, north: middle.north })
+  @corners.insert(index + 1, Corner { east: middle.east, north: middle.north })
 }
 
-pub fn Corner.moved(self, east: Int, north: Int) -> Corner {
-  Corner {
+pub fn Position.moved(self, east: Int, north: Int) -> Position {
+  Position {
     east: (@east + east).clamp(-max_coordinate, max_coordinate),
     north: (@north + north).clamp(-max_coordinate, max_coordinate),
   }
 }
 
-pub fn Perimeter.move_corner(edit self, index: Size, to: Corner) {
+pub fn Perimeter.move_corner(edit self, index: Size, to: Position) {
   require index < @corners.size
   spec before = old @sides()
   claim @corners.size == before.size and every i, side in before {
-    @corners[i].corner() == if i == index { to } else { side.from }
+    @corners[i].position() == if i == index { to } else { side.from }
   }
 
   // A figure belongs to the line that was taped. It stays for as long as that does, and any other
@@ -196,9 +197,9 @@ pub fn Perimeter.move_corner(edit self, index: Size, to: Corner) {
     }
   }
 
-  if to == @corners[index].corner() { return }
+  if to == @corners[index].position() { return }
   @corners[@side_before(index)].taped = none
-  @corners[index] = Stake(to.east, to.north)
+  @corners[index] = Corner(to.east, to.north)
 }
 
 // Returns the index of the side that ends at a corner.
@@ -253,14 +254,14 @@ fn Side.meets(self, other: Side) -> Bool {
 
 fn Side.separates(self, other: Side) -> Bool { @turn_to(other.from) * @turn_to(other.to) < 0 }
 
-fn Side.has(self, corner: Corner) -> Bool {
-  @turn_to(corner) == 0
-    and min(@from.east, @to.east) <= corner.east <= max(@from.east, @to.east)
-    and min(@from.north, @to.north) <= corner.north <= max(@from.north, @to.north)
+fn Side.has(self, place: Position) -> Bool {
+  @turn_to(place) == 0
+    and min(@from.east, @to.east) <= place.east <= max(@from.east, @to.east)
+    and min(@from.north, @to.north) <= place.north <= max(@from.north, @to.north)
 }
 
-// Returns 1 for a corner that's left of this side's line, -1 for one that's right of it, or 0.
-fn Side.turn_to(self, corner: Corner) -> Int {
+// Returns 1 for a place that's left of this side's line, -1 for one that's right of it, or 0.
+fn Side.turn_to(self, place: Position) -> Int {
   (east, north) = (@to.east - @from.east, @to.north - @from.north)
-  (east * (corner.north - @from.north) - north * (corner.east - @from.east)).sign()
+  (east * (place.north - @from.north) - north * (place.east - @from.east)).sign()
 }

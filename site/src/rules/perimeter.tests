@@ -39,7 +39,7 @@ test "a figure that's shorter than the level doesn't count, and goes when its co
   var plot = with_tapes(triangle, [29.99, 40, 0])
   expect plot.sides().map(side => side.taped_length()) == [none, 4000, none]
   expect plot.length() == 12_000
-  plot.move_corner(1, to: Corner { east: 29, north: 0 })
+  plot.move_corner(1, to: Position { east: 29, north: 0 })
   expect plot.sides().map(side => side.taped) == [none, none, 0]
 }
 

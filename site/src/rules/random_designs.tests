@@ -6,7 +6,9 @@ import ./design { Design }
 import ./dimensions { Dimension, range_of }
 import ./fence { Band, Fence, Hood, Mesh, Skirt }
 import ./ground { Ground, Rock }
-import ./perimeter { Meters, Perimeter, Stake, max_coordinate, max_corners, max_taped, min_corners }
+import ./perimeter {
+  Corner, Meters, Perimeter, max_coordinate, max_corners, max_taped, min_corners,
+}
 import ./samples { design_of }
 import ./spots { add_spot }
 import ./supplies {
@@ -123,7 +125,7 @@ pub fn random_perimeter(edit dice: random.Rng) -> Perimeter {
   Perimeter {
     corners: List.filled_by(
       anywhere(edit dice, (min_corners, max_corners)),
-      _ => Stake(
+      _ => Corner(
         east: anywhere(edit dice, (-extent, extent)),
         north: anywhere(edit dice, (-extent, extent)),
       ),

@@ -4,7 +4,7 @@ import ./design { Design, first_design }
 import ./examples { usual_animals }
 import ./fence { Band, Fence, Height, Hood, Skirt }
 import ./ground { Ground, Rock, RockDistance }
-import ./perimeter { Perimeter, Stake, Taped }
+import ./perimeter { Corner, Perimeter, Taped }
 import ./spots { add_spot, only_spot }
 
 pub const hood = Hood { is_fitted: true, overhang: 40, rise: 30 }
@@ -35,7 +35,7 @@ pub const helpless = Abilities {
 }
 
 pub fn outline(points: [(Int, Int)]) -> Perimeter {
-  Perimeter { corners: points.map(((east, north)) => Stake(east, north)) }
+  Perimeter { corners: points.map(((east, north)) => Corner(east, north)) }
 }
 
 // Gives the sides these taped figures, from A–B on.

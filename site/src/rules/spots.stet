@@ -2,7 +2,7 @@
 import json { Json }
 import unicode
 import ./ground { Ground, survey_count }
-import ./perimeter { Corner, Perimeter, Side }
+import ./perimeter { Perimeter, Position, Side }
 
 pub const max_spots = 20
 pub const max_name_length = 30
@@ -12,7 +12,7 @@ const nearness = 5
 
 pub type SpotName = Text where 1 <= it.char_count() <= max_name_length and unicode.trim(it) == it
 
-pub data Spot is Json { name: SpotName, position: Corner, ground: Ground }
+pub data Spot is Json { name: SpotName, position: Position, ground: Ground }
 
 pub type Spots = List<Spot> where 1 <= it.size <= max_spots and are_named_apart(it)
 

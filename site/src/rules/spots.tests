@@ -4,7 +4,7 @@ import ./random_designs { random_perimeter }
 import ./samples { level_ground, outline }
 
 fn spot_at(east: Int, north: Int) -> Spot {
-  Spot { name: "Here", position: Corner { east, north }, ground: level_ground }
+  Spot { name: "Here", position: Position { east, north }, ground: level_ground }
 }
 
 fn spots_on_headland(count: Int) -> Spots {
@@ -29,7 +29,7 @@ test "a side may have no length, or cross the whole plan" {
 }
 
 // Closes in on the side's nearest point, by dropping the farther third each time.
-fn plain_distance(side: Side, place: Corner) -> F64 {
+fn plain_distance(side: Side, place: Position) -> F64 {
   var low = 0.0, high = 1.0
   for _ in 0..90 {
     third = (high - low) / 3.0
@@ -43,7 +43,7 @@ fn plain_distance(side: Side, place: Corner) -> F64 {
   distance_from(side, low, place)
 }
 
-fn distance_from(side: Side, share: F64, place: Corner) -> F64 {
+fn distance_from(side: Side, share: F64, place: Position) -> F64 {
   east = F64(side.from.east) * (1.0 - share) + F64(side.to.east) * share
   north = F64(side.from.north) * (1.0 - share) + F64(side.to.north) * share
   (east - F64(place.east)).hypot(north - F64(place.north))

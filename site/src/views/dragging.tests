@@ -11,7 +11,7 @@ import ../rules/design { Design, first_design }
 import ../rules/examples { Preset }
 import ../rules/fence { Band }
 import ../rules/ground { Rock }
-import ../rules/perimeter { Corner }
+import ../rules/perimeter { Position }
 import ../rules/samples { outline }
 import ../rules/spots { add_spot }
 
@@ -98,7 +98,7 @@ fn crowded_plan(edit dice: random.Rng) -> Design {
   for _ in 0..2 { add_spot(edit design.spots, design.perimeter) }
   design.spots[1].ground.rocks = [Rock { distance: 100, width: 50, height: 90 }]
   for edit spot in design.spots {
-    spot.position = Corner { east: 54 + dice.below(18), north: 44 + dice.below(6) }
+    spot.position = Position { east: 54 + dice.below(18), north: 44 + dice.below(6) }
   }
 
   design
@@ -125,8 +125,8 @@ test "in the plan, a press takes the corner or the spot that's under it, or else
         if spot != design.spots[i] { moved.push(spots[i]) }
       }
 
-      for i, stake in after.perimeter.corners {
-        if stake != design.perimeter.corners[i] { moved.push(corners[i]) }
+      for i, corner in after.perimeter.corners {
+        if corner != design.perimeter.corners[i] { moved.push(corners[i]) }
       }
 
       expect (at, moved) == (at, [part])

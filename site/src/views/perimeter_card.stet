@@ -3,7 +3,7 @@ import fields
 import icons { Icon }
 import extra/data_table { Query, column }
 import widgets/toasts
-import ../rules/perimeter { Corner, Side, corner_name, max_coordinate, max_corners, min_corners }
+import ../rules/perimeter { Position, Side, corner_name, max_coordinate, max_corners, min_corners }
 import ../rules/spots { indexes }
 import ../wording/order { meters }
 import ../wording/survey { move_notice, side_names }
@@ -117,8 +117,8 @@ view CornerCell(index: Size, side: Side, field: Str) {
   }
 }
 
-fn move_corner(index: Size, make_change: fn(edit Corner)) {
-  var to = workbench.kept.perimeter.corners[index].corner()
+fn move_corner(index: Size, make_change: fn(edit Position)) {
+  var to = workbench.kept.perimeter.corners[index].position()
   make_change(edit to)
   notice = move_notice(index, workbench.kept.perimeter)
   workbench.enter_figure(it => it.perimeter.move_corner(index, to), notice)

@@ -26,7 +26,7 @@ pub view Plan() {
   live offsets = marker_offsets(workbench.kept.spots, workbench.kept.perimeter, @frame)
   live places = workbench.design.spots.map(spot => @frame.place(spot.position))
   live markers = List.filled_by(@places.size, index => marker_at(@places[index], @offsets[index]))
-  live corners = @perimeter.corners.map(stake => @frame.place(stake.corner()))
+  live corners = @perimeter.corners.map(corner => @frame.place(corner.position()))
 
   // The markers have left room for these, unless the plan is crowded or something is being dragged.
   live lengths = side_labels(@perimeter, @frame, @places, @markers)
@@ -47,7 +47,7 @@ pub view Plan() {
     (part, right, down) = @hand.travel(pointer, plan_width / @frame.scale) else return
     match part {
       :corner(index) => {
-        to = workbench.kept.perimeter.corners[index].corner().moved(east: right, north: -down)
+        to = workbench.kept.perimeter.corners[index].position().moved(east: right, north: -down)
         notice = move_notice(index, workbench.kept.perimeter)
         workbench.preview(it => it.perimeter.move_corner(index, to), notice)
       }

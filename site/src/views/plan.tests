@@ -5,7 +5,7 @@ import ../page_steps {
 }
 import ../rules/design { Design, first_design }
 import ../rules/examples { Preset }
-import ../rules/perimeter { Corner, Taped }
+import ../rules/perimeter { Position, Taped }
 import ../rules/samples { three_spots, with_rocky_spot }
 import ../rules/spots { add_spot }
 
@@ -40,7 +40,7 @@ test "a spot is dragged in whole meters, by its marker or its dot, as one step" 
   expect spot_rows(tab) == ["Spot 1: E–F: Rats, Cats, Rabbits"]
   tab.pointer_up()
   var wanted = copy first_design
-  wanted.spots[0].position = Corner { east: 80, north: -5 }
+  wanted.spots[0].position = Position { east: 80, north: -5 }
   expect kept_design(tab) == wanted
   tab.click("Undo")
   expect kept_design(tab) == first_design and tab.is_disabled("Undo")
@@ -87,7 +87,7 @@ test "20 markers are in sight and clear of each other, even at one place or far 
   for _ in 1..20 { add_spot(edit design.spots, design.perimeter) }
   tab = open_tab("/")
   tab.resize(each(390, 1280), 800)
-  for last in [Corner { east: 0, north: 30 }, Corner { east: 9999, north: -9999 }] {
+  for last in [Position { east: 0, north: 30 }, Position { east: 9999, north: -9999 }] {
     design.spots[19].position = last
     store_design(tab, design)
     frame = tab.bounding_box(css("#plan"))

@@ -1,7 +1,7 @@
 import test_tabs { BrowserTab, css, open_tab }
 import ../page_steps { enter, kept_design, open_design, pull, shown_spot, spot_rows, ways_in }
 import ../rules/design { first_design }
-import ../rules/perimeter { Corner }
+import ../rules/perimeter { Position }
 import ../rules/samples { level_ground, three_spots, with_rocky_spot }
 
 with test_tabs
@@ -23,7 +23,7 @@ test "a rock at a second spot lets cats in there alone, and costs nothing" {
   tab.click("Add a spot")
   expect shown_spot(tab) == "Spot 2" and tab.texts(css("#score")) == ["3 of 3 species excluded"]
   expect kept_design(tab).spots[1]
-    == Spot { name: "Spot 2", position: Corner { east: 62, north: 75 }, ground: level_ground }
+    == Spot { name: "Spot 2", position: Position { east: 62, north: 75 }, ground: level_ground }
   expect tab.texts(css("#total")) == ["$31,578.00"]
 
   tab.click("Ground")
@@ -90,7 +90,7 @@ test "a suggestion, a grip and a slider each change the shown spot alone" {
 
 test "removing a corner moves no spot, and one that's left off the line still counts" {
   tab = open_design(three_spots())
-  expect three_spots().spots[2].position == Corner { east: 117, north: 65 }
+  expect three_spots().spots[2].position == Position { east: 117, north: 65 }
   ways = ways_in(tab)
   tab.click("Remove corner B")
   expect kept_design(tab).spots == three_spots().spots and ways_in(tab) == ways
@@ -106,7 +106,7 @@ test "removing a corner moves no spot, and one that's left off the line still co
   tab.click("Add a spot")
   expect spot_rows(tab)[1..] == ["Spot 3: C–D: Rats, Rabbits", "Spot 2: B–C: Rats, Rabbits"]
   expect kept_design(tab).spots[2]
-    == Spot { name: "Spot 2", position: Corner { east: 62, north: 75 }, ground: level_ground }
+    == Spot { name: "Spot 2", position: Position { east: 62, north: 75 }, ground: level_ground }
 }
 
 test "the shown spot stays shown as others come and go, here or in another tab" {
