@@ -1,7 +1,7 @@
 // Fits the perimeter and the spots into the plan, with north at the top.
 import ../rules/design { Design }
 import ../rules/perimeter { Perimeter, Position }
-import ./labels { Plot }
+import ./labels { Room }
 import ./scene { Point }
 
 pub const plan_width = 700.0
@@ -35,20 +35,20 @@ pub fn Frame.place(self, position: Position) -> Point {
 }
 
 // The arrow to the north and the corners, as large as they are on a phone.
-pub fn fixtures(perimeter: Perimeter, frame: Frame) -> List<Plot> {
-  var plots: List<Plot> = [Plot { middle: Point { x: 28.0, y: 22.0 }, width: 40.0, height: 24.0 }]
+pub fn fixtures(perimeter: Perimeter, frame: Frame) -> List<Room> {
+  var rooms: List<Room> = [Room { middle: Point { x: 28.0, y: 22.0 }, width: 40.0, height: 24.0 }]
   for corner in perimeter.corners {
-    plots.push(Plot {
+    rooms.push(Room {
       middle: frame.place(corner.position()),
       width: corner_size,
       height: corner_size,
     })
   }
 
-  plots
+  rooms
 }
 
-pub fn is_in_plan(plot: Plot) -> Bool {
-  plot.width / 2.0 <= plot.middle.x <= plan_width - plot.width / 2.0
-    and plot.height / 2.0 <= plot.middle.y <= plan_height - plot.height / 2.0
+pub fn is_in_plan(room: Room) -> Bool {
+  room.width / 2.0 <= room.middle.x <= plan_width - room.width / 2.0
+    and room.height / 2.0 <= room.middle.y <= plan_height - room.height / 2.0
 }

@@ -11,9 +11,9 @@ const name_height = 18
 const above_nest = 46
 
 // The room that something takes up.
-pub data Plot { middle: Point, width: F64, height: F64 }
+pub data Room { middle: Point, width: F64, height: F64 }
 
-pub data Label { text: Text, plot: Plot }
+pub data Label { text: Text, room: Room }
 
 // Returns the levels of the bands' names from the ground up, and then that of the hood's.
 pub fn name_levels(section: Section) -> List<Int> {
@@ -46,20 +46,20 @@ pub fn landmarks(section: Section) -> List<Label> {
   }
 
   var taken = fixtures(section)
-  for edit each in wanted { each.plot = settle(each.plot, edit taken) }
+  for edit each in wanted { each.room = settle(each.room, edit taken) }
   wanted
 }
 
 fn label(text: Str, middle: Point, width: F64) -> Label {
-  Label { text, plot: Plot { middle, width, height: 22.0 } }
+  Label { text, room: Room { middle, width, height: 22.0 } }
 }
 
 // Returns the middle of each move's number, given the moves' lines.
 pub fn step_points(section: Section, lines: [List<Point>]) -> List<Point> {
-  var taken = fixtures(section) + landmarks(section).map(each => each.plot)
+  var taken = fixtures(section) + landmarks(section).map(each => each.room)
   var points = List<Point>()
   for line in lines {
-    points.push(settle(Plot { middle: beside(line), width: 18.0, height: 18.0 }, edit taken).middle)
+    points.push(settle(Room { middle: beside(line), width: 18.0, height: 18.0 }, edit taken).middle)
   }
 
   points
@@ -80,51 +80,51 @@ fn beside(line: [Point]) -> Point {
 }
 
 // The grips and the hood, which no label may cross.
-fn fixtures(section: Section) -> List<Plot> {
-  var plots = grips(section).map(grip => Plot { middle: grip.at, width: 12.0, height: 12.0 })
+fn fixtures(section: Section) -> List<Room> {
+  var rooms = grips(section).map(grip => Room { middle: grip.at, width: 12.0, height: 12.0 })
   fence = section.fence
   if fence.hood.is_fitted {
     middle = point(0, fence.height).part_way(point(fence.lip_distance(), fence.lip_height()), 0.5)
-    plots.push(Plot {
+    rooms.push(Room {
       middle,
       width: F64(fence.hood.overhang + 5),
       height: F64(fence.hood.rise + 5),
     })
   }
 
-  plots
+  rooms
 }
 
-// Moves a plot up or down to the nearest place that's free, and takes that place.
-fn settle(wanted: Plot, edit taken: List<Plot>) -> Plot {
-  var choices: List<Plot> = [wanted]
+// Returns the nearest room above or below the wanted one that's free, and takes it.
+fn settle(wanted: Room, edit taken: List<Room>) -> Room {
+  var choices: List<Room> = [wanted]
   for other in taken {
     clear = (other.height + wanted.height) / 2.0 + 1.0
     for y in [other.middle.y - clear, other.middle.y + clear] {
-      choices.push(Plot { ..wanted, middle: Point { ..wanted.middle, y } })
+      choices.push(Room { ..wanted, middle: Point { ..wanted.middle, y } })
     }
   }
 
-  choices.sort_by(plot => (plot.middle.y - wanted.middle.y).abs())
+  choices.sort_by(room => (room.middle.y - wanted.middle.y).abs())
   free =
-    choices.first_where(plot => plot.is_in_view() and not taken.any(other => plot.overlaps(other)))
-  plot = free else panic("the drawing is taller than all that can be stacked in it")
-  taken.push(plot)
-  plot
+    choices.first_where(room => room.is_in_view() and not taken.any(other => room.overlaps(other)))
+  room = free else panic("the drawing is taller than all that can be stacked in it")
+  taken.push(room)
+  room
 }
 
-fn Plot.is_in_view(self) -> Bool {
+fn Room.is_in_view(self) -> Bool {
   F64(heading_bottom) <= @middle.y - @height / 2.0
     and @middle.y + @height / 2.0 <= F64(scene_bottom)
 }
 
-pub fn Plot.overlaps(self, other: Plot) -> Bool {
+pub fn Room.overlaps(self, other: Room) -> Bool {
   (@middle.x - other.middle.x).abs() < (@width + other.width) / 2.0
     and (@middle.y - other.middle.y).abs() < (@height + other.height) / 2.0
 }
 
 // It's 0 for a point inside.
-pub fn Plot.gap_to(self, at: Point) -> F64 {
+pub fn Room.gap_to(self, at: Point) -> F64 {
   (x, y) = ((at.x - @middle.x).abs() - @width / 2.0, (at.y - @middle.y).abs() - @height / 2.0)
   max(x, 0.0).hypot(max(y, 0.0))
 }

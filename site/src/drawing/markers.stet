@@ -3,7 +3,7 @@
 import ../rules/perimeter { Perimeter }
 import ../rules/spots { Spot }
 import ./frame { Frame, fixtures, is_in_plan }
-import ./labels { Plot }
+import ./labels { Room }
 import ./scene { Point }
 import ./side_labels { side_labels }
 
@@ -16,7 +16,7 @@ const most_steps = 4
 pub fn marker_offsets(spots: [Spot], perimeter: Perimeter, frame: Frame) -> List<Point> {
   choices = nearest_first()
   dots = spots.map(spot => frame.place(spot.position))
-  lengths = side_labels(perimeter, frame, dots).map(label => label.plot)
+  lengths = side_labels(perimeter, frame, dots).map(label => label.room)
   var taken = fixtures(perimeter, frame) + lengths, offsets = List<Point>()
   for at in dots {
     in_view = choices.filter(offset => is_in_plan(marker_at(at, offset)))
@@ -43,7 +43,7 @@ fn nearest_first() -> List<Point> {
   offsets.sorted_by(offset => offset.x.hypot(offset.y))
 }
 
-pub fn marker_at(at: Point, offset: Point) -> Plot {
+pub fn marker_at(at: Point, offset: Point) -> Room {
   middle = Point { x: at.x + offset.x, y: at.y + offset.y }
-  Plot { middle, width: marker_size, height: marker_size }
+  Room { middle, width: marker_size, height: marker_size }
 }

@@ -3,7 +3,7 @@
 import ../rules/perimeter { Perimeter }
 import ../wording/order { length_label }
 import ./frame { Frame, fixtures, is_in_plan }
-import ./labels { Plot }
+import ./labels { Room }
 import ./scene { Point }
 
 const line_height = 24.0
@@ -13,7 +13,7 @@ const dot_size = 11.0
 const too_short = 70.0
 
 // One that's upright reads from the bottom up.
-pub data SideLabel { text: Text, plot: Plot, is_upright: Bool }
+pub data SideLabel { text: Text, room: Room, is_upright: Bool }
 
 data Line { from: Point, to: Point }
 
@@ -22,24 +22,24 @@ pub fn side_labels(
   perimeter: Perimeter,
   frame: Frame,
   dots: [Point],
-  markers: [Plot] = [],
+  markers: [Room] = [],
 ) -> List<SideLabel> {
   sides = perimeter.sides()
   lines = sides.map(side => Line { from: frame.place(side.from), to: frame.place(side.to) })
   is_clockwise = lines.sum(line => line.from.x * line.to.y - line.to.x * line.from.y) > 0.0
   var taken = fixtures(perimeter, frame)
     + markers
-    + dots.map(middle => Plot { middle, width: dot_size, height: dot_size })
+    + dots.map(middle => Room { middle, width: dot_size, height: dot_size })
   var placed = List<SideLabel>()
   for index, line in lines {
     if line.length() <= too_short { continue }
     others = lines[..index] + lines[index + 1..]
     label = choices(length_label(sides[index]), line, is_clockwise).first_where(
-      choice => is_in_plan(choice.plot)
-        and not taken.any(other => other.overlaps(choice.plot))
-        and is_nearest(choice.plot, line, others)
+      choice => is_in_plan(choice.room)
+        and not taken.any(other => other.overlaps(choice.room))
+        and is_nearest(choice.room, line, others)
     ) else continue
-    taken.push(label.plot)
+    taken.push(label.room)
     placed.push(label)
   }
 
@@ -68,7 +68,7 @@ fn choices(text: Str, line: Line, is_clockwise: Bool) -> List<SideLabel> {
         for gap in [7.0, 21.0] {
           away = hand * (depth + gap)
           middle = Point { x: foot.x + left.x * away, y: foot.y + left.y * away }
-          found.push(SideLabel { text, plot: Plot { middle, width, height }, is_upright })
+          found.push(SideLabel { text, room: Room { middle, width, height }, is_upright })
         }
       }
     }
@@ -88,9 +88,9 @@ fn width_of(text: Str) -> F64 {
 
 // It has to be so of the label's middle, and at each size that its print may have. At the very
 // largest it may reach past a corner, and so tie with the next side.
-fn is_nearest(plot: Plot, own: Line, others: [Line]) -> Bool {
+fn is_nearest(room: Room, own: Line, others: [Line]) -> Bool {
   [0.0, 0.55, 0.7, 0.85, 1.0].all(size => {
-    print = Plot { ..plot, width: plot.width * size, height: plot.height * size }
+    print = Room { ..room, width: room.width * size, height: room.height * size }
     least = own.gap_to(print) + if size < 1.0 { 1.0 } else { -0.01 }
     others.all(other => other.gap_to(print) > least)
   })
@@ -98,10 +98,10 @@ fn is_nearest(plot: Plot, own: Line, others: [Line]) -> Bool {
 
 fn Line.length(self) -> F64 { @from.distance_to(@to) }
 
-// It's 0 if the line runs into the plot.
-fn Line.gap_to(self, plot: Plot) -> F64 {
-  (x, y) = (plot.middle.x, plot.middle.y)
-  (across, down) = (plot.width / 2.0, plot.height / 2.0)
+// It's 0 if the line runs into the room.
+fn Line.gap_to(self, room: Room) -> F64 {
+  (x, y) = (room.middle.x, room.middle.y)
+  (across, down) = (room.width / 2.0, room.height / 2.0)
   corners = [
     Point { x: x - across, y: y - down },
     Point { x: x + across, y: y - down },
@@ -109,14 +109,14 @@ fn Line.gap_to(self, plot: Plot) -> F64 {
     Point { x: x - across, y: y + down },
   ]
 
-  bounds = Plot {
+  bounds = Room {
     middle: @from.part_way(@to, 0.5),
     width: (@to.x - @from.x).abs(),
     height: (@to.y - @from.y).abs(),
   }
 
-  if bounds.overlaps(plot) and 0 < corners.count(corner => @has_on_left(corner)) < 4 { return 0.0 }
-  var least = min(plot.gap_to(@from), plot.gap_to(@to))
+  if bounds.overlaps(room) and 0 < corners.count(corner => @has_on_left(corner)) < 4 { return 0.0 }
+  var least = min(room.gap_to(@from), room.gap_to(@to))
   for corner in corners { least = min(least, corner.distance_to(@nearest_to(corner))) }
   least
 }

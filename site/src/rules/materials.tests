@@ -91,11 +91,11 @@ fn rolls_for(roll: Roll, lap: Int, width: Int, length: Int) -> Int {
 }
 
 // Returns each line's quantity and price, worked out without any of the code that it checks.
-fn plain_order(built: Fence, plot: Perimeter, stock: Supplies) -> List<(Int, Money)> {
-  (corners, lap) = (plot.corners.size, stock.overlap)
+fn plain_order(built: Fence, perimeter: Perimeter, stock: Supplies) -> List<(Int, Money)> {
+  (corners, lap) = (perimeter.corners.size, stock.overlap)
   var length = 0, posts = 0
-  for i, from in plot.corners {
-    to = plot.corners[(i + 1) % corners]
+  for i, from in perimeter.corners {
+    to = perimeter.corners[(i + 1) % corners]
     square = ((to.east - from.east).pow(2) + (to.north - from.north).pow(2)) * 10_000
     taped = from.taped?.units else 0
     side = max(F64(square).sqrt().ceil(), F64(taped))

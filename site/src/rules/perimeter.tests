@@ -13,12 +13,12 @@ test "a side that doesn't divide evenly gets one more bay" {
 }
 
 test "a corner is added halfway along a side, and the last three stay" {
-  var plot = copy triangle
-  plot.split_side(2)
-  expect plot == outline([(0, 0), (30, 0), (30, 40), (15, 20)]) and plot.area() == 600
-  plot.remove_corner(3)
-  plot.remove_corner(0)
-  expect plot == triangle
+  var perimeter = copy triangle
+  perimeter.split_side(2)
+  expect perimeter == outline([(0, 0), (30, 0), (30, 40), (15, 20)]) and perimeter.area() == 600
+  perimeter.remove_corner(3)
+  perimeter.remove_corner(0)
+  expect perimeter == triangle
 }
 
 test "a fence that runs into itself has no area" {
@@ -29,34 +29,34 @@ test "a fence that runs into itself has no area" {
 }
 
 test "a taped side goes by its figure, and the area by the corners" {
-  plot = with_tapes(triangle, [30.01, none, 30_000])
-  expect plot.sides().map(side => side.length()) == [3001, 4000, 3_000_000]
-  expect plot.sides().map(side => side.bays(300)) == [11, 14, 10_000]
-  expect plot.length() == 3_007_001 and plot.area() == 600
+  perimeter = with_tapes(triangle, [30.01, none, 30_000])
+  expect perimeter.sides().map(side => side.length()) == [3001, 4000, 3_000_000]
+  expect perimeter.sides().map(side => side.bays(300)) == [11, 14, 10_000]
+  expect perimeter.length() == 3_007_001 and perimeter.area() == 600
 }
 
 test "a figure that's shorter than the level doesn't count, and goes when its corner moves" {
-  var plot = with_tapes(triangle, [29.99, 40, 0])
-  expect plot.sides().map(side => side.taped_length()) == [none, 4000, none]
-  expect plot.length() == 12_000
-  plot.move_corner(1, to: Position { east: 29, north: 0 })
-  expect plot.sides().map(side => side.taped) == [none, none, 0]
+  var perimeter = with_tapes(triangle, [29.99, 40, 0])
+  expect perimeter.sides().map(side => side.taped_length()) == [none, 4000, none]
+  expect perimeter.length() == 12_000
+  perimeter.move_corner(1, to: Position { east: 29, north: 0 })
+  expect perimeter.sides().map(side => side.taped) == [none, none, 0]
 }
 
 const taped_square = with_tapes(outline([(0, 0), (0, 9), (9, 9), (9, 0)]), [11, 12, 13, 14])
 
 test "adding a corner clears only the side that it's on" {
-  var plot = copy taped_square
-  plot.split_side(1)
-  expect plot.sides().map(side => side.taped) == [11, none, none, 13, 14]
-  plot.split_side(4)
-  expect plot.sides().map(side => side.taped) == [11, none, none, 13, none, none]
+  var perimeter = copy taped_square
+  perimeter.split_side(1)
+  expect perimeter.sides().map(side => side.taped) == [11, none, none, 13, 14]
+  perimeter.split_side(4)
+  expect perimeter.sides().map(side => side.taped) == [11, none, none, 13, none, none]
 }
 
 fn tapes_without(corner: Size) -> List<Taped?> {
-  var plot = copy taped_square
-  plot.remove_corner(corner)
-  plot.sides().map(side => side.taped)
+  var perimeter = copy taped_square
+  perimeter.remove_corner(corner)
+  perimeter.sides().map(side => side.taped)
 }
 
 test "removing a corner clears only its own two sides" {

@@ -134,16 +134,16 @@ pub fn random_perimeter(edit dice: random.Rng) -> Perimeter {
 }
 
 // Tapes most sides, at any figure, or at one that's close to the level length on either hand.
-pub fn randomly_taped(edit dice: random.Rng, take plot: Perimeter) -> Perimeter {
-  for index, side in plot.sides() {
-    plot.corners[index].taped = match dice.below(3) {
+pub fn randomly_taped(edit dice: random.Rng, take perimeter: Perimeter) -> Perimeter {
+  for index, side in perimeter.sides() {
+    perimeter.corners[index].taped = match dice.below(3) {
       0 => none
       1 => Meters.units(anywhere(edit dice, (0, max_taped.units)))
       else => Meters.units(max(side.level_length() + dice.below(12) - 2, 0))
     }
   }
 
-  plot
+  perimeter
 }
 
 fn random_price(edit dice: random.Rng) -> Price {

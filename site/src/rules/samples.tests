@@ -39,9 +39,9 @@ pub fn outline(points: [(Int, Int)]) -> Perimeter {
 }
 
 // Gives the sides these taped figures, from A–B on.
-pub fn with_tapes(take plot: Perimeter, figures: [Taped?]) -> Perimeter {
-  for index, figure in figures { plot.corners[index].taped = figure }
-  plot
+pub fn with_tapes(take perimeter: Perimeter, figures: [Taped?]) -> Perimeter {
+  for index, figure in figures { perimeter.corners[index].taped = figure }
+  perimeter
 }
 
 // The first design, with this fence, and this ground at its one spot.

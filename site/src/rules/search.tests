@@ -1,4 +1,4 @@
-import ./fence { Band, Fence, Skirt }
+import ./fence { Band, Fence }
 import ./ground { Ground, Rock }
 import ./moves { Kind, Place }
 import ./samples { bare_fence, helpless, hood, level_ground, skirt }

@@ -13,7 +13,7 @@ pub view Labels(section: Section) {
 
   <Heading/>
   for index, label in landmarks(section) key index {
-    <text class="scale" x={label.plot.middle.x} y={label.plot.middle.y}>{label.text}</text>
+    <text class="scale" x={label.room.middle.x} y={label.room.middle.y}>{label.text}</text>
   }
   if fence.skirt.is_fitted {
     <text class="part" x={bracket_x + 7} y={fence.skirt.depth + 18}>

@@ -3,7 +3,7 @@ import browser
 import markup
 import ../drawing/frame { Frame, plan_height, plan_width }
 import ../drawing/handles { Handle, Shape }
-import ../drawing/labels { Plot }
+import ../drawing/labels { Room }
 import ../drawing/markers { marker_at, marker_offsets }
 import ../drawing/scene { Point, point_list }
 import ../drawing/side_labels { side_labels }
@@ -81,7 +81,7 @@ pub view Plan() {
       <polygon points={point_list(@corners)}/>
       for index, side in @perimeter.sides() key index { <SideDrawing side={side} frame={@frame}/> }
       for index, label in @lengths key index {
-        (at, turn) = (label.plot.middle, if label.is_upright { -90 } else { 0 })
+        (at, turn) = (label.room.middle, if label.is_upright { -90 } else { 0 })
         <text class="length" x={at.x} y={at.y} transform="rotate({turn} {at.x} {at.y})">
           {label.text}
         </text>
@@ -119,7 +119,7 @@ pub view Plan() {
 }
 
 // These are the shapes that are drawn, in the same order, with their outlines and plan.css's sizes.
-fn handles(places: [Point], markers: [Plot], corners: [Point]) -> List<Handle<Part>> {
+fn handles(places: [Point], markers: [Room], corners: [Point]) -> List<Handle<Part>> {
   var found = List<Handle<Part>>()
   for index, at in places {
     found.push(Handle { part: :spot(index), at, shape: :disc(5.0) })

@@ -79,8 +79,8 @@ test "every length that's shown is whole, is clear of all else, and is nearest i
   tab = open_on(medium)
   var dice = random.new(seed), shown = 0
   for _ in 0..40 {
-    plot = randomly_taped(edit dice, random_perimeter(edit dice))
-    shown += checked_lengths(tab, surveyed(plot, [1, 4, 20][dice.below(3)])).size
+    perimeter = randomly_taped(edit dice, random_perimeter(edit dice))
+    shown += checked_lengths(tab, surveyed(perimeter, [1, 4, 20][dice.below(3)])).size
   }
 
   expect shown >= 40
@@ -92,13 +92,13 @@ test "on a plot of four sides, none that's drawn as long as a third of the plan 
   tab = open_on(medium)
   var dice = random.new(seed)
   for _ in 0..40 {
-    plot = randomly_taped(edit dice, random_field(edit dice))
-    shown = checked_lengths(tab, surveyed(plot, 1 + dice.below(4)))
+    perimeter = randomly_taped(edit dice, random_field(edit dice))
+    shown = checked_lengths(tab, surveyed(perimeter, 1 + dice.below(4)))
     corners = tab.bounding_boxes(css("#plan .knob")).map(middle_of)
     third = tab.bounding_box(css("#plan")).width / 3.0
-    for i, side in plot.sides() {
+    for i, side in perimeter.sides() {
       if corners[i].distance_to(corners[(i + 1) % 4]) >= third {
-        expect (plot, shown.has(length_label(side))) == (plot, true)
+        expect (perimeter, shown.has(length_label(side))) == (perimeter, true)
       }
     }
   }
@@ -123,9 +123,9 @@ test "taped labels are in sight, and clear of the corners and the markers, even 
   tab = open_tab("/")
   tab.resize(each(390, 1280), 800)
   cases: List<(Perimeter, Taped)> = [(first_design.perimeter, 90.25), (wide, 29_999.99)]
-  for (plot, figure) in cases {
-    taped = with_tapes(plot, plot.corners.map(_ => some(figure)))
-    expect checked_lengths(tab, surveyed(taped, 8)).size == plot.corners.size
+  for (perimeter, figure) in cases {
+    taped = with_tapes(perimeter, perimeter.corners.map(_ => some(figure)))
+    expect checked_lengths(tab, surveyed(taped, 8)).size == perimeter.corners.size
   }
 }
 
