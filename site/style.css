@@ -48,12 +48,12 @@ input.figure:invalid { border-color: var(--destructive); outline-color: var(--de
 /* A handle to drag, in either drawing. */
 .draggable { cursor: move }
 .draggable.upright { cursor: ns-resize }
-.grip .target { fill: var(--primary); opacity: 0; pointer-events: none }
+.handle .target { fill: var(--primary); opacity: 0; pointer-events: none }
 .draggable:hover .pointed .target { opacity: 0.2; pointer-events: auto }
-.grip .knob { fill: #fff; stroke: #27604a; stroke-width: 2 }
+.handle .knob { fill: #fff; stroke: #27604a; stroke-width: 2 }
 
 /* A drag may remove what's under the finger, and the page would then scroll if that had the touch. */
-:is(#section, #plan) > :not(.grip) { pointer-events: none }
+:is(#section, #plan) > :not(.handle) { pointer-events: none }
 
 .unbroken { white-space: nowrap }
 .detail { display: block; color: var(--muted-foreground); font-size: 0.8rem; line-height: 1.25 }
@@ -68,6 +68,6 @@ input.figure:invalid { border-color: var(--destructive); outline-color: var(--de
 
 @media print {
   :root { --paper: #fff; color-scheme: light }
-  .screen-only, #section .grip { display: none !important }
+  .screen-only, #section .handle { display: none !important }
   .sheet-card { break-inside: avoid; print-color-adjust: exact }
 }

@@ -7,7 +7,7 @@ import ./rules/design { Design, first_design }
 // A key that's held on a slider makes hundreds of steps, and a design is small, so all are kept.
 var history = History<Design>.new(max_steps: Size.max_items())
 
-// This is the design as it would be if the slider or the grip that's held were let go.
+// This is the design as it would be if the slider or the handle that's held were let go.
 var draft: Design? = none
 
 // If the draft changes a figure that the planner didn't, this says so once it's kept.

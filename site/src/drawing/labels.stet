@@ -3,7 +3,7 @@
 import ../rules/fence { max_height }
 import ../rules/ground { survey_count, survey_step }
 import ../rules/section { Section }
-import ./grips { grips }
+import ./adjusters { adjusters }
 import ./scene { Point, heading_bottom, point, scene_bottom, scene_left }
 import ./trail { along }
 
@@ -79,9 +79,10 @@ fn beside(line: [Point]) -> Point {
   Point { x: middle.x + dx, y: middle.y + dy }
 }
 
-// The grips and the hood, which no label may cross.
+// The adjusters and the hood, which no label may cross.
 fn fixtures(section: Section) -> List<Room> {
-  var rooms = grips(section).map(grip => Room { middle: grip.at, width: 12.0, height: 12.0 })
+  var rooms =
+    adjusters(section).map(adjuster => Room { middle: adjuster.at, width: 12.0, height: 12.0 })
   fence = section.fence
   if fence.hood.is_fitted {
     middle = point(0, fence.height).part_way(point(fence.lip_distance(), fence.lip_height()), 0.5)

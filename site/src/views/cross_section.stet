@@ -1,6 +1,6 @@
-// The cross section, with grips that reshape it.
+// The cross section, with adjusters that reshape it.
 import markup
-import ../drawing/grips { Grip, grips }
+import ../drawing/adjusters { Adjuster, adjusters }
 import ../drawing/handles { Handle }
 import ../drawing/scene { Point, scene_height, scene_left, scene_top, scene_width }
 import ../workbench
@@ -11,22 +11,22 @@ import ./landscape { Landscape }
 import ./trails { Trails }
 
 pub view CrossSection() {
-  live handles =
-    grips(workbench.section).map(grip => Handle { part: grip, at: grip.at, shape: :disc(6.0) })
+  live handles = adjusters(workbench.section)
+    .map(adjuster => Handle { part: adjuster, at: adjuster.at, shape: :disc(6.0) })
   live hand =
-    drag<Grip>(@handles, Point { x: F64(scene_left), y: F64(scene_top) }, F64(scene_width))
+    drag<Adjuster>(@handles, Point { x: F64(scene_left), y: F64(scene_top) }, F64(scene_width))
 
   fn follow(pointer: PointerEvent) {
     @hand.aim(pointer)
-    (grip, right, down) = @hand.travel(pointer, F64(scene_width)) else return
-    workbench.preview(it => grip.drag(edit it, workbench.shown, left: -right, up: -down))
+    (adjuster, right, down) = @hand.travel(pointer, F64(scene_width)) else return
+    workbench.preview(it => adjuster.drag(edit it, workbench.shown, left: -right, up: -down))
   }
 
   <h2 id="shown-spot">{workbench.spot.name}</h2>
   <svg
     id="section"
     class.draggable={@hand.pointed is not none}
-    class.upright={@hand.pointed is some(grip) and grip.outward is none}
+    class.upright={@hand.pointed is some(adjuster) and adjuster.outward is none}
     viewBox="{scene_left} {scene_top} {scene_width} {scene_height}"
     role="img"
     aria-label="Cross section of the fence and the ground outside it, at {workbench.spot.name}"
@@ -40,12 +40,12 @@ pub view CrossSection() {
     <FenceDrawing section={workbench.section}/>
     <Trails/>
     <Labels section={workbench.section}/>
-    for grip in grips(workbench.section) {
+    for adjuster in adjusters(workbench.section) {
       <g
-        class="grip"
-        class.pointed={@hand.pointed?.name == grip.name}
-        transform="translate({grip.at.x} {grip.at.y})"
-        data-tip={markup.attribute_text("Drag {grip.name}")}
+        class="handle"
+        class.pointed={@hand.pointed?.name == adjuster.name}
+        transform="translate({adjuster.at.x} {adjuster.at.y})"
+        data-tip={markup.attribute_text("Drag {adjuster.name}")}
       >
         <circle class="target" r="17"/>
         <circle class="knob" r="5"/>

@@ -3,7 +3,7 @@ import ../page_steps { drag_by, enter, open_on, open_touch_screen, pull, ways_in
 
 with test_tabs
 
-test "the verdict follows a grip while it's still held" {
+test "the verdict follows an adjuster while it's still held" {
   tab = open_tab("/")
   pull(tab, "#section", from: (-50.0, 30.0), to: (-70.0, 40.0))
   expect ways_in(tab) == "- Through Over - - -"
@@ -39,7 +39,7 @@ test "a touch that's interrupted changes nothing" {
   expect tab.value("Hood overhang") == "45"
 }
 
-test "a band's grip moves its seam, and each band is drawn in its own weave" {
+test "a band's adjuster moves its seam, and each band is drawn in its own weave" {
   tab = open_tab("/")
   pull(tab, "#section", from: (17.0, -80.0), to: (17.0, -120.0))
   tab.pointer_up()
@@ -48,7 +48,7 @@ test "a band's grip moves its seam, and each band is drawn in its own weave" {
   expect tab.attribute(upper, "y") == "-190" and tab.attribute(upper, "height") == "70"
 }
 
-test "a grip on the ground moves only its own point" {
+test "an adjuster on the ground moves only its own point" {
   tab = open_tab("/")
   pull(tab, "#section", from: (-300.0, -25.0), to: (-320.0, 40.0))
   tab.pointer_up()
@@ -83,7 +83,7 @@ test "a finger can take a band's seam past the top of the fence, and back" {
   expect tab.value("Band 1 height") == "150"
 }
 
-test "where a band ends at the top of the fence, the grip there is the fence's" {
+test "where a band ends at the top of the fence, the adjuster there is the fence's" {
   tab = open_tab("/")
   tab.type("Band 1 height slider", "190")
   pull(tab, "#section", from: (17.0, -190.0), to: (17.0, -220.0))

@@ -2,7 +2,7 @@
 // from the shapes that Chromium has drawn.
 import random
 import test_tabs { BrowserTab, css, open_tab }
-import ../drawing/grips { grips }
+import ../drawing/adjusters { adjusters }
 import ../drawing/scene { Point }
 import ../page_steps {
   Medium, drag_by, kept_design, open_on, open_touch_screen, pull, store_design, view_box,
@@ -159,13 +159,14 @@ test "in the cross section, a press takes the dot that's under it, or else the n
   for _ in 0..2 {
     design = crowded_section(edit dice)
     store_design(tab, design)
-    dots = grips(design.section(0))
-    shapes = measure(tab, "#section", ".knob", dots.map(grip => grip.name))
+    dots = adjusters(design.section(0))
+    shapes = measure(tab, "#section", ".knob", dots.map(adjuster => adjuster.name))
     for (at, part) in presses(edit dice, shapes) {
       after = dragged(tab, "#section", at, pointer)
-      moved =
-        dots.filter(grip => grip.upward.read_from(after, 0) != grip.upward.read_from(design, 0))
-      expect (at, moved.map(grip => grip.name)) == (at, [part])
+      moved = dots.filter(
+        adjuster => adjuster.upward.read_from(after, 0) != adjuster.upward.read_from(design, 0)
+      )
+      expect (at, moved.map(adjuster => adjuster.name)) == (at, [part])
     }
   }
 }

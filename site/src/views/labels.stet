@@ -1,4 +1,4 @@
-// The words in the cross section, which are drawn over everything but the grips.
+// The words in the cross section, which are drawn over everything but the adjusters.
 import ../drawing/labels { landmarks, name_levels }
 import ../drawing/scene { heading_bottom, scene_left, scene_right }
 import ../rules/fence { Panel }

@@ -10,7 +10,7 @@ polygon {
 .posts { stroke: light-dark(#7a5532, #d1a679); stroke-width: 5; stroke-dasharray: 0 1; stroke-linecap: round }
 text { fill: var(--foreground); font-size: 13px; text-anchor: middle }
 .length { dominant-baseline: central }
-.grip text { fill: #27604a; font-size: 12px; font-weight: 700 }
+.handle text { fill: #27604a; font-size: 12px; font-weight: 700 }
 
 .leader { stroke: var(--foreground); stroke-width: 1.2; pointer-events: none }
 .place { fill: var(--foreground) }
@@ -20,12 +20,12 @@ text { fill: var(--foreground); font-size: 13px; text-anchor: middle }
 .ring { fill: none }
 .shown .ring { fill: var(--card); stroke: var(--foreground); stroke-width: 2 }
 .tag { fill: #fff; stroke: var(--foreground) }
-.grip .number { font-size: 12px; translate: none }
+.handle .number { font-size: 12px; translate: none }
 .legend { overflow-wrap: anywhere }
 
 @media (width < 40rem) {
-  text, .grip text { font-size: 19px }
-  .grip text { translate: 0 3px }
+  text, .handle text { font-size: 19px }
+  .handle text { translate: 0 3px }
   .knob, .target { scale: 1.6 }
   .marker > * { scale: 1.35 }
 }

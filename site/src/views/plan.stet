@@ -1,4 +1,5 @@
-// The fence from above, with a dot for each post, a grip on each corner and a marker for each spot.
+// The fence from above, with a dot for each post, a handle on each corner and a marker for each
+// spot.
 import browser
 import markup
 import ../drawing/frame { Frame, plan_height, plan_width }
@@ -87,20 +88,20 @@ pub view Plan() {
         </text>
       }
       for index, at in @places key index {
-        <SpotGrip index={index} at={at}>
+        <SpotHandle index={index} at={at}>
           <path class="leader" d="M0 0L{@offsets[index].x} {@offsets[index].y}"/>
           <circle class="place" r="5"/>
-        </SpotGrip>
+        </SpotHandle>
       }
       // No marker is crossed by another's line.
       for index, at in @places key index {
-        <SpotGrip index={index} at={at}>
+        <SpotHandle index={index} at={at}>
           <Marker index={index} offset={@offsets[index]}/>
-        </SpotGrip>
+        </SpotHandle>
       }
       for index, at in @corners key index {
         <g
-          class="grip"
+          class="handle"
           transform="translate({at.x} {at.y})"
           class.pointed={@hand.pointed == Part.corner(index)}
         >
@@ -155,12 +156,12 @@ view SideDrawing(side: Side, frame: Frame) {
   />
 }
 
-view SpotGrip(index: Size, at: Point, children: view()) {
+view SpotHandle(index: Size, at: Point, children: view()) {
   name = workbench.design.spots[index].name
   intruders = intruder_names(findings.report.intruders(index))
 
   <g
-    class="grip"
+    class="handle"
     transform="translate({at.x} {at.y})"
     data-tip={markup.attribute_text("What gets in at {name}: {intruders}")}
   >

@@ -69,7 +69,7 @@ test "pressing a way keeps the shown spot if it's open there, and else shows the
   expect tab.is_disabled("Undo")
 }
 
-test "a suggestion, a grip and a slider each change the shown spot alone" {
+test "a suggestion, an adjuster and a slider each change the shown spot alone" {
   set_time_limit(120s)
   tab = open_design(three_spots())
   tab.click("Show Spot 2")

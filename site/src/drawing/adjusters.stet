@@ -1,4 +1,4 @@
-// The handles in the cross section, and what dragging each of them does.
+// An adjuster is a white dot in the cross section, with the dimensions that dragging it changes.
 import ../rules/design { Design }
 import ../rules/dimensions { Dimension }
 import ../rules/ground { survey_step }
@@ -8,20 +8,22 @@ import ./scene { Point, apron, mesh_thickness, point }
 const behind_mesh = -mesh_thickness - 5
 
 // Dragging it up adds to `upward`, and dragging it away from the fence adds to `outward`.
-pub data Grip { key name: Text, at: Point, upward: Dimension, outward: Dimension? = none }
+pub data Adjuster { key name: Text, at: Point, upward: Dimension, outward: Dimension? = none }
 
-pub fn grips(section: Section) -> List<Grip> { ground_grips(section) + fence_grips(section) }
+pub fn adjusters(section: Section) -> List<Adjuster> {
+  ground_adjusters(section) + fence_adjusters(section)
+}
 
-fn ground_grips(section: Section) -> List<Grip> {
-  var found = List<Grip>()
+fn ground_adjusters(section: Section) -> List<Adjuster> {
+  var found = List<Adjuster>()
   for index, elevation in section.ground.survey {
     at = point((index + 1) * survey_step, elevation)
-    found.push(Grip { name: "the ground at {index + 1} m", at, upward: :elevation(index) })
+    found.push(Adjuster { name: "the ground at {index + 1} m", at, upward: :elevation(index) })
   }
 
   for index, top in section.rock_tops {
     at = point((top.near + top.far) / 2, top.height)
-    found.push(Grip {
+    found.push(Adjuster {
       name: "rock {index + 1}",
       at,
       upward: :rock_height(index),
@@ -32,33 +34,33 @@ fn ground_grips(section: Section) -> List<Grip> {
   found
 }
 
-fn fence_grips(section: Section) -> List<Grip> {
+fn fence_adjusters(section: Section) -> List<Adjuster> {
   fence = section.fence
-  var found = List<Grip>()
+  var found = List<Adjuster>()
 
-  // A band that's dragged to the top keeps its grip, which is then hidden under the fence's.
+  // A band that's dragged to the top keeps its adjuster, which is then hidden under the fence's.
   for index in 0..min(fence.lower_bands.size, section.panels.size) {
     at = point(behind_mesh, section.panels[index].top)
-    found.push(Grip { name: "the top of band {index + 1}", at, upward: :band(index) })
+    found.push(Adjuster { name: "the top of band {index + 1}", at, upward: :band(index) })
   }
 
   top = point(behind_mesh, fence.height)
-  found.push(Grip { name: "the top of the fence", at: top, upward: :height })
+  found.push(Adjuster { name: "the top of the fence", at: top, upward: :height })
   if fence.hood.is_fitted {
     at = point(fence.lip_distance(), fence.lip_height())
-    found.push(Grip { name: "the hood", at, upward: :hood_rise, outward: :overhang })
+    found.push(Adjuster { name: "the hood", at, upward: :hood_rise, outward: :overhang })
   }
 
   if fence.skirt.is_fitted {
     at = apron(section)[0]
-    found.push(Grip { name: "the skirt", at, upward: :skirt_depth, outward: :skirt_width })
+    found.push(Adjuster { name: "the skirt", at, upward: :skirt_depth, outward: :skirt_width })
   }
 
   found
 }
 
-// `left` and `up` are how far the grip has come since the drag began, in centimeters.
-pub fn Grip.drag(self, edit design: Design, spot: Size, left: Int, up: Int) {
+// `left` and `up` are how far the adjuster has come since the drag began, in centimeters.
+pub fn Adjuster.drag(self, edit design: Design, spot: Size, left: Int, up: Int) {
   growth = if @upward == :skirt_depth { -up } else { up }
   @upward.set(edit design, spot, @upward.read_from(design, spot) + growth)
   if @outward is some(outward) {
