@@ -3,7 +3,8 @@ import ../rules/design { Design }
 import ../rules/dimensions { Dimension }
 import ../rules/ground { survey_step }
 import ../rules/section { Section }
-import ./scene { Point, apron, mesh_thickness, point }
+import ./geometry { Point }
+import ./scene { apron, mesh_thickness, point }
 
 const behind_mesh = -mesh_thickness - 5
 

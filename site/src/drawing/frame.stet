@@ -1,8 +1,7 @@
 // Fits the perimeter and the spots into the plan, with north at the top.
 import ../rules/design { Design }
 import ../rules/perimeter { Perimeter, Position }
-import ./labels { Room }
-import ./scene { Point }
+import ./geometry { Point, Room }
 
 pub const plan_width = 700.0
 pub const plan_height = 380.0

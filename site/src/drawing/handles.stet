@@ -1,6 +1,6 @@
 // Finds what a press in either drawing is meant for. A handle is any shape that can be dragged: an
 // adjuster, a corner, or a spot's dot or marker.
-import ./scene { Point }
+import ./geometry { Point }
 
 // Each has the distance from its middle to its edge, or for a diamond to its tips.
 pub type Shape = disc(F64) | square(F64) | diamond(F64)

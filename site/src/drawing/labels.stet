@@ -4,14 +4,12 @@ import ../rules/fence { max_height }
 import ../rules/ground { survey_count, survey_step }
 import ../rules/section { Section }
 import ./adjusters { adjusters }
-import ./scene { Point, heading_bottom, point, scene_bottom, scene_left }
+import ./geometry { Point, Room }
+import ./scene { heading_bottom, point, scene_bottom, scene_left }
 import ./trail { along }
 
 const name_height = 18
 const above_nest = 46
-
-// The room that something takes up.
-pub data Room { middle: Point, width: F64, height: F64 }
 
 pub data Label { text: Text, room: Room }
 
@@ -108,24 +106,13 @@ fn settle(wanted: Room, edit taken: List<Room>) -> Room {
 
   choices.sort_by(room => (room.middle.y - wanted.middle.y).abs())
   free =
-    choices.first_where(room => room.is_in_view() and not taken.any(other => room.overlaps(other)))
+    choices.first_where(room => is_in_scene(room) and not taken.any(other => room.overlaps(other)))
   room = free else panic("the drawing is taller than all that can be stacked in it")
   taken.push(room)
   room
 }
 
-fn Room.is_in_view(self) -> Bool {
-  F64(heading_bottom) <= @middle.y - @height / 2.0
-    and @middle.y + @height / 2.0 <= F64(scene_bottom)
-}
-
-pub fn Room.overlaps(self, other: Room) -> Bool {
-  (@middle.x - other.middle.x).abs() < (@width + other.width) / 2.0
-    and (@middle.y - other.middle.y).abs() < (@height + other.height) / 2.0
-}
-
-// It's 0 for a point inside.
-pub fn Room.gap_to(self, at: Point) -> F64 {
-  (x, y) = ((at.x - @middle.x).abs() - @width / 2.0, (at.y - @middle.y).abs() - @height / 2.0)
-  max(x, 0.0).hypot(max(y, 0.0))
+fn is_in_scene(room: Room) -> Bool {
+  F64(heading_bottom) <= room.middle.y - room.height / 2.0
+    and room.middle.y + room.height / 2.0 <= F64(scene_bottom)
 }

@@ -3,8 +3,7 @@
 import ../rules/perimeter { Perimeter }
 import ../rules/spots { Spot }
 import ./frame { Frame, fixtures, is_in_plan }
-import ./labels { Room }
-import ./scene { Point }
+import ./geometry { Point, Room }
 import ./side_labels { side_labels }
 
 const marker_size = 42.0

@@ -2,6 +2,7 @@
 // Outside is to the left and y runs downward, so distances and heights are both negated.
 import ../rules/ground { Distance, Ground, Ledge, survey_step }
 import ../rules/section { Section }
+import ./geometry { Point }
 
 pub const scene_left = -540
 pub const scene_top = -408
@@ -16,19 +17,7 @@ pub const heading_bottom = -378
 // The mesh is given some thickness, so that its weave can be seen.
 pub const mesh_thickness = 12
 
-pub data Point { x: F64, y: F64 }
-
-pub fn Point.distance_to(self, other: Point) -> F64 { (other.x - @x).hypot(other.y - @y) }
-
-pub fn Point.part_way(self, other: Point, share: F64) -> Point {
-  Point { x: @x + (other.x - @x) * share, y: @y + (other.y - @y) * share }
-}
-
 pub fn point(distance: Int, height: Int) -> Point { Point { x: F64(-distance), y: F64(-height) } }
-
-pub fn point_list(points: [Point]) -> Text {
-  points.map(at => "{at.x.round_to(1)},{at.y.round_to(1)}").join(" ")
-}
 
 pub fn surface(ground: Ground) -> List<Point> {
   var points: List<Point> = [point(-scene_right, 0), point(0, 0)]

@@ -3,8 +3,7 @@
 import ../rules/perimeter { Perimeter }
 import ../wording/order { length_label }
 import ./frame { Frame, fixtures, is_in_plan }
-import ./labels { Room }
-import ./scene { Point }
+import ./geometry { Point, Room }
 
 const line_height = 24.0
 const dot_size = 11.0

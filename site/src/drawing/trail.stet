@@ -4,7 +4,8 @@ import ../rules/ground { Ledge, max_distance }
 import ../rules/moves { Move, Place, grip }
 import ../rules/section { Section }
 import ../rules/verdict { Route }
-import ./scene { Point, apron, mesh_thickness, point }
+import ./geometry { Point }
+import ./scene { apron, mesh_thickness, point }
 
 const curve_pieces = 16
 const visible_scrape = 12

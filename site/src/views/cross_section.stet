@@ -1,8 +1,9 @@
 // The cross section, with adjusters that reshape it.
 import markup
 import ../drawing/adjusters { Adjuster, adjusters }
+import ../drawing/geometry { Point }
 import ../drawing/handles { Handle }
-import ../drawing/scene { Point, scene_height, scene_left, scene_top, scene_width }
+import ../drawing/scene { scene_height, scene_left, scene_top, scene_width }
 import ../workbench
 import ./dragging { drag }
 import ./fence_drawing { FenceDrawing }

@@ -1,5 +1,5 @@
+import ../drawing/geometry { Point }
 import ../drawing/handles { Handle, part_at }
-import ../drawing/scene { Point }
 import ../workbench
 
 // A press may miss a handle by so many of a drawing's own units, or so many pixels if that's more.

@@ -3,7 +3,7 @@
 import random
 import test_tabs { BrowserTab, css, open_tab }
 import ../drawing/adjusters { adjusters }
-import ../drawing/scene { Point }
+import ../drawing/geometry { Point }
 import ../page_steps {
   Medium, drag_by, kept_design, open_on, open_touch_screen, pull, store_design, view_box,
 }

@@ -1,5 +1,6 @@
 // The fence in the cross section.
-import ../drawing/scene { apron, mesh_thickness, point, point_list }
+import ../drawing/geometry { point_list }
+import ../drawing/scene { apron, mesh_thickness, point }
 import ../rules/fence { Fence, Mesh, Panel }
 import ../rules/materials { post_length }
 import ../rules/section { Section }

@@ -1,7 +1,6 @@
 // The sky, the ground and the nests, which the fence is drawn over.
-import ../drawing/scene {
-  point_list, rock_outline, scene_height, scene_left, scene_top, scene_width, soil, surface,
-}
+import ../drawing/geometry { point_list }
+import ../drawing/scene { rock_outline, scene_height, scene_left, scene_top, scene_width, soil, surface }
 import ../rules/ground { Distance, Ground }
 import ../rules/section { Section }
 

@@ -3,10 +3,9 @@
 import browser
 import markup
 import ../drawing/frame { Frame, plan_height, plan_width }
+import ../drawing/geometry { Point, Room, point_list }
 import ../drawing/handles { Handle, Shape }
-import ../drawing/labels { Room }
 import ../drawing/markers { marker_at, marker_offsets }
-import ../drawing/scene { Point, point_list }
 import ../drawing/side_labels { side_labels }
 import ../findings
 import ../rules/perimeter { Side, corner_name }

@@ -1,7 +1,7 @@
 // Measures the lengths that Chromium draws in the plan, on plots of every shape.
 import random
 import test_tabs { BoundingBox, BrowserTab, css, open_tab }
-import ../drawing/scene { Point }
+import ../drawing/geometry { Point }
 import ../page_steps { Medium, is_inside, open_on, store_design }
 import ../rules/design { Design, first_design }
 import ../rules/perimeter { Perimeter, Taped }

@@ -1,5 +1,5 @@
 // The animal itself, at some share of the way along its track.
-import ../drawing/scene { Point }
+import ../drawing/geometry { Point }
 import ../drawing/trail { along }
 import ../rules/verdict { Attempt }
 import ./silhouettes { Silhouette }

@@ -1,6 +1,6 @@
 // The routes that are drawn over the cross section.
+import ../drawing/geometry { Point, point_list }
 import ../drawing/labels { step_points }
-import ../drawing/scene { Point, point_list }
 import ../drawing/trail { Trail }
 import ../findings
 import ../rules/animals { Species }
