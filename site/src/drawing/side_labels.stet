@@ -1,7 +1,7 @@
 // Finds each side's length a place in the plan where it can be read, and can't be taken for another
 // side's. The sizes allow for a phone, where the print is largest.
 import ../rules/perimeter { Perimeter }
-import ../wording/order { length_label }
+import ../wording/sides { length_label }
 import ./frame { Frame, fixtures, is_in_plan }
 import ./geometry { Point, Room }
 

@@ -3,11 +3,12 @@ import ./choices { candidates, is_choice, is_milder, is_series, raised_hoods }
 import ./design { Design }
 import ./fence { Fence, Height, Hood, Mesh, Overhang, Skirt }
 import ./ground { Ground }
+import ./indexes { indexes }
 import ./moves { Move }
 import ./perimeter { Perimeter }
 import ./report { Report, attempts }
 import ./search { find_route, is_still_open }
-import ./spots { Spot, indexes }
+import ./spots { Spot }
 import ./verdict { Attempt }
 
 pub type Fix =

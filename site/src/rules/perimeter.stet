@@ -1,6 +1,7 @@
 // The fence line. Corners and taped figures are in meters, and lengths in centimeters.
 import json { Json }
 import ./fence { Spacing }
+import ./indexes { indexes }
 import ./lengths { diagonal }
 
 pub const min_corners = 3
@@ -57,6 +58,12 @@ pub fn Perimeter.sides(self) -> List<Side> {
     @corners.size,
     i => @corners[i].side_to(@corners[if i == last { 0 } else { i + 1 }]),
   )
+}
+
+// Returns the indexes of the sides that pass a test.
+pub fn Perimeter.sides_where(self, passes: fn(Side) -> Bool) -> List<Size> {
+  sides = @sides()
+  indexes(sides.size).filter(index => passes(sides[index]))
 }
 
 // It's rounded up to the next centimeter, so that nothing is ordered short.

@@ -1,10 +1,10 @@
 // What gets in at each spot of a design, and what that comes to for the whole fence.
 import ./animals { Age, Animal, Species }
 import ./design { Design }
+import ./indexes { indexes }
 import ./moves { Way, is_route }
 import ./search { find_route }
 import ./section { Section }
-import ./spots { indexes }
 import ./verdict { Attempt, Route, Verdict, is_kept_out, routes_to_draw }
 
 // Each spot has a section, and a verdict on each species.

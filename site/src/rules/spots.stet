@@ -2,6 +2,7 @@
 import json { Json }
 import unicode
 import ./ground { Ground, survey_count }
+import ./indexes { indexes }
 import ./perimeter { Perimeter, Position, Side }
 
 pub const max_spots = 20
@@ -35,20 +36,12 @@ pub fn Spot.is_on(self, side: Side) -> Bool { side.passes_within(nearness, @posi
 
 // Returns the indexes of the sides that it's on.
 pub fn Spot.sides(self, perimeter: Perimeter) -> List<Size> {
-  sides = perimeter.sides()
-  indexes(sides.size).filter(index => @is_on(sides[index]))
+  perimeter.sides_where(side => @is_on(side))
 }
 
 // Returns the indexes of the sides that have no spot.
 pub fn unsurveyed_sides(spots: [Spot], perimeter: Perimeter) -> List<Size> {
-  sides = perimeter.sides()
-  indexes(sides.size).filter(index => not spots.any(spot => spot.is_on(sides[index])))
-}
-
-pub fn indexes(count: Size) -> List<Size> {
-  claim every index: Size { result.has(index) == (index < count) }
-
-  List.filled_by(count, index => index)
+  perimeter.sides_where(side => not spots.any(spot => spot.is_on(side)))
 }
 
 pub fn add_spot(edit spots: Spots, perimeter: Perimeter) {

@@ -1,6 +1,8 @@
 // The sky, the ground and the nests, which the fence is drawn over.
 import ../drawing/geometry { point_list }
-import ../drawing/scene { rock_outline, scene_height, scene_left, scene_top, scene_width, soil, surface }
+import ../drawing/scene {
+  rock_outline, scene_height, scene_left, scene_top, scene_width, soil, surface,
+}
 import ../rules/ground { Distance, Ground }
 import ../rules/section { Section }
 

@@ -1,15 +1,13 @@
-import ../rules/spots { indexes }
-import ../wording/survey { side_names }
+import ../wording/sides { side_names }
 import ../workbench
 import ./phrase { Phrase }
 
 // The perimeter and the materials both say this, since either may be read without the other.
 pub view LevelNote() {
   live perimeter = workbench.design.perimeter
-  live sides = @perimeter.sides()
-  live level = indexes(@sides.size).filter(index => @sides[index].taped_length() is none)
+  live level = @perimeter.sides_where(side => side.taped_length() is none)
 
-  if @level.size == @sides.size {
+  if @level.size == @perimeter.corners.size {
     <small class="muted level-note">
       "Lengths are measured on the level. Allow extra where the line runs over hills."
     </small>

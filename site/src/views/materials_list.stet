@@ -1,7 +1,8 @@
 import browser
 import icons { Icon }
 import extra/data_table { column }
-import ../wording/order { dollars, order_csv, order_rows }
+import ../wording/amounts { dollars }
+import ../wording/order { order_csv, order_rows }
 import ../workbench
 import ./level_note { LevelNote }
 import ./measure { Measure }

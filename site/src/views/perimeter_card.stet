@@ -3,10 +3,10 @@ import fields
 import icons { Icon }
 import extra/data_table { Query, column }
 import widgets/toasts
+import ../rules/indexes { indexes }
 import ../rules/perimeter { Position, Side, corner_name, max_coordinate, max_corners, min_corners }
-import ../rules/spots { indexes }
-import ../wording/order { meters }
-import ../wording/survey { move_notice, side_names }
+import ../wording/amounts { meters }
+import ../wording/sides { move_notice, side_names }
 import ../workbench
 import ./figure_field { TapedField, WholeField }
 import ./level_note { LevelNote }
@@ -43,9 +43,8 @@ pub view PerimeterCard() {
 // It goes under the table, since a press that enters a figure mustn't move the rows from under it.
 view ShortTapes() {
   live perimeter = workbench.design.perimeter
-  live sides = @perimeter.sides()
-  live short = indexes(@sides.size)
-    .filter(index => @sides[index].taped is not none and @sides[index].taped_length() is none)
+  live short =
+    @perimeter.sides_where(side => side.taped is not none and side.taped_length() is none)
 
   if not @short.is_empty() {
     <p id="short-tapes" class="alert warning" role="alert">
@@ -68,7 +67,7 @@ view CornerTable() {
     column("bays", "To the next", numeric: true, cell_class: "wrap", has_data: false),
     data_table.actions_column("Add or remove", width: 48),
   ]
-  live rows = List.filled_by(@sides.size, index => CornerRow { index })
+  live rows = indexes(@sides.size).map(index => CornerRow { index })
   live table =
     data_table.table(@rows, row => "{row.index}", @columns, Query { page_size: max_corners })
 

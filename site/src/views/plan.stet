@@ -9,7 +9,8 @@ import ../drawing/markers { marker_at, marker_offsets }
 import ../drawing/side_labels { side_labels }
 import ../findings
 import ../rules/perimeter { Side, corner_name }
-import ../wording/survey { intruder_names, move_notice }
+import ../wording/sides { move_notice }
+import ../wording/survey { intruder_names }
 import ../workbench
 import ./dragging { drag }
 

@@ -8,7 +8,8 @@ import ../rules/perimeter { Perimeter, Taped }
 import ../rules/random_designs { random_perimeter, randomly_taped }
 import ../rules/samples { outline, with_tapes }
 import ../rules/spots { add_spot }
-import ../wording/order { length_label, meters }
+import ../wording/amounts { meters }
+import ../wording/sides { length_label }
 
 with test_tabs
 

@@ -3,8 +3,10 @@ import fields
 import icons { Icon }
 import extra/data_table { Query, column }
 import ../findings
-import ../rules/spots { Spot, add_spot, indexes, max_spots, remove_spot }
-import ../wording/survey { intruder_names, side_names, spot_figures }
+import ../rules/indexes { indexes }
+import ../rules/spots { Spot, add_spot, max_spots, remove_spot }
+import ../wording/sides { side_names }
+import ../wording/survey { intruder_names, spot_figures }
 import ../workbench
 import ./phrase { Phrase }
 import ./remove_button { RemoveButton }

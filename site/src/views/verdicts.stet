@@ -4,7 +4,7 @@ import ../rules/animals { Abilities, Ability, Age }
 import ../rules/report { Standing }
 import ../rules/spots { unsurveyed_sides }
 import ../rules/verdict { Attempt }
-import ../wording/survey { side_names }
+import ../wording/sides { side_names }
 import ../workbench
 import ./phrase { Phrase }
 import ./silhouettes { Portrait }

@@ -2,7 +2,7 @@
 import ../rules/design { Design }
 import ../rules/fence { Skirt }
 import ../rules/fixes { Fix, Warning }
-import ./order { dollars }
+import ./amounts { dollars }
 
 pub fn fix_label(fix: Fix, design: Design) -> Text {
   match fix {

@@ -3,8 +3,8 @@ import csv
 import fields
 import ../rules/design { Design }
 import ../rules/materials { Item, Line, Part, post_length }
-import ../rules/perimeter { Side }
 import ../rules/supplies { Layout, Money }
+import ./amounts { meters }
 
 pub data OrderRow { item: Text, detail: Text, quantity: Int, unit: Text, cost: Money }
 pub OrderRow is fields.Fields
@@ -53,18 +53,6 @@ fn lap_advice(part: Part, layout: Layout) -> Str {
   } else {
     ""
   }
-}
-
-pub fn meters(centimeters: Int) -> Text { "{F64(centimeters) / 100.0} m" }
-
-pub fn length_label(side: Side) -> Text {
-  if side.taped_length() is some(length) { "{meters(length)} taped" } else { meters(side.length()) }
-}
-
-pub fn dollars(amount: Money) -> Text {
-  require amount >= 0
-
-  "${(amount.units / 100).with_commas()}.{(amount.units % 100).zero_pad(2)}"
 }
 
 pub fn order_csv(rows: [OrderRow]) -> Text {
