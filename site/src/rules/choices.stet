@@ -1,4 +1,5 @@
-// The changes that a suggestion is chosen from, in order of size.
+// The changes that a suggestion is chosen from, in order of size. These are only guesses until the
+// search in offers.stet agrees.
 import ./animals { Abilities }
 import ./dimensions { Dimension, range_of }
 import ./fence { Height, Mesh, Overhang, Skirt, SkirtDepth, SkirtWidth }

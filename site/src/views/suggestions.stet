@@ -1,7 +1,8 @@
 // Offers the changes that would close the featured route's way in.
 import ../findings
-import ../rules/fixes { Offer, offers }
+import ../rules/offers { Offer, offers }
 import ../rules/verdict { Attempt }
+import ../rules/warnings { warnings }
 import ../wording/advice { cost_change, fix_label, spot_names, warning_text }
 import ../workbench
 import ./phrase { Phrase }
@@ -36,7 +37,7 @@ view FixButton(offer: Offer, shown: Size) {
     if not offer.still_open.is_empty() {
       <small class="detail remaining">"Still open at {spot_names(offer.still_open, design)}"</small>
     }
-    for warning in fix.warnings(findings.report, shown) {
+    for warning in warnings(fix, findings.report, shown) {
       <small class="detail caution">{warning_text(warning, design)}</small>
     }
   </button>

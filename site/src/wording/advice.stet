@@ -1,7 +1,8 @@
 // Puts a fix into words, with what it does to the cost.
 import ../rules/design { Design }
 import ../rules/fence { Skirt }
-import ../rules/fixes { Fix, Warning }
+import ../rules/fixes { Fix }
+import ../rules/warnings { Warning }
 import ./amounts { dollars }
 
 pub fn fix_label(fix: Fix, design: Design) -> Text {

@@ -2,9 +2,12 @@ import random
 import ./animals { Abilities, Age, Species }
 import ./design { first_design }
 import ./examples { Preset }
+import ./fence { Mesh, Skirt }
+import ./indexes { indexes }
 import ./moves { Way }
 import ./random_designs { random_abilities, random_survey, randomly_taped }
 import ./samples { rock_by_sheet, tall_rock_by_mesh }
+import ./warnings { Warning, warnings }
 
 const farm = Design { ..first_design, fence: Preset.farm_netting.fence() }
 
@@ -51,7 +54,7 @@ test "a suggestion allows for a reach from a rock to the mesh" {
 test "so does the warning that a change lets another animal in" {
   var design = rock_by_sheet(18)
   design.fence.height = 100
-  expect Fix.raise(150).warnings(Report(design), 0) == Age.all.map(age => Warning {
+  expect warnings(Fix.raise(150), Report(design), 0) == Age.all.map(age => Warning {
     attempt: Attempt { species: :rat, age, way: :through },
     spots: [0],
   })
@@ -173,7 +176,7 @@ test "taping the sides changes no verdict, no suggestion and no warning" {
       wanted = offers(level, shown, route.attempt)
       expect offers(taped, shown, route.attempt) == wanted
       for offer in wanted {
-        expect offer.fix.warnings(taped, shown) == offer.fix.warnings(level, shown)
+        expect warnings(offer.fix, taped, shown) == warnings(offer.fix, level, shown)
         compared += 1
       }
     }
