@@ -16,11 +16,11 @@ pub helper drag<T: Owned + Copy>(handles: [Handle<T>], top_left: Point, width: F
   // This is the part that's held, or else the one that a press would take.
   pub var pointed: T? = none
 
-  pub live is_holding = @held is not none and workbench.is_previewing
+  pub live is_holding = @held is not none and workbench.is_dragging
 
   // If the part has been removed, the pointer's release may never be heard.
   task forget_part {
-    run while not workbench.is_previewing
+    run while not workbench.is_dragging
 
     @held = none
   }
@@ -39,7 +39,7 @@ pub helper drag<T: Owned + Copy>(handles: [Handle<T>], top_left: Point, width: F
     aim(pointer)
     part = @pointed else return
     @held = (part, pointer)
-    workbench.preview(_ => {})
+    workbench.begin_drag()
   }
 
   // Returns the part, and how far right and down it has come in the drawing's own units.

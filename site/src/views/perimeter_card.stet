@@ -2,11 +2,10 @@
 import fields
 import icons { Icon }
 import extra/data_table { Query, column }
-import widgets/toasts
 import ../rules/indexes { indexes }
 import ../rules/perimeter { Position, Side, corner_name, max_coordinate, max_corners, min_corners }
 import ../wording/amounts { meters }
-import ../wording/sides { move_notice, side_names }
+import ../wording/sides { side_names }
 import ../workbench
 import ./figure_field { TapedField, WholeField }
 import ./level_note { LevelNote }
@@ -92,7 +91,7 @@ view CornerCell(index: Size, side: Side, field: Str) {
       figure={side.from.east}
       unit={:m}
       range={(-max_coordinate, max_coordinate)}
-      on.enter={move_corner(index, it => it.east = value)}
+      on.enter={enter_coordinate(index, it => it.east = value)}
     />
     "north" => <WholeField
       class="coordinate"
@@ -100,7 +99,7 @@ view CornerCell(index: Size, side: Side, field: Str) {
       figure={side.from.north}
       unit={:m}
       range={(-max_coordinate, max_coordinate)}
-      on.enter={move_corner(index, it => it.north = value)}
+      on.enter={enter_coordinate(index, it => it.north = value)}
     />
     "taped" => <TapedField
       class="taped"
@@ -116,32 +115,21 @@ view CornerCell(index: Size, side: Side, field: Str) {
   }
 }
 
-fn move_corner(index: Size, make_change: fn(edit Position)) {
+fn enter_coordinate(index: Size, make_change: fn(edit Position)) {
   var to = workbench.kept.perimeter.corners[index].position()
   make_change(edit to)
-  notice = move_notice(index, workbench.kept.perimeter)
-  workbench.enter_figure(it => it.perimeter.move_corner(index, to), notice)
+  workbench.enter_corner(index, to)
 }
 
 view CornerButtons(index: Size) {
   live count = workbench.design.perimeter.corners.size
-
-  fn add() {
-    tell_of_cleared_tapes([index])
-    workbench.change(it => it.perimeter.split_side(index))
-  }
-
-  fn remove() {
-    tell_of_cleared_tapes([workbench.kept.perimeter.side_before(index), index])
-    workbench.change(it => it.perimeter.remove_corner(index))
-  }
 
   <button
     class="ghost small icon screen-only"
     aria-label="Add a corner after {corner_name(index)}"
     data-tip="Add a corner after this one"
     disabled={@count == max_corners}
-    on.click={add()}
+    on.click={workbench.change_corners(:add_after(index))}
   >
     <Icon name={icons.plus}/>
   </button>
@@ -149,15 +137,6 @@ view CornerButtons(index: Size) {
     name="corner {corner_name(index)}"
     data-tip="Remove this corner"
     disabled={@count == min_corners}
-    on.remove={remove()}
+    on.remove={workbench.change_corners(:remove(index))}
   />
-}
-
-// These sides are about to be replaced, and their taped lengths go with them.
-fn tell_of_cleared_tapes(sides: [Size]) {
-  perimeter = workbench.kept.perimeter
-  taped = sides.filter(index => perimeter.corners[index].taped is not none)
-  if taped.is_empty() { return }
-  names = side_names(taped, perimeter)
-  toasts.show("The taped length is cleared from what was {names}. Undo brings it back.")
 }

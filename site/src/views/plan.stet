@@ -9,7 +9,6 @@ import ../drawing/markers { marker_at, marker_offsets }
 import ../drawing/side_labels { side_labels }
 import ../findings
 import ../rules/perimeter { Side, corner_name }
-import ../wording/sides { move_notice }
 import ../wording/survey { intruder_names }
 import ../workbench
 import ./dragging { drag }
@@ -49,8 +48,7 @@ pub view Plan() {
     match part {
       :corner(index) => {
         to = workbench.kept.perimeter.corners[index].position().moved(east: right, north: -down)
-        notice = move_notice(index, workbench.kept.perimeter)
-        workbench.preview(it => it.perimeter.move_corner(index, to), notice)
+        workbench.preview_corners(:move(index, to))
       }
       :spot(index) => {
         to = workbench.kept.spots[index].position.moved(east: right, north: -down)
