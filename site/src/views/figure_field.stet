@@ -1,6 +1,6 @@
 // Fields for figures and names, which say what they take whenever they refuse one. Each is tied to
 // a var of its own, which is none while its text doesn't read, since no handler would hear of that
-// otherwise.
+// otherwise. Stet can't tie a var whose type is generic, so `Field` is lent it.
 import editing { Draft }
 import widgets/toasts
 import ../rules/lengths { Unit }
@@ -19,25 +19,16 @@ pub view WholeField(
 ) {
   var typed: Int? = figure
 
-  task follow_figure {
-    restart on figure
-
-    @typed = figure
-  }
-
-  fn enter() {
-    if @typed is some(wanted) and range.0 <= wanted <= range.1 { return on.enter(wanted) }
-    refuse(name, "a whole number of {unit.plural} from {range.0} to {range.1}")
-    @typed = figure
-  }
-
   <Field
+    name={name}
+    takes="a whole number of {unit.plural} from {range.0} to {range.1}"
+    entered={some(figure)}
+    typed={edit @typed}
+    read={whole => if range.0 <= (try whole) <= range.1 { whole } else { none }}
+    on.enter={on.enter(value)}
     class="figure"
-    aria-label={name}
     inputmode={if range.0 < 0 { "text" } else { "numeric" }}
     value={edit @typed}
-    on.change={enter()}
-    on.revert={@typed = figure}
     ...
   />
 }
@@ -45,53 +36,35 @@ pub view WholeField(
 pub view PriceField(name: Str, price: Price, on.enter: Price, ...input) {
   var typed: Price? = price
 
-  task follow_price {
-    restart on price
-
-    @typed = price
-  }
-
-  fn enter() {
-    if @typed is some(wanted) { return on.enter(wanted) }
-    refuse(name, "a number of dollars from 0 to {max_price.units / 100}, with up to two decimals")
-    @typed = price
-  }
-
   <Field
+    name={name}
+    takes="a number of dollars from 0 to {max_price.units / 100}, with up to two decimals"
+    entered={some(price)}
+    typed={edit @typed}
+    read={amount => amount}
+    on.enter={on.enter(value)}
     class="figure"
-    aria-label={name}
     inputmode="decimal"
     value={edit @typed}
-    on.change={enter()}
-    on.revert={@typed = price}
     ...
   />
 }
 
 // A draft keeps the text, which tells a field that was emptied from one that doesn't read.
 pub view TapedField(name: Str, taped: Taped?, on.enter: Taped?, ...input) {
-  var typed = draft_of(taped)
-
-  task follow_taped {
-    restart on taped
-
-    @typed = draft_of(taped)
-  }
-
-  fn enter() {
-    if @typed.text().is_blank() { return on.enter(none) }
-    if @typed.value() is some(wanted) { return on.enter(wanted) }
-    refuse(name, "a number of meters from 0 to {max_taped.units / 100}, with up to two decimals")
-    @typed = draft_of(taped)
-  }
+  live entered = draft_of(taped)
+  var typed = @entered
 
   <Field
+    name={name}
+    takes="a number of meters from 0 to {max_taped.units / 100}, with up to two decimals"
+    entered={@entered}
+    typed={edit @typed}
+    read={draft => read_taped(draft)}
+    on.enter={on.enter(value)}
     class="figure"
-    aria-label={name}
     inputmode="decimal"
     value={edit @typed}
-    on.change={enter()}
-    on.revert={@typed = draft_of(taped)}
     ...
   />
 }
@@ -103,39 +76,65 @@ fn draft_of(taped: Taped?) -> Draft<Taped> {
   draft
 }
 
+// A blank is taken, and means that the side isn't taped.
+fn read_taped(draft: Draft<Taped>) -> Taped?? {
+  if draft.text().is_blank() { some(none) } else { some(some(try draft.value())) }
+}
+
 pub view SpotNameField(spots: [Spot], index: Size, on.enter: SpotName) {
-  live name = Text(spots[index].name)
-  var typed = @name
+  live entered = Text(spots[index].name)
+  var typed = @entered
 
-  task follow_name {
-    restart on @name
-
-    @typed = @name
-  }
-
-  fn enter() {
-    if name_for(spots, index, @typed) is some(wanted) {
-      @typed = wanted
-      return on.enter(wanted)
-    }
-
-    refuse("Spot name", "1 to {max_name_length} characters, and no other spot's name")
-    @typed = @name
+  // If only spaces were added, the name doesn't change, and the field would go on showing them.
+  fn enter(trimmed: SpotName) {
+    @typed = trimmed
+    on.enter(trimmed)
   }
 
   <Field
-    aria-label="Spot name"
+    name="Spot name"
+    takes="1 to {max_name_length} characters, and no other spot's name"
+    entered={@entered}
+    typed={edit @typed}
+    read={text => name_for(spots, index, text)}
+    on.enter={enter(value)}
     autocomplete="off"
     value={edit @typed}
-    on.change={enter()}
-    on.revert={@typed = @name}
   />
+}
+
+// Enters what `read` makes of the typing. The field goes back to what's entered if that's none, if
+// the design changes, or if an undo step strays.
+view Field<Typed: Copy + Owned + Equal, Value: Copy + Owned>(
+  name: Str,
+  takes: Str,
+  entered: Typed,
+  edit typed: Typed,
+  read: fn(Typed) -> Value?,
+  on.enter: Value,
+  ...input,
+) {
+  fn revert() { @typed = entered }
+
+  task follow_design {
+    restart on entered
+
+    revert()
+  }
+
+  fn enter() {
+    if read(@typed) is some(wanted) { return on.enter(wanted) }
+    toasts.show("{name}: This takes {takes}.", kind: :warning)
+    revert()
+  }
+
+  <OwnUndoInput aria-label={name} on.change={enter()} on.stray={revert()} .../>
 }
 
 // The browser has one list of undo steps for the whole page, and replays them even on text that the
 // page has since rewritten. So a step may only bring back what has been in this field since it was
-// last rewritten or left. After any other, `on.revert` asks for what's entered.
-view Field(on.revert, ...input) {
+// last rewritten or left. After any other, `on.stray` says that the text is wrong.
+view OwnUndoInput(on.stray, ...input) {
   var held = List<Text>()
 
   fn before_edit(change: TextEvent, text: Str) {
@@ -146,7 +145,7 @@ view Field(on.revert, ...input) {
   }
 
   fn after_edit(change: TextEvent, text: Str) {
-    if change.input_type.starts_with("history") and not @held.has(text) { return on.revert() }
+    if change.input_type.starts_with("history") and not @held.has(text) { return on.stray() }
     @held.push(text)
   }
 
@@ -157,5 +156,3 @@ view Field(on.revert, ...input) {
     ...
   />
 }
-
-fn refuse(name: Str, takes: Str) { toasts.show("{name}: This takes {takes}.", kind: :warning) }
