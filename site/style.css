@@ -50,7 +50,7 @@ input.figure:invalid { border-color: var(--destructive); outline-color: var(--de
 .draggable.upright { cursor: ns-resize }
 .handle .target { fill: var(--primary); opacity: 0; pointer-events: none }
 .draggable:hover .pointed .target { opacity: 0.2; pointer-events: auto }
-.handle .knob { fill: #fff; stroke: #27604a; stroke-width: 2 }
+.handle .knob { fill: #fff; stroke: #27604a }
 
 /* A drag may remove what's under the finger, and the page would then scroll if that had the touch. */
 :is(#section, #plan) > :not(.handle) { pointer-events: none }

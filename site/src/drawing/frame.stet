@@ -2,11 +2,14 @@
 import ../rules/design { Design }
 import ../rules/perimeter { Perimeter, Position }
 import ./geometry { Point, Room }
+import ./handle_sizes { corner_room, marker_room }
 
 pub const plan_width = 700.0
 pub const plan_height = 380.0
 const margin = 50.0
-const corner_size = 38.0
+
+// A corner or a marker at the edge of the frame is still whole.
+expect margin >= max(corner_room, marker_room) / 2.0
 
 // `scale` is the plan's units to a meter, and `east` and `north` are at its middle.
 pub data Frame { scale: F64, east: F64, north: F64 }
@@ -39,8 +42,8 @@ pub fn fixtures(perimeter: Perimeter, frame: Frame) -> List<Room> {
   for corner in perimeter.corners {
     rooms.push(Room {
       middle: frame.place(corner.position()),
-      width: corner_size,
-      height: corner_size,
+      width: corner_room,
+      height: corner_room,
     })
   }
 

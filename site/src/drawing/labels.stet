@@ -5,6 +5,7 @@ import ../rules/ground { survey_count, survey_step }
 import ../rules/section { Section }
 import ./adjusters { adjusters }
 import ./geometry { Point, Room }
+import ./handle_sizes { adjuster_room }
 import ./scene { heading_bottom, point, scene_bottom, scene_left }
 import ./trail { along }
 
@@ -79,8 +80,8 @@ fn beside(line: [Point]) -> Point {
 
 // The adjusters and the hood, which no label may cross.
 fn fixtures(section: Section) -> List<Room> {
-  var rooms =
-    adjusters(section).map(adjuster => Room { middle: adjuster.at, width: 12.0, height: 12.0 })
+  var rooms = adjusters(section)
+    .map(adjuster => Room { middle: adjuster.at, width: adjuster_room, height: adjuster_room })
   fence = section.fence
   if fence.hood.is_fitted {
     middle = point(0, fence.height).part_way(point(fence.lip_distance(), fence.lip_height()), 0.5)

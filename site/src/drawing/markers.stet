@@ -1,12 +1,11 @@
 // Finds each spot's marker a place in the plan where it can be seen and pressed. Spots may share a
-// position with each other or a corner. The sizes allow for a phone, where the print is largest.
+// position with each other or a corner.
 import ../rules/perimeter { Perimeter }
 import ../rules/spots { Spot }
 import ./frame { Frame, fixtures, is_in_plan }
 import ./geometry { Point, Room }
+import ./handle_sizes { marker_room }
 import ./side_labels { side_labels }
-
-const marker_size = 42.0
 
 // A marker stands up to this many of its own widths from its spot.
 const most_steps = 4
@@ -33,8 +32,8 @@ fn nearest_first() -> List<Point> {
   for down in -most_steps..=most_steps {
     for right in -most_steps..=most_steps {
       offsets.push(Point {
-        x: F64(right) * (marker_size + 1.0),
-        y: F64(down) * (marker_size + 1.0),
+        x: F64(right) * (marker_room + 1.0),
+        y: F64(down) * (marker_room + 1.0),
       })
     }
   }
@@ -44,5 +43,5 @@ fn nearest_first() -> List<Point> {
 
 pub fn marker_at(at: Point, offset: Point) -> Room {
   middle = Point { x: at.x + offset.x, y: at.y + offset.y }
-  Room { middle, width: marker_size, height: marker_size }
+  Room { middle, width: marker_room, height: marker_room }
 }

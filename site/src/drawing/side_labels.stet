@@ -4,9 +4,9 @@ import ../rules/perimeter { Perimeter }
 import ../wording/sides { length_label }
 import ./frame { Frame, fixtures, is_in_plan }
 import ./geometry { Point, Room }
+import ./handle_sizes { corner_room, spot_dot_room }
 
 const line_height = 24.0
-const dot_size = 11.0
 
 // A side that's drawn no longer than this has no label.
 const too_short = 70.0
@@ -28,7 +28,7 @@ pub fn side_labels(
   is_clockwise = lines.sum(line => line.from.x * line.to.y - line.to.x * line.from.y) > 0.0
   var taken = fixtures(perimeter, frame)
     + markers
-    + dots.map(middle => Room { middle, width: dot_size, height: dot_size })
+    + dots.map(middle => Room { middle, width: spot_dot_room, height: spot_dot_room })
   var placed = List<SideLabel>()
   for index, line in lines {
     if line.length() <= too_short { continue }
@@ -64,7 +64,7 @@ fn choices(text: Str, line: Line, is_clockwise: Bool) -> List<SideLabel> {
         foot = line.from.part_way(line.to, share)
 
         // The first gap clears a spot's dot, and the second a corner.
-        for gap in [7.0, 21.0] {
+        for gap in [spot_dot_room / 2.0 + 1.5, corner_room / 2.0 + 2.0] {
           away = hand * (depth + gap)
           middle = Point { x: foot.x + left.x * away, y: foot.y + left.y * away }
           found.push(SideLabel { text, room: Room { middle, width, height }, is_upright })

@@ -2,18 +2,20 @@
 import markup
 import ../drawing/adjusters { Adjuster, adjusters }
 import ../drawing/geometry { Point }
+import ../drawing/handle_sizes { adjuster_halo_radius, adjuster_radius, adjuster_shape }
 import ../drawing/handles { Handle }
 import ../drawing/scene { scene_height, scene_left, scene_top, scene_width }
 import ../workbench
 import ./dragging { drag }
 import ./fence_drawing { FenceDrawing }
+import ./knob { Knob }
 import ./labels { Labels }
 import ./landscape { Landscape }
 import ./trails { Trails }
 
 pub view CrossSection() {
   live handles = adjusters(workbench.section)
-    .map(adjuster => Handle { part: adjuster, at: adjuster.at, shape: :disc(6.0) })
+    .map(adjuster => Handle { part: adjuster, at: adjuster.at, shape: adjuster_shape })
   live hand =
     drag<Adjuster>(@handles, Point { x: F64(scene_left), y: F64(scene_top) }, F64(scene_width))
 
@@ -48,8 +50,7 @@ pub view CrossSection() {
         transform="translate({adjuster.at.x} {adjuster.at.y})"
         data-tip={markup.attribute_text("Drag {adjuster.name}")}
       >
-        <circle class="target" r="17"/>
-        <circle class="knob" r="5"/>
+        <Knob radius={adjuster_radius} halo_radius={adjuster_halo_radius}/>
       </g>
     }
   </svg>

@@ -1,4 +1,5 @@
 import ../drawing/geometry { Point }
+import ../drawing/handle_sizes { phone_query }
 import ../drawing/handles { Handle, part_at }
 import ../workbench
 
@@ -30,7 +31,7 @@ pub helper drag<T: Owned + Copy>(handles: [Handle<T>], top_left: Point, width: F
     scale = width / pointer.width
     at = Point { x: top_left.x + pointer.x * scale, y: top_left.y + pointer.y * scale }
     pixels = if pointer.touch { finger_pixels } else { mouse_pixels }
-    is_phone = Window.matches_media("(width < 40rem)")
+    is_phone = Window.matches_media(phone_query)
     @pointed = part_at(handles, at, reach: max(near_miss, pixels * scale), is_phone)
   }
 

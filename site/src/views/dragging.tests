@@ -205,3 +205,14 @@ test "a press 30 pixels from a corner's middle misses it, and one 16 pixels from
   drag_by(tab, "#plan", from: (595.0 + 16.0 * pixel, 155.0), pixels: (0.0, -30.0))
   expect tab.value("Corner D east") == "140" and tab.value("Corner D north") == "59"
 }
+
+// The press is 26 units from corner D, which is a near miss only once the corner has grown.
+test "a corner grows for a press at just the widths where it's drawn larger" {
+  (width, is_grown) = each((639, true), (640, false))
+  tab = open_tab("/")
+  tab.resize(width, 900)
+  knobs = measure(tab, "#plan", ".knob", List.filled(6, Text("a corner")))
+  expect (knobs[3].inner > 14.0) == is_grown
+  drag_by(tab, "#plan", from: (621.0, 155.0), pixels: (0.0, -30.0))
+  expect tab.is_enabled("Undo") == is_grown
+}

@@ -14,18 +14,18 @@ text { fill: var(--foreground); font-size: 13px; text-anchor: middle }
 
 .leader { stroke: var(--foreground); stroke-width: 1.2; pointer-events: none }
 .place { fill: var(--foreground) }
-.shape { fill: #b3261e; stroke: #fff; stroke-width: 1.2 }
+.shape { fill: #b3261e; stroke: #fff }
 .sound .shape { fill: #27604a }
 .sign { fill: none; stroke: #fff; stroke-width: 2.4; stroke-linecap: round; stroke-linejoin: round }
 .ring { fill: none }
-.shown .ring { fill: var(--card); stroke: var(--foreground); stroke-width: 2 }
+.shown .ring { fill: var(--card); stroke: var(--foreground) }
 .tag { fill: #fff; stroke: var(--foreground) }
 .handle .number { font-size: 12px; translate: none }
 .legend { overflow-wrap: anywhere }
 
+/* This is `phone_query` in drawing/handle_sizes.stet, which also has the scales. */
 @media (width < 40rem) {
   text, .handle text { font-size: 19px }
   .handle text { translate: 0 3px }
-  .knob, .target { scale: 1.6 }
-  .marker > * { scale: 1.35 }
+  .handle > :global(:is(.knob, .target)), .marker > * { scale: var(--phone-scale) }
 }

@@ -4,7 +4,8 @@ import browser
 import markup
 import ../drawing/frame { Frame, plan_height, plan_width }
 import ../drawing/geometry { Point, Room, point_list }
-import ../drawing/handles { Handle, Shape }
+import ../drawing/handle_sizes as sizes
+import ../drawing/handles { Handle }
 import ../drawing/markers { marker_at, marker_offsets }
 import ../drawing/side_labels { side_labels }
 import ../findings
@@ -12,6 +13,7 @@ import ../rules/perimeter { Side, corner_name }
 import ../wording/survey { intruder_names }
 import ../workbench
 import ./dragging { drag }
+import ./knob { Knob }
 
 // This many dots make a solid line of even the longest side, and more only take longer to paint.
 const most_dots = 500
@@ -88,7 +90,7 @@ pub view Plan() {
       for index, at in @places key index {
         <SpotHandle index={index} at={at}>
           <path class="leader" d="M0 0L{@offsets[index].x} {@offsets[index].y}"/>
-          <circle class="place" r="5"/>
+          <circle class="place" r={sizes.spot_dot_radius}/>
         </SpotHandle>
       }
       // No marker is crossed by another's line.
@@ -102,9 +104,9 @@ pub view Plan() {
           class="handle"
           transform="translate({at.x} {at.y})"
           class.pointed={@hand.pointed == Part.corner(index)}
+          style.--phone-scale={sizes.corner_phone_scale}
         >
-          <circle class="target" r="22"/>
-          <circle class="knob" r="11"/>
+          <Knob radius={sizes.corner_radius} halo_radius={sizes.corner_halo_radius}/>
           <text y="4">{corner_name(index)}</text>
         </g>
       }
@@ -117,27 +119,37 @@ pub view Plan() {
   </small>
 }
 
-// These are the shapes that are drawn, in the same order, with their outlines and plan.css's sizes.
+// These are the shapes that are drawn, in the same order.
 fn handles(places: [Point], markers: [Room], corners: [Point]) -> List<Handle<Part>> {
   var found = List<Handle<Part>>()
   for index, at in places {
-    found.push(Handle { part: :spot(index), at, shape: :disc(5.0) })
+    found.push(Handle { part: :spot(index), at, shape: sizes.spot_dot_shape })
   }
 
   for index, marker in markers {
-    shape: Shape = if index == workbench.shown {
-      :disc(16.0)
+    shape = if index == workbench.shown {
+      sizes.ring_shape
     } else if findings.report.intruders(index).is_empty() {
-      :square(9.1)
+      sizes.square_shape
     } else {
-      :diamond(12.8)
+      sizes.diamond_shape
     }
 
-    found.push(Handle { part: :spot(index), at: marker.middle, shape, phone_scale: 1.35 })
+    found.push(Handle {
+      part: :spot(index),
+      at: marker.middle,
+      shape,
+      phone_scale: sizes.marker_phone_scale,
+    })
   }
 
   for index, at in corners {
-    found.push(Handle { part: :corner(index), at, shape: :disc(12.0), phone_scale: 1.6 })
+    found.push(Handle {
+      part: :corner(index),
+      at,
+      shape: sizes.corner_shape,
+      phone_scale: sizes.corner_phone_scale,
+    })
   }
 
   found
@@ -175,16 +187,38 @@ view Marker(index: Size, offset: Point) {
     class.sound={@is_sound}
     class.shown={index == workbench.shown}
     transform="translate({offset.x} {offset.y})"
+    style.--phone-scale={sizes.marker_phone_scale}
   >
-    <circle class="ring" r="15"/>
+    <circle class="ring" r={sizes.ring_radius} stroke-width={sizes.ring_outline}/>
     if @is_sound {
-      <rect class="shape" x="-8.5" y="-8.5" width="17" height="17" rx="3"/>
+      half = sizes.square_half_width
+      <rect
+        class="shape"
+        x={-half}
+        y={-half}
+        width={2.0 * half}
+        height={2.0 * half}
+        rx="3"
+        stroke-width={sizes.marker_outline}
+      />
       <path class="sign tick" d="M-4.5 0.5l3 3l6 -7"/>
     } else {
-      <path class="shape" d="M0 -12l12 12l-12 12l-12 -12Z"/>
+      half = sizes.diamond_half_width
+      <path
+        class="shape"
+        d="M0 {-half}l{half} {half}l{-half} {half}l{-half} {-half}Z"
+        stroke-width={sizes.marker_outline}
+      />
       <path class="sign alarm" d="M0 -5.5v6M0 5v0.1"/>
     }
-    <circle class="tag print-only" cx="12" cy="-12" r="9"/>
-    <text class="number print-only" x="12" y="-8">"{index + 1}"</text>
+    <circle
+      class="tag print-only"
+      cx={sizes.tag_offset}
+      cy={-sizes.tag_offset}
+      r={sizes.tag_radius}
+    />
+    <text class="number print-only" x={sizes.tag_offset} y={4.0 - sizes.tag_offset}>
+      "{index + 1}"
+    </text>
   </g>
 }
