@@ -1,114 +1,48 @@
-// The fence from above, with a dot for each post, a handle on each corner and a marker for each
-// spot.
-import browser
+// Draws the fence from above, with its posts, lengths, corners and spots.
 import markup
 import ../drawing/frame { Frame, plan_height, plan_width }
-import ../drawing/geometry { Point, Room, point_list }
+import ../drawing/geometry { Point, point_list }
 import ../drawing/handle_sizes as sizes
-import ../drawing/handles { Handle }
-import ../drawing/markers { marker_at, marker_offsets }
-import ../drawing/side_labels { side_labels }
+import ../drawing/side_labels { SideLabel }
 import ../findings
 import ../rules/perimeter { Side, corner_name }
 import ../wording/survey { intruder_names }
 import ../workbench
 import ./dragging { drag }
 import ./knob { Knob }
+import ./plan_layout { plan_layout }
+import ./plan_pointer { Part, choose_spot, follow, lift, plan_handles }
 
-// This many dots make a solid line of even the longest side, and more only take longer to paint.
-const most_dots = 500
-
-type Part = corner(Size) | spot(Size)
+// This many posts make a solid line of even the longest side, and more only take longer to paint.
+const most_posts = 500
 
 pub view Plan() {
-  live perimeter = workbench.design.perimeter
+  live layout = plan_layout()
+  live handles = plan_handles(@layout.dots, @layout.markers, @layout.corners)
+  live hand = drag<Part>(@handles, Point { x: 0.0, y: 0.0 }, plan_width)
 
-  // The frame holds still during a drag, or the corner would slide out from under the pointer.
-  live frame = Frame.around(workbench.kept)
-  live offsets = marker_offsets(workbench.kept.spots, workbench.kept.perimeter, @frame)
-  live places = workbench.design.spots.map(spot => @frame.place(spot.position))
-  live markers = List.filled_by(@places.size, index => marker_at(@places[index], @offsets[index]))
-  live corners = @perimeter.corners.map(corner => @frame.place(corner.position()))
-
-  // The markers have left room for these, unless the plan is crowded or something is being dragged.
-  live lengths = side_labels(@perimeter, @frame, @places, @markers)
-  live hand = drag<Part>(handles(@places, @markers, @corners), Point { x: 0.0, y: 0.0 }, plan_width)
-
-  // A finger's drag doesn't leave a field, so a tape that's still being typed would be entered
-  // afterward, for a line that it wasn't taped along.
-  fn lift(pointer: PointerEvent) {
-    @hand.lift(pointer)
-    if @hand.pointed is some(:corner(_))
-        and document.active_element?.as<HTMLInputElement>() is some(field) {
-      field.blur()
-    }
-  }
-
-  fn follow(pointer: PointerEvent) {
-    @hand.aim(pointer)
-    (part, right, down) = @hand.travel(pointer, plan_width / @frame.scale) else return
-    match part {
-      :corner(index) => {
-        to = workbench.kept.perimeter.corners[index].position().moved(east: right, north: -down)
-        workbench.preview_corners(:move(index, to))
-      }
-      :spot(index) => {
-        to = workbench.kept.spots[index].position.moved(east: right, north: -down)
-        workbench.preview(it => it.spots[index].position = to)
-      }
-    }
-  }
-
-  // A spot is shown by the click, and not by the press. That way a figure that was being typed has
-  // gone to the spot that it was meant for. With a keyboard, it's chosen from the list.
-  fn choose() {
-    if @hand.pointed is some(:spot(index)) and index < @places.size { workbench.show(index) }
-  }
-
-  <div role="presentation" on.click={choose()}>
+  <div role="presentation" on.click={choose_spot(@hand.pointed)}>
     <svg
       id="plan"
       class.draggable={@hand.pointed is not none}
       viewBox="0 0 {plan_width} {plan_height}"
       role="img"
       aria-label="Plan of the fence line, its posts and the spots"
-      on.pointerdown={lift(event)}
-      on.pointermove={follow(event)}
+      on.pointerdown={lift(@hand, event)}
+      on.pointermove={follow(@hand, event, @layout.frame)}
       on.pointerup={@hand.drop(event)}
       on.pointercancel={@hand.cancel(event)}
       on.touchmove={if @hand.is_holding { event.prevent_default() }}
     >
       <text x="28" y="28">"N ↑"</text>
-      <polygon points={point_list(@corners)}/>
-      for index, side in @perimeter.sides() key index { <SideDrawing side={side} frame={@frame}/> }
-      for index, label in @lengths key index {
-        (at, turn) = (label.room.middle, if label.is_upright { -90 } else { 0 })
-        <text class="length" x={at.x} y={at.y} transform="rotate({turn} {at.x} {at.y})">
-          {label.text}
-        </text>
+      <polygon points={point_list(@layout.corners)}/>
+      for index, side in @layout.sides key index {
+        <SideDrawing side={side} frame={@layout.frame}/>
       }
-      for index, at in @places key index {
-        <SpotHandle index={index} at={at}>
-          <path class="leader" d="M0 0L{@offsets[index].x} {@offsets[index].y}"/>
-          <circle class="place" r={sizes.spot_dot_radius}/>
-        </SpotHandle>
-      }
-      // No marker is crossed by another's line.
-      for index, at in @places key index {
-        <SpotHandle index={index} at={at}>
-          <Marker index={index} offset={@offsets[index]}/>
-        </SpotHandle>
-      }
-      for index, at in @corners key index {
-        <g
-          class="handle"
-          transform="translate({at.x} {at.y})"
-          class.pointed={@hand.pointed == Part.corner(index)}
-          style.--phone-scale={sizes.corner_phone_scale}
-        >
-          <Knob radius={sizes.corner_radius} halo_radius={sizes.corner_halo_radius}/>
-          <text y="4">{corner_name(index)}</text>
-        </g>
+      for index, label in @layout.lengths key index { <Length label={label}/> }
+      <Spots dots={@layout.dots} offsets={@layout.offsets}/>
+      for index, at in @layout.corners key index {
+        <CornerHandle index={index} at={at} is_pointed={@hand.pointed == Part.corner(index)}/>
       }
     </svg>
   </div>
@@ -119,42 +53,6 @@ pub view Plan() {
   </small>
 }
 
-// These are the shapes that are drawn, in the same order.
-fn handles(places: [Point], markers: [Room], corners: [Point]) -> List<Handle<Part>> {
-  var found = List<Handle<Part>>()
-  for index, at in places {
-    found.push(Handle { part: :spot(index), at, shape: sizes.spot_dot_shape })
-  }
-
-  for index, marker in markers {
-    shape = if index == workbench.shown {
-      sizes.ring_shape
-    } else if findings.report.intruders(index).is_empty() {
-      sizes.square_shape
-    } else {
-      sizes.diamond_shape
-    }
-
-    found.push(Handle {
-      part: :spot(index),
-      at: marker.middle,
-      shape,
-      phone_scale: sizes.marker_phone_scale,
-    })
-  }
-
-  for index, at in corners {
-    found.push(Handle {
-      part: :corner(index),
-      at,
-      shape: sizes.corner_shape,
-      phone_scale: sizes.corner_phone_scale,
-    })
-  }
-
-  found
-}
-
 // The posts are the line's dashes, one to each bay, since a long side may have thousands.
 view SideDrawing(side: Side, frame: Frame) {
   (from, to) = (frame.place(side.from), frame.place(side.to))
@@ -162,8 +60,41 @@ view SideDrawing(side: Side, frame: Frame) {
   <path
     class="posts"
     d="M{from.x} {from.y}L{to.x} {to.y}"
-    pathLength={min(side.bays(workbench.fence.post_spacing), most_dots)}
+    pathLength={min(side.bays(workbench.fence.post_spacing), most_posts)}
   />
+}
+
+view Length(label: SideLabel) {
+  (at, turn) = (label.room.middle, if label.is_upright { -90 } else { 0 })
+
+  <text class="length" x={at.x} y={at.y} transform="rotate({turn} {at.x} {at.y})">
+    {label.text}
+  </text>
+}
+
+view CornerHandle(index: Size, at: Point, is_pointed: Bool) {
+  <g
+    class="handle"
+    class.pointed={is_pointed}
+    style.--phone-scale={sizes.corner_phone_scale}
+    transform="translate({at.x} {at.y})"
+  >
+    <Knob radius={sizes.corner_radius} halo_radius={sizes.corner_halo_radius}/>
+    <text y="4">{corner_name(index)}</text>
+  </g>
+}
+
+// The markers come last, so that none is crossed by another's line.
+view Spots(dots: [Point], offsets: [Point]) {
+  for index, at in dots key index {
+    <SpotHandle index={index} at={at}>
+      <path class="leader" d="M0 0L{offsets[index].x} {offsets[index].y}"/>
+      <circle class="place" r={sizes.spot_dot_radius}/>
+    </SpotHandle>
+  }
+  for index, at in dots key index {
+    <SpotHandle index={index} at={at}><Marker index={index} offset={offsets[index]}/></SpotHandle>
+  }
 }
 
 view SpotHandle(index: Size, at: Point, children: view()) {
