@@ -25,23 +25,25 @@ test "taking the suggestions one by one excludes every species, at the cost that
   expect tab.texts(css("#total, #running-total")) == ["$31,578.00", "$31,578.00"]
 }
 
+// This is README.md's example.
 test "taking the first suggestion three times leaves one strip of mesh to buy" {
   tab = open_tab("/")
-  for (fix, cost) in [
+  expect tab.texts(css("#score")) == ["0 of 3 species excluded"] and total(tab) == "$28,218.00"
+  for taken, (fix, cost) in [
     ("Swap coarse bands for 6 mm woven mesh", "Adds $3,360.00"),
     ("Raise the fence to 230 cm", "The materials cost the same"),
     ("Widen the skirt to 60 cm", "The materials cost the same"),
   ] {
     expect tab.texts(css(".fix"))[0] == fix and tab.texts(css(".fix + .detail"))[0] == cost
     tab.click(css(".fix", text: fix))
+    expect tab.texts(css("#score")) == ["{taken + 1} of 3 species excluded"]
+    expect total(tab) == "$31,578.00"
   }
 
-  expect tab.texts(css("#score")) == ["3 of 3 species excluded"]
   expect tab.texts(css(".item"))[0] == "Bands 1–2: 6 mm woven mesh"
   expect tab.texts(css("#materials .detail"))[0]
     == "Covers 353.72 m × 230 cm with 2 rows of 12, each 30 m × 120 cm"
   expect tab.texts(css(".quantity"))[0] == "24 rolls" and tab.texts(css(".cost"))[0] == "$12,960.00"
-  expect tab.texts(css("#total")) == ["$31,578.00"]
 }
 
 fn open_farm() -> BrowserTab {
