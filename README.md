@@ -160,7 +160,8 @@ The words, names and costs on the buttons are only tested, as is that pressing o
 
 For the corners and tapes that were entered, it's proved that:
 - The sides go to every corner and close the loop, each one's level length is rounded up to the next centimeter, and the perimeter adds up all the sides.
-- A side goes by its tape, and keeps or loses it, as [Taped lengths](#taped-lengths) says, so none is ordered shorter than it is on the level. A moved corner goes where it was sent, and no other moves.
+- A side goes by its tape if that counts, and else by its level length, so none is ordered shorter than it is on the level.
+- Adding, removing or moving a corner clears the tapes of just the sides that it changes, and leaves the other sides as they were. A moved corner goes where it was sent.
 - Each band has the mesh and the height that were chosen, unless the fence ends first. The strips fill the fence's height, every centimeter in its chosen mesh, and strips that touch differ in mesh.
 - The list has enough whole rolls for each strip, the hood and the skirt, with an overlap at every join, and an allowance for the hood and skirt at each corner.
 - The list has a post for every bay, no bay is wider than the spacing, and no side could do with fewer. A hood has a bracket for every post.
@@ -179,7 +180,7 @@ No claim covers what the page shows, so all of this is only tested. The random d
 - What a press takes is checked by mouse and by finger, on eight designs whose handles crowd each other.
 - The plan's lengths are measured on 80 random plots for each of a wide screen, a phone and paper. On 160 crowded designs, no label in the cross section is crossed or cut off. No line breaks between a length and its unit.
 - The first design prints in the same colors from dark and light mode, under Chromium's print styles.
-- A change is drawn within a second on five slow designs of 20 spots with four rocks each, one of them with 26 sides taped at 30 km. They took about a tenth of that on a server.
+- A change is drawn within a second on five slow designs of 20 spots with four rocks each, one of them with 26 sides taped at 30 km. They took up to a fifth of that on a server.
 
 ## For programmers
 
